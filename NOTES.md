@@ -1,0 +1,36 @@
+# Notes
+
+## Open questions
+- **Do two ordinary policies that overlap add up?** The brief doesn't say. Here they do, so two of $1,000,000 cover a job that needs $2,000,000 on the days that they share. If only the largest should count, the app shows too little missing on those days.
+- **Does an umbrella carry over to the renewal of its underlying policy?** Here it doesn't, since it names one policy. The subcontractor enters it again, over the renewal.
+- **May the office enter a policy for a subcontractor?** Here it may, since certificates often come by mail. The policy still has to be verified, and the same person may do that.
+
+## Rules that must always hold
+
+### Who may see and do what
+- **The office** sees everything. It adds subcontractors, says who works for each, enters jobs, and verifies policies or sends them back.
+- **An admin** is in the office, and also gives out roles.
+- **A subcontractor's people** see their own company's jobs and policies, and nothing of any other's. They submit, edit and renew its policies.
+- **Someone who has joined** sees no jobs or policies until the office links them to a company. A visitor can only sign in or join.
+
+### Coverage
+- Only verified policies count.
+- An umbrella counts only on days when its underlying policy does.
+- A job and a policy each include their first and their last day, so a renewal that starts the day after expiration leaves no gap.
+- Every day of a job that falls short is listed once, with the amount that's missing, and no other day is.
+
+### Saved data
+- Only the office changes a subcontractor, who works for it, or a job.
+- Only the office verifies a policy or sends it back, and only as it was when they looked at it.
+- Editing a policy removes its verification, whoever edits it. So does replacing its certificate.
+- A subcontractor never changes another's policy, and a policy never moves to another subcontractor.
+- An umbrella sits on one ordinary policy of the same subcontractor, which can't be deleted or made an umbrella meanwhile.
+- No policy counts twice: a subcontractor's entries with the same insurer and number never apply on the same day.
+- Once a policy has been verified, only the office can delete it, even after an edit.
+- Every change to a policy is in its history, which is never rewritten.
+- Nothing ends before it starts, and every amount is at least a dollar.
+
+## Other rules
+- Amounts are whole US dollars.
+- A policy's whole limit counts for each job. Jobs that run at the same time don't share it out.
+- A stretch ends where the missing amount changes, so two stretches can touch.
