@@ -1,0 +1,53 @@
+// The subcontractors, whose records the office keeps.
+import calls { Edit }
+import fields
+import unicode
+import server/backend { Tx, User }
+import ./access
+import ./state { Company, Name, State, Trade }
+
+pub data CompanyDetails { name: Name, trade: Trade }
+pub data ListedCompany { key id: Text, name: Name, trade: Trade }
+
+pub ListedCompany is fields.Fields
+
+export query list(user: User, db: State) -> List<ListedCompany> {
+  access.check_office(user)
+  db.companies.all_by(it => it.name).map(row => {
+    Company { name, trade } = row.value()
+    ListedCompany { id: row.key(), name, trade }
+  })
+}
+
+export mutation add(user: User, edit db: State, edit tx: Tx, details: CompanyDetails) -> Text {
+  access.check_office(user)
+  id = tx.new_id()
+  save(edit db, id, details)
+  id
+}
+
+export mutation update(
+  user: User,
+  edit db: State,
+  id: Text,
+  change: Edit<CompanyDetails>,
+) -> CompanyDetails {
+  access.check_office(user)
+  Company { name, trade } = find(db, id)
+  details = change.over(CompanyDetails { name, trade })
+  save(edit db, id, details)
+  details
+}
+
+fn find(db: State, id: Str) -> Company {
+  db.companies.get(id) else fail calls.not_found("That subcontractor isn't on file.")
+}
+
+fn save(edit db: State, id: Str, details: CompanyDetails) {
+  namesake = db.companies.find(it => it.name, unicode.name_key(details.name))
+  if namesake is some((other_id, _)) and other_id != id {
+    fail calls.invalid("There's already a subcontractor with that name.", field: "name")
+  }
+
+  db.companies.put(id, Company { name: details.name, trade: details.trade })
+}
