@@ -8,6 +8,8 @@
 .account a { overflow: hidden; color: inherit; text-decoration: none; text-overflow: ellipsis; white-space: nowrap }
 .account button { flex: none }
 .short-form { max-width: 28rem }
+.two-lines { display: grid; justify-items: start; gap: 0.125rem }
+.two-lines small { color: var(--muted-foreground); font-weight: 400 }
 
 /* Signing in */
 .doorway { max-width: 26rem; margin-inline: auto; padding: 12vh 1rem 2rem; --gap: 1.5rem }

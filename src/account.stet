@@ -3,6 +3,7 @@ import calls
 import server/backend { Password, Session, User }
 import ../share/joining { anyone_may_join }
 import ./account_mail
+import ./companies { CompanyRef }
 import ./roles { Role }
 import ./state { database, State }
 
@@ -10,11 +11,12 @@ pub type UserName = state.Name
 
 pub fn name_of(db: State, user_id: Str) -> Text { db.names.get(user_id) else "" }
 
-pub data Me { name: Text, is_office: Bool, is_admin: Bool }
+pub data Me { name: Text, employer: CompanyRef?, is_office: Bool, is_admin: Bool }
 
 export query me(user: User, db: State) -> Me {
   Me {
     name: name_of(db, user.id),
+    employer: companies.employer_of(db, user.id),
     is_office: roles.is_office(user.role),
     is_admin: user.role >= Role.admin.rank(),
   }

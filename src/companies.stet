@@ -6,6 +6,7 @@ import server/backend { Tx, User }
 import ./access
 import ./state { Company, Name, State, Trade }
 
+pub data CompanyRef { id: Text, name: Text }
 pub data CompanyDetails { name: Name, trade: Trade }
 pub data ListedCompany { key id: Text, name: Name, trade: Trade }
 
@@ -39,7 +40,16 @@ export mutation update(
   details
 }
 
-fn find(db: State, id: Str) -> Company {
+pub fn ref_to(db: State, id: Str) -> CompanyRef {
+  company = db.companies.get(id) else panic("a company is never removed")
+  CompanyRef { id, name: company.name }
+}
+
+pub fn employer_of(db: State, user_id: Str) -> CompanyRef? {
+  ref_to(db, try db.employers.get(user_id))
+}
+
+pub fn find(db: State, id: Str) -> Company {
   db.companies.get(id) else fail calls.not_found("That subcontractor isn't on file.")
 }
 

@@ -27,6 +27,9 @@ pub type State {
   // By user id. Show these to others, and not email addresses.
   pub names: store.Table<Text, Name> = store.Table(),
   pub companies: store.Table<Text, Company, store.InMemory, CompanyIndexes> = store.Table(),
+
+  // The id of the company that each user works for, by user id.
+  pub employers: store.Table<Text, Text> = store.Table(),
 }
 
 pub State is store.Tables
@@ -52,15 +55,18 @@ pub State is saved_state.Stored {
   // This runs after every change, whichever mutation, job or sign-up made it. If a rule is broken,
   // nothing is saved. Each one that has a `proved require` is also proved for every mutation.
   fn rules(before: State, after: State, edit tx: saved_state.Tx) {
-    State { names, companies } = after
+    State { names, companies, employers } = after
     is_office = roles.is_office(tx.role)
 
     only_own_name = names.all_changes(before.names, (member_id, _, _) => member_id == tx.user_id)
     tx.guard_rule("only the office can set someone else's name", only_own_name or is_office)
 
     leaves_office_records = companies.all_changes(before.companies, (_, _, _) => false)
-    kept_office_records =
-      tx.keeps_rule("only the office changes a subcontractor", is_office or leaves_office_records)
+      and employers.all_changes(before.employers, (_, _, _) => false)
+    kept_office_records = tx.keeps_rule(
+      "only the office changes a subcontractor or who works for it",
+      is_office or leaves_office_records,
+    )
     proved require kept_office_records
   }
 }

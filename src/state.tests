@@ -1,10 +1,13 @@
 // These tests break each rule on purpose. The mutations never do, so nothing else would notice if
 // a rule were weakened or removed.
 
+// Ann works for Acme, and Bo for Bolt.
 fn sample_state() -> State {
   var sample = State {}
   sample.companies.put("acme", Company { name: "Acme", trade: "" })
   sample.companies.put("bolt", Company { name: "Bolt", trade: "" })
+  sample.employers.put("ann", "acme")
+  sample.employers.put("bo", "bolt")
   sample
 }
 
@@ -30,4 +33,10 @@ test "only the office can set someone else's name" {
 test "only the office changes a subcontractor" {
   id = each("acme", "new")
   expect is_only_for_office(db => db.companies.put(id, Company { name: "Crest", trade: "" }))
+}
+
+test "only the office says who works for a subcontractor" {
+  expect is_only_for_office(db => db.employers.put("ann", "bolt"))
+  expect is_only_for_office(db => db.employers.put("cy", "acme"))
+  expect is_only_for_office(db => db.employers.remove("bo"))
 }

@@ -1,8 +1,10 @@
-// The forms for a subcontractor's details.
+// The forms for a subcontractor's details, and a field that picks one.
 import editing { Draft }
+import text_search
+import widgets/combobox { Option }
 import widgets/dialog { Dialog }
-import ../../src/companies { CompanyDetails }
-import ./layout { Field }
+import ../../src/companies { CompanyDetails, CompanyRef }
+import ./layout { Field, FormButtons }
 
 pub view NewCompanyDialog(on.close) {
   var draft = Draft<CompanyDetails>.blank()
@@ -18,10 +20,7 @@ pub view NewCompanyDialog(on.close) {
     >
       <h2>"New subcontractor"</h2>
       <CompanyFields company={edit @draft}/>
-      <footer>
-        <button type="button" on.click={on.close()}>"Cancel"</button>
-        <button class="primary">"Add"</button>
-      </footer>
+      <FormButtons submit="Add" on.cancel={on.close()}/>
     </form>
   </Dialog>
 }
@@ -29,4 +28,29 @@ pub view NewCompanyDialog(on.close) {
 view CompanyFields(edit company: Draft<CompanyDetails>) {
   <Field label="Company name" value={edit @company.name} required autofocus/>
   <Field label="Trade" value={edit @company.trade} placeholder="Roofing, electrical, concrete…"/>
+}
+
+// `saved` is the company that the form starts with.
+pub view CompanyPicker(label: Str, edit company_id: Draft<Text?>, saved: CompanyRef? = none) {
+  var search = ""
+  live all = Server.companies.list()
+  live options = @all.map(listed => {
+    listed
+      .filter(company => text_search.contains(company.name, @search))
+      .map(company => Option { value: company.id, label: company.name })
+  })
+
+  <div>
+    <label>
+      {label}
+      <combobox.SelectField
+        value={edit @company_id}
+        options={@options}
+        saved={saved.map(company => Option { value: company.id, label: company.name })}
+        placeholder="Search the subcontractors"
+        no_options="None found. Add them under Subcontractors."
+        on.search={@search = value}
+      />
+    </label>
+  </div>
 }

@@ -1,0 +1,78 @@
+// The forms that invite someone, and that say which subcontractor they work for.
+import editing { Draft }
+import widgets/dialog { Dialog }
+import widgets/toasts
+import ../../src/people { Invitation, Person }
+import ../../src/roles { Role }
+import ./company_forms { CompanyPicker }
+import ./layout { Field, FormButtons }
+
+pub table role_label(role: Role) -> Str {
+  :member => "Subcontractor"
+  :staff  => "Office"
+  :admin  => "Admin"
+}
+
+pub view InviteDialog(is_admin: Bool, on.close) {
+  var draft = Draft<Invitation>.blank()
+
+  <Dialog aria-label="New invitation" on.close={on.close()}>
+    <form
+      edits={edit @draft}
+      key={1}
+      on.submit={
+        await Server.people.invite(form)
+        toasts.show("Their invitation is on its way.", kind: :success)
+        on.close()
+      }
+    >
+      <h2>"New invitation"</h2>
+      <Field label="Their name" value={edit @draft.name} required autocomplete="off"/>
+      <Field
+        label="Their email"
+        value={edit @draft.email}
+        type="email"
+        required
+        autocomplete="off"
+      />
+      <label>
+        "Their role"
+        <select value={edit @draft.role}>
+          for role in Role.all.filter(it => is_admin or it is :member) key role {
+            <option value={role}>{role_label(role)}</option>
+          }
+        </select>
+      </label>
+      match @draft.role.value() {
+        some(:member) => <CompanyPicker label="Works for" company_id={edit @draft.company_id}/>
+        some(:admin) => <p class="muted">
+          "An admin can demote or disable any other admin, including you."
+        </p>
+        else => <p class="muted">"The office sees every job and policy, and verifies policies."</p>
+      }
+      <FormButtons submit="Invite" on.cancel={on.close()}/>
+    </form>
+  </Dialog>
+}
+
+pub view EmployerDialog(person: Person, on.close) {
+  var draft = Draft.of(person.employer?.id)
+
+  <Dialog aria-label="Their company" on.close={on.close()}>
+    <form
+      edits={edit @draft}
+      key={person.id}
+      on.submit={
+        await Server.people.set_employer(person.id, form)
+        on.close()
+      }
+    >
+      <h2>"{person.name}'s company"</h2>
+      <p class="muted">
+        "{person.email} will see its jobs and edit its policies. Leave it blank to unlink them."
+      </p>
+      <CompanyPicker label="Works for" company_id={edit @draft} saved={person.employer}/>
+      <FormButtons submit="Save" on.cancel={on.close()}/>
+    </form>
+  </Dialog>
+}
