@@ -1,0 +1,24 @@
+// What a policy says, which is what the office verifies.
+import ./amount { Amount }
+import ./period { Period }
+
+pub type Insurer = Text
+  where not it.is_blank() and it.char_count() <= 100, "Enter an insurer of up to 100 characters."
+
+pub type PolicyNumber = Text
+  where not it.is_blank() and it.char_count() <= 60, "Enter a number of up to 60 characters."
+
+// An umbrella names the ordinary policy that it sits on, by its id.
+pub type Kind = ordinary | umbrella(Text)
+
+pub data Terms {
+  insurer: Insurer,
+  number: PolicyNumber,
+  kind: Kind = :ordinary,
+  period: Period,
+  limit: Amount,
+}
+
+pub fn Terms.underlying_id(self) -> Text? {
+  if @kind is :umbrella(id) { id } else { none }
+}

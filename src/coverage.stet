@@ -1,0 +1,104 @@
+// How much insurance a subcontractor has on each day. The `spec` functions state the brief's rules
+// one day at a time, and the code, which works on runs of days, is proved to agree with them.
+import time { DayNumber }
+import ../share/amount { Dollars }
+import ../share/period { Days }
+import ../share/terms { Terms }
+
+pub data Insurance { terms: Terms, is_verified: Bool }
+
+// One subcontractor's policies, by id.
+pub type Portfolio = Map<Text, Insurance>
+
+// ## The rules
+
+pub spec fn is_in_force(policy: Insurance, day: DayNumber) -> Bool {
+  period = policy.terms.period
+  policy.is_verified and period.first_day.day_number() <= day <= period.last_day.day_number()
+}
+
+pub spec fn counts_on(portfolio: Portfolio, policy: Insurance, day: DayNumber) -> Bool {
+  is_in_force(policy, day) and match policy.terms.kind {
+    :ordinary => true
+    :umbrella(id) => portfolio.get(id) is some(underlying)
+      and underlying.terms.kind is :ordinary
+      and is_in_force(underlying, day)
+  }
+}
+
+pub spec fn share_on(portfolio: Portfolio, policy: Insurance, day: DayNumber) -> Int {
+  if counts_on(portfolio, policy, day) { policy.terms.limit.dollars } else { 0 }
+}
+
+pub spec fn coverage_on(portfolio: Portfolio, day: DayNumber) -> Int {
+  portfolio.values().sum(policy => share_on(portfolio, policy, day))
+}
+
+// Whatever else is on file, nobody is covered on a day with no verified ordinary policy.
+pub proof fn nothing_stands_alone(portfolio: Portfolio, day: DayNumber) {
+  require every policy in portfolio.values() {
+    not (policy.terms.kind is :ordinary and is_in_force(policy, day))
+  }
+
+  claim coverage_on(portfolio, day) == 0
+}
+
+// A renewal that starts the day after expiration leaves no day with less than the lower limit.
+pub proof fn renewal_leaves_no_gap(
+  portfolio: Portfolio,
+  expiring: Insurance,
+  renewal: Insurance,
+  day: DayNumber,
+) {
+  require portfolio.values().has(expiring) and portfolio.values().has(renewal)
+  require expiring.is_verified and expiring.terms.kind is :ordinary
+  require renewal.is_verified and renewal.terms.kind is :ordinary
+  require renewal.terms.period.days().first == expiring.terms.period.days().last + 1
+  require expiring.terms.period.days().first <= day <= renewal.terms.period.days().last
+  claim coverage_on(portfolio, day)
+    >= min(expiring.terms.limit.dollars, renewal.terms.limit.dollars)
+}
+
+// ## The code
+
+// The days on which a policy counts, if there are any.
+pub fn counted_days(portfolio: Portfolio, policy: Insurance) -> Days? {
+  claim every day: DayNumber {
+    (result is some(days) and days.has(day)) == counts_on(portfolio, policy, day)
+  }
+
+  if not policy.is_verified { return none }
+  own_days = policy.terms.period.days()
+  :umbrella(id) = policy.terms.kind else return own_days
+  underlying = try portfolio.get(id)
+  if not underlying.is_verified or underlying.terms.kind is not :ordinary { return none }
+  own_days.shared_with(underlying.terms.period.days())
+}
+
+// What one policy adds to the coverage, and when.
+pub data Layer { days: Days, limit: Dollars }
+
+pub fn layers_of(portfolio: Portfolio) -> List<Layer> {
+  claim every day: DayNumber { total_on(result, day) == coverage_on(portfolio, day) }
+
+  var layers = List<Layer>()
+  policies = portfolio.values()
+  for at, policy in policies {
+    invariant every day: DayNumber {
+      total_on(layers, day) == policies[..at].sum(done => share_on(portfolio, done, day))
+    }
+
+    days = counted_days(portfolio, policy) else continue
+    layers.push(Layer { days, limit: policy.terms.limit.dollars })
+  }
+
+  layers
+}
+
+pub fn Layer.limit_on(self, day: DayNumber) -> Int {
+  if @days.has(day) { @limit } else { 0 }
+}
+
+pub spec fn total_on(layers: [Layer], day: DayNumber) -> Int {
+  layers.sum(layer => layer.limit_on(day))
+}

@@ -1,0 +1,115 @@
+// Finds the days of a job that fall short, and by how much.
+import time { DayNumber }
+import ../share/amount { Dollars }
+import ../share/period { Days }
+import ./coverage { Layer, Portfolio, coverage_on, layers_of, total_on }
+
+// A stretch of days that are each short by the same amount.
+pub data Shortfall { days: Days, missing: Int }
+
+pub fn find(job: Days, required: Dollars, portfolio: Portfolio) -> List<Shortfall> {
+  // No day that falls short is left out.
+  claim every day: DayNumber {
+    if job.first <= day <= job.last and coverage_on(portfolio, day) < required {
+      is_listed(result, day)
+    }
+  }
+
+  // Each listed day is one of the job's, and is short by exactly the listed amount.
+  claim every gap in result {
+    job.first <= gap.days.first and gap.days.last <= job.last and gap.missing > 0
+  }
+
+  claim every gap in result { is_exact(gap, required, portfolio) }
+
+  // The stretches are in order, share no day, and are each as long as they can be.
+  claim is_in_order(result)
+
+  layers = layers_of(portfolio)
+  var found = List<Shortfall>(), first = job.first
+  loop {
+    invariant every gap in found { gap.days.last < first and is_exact(gap, required, portfolio) }
+    invariant every day: DayNumber {
+      if job.first <= day < first and coverage_on(portfolio, day) < required {
+        is_listed(found, day)
+      }
+    }
+
+    invariant is_in_order(found)
+
+    last = last_alike(layers, first, job.last)
+    missing = required - layers.sum(layer => layer.limit_on(first))
+    if missing > 0 {
+      add_or_extend(edit found, Shortfall { days: Days { first, last }, missing })
+    }
+
+    if last == job.last { return found }
+    first = last + 1
+  }
+}
+
+pub spec fn is_listed(gaps: [Shortfall], day: DayNumber) -> Bool {
+  any gap in gaps { gap.days.first <= day <= gap.days.last }
+}
+
+pub spec fn is_exact(gap: Shortfall, required: Dollars, portfolio: Portfolio) -> Bool {
+  every day: DayNumber {
+    if gap.days.first <= day <= gap.days.last {
+      gap.missing == required - coverage_on(portfolio, day)
+    }
+  }
+}
+
+pub spec fn is_in_order(gaps: [Shortfall]) -> Bool {
+  every i in 1..gaps.size {
+    gaps[i - 1].days.last < gaps[i].days.first
+      and (gaps[i - 1].days.last + 1 < gaps[i].days.first or gaps[i - 1].missing != gaps[i].missing)
+  }
+}
+
+// The last day, up to `limit`, before any layer has begun or ended since `first`.
+fn last_alike(layers: [Layer], first: DayNumber, limit: DayNumber) -> DayNumber {
+  require first <= limit
+  claim first <= result <= limit
+  claim every day: DayNumber {
+    if first <= day <= result { total_on(layers, day) == total_on(layers, first) }
+  }
+
+  var last = limit
+  for at, layer in layers {
+    invariant every done in layers[..at] {
+      done.days.last < first
+        or last < done.days.first
+        or (done.days.has(first) and done.days.has(last))
+    }
+
+    if first < layer.days.first {
+      last = min(last, layer.days.first - 1)
+    } else if first <= layer.days.last {
+      last = min(last, layer.days.last)
+    }
+  }
+
+  prove every day: DayNumber {
+    if first <= day <= last { total_on(layers, day) == total_on(layers, first) }
+  } by {
+    if first <= day <= last {
+      sum_same(layers, layer => layer.limit_on(day), layer => layer.limit_on(first))
+    }
+  }
+
+  last
+}
+
+fn add_or_extend(edit found: List<Shortfall>, next: Shortfall) {
+  if found.last() is some(latest)
+      and latest.missing == next.missing
+      and latest.days.last + 1 == next.days.first {
+    found[found.size - 1] = Shortfall {
+      ..next,
+      days: Days { first: latest.days.first, last: next.days.last },
+    }
+  } else {
+    found.push(next)
+  }
+}
