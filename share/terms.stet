@@ -1,4 +1,4 @@
-// What a policy says, which is what the office verifies.
+// What a policy says, and what the office has made of that.
 import ./amount { Amount }
 import ./period { Period }
 
@@ -22,3 +22,8 @@ pub data Terms {
 pub fn Terms.underlying_id(self) -> Text? {
   if @kind is :umbrella(id) { id } else { none }
 }
+
+pub type Reason = Text
+  where not it.is_blank() and it.char_count() <= 500, "Say what's wrong, in up to 500 characters."
+
+pub type Review = waiting | verified | sent_back(Reason)

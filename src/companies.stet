@@ -4,7 +4,8 @@ import fields
 import unicode
 import server/backend { Tx, User }
 import ./access
-import ./state { Company, Name, State, Trade }
+import ./records { Company, Name, Trade }
+import ./state { State }
 
 pub data CompanyRef { id: Text, name: Text }
 pub data CompanyDetails { name: Name, trade: Trade }

@@ -1,28 +1,13 @@
 // What the server saves, and the rules that it follows. Rows are held in memory, and each change is
 // synced to a log on disk before the reply is sent.
-import unicode
 import server/members
+import server/private_rows { Private }
 import server/saved_state
 import server/store
+import ./records { Company, CompanyIndexes, Name, Policy, PolicyIndexes }
 import ./roles { Role }
 
-// A form shows the message that follows each `where`.
-pub type Name = Text
-  where not it.is_blank() and it.char_count() <= 100, "Enter a name of up to 100 characters."
-
-pub type Trade = Text where it.char_count() <= 60, "Keep the trade to 60 characters."
-
-// A subcontractor. It can have jobs and policies before any of its people has an account.
-pub data Company { name: Name, trade: Trade }
-
-pub data CompanyIndexes { name: store.Index<Text> }
-
-pub CompanyIndexes is store.Indexes<Text, Company> {
-  fn add_keys(edit self, _id: Text, company: Company) {
-    @name.add_unique(unicode.name_key(company.name))
-  }
-}
-
+// The owner of each private row is a company. access.stet says who may look inside.
 pub type State {
   // By user id. Show these to others, and not email addresses.
   pub names: store.Table<Text, Name> = store.Table(),
@@ -30,6 +15,7 @@ pub type State {
 
   // The id of the company that each user works for, by user id.
   pub employers: store.Table<Text, Text> = store.Table(),
+  pub policies: store.Table<Text, Private<Policy>, store.InMemory, PolicyIndexes> = store.Table(),
 }
 
 pub State is store.Tables
@@ -55,7 +41,7 @@ pub State is saved_state.Stored {
   // This runs after every change, whichever mutation, job or sign-up made it. If a rule is broken,
   // nothing is saved. Each one that has a `proved require` is also proved for every mutation.
   fn rules(before: State, after: State, edit tx: saved_state.Tx) {
-    State { names, companies, employers } = after
+    State { names, companies, employers, policies } = after
     is_office = roles.is_office(tx.role)
 
     only_own_name = names.all_changes(before.names, (member_id, _, _) => member_id == tx.user_id)
@@ -68,5 +54,86 @@ pub State is saved_state.Stored {
       is_office or leaves_office_records,
     )
     proved require kept_office_records
+
+    employer = before.employers.get(tx.user_id)
+    only_own = policies.all_old_rows(before.policies, row => row.owner == employer)
+      and policies.all_new_values(before.policies, row => row.owner, owner => owner == employer)
+    kept_own =
+      tx.keeps_rule("a subcontractor never changes another's policy", is_office or only_own)
+    proved require kept_own
+
+    stay_put = policies.all_changes(before.policies, (_, old_row, new_row) => {
+      old_row is none or new_row is none or old_row?.owner == new_row?.owner
+    })
+
+    kept_owner = tx.keeps_rule("a policy never moves to another subcontractor", stay_put)
+    proved require kept_owner
+
+    no_decisions = policies.all_new_values(
+      before.policies,
+      row => inside(row).review,
+      review => review is :waiting,
+    )
+    kept_decisions =
+      tx.keeps_rule("only the office verifies a policy or sends it back", is_office or no_decisions)
+    proved require kept_decisions
+
+    edits_unverify = policies.all_changes(before.policies, (_, old_row, new_row) => {
+      policy = inside(new_row else return true)
+      policy.review is not :verified or (old_row is some(row) and inside(row).terms == policy.terms)
+    })
+
+    kept_edits = tx.keeps_rule("editing a policy removes its verification", edits_unverify)
+    proved require kept_edits
+
+    verified_stay = policies.all_changes(before.policies, (_, old_row, new_row) => {
+      not inside(old_row else return true).was_verified
+        or (new_row is some(row) and inside(row).was_verified)
+    })
+
+    kept_verified = tx.keeps_rule(
+      "only the office deletes a policy that has been verified",
+      is_office or verified_stay,
+    )
+    proved require kept_verified
+  }
+
+  // These hold of all the rows, so a new release also tests them on those that it starts with.
+  fn invariants(before: State, after: State, edit checks: saved_state.Checks) {
+    policies = after.policies
+    have_underlying = policies.all_changes(before.policies, (_, _, new_row) => {
+      row = new_row else return true
+      :umbrella(id) = inside(row).terms.kind else return true
+      policies.get(id) is some(underlying)
+        and underlying.owner == row.owner
+        and is_ordinary(underlying)
+    })
+
+    kept_underlying = checks.keeps_rule(
+      "an umbrella sits on an ordinary policy of the same subcontractor",
+      have_underlying,
+    )
+    proved require kept_underlying
+
+    underlying_stay = policies.all_changes(before.policies, (id, old_row, new_row) => {
+      old_row is none
+        or (new_row is some(row) and is_ordinary(row))
+        or not after.has_umbrella_over(id)
+    })
+
+    kept_ordinary =
+      checks.keeps_rule("a policy under an umbrella stays, and stays ordinary", underlying_stay)
+    proved require kept_ordinary
   }
 }
+
+pub fn State.has_umbrella_over(self, policy_id: Str) -> Bool {
+  @policies.count_by(it => it.underlying, policy_id) > 0
+}
+
+// The rules see every company's rows. A claim in main.stet keeps other code from using this.
+fn inside(row: Private<Policy>) -> Policy {
+  row.read(private_rows.read_as(row.owner)) else panic("that's the row's own owner")
+}
+
+fn is_ordinary(row: Private<Policy>) -> Bool { inside(row).terms.kind is :ordinary }

@@ -1,14 +1,40 @@
 // These tests break each rule on purpose. The mutations never do, so nothing else would notice if
 // a rule were weakened or removed.
+import ../share/terms { Kind, Review }
+import ./fixtures
 
-// Ann works for Acme, and Bo for Bolt.
+// Ann works for Acme, which has all the policies, and Bo for Bolt.
 fn sample_state() -> State {
   var sample = State {}
   sample.companies.put("acme", Company { name: "Acme", trade: "" })
   sample.companies.put("bolt", Company { name: "Bolt", trade: "" })
   sample.employers.put("ann", "acme")
   sample.employers.put("bo", "bolt")
+  put_policy(edit sample, "verified", review: :verified)
+  put_policy(edit sample, "waiting")
+  put_policy(edit sample, "base")
+  put_policy(edit sample, "umbrella", kind: :umbrella("base"))
   sample
+}
+
+// Saves a policy without any of the mutations' checks.
+fn put_policy(
+  edit db: State,
+  id: Str,
+  owner: Str = "acme",
+  limit: Int = 100,
+  kind: Kind = :ordinary,
+  review: Review = :waiting,
+) {
+  earlier = db.policies.get(id).map(row => inside(row))
+  policy = Policy {
+    terms: fixtures.terms(id, "2027-01-01 2027-12-31", limit, kind),
+    review,
+    was_verified: review is :verified or earlier?.was_verified == true,
+    revision: (earlier?.revision else 0) + 1,
+  }
+
+  db.policies.put(id, Private(owner, policy))
 }
 
 // Whether the rules let this user make this edit. Only "office" is in the office.
@@ -39,4 +65,50 @@ test "only the office says who works for a subcontractor" {
   expect is_only_for_office(db => db.employers.put("ann", "bolt"))
   expect is_only_for_office(db => db.employers.put("cy", "acme"))
   expect is_only_for_office(db => db.employers.remove("bo"))
+}
+
+test "a subcontractor never changes another's policy" {
+  (user_id, id) = (each("ann", "bo", "stranger"), each("waiting", "new"))
+  expect is_allowed(user_id, db => put_policy(edit db, id, limit: 5)) == (user_id == "ann")
+  expect is_allowed(user_id, db => db.policies.remove("waiting")) == (user_id == "ann")
+}
+
+test "a policy never moves to another subcontractor" {
+  expect not is_allowed("office", db => put_policy(edit db, "waiting", owner: "bolt"))
+}
+
+test "only the office verifies a policy or sends it back" {
+  review = each(Review.verified, Review.sent_back("No."))
+  expect is_only_for_office(db => put_policy(edit db, "waiting", review: review))
+}
+
+test "editing a policy removes its verification, whoever edits it" {
+  user_id = each("ann", "office")
+  expect is_allowed(user_id, db => put_policy(edit db, "verified", limit: 500))
+  expect not is_allowed(
+    user_id,
+    db => put_policy(edit db, "verified", limit: 500, review: :verified),
+  )
+  expect not is_allowed(user_id, db => put_policy(edit db, "new", review: :verified))
+}
+
+test "only the office deletes a policy that has been verified, or forgets that it was" {
+  expect is_only_for_office(db => db.policies.remove("verified"))
+  expect is_only_for_office(db => {
+    put_policy(edit db, "verified")
+    policy = inside(db.policies.get("verified") else never)
+    db.policies.put("verified", Private("acme", Policy { ..policy, was_verified: false }))
+  })
+}
+
+test "an umbrella sits on an ordinary policy of the same subcontractor" {
+  expect is_allowed("ann", db => put_policy(edit db, "new", kind: :umbrella("base")))
+  expect not is_allowed("bo", db => put_policy(edit db, "new", "bolt", kind: :umbrella("base")))
+  underlying = each("gone", "umbrella", "waiting")
+  expect not is_allowed("ann", db => put_policy(edit db, "waiting", kind: :umbrella(underlying)))
+}
+
+test "a policy under an umbrella stays, and stays ordinary" {
+  expect not is_allowed("office", db => db.policies.remove("base"))
+  expect not is_allowed("office", db => put_policy(edit db, "base", kind: :umbrella("waiting")))
 }

@@ -1,0 +1,38 @@
+// The rows that the server saves, and their indexes. A form shows the message after each `where`.
+import unicode
+import server/private_rows { Private }
+import server/store
+import ../share/terms { Review, Terms }
+
+pub type Name = Text
+  where not it.is_blank() and it.char_count() <= 100, "Enter a name of up to 100 characters."
+
+pub type Trade = Text where it.char_count() <= 60, "Keep the trade to 60 characters."
+
+// A subcontractor. It can have jobs and policies before any of its people has an account.
+pub data Company { name: Name, trade: Trade }
+
+pub data CompanyIndexes { name: store.Index<Text> }
+
+pub CompanyIndexes is store.Indexes<Text, Company> {
+  fn add_keys(edit self, _id: Text, company: Company) {
+    @name.add_unique(unicode.name_key(company.name))
+  }
+}
+
+// `revision` goes up with each change. `was_verified` stays true through later edits.
+pub data Policy {
+  terms: Terms,
+  review: Review = :waiting,
+  was_verified: Bool = false,
+  revision: Int = 1,
+} where was_verified or review is not :verified
+
+pub data PolicyIndexes { company: store.Index<Text>, underlying: store.Index<Text> }
+
+pub PolicyIndexes is store.Indexes<Text, Private<Policy>> {
+  fn add_keys(edit self, _id: Text, stored: Private<Policy>) {
+    @company.add(stored.owner)
+    if stored.read_for_index(@underlying).terms.kind is :umbrella(id) { @underlying.add(id) }
+  }
+}
