@@ -3,6 +3,7 @@
 import calls
 import server/backend { User }
 import server/private_rows { Private }
+import ./records { Company, Policy }
 import ./roles { Role }
 import ./state { State }
 
@@ -23,4 +24,42 @@ pub fn open<T>(db: State, user: User, stored: Private<T>) -> read T? {
 
   if not acts_for(db, user, stored.owner) { return none }
   stored.read(private_rows.read_as(stored.owner))
+}
+
+// A private row that has been opened, with its key and its owner.
+pub data Filed<T> { id: Text, company_id: Text, row: T }
+
+// ## Companies
+// Here and below, another company's row gets the same answer as one that doesn't exist.
+
+pub fn company_ids(db: State, user: User) -> List<Text> {
+  if roles.is_office(user.role) { return db.companies.all_by(it => it.name).keys() }
+  if db.employers.get(user.id) is some(id) { [id] } else { [] }
+}
+
+pub fn company(db: State, user: User, id: Str) -> Company {
+  if acts_for(db, user, id) and db.companies.get(id) is some(found) { return found }
+  fail calls.not_found("That subcontractor isn't on file, or you aren't linked to it.")
+}
+
+// ## Policies
+// Whoever may see a policy may edit it.
+
+pub fn policy(db: State, user: User, id: Str) -> Filed<Policy> {
+  if db.policies.get(id) is some(stored) and open(db, user, stored) is some(row) {
+    return Filed { id, company_id: stored.owner, row }
+  }
+
+  fail calls.not_found("That policy has been deleted, or isn't yours.")
+}
+
+pub fn policies_of(db: State, user: User, company_id: Str) -> List<Filed<Policy>> {
+  db.policies
+    .all_with_key(it => it.company, company_id)
+    .to_list()
+    .filter_map(((id, stored)) => { Filed { id, company_id, row: try open(db, user, stored) } })
+}
+
+pub fn may_delete(user: User, saved: Policy) -> Bool {
+  roles.is_office(user.role) or not saved.was_verified
 }

@@ -1,9 +1,13 @@
+import calls { Edit }
 import server/access_test { Customer }
-import server/scenarios { anonymous }
+import server/scenarios { TestClient, anonymous }
 import server/two_worlds
 import ./account { joined, signed_in }
+import ./companies { add_company }
+import ./fixtures { all_year, terms_of }
 import ./main { play }
 import ./people { Invitation, invited }
+import ./policy_changes { seen_by, submit_as, verify_now }
 
 // This fails if a user can see or change what's another's, or use what's only for staff. It finds
 // each export by itself.
@@ -46,15 +50,36 @@ const only_for_admins = """
 // This is called for each of two users, on one server. If the test can't make an export work, it
 // prints a line to add here, and a release waits for that.
 fn set_up_users(name: Str) -> Customer {
-  (user, signed_out, admin) = (joined(name), joined("old-{name}"), signed_in("admin"))
+  (signed_out, admin) = (joined("old-{name}"), signed_in("admin"))
+  company_id = add_company(admin, "{name} roofing")
+  ((user, _), (mover, mover_id)) =
+    (invited(name, :member, company_id), invited("moved-{name}", :member, company_id))
+  add_records(admin, user, company_id, name)
   expect signed_out.post("/_calls/sign_out", "").status() == 204
   ((clerk, _), (leaver, leaver_id)) =
     (invited("clerk-{name}", :staff), invited("left-{name}", :staff))
   Customer {
     people: [user],
     staff: [copy admin, copy clerk],  // They may see every user's data.
-    staff_only: ["/_calls/people/*", "/_calls/companies/*"],
+    staff_only: [
+      "/_calls/people/*", "/_calls/companies/*", "/_calls/policy_changes/verify",
+      "/_calls/policy_changes/send_back",
+    ],
     refused: [(signed_out, "/_calls/account/me"), (clerk, only_for_admins)],
-    leavers: [(leaver, admin.new_call(Server.people.set_disabled(leaver_id, true)))],
+    leavers: [
+      (leaver, admin.new_call(Server.people.set_disabled(leaver_id, true))),
+      (
+        mover,
+        admin.new_call(Server.people.set_employer(mover_id, Edit.of(some(company_id), none))),
+      ),
+    ],
   }
+}
+
+fn add_records(office: TestClient, user: TestClient, company_id: Str, name: Str) {
+  ordinary = submit_as(user, company_id, terms_of("GL-{name}", all_year, 100))
+  verify_now(office, ordinary)
+  _ = submit_as(user, company_id, terms_of("UM-{name}", all_year, 200, :umbrella(ordinary)))
+  mistake = submit_as(user, company_id, terms_of("XX-{name}", all_year, 100))
+  user.send(Server.policy_changes.delete(seen_by(user, mistake)))
 }

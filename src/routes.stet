@@ -5,6 +5,8 @@ import ./account
 import ./account_mail
 import ./companies
 import ./people
+import ./policies
+import ./policy_changes
 import ./reset
 import ./state { database }
 
@@ -20,6 +22,8 @@ pub fn add(edit router: backend.Router) {
   account.add_routes(edit router)
   companies.add_routes(edit router)
   people.add_routes(edit router)
+  policies.add_routes(edit router)
+  policy_changes.add_routes(edit router)
   reset.add_routes(edit router)
   backend.add_sign_out(edit router, database)
   router.background(() => account_mail.send_codes(database))

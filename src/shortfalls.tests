@@ -2,10 +2,10 @@
 // those rules to the brief and the calendar.
 import ../share/terms { Kind }
 import ./coverage { Insurance }
-import ./fixtures { period }
+import ./fixtures { all_year, period }
 
 fn verified(id: Str, dates: Str, limit: Dollars, kind: Kind = :ordinary) -> Insurance {
-  Insurance { terms: fixtures.terms(id, dates, limit, kind), is_verified: true }
+  Insurance { terms: fixtures.terms_of(id, dates, limit, kind), is_verified: true }
 }
 
 // For a job that needs $100. Each policy's id is its number.
@@ -17,8 +17,6 @@ fn gaps(policies: [Insurance], job: Str = "2027-03-01 2027-03-31") -> List<Text>
     "{first} {last} {gap.missing}"
   })
 }
-
-const all_year = "2027-01-01 2027-12-31"
 
 test "with no verified policy, the whole job is short by the whole amount" {
   expect gaps([]) == ["2027-03-01 2027-03-31 100"]

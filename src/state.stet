@@ -101,14 +101,16 @@ pub State is saved_state.Stored {
   // These hold of all the rows, so a new release also tests them on those that it starts with.
   fn invariants(before: State, after: State, edit checks: saved_state.Checks) {
     policies = after.policies
-    have_underlying = policies.all_changes(before.policies, (_, _, new_row) => {
-      row = new_row else return true
-      :umbrella(id) = inside(row).terms.kind else return true
-      policies.get(id) is some(underlying)
-        and underlying.owner == row.owner
-        and is_ordinary(underlying)
-    })
-
+    have_underlying = policies.all_new_values(
+      before.policies,
+      row => (row.owner, inside(row).terms.kind),
+      ((owner, kind)) => {
+        :umbrella(id) = kind else return true
+        policies.get(id) is some(underlying)
+          and underlying.owner == owner
+          and is_ordinary(underlying)
+      },
+    )
     kept_underlying = checks.keeps_rule(
       "an umbrella sits on an ordinary policy of the same subcontractor",
       have_underlying,
@@ -116,9 +118,8 @@ pub State is saved_state.Stored {
     proved require kept_underlying
 
     underlying_stay = policies.all_changes(before.policies, (id, old_row, new_row) => {
-      old_row is none
-        or (new_row is some(row) and is_ordinary(row))
-        or not after.has_umbrella_over(id)
+      if not is_ordinary(old_row else return true) { return true }
+      (new_row is some(row) and is_ordinary(row)) or not after.has_umbrella_over(id)
     })
 
     kept_ordinary =

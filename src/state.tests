@@ -28,7 +28,7 @@ fn put_policy(
 ) {
   earlier = db.policies.get(id).map(row => inside(row))
   policy = Policy {
-    terms: fixtures.terms(id, "2027-01-01 2027-12-31", limit, kind),
+    terms: fixtures.terms_of(id, fixtures.all_year, limit, kind),
     review,
     was_verified: review is :verified or earlier?.was_verified == true,
     revision: (earlier?.revision else 0) + 1,

@@ -1,0 +1,72 @@
+// Policies as the page shows them. policy_changes.stet has the mutations.
+import server/backend { User }
+import ../share/period { Days }
+import ../share/terms { Review, Terms }
+import ./access { Filed }
+import ./companies { CompanyRef }
+import ./coverage { Insurance, Portfolio }
+import ./records { Policy }
+import ./state { State }
+
+// `counted` is the days on which it adds to the coverage.
+pub data ListedPolicy {
+  key id: Text,
+  revision: Int,
+  company: CompanyRef,
+  terms: Terms,
+  review: Review,
+  underlying: Underlying?,
+  counted: Days?,
+}
+
+pub data Underlying { id: Text, number: Text, is_verified: Bool }
+
+pub data PolicyPage { policy: ListedPolicy, umbrellas: List<ListedPolicy>, may_delete: Bool }
+
+export query list(user: User, db: State) -> List<ListedPolicy> {
+  access.company_ids(db, user).flat_map(id => describe_all(db, access.policies_of(db, user, id)))
+}
+
+export query one(user: User, db: State, id: Text) -> PolicyPage {
+  filed = access.policy(db, user, id)
+  on_file = access.policies_of(db, user, filed.company_id)
+  PolicyPage {
+    policy: describe(db, filed, portfolio_of(on_file)),
+    umbrellas: describe_all(db, on_file).filter(other => other.underlying?.id == id),
+    may_delete: access.may_delete(user, filed.row),
+  }
+}
+
+pub fn portfolio_of(on_file: [Filed<Policy>]) -> Portfolio {
+  Map.of(on_file, filed => {
+    (filed.id, Insurance { terms: filed.row.terms, is_verified: filed.row.review is :verified })
+  })
+}
+
+// `on_file` is all of one company's policies.
+pub fn describe_all(db: State, on_file: [Filed<Policy>]) -> List<ListedPolicy> {
+  portfolio = portfolio_of(on_file)
+  on_file.map(filed => describe(db, filed, portfolio))
+}
+
+fn describe(db: State, filed: Filed<Policy>, portfolio: Portfolio) -> ListedPolicy {
+  Policy { terms, review, revision, .. } = filed.row
+  ListedPolicy {
+    id: filed.id,
+    revision,
+    company: companies.ref_to(db, filed.company_id),
+    terms,
+    review,
+    underlying: underlying_of(terms, portfolio),
+    counted: coverage.counted_days(portfolio, Insurance {
+      terms,
+      is_verified: review is :verified,
+    }),
+  }
+}
+
+fn underlying_of(terms: Terms, portfolio: Portfolio) -> Underlying? {
+  id = try terms.underlying_id()
+  underlying = try portfolio.get(id)
+  Underlying { id, number: underlying.terms.number, is_verified: underlying.is_verified }
+}

@@ -1,0 +1,126 @@
+import server/scenarios { TestClient }
+import ../share/amount { Amount }
+import ../share/terms { Review }
+import ./crew { Crew }
+import ./fixtures { all_year, period, terms_of }
+import ./main { play }
+import ./policies
+
+with scenarios
+
+pub fn submit_as(client: TestClient, company_id: Str, submitted: Terms) -> Text {
+  client.send(Server.policy_changes.submit(company_id, submitted))
+}
+
+pub fn seen_by(client: TestClient, id: Str) -> Seen<Version> {
+  Seen.of(Version { id, revision: client.send(Server.policies.one(id)).policy.revision })
+}
+
+pub fn verify_now(office: TestClient, id: Str) {
+  office.send(Server.policy_changes.verify(seen_by(office, id)))
+}
+
+pub fn add_verified(office: TestClient, company_id: Str, submitted: Terms) -> Text {
+  id = submit_as(office, company_id, submitted)
+  verify_now(office, id)
+  id
+}
+
+pub fn edit_as(client: TestClient, id: Str, edited: Terms) {
+  saved = client.send(Server.policies.one(id)).policy.terms
+  _ = client.send(Server.policy_changes.update(id, Edit.of(saved, edited)))
+}
+
+pub fn review_of(client: TestClient, id: Str) -> Review {
+  client.send(Server.policies.one(id)).policy.review
+}
+
+test "editing any of a policy's terms removes its verification, and saving them unchanged doesn't" {
+  play(() => {
+    Crew { office, ann, acme, .. } = Crew()
+    (base, original) =
+      (submit_as(ann, acme, terms_of("GL-0", all_year, 100)), terms_of("GL-1", all_year, 100))
+    id = add_verified(office, acme, original)
+    edits = [
+      Terms { ..original, insurer: "Harbor" },
+      Terms { ..original, number: "GL-2" },
+      Terms { ..original, kind: :umbrella(base) },
+      Terms { ..original, period: period("2027-01-01 2028-01-01") },
+      Terms { ..original, limit: Amount { dollars: 99 } },
+    ]
+    for edited in edits {
+      edit_as(ann, id, original)
+      expect review_of(ann, id) is :verified
+      edit_as(ann, id, edited)
+      expect review_of(ann, id) is :waiting
+      verify_now(office, id)
+      edit_as(office, id, original)
+      expect review_of(ann, id) is :waiting
+      verify_now(office, id)
+    }
+  })
+}
+
+test "a subcontractor can't review their own policy, or touch another's" {
+  play(() => {
+    Crew { ann, bo, acme, .. } = Crew()
+    original = terms_of("GL-1", all_year, 100)
+    id = submit_as(ann, acme, original)
+    seen = seen_by(ann, id)
+    expect ann.send(Server.policy_changes.verify(seen)) fails e and e.kind is :forbidden
+    expect ann.send(Server.policy_changes.send_back(seen, "No.")) fails e and e.kind is :forbidden
+
+    expect bo.send(Server.policies.list()).is_empty()
+    expect bo.send(Server.policies.one(id)) fails e and e.kind is :not_found
+    expect bo.send(Server.policy_changes.update(id, Edit.of(original, original))) fails e
+      and e.kind is :not_found
+    expect bo.send(Server.policy_changes.delete(seen)) fails e and e.kind is :not_found
+    expect submit_as(bo, acme, terms_of("GL-2", all_year, 100)) fails e and e.kind is :not_found
+  })
+}
+
+test "a policy isn't verified if it has changed since the office saw it" {
+  play(() => {
+    Crew { office, ann, acme, .. } = Crew()
+    id = submit_as(ann, acme, terms_of("GL-1", all_year, 100))
+    seen = seen_by(office, id)
+    edit_as(ann, id, terms_of("GL-1", all_year, 9_000))
+    expect office.send(Server.policy_changes.verify(seen)) fails e
+      and e.message.contains("has changed since you saw it")
+    expect review_of(ann, id) is :waiting
+  })
+}
+
+test "only the office deletes a policy that has been verified, even after an edit" {
+  play(() => {
+    Crew { office, ann, acme, .. } = Crew()
+    mistake = submit_as(ann, acme, terms_of("GL-0", all_year, 100))
+    ann.send(Server.policy_changes.delete(seen_by(ann, mistake)))
+
+    id = add_verified(office, acme, terms_of("GL-1", all_year, 100))
+    edit_as(ann, id, terms_of("GL-1", all_year, 200))
+    deleting = Server.policy_changes.delete(seen_by(ann, id))
+    expect ann.send(deleting) fails e and e.kind is :forbidden
+    office.send(deleting)
+    expect ann.send(Server.policies.list()).is_empty()
+  })
+}
+
+test "an umbrella needs an ordinary policy of the same subcontractor, which then has to stay" {
+  play(() => {
+    Crew { office, ann, bo, acme, bolt } = Crew()
+    base = submit_as(ann, acme, terms_of("GL-1", all_year, 100))
+    spare = submit_as(ann, acme, terms_of("GL-2", all_year, 100))
+    umbrella = submit_as(ann, acme, terms_of("UM-1", all_year, 100, :umbrella(base)))
+    bolts = submit_as(bo, bolt, terms_of("GL-3", all_year, 100))
+    for wrong in [umbrella, bolts, copy spare, "gone"] {
+      expect edit_as(office, spare, terms_of("GL-2", all_year, 100, :umbrella(wrong))) fails e
+        and e.message.starts_with("Choose one of this subcontractor's ordinary policies")
+    }
+
+    expect edit_as(ann, base, terms_of("GL-1", all_year, 100, :umbrella(spare))) fails e
+      and e.message.starts_with("An umbrella sits on")
+    expect office.send(Server.policy_changes.delete(seen_by(ann, base))) fails e
+      and e.message.starts_with("An umbrella sits on")
+  })
+}
