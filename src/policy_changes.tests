@@ -124,3 +124,15 @@ test "an umbrella needs an ordinary policy of the same subcontractor, which then
       and e.message.starts_with("An umbrella sits on")
   })
 }
+
+test "a policy can't be put on file twice, by submitting or by editing, but another company's number is free" {
+  play(() => {
+    Crew { ann, bo, acme, bolt, .. } = Crew()
+    original = terms_of("GL-1", all_year, 100)
+    _ = (submit_as(bo, bolt, original), submit_as(ann, acme, original))
+    expect submit_as(ann, acme, original) fails e and e.message.contains("already on file")
+    other = submit_as(ann, acme, terms_of("GL-2", all_year, 100))
+    expect edit_as(ann, other, original) fails e and e.message.contains("already on file")
+    expect ann.send(Server.policies.list()).map(policy => policy.terms.number) == ["GL-1", "GL-2"]
+  })
+}

@@ -4,6 +4,7 @@ import server/members
 import server/private_rows { Private }
 import server/saved_state
 import server/store
+import ./duplicates
 import ./records { Company, CompanyIndexes, Name, Policy, PolicyIndexes }
 import ./roles { Role }
 
@@ -96,6 +97,14 @@ pub State is saved_state.Stored {
       is_office or verified_stay,
     )
     proved require kept_verified
+
+    // The mutations leave this test to the rule, so it has a message, and isn't proved.
+    count_once = policies.all_new_values(
+      before.policies,
+      row => (row.owner, inside(row).terms),
+      ((owner, _)) => not after.has_duplicates(owner),
+    )
+    tx.guard_rule("no policy counts twice", count_once, message: duplicates.refusal)
   }
 
   // These hold of all the rows, so a new release also tests them on those that it starts with.
@@ -130,6 +139,11 @@ pub State is saved_state.Stored {
 
 pub fn State.has_umbrella_over(self, policy_id: Str) -> Bool {
   @policies.count_by(it => it.underlying, policy_id) > 0
+}
+
+fn State.has_duplicates(self, company_id: Str) -> Bool {
+  rows = @policies.all_with_key(it => it.company, company_id).to_list()
+  duplicates.has_any(Map.of(rows, ((id, row)) => (id, inside(row).terms)))
 }
 
 // The rules see every company's rows. A claim in main.stet keeps other code from using this.
