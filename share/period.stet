@@ -17,6 +17,10 @@ pub fn Period.days(self) -> Days {
   Days { first: @first_day.day_number(), last: @last_day.day_number() }
 }
 
+pub fn Period.overlaps(self, other: Period) -> Bool {
+  @days().shared_with(other.days()) is not none
+}
+
 pub fn Days.count(self) -> Int { Int(@last) - @first + 1 }
 
 pub fn Days.has(self, day: DayNumber) -> Bool { @first <= day <= @last }

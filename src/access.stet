@@ -3,7 +3,7 @@
 import calls
 import server/backend { User }
 import server/private_rows { Private }
-import ./records { Company, Policy }
+import ./records { Company, Job, Policy }
 import ./roles { Role }
 import ./state { State }
 
@@ -29,6 +29,10 @@ pub fn open<T>(db: State, user: User, stored: Private<T>) -> read T? {
 // A private row that has been opened, with its key and its owner.
 pub data Filed<T> { id: Text, company_id: Text, row: T }
 
+fn opened<T: Copy + Owned>(db: State, user: User, id: Str, stored: Private<T>) -> Filed<T>? {
+  Filed { id, company_id: stored.owner, row: try open(db, user, stored) }
+}
+
 // ## Companies
 // Here and below, another company's row gets the same answer as one that doesn't exist.
 
@@ -42,22 +46,35 @@ pub fn company(db: State, user: User, id: Str) -> Company {
   fail calls.not_found("That subcontractor isn't on file, or you aren't linked to it.")
 }
 
+// ## Jobs
+
+pub fn job(db: State, user: User, id: Str) -> Filed<Job> {
+  if db.jobs.get(id) is some(stored) and opened(db, user, id, stored) is some(filed) {
+    return filed
+  }
+
+  fail calls.not_found("That job has been deleted, or isn't yours.")
+}
+
+pub fn jobs_of(db: State, user: User, company_id: Str) -> List<Filed<Job>> {
+  rows = db.jobs.all_with_key(it => it.company, company_id).to_list()
+  rows.filter_map(((id, stored)) => opened(db, user, id, stored))
+}
+
 // ## Policies
 // Whoever may see a policy may edit it.
 
 pub fn policy(db: State, user: User, id: Str) -> Filed<Policy> {
-  if db.policies.get(id) is some(stored) and open(db, user, stored) is some(row) {
-    return Filed { id, company_id: stored.owner, row }
+  if db.policies.get(id) is some(stored) and opened(db, user, id, stored) is some(filed) {
+    return filed
   }
 
   fail calls.not_found("That policy has been deleted, or isn't yours.")
 }
 
 pub fn policies_of(db: State, user: User, company_id: Str) -> List<Filed<Policy>> {
-  db.policies
-    .all_with_key(it => it.company, company_id)
-    .to_list()
-    .filter_map(((id, stored)) => { Filed { id, company_id, row: try open(db, user, stored) } })
+  rows = db.policies.all_with_key(it => it.company, company_id).to_list()
+  rows.filter_map(((id, stored)) => opened(db, user, id, stored))
 }
 
 pub fn may_delete(user: User, saved: Policy) -> Bool {

@@ -5,6 +5,7 @@ import server/two_worlds
 import ./account { joined, signed_in }
 import ./companies { add_company }
 import ./fixtures { all_year, terms_of }
+import ./jobs { add_job }
 import ./main { play }
 import ./people { Invitation, invited }
 import ./policy_changes { seen_by, submit_as, verify_now }
@@ -62,8 +63,8 @@ fn set_up_users(name: Str) -> Customer {
     people: [user],
     staff: [copy admin, copy clerk],  // They may see every user's data.
     staff_only: [
-      "/_calls/people/*", "/_calls/companies/*", "/_calls/policy_changes/verify",
-      "/_calls/policy_changes/send_back",
+      "/_calls/people/*", "/_calls/companies/*", "/_calls/jobs/add", "/_calls/jobs/update",
+      "/_calls/jobs/delete", "/_calls/policy_changes/verify", "/_calls/policy_changes/send_back",
     ],
     refused: [(signed_out, "/_calls/account/me"), (clerk, only_for_admins)],
     leavers: [
@@ -77,6 +78,7 @@ fn set_up_users(name: Str) -> Customer {
 }
 
 fn add_records(office: TestClient, user: TestClient, company_id: Str, name: Str) {
+  _ = add_job(office, company_id, "{name} house", all_year, 500)
   ordinary = submit_as(user, company_id, terms_of("GL-{name}", all_year, 100))
   verify_now(office, ordinary)
   _ = submit_as(user, company_id, terms_of("UM-{name}", all_year, 200, :umbrella(ordinary)))

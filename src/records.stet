@@ -2,6 +2,8 @@
 import unicode
 import server/private_rows { Private }
 import server/store
+import ../share/amount { Amount }
+import ../share/period { Period }
 import ../share/terms { Review, Terms }
 
 pub type Name = Text
@@ -18,6 +20,16 @@ pub CompanyIndexes is store.Indexes<Text, Company> {
   fn add_keys(edit self, _id: Text, company: Company) {
     @name.add_unique(unicode.name_key(company.name))
   }
+}
+
+pub type Site = Text where it.char_count() <= 200, "Keep the site to 200 characters."
+
+pub data Job { name: Name, site: Site, period: Period, required: Amount }
+
+pub data JobIndexes { company: store.Index<Text> }
+
+pub JobIndexes is store.Indexes<Text, Private<Job>> {
+  fn add_keys(edit self, _id: Text, stored: Private<Job>) { @company.add(stored.owner) }
 }
 
 // `revision` goes up with each change. `was_verified` stays true through later edits.

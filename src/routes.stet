@@ -4,6 +4,7 @@ import server/http
 import ./account
 import ./account_mail
 import ./companies
+import ./jobs
 import ./people
 import ./policies
 import ./policy_changes
@@ -21,6 +22,7 @@ pub fn config() -> http.Config {
 pub fn add(edit router: backend.Router) {
   account.add_routes(edit router)
   companies.add_routes(edit router)
+  jobs.add_routes(edit router)
   people.add_routes(edit router)
   policies.add_routes(edit router)
   policy_changes.add_routes(edit router)

@@ -5,7 +5,7 @@ import server/private_rows { Private }
 import server/saved_state
 import server/store
 import ./duplicates
-import ./records { Company, CompanyIndexes, Name, Policy, PolicyIndexes }
+import ./records { Company, CompanyIndexes, Job, JobIndexes, Name, Policy, PolicyIndexes }
 import ./roles { Role }
 
 // The owner of each private row is a company. access.stet says who may look inside.
@@ -16,6 +16,7 @@ pub type State {
 
   // The id of the company that each user works for, by user id.
   pub employers: store.Table<Text, Text> = store.Table(),
+  pub jobs: store.Table<Text, Private<Job>, store.InMemory, JobIndexes> = store.Table(),
   pub policies: store.Table<Text, Private<Policy>, store.InMemory, PolicyIndexes> = store.Table(),
 }
 
@@ -42,7 +43,7 @@ pub State is saved_state.Stored {
   // This runs after every change, whichever mutation, job or sign-up made it. If a rule is broken,
   // nothing is saved. Each one that has a `proved require` is also proved for every mutation.
   fn rules(before: State, after: State, edit tx: saved_state.Tx) {
-    State { names, companies, employers, policies } = after
+    State { names, companies, employers, jobs, policies } = after
     is_office = roles.is_office(tx.role)
 
     only_own_name = names.all_changes(before.names, (member_id, _, _) => member_id == tx.user_id)
@@ -50,8 +51,9 @@ pub State is saved_state.Stored {
 
     leaves_office_records = companies.all_changes(before.companies, (_, _, _) => false)
       and employers.all_changes(before.employers, (_, _, _) => false)
+      and jobs.all_changes(before.jobs, (_, _, _) => false)
     kept_office_records = tx.keeps_rule(
-      "only the office changes a subcontractor or who works for it",
+      "only the office changes a subcontractor, who works for it, or a job",
       is_office or leaves_office_records,
     )
     proved require kept_office_records

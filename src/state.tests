@@ -1,5 +1,6 @@
 // These tests break each rule on purpose. The mutations never do, so nothing else would notice if
 // a rule were weakened or removed.
+import ../share/amount { Amount }
 import ../share/terms { Kind, Review }
 import ./fixtures
 
@@ -10,11 +11,22 @@ fn sample_state() -> State {
   sample.companies.put("bolt", Company { name: "Bolt", trade: "" })
   sample.employers.put("ann", "acme")
   sample.employers.put("bo", "bolt")
+  put_job(edit sample, "roof", 100)
   put_policy(edit sample, "verified", review: :verified)
   put_policy(edit sample, "waiting")
   put_policy(edit sample, "base")
   put_policy(edit sample, "umbrella", kind: :umbrella("base"))
   sample
+}
+
+fn put_job(edit db: State, id: Str, dollars: Int) {
+  period = fixtures.period(fixtures.all_year)
+  db.jobs.put(id, Private("acme", Job {
+    name: "Roof",
+    site: "",
+    period,
+    required: Amount { dollars },
+  }))
 }
 
 // Saves a policy without any of the mutations' checks.
@@ -65,6 +77,12 @@ test "only the office says who works for a subcontractor" {
   expect is_only_for_office(db => db.employers.put("ann", "bolt"))
   expect is_only_for_office(db => db.employers.put("cy", "acme"))
   expect is_only_for_office(db => db.employers.remove("bo"))
+}
+
+test "only the office changes a job" {
+  id = each("roof", "new")
+  expect is_only_for_office(db => put_job(edit db, id, 1))
+  expect is_only_for_office(db => db.jobs.remove("roof"))
 }
 
 test "a subcontractor never changes another's policy" {

@@ -1,0 +1,96 @@
+// Jobs and their shortfalls. Those are worked out for each query, so they're never out of date.
+import calls { Edit, Seen }
+import server/backend { Tx, User }
+import server/private_rows { Private }
+import ../share/amount { Amount }
+import ../share/period { Period }
+import ./access { Filed }
+import ./companies { CompanyRef }
+import ./coverage { Portfolio }
+import ./policies { ListedPolicy, portfolio_of }
+import ./records { Job, Name, Site }
+import ./shortfalls { Shortfall }
+import ./state { State }
+
+// What the office enters. A form has no company until one is picked, but a saved job always does.
+pub data JobDetails { name: Name, site: Site, company_id: Text?, period: Period, required: Amount }
+
+pub data SavedJob { id: Text, details: JobDetails }
+
+pub data ListedJob {
+  key id: Text,
+  details: JobDetails,
+  company: CompanyRef,
+  shortfalls: List<Shortfall>,
+}
+
+// `policies` has those that share a day with the job, whether or not they count.
+pub data JobPage { job: ListedJob, policies: List<ListedPolicy> }
+
+export query list(user: User, db: State) -> List<ListedJob> {
+  access.company_ids(db, user).flat_map(company_id => {
+    portfolio = portfolio_of(access.policies_of(db, user, company_id))
+    access.jobs_of(db, user, company_id).map(filed => describe(db, filed, portfolio))
+  })
+}
+
+export query one(user: User, db: State, id: Text) -> JobPage {
+  filed = access.job(db, user, id)
+  on_file = access.policies_of(db, user, filed.company_id)
+  JobPage {
+    job: describe(db, filed, portfolio_of(on_file)),
+    policies: policies.describe_all(db, on_file)
+      .filter(policy => policy.terms.period.overlaps(filed.row.period)),
+  }
+}
+
+export mutation add(user: User, edit db: State, edit tx: Tx, details: JobDetails) -> Text {
+  access.check_office(user)
+  id = tx.new_id()
+  save(edit db, id, details)
+  id
+}
+
+export mutation update(
+  user: User,
+  edit db: State,
+  id: Text,
+  change: Edit<JobDetails>,
+) -> JobDetails {
+  access.check_office(user)
+  details = change.over(details_of(access.job(db, user, id)))
+  save(edit db, id, details)
+  details
+}
+
+export mutation delete(user: User, edit db: State, seen: Seen<SavedJob>) {
+  access.check_office(user)
+  filed = access.job(db, user, seen.value.id)
+  seen.check_unchanged(SavedJob { id: filed.id, details: details_of(filed) })
+  db.jobs.remove(filed.id)
+}
+
+fn save(edit db: State, id: Str, details: JobDetails) {
+  JobDetails { name, site, company_id, period, required } = details
+  owner = company_id else fail calls.invalid("Choose a subcontractor.", field: "company_id")
+  _ = companies.find(db, owner)
+  db.jobs.put(id, Private(owner, Job { name, site, period, required }))
+}
+
+fn details_of(filed: Filed<Job>) -> JobDetails {
+  Job { name, site, period, required } = filed.row
+  JobDetails { name, site, company_id: filed.company_id, period, required }
+}
+
+fn describe(db: State, filed: Filed<Job>, portfolio: Portfolio) -> ListedJob {
+  ListedJob {
+    id: filed.id,
+    details: details_of(filed),
+    company: companies.ref_to(db, filed.company_id),
+    shortfalls: shortfalls_of(filed.row, portfolio),
+  }
+}
+
+fn shortfalls_of(job: Job, portfolio: Portfolio) -> List<Shortfall> {
+  shortfalls.find(job.period.days(), job.required.dollars, portfolio)
+}
