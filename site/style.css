@@ -8,6 +8,8 @@
 .account a { overflow: hidden; color: inherit; text-decoration: none; text-overflow: ellipsis; white-space: nowrap }
 .account button { flex: none }
 .short-form { max-width: 28rem }
+.side-by-side { display: grid; grid-template-columns: repeat(2, minmax(0, 1fr)); gap: 1rem }
+h1 .badge { vertical-align: middle }
 .two-lines { display: grid; justify-items: start; gap: 0.125rem }
 .two-lines small { color: var(--muted-foreground); font-weight: 400 }
 

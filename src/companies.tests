@@ -11,7 +11,7 @@ pub fn add_company(office: TestClient, name: Str, trade: Str = "") -> Text {
 
 test "the office adds subcontractors, but not two with one name" with test_tabs {
   play(() => {
-    tab = signed_in("admin").open_tab("/")
+    tab = signed_in("admin").open_tab("/subcontractors")
     for name in ["Bolt Electric", "Acme Roofing", " acme roofing"] {
       tab.click("Add a subcontractor")
       tab.type("Company name", name)

@@ -1,4 +1,6 @@
-import server/scenarios { TestClient }
+import test_tabs { BrowserTab, css }
+import server/scenarios { TestClient, wait }
+import ./account { joined }
 import ./crew { Crew }
 import ./fixtures { all_year, terms_of }
 import ./main { play }
@@ -86,5 +88,98 @@ test "a job needs a subcontractor that's on file" {
   play(() => {
     expect add_job(Crew().office, "gone", "Roof", all_year, 1) fails e
       and e.message == "That subcontractor isn't on file."
+  })
+}
+
+// ## Through the page
+
+pub fn rows_in(tab: BrowserTab, table: Str, width: Int) -> List<Text> {
+  tab.texts(css("{table} tbody tr > *"))
+    .filter(cell => not cell.is_empty())
+    .chunks(width)
+    .map(cells => cells.join(" | "))
+}
+
+test "the office adds a job, has its mistakes explained, and then edits and deletes it"
+    with test_tabs {
+  play(() => {
+    tab = Crew().office.open_tab("/")
+    tab.click("Add a job")
+    tab.type("Job name", "Roof")
+    tab.type("First day", "2027-04-10")
+    tab.type("Last day", "2027-04-09")
+    tab.type("Required coverage", "2,000,00")
+    tab.click("Add")
+    expect tab.has_text(css("dialog"), "whole dollars, such as $1,000,000")
+    tab.type("Required coverage", "2,000,000")
+    tab.click("Add")
+    expect tab.has_text(css("dialog"), "The last day can't be before the first.")
+    tab.type("Last day", "2027-04-19")
+    tab.click("Add")
+    expect tab.is_visible("Choose a subcontractor.")
+    tab.type("Done by", "Acme")
+    tab.click("Add")
+    expect tab.is_visible("Acme · Apr 10, 2027 – Apr 19, 2027")
+
+    tab.click("Edit")
+    tab.type("Last day", "2027-04-10")
+    tab.click("Save")
+    expect tab.texts(css(".stats dd")) == ["$2,000,000", "1", "1", "$2,000,000"]
+    tab.click("Delete")
+    tab.click("Delete the job")
+    expect tab.is_visible("No jobs are under way or coming up.")
+  })
+}
+
+test "a job's screen lists each stretch, with the amount that's missing" with test_tabs {
+  play(() => {
+    Crew { office, ann, acme, .. } = Crew()
+    id = add_job(office, acme, "Roof", "2027-02-20 2027-03-31", 3_000)
+    _ = add_verified(office, acme, terms_of("GL-1", "2027-02-22 2027-03-10", 1_000))
+    _ = add_verified(office, acme, terms_of("GL-2", "2027-03-11 2027-03-30", 2_500))
+    _ = add_verified(office, acme, terms_of("GL-3", all_year, 500))
+    tab = ann.open_tab("/jobs/{id}")
+    expect tab.texts(css(".stats dd")) == ["$3,000", "40", "20", "$2,500"]
+    expect rows_in(tab, ".gap-table", 5) == [
+      "Feb 20, 2027 | Feb 21, 2027 | 2 | $2,500 | Was short",
+      "Feb 22, 2027 | Mar 10, 2027 | 17 | $1,500 | Short today",
+      "Mar 31, 2027 | Mar 31, 2027 | 1 | $2,500 | Gap ahead",
+    ]
+    expect not tab.is_visible("Edit") and not tab.is_visible("Delete")
+  })
+}
+
+test "the list has the most urgent jobs first, and moves on at midnight" with test_tabs {
+  play(() => {
+    Crew { office, bo, acme, bolt, .. } = Crew()
+    _ = add_verified(office, acme, terms_of("GL-1", "2027-02-01 2027-06-30", 100))
+    _ = add_job(office, acme, "Porch", "2027-03-01 2027-06-30", 100)
+    _ = add_job(office, acme, "Barn", "2027-03-01 2027-07-02", 100)
+    _ = add_job(office, acme, "Shed", "2027-01-29 2027-03-05", 100)
+    _ = add_job(office, bolt, "Panel", "2027-04-01 2027-04-05", 100)
+    _ = add_job(office, bolt, "Meter", "2027-03-01 2027-03-01", 100)
+    _ = add_job(office, bolt, "Lamps", "2027-02-01 2027-02-28", 100)
+    tab = office.open_tab("/")
+    expect tab.texts(css(".stats dd")) == ["5", "1", "2", "1"]
+    expect rows_in(tab, ".job-table", 5) == [
+      "Meter | Bolt | $100 | Mar 1, 2027 | Short today 1 day in all",
+      "Panel | Bolt | $100 | Apr 1, 2027 – Apr 5, 2027 | Gap ahead 5 days in all",
+      "Barn | Acme | $100 | Mar 1, 2027 – Jul 2, 2027 | Gap ahead 2 days in all",
+      "Shed | Acme | $100 | Jan 29, 2027 – Mar 5, 2027 | Was short 3 days in all",
+      "Porch | Acme | $100 | Mar 1, 2027 – Jun 30, 2027 | Fully covered",
+    ]
+    expect bo.open_tab("/").texts(css(".row-link")) == ["Meter", "Panel"]
+
+    wait(15h + 2m)
+    tab.click("Finished")
+    expect tab.texts(css(".row-link")) == ["Lamps", "Meter"]
+    expect tab.texts(css(".stats dd")) == ["4", "0", "2", "1"]
+  })
+}
+
+test "someone who has only joined is told what to do next" with test_tabs {
+  play(() => {
+    tab = joined("cy").open_tab("/")
+    expect tab.has_text(css("main"), "Ask the builder's office to link your account")
   })
 }

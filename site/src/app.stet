@@ -4,6 +4,8 @@ import site
 import ./layout { Doorway }
 import ./account_screen
 import ./companies_screen
+import ./job_screen
+import ./jobs_screen
 import ./people_screen
 import ./reset_screens
 import ./sign_in { SignInForm }

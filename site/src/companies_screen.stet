@@ -5,7 +5,7 @@ import ../../src/companies
 import ./company_forms { NewCompanyDialog }
 import ./layout { Shell }
 
-view CompaniesScreen() at "/" in Shell {
+view CompaniesScreen() at "/subcontractors" in Shell {
   live listed = await Server.companies.list()
   live columns = [column("name", "Subcontractor"), column("trade", "Trade")]
   live table = data_table.table(@listed, company => company.id, @columns)

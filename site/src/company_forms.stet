@@ -4,7 +4,7 @@ import text_search
 import widgets/combobox { Option }
 import widgets/dialog { Dialog }
 import ../../src/companies { CompanyDetails, CompanyRef }
-import ./layout { Field, FormButtons }
+import ./form_parts { Field, FormButtons }
 
 pub view NewCompanyDialog(on.close) {
   var draft = Draft<CompanyDetails>.blank()

@@ -44,8 +44,11 @@ pub view Shell(children: view()) in Layout {
     <header>
       <a class="brand" href="/"><Icon name={icons.hard_hat}/>"Covered"</a>
       <nav>
+        <a href="/" aria-current={if is_in("jobs") { "page" }}>
+          <Icon name={icons.chart_gantt}/>"Jobs"
+        </a>
         if @me.is_office {
-          <a href="/" aria-current={if is_in("") { "page" }}>
+          <a href="/subcontractors" aria-current={if is_in("subcontractors") { "page" }}>
             <Icon name={icons.truck}/>"Subcontractors"
           </a>
           <a href="/people" aria-current={if is_in("people") { "page" }}>
@@ -63,20 +66,4 @@ pub view Shell(children: view()) in Layout {
   </div>
 }
 
-fn is_in(section: Str) -> Bool { (router.segments().first() else "") == section }
-
-// An input and its label. If what's typed is refused, Stet puts the reason after the label, inside
-// the div.
-pub view Field(label: Str, hint: Str = "", ...input) {
-  <div>
-    <label>{label} <input .../></label>
-    if not hint.is_empty() { <small class="muted">{hint}</small> }
-  </div>
-}
-
-pub view FormButtons(submit: Str, on.cancel) {
-  <footer>
-    <button type="button" on.click={on.cancel()}>"Cancel"</button>
-    <button class="primary">{submit}</button>
-  </footer>
-}
+fn is_in(section: Str) -> Bool { (router.segments().first() else "jobs") == section }

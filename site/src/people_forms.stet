@@ -5,7 +5,7 @@ import widgets/toasts
 import ../../src/people { Invitation, Person }
 import ../../src/roles { Role }
 import ./company_forms { CompanyPicker }
-import ./layout { Field, FormButtons }
+import ./form_parts { Field, FormButtons }
 
 pub table role_label(role: Role) -> Str {
   :member => "Subcontractor"

@@ -1,0 +1,54 @@
+// The office's forms for a job.
+import editing { Draft }
+import router
+import widgets/dialog { Dialog }
+import ../../src/jobs { JobDetails, ListedJob }
+import ./company_forms { CompanyPicker }
+import ./form_parts { AmountField, Field, FormButtons, PeriodFields }
+import ../../src/companies { CompanyRef }
+
+pub view NewJobDialog(on.close) {
+  var draft = Draft<JobDetails>.blank()
+
+  <Dialog aria-label="New job" on.close={on.close()}>
+    <form
+      edits={edit @draft}
+      key={1}
+      on.submit={
+        id = await Server.jobs.add(form)
+        router.push("/jobs/{id}")
+      }
+    >
+      <h2>"New job"</h2>
+      <JobFields job={edit @draft}/>
+      <FormButtons submit="Add" on.cancel={on.close()}/>
+    </form>
+  </Dialog>
+}
+
+pub view EditJobDialog(job: ListedJob, on.close) {
+  var draft = Draft.of(job.details)
+
+  <Dialog aria-label="Edit the job" on.close={on.close()}>
+    <form
+      edits={edit @draft}
+      key={job.id}
+      on.submit={
+        await Server.jobs.update(job.id, form)
+        on.close()
+      }
+    >
+      <h2>"Edit the job"</h2>
+      <JobFields job={edit @draft} company={job.company}/>
+      <FormButtons submit="Save" on.cancel={on.close()}/>
+    </form>
+  </Dialog>
+}
+
+view JobFields(edit job: Draft<JobDetails>, company: CompanyRef? = none) {
+  <Field label="Job name" value={edit @job.name} required autofocus/>
+  <Field label="Site" value={edit @job.site} placeholder="Address or project, if you like"/>
+  <CompanyPicker label="Done by" company_id={edit @job.company_id} saved={company}/>
+  <PeriodFields period={edit @job.period}/>
+  <AmountField label="Required coverage" amount={edit @job.required}/>
+}

@@ -1,0 +1,80 @@
+// The first screen: the jobs that the user may see, with the most urgent first.
+import icons { Icon }
+import time { DayNumber }
+import widgets/tabs { Tabs }
+import ../../src/account
+import ../../src/jobs { ListedJob }
+import ./job_forms { NewJobDialog }
+import ./job_table { JobTable }
+import ./layout { Shell }
+import ./standing { Standing, standing_of }
+import ./today
+
+table Shelf | label: Str             | empty: Str {
+  current   | "Current and upcoming" | "No jobs are under way or coming up."
+  finished  | "Finished"             | "No jobs have finished yet."
+}
+
+fn Shelf.has(self, job: ListedJob, day: DayNumber) -> Bool {
+  (self is :finished) == (job.details.period.days().last < day)
+}
+
+view JobsScreen(edit show: Shelf = :current) at "/" in Shell {
+  live me = await Server.account.me()
+  live all = await Server.jobs.list()
+  live current = @all.filter(job => Shelf.current.has(job, today.day))
+  var is_adding = false
+
+  <title>"Jobs"</title>
+  <header>
+    <hgroup>
+      <h1>"Jobs"</h1>
+      <p>{@me.employer?.name else "Each job's insurance, day by day."}</p>
+    </hgroup>
+    if @me.is_office {
+      <button class="primary" on.click={@is_adding = true}>
+        <Icon name={icons.plus}/>"Add a job"
+      </button>
+    }
+  </header>
+  if not @me.is_office and @me.employer is none {
+    <p class="empty">
+      "You've joined. Ask the builder's office to link your account to your company, and its jobs will show here."
+    </p>
+    return
+  }
+
+  <Totals standings={@current.map(job => standing_of(job.shortfalls, today.day))}/>
+  <Tabs
+    id="jobs"
+    aria-label="Which jobs"
+    items={Shelf.all}
+    selected={@show}
+    on.select={@show = value}
+  >
+    view label(shelf) { {shelf.label} }
+  </Tabs>
+  <tabs.Panel id="jobs">
+    <JobTable
+      jobs={@all.filter(job => @show.has(job, today.day))}
+      shows_company={@me.is_office}
+      empty={@show.empty}
+    />
+  </tabs.Panel>
+  if @is_adding { <NewJobDialog on.close={@is_adding = false}/> }
+}
+
+view Totals(standings: List<Standing>) {
+  <dl class="stats">
+    <div><dt>"Open jobs"</dt><dd>"{standings.size}"</dd></div>
+    for standing in [Standing.short_today, Standing.short_ahead, Standing.covered] key standing {
+      count = standings.count(it => it == standing)
+      <div>
+        <dt>{standing.label}</dt>
+        <dd class={if count > 0 { standing.tone } else { "muted" }}>
+          "{count}"
+        </dd>
+      </div>
+    }
+  </dl>
+}
