@@ -3,13 +3,15 @@
 /* Blueprint blue, so that red, amber and green are left to say how a job or a policy stands. */
 @palette { color: #1d4e89; gray: cool }
 
-.brand svg, .wordmark svg { color: #d97706 }
+.brand svg { background: #1d4e89; color: #fcd34d }
 .account { flex-wrap: nowrap; --gap: 0.5rem }
 .account a { overflow: hidden; color: inherit; text-decoration: none; text-overflow: ellipsis; white-space: nowrap }
 .account button { flex: none }
 .short-form { max-width: 28rem }
 .side-by-side { display: grid; grid-template-columns: repeat(2, minmax(0, 1fr)); gap: 1rem }
-h1 .badge { vertical-align: middle }
+h1 .badge { letter-spacing: normal; vertical-align: middle }
+label [role=combobox] { width: 100% }
+.job-table td { padding-block: 0.625rem }
 .two-lines { display: grid; justify-items: start; gap: 0.125rem }
 .two-lines small { color: var(--muted-foreground); font-weight: 400 }
 
@@ -17,7 +19,7 @@ h1 .badge { vertical-align: middle }
 .doorway { max-width: 26rem; margin-inline: auto; padding: 12vh 1rem 2rem; --gap: 1.5rem }
 .doorway > hgroup { text-align: center }
 .wordmark { display: flex; gap: 0.5rem; align-items: center; justify-content: center; color: var(--foreground); font-size: 2rem; font-weight: 700 }
-.wordmark svg { width: 2.25rem; height: 2.25rem }
+.wordmark svg { width: 2.25rem; height: 2.25rem; color: #d97706 }
 .sign-in { width: 100%; max-width: 24rem; margin-inline: auto }
 .signed-out { visibility: hidden }
 .sign-in-again { width: 26rem; border: 0; background: none; box-shadow: none }

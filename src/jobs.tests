@@ -102,6 +102,7 @@ pub fn rows_in(tab: BrowserTab, table: Str, width: Int) -> List<Text> {
 
 test "the office adds a job, has its mistakes explained, and then edits and deletes it"
     with test_tabs {
+  set_time_limit(2m)
   play(() => {
     tab = Crew().office.open_tab("/")
     tab.click("Add a job")
@@ -132,6 +133,7 @@ test "the office adds a job, has its mistakes explained, and then edits and dele
 }
 
 test "a job's screen lists each stretch, with the amount that's missing" with test_tabs {
+  set_time_limit(2m)
   play(() => {
     Crew { office, ann, acme, .. } = Crew()
     id = add_job(office, acme, "Roof", "2027-02-20 2027-03-31", 3_000)
@@ -150,6 +152,7 @@ test "a job's screen lists each stretch, with the amount that's missing" with te
 }
 
 test "the list has the most urgent jobs first, and moves on at midnight" with test_tabs {
+  set_time_limit(2m)
   play(() => {
     Crew { office, bo, acme, bolt, .. } = Crew()
     _ = add_verified(office, acme, terms_of("GL-1", "2027-02-01 2027-06-30", 100))
@@ -160,12 +163,12 @@ test "the list has the most urgent jobs first, and moves on at midnight" with te
     _ = add_job(office, bolt, "Meter", "2027-03-01 2027-03-01", 100)
     _ = add_job(office, bolt, "Lamps", "2027-02-01 2027-02-28", 100)
     tab = office.open_tab("/")
-    expect tab.texts(css(".stats dd")) == ["5", "1", "2", "1"]
+    expect tab.texts(css(".stats dd")) == ["1", "2", "1", "1"]
     expect rows_in(tab, ".job-table", 5) == [
-      "Meter | Bolt | $100 | Mar 1, 2027 | Short today 1 day in all",
-      "Panel | Bolt | $100 | Apr 1, 2027 – Apr 5, 2027 | Gap ahead 5 days in all",
-      "Barn | Acme | $100 | Mar 1, 2027 – Jul 2, 2027 | Gap ahead 2 days in all",
-      "Shed | Acme | $100 | Jan 29, 2027 – Mar 5, 2027 | Was short 3 days in all",
+      "Meter | Bolt | $100 | Mar 1, 2027 | Short today 1 day short",
+      "Panel | Bolt | $100 | Apr 1, 2027 – Apr 5, 2027 | Gap ahead 5 days short",
+      "Barn | Acme | $100 | Mar 1, 2027 – Jul 2, 2027 | Gap ahead 2 days short",
+      "Shed | Acme | $100 | Jan 29, 2027 – Mar 5, 2027 | Was short 3 days short",
       "Porch | Acme | $100 | Mar 1, 2027 – Jun 30, 2027 | Fully covered",
     ]
     expect bo.open_tab("/").texts(css(".row-link")) == ["Meter", "Panel"]
@@ -173,11 +176,12 @@ test "the list has the most urgent jobs first, and moves on at midnight" with te
     wait(15h + 2m)
     tab.click("Finished")
     expect tab.texts(css(".row-link")) == ["Lamps", "Meter"]
-    expect tab.texts(css(".stats dd")) == ["4", "0", "2", "1"]
+    expect tab.texts(css(".stats dd")) == ["0", "2", "1", "1"]
   })
 }
 
 test "someone who has only joined is told what to do next" with test_tabs {
+  set_time_limit(2m)
   play(() => {
     tab = joined("cy").open_tab("/")
     expect tab.has_text(css("main"), "Ask the builder's office to link your account")

@@ -9,6 +9,7 @@ import ./gap_table { GapTable }
 import ./job_forms { EditJobDialog }
 import ./layout { Shell }
 import ./standing { StandingBadge, days_short, standing_of }
+import ./timeline { Timeline }
 import ./today
 import ./wording { dollars }
 
@@ -32,6 +33,10 @@ view JobScreen(id: Text) at "/jobs/{id}" in Shell {
     if @me.is_office { <OfficeButtons job={@job}/> }
   </header>
   <Figures job={@job}/>
+  <section>
+    <h2>"Timeline"</h2>
+    <Timeline job={@job} policies={@page.policies}/>
+  </section>
   <section>
     <h2>"Days that fall short"</h2>
     if @job.shortfalls.is_empty() {

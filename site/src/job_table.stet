@@ -4,6 +4,7 @@ import time { Date, DayNumber }
 import extra/data_table { DataTable, column }
 import ../../src/jobs { ListedJob }
 import ./standing { Standing, StandingBadge, days_short, next_short_day, standing_of }
+import ./timeline { CoverageBar }
 import ./today
 import ./wording
 
@@ -59,13 +60,13 @@ pub view JobTable(jobs: List<ListedJob>, shows_company: Bool, empty: Str) {
         </div>
         "required" => "{wording.dollars(row.required)}"
         "first_day" => <div class="two-lines">
-          <small>{wording.date_range(job.details.period.days())}</small>
+          <CoverageBar job={job}/><small>{wording.date_range(job.details.period.days())}</small>
         </div>
         "standing" => {
           <div class="two-lines">
             <StandingBadge standing={row.standing}/>
             if not job.shortfalls.is_empty() {
-              <small>"{wording.day_count(days_short(job.shortfalls))} in all"</small>
+              <small>"{wording.day_count(days_short(job.shortfalls))} short"</small>
             }
           </div>
         }

@@ -66,8 +66,7 @@ view JobsScreen(edit show: Shelf = :current) at "/" in Shell {
 
 view Totals(standings: List<Standing>) {
   <dl class="stats">
-    <div><dt>"Open jobs"</dt><dd>"{standings.size}"</dd></div>
-    for standing in [Standing.short_today, Standing.short_ahead, Standing.covered] key standing {
+    for standing in Standing.all key standing {
       count = standings.count(it => it == standing)
       <div>
         <dt>{standing.label}</dt>

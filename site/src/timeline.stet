@@ -1,0 +1,119 @@
+// Draws a job's days from left to right: what's covered and what's missing, and under that each
+// policy that touches the job.
+import icons { Icon }
+import ../../share/period { Days }
+import ../../src/jobs { ListedJob }
+import ../../src/policies { ListedPolicy }
+import ./axis { position, width }
+import ./standing { days_short }
+import ./today
+import ./wording { date_range, day_count, dollars }
+
+pub view Timeline(job: ListedJob, policies: List<ListedPolicy>) {
+  live whole = job.details.period.days()
+
+  <figure class="timeline" aria-label="Timeline">
+    <div class="lane axis">
+      <div class="track">
+        for tick in axis.ticks(@whole) {
+          <span class="tick" style.left="{position(@whole, tick.day)}%">{tick.label}</span>
+        }
+      </div>
+    </div>
+    <div class="lane total">
+      <div class="two-lines">
+        <strong>"Coverage"</strong><small>"of {job.details.required} required"</small>
+      </div>
+      <div class="track">
+        <CoverageBar job={job}/>
+        if @whole.has(today.day) {
+          middle = position(@whole, today.day) + 50.0 / F64(@whole.count())
+          <div class="today" style.left="{middle}%"><span>"Today"</span></div>
+        }
+      </div>
+    </div>
+    for policy in in_lane_order(policies) { <PolicyLane policy={policy} whole={@whole}/> }
+    if policies.is_empty() {
+      <p class="empty">"No policy on file touches these dates."</p>
+    }
+    <figcaption class="row">
+      <span><i class="swatch covered"></i>"Covered"</span>
+      <span><i class="swatch hatched"></i>"Missing"</span>
+      <span><i class="swatch solid"></i>"Policy counts"</span>
+      <span><i class="swatch dashed"></i>"Policy doesn't count"</span>
+    </figcaption>
+  </figure>
+}
+
+// Its height stands for the required amount, and each shortfall takes its share from the top.
+pub view CoverageBar(job: ListedJob) {
+  live whole = job.details.period.days()
+
+  <div
+    class="coverage covered"
+    role="img"
+    aria-label="Short on {days_short(job.shortfalls)} of {day_count(@whole.count())}"
+  >
+    for gap in job.shortfalls key gap.days.first {
+      <div
+        class="gap hatched"
+        style.left="{position(@whole, gap.days.first)}%"
+        style.width="{width(@whole, gap.days)}%"
+        style.height="{100.0 * F64(gap.missing) / F64(job.details.required.dollars)}%"
+        data-tip="{date_range(gap.days)}: {dollars(gap.missing)} missing"
+        data-amount="−{dollars(gap.missing)}"
+      ></div>
+    }
+  </div>
+}
+
+view PolicyLane(policy: ListedPolicy, whole: Days) {
+  live own = policy.terms.period.days().shared_with(whole)
+  live counted = policy.counted?.shared_with(whole)
+
+  <div class="lane policy">
+    <div class="two-lines">
+      <a href="/policies/{policy.id}">
+        <Icon name={if policy.underlying is none { icons.shield } else { icons.umbrella }}/>
+        "{policy.terms.number} · {policy.terms.limit}"
+      </a>
+      <small>{caption(policy, is_cut_short: @counted != @own)}</small>
+    </div>
+    <div class="track">
+      if @own is some(own) {
+        <div
+          class="bar dashed"
+          style.left="{position(whole, own.first)}%"
+          style.width="{width(whole, own)}%"
+          data-tip="Runs {date_range(policy.terms.period.days())}"
+        ></div>
+      }
+      if @counted is some(counted) and policy.counted is some(in_all) {
+        <div
+          class="bar solid"
+          style.left="{position(whole, counted.first)}%"
+          style.width="{width(whole, counted)}%"
+          data-tip="Counts {date_range(in_all)}"
+        ></div>
+      }
+    </div>
+  </div>
+}
+
+// Says why a policy doesn't count on all of its days, or else what it is.
+fn caption(policy: ListedPolicy, is_cut_short: Bool) -> Text {
+  if policy.review is :waiting { return "Waiting for review" }
+  if policy.review is :sent_back(_) { return "Sent back" }
+  underlying = policy.underlying else return policy.terms.insurer
+  if not underlying.is_verified { return "Needs {underlying.number} verified" }
+  if is_cut_short {
+    "Only while {underlying.number} runs"
+  } else {
+    "Umbrella over {underlying.number}"
+  }
+}
+
+// Ordinary policies come first, by date, so that a renewal is next to what it renews.
+fn in_lane_order(policies: [ListedPolicy]) -> List<ListedPolicy> {
+  policies.sorted_by(policy => (policy.underlying is not none, policy.terms.period.days().first))
+}

@@ -1,0 +1,79 @@
+// Reads back what the timeline draws. The job is 100 days long, so that a day is one percent.
+import test_tabs { BrowserTab, css }
+import server/scenarios
+import ./crew { Crew }
+import ./fixtures { all_year, terms_of }
+import ./jobs { add_job }
+import ./main { play }
+import ./policy_changes { add_verified, submit_as }
+
+with scenarios
+
+// Where each of these elements starts and ends on the screen, in percent of the coverage bar.
+fn spans(tab: BrowserTab, selector: Str) -> List<(Int, Int)> {
+  whole = tab.bounding_box(css(".coverage"))
+  tab.bounding_boxes(css(selector)).map(box => {
+    (percent(box.x - whole.x, whole.width), percent(box.x + box.width - whole.x, whole.width))
+  })
+}
+
+fn percent(part: F64, whole: F64) -> Int { (100.0 * part / whole).round().to_int() else never }
+
+test "the timeline draws each shortfall and each policy on its own days" with test_tabs {
+  set_time_limit(2m)
+  play(() => {
+    Crew { office, ann, acme, bolt, .. } = Crew()
+    id = add_job(office, acme, "Roof", "2027-02-01 2027-05-11", 400)
+    first = add_verified(office, acme, terms_of("GL-1", "2026-03-13 2027-03-12", 100))
+    _ = add_verified(office, acme, terms_of("UM-1", all_year, 300, :umbrella(first)))
+    waiting = submit_as(ann, acme, terms_of("GL-3", "2027-04-22 2028-04-21", 200))
+    _ = add_verified(
+      office,
+      acme,
+      terms_of("UM-2", "2027-05-02 2027-05-06", 50, :umbrella(waiting)),
+    )
+    _ = add_verified(office, acme, terms_of("GL-2", "2027-03-13 2027-04-21", 100))
+    _ = add_verified(office, acme, terms_of("OLD", "2026-01-01 2027-01-31", 100))
+    _ = add_verified(office, bolt, terms_of("BOLT", all_year, 100))
+
+    tab = ann.open_tab("/jobs/{id}")
+    expect spans(tab, ".gap") == [(40, 80), (80, 100)]
+    height = tab.bounding_box(css(".coverage")).height
+    expect tab.bounding_boxes(css(".gap")).map(box => percent(box.height, height)) == [75, 100]
+    expect tab.attribute(css(".gap:first-child"), "data-amount") == "−$300"
+    expect tab.attribute(css(".gap:first-child"), "data-tip")
+      == "Mar 13, 2027 – Apr 21, 2027: $300 missing"
+    expect tab.texts(css(".lane.policy")) == [
+      "GL-1 · $100 Granite",
+      "GL-2 · $100 Granite",
+      "GL-3 · $200 Waiting for review",
+      "UM-1 · $300 Only while GL-1 runs",
+      "UM-2 · $50 Needs GL-3 verified",
+    ]
+    expect spans(tab, ".bar.dashed") == [(0, 40), (40, 80), (80, 100), (0, 100), (90, 95)]
+    expect spans(tab, ".bar.solid") == [(0, 40), (40, 80), (0, 40)]
+    expect tab.texts(css(".tick")) == ["Feb", "Mar", "Apr", "May"]
+    expect spans(tab, ".tick").map(span => span.0) == [0, 28, 59, 89]
+    expect spans(tab, ".today") == [(28, 29)]
+
+    tab.click("Jobs")
+    expect spans(tab, ".gap") == [(40, 80), (80, 100)]
+  })
+}
+
+test "the timeline's labels suit a day, a fortnight or years" with test_tabs {
+  set_time_limit(2m)
+  play(() => {
+    Crew { office, acme, .. } = Crew()
+    tab = office.open_tab("/")
+    for (dates, labels) in [
+      ("2027-06-09 2027-06-09", "Jun 9"),
+      ("2027-06-25 2027-07-08", "Jun 25, Jun 28, Jul 1, Jul 4, Jul 7"),
+      ("2027-06-15 2029-06-14", "Jul, Nov, Mar 2028, Jul, Nov, Mar 2029"),
+    ] {
+      tab.visit("/jobs/{add_job(office, acme, "Roof", dates, 1)}")
+      expect tab.texts(css(".tick")).join(", ") == labels
+      expect spans(tab, ".gap") == [(0, 100)] and not tab.is_visible("Today")
+    }
+  })
+}
