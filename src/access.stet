@@ -80,3 +80,8 @@ pub fn policies_of(db: State, user: User, company_id: Str) -> List<Filed<Policy>
 pub fn may_delete(user: User, saved: Policy) -> Bool {
   roles.is_office(user.role) or not saved.was_verified
 }
+
+// The office reviews what's waiting, and a subcontractor mends what was sent back.
+pub fn is_turn_of(user: User, saved: Policy) -> Bool {
+  if roles.is_office(user.role) { saved.review is :waiting } else { saved.review is :sent_back(_) }
+}

@@ -27,6 +27,17 @@ export query list(user: User, db: State) -> List<ListedPolicy> {
   access.company_ids(db, user).flat_map(id => describe_all(db, access.policies_of(db, user, id)))
 }
 
+export query of_company(user: User, db: State, company_id: Text) -> List<ListedPolicy> {
+  _ = access.company(db, user, company_id)
+  describe_all(db, access.policies_of(db, user, company_id))
+}
+
+export query count_to_do(user: User, db: State) -> Int {
+  access.company_ids(db, user).sum(id => {
+    access.policies_of(db, user, id).count(filed => access.is_turn_of(user, filed.row))
+  })
+}
+
 export query one(user: User, db: State, id: Text) -> PolicyPage {
   filed = access.policy(db, user, id)
   on_file = access.policies_of(db, user, filed.company_id)

@@ -7,6 +7,7 @@ import ./companies_screen
 import ./job_screen
 import ./jobs_screen
 import ./people_screen
+import ./policies_screen
 import ./reset_screens
 import ./sign_in { SignInForm }
 

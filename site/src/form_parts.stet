@@ -29,9 +29,9 @@ pub view AmountField(label: Str, edit amount: Draft<Amount>) {
   />
 }
 
-pub view PeriodFields(edit period: Draft<Period>) {
+pub view PeriodFields(edit period: Draft<Period>, last_hint: Str = "") {
   <div class="side-by-side">
     <Field label="First day" type="date" value={edit @period.first_day} required/>
-    <Field label="Last day" type="date" value={edit @period.last_day} required/>
+    <Field label="Last day" hint={last_hint} type="date" value={edit @period.last_day} required/>
   </div>
 }

@@ -6,6 +6,7 @@ import widgets/dialog
 import widgets/toasts
 import widgets/tooltips
 import ../../src/account
+import ../../src/policies
 import ./sign_in { SignInAgain }
 
 // Goes around every screen.
@@ -37,6 +38,7 @@ pub view Doorway(children: view()) in Layout {
 // Goes around the screens that need an account.
 pub view Shell(children: view()) in Layout {
   live me = await Server.account.me()
+  live to_do = await Server.policies.count_to_do()
 
   task live { await Server.follow_changes() }
 
@@ -44,16 +46,21 @@ pub view Shell(children: view()) in Layout {
     <header>
       <a class="brand" href="/"><Icon name={icons.hard_hat}/>"Covered"</a>
       <nav>
-        <a href="/" aria-current={if is_in("jobs") { "page" }}>
-          <Icon name={icons.chart_gantt}/>"Jobs"
-        </a>
+        <NavLink section="jobs" href="/"><Icon name={icons.chart_gantt}/>"Jobs"</NavLink>
+        if @me.is_office or @me.employer is not none {
+          <NavLink section="policies" href="/policies">
+            <Icon name={icons.shield_check}/>
+            "Policies"
+            if @to_do > 0 {
+              <span class="badge warning" data-tip="Waiting for you">"{@to_do}"</span>
+            }
+          </NavLink>
+        }
         if @me.is_office {
-          <a href="/subcontractors" aria-current={if is_in("subcontractors") { "page" }}>
+          <NavLink section="subcontractors" href="/subcontractors">
             <Icon name={icons.truck}/>"Subcontractors"
-          </a>
-          <a href="/people" aria-current={if is_in("people") { "page" }}>
-            <Icon name={icons.users}/>"People"
-          </a>
+          </NavLink>
+          <NavLink section="people" href="/people"><Icon name={icons.users}/>"People"</NavLink>
         }
       </nav>
       <div class="row account">
@@ -66,4 +73,10 @@ pub view Shell(children: view()) in Layout {
   </div>
 }
 
-fn is_in(section: Str) -> Bool { (router.segments().first() else "jobs") == section }
+view NavLink(section: Str, children: view(), ...a) {
+  live is_current = (router.segments().first() else "jobs") == section
+
+  <a aria-current={if @is_current { "page" }} ...>
+    children()
+  </a>
+}

@@ -1,0 +1,89 @@
+// The forms for a policy's terms.
+import editing { Draft }
+import icons { Icon }
+import router
+import widgets/dialog { Dialog }
+import ../../share/terms { Kind, Terms }
+import ../../src/companies { CompanyRef }
+import ../../src/policies { ListedPolicy }
+import ../../src/policy_changes
+import ./form_parts { AmountField, Field, FormButtons, PeriodFields }
+import ./wording
+
+pub view SubmitButton(company: CompanyRef) {
+  var is_open = false
+
+  <button class="primary" on.click={@is_open = true}>
+    <Icon name={icons.plus}/>"Submit a policy"
+  </button>
+  if @is_open {
+    <NewPolicyDialog company={company} on.close={@is_open = false}/>
+  }
+}
+
+// The form starts with the `suggested` terms, if there are any.
+pub view NewPolicyDialog(company: CompanyRef, suggested: Terms? = none, on.close) {
+  var draft =
+    Draft<Terms>.blank().preset((edit new) => if suggested is some(terms) { new.set(terms) })
+
+  <Dialog aria-label="New policy" on.close={on.close()}>
+    <form
+      edits={edit @draft}
+      key={company.id}
+      on.submit={
+        id = await Server.policy_changes.submit(company.id, form)
+        router.push("/policies/{id}")
+      }
+    >
+      <h2>"New policy for {company.name}"</h2>
+      <TermsFields terms={edit @draft} company_id={company.id}/>
+      <FormButtons submit="Submit for review" on.cancel={on.close()}/>
+    </form>
+  </Dialog>
+}
+
+// `own_id` is the policy that's being edited, which can't sit on itself.
+view TermsFields(edit terms: Draft<Terms>, company_id: Text, own_id: Str = "") {
+  <div class="side-by-side">
+    <Field label="Insurer" value={edit @terms.insurer} required autofocus/>
+    <Field label="Policy number" value={edit @terms.number} required/>
+  </div>
+  <label>
+    "Kind"
+    <select value={edit @terms.kind}>
+      <option value="ordinary">"Ordinary"</option>
+      <option value="umbrella">"Umbrella, on top of an ordinary policy"</option>
+    </select>
+  </label>
+  if @terms.kind.umbrella.is_on() {
+    <UnderlyingField kind={edit @terms.kind} company_id={company_id} own_id={own_id}/>
+  }
+  <PeriodFields period={edit @terms.period} last_hint="The last day that it covers."/>
+  <AmountField label="Coverage limit" amount={edit @terms.limit}/>
+}
+
+view UnderlyingField(edit kind: Draft<Kind>, company_id: Text, own_id: Str) {
+  live on_file = Server.policies.of_company(company_id)
+
+  choices =
+    (@on_file else return).filter(policy => policy.underlying is none and policy.id != own_id)
+
+  <div>
+    <label>
+      "Underlying policy"
+      <select value={edit @kind.umbrella} required>
+        <option value="">
+          if choices.is_empty() { "Submit the ordinary policy first" } else { "Choose one" }
+        </option>
+        for policy in choices.reversed() {
+          <option value={policy.id}>{option_label(policy)}</option>
+        }
+      </select>
+    </label>
+    <small class="muted">"The umbrella counts only on days when this one does."</small>
+  </div>
+}
+
+fn option_label(policy: ListedPolicy) -> Text {
+  "{policy.terms.number}, {wording.date_range(policy.terms.period.days())}"
+}
