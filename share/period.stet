@@ -17,6 +17,16 @@ pub fn Period.days(self) -> Days {
   Days { first: @first_day.day_number(), last: @last_day.day_number() }
 }
 
+// The year that starts on the next day. It's none at the end of the calendar.
+pub fn Period.year_after(self) -> Period? {
+  first_day = try Day.of(try @last_day.plus_days(1))
+
+  // Each of these is a day short at one end of a leap year.
+  last_day =
+    try Day.of(max(try @last_day.plus_months(12), try first_day.plus_months(12)?.plus_days(-1)))
+  Period { first_day, last_day }
+}
+
 pub fn Period.overlaps(self, other: Period) -> Bool {
   @days().shared_with(other.days()) is not none
 }
@@ -36,3 +46,14 @@ expect Days { first: 1, last: 5 }.shared_with(Days { first: 5, last: 9 })
   == Days { first: 5, last: 5 }
 
 expect Days { first: 1, last: 5 }.shared_with(Days { first: 6, last: 9 }) is none
+
+test "the year after a period starts the next day, and skips no leap day" {
+  (last, expected) = each(
+    ("2027-12-31", "2028-01-01 2028-12-31"),
+    ("2027-02-28", "2027-03-01 2028-02-29"),
+    ("2028-02-28", "2028-02-29 2029-02-28"),
+  )
+  day = Date.parse(last) else never
+  next = Period { first_day: day, last_day: day }.year_after() else never
+  expect "{next.first_day} {next.last_day}" == expected
+}

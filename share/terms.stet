@@ -23,6 +23,12 @@ pub fn Terms.underlying_id(self) -> Text? {
   if @kind is :umbrella(id) { id } else { none }
 }
 
+// What a renewal would likely say. An umbrella's will sit on a newer policy, so that's left blank.
+pub fn Terms.renewed(self) -> Terms? {
+  kind = if @kind is :ordinary { Kind.ordinary } else { Kind.umbrella("") }
+  Terms { ..self, kind, period: try @period.year_after() }
+}
+
 pub type Reason = Text
   where not it.is_blank() and it.char_count() <= 500, "Say what's wrong, in up to 500 characters."
 

@@ -1,10 +1,10 @@
 import test_tabs { BrowserTab, css }
-import server/scenarios
+import server/scenarios { becomes_true }
 import ./crew { Crew }
 import ./fixtures { all_year, terms_of }
-import ./jobs { rows_in }
+import ./jobs { add_job, rows_in, stretches_of }
 import ./main { play }
-import ./policy_changes { add_verified, seen_by, submit_as }
+import ./policy_changes { add_verified, seen_by, submit_as, verify_now }
 
 with scenarios
 
@@ -65,5 +65,74 @@ test "the list says how each policy stands, and the menu counts those that need 
     desk = office.open_tab("/policies")
     expect desk.texts(css(".row-link")) == ["GL-8", "GL-9", "GL-3", "UM-1", "GL-2", "GL-1"]
     expect desk.texts(css("nav .badge")) == ["2"]
+  })
+}
+
+test "the office sends a policy back, and verifies it once it's mended" with test_tabs {
+  set_time_limit(2m)
+  play(() => {
+    Crew { office, ann, acme, .. } = Crew()
+    address = "/policies/{submit_as(ann, acme, terms_of("GL-1", all_year, 1_000))}"
+    (desk, van) = (office.open_tab(address), ann.open_tab(address))
+    expect not van.is_visible("Verify")
+      and not van.is_visible("Send back")
+      and van.is_visible("Delete")
+    desk.click("Send back")
+    desk.type("What's wrong?", "The limit is $2,000.")
+    desk.click("Send it back")
+    expect becomes_true(15s, () => van.has_text(css(".verdict"), "“The limit is $2,000.”"))
+
+    van.click("Edit")
+    van.type("Coverage limit", "2000")
+    van.click("Save")
+    expect becomes_true(15s, () => desk.is_visible("GL-1 Waiting for review"))
+    expect desk.texts(css(".stats dd")) == ["$2,000", "Jan 1, 2027", "Dec 31, 2027", "Ordinary"]
+
+    // The terms changed under Olga's eyes, so her first press only points that out.
+    desk.click("Verify")
+    expect desk.has_text(css("body"), "has changed since")
+      and desk.is_visible("GL-1 Waiting for review")
+    desk.click("Verify")
+    expect becomes_true(15s, () => van.is_visible("GL-1 Verified")) and not van.is_visible("Delete")
+    van.click("Edit")
+    expect van.has_text(css("dialog"), "Any change removes its verification")
+  })
+}
+
+test "Renew suggests dates that leave no gap, and the old policy stays verified" with test_tabs {
+  set_time_limit(2m)
+  play(() => {
+    Crew { office, ann, acme, .. } = Crew()
+    job = add_job(office, acme, "Roof", "2027-12-01 2028-01-10", 100)
+    tab = ann.open_tab("/policies/{add_verified(office, acme, terms_of("GL-1", all_year, 100))}")
+    tab.click("Renew")
+    tab.click("Submit for review")
+    expect tab.texts(css(".stats dd")) == ["$100", "Jan 1, 2028", "Dec 31, 2028", "Ordinary"]
+    expect stretches_of(ann, job) == [(10, 100)]
+    verify_now(office, ann.send(Server.policies.list())[1].id)
+    expect stretches_of(ann, job).is_empty()
+  })
+}
+
+test "an umbrella's screen says when it counts, and the policy under it can't be deleted"
+    with test_tabs {
+  set_time_limit(2m)
+  play(() => {
+    Crew { office, ann, acme, .. } = Crew()
+    base = submit_as(ann, acme, terms_of("GL-1", "2026-07-01 2027-06-30", 100))
+    tab = office.open_tab(
+      "/policies/{add_verified(office, acme, terms_of("UM-1", all_year, 100, :umbrella(base)))}"
+    )
+    expect tab.is_visible("This doesn't count until GL-1 is verified too.")
+    tab.click("GL-1")
+    tab.click("Verify")
+    tab.click("Delete")
+    tab.click("Delete the policy")
+    expect tab.has_text(css("body"), "An umbrella sits on this policy.")
+    tab.click("UM-1")
+    expect tab.has_text(css(".verdict"), "shares with GL-1: Jan 1, 2027 – Jun 30, 2027.")
+    tab.click("Delete")
+    tab.click("Delete the policy")
+    expect tab.texts(css(".row-link")) == ["GL-1"]
   })
 }

@@ -8,6 +8,7 @@ import ../../src/jobs { ListedJob, SavedJob }
 import ./gap_table { GapTable }
 import ./job_forms { EditJobDialog }
 import ./layout { Shell }
+import ./policy_forms { SubmitButton }
 import ./standing { StandingBadge, days_short, standing_of }
 import ./timeline { Timeline }
 import ./today
@@ -30,7 +31,7 @@ view JobScreen(id: Text) at "/jobs/{id}" in Shell {
         " · {wording.date_range(@job.details.period.days())}"
       </p>
     </hgroup>
-    if @me.is_office { <OfficeButtons job={@job}/> }
+    if @me.is_office { <OfficeButtons job={@job}/> } else { <SubmitButton company={@job.company}/> }
   </header>
   <Figures job={@job}/>
   <section>

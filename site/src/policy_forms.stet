@@ -42,6 +42,30 @@ pub view NewPolicyDialog(company: CompanyRef, suggested: Terms? = none, on.close
   </Dialog>
 }
 
+pub view EditPolicyDialog(policy: ListedPolicy, on.close) {
+  var draft = Draft.of(policy.terms)
+
+  <Dialog aria-label="Edit the policy" on.close={on.close()}>
+    <form
+      edits={edit @draft}
+      key={policy.id}
+      on.submit={
+        await Server.policy_changes.update(policy.id, form)
+        on.close()
+      }
+    >
+      <h2>"Edit the policy"</h2>
+      if policy.review is :verified {
+        <p class="alert warning">
+          "Any change removes its verification, so it stops counting until the office verifies it again. For a new term, use Renew."
+        </p>
+      }
+      <TermsFields terms={edit @draft} company_id={policy.company.id} own_id={policy.id}/>
+      <FormButtons submit="Save" on.cancel={on.close()}/>
+    </form>
+  </Dialog>
+}
+
 // `own_id` is the policy that's being edited, which can't sit on itself.
 view TermsFields(edit terms: Draft<Terms>, company_id: Text, own_id: Str = "") {
   <div class="side-by-side">

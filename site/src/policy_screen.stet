@@ -1,0 +1,65 @@
+// One policy: what it says, whether it counts, and what can be done with it.
+import ../../src/account
+import ../../src/policies { ListedPolicy }
+import ./layout { Shell }
+import ./policy_buttons { OwnerButtons, ReviewButtons }
+import ./policy_status { StatusBadge, status_of }
+import ./today
+import ./wording
+
+view PolicyScreen(id: Text) at "/policies/{id}" in Shell {
+  live me = await Server.account.me()
+  live page = await Server.policies.one(id)
+  live policy = @page.policy
+
+  <title>"Policy {@policy.terms.number}"</title>
+  <header>
+    <hgroup>
+      <h1>"{@policy.terms.number} "<StatusBadge status={status_of(@policy, today.day)}/></h1>
+      <p>"{@policy.company.name} · Insured by {@policy.terms.insurer}"</p>
+    </hgroup>
+    <OwnerButtons policy={@policy} may_delete={@page.may_delete}/>
+  </header>
+  <dl class="stats">
+    <div><dt>"Limit"</dt><dd>"{@policy.terms.limit}"</dd></div>
+    <div><dt>"From"</dt><dd>{wording.date(@policy.terms.period.days().first)}</dd></div>
+    <div><dt>"Through"</dt><dd>{wording.date(@policy.terms.period.days().last)}</dd></div>
+    <KindFigure policy={@policy} umbrellas={@page.umbrellas}/>
+  </dl>
+  <div class="card row verdict">
+    <p>{verdict(@policy)}</p>
+    if @me.is_office { <ReviewButtons policy={@policy}/> }
+  </div>
+}
+
+view KindFigure(policy: ListedPolicy, umbrellas: List<ListedPolicy>) {
+  <div>
+    <dt>"Kind of policy"</dt>
+    if policy.underlying is some(underlying) {
+      <dd>"Umbrella"</dd>
+      <dd>"Over "<a href="/policies/{underlying.id}">{underlying.number}</a></dd>
+    } else {
+      <dd>"Ordinary"</dd>
+    }
+    for umbrella in umbrellas {
+      <dd>"Under "<a href="/policies/{umbrella.id}">{umbrella.terms.number}</a></dd>
+    }
+  </div>
+}
+
+// Says whether the policy counts, and if not, why not.
+fn verdict(policy: ListedPolicy) -> Text {
+  if policy.review is :waiting { return "This doesn't count until the office verifies it." }
+  if policy.review is :sent_back(reason) {
+    return "The office sent this back, so it doesn't count: “{reason}”"
+  }
+
+  underlying = policy.underlying else return "This counts on every one of its days."
+  if not underlying.is_verified {
+    return "This doesn't count until {underlying.number} is verified too."
+  }
+
+  days =
+    policy.counted else return "This never counts, since it shares no day with {underlying.number}."
+  "This counts on the days that it shares with {underlying.number}: {wording.date_range(days)}."
+}
