@@ -4,6 +4,7 @@ import server/backend { Password, Session, User }
 import ../share/joining { anyone_may_join }
 import ./account_mail
 import ./companies { CompanyRef }
+import ./policies
 import ./records
 import ./roles { Role }
 import ./state { database, State }
@@ -12,7 +13,13 @@ pub type UserName = records.Name
 
 pub fn name_of(db: State, user_id: Str) -> Text { db.names.get(user_id) else "" }
 
-pub data Me { name: Text, employer: CompanyRef?, is_office: Bool, is_admin: Bool }
+pub data Me {
+  name: Text,
+  employer: CompanyRef?,
+  is_office: Bool,
+  is_admin: Bool,
+  policies_to_do: Int,
+}
 
 export query me(user: User, db: State) -> Me {
   Me {
@@ -20,6 +27,7 @@ export query me(user: User, db: State) -> Me {
     employer: companies.employer_of(db, user.id),
     is_office: roles.is_office(user.role),
     is_admin: user.role >= Role.admin.rank(),
+    policies_to_do: policies.count_to_do(db, user),
   }
 }
 

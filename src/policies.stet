@@ -32,7 +32,7 @@ export query of_company(user: User, db: State, company_id: Text) -> List<ListedP
   describe_all(db, access.policies_of(db, user, company_id))
 }
 
-export query count_to_do(user: User, db: State) -> Int {
+pub fn count_to_do(db: State, user: User) -> Int {
   access.company_ids(db, user).sum(id => {
     access.policies_of(db, user, id).count(filed => access.is_turn_of(user, filed.row))
   })

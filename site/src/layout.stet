@@ -6,7 +6,6 @@ import widgets/dialog
 import widgets/toasts
 import widgets/tooltips
 import ../../src/account
-import ../../src/policies
 import ./sign_in { SignInAgain }
 
 // Goes around every screen.
@@ -38,7 +37,7 @@ pub view Doorway(children: view()) in Layout {
 // Goes around the screens that need an account.
 pub view Shell(children: view()) in Layout {
   live me = await Server.account.me()
-  live to_do = await Server.policies.count_to_do()
+  live to_do = @me.policies_to_do
 
   task live { await Server.follow_changes() }
 
