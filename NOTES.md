@@ -27,7 +27,7 @@
 - An umbrella sits on one ordinary policy of the same subcontractor, which can't be deleted or made an umbrella meanwhile.
 - No policy counts twice: a subcontractor's entries with the same insurer and number never apply on the same day.
 - Once a policy has been verified, only the office can delete it, even after an edit.
-- Every change to a policy is in its history, which is never rewritten.
+- Every change to a policy is in its history, which is never rewritten, and goes only when the policy is deleted.
 - Nothing ends before it starts, and every amount is at least a dollar.
 
 ## Other rules

@@ -14,6 +14,8 @@ label [role=combobox] { width: 100% }
 .job-table td { padding-block: 0.625rem }
 .two-lines { display: grid; justify-items: start; gap: 0.125rem }
 .two-lines small { color: var(--muted-foreground); font-weight: 400 }
+.verdict p { flex: 1 1 16rem }
+.verdict p, .history p, h1 { overflow-wrap: anywhere }
 
 /* Signing in */
 .doorway { max-width: 26rem; margin-inline: auto; padding: 12vh 1rem 2rem; --gap: 1.5rem }

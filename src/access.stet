@@ -3,7 +3,7 @@
 import calls
 import server/backend { User }
 import server/private_rows { Private }
-import ./records { Company, Job, Policy }
+import ./records { Company, Event, Job, Policy }
 import ./roles { Role }
 import ./state { State }
 
@@ -75,6 +75,12 @@ pub fn policy(db: State, user: User, id: Str) -> Filed<Policy> {
 pub fn policies_of(db: State, user: User, company_id: Str) -> List<Filed<Policy>> {
   rows = db.policies.all_with_key(it => it.company, company_id).to_list()
   rows.filter_map(((id, stored)) => opened(db, user, id, stored))
+}
+
+// The newest comes first.
+pub fn history_of(db: State, user: User, policy_id: Str) -> List<Event> {
+  rows = db.history.all().under(policy_id).reversed().values()
+  rows.filter_map(stored => copy (try open(db, user, stored)))
 }
 
 pub fn may_delete(user: User, saved: Policy) -> Bool {

@@ -3,9 +3,10 @@ import server/backend { User }
 import ../share/period { Days }
 import ../share/terms { Review, Terms }
 import ./access { Filed }
+import ./account
 import ./companies { CompanyRef }
 import ./coverage { Insurance, Portfolio }
-import ./records { Policy }
+import ./records { Policy, PolicyChange }
 import ./state { State }
 
 // `counted` is the days on which it adds to the coverage.
@@ -21,7 +22,14 @@ pub data ListedPolicy {
 
 pub data Underlying { id: Text, number: Text, is_verified: Bool }
 
-pub data PolicyPage { policy: ListedPolicy, umbrellas: List<ListedPolicy>, may_delete: Bool }
+pub data HistoryEntry { at: Moment, author: Text, change: PolicyChange }
+
+pub data PolicyPage {
+  policy: ListedPolicy,
+  umbrellas: List<ListedPolicy>,
+  history: List<HistoryEntry>,
+  may_delete: Bool,
+}
 
 export query list(user: User, db: State) -> List<ListedPolicy> {
   access.company_ids(db, user).flat_map(id => describe_all(db, access.policies_of(db, user, id)))
@@ -44,6 +52,11 @@ export query one(user: User, db: State, id: Text) -> PolicyPage {
   PolicyPage {
     policy: describe(db, filed, portfolio_of(on_file)),
     umbrellas: describe_all(db, on_file).filter(other => other.underlying?.id == id),
+    history: access.history_of(db, user, id).map(event => HistoryEntry {
+      at: event.at,
+      author: account.name_of(db, event.author_id),
+      change: event.change,
+    }),
     may_delete: access.may_delete(user, filed.row),
   }
 }

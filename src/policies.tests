@@ -4,7 +4,7 @@ import ./crew { Crew }
 import ./fixtures { all_year, terms_of }
 import ./jobs { add_job, rows_in, stretches_of }
 import ./main { play }
-import ./policy_changes { add_verified, seen_by, submit_as, verify_now }
+import ./policy_changes { add_verified, edit_as, seen_by, submit_as, verify_now }
 
 with scenarios
 
@@ -134,5 +134,27 @@ test "an umbrella's screen says when it counts, and the policy under it can't be
     tab.click("Delete")
     tab.click("Delete the policy")
     expect tab.texts(css(".row-link")) == ["GL-1"]
+  })
+}
+
+test "the history says who did what, and just what an edit changed" with test_tabs {
+  set_time_limit(2m)
+  play(() => {
+    Crew { office, ann, acme, .. } = Crew()
+    _ = submit_as(office, acme, terms_of("GL-0", all_year, 1_000))
+    id = submit_as(ann, acme, terms_of("GL-1", all_year, 1_000))
+    verify_now(office, id)
+    edit_as(ann, id, terms_of("GL-1", "2027-01-01 2028-01-31", 2_000))
+    office.send(Server.policy_changes.send_back(seen_by(office, id), "No."))
+    tab = ann.open_tab("/policies/{id}")
+    expect tab.texts(css(".history p")) == [
+      "olga sent it back",
+      "“No.”",
+      "ann edited it",
+      "Last day: Dec 31, 2027 → Jan 31, 2028",
+      "Limit: $1,000 → $2,000",
+      "olga verified it",
+      "ann submitted it",
+    ]
   })
 }

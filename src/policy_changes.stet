@@ -4,7 +4,7 @@ import server/backend { Tx, User }
 import server/private_rows { Private }
 import ../share/terms { Reason, Terms }
 import ./access { Filed }
-import ./records { Policy }
+import ./records { Event, Policy, PolicyChange }
 import ./state { State }
 
 // The policy that someone was looking at when they decided. Any change makes a new revision.
@@ -20,32 +20,49 @@ export mutation submit(
   _ = access.company(db, user, company_id)
   id = tx.new_id()
   check_underlying(db, user, company_id, id, terms)
-  db.policies.insert(id, Private(company_id, Policy { terms }))
+  policy = Policy { terms }
+  db.policies.insert(id, Private(company_id, policy))
+  record(edit db, tx, Filed { id, company_id, row: policy }, :submitted)
   id
 }
 
-export mutation update(user: User, edit db: State, id: Text, change: Edit<Terms>) -> Terms {
+export mutation update(
+  user: User,
+  edit db: State,
+  edit tx: Tx,
+  id: Text,
+  change: Edit<Terms>,
+) -> Terms {
   filed = access.policy(db, user, id)
   terms = change.over(filed.row.terms)
 
   // Saving the form as it was isn't an edit, so it keeps the verification.
   if terms == filed.row.terms { return terms }
   check_underlying(db, user, filed.company_id, id, terms)
-  revise(edit db, filed, Policy { ..filed.row, terms, review: :waiting })
+  edited = Policy { ..filed.row, terms, review: :waiting }
+  revise(edit db, tx, filed, edited, :edited(filed.row.terms, terms))
   terms
 }
 
-export mutation verify(user: User, edit db: State, seen: Seen<Version>) {
+export mutation verify(user: User, edit db: State, edit tx: Tx, seen: Seen<Version>) {
   access.check_office(user)
   filed = as_seen(db, user, seen)
-  revise(edit db, filed, Policy { ..filed.row, review: :verified, was_verified: true })
+  verified = Policy { ..filed.row, review: :verified, was_verified: true }
+  revise(edit db, tx, filed, verified, :verified)
 }
 
 // This also takes a verification back, as when an insurer cancels the policy.
-export mutation send_back(user: User, edit db: State, seen: Seen<Version>, reason: Reason) {
+export mutation send_back(
+  user: User,
+  edit db: State,
+  edit tx: Tx,
+  seen: Seen<Version>,
+  reason: Reason,
+) {
   access.check_office(user)
   filed = as_seen(db, user, seen)
-  revise(edit db, filed, Policy { ..filed.row, review: :sent_back(reason) })
+  sent_back = Policy { ..filed.row, review: :sent_back(reason) }
+  revise(edit db, tx, filed, sent_back, :sent_back(reason))
 }
 
 export mutation delete(user: User, edit db: State, seen: Seen<Version>) {
@@ -59,6 +76,7 @@ export mutation delete(user: User, edit db: State, seen: Seen<Version>) {
   }
 
   db.policies.remove(filed.id)
+  _ = db.history.remove_range(:under(filed.id))
 }
 
 fn as_seen(db: State, user: User, seen: Seen<Version>) -> Filed<Policy> {
@@ -71,9 +89,15 @@ fn as_seen(db: State, user: User, seen: Seen<Version>) -> Filed<Policy> {
   filed
 }
 
-fn revise(edit db: State, filed: Filed<Policy>, changed: Policy) {
-  revision = filed.row.revision + 1
-  db.policies.put(filed.id, Private(filed.company_id, Policy { ..changed, revision }))
+pub fn revise(edit db: State, tx: Tx, filed: Filed<Policy>, changed: Policy, change: PolicyChange) {
+  row = Policy { ..changed, revision: filed.row.revision + 1 }
+  db.policies.put(filed.id, Private(filed.company_id, row))
+  record(edit db, tx, Filed { ..filed, row }, change)
+}
+
+fn record(edit db: State, tx: Tx, filed: Filed<Policy>, change: PolicyChange) {
+  event = Event { at: tx.now, author_id: tx.user_id, change }
+  db.history.insert((filed.id, filed.row.revision), Private(filed.company_id, event))
 }
 
 fn check_underlying(db: State, user: User, company_id: Str, id: Str, terms: Terms) {

@@ -4,7 +4,7 @@ import server/private_rows { Private }
 import server/store
 import ../share/amount { Amount }
 import ../share/period { Period }
-import ../share/terms { Review, Terms }
+import ../share/terms { Reason, Review, Terms }
 
 pub type Name = Text
   where not it.is_blank() and it.char_count() <= 100, "Enter a name of up to 100 characters."
@@ -48,3 +48,7 @@ pub PolicyIndexes is store.Indexes<Text, Private<Policy>> {
     if stored.read_for_index(@underlying).terms.kind is :umbrella(id) { @underlying.add(id) }
   }
 }
+
+pub type PolicyChange = submitted | edited(was: Terms, now: Terms) | verified | sent_back(Reason)
+
+pub data Event { at: Moment, author_id: Text, change: PolicyChange }

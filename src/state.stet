@@ -5,7 +5,7 @@ import server/private_rows { Private }
 import server/saved_state
 import server/store
 import ./duplicates
-import ./records { Company, CompanyIndexes, Job, JobIndexes, Name, Policy, PolicyIndexes }
+import ./records { Company, CompanyIndexes, Event, Job, JobIndexes, Name, Policy, PolicyIndexes }
 import ./roles { Role }
 
 // The owner of each private row is a company. access.stet says who may look inside.
@@ -18,6 +18,9 @@ pub type State {
   pub employers: store.Table<Text, Text> = store.Table(),
   pub jobs: store.Table<Text, Private<Job>, store.InMemory, JobIndexes> = store.Table(),
   pub policies: store.Table<Text, Private<Policy>, store.InMemory, PolicyIndexes> = store.Table(),
+
+  // By the policy's id, and the revision that the event made.
+  pub history: store.Table<(Text, Int), Private<Event>> = store.Table(),
 }
 
 pub State is store.Tables
@@ -43,7 +46,7 @@ pub State is saved_state.Stored {
   // This runs after every change, whichever mutation, job or sign-up made it. If a rule is broken,
   // nothing is saved. Each one that has a `proved require` is also proved for every mutation.
   fn rules(before: State, after: State, edit tx: saved_state.Tx) {
-    State { names, companies, employers, jobs, policies } = after
+    State { names, companies, employers, jobs, policies, history } = after
     is_office = roles.is_office(tx.role)
 
     only_own_name = names.all_changes(before.names, (member_id, _, _) => member_id == tx.user_id)
@@ -100,6 +103,30 @@ pub State is saved_state.Stored {
     )
     proved require kept_verified
 
+    underlying_stay = policies.all_changes(before.policies, (id, old_row, new_row) => {
+      if not is_ordinary(old_row else return true) { return true }
+      (new_row is some(row) and is_ordinary(row)) or not before.has_umbrella_over(id)
+    })
+
+    kept_ordinary =
+      tx.keeps_rule("a policy under an umbrella stays, and stays ordinary", underlying_stay)
+    proved require kept_ordinary
+
+    are_recorded = policies.all_changes(before.policies, (id, _, new_row) => {
+      key = (id, inside(new_row else return true).revision)
+      history.has(key) and not before.history.has(key)
+    })
+
+    kept_record = tx.keeps_rule("every change to a policy is in its history", are_recorded)
+    proved require kept_record
+
+    is_fixed = history.all_changes(
+      before.history,
+      (key, old_row, _) => old_row is none or not policies.has(key.0),
+    )
+    kept_history = tx.keeps_rule("a policy's history is never rewritten", is_fixed)
+    proved require kept_history
+
     // The mutations leave this test to the rule, so it has a message, and isn't proved.
     count_once = policies.all_new_values(
       before.policies,
@@ -127,15 +154,6 @@ pub State is saved_state.Stored {
       have_underlying,
     )
     proved require kept_underlying
-
-    underlying_stay = policies.all_changes(before.policies, (id, old_row, new_row) => {
-      if not is_ordinary(old_row else return true) { return true }
-      (new_row is some(row) and is_ordinary(row)) or not after.has_umbrella_over(id)
-    })
-
-    kept_ordinary =
-      checks.keeps_rule("a policy under an umbrella stays, and stays ordinary", underlying_stay)
-    proved require kept_ordinary
   }
 }
 

@@ -47,6 +47,15 @@ fn put_policy(
   }
 
   db.policies.put(id, Private(owner, policy))
+  put_event(edit db, id, policy.revision, "ann")
+}
+
+fn put_event(edit db: State, id: Str, revision: Int, author_id: Str) {
+  db.history.put((id, revision), Private("acme", Event {
+    at: Moment.epoch(),
+    author_id,
+    change: :submitted,
+  }))
 }
 
 // Whether the rules let this user make this edit. Only "office" is in the office.
@@ -129,4 +138,13 @@ test "an umbrella sits on an ordinary policy of the same subcontractor" {
 test "a policy under an umbrella stays, and stays ordinary" {
   expect not is_allowed("office", db => db.policies.remove("base"))
   expect not is_allowed("office", db => put_policy(edit db, "base", kind: :umbrella("waiting")))
+}
+
+test "every change to a policy is in its history, which is never rewritten" {
+  expect not is_allowed("office", db => put_event(edit db, "waiting", 1, "bo"))
+  expect not is_allowed("office", db => db.history.remove(("waiting", 1)))
+  expect not is_allowed("office", db => {
+    put_policy(edit db, "waiting", limit: 5)
+    db.history.remove(("waiting", 2))
+  })
 }

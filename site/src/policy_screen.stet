@@ -3,6 +3,7 @@ import ../../src/account
 import ../../src/policies { ListedPolicy }
 import ./layout { Shell }
 import ./policy_buttons { OwnerButtons, ReviewButtons }
+import ./policy_history { History }
 import ./policy_status { StatusBadge, status_of }
 import ./today
 import ./wording
@@ -30,6 +31,7 @@ view PolicyScreen(id: Text) at "/policies/{id}" in Shell {
     <p>{verdict(@policy)}</p>
     if @me.is_office { <ReviewButtons policy={@policy}/> }
   </div>
+  <History entries={@page.history}/>
 }
 
 view KindFigure(policy: ListedPolicy, umbrellas: List<ListedPolicy>) {

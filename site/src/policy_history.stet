@@ -1,0 +1,62 @@
+// What has happened to a policy. After an edit, it shows the office just what to check again.
+import locale
+import ../../share/terms { Terms }
+import ../../src/policies { HistoryEntry }
+import ../../src/records { PolicyChange }
+
+pub view History(entries: List<HistoryEntry>) {
+  <section>
+    <h2>"History"</h2>
+    <ul class="list history">
+      for i, entry in entries key entries.size - i {
+        <li>
+          <div>
+            <p><strong>{entry.author}</strong>" {deed(entry.change)}"</p>
+            for line in details(entry.change) { <p>{line}</p> }
+            <small>{locale.date_time(entry.at)}</small>
+          </div>
+        </li>
+      }
+    </ul>
+  </section>
+}
+
+table deed(change: PolicyChange) -> Str {
+  :submitted    => "submitted it"
+  :edited(_, _) => "edited it"
+  :verified     => "verified it"
+  :sent_back(_) => "sent it back"
+}
+
+fn details(change: PolicyChange) -> List<Text> {
+  match change {
+    :submitted | :verified => []
+    :edited(was, now) => differences(was, now)
+    :sent_back(reason) => ["“{reason}”"]
+  }
+}
+
+fn differences(was: Terms, now: Terms) -> List<Text> {
+  var lines = List<Text>()
+  earlier = labeled(was)
+  for i, (label, value) in labeled(now) {
+    if earlier[i].1 != value { lines.push("{label}: {earlier[i].1} → {value}") }
+  }
+
+  if was.kind is :umbrella(one) and now.kind is :umbrella(other) and one != other {
+    lines.push("Moved to another underlying policy")
+  }
+
+  lines
+}
+
+fn labeled(terms: Terms) -> List<(Text, Text)> {
+  [
+    ("Insurer", terms.insurer),
+    ("Number", terms.number),
+    ("Kind", if terms.kind is :ordinary { "ordinary" } else { "umbrella" }),
+    ("First day", locale.date(terms.period.first_day)),
+    ("Last day", locale.date(terms.period.last_day)),
+    ("Limit", "{terms.limit}"),
+  ]
+}
