@@ -4,6 +4,7 @@ import server/members
 import server/private_rows { Private }
 import server/saved_state
 import server/store
+import ./change
 import ./duplicates
 import ./records { Company, CompanyIndexes, Event, Job, JobIndexes, Name, Policy, PolicyIndexes }
 import ./roles { Role }
@@ -46,112 +47,80 @@ pub State is saved_state.Stored {
   // This runs after every change, whichever mutation, job or sign-up made it. If a rule is broken,
   // nothing is saved. Each one that has a `proved require` is also proved for every mutation.
   fn rules(before: State, after: State, edit tx: saved_state.Tx) {
-    State { names, companies, employers, jobs, policies, history } = after
+    // A new table won't compile until it's listed here, which is a reminder to give it a rule.
+    State { names, companies: _, employers: _, jobs: _, policies: _, history: _ } = after
     is_office = roles.is_office(tx.role)
 
     only_own_name = names.all_changes(before.names, (member_id, _, _) => member_id == tx.user_id)
     tx.guard_rule("only the office can set someone else's name", only_own_name or is_office)
 
-    leaves_office_records = companies.all_changes(before.companies, (_, _, _) => false)
-      and employers.all_changes(before.employers, (_, _, _) => false)
-      and jobs.all_changes(before.jobs, (_, _, _) => false)
-    kept_office_records = tx.keeps_rule(
+    kept_records = tx.keeps_rule(
       "only the office changes a subcontractor, who works for it, or a job",
-      is_office or leaves_office_records,
+      is_office or change.leaves_office_records(before, after),
     )
-    proved require kept_office_records
+    proved require kept_records
 
-    employer = before.employers.get(tx.user_id)
-    only_own = policies.all_old_rows(before.policies, row => row.owner == employer)
-      and policies.all_new_values(before.policies, row => row.owner, owner => owner == employer)
-    kept_own =
-      tx.keeps_rule("a subcontractor never changes another's policy", is_office or only_own)
+    kept_own = tx.keeps_rule(
+      "a subcontractor never changes another's policy",
+      is_office or change.touches_only_own_policies(before, after, tx.user_id),
+    )
     proved require kept_own
 
-    stay_put = policies.all_changes(before.policies, (_, old_row, new_row) => {
-      old_row is none or new_row is none or old_row?.owner == new_row?.owner
-    })
-
-    kept_owner = tx.keeps_rule("a policy never moves to another subcontractor", stay_put)
+    kept_owner = tx.keeps_rule(
+      "a policy never moves to another subcontractor",
+      change.moves_no_policy(before, after),
+    )
     proved require kept_owner
 
-    no_decisions = policies.all_new_values(
-      before.policies,
-      row => inside(row).review,
-      review => review is :waiting,
+    kept_reviews = tx.keeps_rule(
+      "only the office verifies a policy or sends it back",
+      is_office or change.reviews_nothing(before, after),
     )
-    kept_decisions =
-      tx.keeps_rule("only the office verifies a policy or sends it back", is_office or no_decisions)
-    proved require kept_decisions
+    proved require kept_reviews
 
-    edits_unverify = policies.all_changes(before.policies, (_, old_row, new_row) => {
-      policy = inside(new_row else return true)
-      policy.review is not :verified or (old_row is some(row) and inside(row).terms == policy.terms)
-    })
-
-    kept_edits = tx.keeps_rule("editing a policy removes its verification", edits_unverify)
+    kept_edits = tx.keeps_rule(
+      "editing a policy removes its verification",
+      change.leaves_no_edit_verified(before, after),
+    )
     proved require kept_edits
-
-    verified_stay = policies.all_changes(before.policies, (_, old_row, new_row) => {
-      not inside(old_row else return true).was_verified
-        or (new_row is some(row) and inside(row).was_verified)
-    })
 
     kept_verified = tx.keeps_rule(
       "only the office deletes a policy that has been verified",
-      is_office or verified_stay,
+      is_office or change.keeps_what_was_verified(before, after),
     )
     proved require kept_verified
 
-    underlying_stay = policies.all_changes(before.policies, (id, old_row, new_row) => {
-      if not is_ordinary(old_row else return true) { return true }
-      (new_row is some(row) and is_ordinary(row)) or not before.has_umbrella_over(id)
-    })
-
-    kept_ordinary =
-      tx.keeps_rule("a policy under an umbrella stays, and stays ordinary", underlying_stay)
+    kept_ordinary = tx.keeps_rule(
+      "a policy under an umbrella stays, and stays ordinary",
+      change.supports_old_umbrellas(before, after),
+    )
     proved require kept_ordinary
 
-    are_recorded = policies.all_changes(before.policies, (id, _, new_row) => {
-      key = (id, inside(new_row else return true).revision)
-      history.has(key) and not before.history.has(key)
-    })
-
-    kept_record = tx.keeps_rule("every change to a policy is in its history", are_recorded)
-    proved require kept_record
-
-    is_fixed = history.all_changes(
-      before.history,
-      (key, old_row, _) => old_row is none or not policies.has(key.0),
+    kept_events = tx.keeps_rule(
+      "every change to a policy is in its history",
+      change.records_each_revision(before, after),
     )
-    kept_history = tx.keeps_rule("a policy's history is never rewritten", is_fixed)
+    proved require kept_events
+
+    kept_history = tx.keeps_rule(
+      "a policy's history is never rewritten",
+      change.rewrites_no_history(before, after),
+    )
     proved require kept_history
 
     // The mutations leave this test to the rule, so it has a message, and isn't proved.
-    count_once = policies.all_new_values(
-      before.policies,
-      row => (row.owner, inside(row).terms),
-      ((owner, _)) => not after.has_duplicates(owner),
+    tx.guard_rule(
+      "no policy counts twice",
+      change.adds_no_duplicate(before, after),
+      message: duplicates.refusal,
     )
-    tx.guard_rule("no policy counts twice", count_once, message: duplicates.refusal)
   }
 
-  // These hold of all the rows, so a new release also tests them on those that it starts with.
+  // This holds of all the rows, so a new release also tests it on those that it starts with.
   fn invariants(before: State, after: State, edit checks: saved_state.Checks) {
-    policies = after.policies
-    have_underlying = policies.all_new_values(
-      before.policies,
-      row => (row.owner, inside(row).terms.kind),
-      ((owner, kind)) => {
-        :umbrella(id) = kind else return true
-        policies.get(id) is some(underlying)
-          and underlying.owner == owner
-          and is_ordinary(underlying)
-      },
-    )
     kept_underlying = checks.keeps_rule(
       "an umbrella sits on an ordinary policy of the same subcontractor",
-      have_underlying,
+      change.supports_new_umbrellas(before, after),
     )
     proved require kept_underlying
   }
@@ -160,15 +129,3 @@ pub State is saved_state.Stored {
 pub fn State.has_umbrella_over(self, policy_id: Str) -> Bool {
   @policies.count_by(it => it.underlying, policy_id) > 0
 }
-
-fn State.has_duplicates(self, company_id: Str) -> Bool {
-  rows = @policies.all_with_key(it => it.company, company_id).to_list()
-  duplicates.has_any(Map.of(rows, ((id, row)) => (id, inside(row).terms)))
-}
-
-// The rules see every company's rows. A claim in main.stet keeps other code from using this.
-fn inside(row: Private<Policy>) -> Policy {
-  row.read(private_rows.read_as(row.owner)) else panic("that's the row's own owner")
-}
-
-fn is_ordinary(row: Private<Policy>) -> Bool { inside(row).terms.kind is :ordinary }

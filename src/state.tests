@@ -2,6 +2,7 @@
 // a rule were weakened or removed.
 import ../share/amount { Amount }
 import ../share/terms { Kind, Review }
+import ./change { inside }
 import ./fixtures
 
 // Ann works for Acme, which has all the policies, and Bo for Bolt.

@@ -1,0 +1,97 @@
+// The tests that `State.rules` puts each change through. They compare the State before and after.
+import server/private_rows { Private }
+import ./duplicates
+import ./records { Policy }
+import ./state { State }
+
+pub fn leaves_office_records(before: State, after: State) -> Bool {
+  after.companies.all_changes(before.companies, (_, _, _) => false)
+    and after.employers.all_changes(before.employers, (_, _, _) => false)
+    and after.jobs.all_changes(before.jobs, (_, _, _) => false)
+}
+
+pub fn touches_only_own_policies(before: State, after: State, user_id: Str) -> Bool {
+  employer = before.employers.get(user_id)
+  after.policies.all_old_rows(before.policies, row => row.owner == employer)
+    and after.policies.all_new_values(before.policies, row => row.owner, owner => owner == employer)
+}
+
+pub fn moves_no_policy(before: State, after: State) -> Bool {
+  after.policies.all_changes(before.policies, (_, old_row, new_row) => {
+    old_row is none or new_row is none or old_row?.owner == new_row?.owner
+  })
+}
+
+pub fn reviews_nothing(before: State, after: State) -> Bool {
+  after.policies.all_new_values(
+    before.policies,
+    row => inside(row).review,
+    review => review is :waiting,
+  )
+}
+
+pub fn leaves_no_edit_verified(before: State, after: State) -> Bool {
+  after.policies.all_changes(before.policies, (_, old_row, new_row) => {
+    policy = inside(new_row else return true)
+    if policy.review is not :verified { return true }
+    earlier = inside(old_row else return false)
+    earlier.terms == policy.terms
+  })
+}
+
+pub fn keeps_what_was_verified(before: State, after: State) -> Bool {
+  after.policies.all_changes(before.policies, (_, old_row, new_row) => {
+    not inside(old_row else return true).was_verified
+      or (new_row is some(row) and inside(row).was_verified)
+  })
+}
+
+pub fn supports_new_umbrellas(before: State, after: State) -> Bool {
+  after.policies.all_new_values(
+    before.policies,
+    row => (row.owner, inside(row).terms.kind),
+    ((owner, kind)) => {
+      :umbrella(id) = kind else return true
+      underlying = after.policies.get(id) else return false
+      underlying.owner == owner and is_ordinary(underlying)
+    },
+  )
+}
+
+pub fn supports_old_umbrellas(before: State, after: State) -> Bool {
+  after.policies.all_changes(before.policies, (id, old_row, new_row) => {
+    if not is_ordinary(old_row else return true) { return true }
+    (new_row is some(row) and is_ordinary(row)) or not before.has_umbrella_over(id)
+  })
+}
+
+pub fn records_each_revision(before: State, after: State) -> Bool {
+  after.policies.all_changes(before.policies, (id, _, new_row) => {
+    key = (id, inside(new_row else return true).revision)
+    after.history.has(key) and not before.history.has(key)
+  })
+}
+
+pub fn rewrites_no_history(before: State, after: State) -> Bool {
+  after.history.all_changes(before.history, (key, old_row, _) => {
+    old_row is none or not after.policies.has(key.0)
+  })
+}
+
+pub fn adds_no_duplicate(before: State, after: State) -> Bool {
+  after.policies.all_new_values(
+    before.policies,
+    row => (row.owner, inside(row).terms),
+    ((owner, _)) => {
+      rows = after.policies.all_with_key(it => it.company, owner).to_list()
+      not duplicates.has_any(Map.of(rows, ((id, row)) => (id, inside(row).terms)))
+    },
+  )
+}
+
+// The rules see every company's rows. A claim in main.stet keeps other code from using this.
+pub fn inside(row: Private<Policy>) -> Policy {
+  row.read(private_rows.read_as(row.owner)) else panic("that's the row's own owner")
+}
+
+fn is_ordinary(row: Private<Policy>) -> Bool { inside(row).terms.kind is :ordinary }
