@@ -3,6 +3,7 @@ import server/access_test { Customer }
 import server/scenarios { TestClient, anonymous }
 import server/two_worlds
 import ./account { joined, signed_in }
+import ./certificates { attach_as }
 import ./companies { add_company }
 import ./fixtures { all_year, terms_of }
 import ./jobs { add_job }
@@ -80,6 +81,7 @@ fn set_up_users(name: Str) -> Customer {
 fn add_records(office: TestClient, user: TestClient, company_id: Str, name: Str) {
   _ = add_job(office, company_id, "{name} house", all_year, 500)
   ordinary = submit_as(user, company_id, terms_of("GL-{name}", all_year, 100))
+  attach_as(user, seen_by(user, ordinary), "%PDF-1.4 {name}")
   verify_now(office, ordinary)
   _ = submit_as(user, company_id, terms_of("UM-{name}", all_year, 200, :umbrella(ordinary)))
   mistake = submit_as(user, company_id, terms_of("XX-{name}", all_year, 100))

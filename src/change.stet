@@ -36,6 +36,7 @@ pub fn leaves_no_edit_verified(before: State, after: State) -> Bool {
     if policy.review is not :verified { return true }
     earlier = inside(old_row else return false)
     earlier.terms == policy.terms
+      and earlier.certificate?.file.sha256 == policy.certificate?.file.sha256
   })
 }
 

@@ -27,6 +27,7 @@ pub data HistoryEntry { at: Moment, author: Text, change: PolicyChange }
 pub data PolicyPage {
   policy: ListedPolicy,
   umbrellas: List<ListedPolicy>,
+  certificate_name: Text?,
   history: List<HistoryEntry>,
   may_delete: Bool,
 }
@@ -52,6 +53,7 @@ export query one(user: User, db: State, id: Text) -> PolicyPage {
   PolicyPage {
     policy: describe(db, filed, portfolio_of(on_file)),
     umbrellas: describe_all(db, on_file).filter(other => other.underlying?.id == id),
+    certificate_name: filed.row.certificate?.name,
     history: access.history_of(db, user, id).map(event => HistoryEntry {
       at: event.at,
       author: account.name_of(db, event.author_id),

@@ -79,7 +79,7 @@ export mutation delete(user: User, edit db: State, seen: Seen<Version>) {
   _ = db.history.remove_range(:under(filed.id))
 }
 
-fn as_seen(db: State, user: User, seen: Seen<Version>) -> Filed<Policy> {
+pub fn as_seen(db: State, user: User, seen: Seen<Version>) -> Filed<Policy> {
   filed = access.policy(db, user, seen.value.id)
   seen.check_unchanged(
     Version { id: filed.id, revision: filed.row.revision },

@@ -1,5 +1,6 @@
 // The rows that the server saves, and their indexes. A form shows the message after each `where`.
 import unicode
+import server/backend_uploads { SavedFile }
 import server/private_rows { Private }
 import server/store
 import ../share/amount { Amount }
@@ -35,6 +36,7 @@ pub JobIndexes is store.Indexes<Text, Private<Job>> {
 // `revision` goes up with each change. `was_verified` stays true through later edits.
 pub data Policy {
   terms: Terms,
+  certificate: SavedFile? = none,
   review: Review = :waiting,
   was_verified: Bool = false,
   revision: Int = 1,
@@ -49,6 +51,11 @@ pub PolicyIndexes is store.Indexes<Text, Private<Policy>> {
   }
 }
 
-pub type PolicyChange = submitted | edited(was: Terms, now: Terms) | verified | sent_back(Reason)
+pub type PolicyChange =
+  | submitted
+  | edited(was: Terms, now: Terms)
+  | attached(file_name: Text)
+  | verified
+  | sent_back(Reason)
 
 pub data Event { at: Moment, author_id: Text, change: PolicyChange }

@@ -1,8 +1,10 @@
 // The server's routes.
 import server/backend
 import server/http
+import server/verbs { Verbs }
 import ./account
 import ./account_mail
+import ./certificates
 import ./companies
 import ./jobs
 import ./people
@@ -21,12 +23,14 @@ pub fn config() -> http.Config {
 // A file's add_routes serves its queries and mutations.
 pub fn add(edit router: backend.Router) {
   account.add_routes(edit router)
+  certificates.add_routes(edit router)
   companies.add_routes(edit router)
   jobs.add_routes(edit router)
   people.add_routes(edit router)
   policies.add_routes(edit router)
   policy_changes.add_routes(edit router)
   reset.add_routes(edit router)
+  router.stream("GET /certificates/:id", certificates.send)
   backend.add_sign_out(edit router, database)
   router.background(() => account_mail.send_codes(database))
   router.background(() => account_mail.send_links(database))

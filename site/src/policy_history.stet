@@ -24,6 +24,7 @@ pub view History(entries: List<HistoryEntry>) {
 table deed(change: PolicyChange) -> Str {
   :submitted    => "submitted it"
   :edited(_, _) => "edited it"
+  :attached(_)  => "attached a certificate"
   :verified     => "verified it"
   :sent_back(_) => "sent it back"
 }
@@ -32,6 +33,7 @@ fn details(change: PolicyChange) -> List<Text> {
   match change {
     :submitted | :verified => []
     :edited(was, now) => differences(was, now)
+    :attached(file_name) => [file_name]
     :sent_back(reason) => ["“{reason}”"]
   }
 }

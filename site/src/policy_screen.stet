@@ -1,6 +1,7 @@
 // One policy: what it says, whether it counts, and what can be done with it.
 import ../../src/account
 import ../../src/policies { ListedPolicy }
+import ./certificate { Certificate }
 import ./layout { Shell }
 import ./policy_buttons { OwnerButtons, ReviewButtons }
 import ./policy_history { History }
@@ -31,7 +32,10 @@ view PolicyScreen(id: Text) at "/policies/{id}" in Shell {
     <p>{verdict(@policy)}</p>
     if @me.is_office { <ReviewButtons policy={@policy}/> }
   </div>
-  <History entries={@page.history}/>
+  <div class="columns">
+    <Certificate policy={@policy} file_name={@page.certificate_name}/>
+    <History entries={@page.history}/>
+  </div>
 }
 
 view KindFigure(policy: ListedPolicy, umbrellas: List<ListedPolicy>) {

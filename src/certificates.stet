@@ -1,0 +1,40 @@
+// The insurer's certificate, which the office checks a policy's terms against.
+import calls { Seen }
+import server/backend { After, Request, Tx, User }
+import server/backend_uploads { SavedFile }
+import server/http
+import ./access
+import ./policy_changes { Version }
+import ./records { Policy }
+import ./state { database, State }
+
+export mutation attach(
+  _user: User,
+  seen: Seen<Version>,
+  certificate: calls.Upload<10_000_000>,
+) -> After<NewCertificate, ()> {
+  run in background
+
+  After(NewCertificate { version: seen.value, certificate })
+}
+
+data NewCertificate { version: Version, certificate: calls.Upload<10_000_000> }
+
+NewCertificate is backend_uploads.Change {
+  fn save(self, user: User, edit db: State, edit tx: Tx, file: SavedFile) {
+    filed = policy_changes.as_seen(db, user, Seen.of(@version))
+    if not file.is_picture() and file.media_type != "application/pdf" {
+      fail calls.invalid("Choose a PDF, or a photo in JPEG or PNG.")
+    }
+
+    changed = Policy { ..filed.row, certificate: copy file, review: :waiting }
+    policy_changes.revise(edit db, tx, filed, changed, :attached(file.name))
+  }
+}
+
+pub fn send(caller: http.SignedIn<Text>, edit out: http.Stream, request: Request, id: Str) {
+  folder = database.upload_folder()
+  backend_uploads.send(request, caller, database.state(), folder, edit out, (db, user) => {
+    access.policy(db, user, id).row.certificate else fail calls.not_found()
+  })
+}

@@ -1,0 +1,57 @@
+import test_tabs { css }
+import server/scenarios { TestClient, anonymous }
+import ./crew { Crew }
+import ./fixtures { all_year, terms_of }
+import ./main { play }
+import ./policy_changes { add_verified, review_of, seen_by, submit_as }
+
+with scenarios
+
+pub fn attach_as(client: TestClient, seen: Seen<Version>, contents: Str) {
+  file = calls.Upload<10_000_000> {
+    client_file_name: "coi.pdf",
+    client_content_type: "application/pdf",
+    bytes: contents.bytes,
+  }
+
+  client.send(Server.certificates.attach(seen, file))
+}
+
+test "only its own company and the office can read or replace a certificate" {
+  play(() => {
+    Crew { office, ann, bo, acme, .. } = Crew()
+    id = submit_as(ann, acme, terms_of("GL-1", all_year, 100))
+    attach_as(ann, seen_by(ann, id), "%PDF-1.4 real")
+    expect attach_as(bo, seen_by(ann, id), "%PDF-1.4 forged") fails e and e.kind is :not_found
+    expect attach_as(ann, seen_by(ann, id), "<html>") fails e
+      and e.message.starts_with("Choose a PDF")
+    for reader in [ann, office] { expect reader.get("/certificates/{id}").contains("real") }
+    expect bo.get("/certificates/{id}").status() == 404
+    expect anonymous().get("/certificates/{id}").status() == 401
+  })
+}
+
+test "a policy isn't verified against a certificate that has since been replaced" {
+  play(() => {
+    Crew { office, ann, acme, .. } = Crew()
+    seen = seen_by(office, submit_as(ann, acme, terms_of("GL-1", all_year, 100)))
+    attach_as(ann, seen, "%PDF-1.4")
+    expect office.send(Server.policy_changes.verify(seen)) fails e and e.code == "changed_elsewhere"
+  })
+}
+
+test "a new certificate removes the verification, after a warning" with test_tabs {
+  set_time_limit(2m)
+  play(() => {
+    Crew { office, ann, acme, .. } = Crew()
+    id = add_verified(office, acme, terms_of("GL-1", all_year, 100))
+    tab = ann.open_tab("/policies/{id}")
+    tab.add_file("new.pdf", "application/pdf", "%PDF-1.4")
+    tab.drop_files(css(".drop-zone"), ["new.pdf"])
+    expect review_of(ann, id) is :verified
+    tab.click("Attach it")
+    expect tab.is_visible("GL-1 Waiting for review")
+      and tab.is_visible("ann attached a certificate")
+    expect tab.attribute(css(".drop-zone a"), "href") == "/certificates/{id}"
+  })
+}
