@@ -6,7 +6,7 @@ import ../share/amount { Amount }
 import ../share/period { Period }
 import ./access { Filed }
 import ./companies { CompanyRef }
-import ./coverage { Portfolio }
+import ./coverage { Insurance, Portfolio }
 import ./policies { ListedPolicy, portfolio_of }
 import ./records { Job, Name, Site }
 import ./shortfalls { Shortfall }
@@ -42,6 +42,23 @@ export query one(user: User, db: State, id: Text) -> JobPage {
     policies: policies.describe_all(db, on_file)
       .filter(policy => policy.terms.period.overlaps(filed.row.period)),
   }
+}
+
+// `once_verified` is what the job's shortfalls would be if one more policy were verified.
+pub data Effect { job: ListedJob, once_verified: List<Shortfall> }
+
+export query touched_by(user: User, db: State, policy_id: Text) -> List<Effect> {
+  Filed { company_id, row: policy, .. } = access.policy(db, user, policy_id)
+  portfolio = portfolio_of(access.policies_of(db, user, company_id))
+  var imagined = copy portfolio
+  imagined[policy_id] = Insurance { terms: policy.terms, is_verified: true }
+
+  access.jobs_of(db, user, company_id)
+    .filter(filed => filed.row.period.overlaps(policy.terms.period))
+    .map(filed => Effect {
+      job: describe(db, filed, portfolio),
+      once_verified: shortfalls_of(filed.row, imagined),
+    })
 }
 
 export mutation add(user: User, edit db: State, edit tx: Tx, details: JobDetails) -> Text {

@@ -1,9 +1,11 @@
 // One policy: what it says, whether it counts, and what can be done with it.
 import ../../src/account
+import ../../src/jobs
 import ../../src/policies { ListedPolicy }
 import ./certificate { Certificate }
 import ./layout { Shell }
 import ./policy_buttons { OwnerButtons, ReviewButtons }
+import ./policy_effects { Effects }
 import ./policy_history { History }
 import ./policy_status { StatusBadge, status_of }
 import ./today
@@ -12,6 +14,7 @@ import ./wording
 view PolicyScreen(id: Text) at "/policies/{id}" in Shell {
   live me = await Server.account.me()
   live page = await Server.policies.one(id)
+  live effects = await Server.jobs.touched_by(id)
   live policy = @page.policy
 
   <title>"Policy {@policy.terms.number}"</title>
@@ -34,6 +37,7 @@ view PolicyScreen(id: Text) at "/policies/{id}" in Shell {
   </div>
   <div class="columns">
     <Certificate policy={@policy} file_name={@page.certificate_name}/>
+    <Effects effects={@effects} is_verified={@policy.review is :verified}/>
     <History entries={@page.history}/>
   </div>
 }
