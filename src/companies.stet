@@ -1,6 +1,5 @@
 // The subcontractors, whose records the office keeps.
 import calls { Edit }
-import fields
 import unicode
 import server/backend { Tx, User }
 import ./access
@@ -11,14 +10,18 @@ pub data CompanyRef { id: Text, name: Text }
 pub data CompanyDetails { name: Name, trade: Trade }
 pub data ListedCompany { key id: Text, name: Name, trade: Trade }
 
-pub ListedCompany is fields.Fields
-
 export query list(user: User, db: State) -> List<ListedCompany> {
   access.check_office(user)
   db.companies.all_by(it => it.name).map(row => {
     Company { name, trade } = row.value()
     ListedCompany { id: row.key(), name, trade }
   })
+}
+
+export query one(user: User, db: State, id: Text) -> CompanyDetails {
+  access.check_office(user)
+  Company { name, trade } = find(db, id)
+  CompanyDetails { name, trade }
 }
 
 export mutation add(user: User, edit db: State, edit tx: Tx, details: CompanyDetails) -> Text {

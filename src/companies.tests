@@ -1,7 +1,12 @@
 import test_tabs { css }
 import server/scenarios { TestClient }
 import ./account { joined, signed_in }
+import ./crew { Crew }
+import ./fixtures { all_year, terms_of }
+import ./jobs { add_job, rows_in }
 import ./main { play }
+import ./policies { fill_in_policy }
+import ./policy_changes { add_verified }
 
 with scenarios
 
@@ -33,5 +38,50 @@ test "nobody else can list, add or rename subcontractors" {
     expect ann.send(Server.companies.add(mine)) fails e and e.kind is :forbidden
     expect ann.send(Server.companies.update(id, Edit.of(saved, mine))) fails e
       and e.kind is :forbidden
+  })
+}
+
+test "the list counts each one's open jobs, and those with a short day still to come"
+    with test_tabs {
+  set_time_limit(2m)
+  play(() => {
+    Crew { office, acme, .. } = Crew()
+    _ = add_verified(office, acme, terms_of("GL-1", all_year, 100))
+    for dates in ["2026-01-01 2026-12-31", "2026-12-01 2027-03-01", "2027-12-01 2028-01-01"] {
+      _ = add_job(office, acme, "Roof", dates, 100)
+    }
+
+    expect rows_in(office.open_tab("/subcontractors"), "main", 4)
+      == ["Acme | Roofing | 2 | 1", "Bolt | Electrical | 0 | 0"]
+  })
+}
+
+test "whatever the office adds on a subcontractor's screen is that one's" with test_tabs {
+  set_time_limit(2m)
+  play(() => {
+    Crew { office, acme, bolt, .. } = Crew()
+    _ = add_job(office, acme, "Roof", all_year, 100)
+    tab = office.open_tab("/subcontractors/{bolt}")
+    tab.click("Edit")
+    tab.type("Company name", "Bolt & Co")
+    tab.click("Save")
+
+    tab.click("Invite someone")
+    tab.type("Their name", "Cy")
+    tab.type("Their email", "cy@example.com")
+    tab.click("Invite")
+    expect tab.texts(css("main li")) == ["bo bo@example.com", "Cy Invited cy@example.com"]
+
+    fill_in_policy(tab, "GL-1")
+    tab.click("Submit for review")
+    tab.click("Bolt & Co")
+    tab.click("Add a job")
+    tab.type("Job name", "Panel")
+    tab.type("First day", "2027-04-01")
+    tab.type("Last day", "2027-04-02")
+    tab.type("Required coverage", "5")
+    tab.click("Add")
+    tab.click("Bolt & Co")
+    expect tab.texts(css(".row-link")) == ["Panel", "GL-1"]
   })
 }

@@ -28,10 +28,12 @@ pub data ListedJob {
 pub data JobPage { job: ListedJob, policies: List<ListedPolicy> }
 
 export query list(user: User, db: State) -> List<ListedJob> {
-  access.company_ids(db, user).flat_map(company_id => {
-    portfolio = portfolio_of(access.policies_of(db, user, company_id))
-    access.jobs_of(db, user, company_id).map(filed => describe(db, filed, portfolio))
-  })
+  access.company_ids(db, user).flat_map(company_id => describe_all(db, user, company_id))
+}
+
+export query of_company(user: User, db: State, company_id: Text) -> List<ListedJob> {
+  _ = access.company(db, user, company_id)
+  describe_all(db, user, company_id)
 }
 
 export query one(user: User, db: State, id: Text) -> JobPage {
@@ -97,6 +99,11 @@ fn save(edit db: State, id: Str, details: JobDetails) {
 fn details_of(filed: Filed<Job>) -> JobDetails {
   Job { name, site, period, required } = filed.row
   JobDetails { name, site, company_id: filed.company_id, period, required }
+}
+
+fn describe_all(db: State, user: User, company_id: Str) -> List<ListedJob> {
+  portfolio = portfolio_of(access.policies_of(db, user, company_id))
+  access.jobs_of(db, user, company_id).map(filed => describe(db, filed, portfolio))
 }
 
 fn describe(db: State, filed: Filed<Job>, portfolio: Portfolio) -> ListedJob {

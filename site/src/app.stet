@@ -4,6 +4,7 @@ import site
 import ./layout { Doorway }
 import ./account_screen
 import ./companies_screen
+import ./company_screen
 import ./job_screen
 import ./jobs_screen
 import ./people_screen

@@ -25,6 +25,25 @@ pub view NewCompanyDialog(on.close) {
   </Dialog>
 }
 
+pub view EditCompanyDialog(id: Text, details: CompanyDetails, on.close) {
+  var draft = Draft.of(details)
+
+  <Dialog aria-label="Edit the subcontractor" on.close={on.close()}>
+    <form
+      edits={edit @draft}
+      key={id}
+      on.submit={
+        await Server.companies.update(id, form)
+        on.close()
+      }
+    >
+      <h2>"Edit the subcontractor"</h2>
+      <CompanyFields company={edit @draft}/>
+      <FormButtons submit="Save" on.cancel={on.close()}/>
+    </form>
+  </Dialog>
+}
+
 view CompanyFields(edit company: Draft<CompanyDetails>) {
   <Field label="Company name" value={edit @company.name} required autofocus/>
   <Field label="Trade" value={edit @company.trade} placeholder="Roofing, electrical, concrete…"/>

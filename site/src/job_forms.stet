@@ -7,8 +7,8 @@ import ./company_forms { CompanyPicker }
 import ./form_parts { AmountField, Field, FormButtons, PeriodFields }
 import ../../src/companies { CompanyRef }
 
-pub view NewJobDialog(on.close) {
-  var draft = Draft<JobDetails>.blank()
+pub view NewJobDialog(company: CompanyRef? = none, on.close) {
+  var draft = Draft<JobDetails>.blank().preset((edit new) => new.company_id.set(company?.id))
 
   <Dialog aria-label="New job" on.close={on.close()}>
     <form
@@ -20,7 +20,7 @@ pub view NewJobDialog(on.close) {
       }
     >
       <h2>"New job"</h2>
-      <JobFields job={edit @draft}/>
+      <JobFields job={edit @draft} company={company}/>
       <FormButtons submit="Add" on.cancel={on.close()}/>
     </form>
   </Dialog>
@@ -45,7 +45,7 @@ pub view EditJobDialog(job: ListedJob, on.close) {
   </Dialog>
 }
 
-view JobFields(edit job: Draft<JobDetails>, company: CompanyRef? = none) {
+view JobFields(edit job: Draft<JobDetails>, company: CompanyRef?) {
   <Field label="Job name" value={edit @job.name} required autofocus/>
   <Field label="Site" value={edit @job.site} placeholder="Address or project, if you like"/>
   <CompanyPicker label="Done by" company_id={edit @job.company_id} saved={company}/>

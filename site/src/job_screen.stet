@@ -5,6 +5,7 @@ import router
 import widgets/dialog
 import ../../src/account
 import ../../src/jobs { ListedJob, SavedJob }
+import ./company_link { CompanyLink }
 import ./gap_table { GapTable }
 import ./job_forms { EditJobDialog }
 import ./layout { Shell }
@@ -26,7 +27,7 @@ view JobScreen(id: Text) at "/jobs/{id}" in Shell {
         "{@job.details.name} "<StandingBadge standing={standing_of(@job.shortfalls, today.day)}/>
       </h1>
       <p>
-        {@job.company.name}
+        <CompanyLink company={@job.company} is_office={@me.is_office}/>
         if not @job.details.site.is_blank() { " · {@job.details.site}" }
         " · {wording.date_range(@job.details.period.days())}"
       </p>

@@ -1,13 +1,12 @@
 // The first screen: the jobs that the user may see, with the most urgent first.
 import icons { Icon }
-import time { DayNumber }
 import widgets/tabs { Tabs }
 import ../../src/account
-import ../../src/jobs { ListedJob }
+import ../../src/jobs
 import ./job_forms { NewJobDialog }
 import ./job_table { JobTable }
 import ./layout { Shell }
-import ./standing { Standing, standing_of }
+import ./standing { Standing, is_finished, standing_of }
 import ./today
 
 table Shelf | label: Str             | empty: Str {
@@ -15,14 +14,11 @@ table Shelf | label: Str             | empty: Str {
   finished  | "Finished"             | "No jobs have finished yet."
 }
 
-fn Shelf.has(self, job: ListedJob, day: DayNumber) -> Bool {
-  (self is :finished) == (job.details.period.days().last < day)
-}
-
 view JobsScreen(edit show: Shelf = :current) at "/" in Shell {
   live me = await Server.account.me()
   live all = await Server.jobs.list()
-  live current = @all.filter(job => Shelf.current.has(job, today.day))
+  live current = @all.filter(job => not is_finished(job, today.day))
+  live finished = @all.filter(job => is_finished(job, today.day))
   var is_adding = false
 
   <title>"Jobs"</title>
@@ -56,7 +52,7 @@ view JobsScreen(edit show: Shelf = :current) at "/" in Shell {
   </Tabs>
   <tabs.Panel id="jobs">
     <JobTable
-      jobs={@all.filter(job => @show.has(job, today.day))}
+      jobs={if @show is :current { @current } else { @finished }}
       shows_company={@me.is_office}
       empty={@show.empty}
     />

@@ -2,6 +2,7 @@
 import editing { Draft }
 import widgets/dialog { Dialog }
 import widgets/toasts
+import ../../src/companies { CompanyRef }
 import ../../src/people { Invitation, Person }
 import ../../src/roles { Role }
 import ./company_forms { CompanyPicker }
@@ -13,8 +14,8 @@ pub table role_label(role: Role) -> Str {
   :admin  => "Admin"
 }
 
-pub view InviteDialog(is_admin: Bool, on.close) {
-  var draft = Draft<Invitation>.blank()
+pub view InviteDialog(may_give_roles: Bool, company: CompanyRef? = none, on.close) {
+  var draft = Draft<Invitation>.blank().preset((edit new) => new.company_id.set(company?.id))
 
   <Dialog aria-label="New invitation" on.close={on.close()}>
     <form
@@ -38,13 +39,17 @@ pub view InviteDialog(is_admin: Bool, on.close) {
       <label>
         "Their role"
         <select value={edit @draft.role}>
-          for role in Role.all.filter(it => is_admin or it is :member) key role {
+          for role in Role.all.filter(it => may_give_roles or it is :member) key role {
             <option value={role}>{role_label(role)}</option>
           }
         </select>
       </label>
       match @draft.role.value() {
-        some(:member) => <CompanyPicker label="Works for" company_id={edit @draft.company_id}/>
+        some(:member) => <CompanyPicker
+          label="Works for"
+          company_id={edit @draft.company_id}
+          saved={company}
+        />
         some(:admin) => <p class="muted">
           "An admin can demote or disable any other admin, including you."
         </p>

@@ -70,14 +70,14 @@ view PeopleScreen() at "/people" in Shell {
     }
   </DataTable>
   if @is_inviting {
-    <InviteDialog is_admin={@me.is_admin} on.close={@is_inviting = false}/>
+    <InviteDialog may_give_roles={@me.is_admin} on.close={@is_inviting = false}/>
   }
   if @by_id.get(@linking_id) is some(person) {
     <EmployerDialog person={person} on.close={@linking_id = ""}/>
   }
 }
 
-view Identity(person: Person) {
+pub view Identity(person: Person) {
   <div class="two-lines">
     <span>
       "{person.name} "

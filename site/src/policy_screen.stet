@@ -3,6 +3,7 @@ import ../../src/account
 import ../../src/jobs
 import ../../src/policies { ListedPolicy }
 import ./certificate { Certificate }
+import ./company_link { CompanyLink }
 import ./layout { Shell }
 import ./policy_buttons { OwnerButtons, ReviewButtons }
 import ./policy_effects { Effects }
@@ -21,7 +22,10 @@ view PolicyScreen(id: Text) at "/policies/{id}" in Shell {
   <header>
     <hgroup>
       <h1>"{@policy.terms.number} "<StatusBadge status={status_of(@policy, today.day)}/></h1>
-      <p>"{@policy.company.name} · Insured by {@policy.terms.insurer}"</p>
+      <p>
+        <CompanyLink company={@policy.company} is_office={@me.is_office}/>
+        " · Insured by {@policy.terms.insurer}"
+      </p>
     </hgroup>
     <OwnerButtons policy={@policy} may_delete={@page.may_delete}/>
   </header>

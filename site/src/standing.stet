@@ -1,5 +1,6 @@
 // How a job stands, as of today.
 import time { DayNumber }
+import ../../src/jobs { ListedJob }
 import ../../src/shortfalls { Shortfall }
 import ../../share/period
 
@@ -21,6 +22,10 @@ pub fn standing_of(gaps: [Shortfall], today: DayNumber) -> Standing {
 pub fn next_short_day(gaps: [Shortfall], today: DayNumber) -> DayNumber? {
   gap = try gaps.first_where(it => it.days.last >= today)
   max(gap.days.first, today)
+}
+
+pub fn is_finished(job: ListedJob, today: DayNumber) -> Bool {
+  job.details.period.days().last < today
 }
 
 pub fn days_short(gaps: [Shortfall]) -> Int { gaps.sum(gap => gap.days.count()) }
