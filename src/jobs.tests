@@ -1,3 +1,4 @@
+import csv
 import test_tabs { BrowserTab, css }
 import server/scenarios { TestClient, wait }
 import ./account { joined }
@@ -185,5 +186,30 @@ test "someone who has only joined is told what to do next" with test_tabs {
   play(() => {
     tab = joined("cy").open_tab("/")
     expect tab.has_text(css("main"), "Ask the builder's office to link your account")
+  })
+}
+
+test "the gaps of all jobs are listed by date, and download as they're shown" with test_tabs {
+  set_time_limit(2m)
+  play(() => {
+    Crew { office, bo, acme, bolt, .. } = Crew()
+    _ = add_verified(office, acme, terms_of("GL-1", "2027-03-01 2027-06-30", 1_000))
+    _ = add_job(office, acme, "Barn", "2027-02-27 2027-07-03", 1_000)
+    _ = add_job(office, bolt, "Panel, east", "2027-02-25 2027-03-01", 2_000)
+    tab = office.open_tab("/gaps")
+    expect rows_in(tab, ".gap-table", 6) == [
+      "Panel, east Bolt | Feb 25, 2027 | Mar 1, 2027 | 5 | $2,000 | Short today",
+      "Barn Acme | Jul 1, 2027 | Jul 3, 2027 | 3 | $1,000 | Gap ahead",
+    ]
+    expect bo.open_tab("/gaps").texts(css(".row-link")) == ["Panel, east"]
+
+    tab.click("Include past gaps")
+    tab.click("Download as CSV")
+    expect csv.rows(tab.downloads()[0].text(), ',').map(cells => cells.join("|")) == [
+      "Job|Subcontractor|From|Through|Days|Missing (USD)",
+      "Panel, east|Bolt|2027-02-25|2027-03-01|5|2000",
+      "Barn|Acme|2027-02-27|2027-02-28|2|1000",
+      "Barn|Acme|2027-07-01|2027-07-03|3|1000",
+    ]
   })
 }

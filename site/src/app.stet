@@ -5,6 +5,7 @@ import ./layout { Doorway }
 import ./account_screen
 import ./companies_screen
 import ./company_screen
+import ./gaps_screen
 import ./job_screen
 import ./jobs_screen
 import ./people_screen

@@ -2,14 +2,17 @@
 import fields
 import locale
 import time { Date, DayNumber }
-import extra/data_table { column }
+import extra/data_table { Column, column }
 import ../../src/jobs { ListedJob }
 import ./standing { Standing, StandingBadge, standing_of }
 import ./today
 import ./wording
 
-data GapRow {
+pub data GapRow {
   id: Text,
+  job_id: Text,
+  job: Text,
+  company: Text,
   first_day: Date,
   last_day: Date,
   days: Int,
@@ -17,11 +20,14 @@ data GapRow {
   standing: Standing,
 }
 
-GapRow is fields.Fields
+pub GapRow is fields.Fields
 
-fn rows_of(job: ListedJob, day: DayNumber) -> List<GapRow> {
+pub fn rows_of(job: ListedJob, day: DayNumber) -> List<GapRow> {
   job.shortfalls.map(gap => GapRow {
     id: "{job.id} {gap.days.first}",
+    job_id: job.id,
+    job: job.details.name,
+    company: job.company.name,
     first_day: Date.from_day_number(gap.days.first),
     last_day: Date.from_day_number(gap.days.last),
     days: gap.days.count(),
@@ -30,25 +36,34 @@ fn rows_of(job: ListedJob, day: DayNumber) -> List<GapRow> {
   })
 }
 
-pub view GapTable(job: ListedJob) {
-  live columns = [
+pub fn stretch_columns() -> List<Column> {
+  [
     column("first_day", "From"),
     column("last_day", "Through"),
     column("days", "Days"),
     column("missing", "Missing"),
-    column("standing", "Status"),
+    column("standing", "Status", searchable: false),
   ]
-  live table = data_table.table(rows_of(job, today.day), row => row.id, @columns, is_paged: false)
+}
+
+pub view GapTable(job: ListedJob) {
+  live table =
+    data_table.table(rows_of(job, today.day), row => row.id, stretch_columns(), is_paged: false)
 
   <data_table.Table table={@table} label="Shortfalls" class="gap-table">
-    view cell(row, field) {
-      match field {
-        "first_day" => "{locale.date(row.first_day)}"
-        "last_day" => "{locale.date(row.last_day)}"
-        "missing" => <strong class="danger">{wording.dollars(row.missing)}</strong>
-        "standing" => <StandingBadge standing={row.standing}/>
-        else => "{@table.cell_text(row, field)}"
-      }
-    }
+    view cell(row, field) { <GapCell row={row} field={field}/> }
   </data_table.Table>
+}
+
+pub view GapCell(row: GapRow, field: Text) {
+  match field {
+    "job" => <div class="two-lines">
+      <a class="row-link" href="/jobs/{row.job_id}">{row.job}</a><small>{row.company}</small>
+    </div>
+    "first_day" => "{locale.date(row.first_day)}"
+    "last_day" => "{locale.date(row.last_day)}"
+    "days" => "{row.days.with_commas()}"
+    "missing" => <strong class="danger">{wording.dollars(row.missing)}</strong>
+    else => <StandingBadge standing={row.standing}/>
+  }
 }

@@ -47,6 +47,7 @@ pub view Shell(children: view()) in Layout {
       <nav>
         <NavLink section="jobs" href="/"><Icon name={icons.chart_gantt}/>"Jobs"</NavLink>
         if @me.is_office or @me.employer is not none {
+          <NavLink section="gaps" href="/gaps"><Icon name={icons.triangle_alert}/>"Gaps"</NavLink>
           <NavLink section="policies" href="/policies">
             <Icon name={icons.shield_check}/>
             "Policies"

@@ -1,0 +1,58 @@
+// Every stretch that falls short, across all the jobs that the user may see.
+import csv
+import icons { Icon }
+import extra/data_table { DataTable, column }
+import ../../src/jobs
+import ./gap_table { GapCell, GapRow, rows_of, stretch_columns }
+import ./layout { Shell }
+import ./today
+
+view GapsScreen(edit past: Bool = false) at "/gaps" in Shell {
+  live all = await Server.jobs.list()
+  live rows = @all
+    .flat_map(job => rows_of(job, today.day))
+    .filter(row => @past or row.standing is not :was_short)
+  live columns =
+    [column("job", "Job", cell_class: "wrap", also_shows: ["company"])] + stretch_columns()
+  live table = data_table.table(@rows, row => row.id, @columns, default_sort: "first_day")
+
+  <title>"Gaps"</title>
+  <header>
+    <hgroup><h1>"Gaps"</h1><p>"Each stretch of days that falls short, and by how much."</p></hgroup>
+    <button
+      on.click={Files.download(
+        Files.from_bytes("gaps.csv", "text/csv", sheet_of(@table.matching_rows()))
+      )}
+    >
+      <Icon name={icons.download}/>"Download as CSV"
+    </button>
+  </header>
+  <DataTable
+    table={@table}
+    label="Shortfalls"
+    class="gap-table"
+    empty={if @past { "No job falls short." } else { "No job falls short today or later." }}
+  >
+    view cell(row, field) { <GapCell row={row} field={field}/> }
+    view filters() {
+      <label><input type="checkbox" role="switch" checked={edit @past}/>"Include past gaps"</label>
+    }
+  </DataTable>
+}
+
+fn sheet_of(rows: [GapRow]) -> Text {
+  var sheet = csv.Writer.for_people(',', [:words, :words])
+  sheet.write_row(["Job", "Subcontractor", "From", "Through", "Days", "Missing (USD)"])
+  for row in rows {
+    sheet.write_row([
+      row.job,
+      row.company,
+      "{row.first_day}",
+      "{row.last_day}",
+      "{row.days}",
+      "{row.missing}",
+    ])
+  }
+
+  "\u{feff}{sheet.take_text()}"  // Excel needs this mark to read the file as UTF-8.
+}
