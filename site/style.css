@@ -11,14 +11,18 @@
 .side-by-side { display: grid; grid-template-columns: repeat(2, minmax(0, 1fr)); gap: 1rem }
 h1 .badge { letter-spacing: normal; vertical-align: middle }
 label [role=combobox] { width: 100% }
-.job-table td { padding-block: 0.625rem }
+.stats dt + dd { font-size: clamp(1.375rem, 2.2vw, 1.875rem) }
+@media (min-width: 48rem) { .job-table td { padding-block: 0.625rem } }
 .two-lines { display: grid; justify-items: start; gap: 0.125rem }
 .two-lines small { color: var(--muted-foreground); font-weight: 400 }
+.verdict { margin-top: 1.75rem }
+.certificate a { display: flex; gap: 0.5rem; align-items: center; overflow-wrap: anywhere }
 .verdict p { flex: 1 1 16rem }
 .verdict p, .history p, h1 { overflow-wrap: anywhere }
 
 /* Signing in */
 .doorway { max-width: 26rem; margin-inline: auto; padding: 12vh 1rem 2rem; --gap: 1.5rem }
+.doorway h1 { font-size: 1.25rem }
 .doorway > hgroup { text-align: center }
 .wordmark { display: flex; gap: 0.5rem; align-items: center; justify-content: center; color: var(--foreground); font-size: 2rem; font-weight: 700 }
 .wordmark svg { width: 2.25rem; height: 2.25rem; color: #d97706 }

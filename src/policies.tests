@@ -65,6 +65,9 @@ test "the list says how each policy stands, and the menu counts those that need 
     desk = office.open_tab("/policies")
     expect desk.texts(css(".row-link")) == ["GL-8", "GL-9", "GL-3", "UM-1", "GL-2", "GL-1"]
     expect desk.texts(css("nav .badge")) == ["2"]
+    for each_tab in [tab, desk] { each_tab.click("Jobs") }
+    expect tab.is_visible("The office sent back 1 policy")
+      and desk.is_visible("2 policies to review")
   })
 }
 

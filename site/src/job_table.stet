@@ -47,7 +47,7 @@ pub view JobTable(jobs: List<ListedJob>, shows_company: Bool, empty: Str) {
     column("company", "Subcontractor", filter: true, cell_class: "wrap"),
     column("required", "Required"),
     column("first_day", "Timeline"),
-    column("standing", "Status", searchable: false),
+    column("standing", "Status", cell_class: "card-top", searchable: false),
   ].filter(it => shows_company or it.field != "company")
   live table = data_table.table(rows_by_urgency(jobs, today.day), row => row.id, @columns)
 

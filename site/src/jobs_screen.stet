@@ -1,7 +1,7 @@
 // The first screen: the jobs that the user may see, with the most urgent first.
 import icons { Icon }
 import widgets/tabs { Tabs }
-import ../../src/account
+import ../../src/account { Me }
 import ../../src/jobs
 import ./job_forms { NewJobDialog }
 import ./job_table { JobTable }
@@ -40,6 +40,7 @@ view JobsScreen(edit show: Shelf = :current) at "/" in Shell {
     return
   }
 
+  <NextStep me={@me} has_jobs={not @all.is_empty()}/>
   <Totals standings={@current.map(job => standing_of(job.shortfalls, today.day))}/>
   <Tabs
     id="jobs"
@@ -58,6 +59,25 @@ view JobsScreen(edit show: Shelf = :current) at "/" in Shell {
     />
   </tabs.Panel>
   if @is_adding { <NewJobDialog on.close={@is_adding = false}/> }
+}
+
+view NextStep(me: Me, has_jobs: Bool) {
+  if me.policies_to_do > 0 {
+    count = me.policies_to_do.with_noun("policy", "policies")
+    <p class="alert warning">
+      <a href="/policies">
+        if me.is_office { "{count} to review" } else { "The office sent back {count}" }
+      </a>
+    </p>
+  } else if me.is_office and not has_jobs {
+    <p class="alert primary">
+      <span>
+        "To begin, "
+        <a href="/subcontractors">"add your subcontractors"</a>
+        ". Then add their jobs here."
+      </span>
+    </p>
+  }
 }
 
 view Totals(standings: List<Standing>) {

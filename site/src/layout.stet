@@ -24,7 +24,9 @@ pub view Layout(children: view()) {
 }
 
 // Goes around the screens that a visitor can reach.
-pub view Doorway(children: view()) in Layout {
+pub view Doorway(children: view()) in Layout { <Branded>children()</Branded> }
+
+pub view Branded(children: view()) {
   <main class="doorway stack">
     <hgroup>
       <p class="wordmark"><Icon name={icons.hard_hat}/>"Covered"</p>

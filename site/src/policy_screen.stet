@@ -36,7 +36,7 @@ view PolicyScreen(id: Text) at "/policies/{id}" in Shell {
     <KindFigure policy={@policy} umbrellas={@page.umbrellas}/>
   </dl>
   <div class="card row verdict">
-    <p>{verdict(@policy)}</p>
+    <p class.danger={@policy.review is :sent_back(_)}>{verdict(@policy)}</p>
     if @me.is_office { <ReviewButtons policy={@policy}/> }
   </div>
   <div class="columns">
