@@ -7,6 +7,9 @@
 .account { flex-wrap: nowrap; --gap: 0.5rem }
 .account a { overflow: hidden; color: inherit; text-decoration: none; text-overflow: ellipsis; white-space: nowrap }
 .account button { flex: none }
+.flow .alert { max-width: none }
+.alert a { color: inherit; font-weight: 600 }
+.alert + .stats { margin-top: 1.5rem }
 .short-form { max-width: 28rem }
 .side-by-side { display: grid; grid-template-columns: repeat(2, minmax(0, 1fr)); gap: 1rem }
 h1 .badge { letter-spacing: normal; vertical-align: middle }
