@@ -1,15 +1,16 @@
-import calls { Edit }
+import calls { Edit, Seen }
 import server/access_test { Customer }
 import server/scenarios { TestClient, anonymous }
 import server/two_worlds
 import ./account { joined, signed_in }
 import ./certificates { attach_as }
 import ./companies { add_company }
+import ./crew { Crew }
 import ./fixtures { all_year, terms_of }
-import ./jobs { add_job }
+import ./jobs { add_job, job_for }
 import ./main { play }
 import ./people { Invitation, invited }
-import ./policy_changes { seen_by, submit_as, verify_now }
+import ./policy_changes { Version, seen_by, submit_as, verify_now }
 
 // This fails if a user can see or change what's another's, or use what's only for staff. It finds
 // each export by itself.
@@ -22,8 +23,7 @@ test "each route keeps users apart" with scenarios {
 }
 
 // The test above lets a `:shared` route send anything. This one plays a scene twice, changing only
-// a secret, and fails if any route then sends an outsider something different. Copy it for each
-// thing that your app hides, such as a private title or a bid.
+// a secret, and fails if any route then sends an outsider something different.
 test "only staff can tell what a member's email address is" with scenarios {
   set_time_limit(5m)
   two_worlds.run(play, worlds => {
@@ -40,6 +40,40 @@ test "only staff can tell what a member's email address is" with scenarios {
         email: "amy@example.com",
       })),
     )
+    expect attach_as(bo, Seen.of(Version { id: "none", revision: 1 }), "%PDF-1.4") fails _
+  })
+}
+
+test "nobody outside a subcontractor can tell that it has a job" with scenarios {
+  set_time_limit(5m)
+  two_worlds.run(play, worlds => {
+    (Crew { office, ann, bo, acme, .. }, newcomer) = (Crew(), joined("cy"))
+    adding = Server.jobs.add(job_for(acme, "Roof", all_year, 100))
+    _ = worlds.secretly(
+      owner: ann,
+      outsiders: [bo, newcomer, anonymous()],
+      () => office.post_call(adding),
+    )
+    expect attach_as(bo, Seen.of(Version { id: "none", revision: 1 }), "%PDF-1.4") fails _
+  })
+}
+
+test "nobody outside a subcontractor can tell that it has a policy, even by guessing it"
+    with scenarios {
+  set_time_limit(5m)
+  two_worlds.run(play, worlds => {
+    (Crew { ann, bo, acme, bolt, .. }, newcomer) = (Crew(), joined("cy"))
+    secret = terms_of("GL-1", all_year, 100)
+    submitting = Server.policy_changes.submit(acme, secret)
+    reply = worlds.secretly(
+      owner: ann,
+      outsiders: [bo, newcomer, anonymous()],
+      () => ann.post_call(submitting),
+    )
+    id = submitting.result_in(reply.body) else never
+    expect attach_as(bo, Seen.of(Version { id, revision: 1 }), "%PDF-1.4") fails _
+    expect submit_as(bo, bolt, terms_of("UM-1", all_year, 100, :umbrella(id))) fails _
+    _ = submit_as(bo, bolt, secret)
   })
 }
 
@@ -56,10 +90,10 @@ fn set_up_users(name: Str) -> Customer {
   company_id = add_company(admin, "{name} roofing")
   ((user, _), (mover, mover_id)) =
     (invited(name, :member, company_id), invited("moved-{name}", :member, company_id))
-  add_records(admin, user, company_id, name)
   expect signed_out.post("/_calls/sign_out", "").status() == 204
   ((clerk, _), (leaver, leaver_id)) =
     (invited("clerk-{name}", :staff), invited("left-{name}", :staff))
+  add_records(admin, user, company_id, name)
   Customer {
     people: [user],
     staff: [copy admin, copy clerk],  // They may see every user's data.

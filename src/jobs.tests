@@ -9,7 +9,7 @@ import ./policy_changes { add_verified, edit_as, seen_by, submit_as, verify_now 
 
 with scenarios
 
-fn job_for(company_id: Str, name: Str, dates: Str, dollars: Int) -> JobDetails {
+pub fn job_for(company_id: Str, name: Str, dates: Str, dollars: Int) -> JobDetails {
   JobDetails {
     name,
     site: "",

@@ -1,0 +1,118 @@
+// What happens between people: races, stale screens, lost replies and restarts.
+import calls { Edit }
+import tasks
+import test_tabs { css }
+import server/scenarios { becomes_true, kill, start, wait }
+import ./crew { Crew }
+import ./fixtures { all_year, terms_of }
+import ./jobs { add_job, stretches_of }
+import ./main { play }
+import ./policies { fill_in_policy }
+import ./policy_changes { add_verified, edit_as, review_of, seen_by, submit_as }
+
+with scenarios
+
+test "if an edit races a verification, the edit is never left verified" {
+  set_time_limit(2m)
+  play(() => {
+    Crew { office, ann, acme, .. } = Crew()
+    (honest, inflated) = (terms_of("GL-1", all_year, 100), terms_of("GL-1", all_year, 9_000))
+    id = submit_as(ann, acme, honest)
+    verifying = Server.policy_changes.verify(seen_by(office, id))
+    editing = Server.policy_changes.update(id, Edit.of(honest, inflated))
+    simulate(only: [], () => {
+      _ = tasks.map_index(2, i => if i == 0 {
+        office.post_call(verifying)
+      } else {
+        ann.post_call(editing)
+      })
+    })
+
+    policy = office.send(Server.policies.one(id)).policy
+    expect policy.terms == inflated and policy.review is :waiting
+  })
+}
+
+test "if the office and the subcontractor submit the same policy at once, one is saved" {
+  set_time_limit(2m)
+  play(() => {
+    Crew { office, ann, acme, .. } = Crew()
+    submitting = Server.policy_changes.submit(acme, terms_of("GL-1", all_year, 100))
+    both = [office, copy ann]
+    simulate(only: [], () => {
+      replies = tasks.map_index(2, i => both[i].post_call(submitting))
+      expect replies.map(reply => reply.status()).sorted() == [200, 409]
+    })
+
+    expect ann.send(Server.policies.list()).size == 1
+  })
+}
+
+test "if the server crashes or its disk fails during an edit, the edit is never left verified" {
+  set_time_limit(5m)
+  play(() => {
+    Crew { office, ann, acme, .. } = Crew()
+    (honest, inflated) = (terms_of("GL-1", all_year, 100), terms_of("GL-1", all_year, 9_000))
+    id = add_verified(office, acme, honest)
+    _ = simulate(() => ann.post_call(Server.policy_changes.update(id, Edit.of(honest, inflated))))
+    page = office.send(Server.policies.one(id))
+    outcome = (page.policy.terms.limit.dollars, page.policy.review, page.history.size)
+    expect outcome is (100, :verified, 2) | (9_000, :waiting, 3)
+  })
+}
+
+test "after a restart, a job has the same shortfalls, and only for the same people" {
+  play(() => {
+    Crew { office, ann, bo, acme, .. } = Crew()
+    job = add_job(office, acme, "Roof", "2027-12-30 2028-01-03", 900)
+    base = add_verified(office, acme, terms_of("GL-1", all_year, 100))
+    _ = add_verified(office, acme, terms_of("UM-1", all_year, 300, :umbrella(base)))
+    kill()
+    start([])
+    expect stretches_of(ann, job) == [(2, 500), (3, 900)]
+    expect bo.send(Server.jobs.list()).is_empty()
+  })
+}
+
+test "a policy is submitted once, whatever the network does" with test_tabs {
+  set_time_limit(3m)
+  play(() => {
+    ann = Crew().ann
+    tab = ann.open_tab("/policies")
+    fill_in_policy(tab, "GL-1")
+    tab.set_network(each(:lost_request(1), :lost_reply(1), :repeat(5s)))
+    tab.click("Submit for review")
+    wait(45s)
+    expect ann.send(Server.policies.list()).size == 1
+    expect tab.is_visible("GL-1 Waiting for review")
+  })
+}
+
+test "an open job shows the gap as soon as the subcontractor edits a policy" with test_tabs {
+  set_time_limit(2m)
+  play(() => {
+    Crew { office, ann, acme, .. } = Crew()
+    id = add_verified(office, acme, terms_of("GL-1", all_year, 100))
+    tab = office.open_tab("/jobs/{add_job(office, acme, "Roof", all_year, 100)}")
+    expect tab.is_visible("Roof Fully covered")
+    edit_as(ann, id, terms_of("GL-1", all_year, 200))
+    expect becomes_true(15s, () => tab.is_visible("Roof Short today"))
+  })
+}
+
+test "a slow Verify that an edit overtakes is refused, and the office is told why" with test_tabs {
+  set_time_limit(2m)
+  play(() => {
+    Crew { office, ann, acme, .. } = Crew()
+    id = submit_as(ann, acme, terms_of("GL-1", all_year, 100))
+    tab = office.open_tab("/policies/{id}")
+    tab.set_network(:late_request(2s))
+    tab.click("Verify")
+    edit_as(ann, id, terms_of("GL-1", all_year, 9_000))
+    expect becomes_true(
+      15s,
+      () => tab.has_text(css("body"), "This policy has changed since you saw it."),
+    )
+    expect review_of(office, id) is :waiting
+  })
+}
