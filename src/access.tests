@@ -40,7 +40,7 @@ test "only staff can tell what a member's email address is" with scenarios {
         email: "amy@example.com",
       })),
     )
-    expect attach_as(bo, Seen.of(Version { id: "none", revision: 1 }), "%PDF-1.4") fails _
+    try_writes_on([bo], "none")
   })
 }
 
@@ -49,12 +49,12 @@ test "nobody outside a subcontractor can tell that it has a job" with scenarios 
   two_worlds.run(play, worlds => {
     (Crew { office, ann, bo, acme, .. }, newcomer) = (Crew(), joined("cy"))
     adding = Server.jobs.add(job_for(acme, "Roof", all_year, 100))
-    _ = worlds.secretly(
+    reply = worlds.secretly(
       owner: ann,
       outsiders: [bo, newcomer, anonymous()],
       () => office.post_call(adding),
     )
-    expect attach_as(bo, Seen.of(Version { id: "none", revision: 1 }), "%PDF-1.4") fails _
+    try_writes_on([bo, newcomer], adding.result_in(reply.body) else never)
   })
 }
 
@@ -71,10 +71,19 @@ test "nobody outside a subcontractor can tell that it has a policy, even by gues
       () => ann.post_call(submitting),
     )
     id = submitting.result_in(reply.body) else never
-    expect attach_as(bo, Seen.of(Version { id, revision: 1 }), "%PDF-1.4") fails _
+    try_writes_on([copy bo, newcomer], id)
     expect submit_as(bo, bolt, terms_of("UM-1", all_year, 100, :umbrella(id))) fails _
     _ = submit_as(bo, bolt, secret)
   })
+}
+
+// These are the writes that two_worlds can't make up by itself.
+fn try_writes_on(outsiders: [TestClient], id: Str) {
+  details = job_for("none", "Roof", all_year, 100)
+  for outsider in outsiders {
+    expect attach_as(outsider, Seen.of(Version { id, revision: 1 }), "%PDF-1.4") fails _
+    expect outsider.send(Server.jobs.update(id, Edit.of(details, details))) fails _
+  }
 }
 
 // List what a lower role may use after `except`, so that a route that's added later is refused too.
