@@ -1,7 +1,7 @@
 // Runs of days. Each includes both its first day and its last.
 import time { Date, DayNumber }
 
-// A date field takes a year such as 0027, which is always a slip of the keys.
+// A year such as 2207 is always a slip of the keys.
 pub type Day = Date where 1900 <= it.year <= 2199, "Check the year."
 
 // As people enter it.

@@ -66,9 +66,11 @@ pub fn supports_old_umbrellas(before: State, after: State) -> Bool {
   })
 }
 
+// A deleted policy takes its history with it.
 pub fn records_each_revision(before: State, after: State) -> Bool {
   after.policies.all_changes(before.policies, (id, _, new_row) => {
-    key = (id, inside(new_row else return true).revision)
+    row = new_row else return after.history.count_under(id) == 0
+    key = (id, inside(row).revision)
     after.history.has(key) and not before.history.has(key)
   })
 }

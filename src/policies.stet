@@ -64,9 +64,11 @@ export query one(user: User, db: State, id: Text) -> PolicyPage {
 }
 
 pub fn portfolio_of(on_file: [Filed<Policy>]) -> Portfolio {
-  Map.of(on_file, filed => {
-    (filed.id, Insurance { terms: filed.row.terms, is_verified: filed.row.review is :verified })
-  })
+  Map.of(on_file, filed => (filed.id, insurance_of(filed.row)))
+}
+
+fn insurance_of(policy: Policy) -> Insurance {
+  Insurance { terms: policy.terms, is_verified: policy.review is :verified }
 }
 
 // `on_file` is all of one company's policies.
@@ -84,10 +86,7 @@ fn describe(db: State, filed: Filed<Policy>, portfolio: Portfolio) -> ListedPoli
     terms,
     review,
     underlying: underlying_of(terms, portfolio),
-    counted: coverage.counted_days(portfolio, Insurance {
-      terms,
-      is_verified: review is :verified,
-    }),
+    counted: coverage.counted_days(portfolio, insurance_of(filed.row)),
   }
 }
 

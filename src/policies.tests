@@ -167,17 +167,22 @@ test "a policy's screen says what verifying it, and nothing else, would do" with
   play(() => {
     Crew { office, ann, acme, bolt, .. } = Crew()
     _ = add_job(office, acme, "Porch", "2027-03-01 2027-03-10", 100)
-    _ = add_job(office, acme, "Barn", "2027-12-31 2027-12-31", 250)
+    _ = add_job(office, acme, "Barn", "2027-12-31 2028-01-01", 250)
+    _ = add_job(office, acme, "Deck", "2027-01-01 2027-01-01", 250)
     _ = add_job(office, acme, "Shed", "2028-01-01 2028-01-02", 100)
     _ = add_job(office, bolt, "Panel", all_year, 100)
     _ = submit_as(ann, acme, terms_of("GL-2", all_year, 900))
     tab = office.open_tab("/policies/{submit_as(ann, acme, terms_of("GL-1", all_year, 100))}")
     expect tab.texts(css(".effects li")) == [
       "Porch Now: 10 days short, by up to $100 Once verified: fully covered",
-      "Barn Now: 1 day short, by up to $250 Once verified: 1 day short, by up to $150",
+      "Barn Now: 2 days short, by up to $250 Once verified: 2 days short, by up to $250",
+      "Deck Now: 1 day short, by up to $250 Once verified: 1 day short, by up to $150",
     ]
     tab.click("Verify")
-    expect tab.texts(css(".effects li"))
-      == ["Porch Now: fully covered", "Barn Now: 1 day short, by up to $150"]
+    expect tab.texts(css(".effects li")) == [
+      "Porch Now: fully covered",
+      "Barn Now: 2 days short, by up to $250",
+      "Deck Now: 1 day short, by up to $150",
+    ]
   })
 }

@@ -51,6 +51,11 @@ fn put_policy(
   put_event(edit db, id, policy.revision, "ann")
 }
 
+fn remove_policy(edit db: State, id: Str) {
+  db.policies.remove(id)
+  _ = db.history.remove_range(:under(id))
+}
+
 fn put_event(edit db: State, id: Str, revision: Int, author_id: Str) {
   db.history.put((id, revision), Private("acme", Event {
     at: Moment.epoch(),
@@ -98,7 +103,7 @@ test "only the office changes a job" {
 test "a subcontractor never changes another's policy" {
   (user_id, id) = (each("ann", "bo", "stranger"), each("waiting", "new"))
   expect is_allowed(user_id, db => put_policy(edit db, id, limit: 5)) == (user_id == "ann")
-  expect is_allowed(user_id, db => db.policies.remove("waiting")) == (user_id == "ann")
+  expect is_allowed(user_id, db => remove_policy(edit db, "waiting")) == (user_id == "ann")
 }
 
 test "a policy never moves to another subcontractor" {
@@ -121,7 +126,7 @@ test "editing a policy removes its verification, whoever edits it" {
 }
 
 test "only the office deletes a policy that has been verified, or forgets that it was" {
-  expect is_only_for_office(db => db.policies.remove("verified"))
+  expect is_only_for_office(db => remove_policy(edit db, "verified"))
   expect is_only_for_office(db => {
     put_policy(edit db, "verified")
     policy = inside(db.policies.get("verified") else never)
@@ -137,7 +142,7 @@ test "an umbrella sits on an ordinary policy of the same subcontractor" {
 }
 
 test "a policy under an umbrella stays, and stays ordinary" {
-  expect not is_allowed("office", db => db.policies.remove("base"))
+  expect not is_allowed("office", db => remove_policy(edit db, "base"))
   expect not is_allowed("office", db => put_policy(edit db, "base", kind: :umbrella("waiting")))
 }
 
@@ -148,4 +153,8 @@ test "every change to a policy is in its history, which is never rewritten" {
     put_policy(edit db, "waiting", limit: 5)
     db.history.remove(("waiting", 2))
   })
+}
+
+test "a deleted policy leaves no history behind" {
+  expect not is_allowed("office", db => db.policies.remove("waiting"))
 }
