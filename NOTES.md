@@ -34,3 +34,12 @@
 - Amounts are whole US dollars.
 - A policy's whole limit counts for each job. Jobs that run at the same time don't share it out.
 - A stretch ends where the missing amount changes, so two stretches can touch.
+- An amount is at most $100,000,000,000, and a date is in the years 1900 to 2199. Dates in the past are allowed, so that old records can be entered.
+- Verifying a policy makes it count on all of its days, including those that have passed.
+- Saving a policy unchanged isn't an edit, and keeps its verification.
+- The office has to give a reason to send a policy back, and may do that to a verified one. An edit or a new certificate puts it up for review again.
+- A certificate is optional. It's one PDF or picture of up to 10 MB, and each account may store 2 GB of them, or 10,000 files.
+- Case, spaces and common punctuation don't make an insurer or a policy number a different one.
+- Today is the date on the reader's device. It only decides what's called past or ahead, and a job is open through its last day.
+- Two subcontractors can't share a name. One can be renamed, but not deleted.
+- A person works for one subcontractor at most, and leaves it if they're moved to the office.
