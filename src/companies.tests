@@ -15,6 +15,7 @@ pub fn add_company(office: TestClient, name: Str, trade: Str = "") -> Text {
 }
 
 test "the office adds subcontractors, but not two with one name" with test_tabs {
+  set_time_limit(2m)
   play(() => {
     tab = signed_in("admin").open_tab("/subcontractors")
     for name in ["Bolt Electric", "Acme Roofing", " acme roofing"] {

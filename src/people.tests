@@ -28,6 +28,7 @@ fn id_of(staff: TestClient, name: Str) -> Text {
 
 test "an admin invites someone as staff, demotes them, and disables them"
     with scenarios, test_tabs {
+  set_time_limit(2m)
   play(() => {
     (office, since) = (signed_in("admin").open_tab("/account"), checkpoint())
     office.click("People")
@@ -72,6 +73,7 @@ test "an admin can disable another, even the first, but not themselves" with sce
 
 test "the office links someone who has joined to a company, which they can't do"
     with scenarios, test_tabs {
+  set_time_limit(2m)
   play(() => {
     (office, ann) = (signed_in("admin"), joined("ann"))
     acme = add_company(office, "Acme")

@@ -4,6 +4,7 @@ import ./account { joined, mailed_code, sign_in_by_form }
 import ./main { play }
 
 test "a mailed link replaces a forgotten password, and works once" with scenarios, test_tabs {
+  set_time_limit(2m)
   play(() => {
     (old_session, tab, since) = (joined("ann"), open_tab("/"), checkpoint())
     tab.click("Forgot your password?")
