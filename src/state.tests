@@ -1,5 +1,5 @@
 // These tests break each rule on purpose. The mutations never do, so nothing else would notice if
-// a rule were weakened or removed.
+// a rule were weakened or removed. Each names the rule, so that it can't pass by breaking another.
 import ../share/amount { Amount }
 import ../share/terms { Kind, Review }
 import ./change { inside }
@@ -38,10 +38,11 @@ fn put_policy(
   limit: Int = 100,
   kind: Kind = :ordinary,
   review: Review = :waiting,
+  number: Str? = none,
 ) {
   earlier = db.policies.get(id).map(row => inside(row))
   policy = Policy {
-    terms: fixtures.terms_of(id, fixtures.all_year, limit, kind),
+    terms: fixtures.terms_of(number else id, fixtures.all_year, limit, kind),
     review,
     was_verified: review is :verified or earlier?.was_verified == true,
     revision: (earlier?.revision else 0) + 1,
@@ -64,70 +65,88 @@ fn put_event(edit db: State, id: Str, revision: Int, author_id: Str) {
   }))
 }
 
-// Whether the rules let this user make this edit. Only "office" is in the office.
-fn is_allowed(user_id: Str, make_edit: fn(edit State)) -> Bool {
+// The first rule that this user would break by this edit. Only "office" is in the office.
+fn broken_by(user_id: Str, make_edit: fn(edit State)) -> Text? {
   before = sample_state()
   role = if user_id == "office" { Role.staff } else { Role.member }
   var after = copy before, tx = saved_state.fake_tx(user_id, Moment.epoch(), role.rank())
   make_edit(edit after)
   saved_state.run_rules(before, after, edit tx)
-  tx.broken_rule is none
+  tx.broken_rule.map(rule => Text("{rule}"))
 }
 
-fn is_only_for_office(make_edit: fn(edit State)) -> Bool {
-  is_allowed("office", make_edit) and not is_allowed("ann", make_edit)
+fn is_only_for_office(rule: Str, make_edit: fn(edit State)) -> Bool {
+  broken_by("office", make_edit) is none and broken_by("ann", make_edit) == rule
 }
 
 test "only the office can set someone else's name" {
-  expect is_allowed("ann", db => db.names.put("ann", "Ann"))
-  expect is_only_for_office(db => db.names.put("bo", "Bo"))
+  rule = "only the office can set someone else's name"
+  expect broken_by("ann", db => db.names.put("ann", "Ann")) is none
+  expect is_only_for_office(rule, db => db.names.put("bo", "Bo"))
 }
 
+const office_records = "only the office changes a subcontractor, who works for it, or a job"
+
 test "only the office changes a subcontractor" {
-  id = each("acme", "new")
-  expect is_only_for_office(db => db.companies.put(id, Company { name: "Crest", trade: "" }))
+  (id, company) = (each("acme", "new"), Company { name: "Crest", trade: "" })
+  expect is_only_for_office(office_records, db => db.companies.put(id, company))
 }
 
 test "only the office says who works for a subcontractor" {
-  expect is_only_for_office(db => db.employers.put("ann", "bolt"))
-  expect is_only_for_office(db => db.employers.put("cy", "acme"))
-  expect is_only_for_office(db => db.employers.remove("bo"))
+  expect is_only_for_office(office_records, db => db.employers.put("ann", "bolt"))
+  expect is_only_for_office(office_records, db => db.employers.put("cy", "acme"))
+  expect is_only_for_office(office_records, db => db.employers.remove("bo"))
 }
 
 test "only the office changes a job" {
   id = each("roof", "new")
-  expect is_only_for_office(db => put_job(edit db, id, 1))
-  expect is_only_for_office(db => db.jobs.remove("roof"))
+  expect is_only_for_office(office_records, db => put_job(edit db, id, 1))
+  expect is_only_for_office(office_records, db => db.jobs.remove("roof"))
 }
 
 test "a subcontractor never changes another's policy" {
   (user_id, id) = (each("ann", "bo", "stranger"), each("waiting", "new"))
-  expect is_allowed(user_id, db => put_policy(edit db, id, limit: 5)) == (user_id == "ann")
-  expect is_allowed(user_id, db => remove_policy(edit db, "waiting")) == (user_id == "ann")
+  rule: Text? = if user_id == "ann" {
+    none
+  } else {
+    "a subcontractor never changes another's policy"
+  }
+
+  expect broken_by(user_id, db => put_policy(edit db, id, limit: 5)) == rule
+  expect broken_by(user_id, db => remove_policy(edit db, "waiting")) == rule
 }
 
 test "a policy never moves to another subcontractor" {
-  expect not is_allowed("office", db => put_policy(edit db, "waiting", owner: "bolt"))
+  rule = "a policy never moves to another subcontractor"
+  expect broken_by("office", db => put_policy(edit db, "waiting", owner: "bolt")) == rule
 }
 
 test "only the office verifies a policy or sends it back" {
+  rule = "only the office verifies a policy or sends it back"
   review = each(Review.verified, Review.sent_back("No."))
-  expect is_only_for_office(db => put_policy(edit db, "waiting", review: review))
+  expect is_only_for_office(rule, db => put_policy(edit db, "waiting", review: review))
 }
 
 test "editing a policy removes its verification, whoever edits it" {
+  rule = "editing a policy removes its verification"
   user_id = each("ann", "office")
-  expect is_allowed(user_id, db => put_policy(edit db, "verified", limit: 500))
-  expect not is_allowed(
-    user_id,
-    db => put_policy(edit db, "verified", limit: 500, review: :verified),
+  expect broken_by(user_id, db => put_policy(edit db, "verified", limit: 500)) is none
+  expect broken_by(user_id, db => put_policy(edit db, "verified", limit: 500, review: :verified))
+    == rule
+}
+
+test "no policy begins verified" {
+  (user_id, rule) = each(
+    ("ann", "only the office verifies a policy or sends it back"),
+    ("office", "editing a policy removes its verification"),
   )
-  expect not is_allowed(user_id, db => put_policy(edit db, "new", review: :verified))
+  expect broken_by(user_id, db => put_policy(edit db, "new", review: :verified)) == rule
 }
 
 test "only the office deletes a policy that has been verified, or forgets that it was" {
-  expect is_only_for_office(db => remove_policy(edit db, "verified"))
-  expect is_only_for_office(db => {
+  rule = "only the office deletes a policy that has been verified"
+  expect is_only_for_office(rule, db => remove_policy(edit db, "verified"))
+  expect is_only_for_office(rule, db => {
     put_policy(edit db, "verified")
     policy = inside(db.policies.get("verified") else never)
     db.policies.put("verified", Private("acme", Policy { ..policy, was_verified: false }))
@@ -135,26 +154,39 @@ test "only the office deletes a policy that has been verified, or forgets that i
 }
 
 test "an umbrella sits on an ordinary policy of the same subcontractor" {
-  expect is_allowed("ann", db => put_policy(edit db, "new", kind: :umbrella("base")))
-  expect not is_allowed("bo", db => put_policy(edit db, "new", "bolt", kind: :umbrella("base")))
+  rule = "an umbrella sits on an ordinary policy of the same subcontractor"
+  expect broken_by("ann", db => put_policy(edit db, "new", kind: :umbrella("base"))) is none
+  expect broken_by("bo", db => put_policy(edit db, "new", "bolt", kind: :umbrella("base"))) == rule
   underlying = each("gone", "umbrella", "waiting")
-  expect not is_allowed("ann", db => put_policy(edit db, "waiting", kind: :umbrella(underlying)))
+  expect broken_by("ann", db => put_policy(edit db, "waiting", kind: :umbrella(underlying))) == rule
 }
 
 test "a policy under an umbrella stays, and stays ordinary" {
-  expect not is_allowed("office", db => remove_policy(edit db, "base"))
-  expect not is_allowed("office", db => put_policy(edit db, "base", kind: :umbrella("waiting")))
+  rule = "a policy under an umbrella stays, and stays ordinary"
+  expect broken_by("office", db => remove_policy(edit db, "base")) == rule
+  expect broken_by("office", db => put_policy(edit db, "base", kind: :umbrella("waiting"))) == rule
 }
 
-test "every change to a policy is in its history, which is never rewritten" {
-  expect not is_allowed("office", db => put_event(edit db, "waiting", 1, "bo"))
-  expect not is_allowed("office", db => db.history.remove(("waiting", 1)))
-  expect not is_allowed("office", db => {
+test "every change to a policy is in its history, and a deleted one leaves none behind" {
+  rule = "every change to a policy is in its history"
+  expect broken_by("office", db => db.policies.remove("waiting")) == rule
+  expect rule == broken_by("office", db => {
     put_policy(edit db, "waiting", limit: 5)
     db.history.remove(("waiting", 2))
   })
 }
 
-test "a deleted policy leaves no history behind" {
-  expect not is_allowed("office", db => db.policies.remove("waiting"))
+test "a policy's history is never rewritten" {
+  rule = "a policy's history is never rewritten"
+  expect broken_by("office", db => put_event(edit db, "waiting", 1, "bo")) == rule
+  expect broken_by("office", db => db.history.remove(("waiting", 1))) == rule
+}
+
+test "no policy counts twice, whoever enters it and whatever became of the first" {
+  (user_id, id, number) = (each("ann", "office"), each("new", "base"), each("verified", "waiting"))
+  expect broken_by(user_id, db => put_policy(edit db, id, number: number)) == duplicates.refusal
+}
+
+test "two subcontractors may have policies with one number" {
+  expect broken_by("bo", db => put_policy(edit db, "new", "bolt", number: "verified")) is none
 }
