@@ -66,6 +66,13 @@ pub fn supports_old_umbrellas(before: State, after: State) -> Bool {
   })
 }
 
+pub fn counts_each_revision(before: State, after: State) -> Bool {
+  after.policies.all_changes(before.policies, (_, old_row, new_row) => {
+    revision = inside(new_row else return true).revision
+    if old_row is some(row) { revision == inside(row).revision + 1 } else { revision == 1 }
+  })
+}
+
 // A deleted policy takes its history with it.
 pub fn records_each_revision(before: State, after: State) -> Bool {
   after.policies.all_changes(before.policies, (id, _, new_row) => {

@@ -100,6 +100,13 @@ pub State is saved_state.Stored {
     )
     proved require kept_ordinary
 
+    // So two versions of a policy never share a number, which is how a stale decision is noticed.
+    kept_revisions = tx.keeps_rule(
+      "a policy's revision starts at 1, and goes up by one with each change",
+      change.counts_each_revision(before, after),
+    )
+    proved require kept_revisions
+
     kept_events = tx.keeps_rule(
       "every change to a policy is in its history",
       change.records_each_revision(before, after),

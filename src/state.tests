@@ -39,13 +39,14 @@ fn put_policy(
   kind: Kind = :ordinary,
   review: Review = :waiting,
   number: Str? = none,
+  step: Int = 1,
 ) {
   earlier = db.policies.get(id).map(row => inside(row))
   policy = Policy {
     terms: fixtures.terms_of(number else id, fixtures.all_year, limit, kind),
     review,
     was_verified: review is :verified or earlier?.was_verified == true,
-    revision: (earlier?.revision else 0) + 1,
+    revision: (earlier?.revision else 0) + step,
   }
 
   db.policies.put(id, Private(owner, policy))
@@ -165,6 +166,12 @@ test "a policy under an umbrella stays, and stays ordinary" {
   rule = "a policy under an umbrella stays, and stays ordinary"
   expect broken_by("office", db => remove_policy(edit db, "base")) == rule
   expect broken_by("office", db => put_policy(edit db, "base", kind: :umbrella("waiting"))) == rule
+}
+
+test "a policy's revision starts at 1, and goes up by one with each change" {
+  rule = "a policy's revision starts at 1, and goes up by one with each change"
+  (id, step) = (each("waiting", "new"), each(-1, 0, 2))
+  expect broken_by("office", db => put_policy(edit db, id, limit: 5, step: step)) == rule
 }
 
 test "every change to a policy is in its history, and a deleted one leaves none behind" {
