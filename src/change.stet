@@ -1,7 +1,7 @@
 // The tests that `State.rules` puts each change through. They compare the State before and after.
 import server/private_rows { Private }
 import ./duplicates
-import ./records { Policy }
+import ./records { Policy, PolicyChange }
 import ./state { State }
 
 pub fn leaves_office_records(before: State, after: State) -> Bool {
@@ -88,6 +88,55 @@ pub fn rewrites_no_history(before: State, after: State) -> Bool {
   })
 }
 
+// With `records_each_revision`, this makes it exactly one entry for each change.
+pub fn records_only_revisions(before: State, after: State) -> Bool {
+  after.history.all_changes(before.history, (key, _, new_row) => {
+    (id, revision) = key
+    new_row is none
+      or (policy_in(after, id)?.revision == revision and policy_in(before, id)?.revision != revision)
+  })
+}
+
+pub fn signs_each_entry(before: State, after: State, user_id: Str, now: Moment) -> Bool {
+  after.history.all_changes(before.history, (_, _, new_row) => {
+    event = inside(new_row else return true)
+    event.author_id == user_id and event.at == now
+  })
+}
+
+pub fn records_what_happened(before: State, after: State) -> Bool {
+  after.history.all_changes(before.history, (key, _, new_row) => {
+    event = inside(new_row else return true)
+    policy = policy_in(after, key.0) else return false
+    earlier = policy_in(before, key.0) else return event.change is :submitted
+    describes(event.change, earlier, policy)
+  })
+}
+
+// Whether this is what happened to a policy, and all that happened.
+fn describes(change: PolicyChange, earlier: Policy, policy: Policy) -> Bool {
+  has_same_terms = policy.terms == earlier.terms
+  has_same_file = policy.certificate?.file.sha256 == earlier.certificate?.file.sha256
+  match change {
+    :submitted => false
+    :edited(was, now) => (was, now) == (earlier.terms, policy.terms)
+      and not has_same_terms
+      and has_same_file
+      and policy.review is :waiting
+    :attached(file_name) => policy.certificate?.name == file_name
+      and has_same_terms
+      and policy.review is :waiting
+    :verified => has_same_terms and has_same_file and policy.review is :verified
+    :sent_back(reason) => has_same_terms and has_same_file and policy.review == :sent_back(reason)
+  }
+}
+
+pub fn files_entries_with_policy(before: State, after: State) -> Bool {
+  after.history.all_changes(before.history, (key, _, new_row) => {
+    new_row is none or new_row?.owner == after.policies.get(key.0)?.owner
+  })
+}
+
 pub fn adds_no_duplicate(before: State, after: State) -> Bool {
   after.policies.all_new_values(
     before.policies,
@@ -100,8 +149,10 @@ pub fn adds_no_duplicate(before: State, after: State) -> Bool {
 }
 
 // The rules see every company's rows. A claim in main.stet keeps other code from using this.
-pub fn inside(row: Private<Policy>) -> Policy {
+pub fn inside<T: Copy + Owned>(row: Private<T>) -> T {
   row.read(private_rows.read_as(row.owner)) else panic("that's the row's own owner")
 }
+
+fn policy_in(db: State, id: Str) -> Policy? { inside(try db.policies.get(id)) }
 
 fn is_ordinary(row: Private<Policy>) -> Bool { inside(row).terms.kind is :ordinary }

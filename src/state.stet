@@ -119,6 +119,24 @@ pub State is saved_state.Stored {
     )
     proved require kept_history
 
+    kept_entries = tx.keeps_rule(
+      "a history entry is added only when its policy changes",
+      change.records_only_revisions(before, after),
+    )
+    proved require kept_entries
+
+    kept_authors = tx.keeps_rule(
+      "a history entry names who made the change, and when",
+      change.signs_each_entry(before, after, tx.user_id, tx.now),
+    )
+    proved require kept_authors
+
+    kept_truth = tx.keeps_rule(
+      "a history entry says just what happened",
+      change.records_what_happened(before, after),
+    )
+    proved require kept_truth
+
     // The mutations leave this test to the rule, so it has a message, and isn't proved.
     tx.guard_rule(
       "no policy counts twice",
@@ -134,6 +152,12 @@ pub State is saved_state.Stored {
       change.supports_new_umbrellas(before, after),
     )
     proved require kept_underlying
+
+    kept_entry_owners = checks.keeps_rule(
+      "a history entry belongs to its policy's subcontractor",
+      change.files_entries_with_policy(before, after),
+    )
+    proved require kept_entry_owners
   }
 }
 

@@ -4,25 +4,29 @@ import ../share/amount { Amount }
 import ../share/terms { Kind, Review }
 import ./change { inside }
 import ./fixtures
+import ./records { PolicyChange }
+
+// A change that someone is making, without any of the mutations' checks.
+type Draft { db: State, user_id: Text }
 
 // Ann works for Acme, which has all the policies, and Bo for Bolt.
 fn sample_state() -> State {
-  var sample = State {}
-  sample.companies.put("acme", Company { name: "Acme", trade: "" })
-  sample.companies.put("bolt", Company { name: "Bolt", trade: "" })
-  sample.employers.put("ann", "acme")
-  sample.employers.put("bo", "bolt")
-  put_job(edit sample, "roof", 100)
-  put_policy(edit sample, "verified", review: :verified)
-  put_policy(edit sample, "waiting")
-  put_policy(edit sample, "base")
-  put_policy(edit sample, "umbrella", kind: :umbrella("base"))
-  sample
+  var draft = Draft { db: State {}, user_id: "ann" }
+  draft.db.companies.put("acme", Company { name: "Acme", trade: "" })
+  draft.db.companies.put("bolt", Company { name: "Bolt", trade: "" })
+  draft.db.employers.put("ann", "acme")
+  draft.db.employers.put("bo", "bolt")
+  draft.put_job("roof", 100)
+  draft.put_policy("verified", review: :verified)
+  draft.put_policy("waiting")
+  draft.put_policy("base")
+  draft.put_policy("umbrella", kind: :umbrella("base"))
+  draft.db
 }
 
-fn put_job(edit db: State, id: Str, dollars: Int) {
+fn Draft.put_job(edit self, id: Str, dollars: Int) {
   period = fixtures.period(fixtures.all_year)
-  db.jobs.put(id, Private("acme", Job {
+  @db.jobs.put(id, Private("acme", Job {
     name: "Roof",
     site: "",
     period,
@@ -30,9 +34,9 @@ fn put_job(edit db: State, id: Str, dollars: Int) {
   }))
 }
 
-// Saves a policy without any of the mutations' checks.
-fn put_policy(
-  edit db: State,
+// This adds a true entry to the history.
+fn Draft.put_policy(
+  edit self,
   id: Str,
   owner: Str = "acme",
   limit: Int = 100,
@@ -41,7 +45,7 @@ fn put_policy(
   number: Str? = none,
   step: Int = 1,
 ) {
-  earlier = db.policies.get(id).map(row => inside(row))
+  earlier = @db.policies.get(id).map(row => inside(row))
   policy = Policy {
     terms: fixtures.terms_of(number else id, fixtures.all_year, limit, kind),
     review,
@@ -49,60 +53,69 @@ fn put_policy(
     revision: (earlier?.revision else 0) + step,
   }
 
-  db.policies.put(id, Private(owner, policy))
-  put_event(edit db, id, policy.revision, "ann")
+  change: PolicyChange = match (earlier, review) {
+    (none, _) => :submitted
+    (some(was), :waiting) => :edited(was.terms, policy.terms)
+    (_, :verified) => :verified
+    (_, :sent_back(reason)) => :sent_back(reason)
+  }
+
+  event = Event { at: Moment.epoch(), author_id: @user_id, change }
+  @db.policies.put(id, Private(owner, policy))
+  @db.history.put((id, policy.revision), Private(owner, event))
 }
 
-fn remove_policy(edit db: State, id: Str) {
-  db.policies.remove(id)
-  _ = db.history.remove_range(:under(id))
+fn Draft.remove_policy(edit self, id: Str) {
+  @db.policies.remove(id)
+  _ = @db.history.remove_range(:under(id))
 }
 
-fn put_event(edit db: State, id: Str, revision: Int, author_id: Str) {
-  db.history.put((id, revision), Private("acme", Event {
-    at: Moment.epoch(),
-    author_id,
-    change: :submitted,
-  }))
+// Alters the newest entry of the policy "waiting".
+fn Draft.forge_entry(edit self, forge: fn(edit Event), owner: Str = "acme") {
+  (key, row) = @db.history.all().under("waiting").to_list().last() else never
+  var event = inside(row)
+  forge(edit event)
+  @db.history.put(key, Private(owner, event))
 }
 
 // The first rule that this user would break by this edit. Only "office" is in the office.
-fn broken_by(user_id: Str, make_edit: fn(edit State)) -> Text? {
+fn broken_by(user_id: Str, make_edit: fn(edit Draft)) -> Text? {
   before = sample_state()
   role = if user_id == "office" { Role.staff } else { Role.member }
-  var after = copy before, tx = saved_state.fake_tx(user_id, Moment.epoch(), role.rank())
-  make_edit(edit after)
-  saved_state.run_rules(before, after, edit tx)
+  var draft = Draft { db: copy before, user_id }
+  var tx = saved_state.fake_tx(user_id, Moment.epoch(), role.rank())
+  make_edit(edit draft)
+  saved_state.run_rules(before, draft.db, edit tx)
   tx.broken_rule.map(rule => Text("{rule}"))
 }
 
-fn is_only_for_office(rule: Str, make_edit: fn(edit State)) -> Bool {
+fn is_only_for_office(rule: Str, make_edit: fn(edit Draft)) -> Bool {
   broken_by("office", make_edit) is none and broken_by("ann", make_edit) == rule
 }
 
 test "only the office can set someone else's name" {
   rule = "only the office can set someone else's name"
-  expect broken_by("ann", db => db.names.put("ann", "Ann")) is none
-  expect is_only_for_office(rule, db => db.names.put("bo", "Bo"))
+  expect broken_by("ann", draft => draft.db.names.put("ann", "Ann")) is none
+  expect is_only_for_office(rule, draft => draft.db.names.put("bo", "Bo"))
 }
 
 const office_records = "only the office changes a subcontractor, who works for it, or a job"
 
 test "only the office changes a subcontractor" {
   (id, company) = (each("acme", "new"), Company { name: "Crest", trade: "" })
-  expect is_only_for_office(office_records, db => db.companies.put(id, company))
+  expect is_only_for_office(office_records, draft => draft.db.companies.put(id, company))
 }
 
 test "only the office says who works for a subcontractor" {
-  expect is_only_for_office(office_records, db => db.employers.put("ann", "bolt"))
-  expect is_only_for_office(office_records, db => db.employers.put("cy", "acme"))
-  expect is_only_for_office(office_records, db => db.employers.remove("bo"))
+  expect is_only_for_office(office_records, draft => draft.db.employers.put("ann", "bolt"))
+  expect is_only_for_office(office_records, draft => draft.db.employers.put("cy", "acme"))
+  expect is_only_for_office(office_records, draft => draft.db.employers.remove("bo"))
 }
 
 test "only the office changes a job" {
   id = each("roof", "new")
-  expect is_only_for_office(office_records, db => put_job(edit db, id, 1))
-  expect is_only_for_office(office_records, db => db.jobs.remove("roof"))
+  expect is_only_for_office(office_records, draft => draft.put_job(id, 1))
+  expect is_only_for_office(office_records, draft => draft.db.jobs.remove("roof"))
 }
 
 test "a subcontractor never changes another's policy" {
@@ -113,26 +126,26 @@ test "a subcontractor never changes another's policy" {
     "a subcontractor never changes another's policy"
   }
 
-  expect broken_by(user_id, db => put_policy(edit db, id, limit: 5)) == rule
-  expect broken_by(user_id, db => remove_policy(edit db, "waiting")) == rule
+  expect broken_by(user_id, draft => draft.put_policy(id, limit: 5)) == rule
+  expect broken_by(user_id, draft => draft.remove_policy("waiting")) == rule
 }
 
 test "a policy never moves to another subcontractor" {
   rule = "a policy never moves to another subcontractor"
-  expect broken_by("office", db => put_policy(edit db, "waiting", owner: "bolt")) == rule
+  expect broken_by("office", draft => draft.put_policy("waiting", owner: "bolt")) == rule
 }
 
 test "only the office verifies a policy or sends it back" {
   rule = "only the office verifies a policy or sends it back"
   review = each(Review.verified, Review.sent_back("No."))
-  expect is_only_for_office(rule, db => put_policy(edit db, "waiting", review: review))
+  expect is_only_for_office(rule, draft => draft.put_policy("waiting", review: review))
 }
 
 test "editing a policy removes its verification, whoever edits it" {
   rule = "editing a policy removes its verification"
   user_id = each("ann", "office")
-  expect broken_by(user_id, db => put_policy(edit db, "verified", limit: 500)) is none
-  expect broken_by(user_id, db => put_policy(edit db, "verified", limit: 500, review: :verified))
+  expect broken_by(user_id, draft => draft.put_policy("verified", limit: 500)) is none
+  expect broken_by(user_id, draft => draft.put_policy("verified", limit: 500, review: :verified))
     == rule
 }
 
@@ -141,59 +154,118 @@ test "no policy begins verified" {
     ("ann", "only the office verifies a policy or sends it back"),
     ("office", "editing a policy removes its verification"),
   )
-  expect broken_by(user_id, db => put_policy(edit db, "new", review: :verified)) == rule
+  expect broken_by(user_id, draft => draft.put_policy("new", review: :verified)) == rule
 }
 
 test "only the office deletes a policy that has been verified, or forgets that it was" {
   rule = "only the office deletes a policy that has been verified"
-  expect is_only_for_office(rule, db => remove_policy(edit db, "verified"))
-  expect is_only_for_office(rule, db => {
-    put_policy(edit db, "verified")
-    policy = inside(db.policies.get("verified") else never)
-    db.policies.put("verified", Private("acme", Policy { ..policy, was_verified: false }))
+  expect is_only_for_office(rule, draft => draft.remove_policy("verified"))
+  expect is_only_for_office(rule, draft => {
+    draft.put_policy("verified", limit: 5)
+    policy = inside(draft.db.policies.get("verified") else never)
+    draft.db.policies.put("verified", Private("acme", Policy { ..policy, was_verified: false }))
   })
 }
 
 test "an umbrella sits on an ordinary policy of the same subcontractor" {
   rule = "an umbrella sits on an ordinary policy of the same subcontractor"
-  expect broken_by("ann", db => put_policy(edit db, "new", kind: :umbrella("base"))) is none
-  expect broken_by("bo", db => put_policy(edit db, "new", "bolt", kind: :umbrella("base"))) == rule
+  expect broken_by("ann", draft => draft.put_policy("new", kind: :umbrella("base"))) is none
+  expect broken_by("bo", draft => draft.put_policy("new", "bolt", kind: :umbrella("base"))) == rule
   underlying = each("gone", "umbrella", "waiting")
-  expect broken_by("ann", db => put_policy(edit db, "waiting", kind: :umbrella(underlying))) == rule
+  expect broken_by("ann", draft => draft.put_policy("waiting", kind: :umbrella(underlying))) == rule
 }
 
 test "a policy under an umbrella stays, and stays ordinary" {
   rule = "a policy under an umbrella stays, and stays ordinary"
-  expect broken_by("office", db => remove_policy(edit db, "base")) == rule
-  expect broken_by("office", db => put_policy(edit db, "base", kind: :umbrella("waiting"))) == rule
+  expect broken_by("office", draft => draft.remove_policy("base")) == rule
+  expect broken_by("office", draft => draft.put_policy("base", kind: :umbrella("waiting"))) == rule
 }
 
 test "a policy's revision starts at 1, and goes up by one with each change" {
   rule = "a policy's revision starts at 1, and goes up by one with each change"
   (id, step) = (each("waiting", "new"), each(-1, 0, 2))
-  expect broken_by("office", db => put_policy(edit db, id, limit: 5, step: step)) == rule
+  expect broken_by("office", draft => draft.put_policy(id, limit: 5, step: step)) == rule
 }
 
 test "every change to a policy is in its history, and a deleted one leaves none behind" {
   rule = "every change to a policy is in its history"
-  expect broken_by("office", db => db.policies.remove("waiting")) == rule
-  expect rule == broken_by("office", db => {
-    put_policy(edit db, "waiting", limit: 5)
-    db.history.remove(("waiting", 2))
+  expect broken_by("office", draft => draft.db.policies.remove("waiting")) == rule
+  expect rule == broken_by("office", draft => {
+    draft.put_policy("waiting", limit: 5)
+    draft.db.history.remove(("waiting", 2))
   })
 }
 
 test "a policy's history is never rewritten" {
   rule = "a policy's history is never rewritten"
-  expect broken_by("office", db => put_event(edit db, "waiting", 1, "bo")) == rule
-  expect broken_by("office", db => db.history.remove(("waiting", 1))) == rule
+  expect broken_by("office", draft => draft.forge_entry(event => { event.author_id = "bo" }))
+    == rule
+  expect broken_by("office", draft => draft.db.history.remove(("waiting", 1))) == rule
+}
+
+test "a history entry is added only when its policy changes" {
+  rule = "a history entry is added only when its policy changes"
+  (id, revision) = each(("base", 2), ("gone", 1), ("waiting", 0), ("waiting", 3))
+  expect rule == broken_by("office", draft => {
+    draft.put_policy("waiting", limit: 5)
+    draft.db.history.put((id, revision), draft.db.history.get(("waiting", 2)) else never)
+  })
+}
+
+test "a history entry belongs to its policy's subcontractor" {
+  rule = "a history entry belongs to its policy's subcontractor"
+  expect rule == broken_by("office", draft => {
+    draft.put_policy("waiting", limit: 5)
+    draft.forge_entry(_ => {}, owner: "bolt")
+  })
+}
+
+test "a history entry names who made the change, and when" {
+  rule = "a history entry names who made the change, and when"
+  (author_id, delay) = each(("ann", 0s), ("", 0s), ("office", 1s))
+  expect rule == broken_by("office", draft => {
+    draft.put_policy("waiting", limit: 5)
+    draft.forge_entry(event => { event = Event { ..event, author_id, at: event.at + delay } })
+  })
+}
+
+fn limit_edited(was: Int, now: Int) -> PolicyChange {
+  :edited(
+    fixtures.terms_of("waiting", fixtures.all_year, was),
+    fixtures.terms_of("waiting", fixtures.all_year, now),
+  )
+}
+
+test "a history entry says just what happened" {
+  (limit, review, truth) = each<(Int, Review, PolicyChange?)>(
+    (5, :waiting, limit_edited(100, 5)),
+    (100, :verified, :verified),
+    (100, :sent_back("No."), :sent_back("No.")),
+    (5, :sent_back("No."), none),  // No one entry tells of both.
+    (100, :waiting, none),         // Nothing happened.
+  )
+  entry = each<PolicyChange>(
+    :submitted,
+    limit_edited(100, 5),
+    limit_edited(6, 5),
+    limit_edited(100, 100),
+    :attached("coi.pdf"),
+    :verified,
+    :sent_back("No."),
+    :sent_back("Never."),
+  )
+  rule: Text? = if entry == truth { none } else { "a history entry says just what happened" }
+  expect rule == broken_by("office", draft => {
+    draft.put_policy("waiting", limit: limit, review: review)
+    draft.forge_entry(event => { event.change = entry })
+  })
 }
 
 test "no policy counts twice, whoever enters it and whatever became of the first" {
   (user_id, id, number) = (each("ann", "office"), each("new", "base"), each("verified", "waiting"))
-  expect broken_by(user_id, db => put_policy(edit db, id, number: number)) == duplicates.refusal
+  expect broken_by(user_id, draft => draft.put_policy(id, number: number)) == duplicates.refusal
 }
 
 test "two subcontractors may have policies with one number" {
-  expect broken_by("bo", db => put_policy(edit db, "new", "bolt", number: "verified")) is none
+  expect broken_by("bo", draft => draft.put_policy("new", "bolt", number: "verified")) is none
 }
