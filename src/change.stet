@@ -10,6 +10,20 @@ pub fn leaves_office_records(before: State, after: State) -> Bool {
     and after.jobs.all_changes(before.jobs, (_, _, _) => false)
 }
 
+pub fn removes_no_company(before: State, after: State) -> Bool {
+  after.companies.all_changes(before.companies, (_, _, new_row) => new_row is not none)
+}
+
+pub fn names_only_known_companies(before: State, after: State) -> Bool {
+  after.jobs.all_new_values(before.jobs, row => row.owner, id => after.companies.has(id))
+    and after.policies.all_new_values(
+      before.policies,
+      row => row.owner,
+      id => after.companies.has(id),
+    )
+    and after.employers.all_new_values(before.employers, id => id, id => after.companies.has(id))
+}
+
 pub fn touches_only_own_policies(before: State, after: State, user_id: Str) -> Bool {
   employer = before.employers.get(user_id)
   after.policies.all_old_rows(before.policies, row => row.owner == employer)
@@ -93,7 +107,8 @@ pub fn records_only_revisions(before: State, after: State) -> Bool {
   after.history.all_changes(before.history, (key, _, new_row) => {
     (id, revision) = key
     new_row is none
-      or (policy_in(after, id)?.revision == revision and policy_in(before, id)?.revision != revision)
+      or (policy_in(after, id)?.revision == revision
+        and policy_in(before, id)?.revision != revision)
   })
 }
 
@@ -123,9 +138,8 @@ fn describes(change: PolicyChange, earlier: Policy, policy: Policy) -> Bool {
       and not has_same_terms
       and has_same_file
       and policy.review is :waiting
-    :attached(file_name) => policy.certificate?.name == file_name
-      and has_same_terms
-      and policy.review is :waiting
+    :attached(file_name) =>
+      policy.certificate?.name == file_name and has_same_terms and policy.review is :waiting
     :verified => has_same_terms and has_same_file and policy.review is :verified
     :sent_back(reason) => has_same_terms and has_same_file and policy.review == :sent_back(reason)
   }

@@ -147,6 +147,19 @@ pub State is saved_state.Stored {
 
   // This holds of all the rows, so a new release also tests it on those that it starts with.
   fn invariants(before: State, after: State, edit checks: saved_state.Checks) {
+    // The lists go company by company, so these two keep a job's gaps from dropping out of them.
+    kept_companies = checks.keeps_rule(
+      "a subcontractor is never deleted",
+      change.removes_no_company(before, after),
+    )
+    proved require kept_companies
+
+    kept_references = checks.keeps_rule(
+      "each job, policy and worker belongs to a subcontractor that's on file",
+      change.names_only_known_companies(before, after),
+    )
+    proved require kept_references
+
     kept_underlying = checks.keeps_rule(
       "an umbrella sits on an ordinary policy of the same subcontractor",
       change.supports_new_umbrellas(before, after),

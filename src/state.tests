@@ -24,9 +24,9 @@ fn sample_state() -> State {
   draft.db
 }
 
-fn Draft.put_job(edit self, id: Str, dollars: Int) {
+fn Draft.put_job(edit self, id: Str, dollars: Int, owner: Str = "acme") {
   period = fixtures.period(fixtures.all_year)
-  @db.jobs.put(id, Private("acme", Job {
+  @db.jobs.put(id, Private(owner, Job {
     name: "Roof",
     site: "",
     period,
@@ -116,6 +116,19 @@ test "only the office changes a job" {
   id = each("roof", "new")
   expect is_only_for_office(office_records, draft => draft.put_job(id, 1))
   expect is_only_for_office(office_records, draft => draft.db.jobs.remove("roof"))
+}
+
+test "a subcontractor is never deleted" {
+  rule = "a subcontractor is never deleted"
+  expect broken_by("office", draft => draft.db.companies.remove("bolt")) == rule
+}
+
+test "each job, policy and worker belongs to a subcontractor that's on file" {
+  rule = "each job, policy and worker belongs to a subcontractor that's on file"
+  id = each("roof", "new")
+  expect broken_by("office", draft => draft.put_job(id, 100, owner: "gone")) == rule
+  expect broken_by("office", draft => draft.put_policy("new", owner: "gone")) == rule
+  expect broken_by("office", draft => draft.db.employers.put("ann", "gone")) == rule
 }
 
 test "a subcontractor never changes another's policy" {
