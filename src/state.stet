@@ -177,3 +177,13 @@ pub State is saved_state.Stored {
 pub fn State.has_umbrella_over(self, policy_id: Str) -> Bool {
   @policies.count_by(it => it.underlying, policy_id) > 0
 }
+
+// The rule that keeps a policy under its umbrella asks that index, and so does the code.
+pub proof fn index_misses_no_umbrella(db: State, id: Text) {
+  claim if db.policy(id) is some(policy) and policy.terms.kind is :umbrella(underlying_id) {
+    db.has_umbrella_over(underlying_id)
+  }
+}
+
+// The saved policy with this id, for claims.
+pub spec fn State.policy(self, id: Str) -> Policy? { change.inside(try @policies.row(id)) }
