@@ -48,6 +48,14 @@ pub fn count_to_do(db: State, user: User) -> Int {
 }
 
 export query one(user: User, db: State, id: Text) -> PolicyPage {
+  // The revision that a decision quotes is that of the terms and certificate shown with it.
+  claim if succeeds {
+    db.policy(id) is some(saved)
+      and (result.policy.id, result.policy.revision) == (id, saved.revision)
+      and (result.policy.terms, result.policy.review) == (saved.terms, saved.review)
+      and result.certificate_name == saved.certificate?.name
+  }
+
   filed = access.policy(db, user, id)
   on_file = access.policies_of(db, user, filed.company_id)
   PolicyPage {

@@ -1,6 +1,7 @@
 import server/scenarios { TestClient }
 import ../share/amount { Amount }
 import ../share/terms { Review }
+import ./certificates { attach_as }
 import ./crew { Crew }
 import ./fixtures { all_year, period, terms_of }
 import ./main { play }
@@ -88,6 +89,20 @@ test "a policy isn't verified if it has changed since the office saw it" {
     expect office.send(Server.policy_changes.verify(seen)) fails e
       and e.message.contains("has changed since you saw it")
     expect review_of(ann, id) is :waiting
+  })
+}
+
+test "nothing is decided from an old screen, even if the edit since has been undone" {
+  play(() => {
+    Crew { office, ann, acme, .. } = Crew()
+    id = submit_as(ann, acme, terms_of("GL-1", all_year, 100))
+    seen = seen_by(office, id)
+    for limit in [9_000, 100] { edit_as(ann, id, terms_of("GL-1", all_year, limit)) }
+    stale = "changed_elsewhere"
+    expect office.send(Server.policy_changes.verify(seen)) fails e and e.code == stale
+    expect office.send(Server.policy_changes.send_back(seen, "No.")) fails e and e.code == stale
+    expect office.send(Server.policy_changes.delete(seen)) fails e and e.code == stale
+    expect attach_as(office, seen, "%PDF-1.4") fails e and e.code == stale
   })
 }
 
