@@ -20,6 +20,12 @@ export mutation submit(
   company_id: Text,
   terms: Terms,
 ) -> Text {
+  claim if succeeds {
+    db.policy(result)?.terms == terms
+      and db.policies.row(result)?.owner == company_id
+      and db.policies.differs_only_at(old db.policies, result)
+  }
+
   _ = access.company(db, user, company_id)
   id = tx.new_id()
   check_underlying(db, user, company_id, id, terms)
@@ -36,6 +42,12 @@ export mutation update(
   id: Text,
   change: Edit<Terms>,
 ) -> Terms {
+  claim if succeeds {
+    (old db).policy(id) is some(earlier)
+      and db.policy(id)?.terms == change.over(earlier.terms)
+      and db.policies.differs_only_at(old db.policies, id)
+  }
+
   filed = access.policy(db, user, id)
   terms = change.over(filed.row.terms)
 
