@@ -28,9 +28,12 @@ pub fn has_any(terms_by_id: Map<Text, Terms>) -> Bool {
 
 fn identity(terms: Terms) -> (Text, Text) { (plain(terms.insurer), plain(terms.number)) }
 
-// "GL-204 17" and "gl20417" are the same number.
+// Only letters and digits matter, so "GL-204 17" and "gl20417" are the same number.
 fn plain(text: Str) -> Text {
-  var key = unicode.name_key(text)
-  for mark in [" ", "-", ".", ",", "/", "#"] { key = key.replace(mark, "") }
+  var key = ""
+  for character in unicode.name_key(text).chars {
+    if unicode.is_word_char(character) { key.push_char(character) }
+  }
+
   key
 }

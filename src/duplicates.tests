@@ -16,6 +16,25 @@ test "the same number is a duplicate however it's written, unless it's another i
   expect not has_duplicate([first_half, Terms { ..again, insurer: "Harbor" }])
 }
 
+test "a number that's pasted from a certificate is the same as one that's typed" {
+  pasted =
+    each("GL\u{2013}1", "GL\u{2011}1", "GL\u{a0}1", "GL\t1", "GL-\u{200b}1", "GL_1", "GL:(1)")
+  expect has_duplicate([first_half, terms_of(pasted, all_year, 100)])
+}
+
+test "an insurer is the same with any apostrophe, or none" {
+  (typed, pasted) = ("Lloyd's, Inc.", each("Lloyd\u{2019}s, Inc.", "LLOYDS INC"))
+  expect has_duplicate([
+    Terms { ..first_half, insurer: typed },
+    Terms { ..first_half, insurer: pasted },
+  ])
+}
+
+test "a different letter or digit makes a different policy, in any script" {
+  (one, other) = each(("GL-1", "GL-10"), ("GL-1", "GM-1"), ("ПЛ-1", "ПК-1"), ("保-1", "険-1"))
+  expect not has_duplicate([terms_of(one, all_year, 100), terms_of(other, all_year, 100)])
+}
+
 test "a renewal may keep its number, but not share a day" {
   expect not has_duplicate([second_half, first_half])
   expect has_duplicate([terms_of("GL-1", "2027-06-30 2027-12-31", 100), first_half])
