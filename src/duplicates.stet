@@ -1,29 +1,140 @@
 // Policies add up, so one that was entered twice would hide a shortfall.
+import time { DayNumber }
 import unicode
+import ../share/period { Days }
 import ../share/terms { Terms }
-import ./coverage { Insurance }
+import ./coverage { Insurance, Portfolio }
 
 pub const refusal = "That insurer and number are already on file for some of these days. Edit that policy instead, or if this is its renewal, start it the day after that one's last day."
 
-// Whether two entries with the same insurer and number would count on the same day, if all were
+// One subcontractor's policies.
+pub type TermsById = Map<Text, Terms>
+
+// ## The rule
+
+// Whether two entries with the same insurer and number would count on this day, if all were
 // verified. So a renewal may keep its number, and an umbrella may be entered over each of two
 // policies that follow one another.
-pub fn has_any(terms_by_id: Map<Text, Terms>) -> Bool {
-  var portfolio = coverage.Portfolio()
-  for id, terms in terms_by_id { portfolio[id] = Insurance { terms, is_verified: true } }
+pub spec fn are_twins_on(policies: TermsById, id: Text, other_id: Text, day: DayNumber) -> Bool {
+  (some(one), some(other)) = (policies.get(id), policies.get(other_id)) else return false
+  id != other_id
+    and identity(one) == identity(other)
+    and applies_on(policies, one, day)
+    and applies_on(policies, other, day)
+}
 
-  var entries = portfolio.values().filter_map(policy => {
-    days = try coverage.counted_days(portfolio, policy)
-    (identity(policy.terms), days)
-  })
+spec fn applies_on(policies: TermsById, terms: Terms, day: DayNumber) -> Bool {
+  terms.period.days().has(day) and match terms.kind {
+    :ordinary => true
+    :umbrella(id) => policies.get(id) is some(underlying)
+      and underlying.kind is :ordinary
+      and underlying.period.days().has(day)
+  }
+}
 
-  entries.sort_by(((name, days)) => (name, days.first))
-  for i in 1..entries.size {
-    ((earlier_name, earlier_days), (name, days)) = (entries[i - 1], entries[i])
-    if name == earlier_name and days.first <= earlier_days.last { return true }
+// ## The code
+
+pub fn has_any(policies: TermsById) -> Bool {
+  claim result == any id: Text {
+    any other_id: Text {
+      any day: DayNumber { are_twins_on(policies, id, other_id, day) }
+    }
   }
 
-  false
+  found = find_clash(entries_of(policies))
+  prove if found is some((one, other)) {
+    are_twins_on(policies, one.id, other.id, max(one.days.first, other.days.first))
+  }
+
+  found is not none
+}
+
+// A policy that applies on some days.
+data Entry { id: Text, name: (Text, Text), days: Days }
+
+spec fn Entry.is_true_to(self, policies: TermsById) -> Bool {
+  terms = policies.get(@id) else return false
+  @name == identity(terms)
+    and every day: DayNumber { @days.has(day) == applies_on(policies, terms, day) }
+}
+
+fn entries_of(policies: TermsById) -> List<Entry> {
+  claim result.all_distinct(entry => entry.id)
+  claim every entry in result { entry.is_true_to(policies) }
+  claim every id, terms in policies {
+    every day: DayNumber {
+      if applies_on(policies, terms, day) {
+        any entry in result { entry.id == id }
+      }
+    }
+  }
+
+  portfolio = as_if_verified(policies)
+  var entries = List<Entry>()
+  for id, policy in portfolio {
+    invariant entries.all_distinct(entry => entry.id)
+    invariant every entry in entries { entry.is_true_to(policies) and not _rest.has(entry.id) }
+    invariant every done, terms in policies {
+      every day: DayNumber {
+        if not _rest.has(done) and applies_on(policies, terms, day) {
+          any entry in entries { entry.id == done }
+        }
+      }
+    }
+
+    prove every day: DayNumber {
+      coverage.counts_on(portfolio, policy, day) == applies_on(policies, policy.terms, day)
+    }
+
+    days = coverage.counted_days(portfolio, policy) else continue
+    entries.push(Entry { id, name: identity(policy.terms), days })
+  }
+
+  entries
+}
+
+fn as_if_verified(policies: TermsById) -> Portfolio {
+  claim every id: Text { identical(result.get(id)?.terms, policies.get(id)) }
+  claim every _, policy in result { policy.is_verified }
+
+  var portfolio = Portfolio()
+  for id, terms in policies { portfolio[id] = Insurance { terms, is_verified: true } }
+  portfolio
+}
+
+spec fn clash(one: Entry, other: Entry) -> Bool {
+  one.id != other.id
+    and one.name == other.name
+    and one.days.first <= other.days.last
+    and other.days.first <= one.days.last
+}
+
+// Once they're sorted, if any two clash then two neighbors do.
+fn find_clash(take entries: List<Entry>) -> (Entry, Entry)? {
+  proved require entries.all_distinct(entry => entry.id)
+  claim if result is some((one, other)) {
+    (old entries).has(one) and (old entries).has(other) and clash(one, other)
+  } else {
+    every one in old entries {
+      every other in old entries { not clash(one, other) }
+    }
+  }
+
+  entries.sort_by(entry => (entry.name, entry.days.first))
+  for i in 1..entries.size {
+    invariant every k in 0..min(i, entries.size) {
+      every j in 0..k {
+        if entries[j].name == entries[k].name { entries[j].days.last < entries[k].days.first }
+      }
+    }
+
+    (earlier, entry) = (entries[i - 1], entries[i])
+    if entry.name == earlier.name and entry.days.first <= earlier.days.last {
+      return (earlier, entry)
+    }
+  }
+
+  none
 }
 
 fn identity(terms: Terms) -> (Text, Text) { (plain(terms.insurer), plain(terms.number)) }
