@@ -6,6 +6,7 @@ import server/private_rows { Private }
 import ./records { Company, Event, Job, Policy }
 import ./roles { Role }
 import ./state { State }
+import ./truth
 
 pub fn check_office(user: User) {
   if not roles.is_office(user.role) { fail calls.forbidden("Only the office can do that.") }
@@ -57,6 +58,20 @@ pub fn job(db: State, user: User, id: Str) -> Filed<Job> {
 }
 
 pub fn jobs_of(db: State, user: User, company_id: Str) -> List<Filed<Job>> {
+  claim every filed in result {
+    filed.company_id == company_id and truth.is_saved_job(db, filed)
+  }
+
+  claim if not truth.may_see(db, user, company_id) {
+    result.is_empty()
+  } else {
+    every id: Text {
+      if db.jobs.row(id)?.owner == company_id {
+        any filed in result { filed.id == id }
+      }
+    }
+  }
+
   rows = db.jobs.all_with_key(it => it.company, company_id).to_list()
   rows.filter_map(((id, stored)) => opened(db, user, id, stored))
 }
@@ -73,8 +88,13 @@ pub fn policy(db: State, user: User, id: Str) -> Filed<Policy> {
 }
 
 pub fn policies_of(db: State, user: User, company_id: Str) -> List<Filed<Policy>> {
-  rows = db.policies.all_with_key(it => it.company, company_id).to_list()
-  rows.filter_map(((id, stored)) => opened(db, user, id, stored))
+  claim if truth.may_see(db, user, company_id) {
+    truth.are_policies_of(db, company_id, result)
+  } else {
+    result.is_empty()
+  }
+
+  db.policy_rows_of(company_id).filter_map(((id, stored)) => opened(db, user, id, stored))
 }
 
 // The newest comes first.

@@ -11,6 +11,7 @@ import ./policies { ListedPolicy, portfolio_of }
 import ./records { Job, Name, Site }
 import ./shortfalls { Shortfall }
 import ./state { State }
+import ./truth
 
 // What the office enters. A form has no company until one is picked, but a saved job always does.
 pub data JobDetails { name: Name, site: Site, company_id: Text?, period: Period, required: Amount }
@@ -37,6 +38,9 @@ export query of_company(user: User, db: State, company_id: Text) -> List<ListedJ
 }
 
 export query one(user: User, db: State, id: Text) -> JobPage {
+  claim succeeds == (db.jobs.row(id) is some(row) and truth.may_see(db, user, row.owner))
+  claim if succeeds { result.job.id == id and truth.is_true_job(db, result.job) }
+
   filed = access.job(db, user, id)
   on_file = access.policies_of(db, user, filed.company_id)
   JobPage {
@@ -102,11 +106,26 @@ fn details_of(filed: Filed<Job>) -> JobDetails {
 }
 
 fn describe_all(db: State, user: User, company_id: Str) -> List<ListedJob> {
+  claim every job in result { truth.is_true_job(db, job) and job.company.id == company_id }
+  claim if not truth.may_see(db, user, company_id) {
+    result.is_empty()
+  } else {
+    every id: Text {
+      if db.jobs.row(id)?.owner == company_id {
+        any job in result { job.id == id }
+      }
+    }
+  }
+
   portfolio = portfolio_of(access.policies_of(db, user, company_id))
   access.jobs_of(db, user, company_id).map(filed => describe(db, filed, portfolio))
 }
 
 fn describe(db: State, filed: Filed<Job>, portfolio: Portfolio) -> ListedJob {
+  proved require truth.is_saved_job(db, filed)
+  proved require truth.is_portfolio_of(db, filed.company_id, portfolio)
+  claim result.id == filed.id and truth.is_true_job(db, result)
+
   ListedJob {
     id: filed.id,
     details: details_of(filed),
@@ -116,5 +135,7 @@ fn describe(db: State, filed: Filed<Job>, portfolio: Portfolio) -> ListedJob {
 }
 
 fn shortfalls_of(job: Job, portfolio: Portfolio) -> List<Shortfall> {
+  claim shortfalls.are_right(result, job.period.days(), job.required.dollars, portfolio)
+
   shortfalls.find(job.period.days(), job.required.dollars, portfolio)
 }

@@ -48,6 +48,27 @@ pub fn find(job: Days, required: Dollars, portfolio: Portfolio) -> List<Shortfal
   }
 }
 
+// All of `find`'s claims together, for its callers to pass on.
+pub spec fn are_right(
+  gaps: [Shortfall],
+  job: Days,
+  required: Dollars,
+  portfolio: Portfolio,
+) -> Bool {
+  misses_no_day = every day: DayNumber {
+    if job.first <= day <= job.last and coverage_on(portfolio, day) < required {
+      is_listed(gaps, day)
+    }
+  }
+
+  misses_no_day and is_in_order(gaps) and every gap in gaps {
+    job.first <= gap.days.first
+      and gap.days.last <= job.last
+      and gap.missing > 0
+      and is_exact(gap, required, portfolio)
+  }
+}
+
 pub spec fn is_listed(gaps: [Shortfall], day: DayNumber) -> Bool {
   any gap in gaps { gap.days.first <= day <= gap.days.last }
 }

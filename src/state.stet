@@ -174,6 +174,20 @@ pub State is saved_state.Stored {
   }
 }
 
+pub fn State.policy_rows_of(self, company_id: Str) -> List<(Text, Private<Policy>)> {
+  claim every (id, row) in result {
+    row.owner == company_id and identical(@policies.row(id), some(row))
+  }
+
+  claim every id: Text {
+    if @policies.row(id)?.owner == company_id {
+      any (listed_id, _) in result { listed_id == id }
+    }
+  }
+
+  @policies.all_with_key(it => it.company, company_id).to_list()
+}
+
 pub fn State.has_umbrella_over(self, policy_id: Str) -> Bool {
   @policies.count_by(it => it.underlying, policy_id) > 0
 }

@@ -1,0 +1,70 @@
+// What a reply has to say, given the rows that are saved. Only claims use these. They read the
+// tables row by row, and share no index or helper with the queries that they judge.
+import server/backend { User }
+import ./access { Filed }
+import ./change { inside }
+import ./coverage { Portfolio }
+import ./jobs { ListedJob }
+import ./records { Job, Policy }
+import ./roles { Role }
+import ./shortfalls
+import ./state { State }
+
+pub spec fn may_see(db: State, user: User, company_id: Str) -> Bool {
+  user.role >= Role.staff.rank() or db.employers.row(user.id) == company_id
+}
+
+// It's none if the policy is another company's.
+pub spec fn policy_of(db: State, company_id: Str, id: Str) -> Policy? {
+  row = try db.policies.row(id)
+  if row.owner == company_id { inside(row) } else { none }
+}
+
+// It has all of this company's policies and nobody else's, each as it's saved.
+pub spec fn are_policies_of(db: State, company_id: Str, on_file: [Filed<Policy>]) -> Bool {
+  (every filed in on_file {
+    filed.company_id == company_id
+      and identical(policy_of(db, company_id, filed.id), some(filed.row))
+  })
+    and every id: Text {
+      if policy_of(db, company_id, id) is not none {
+        any filed in on_file { filed.id == id }
+      }
+    }
+}
+
+// Likewise, and just those that the office has verified are marked so.
+pub spec fn is_portfolio_of(db: State, company_id: Str, portfolio: Portfolio) -> Bool {
+  every id: Text {
+    if policy_of(db, company_id, id) is some(saved) {
+      portfolio.get(id) is some(policy)
+        and identical(policy.terms, saved.terms)
+        and policy.is_verified == (saved.review is :verified)
+    } else {
+      not portfolio.has(id)
+    }
+  }
+}
+
+pub spec fn is_saved_job(db: State, filed: Filed<Job>) -> Bool {
+  db.jobs.row(filed.id) is some(row)
+    and row.owner == filed.company_id
+    and identical(inside(row), filed.row)
+}
+
+// It's a saved job, with the shortfalls that its own dates, amount and subcontractor give.
+pub spec fn is_true_job(db: State, listed: ListedJob) -> Bool {
+  row = db.jobs.row(listed.id) else return false
+  job = inside(row)
+  listed.company.id == row.owner
+    and (listed.details.period, listed.details.required) == (job.period, job.required)
+    and any portfolio: Portfolio {
+      is_portfolio_of(db, row.owner, portfolio)
+        and shortfalls.are_right(
+          listed.shortfalls,
+          job.period.days(),
+          job.required.dollars,
+          portfolio,
+        )
+    }
+}
