@@ -38,6 +38,10 @@ fn opened<T: Copy + Owned>(db: State, user: User, id: Str, stored: Private<T>) -
 // Here and below, another company's row gets the same answer as one that doesn't exist.
 
 pub fn company_ids(db: State, user: User) -> List<Text> {
+  claim every id: Text {
+    if db.companies.has(id) and truth.may_see(db, user, id) { result.has(id) }
+  }
+
   if roles.is_office(user.role) { return db.companies.all_by(it => it.name).keys() }
   if db.employers.get(user.id) is some(id) { [id] } else { [] }
 }

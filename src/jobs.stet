@@ -29,10 +29,26 @@ pub data ListedJob {
 pub data JobPage { job: ListedJob, policies: List<ListedPolicy> }
 
 export query list(user: User, db: State) -> List<ListedJob> {
+  claim succeeds and every job in result {
+    truth.is_true_job(db, job) and truth.may_see(db, user, job.company.id)
+  }
+
+  claim succeeds and every id: Text {
+    if db.companies.has(id) and truth.may_see(db, user, id) {
+      truth.has_each_job_of(db, id, result)
+    }
+  }
+
   access.company_ids(db, user).flat_map(company_id => describe_all(db, user, company_id))
 }
 
 export query of_company(user: User, db: State, company_id: Text) -> List<ListedJob> {
+  claim succeeds == (db.companies.has(company_id) and truth.may_see(db, user, company_id))
+  claim if succeeds {
+    truth.has_each_job_of(db, company_id, result)
+      and every job in result { truth.is_true_job(db, job) and job.company.id == company_id }
+  }
+
   _ = access.company(db, user, company_id)
   describe_all(db, user, company_id)
 }
@@ -54,10 +70,21 @@ export query one(user: User, db: State, id: Text) -> JobPage {
 pub data Effect { job: ListedJob, once_verified: List<Shortfall> }
 
 export query touched_by(user: User, db: State, policy_id: Text) -> List<Effect> {
+  claim succeeds == (db.policies.row(policy_id) is some(row) and truth.may_see(db, user, row.owner))
+  claim if succeeds {
+    every effect in result {
+      truth.is_true_job(db, effect.job)
+        and db.policies.row(policy_id)?.owner == effect.job.company.id
+        and truth.are_shortfalls_of(db, effect.job.id, effect.once_verified, policy_id)
+    }
+  }
+
   Filed { company_id, row: policy, .. } = access.policy(db, user, policy_id)
   portfolio = portfolio_of(access.policies_of(db, user, company_id))
   var imagined = copy portfolio
   imagined[policy_id] = Insurance { terms: policy.terms, is_verified: true }
+  prove truth.is_portfolio_of(db, company_id, portfolio, none)
+  prove truth.is_portfolio_of(db, company_id, imagined, policy_id)
 
   access.jobs_of(db, user, company_id)
     .filter(filed => filed.row.period.overlaps(policy.terms.period))
@@ -107,14 +134,10 @@ fn details_of(filed: Filed<Job>) -> JobDetails {
 
 fn describe_all(db: State, user: User, company_id: Str) -> List<ListedJob> {
   claim every job in result { truth.is_true_job(db, job) and job.company.id == company_id }
-  claim if not truth.may_see(db, user, company_id) {
-    result.is_empty()
+  claim if truth.may_see(db, user, company_id) {
+    truth.has_each_job_of(db, company_id, result)
   } else {
-    every id: Text {
-      if db.jobs.row(id)?.owner == company_id {
-        any job in result { job.id == id }
-      }
-    }
+    result.is_empty()
   }
 
   portfolio = portfolio_of(access.policies_of(db, user, company_id))
@@ -123,7 +146,7 @@ fn describe_all(db: State, user: User, company_id: Str) -> List<ListedJob> {
 
 fn describe(db: State, filed: Filed<Job>, portfolio: Portfolio) -> ListedJob {
   proved require truth.is_saved_job(db, filed)
-  proved require truth.is_portfolio_of(db, filed.company_id, portfolio)
+  proved require truth.is_portfolio_of(db, filed.company_id, portfolio, none)
   claim result.id == filed.id and truth.is_true_job(db, result)
 
   ListedJob {

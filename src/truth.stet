@@ -7,7 +7,7 @@ import ./coverage { Portfolio }
 import ./jobs { ListedJob }
 import ./records { Job, Policy }
 import ./roles { Role }
-import ./shortfalls
+import ./shortfalls { Shortfall }
 import ./state { State }
 
 pub spec fn may_see(db: State, user: User, company_id: Str) -> Bool {
@@ -33,13 +33,18 @@ pub spec fn are_policies_of(db: State, company_id: Str, on_file: [Filed<Policy>]
     }
 }
 
-// Likewise, and just those that the office has verified are marked so.
-pub spec fn is_portfolio_of(db: State, company_id: Str, portfolio: Portfolio) -> Bool {
+// Likewise, and just those that the office has verified are marked so, apart from any that's named.
+pub spec fn is_portfolio_of(
+  db: State,
+  company_id: Str,
+  portfolio: Portfolio,
+  also_verified: Text?,
+) -> Bool {
   every id: Text {
     if policy_of(db, company_id, id) is some(saved) {
       portfolio.get(id) is some(policy)
         and identical(policy.terms, saved.terms)
-        and policy.is_verified == (saved.review is :verified)
+        and policy.is_verified == (saved.review is :verified or also_verified == id)
     } else {
       not portfolio.has(id)
     }
@@ -58,13 +63,27 @@ pub spec fn is_true_job(db: State, listed: ListedJob) -> Bool {
   job = inside(row)
   listed.company.id == row.owner
     and (listed.details.period, listed.details.required) == (job.period, job.required)
-    and any portfolio: Portfolio {
-      is_portfolio_of(db, row.owner, portfolio)
-        and shortfalls.are_right(
-          listed.shortfalls,
-          job.period.days(),
-          job.required.dollars,
-          portfolio,
-        )
+    and are_shortfalls_of(db, listed.id, listed.shortfalls, none)
+}
+
+pub spec fn are_shortfalls_of(
+  db: State,
+  job_id: Str,
+  gaps: [Shortfall],
+  also_verified: Text?,
+) -> Bool {
+  row = db.jobs.row(job_id) else return false
+  job = inside(row)
+  any portfolio: Portfolio {
+    is_portfolio_of(db, row.owner, portfolio, also_verified)
+      and shortfalls.are_right(gaps, job.period.days(), job.required.dollars, portfolio)
+  }
+}
+
+pub spec fn has_each_job_of(db: State, company_id: Str, listed: [ListedJob]) -> Bool {
+  every id: Text {
+    if db.jobs.row(id)?.owner == company_id {
+      any job in listed { job.id == id }
     }
+  }
 }
