@@ -3,6 +3,7 @@ import server/private_rows { Private }
 import ./duplicates
 import ./records { Policy, PolicyChange }
 import ./state { State }
+import ./truth
 
 pub fn leaves_office_records(before: State, after: State) -> Bool {
   after.companies.all_changes(before.companies, (_, _, _) => false)
@@ -155,11 +156,16 @@ pub fn adds_no_duplicate(before: State, after: State) -> Bool {
   after.policies.all_new_values(
     before.policies,
     row => (row.owner, inside(row).terms),
-    ((owner, _)) => {
-      rows = after.policies.all_with_key(it => it.company, owner).to_list()
-      not duplicates.has_any(Map.of(rows, ((id, row)) => (id, inside(row).terms)))
-    },
+    ((owner, _)) => not duplicates.has_any(terms_of(after, owner)),
   )
+}
+
+fn terms_of(db: State, company_id: Str) -> duplicates.TermsById {
+  claim every id: Text {
+    identical(result.get(id), truth.policy_of(db, company_id, id)?.terms)
+  }
+
+  Map.of(db.policy_rows_of(company_id), ((id, row)) => (id, inside(row).terms))
 }
 
 // The rules see every company's rows. A claim in main.stet keeps other code from using this.

@@ -15,7 +15,7 @@ pub type TermsById = Map<Text, Terms>
 // Whether two entries with the same insurer and number would count on this day, if all were
 // verified. So a renewal may keep its number, and an umbrella may be entered over each of two
 // policies that follow one another.
-pub spec fn are_twins_on(policies: TermsById, id: Text, other_id: Text, day: DayNumber) -> Bool {
+spec fn are_twins_on(policies: TermsById, id: Text, other_id: Text, day: DayNumber) -> Bool {
   (some(one), some(other)) = (policies.get(id), policies.get(other_id)) else return false
   id != other_id
     and identity(one) == identity(other)
@@ -32,14 +32,38 @@ spec fn applies_on(policies: TermsById, terms: Terms, day: DayNumber) -> Bool {
   }
 }
 
-// ## The code
-
-pub fn has_any(policies: TermsById) -> Bool {
-  claim result == any id: Text {
+pub spec fn has_twins(policies: TermsById) -> Bool {
+  any id: Text {
     any other_id: Text {
       any day: DayNumber { are_twins_on(policies, id, other_id, day) }
     }
   }
+}
+
+// Without twins, no day's coverage has one policy in it twice, whichever the office verifies.
+pub proof fn nothing_counts_twice(
+  policies: TermsById,
+  portfolio: Portfolio,
+  id: Text,
+  other_id: Text,
+  day: DayNumber,
+) {
+  require not has_twins(policies)
+  require every key: Text { identical(portfolio.get(key)?.terms, policies.get(key)) }
+  claim if portfolio.get(id) is some(one)
+      and portfolio.get(other_id) is some(other)
+      and coverage.counts_on(portfolio, one, day)
+      and coverage.counts_on(portfolio, other, day) {
+    id == other_id or identity(one.terms) != identity(other.terms)
+  }
+
+  prove not are_twins_on(policies, id, other_id, day)
+}
+
+// ## The code
+
+pub fn has_any(policies: TermsById) -> Bool {
+  claim result == has_twins(policies)
 
   found = find_clash(entries_of(policies))
   prove if found is some((one, other)) {

@@ -43,11 +43,12 @@ fn Draft.put_policy(
   kind: Kind = :ordinary,
   review: Review = :waiting,
   number: Str? = none,
+  dates: Str = fixtures.all_year,
   step: Int = 1,
 ) {
   earlier = @db.policies.get(id).map(row => inside(row))
   policy = Policy {
-    terms: fixtures.terms_of(number else id, fixtures.all_year, limit, kind),
+    terms: fixtures.terms_of(number else id, dates, limit, kind),
     review,
     was_verified: review is :verified or earlier?.was_verified == true,
     revision: (earlier?.revision else 0) + step,
@@ -80,7 +81,10 @@ fn Draft.forge_entry(edit self, forge: fn(edit Event), owner: Str = "acme") {
 
 // The first rule that this user would break by this edit. Only "office" is in the office.
 fn broken_by(user_id: Str, make_edit: fn(edit Draft)) -> Text? {
-  before = sample_state()
+  broken_from(sample_state(), user_id, make_edit)
+}
+
+fn broken_from(before: State, user_id: Str, make_edit: fn(edit Draft)) -> Text? {
   role = if user_id == "office" { Role.staff } else { Role.member }
   var draft = Draft { db: copy before, user_id }
   var tx = saved_state.fake_tx(user_id, Moment.epoch(), role.rank())
@@ -277,6 +281,33 @@ test "a history entry says just what happened" {
 test "no policy counts twice, whoever enters it and whatever became of the first" {
   (user_id, id, number) = (each("ann", "office"), each("new", "base"), each("verified", "waiting"))
   expect broken_by(user_id, draft => draft.put_policy(id, number: number)) == duplicates.refusal
+}
+
+test "an umbrella can't come to count twice by an edit to the policy under it" {
+  (dates, rule) = each<(Str, Text?)>(
+    ("2028-01-01 2028-06-30", none),
+    ("2027-12-31 2028-06-30", duplicates.refusal),
+  )
+  var setup = Draft { db: sample_state(), user_id: "ann" }
+  setup.put_policy("renewal", dates: "2028-01-01 2028-12-31")
+  for id in ["base", "renewal"] {
+    setup.put_policy(
+      "over {id}",
+      kind: :umbrella(id),
+      number: "UM-1",
+      dates: "2027-07-01 2028-06-30",
+    )
+  }
+
+  expect broken_from(setup.db, "ann", draft => draft.put_policy("renewal", dates: dates)) == rule
+}
+
+test "a duplicate that an earlier release let in can be deleted or corrected" {
+  var setup = Draft { db: sample_state(), user_id: "ann" }
+  setup.put_policy("twin", number: "waiting")
+  expect broken_from(setup.db, "ann", draft => draft.put_policy("new")) == duplicates.refusal
+  expect broken_from(setup.db, "ann", draft => draft.remove_policy("twin")) is none
+  expect broken_from(setup.db, "ann", draft => draft.put_policy("twin")) is none
 }
 
 test "two subcontractors may have policies with one number" {
