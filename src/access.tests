@@ -77,6 +77,23 @@ test "nobody outside a subcontractor can tell that it has a policy, even by gues
   })
 }
 
+test "nobody outside a subcontractor can tell what the office made of its policy" with scenarios {
+  set_time_limit(5m)
+  two_worlds.run(play, worlds => {
+    Crew { office, ann, bo, acme, .. } = Crew()
+    id = submit_as(ann, acme, terms_of("GL-1", all_year, 100))
+    seen = seen_by(office, id)
+    _ = worlds.secretly_either(
+      owner: ann,
+      outsiders: [bo, anonymous()],
+      () => office.post_call(Server.policy_changes.verify(seen)),
+      () => office.post_call(Server.policy_changes.send_back(seen, "It's forged.")),
+    )
+    try_writes_on([copy bo], id)
+    expect bo.send(Server.policy_changes.delete(Seen.of(Version { id, revision: 2 }))) fails _
+  })
+}
+
 // These are the writes that two_worlds can't make up by itself.
 fn try_writes_on(outsiders: [TestClient], id: Str) {
   details = job_for("none", "Roof", all_year, 100)

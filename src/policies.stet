@@ -8,6 +8,7 @@ import ./companies { CompanyRef }
 import ./coverage { Insurance, Portfolio }
 import ./records { Policy, PolicyChange }
 import ./state { State }
+import ./truth
 
 // `counted` is the days on which it adds to the coverage.
 pub data ListedPolicy {
@@ -33,10 +34,21 @@ pub data PolicyPage {
 }
 
 export query list(user: User, db: State) -> List<ListedPolicy> {
+  claim succeeds and every policy in result {
+    truth.is_true_policy(db, policy) and truth.may_see(db, user, policy.company.id)
+  }
+
   access.company_ids(db, user).flat_map(id => describe_all(db, access.policies_of(db, user, id)))
 }
 
 export query of_company(user: User, db: State, company_id: Text) -> List<ListedPolicy> {
+  claim succeeds == (db.companies.has(company_id) and truth.may_see(db, user, company_id))
+  claim if succeeds {
+    every policy in result {
+      truth.is_true_policy(db, policy) and policy.company.id == company_id
+    }
+  }
+
   _ = access.company(db, user, company_id)
   describe_all(db, access.policies_of(db, user, company_id))
 }
@@ -48,6 +60,8 @@ pub fn count_to_do(db: State, user: User) -> Int {
 }
 
 export query one(user: User, db: State, id: Text) -> PolicyPage {
+  claim succeeds == (db.policies.row(id) is some(row) and truth.may_see(db, user, row.owner))
+
   // The revision that a decision quotes is that of the terms and certificate shown with it.
   claim if succeeds {
     db.policy(id) is some(saved)

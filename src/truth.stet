@@ -5,6 +5,7 @@ import ./access { Filed }
 import ./change { inside }
 import ./coverage { Portfolio }
 import ./jobs { ListedJob }
+import ./policies { ListedPolicy }
 import ./records { Job, Policy }
 import ./roles { Role }
 import ./shortfalls { Shortfall }
@@ -49,6 +50,11 @@ pub spec fn is_portfolio_of(
       not portfolio.has(id)
     }
   }
+}
+
+pub spec fn is_true_policy(db: State, listed: ListedPolicy) -> Bool {
+  saved = policy_of(db, listed.company.id, listed.id) else return false
+  (listed.revision, listed.terms, listed.review) == (saved.revision, saved.terms, saved.review)
 }
 
 pub spec fn is_saved_job(db: State, filed: Filed<Job>) -> Bool {
