@@ -1,0 +1,193 @@
+// A plain version of the server, written from SPEC.md and NOTES.md. It shares the server's types,
+// and none of its logic. drawn.tests compares the two.
+import time { Date }
+import ../share/period { Period }
+import ../share/terms { Reason, Review, Terms }
+import ./jobs { JobDetails }
+import ./policy_changes { Version }
+import ./records { PolicyChange }
+
+// Only Olga is in the office.
+pub type Person = olga | ann | bo | cy
+
+pub type Request =
+  | submit(company_id: Text, terms: Terms)
+  | update(id: Text, was: Terms, now: Terms)
+  | attach(seen: Version, contents: Text)
+  | verify(Version)
+  | send_back(seen: Version, reason: Reason)
+  | delete(Version)
+  | add_job(JobDetails)
+  | update_job(id: Text, was: JobDetails, now: JobDetails)
+  | delete_job(id: Text, was: JobDetails)
+  | link(worker: Person, was: Text?, now: Text?)
+
+pub type Refusal = forbidden | not_found | stale | loose_umbrella | duplicate
+
+pub data ModelPolicy {
+  company_id: Text,
+  terms: Terms,
+  certificate: Text? = none,
+  history: List<(Person, PolicyChange)> = [],
+}
+
+pub fn ModelPolicy.review(self) -> Review {
+  match @history.last() {
+    some((_, :verified)) => :verified
+    some((_, :sent_back(reason))) => :sent_back(reason)
+    else => :waiting
+  }
+}
+
+pub data Model {
+  employers: Map<Person, Text> = Map(),
+  jobs: Map<Text, JobDetails> = Map(),
+  policies: Map<Text, ModelPolicy> = Map(),
+}
+
+// ## Requests
+
+// `new_id` is for a request that adds something.
+pub fn Model.after(self, person: Person, request: Request, new_id: Str) -> Model fails Refusal {
+  is_for_anyone = request is :submit(_, _) | :update(_, _, _) | :attach(_, _) | :delete(_)
+  if not is_for_anyone and person != :olga { fail Refusal.forbidden }
+  var next = copy self
+  next.apply(person, request, new_id)
+  if next.has_loose_umbrella() { fail Refusal.loose_umbrella }
+  if next.has_duplicate() { fail Refusal.duplicate }
+  next
+}
+
+fn Model.apply(edit self, person: Person, request: Request, new_id: Str) {
+  match request {
+    :submit(company_id, terms) => {
+      if not @may_see(person, company_id) { fail Refusal.not_found }
+      @save(new_id, ModelPolicy { company_id, terms }, person, :submitted)
+    }
+    :update(id, was, now) => {
+      policy = @find(person, id)
+      if policy.terms != was { fail Refusal.stale }
+      if now != was {
+        @save(id, ModelPolicy { ..policy, terms: now }, person, :edited(was, now))
+      }
+    }
+    :attach(seen, contents) => {
+      policy = ModelPolicy { ..@find_as_seen(person, seen), certificate: contents }
+      @save(seen.id, policy, person, :attached("coi.pdf"))
+    }
+    :verify(seen) => @save(seen.id, @find_as_seen(person, seen), person, :verified)
+    :send_back(seen, reason) =>
+      @save(seen.id, @find_as_seen(person, seen), person, :sent_back(reason))
+    :delete(seen) => {
+      was_verified = @find_as_seen(person, seen).history.any(((_, change)) => change is :verified)
+      if was_verified and person != :olga { fail Refusal.forbidden }
+      _ = @policies.swap_remove(seen.id)
+    }
+    :add_job(details) => @jobs[new_id] = details
+    :update_job(id, was, now) => {
+      @check_job(id, was)
+      @jobs[id] = now
+    }
+    :delete_job(id, was) => {
+      @check_job(id, was)
+      _ = @jobs.swap_remove(id)
+    }
+    :link(worker, was, now) => {
+      if @employers.swap_remove(worker) != was { fail Refusal.stale }
+      if now is some(company_id) { @employers[worker] = company_id }
+    }
+  }
+}
+
+pub fn Model.may_see(self, person: Person, company_id: Str) -> Bool {
+  person == :olga or @employers.get(person) == company_id
+}
+
+pub fn Model.find(self, person: Person, id: Str) -> ModelPolicy {
+  policy = @policies.get(id) else fail Refusal.not_found
+  if not @may_see(person, policy.company_id) { fail Refusal.not_found }
+  policy
+}
+
+fn Model.find_as_seen(self, person: Person, seen: Version) -> ModelPolicy {
+  policy = @find(person, seen.id)
+  if seen.revision != policy.history.size { fail Refusal.stale }
+  policy
+}
+
+fn Model.save(edit self, id: Str, take policy: ModelPolicy, author: Person, change: PolicyChange) {
+  policy.history.push((author, change))
+  @policies[id] = policy
+}
+
+fn Model.check_job(self, id: Str, seen: JobDetails) {
+  saved = @jobs.get(id) else fail Refusal.not_found
+  if saved != seen { fail Refusal.stale }
+}
+
+fn Model.has_loose_umbrella(self) -> Bool {
+  @policies.any((_, policy) => {
+    :umbrella(id) = policy.terms.kind else return false
+    underlying = @policies.get(id) else return true
+    underlying.company_id != policy.company_id or underlying.terms.kind != :ordinary
+  })
+}
+
+fn Model.has_duplicate(self) -> Bool {
+  var taken = Set<Text>()
+  for _, policy in @policies {
+    number = policy.terms.number.upper_ascii().replace(" ", "-")
+    for day in @days_counted(policy, _ => true) {
+      if not taken.add("{policy.company_id} {policy.terms.insurer} {number} {day}") { return true }
+    }
+  }
+
+  false
+}
+
+// ## Coverage
+
+fn days_in(period: Period) -> List<Date> {
+  var days = List<Date>(), day: Date = period.first_day
+  while day <= period.last_day {
+    days.push(day)
+    day = day.plus_days(1) else never
+  }
+
+  days
+}
+
+// `is_verified` is asked about the policy, and about any that it sits on.
+pub fn Model.days_counted(
+  self,
+  policy: ModelPolicy,
+  is_verified: fn(ModelPolicy) -> Bool,
+) -> List<Date> {
+  if not is_verified(policy) { return [] }
+  own_days = days_in(policy.terms.period)
+  :umbrella(id) = policy.terms.kind else return own_days
+  underlying = @policies.get(id) else never
+  own_days.filter(day => is_verified(underlying) and days_in(underlying.terms.period).has(day))
+}
+
+// Each day that falls short, and by how much.
+pub fn Model.short_days(
+  self,
+  job: JobDetails,
+  is_verified: fn(ModelPolicy) -> Bool,
+) -> List<(Date, Int)> {
+  var missing = Map.of(days_in(job.period), day => (day, Int(job.required.dollars)))
+  for _, policy in @policies {
+    if job.company_id != policy.company_id { continue }
+    for day in @days_counted(policy, is_verified) {
+      if edit missing.get(day) is some(dollars) { dollars -= policy.terms.limit.dollars }
+    }
+  }
+
+  missing.map((day, dollars) => (day, dollars)).filter(((_, dollars)) => dollars > 0)
+}
+
+pub fn share_a_day(job: JobDetails, policy: ModelPolicy) -> Bool {
+  job.company_id == policy.company_id
+    and days_in(job.period).any(day => days_in(policy.terms.period).has(day))
+}
