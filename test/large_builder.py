@@ -1,6 +1,8 @@
 #!/usr/bin/env python3
 """Gives the built server five years of a large builder's records, and compares every job's
-shortfalls with a count that's made here, one day at a time."""
+shortfalls with a count that's made here, one day at a time. It does so again after many of the
+records have been changed or deleted, and once more after the server has been killed."""
+import contextlib
 import http.client
 import itertools
 import json
@@ -44,70 +46,135 @@ def period(first, last):
     return {"first_day": str(first), "last_day": str(last)}
 
 
-def days_of(first, last):
-    return [first + timedelta(n) for n in range((last - first).days + 1)]
+def days_of(record):
+    """Returns the numbers of a job's or a policy's days."""
+    first, last = ((date.fromisoformat(day) - date(1970, 1, 1)).days for day in record["period"].values())
+    return range(first, last + 1)
 
 
-def add_policy(office, company, number, kind, first, last):
-    """Returns its id, its limit, and the days on which it's verified and in force."""
-    limit = random.choice([500_000, 1_000_000, 2_000_000])
-    terms = dict(insurer="Granite", number=number, kind=kind, period=period(first, last), limit=str(limit))
-    policy = office.call("policy_changes/submit", company_id=company, terms=terms)
-    if random.random() < 0.15:
-        return policy, limit, set()
-    office.call("policy_changes/verify", seen={"id": policy, "revision": 1})
-    return policy, limit, set(days_of(first, last))
+class Policy:
+    """One that has been submitted, and what the server should now know of it."""
+
+    def __init__(self, office, company, number, underlying, first, last):
+        kind = {"umbrella": underlying.id} if underlying else "ordinary"
+        limit = random.choice([500_000, 1_000_000, 2_000_000])
+        self.terms = dict(insurer="Granite", number=number, kind=kind, period=period(first, last), limit=str(limit))
+        self.id = office.call("policy_changes/submit", company_id=company, terms=self.terms)
+        self.underlying, self.revision, self.is_verified = underlying, 1, False
+        if random.random() < 0.85:
+            self.decide(office, "verify")
+
+    def decide(self, office, decision, **arguments):
+        office.call(f"policy_changes/{decision}", seen={"id": self.id, "revision": self.revision}, **arguments)
+        self.revision, self.is_verified = self.revision + 1, decision == "verify"
+
+    def edit(self, office, **changes):
+        edited = {**self.terms, **changes}
+        office.call("policy_changes/update", id=self.id, change={"was": self.terms, "now": edited})
+        self.terms, self.revision, self.is_verified = edited, self.revision + 1, False
+
+    def counted_days(self):
+        days = set(days_of(self.terms)) if self.is_verified else set()
+        return days & self.underlying.counted_days() if self.underlying else days
 
 
 def add_policies(office, company):
-    """Returns each one's limit, and the days on which it should count."""
-    counted, first = [], START
+    policies, first = [], START
     for year in range(YEARS):
         last, shift = first + timedelta(364), timedelta(random.choice([-60, 0, 90]))
-        base, limit, base_days = add_policy(office, company, f"GL-{year}", "ordinary", first, last)
-        _, extra, days = add_policy(office, company, f"UM-{year}", {"umbrella": base}, first + shift, last + shift)
-        counted += [(limit, base_days), (extra, days & base_days)]
+        base = Policy(office, company, f"GL-{year}", None, first, last)
+        policies += [base, Policy(office, company, f"UM-{year}", base, first + shift, last + shift)]
         first = last + timedelta(random.choice([-10, 0, 1, 1, 2, 30]))
-    return counted
+    return policies
 
 
-def add_job(office, company, counted):
-    """Returns its id, and the shortfalls that it should have."""
+def add_job(office, company):
+    """Returns its id and its details."""
     first = START + timedelta(random.randrange(YEARS * 365))
     last = first + timedelta(random.randrange(400))
     required = random.choice([1_000_000, 2_000_000, 3_000_000])
     details = dict(name="Job", site="", company_id=company, period=period(first, last), required=str(required))
-
-    def missing_on(day):
-        return max(0, required - sum(limit for limit, days in counted if day in days))
-
-    shortfalls = []
-    for missing, run in itertools.groupby(days_of(first, last), missing_on):
-        numbers = [(day - date(1970, 1, 1)).days for day in run]
-        if missing:
-            shortfalls.append({"days": {"first": numbers[0], "last": numbers[-1]}, "missing": missing})
-    return office.call("jobs/add", details=details), shortfalls
+    return office.call("jobs/add", details=details), details
 
 
-def check(office):
-    expected = {}
+def add_records(office):
+    """Returns the jobs by id, and each company's policies."""
+    jobs, policies = {}, {}
     for number in range(COMPANIES):
         company = office.call("companies/add", details={"name": f"Company {number}", "trade": ""})
-        counted = add_policies(office, company)
-        expected.update(add_job(office, company, counted) for _ in range(JOBS_EACH))
+        policies[company] = add_policies(office, company)
+        jobs.update(add_job(office, company) for _ in range(JOBS_EACH))
+    return jobs, policies
 
+
+def change_policies(office, policies):
+    for policy in policies:
+        choice = random.randrange(10)
+        if choice in (0, 1):
+            policy.edit(office, limit="750000")
+        if choice == 1:
+            policy.decide(office, "verify")
+        if choice == 2:
+            policy.decide(office, "send_back", reason="It was canceled.")
+        if choice == 3 and policy.underlying:
+            policy.decide(office, "delete")
+
+
+def change_jobs(office, jobs, companies):
+    for job, details in list(jobs.items()):
+        choice = random.randrange(10)
+        if choice == 0:
+            jobs[job] = {**details, "company_id": random.choice(companies)}
+            office.call("jobs/update", id=job, change={"was": details, "now": jobs[job]})
+        if choice == 1:
+            office.call("jobs/delete", seen={"id": job, "details": jobs.pop(job)})
+
+
+def shortfalls_of(details, counted):
+    def missing_on(day):
+        return max(0, int(details["required"]) - sum(limit for limit, days in counted if day in days))
+
+    runs = ((missing, list(run)) for missing, run in itertools.groupby(days_of(details), missing_on))
+    return [{"days": {"first": run[0], "last": run[-1]}, "missing": missing} for missing, run in runs if missing]
+
+
+def check(office, jobs, policies):
     began = time.monotonic()
     listed = office.call("jobs/list")
     print(f"Listed {len(listed)} jobs in {time.monotonic() - began:.2f} s.")
-    assert len(listed) == len(expected)
+    assert sorted(job["id"] for job in listed) == sorted(jobs)
+
+    counted = {
+        company: [(int(policy.terms["limit"]), policy.counted_days()) for policy in own]
+        for company, own in policies.items()
+    }
     for job in listed:
-        assert job["shortfalls"] == expected[job["id"]], (job, expected[job["id"]])
+        details = jobs[job["id"]]
+        expected = shortfalls_of(details, counted[details["company_id"]])
+        assert job["shortfalls"] == expected, (job, expected)
 
 
-random.seed(1)
-settings = {**os.environ, "ADMIN_EMAIL": EMAIL, "ADMIN_PASSWORD": PASSWORD}
-with open("server.log", "w") as log, subprocess.Popen(os.environ["PROGRAM"], env=settings, stderr=log) as server:
-    try:
-        check(Office())
-    finally:
-        server.terminate()
+@contextlib.contextmanager
+def running_server():
+    settings = {**os.environ, "ADMIN_EMAIL": EMAIL, "ADMIN_PASSWORD": PASSWORD}
+    with open("server.log", "a") as log, subprocess.Popen(os.environ["PROGRAM"], env=settings, stderr=log) as server:
+        try:
+            yield Office()
+        finally:
+            server.kill()
+
+
+def main():
+    random.seed(1)
+    with running_server() as office:
+        jobs, policies = add_records(office)
+        check(office, jobs, policies)
+        change_policies(office, itertools.chain(*policies.values()))
+        change_jobs(office, jobs, list(policies))
+        check(office, jobs, policies)
+
+    with running_server() as office:
+        check(office, jobs, policies)
+
+
+main()
