@@ -151,3 +151,31 @@ test "a policy can't be put on file twice, by submitting or by editing, but anot
     expect ann.send(Server.policies.list()).map(policy => policy.terms.number) == ["GL-1", "GL-2"]
   })
 }
+
+// The page can't send these, but any caller can.
+test "the server itself holds dates and amounts to their limits" {
+  play(() => {
+    Crew { ann, acme, .. } = Crew()
+    cases = [
+      ("2027-03-02", "2027-03-02", 1, 200),
+      ("1900-01-01", "2199-12-31", 100_000_000_000, 200),
+      ("2027-03-02", "2027-03-01", 1, 400),
+      ("1899-12-31", "2027-03-01", 1, 400),
+      ("2027-03-01", "2200-01-01", 1, 400),
+      ("2027-02-01", "2027-02-29", 1, 400),
+      ("2027-03-01", "2027-03-02", 0, 400),
+      ("2027-03-01", "2027-03-02", 100_000_000_001, 400),
+    ]
+    for i, (first, last, limit, status) in cases {
+      body = """
+        \{"company_id": "{acme}", "terms": \{
+          "insurer": "Granite", "number": "GL-{i}", "kind": "ordinary", "limit": "{limit}",
+          "period": \{"first_day": "{first}", "last_day": "{last}"}
+        }}
+        """
+      expect ann.post("/_calls/policy_changes/submit", body).status() == status
+    }
+
+    expect ann.send(Server.policies.list()).size == 2
+  })
+}

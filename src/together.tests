@@ -48,6 +48,30 @@ test "if the office and the subcontractor submit the same policy at once, one is
   })
 }
 
+test "if an umbrella races the deletion of the policy under it, just one of them happens" {
+  set_time_limit(2m)
+  play(() => {
+    Crew { office, ann, acme, .. } = Crew()
+    base = submit_as(ann, acme, terms_of("GL-1", all_year, 100))
+    deleting = Server.policy_changes.delete(seen_by(office, base))
+    adding = Server.policy_changes.submit(acme, terms_of("UM-1", all_year, 100, :umbrella(base)))
+    var successes = List<Bool>()
+    simulate(only: [], () => {
+      replies = tasks.map_index(2, i => if i == 0 {
+        office.post_call(deleting)
+      } else {
+        ann.post_call(adding)
+      })
+
+      expect replies.all(reply => reply.status() < 500)
+      successes = replies.map(reply => reply.status() < 300)
+    })
+
+    outcome = (successes[0], successes[1], ann.send(Server.policies.list()).size)
+    expect outcome is (true, false, 0) | (false, true, 2)
+  })
+}
+
 test "if the server crashes or its disk fails during an edit, the edit is never left verified" {
   set_time_limit(5m)
   play(() => {
