@@ -22,8 +22,6 @@ data NewCertificate { version: Version, certificate: calls.Upload<10_000_000> }
 
 NewCertificate is backend_uploads.Change {
   fn save(self, user: User, edit db: State, edit tx: Tx, file: SavedFile) {
-    claim if succeeds { @version.is_current(old db) }
-
     filed = policy_changes.as_seen(db, user, Seen.of(@version))
     if not file.is_picture() and file.media_type != "application/pdf" {
       fail calls.invalid("Choose a PDF, or a photo in JPEG or PNG.")
@@ -32,6 +30,16 @@ NewCertificate is backend_uploads.Change {
     changed = Policy { ..filed.row, certificate: copy file, review: :waiting }
     policy_changes.revise(edit db, tx, filed, changed, :attached(file.name))
   }
+}
+
+// This is only here for its claim, like the functions in policy_outcomes.stet.
+pub fn attaching(user: User, edit db: State, edit tx: Tx, sent: NewCertificate, file: SavedFile) {
+  claim if succeeds {
+    sent.version.is_current(old db)
+      and identical(db.policy(sent.version.id)?.certificate, some(file))
+  }
+
+  sent.save(user, edit db, edit tx, file)
 }
 
 pub fn send(caller: http.SignedIn<Text>, edit out: http.Stream, request: Request, id: Str) {

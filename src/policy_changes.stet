@@ -1,17 +1,16 @@
-// Submitting, editing, reviewing and deleting a policy.
+// Submitting, editing, reviewing and deleting a policy. The part has the claims about each.
+part policy_outcomes
+
 import calls { Edit, Seen }
 import server/backend { Tx, User }
 import server/private_rows { Private }
-import ../share/terms { Reason, Review, Terms }
+import ../share/terms { Reason, Terms }
 import ./access { Filed }
 import ./records { Event, Policy, PolicyChange }
-import ./roles
 import ./state { State }
 
 // The policy that someone was looking at when they decided. Any change makes a new revision.
 pub data Version { id: Text, revision: Int }
-
-pub spec fn Version.is_current(self, db: State) -> Bool { db.policy(@id)?.revision == @revision }
 
 export mutation submit(
   user: User,
@@ -20,12 +19,6 @@ export mutation submit(
   company_id: Text,
   terms: Terms,
 ) -> Text {
-  claim if succeeds {
-    db.policy(result)?.terms == terms
-      and db.policies.row(result)?.owner == company_id
-      and db.policies.differs_only_at(old db.policies, result)
-  }
-
   _ = access.company(db, user, company_id)
   id = tx.new_id()
   check_underlying(db, user, company_id, id, terms)
@@ -42,12 +35,6 @@ export mutation update(
   id: Text,
   change: Edit<Terms>,
 ) -> Terms {
-  claim if succeeds {
-    (old db).policy(id) is some(earlier)
-      and db.policy(id)?.terms == change.over(earlier.terms)
-      and db.policies.differs_only_at(old db.policies, id)
-  }
-
   filed = access.policy(db, user, id)
   terms = change.over(filed.row.terms)
 
@@ -60,9 +47,6 @@ export mutation update(
 }
 
 export mutation verify(user: User, edit db: State, edit tx: Tx, seen: Seen<Version>) {
-  claim succeeds == (roles.is_office(user.role) and seen.value.is_current(old db))
-  claim if succeeds { is_reviewed_as(old db, db, seen.value.id, :verified) }
-
   access.check_office(user)
   filed = as_seen(db, user, seen)
   verified = Policy { ..filed.row, review: :verified, was_verified: true }
@@ -77,34 +61,13 @@ export mutation send_back(
   seen: Seen<Version>,
   reason: Reason,
 ) {
-  claim succeeds == (roles.is_office(user.role) and seen.value.is_current(old db))
-  claim if succeeds {
-    is_reviewed_as(old db, db, seen.value.id, :sent_back(reason))
-  }
-
   access.check_office(user)
   filed = as_seen(db, user, seen)
   sent_back = Policy { ..filed.row, review: :sent_back(reason) }
   revise(edit db, tx, filed, sent_back, :sent_back(reason))
 }
 
-// This policy has that review, with the terms and certificate that it had, and no other has
-// changed.
-spec fn is_reviewed_as(before: State, after: State, id: Text, review: Review) -> Bool {
-  (some(earlier), some(policy)) = (before.policy(id), after.policy(id)) else return false
-  policy.review == review
-    and policy.terms == earlier.terms
-    and identical(policy.certificate, earlier.certificate)
-    and after.policies.differs_only_at(before.policies, id)
-}
-
 export mutation delete(user: User, edit db: State, seen: Seen<Version>) {
-  claim if succeeds {
-    seen.value.is_current(old db)
-      and db.policies.row(seen.value.id) is none
-      and db.policies.differs_only_at(old db.policies, seen.value.id)
-  }
-
   filed = as_seen(db, user, seen)
   if not access.may_delete(user, filed.row) {
     fail calls.forbidden("Once a policy has been verified, only the office can delete it.")

@@ -1,0 +1,63 @@
+// What each mutation of a policy is proved to do. Nothing calls these functions. The claims aren't
+// on the mutations themselves, since the proofs of `State.rules` would then see only those claims.
+part of policy_changes
+
+import ../share/terms { Review }
+import ./roles { Role }
+
+pub spec fn Version.is_current(self, db: State) -> Bool { db.policy(@id)?.revision == @revision }
+
+pub fn submitting(user: User, edit db: State, edit tx: Tx, company_id: Text, terms: Terms) -> Text {
+  claim if succeeds {
+    db.policy(result)?.terms == terms
+      and db.policies.row(result)?.owner == company_id
+      and db.policies.differs_only_at(old db.policies, result)
+  }
+
+  submit(user, edit db, edit tx, company_id, terms)
+}
+
+pub fn updating(user: User, edit db: State, edit tx: Tx, id: Text, change: Edit<Terms>) {
+  claim if succeeds {
+    (old db).policy(id) is some(earlier)
+      and db.policy(id)?.terms == change.over(earlier.terms)
+      and db.policies.differs_only_at(old db.policies, id)
+  }
+
+  _ = update(user, edit db, edit tx, id, change)
+}
+
+pub fn verifying(user: User, edit db: State, edit tx: Tx, seen: Seen<Version>) {
+  claim succeeds == (user.role >= Role.staff.rank() and seen.value.is_current(old db))
+  claim if succeeds { is_reviewed_as(old db, db, seen.value.id, :verified) }
+
+  verify(user, edit db, edit tx, seen)
+}
+
+pub fn sending_back(user: User, edit db: State, edit tx: Tx, seen: Seen<Version>, reason: Reason) {
+  claim succeeds == (user.role >= Role.staff.rank() and seen.value.is_current(old db))
+  claim if succeeds {
+    is_reviewed_as(old db, db, seen.value.id, :sent_back(reason))
+  }
+
+  send_back(user, edit db, edit tx, seen, reason)
+}
+
+pub fn deleting(user: User, edit db: State, seen: Seen<Version>) {
+  claim if succeeds {
+    seen.value.is_current(old db)
+      and db.policies.row(seen.value.id) is none
+      and db.policies.differs_only_at(old db.policies, seen.value.id)
+  }
+
+  delete(user, edit db, seen)
+}
+
+// It has that review, with the terms and certificate that it had, and no other policy has changed.
+spec fn is_reviewed_as(before: State, after: State, id: Text, review: Review) -> Bool {
+  (some(earlier), some(policy)) = (before.policy(id), after.policy(id)) else return false
+  policy.review == review
+    and policy.terms == earlier.terms
+    and identical(policy.certificate, earlier.certificate)
+    and after.policies.differs_only_at(before.policies, id)
+}
