@@ -66,6 +66,8 @@ pub fn has_any(policies: TermsById) -> Bool {
   claim result == has_twins(policies)
 
   found = find_clash(entries_of(policies))
+
+  // Two that clash are twins on the day that the later one starts.
   prove if found is some((one, other)) {
     are_twins_on(policies, one.id, other.id, max(one.days.first, other.days.first))
   }
@@ -96,7 +98,6 @@ fn entries_of(policies: TermsById) -> List<Entry> {
   portfolio = as_if_verified(policies)
   var entries = List<Entry>()
   for id, policy in portfolio {
-    invariant entries.all_distinct(entry => entry.id)
     invariant every entry in entries { entry.is_true_to(policies) and not _rest.has(entry.id) }
     invariant every done, terms in policies {
       every day: DayNumber {

@@ -98,6 +98,7 @@ fn last_alike(layers: [Layer], first: DayNumber, limit: DayNumber) -> DayNumber 
 
   var last = limit
   for at, layer in layers {
+    // Each layer so far covers all of the days from `first` to `last`, or none of them.
     invariant every done in layers[..at] {
       done.days.last < first
         or last < done.days.first
@@ -108,14 +109,6 @@ fn last_alike(layers: [Layer], first: DayNumber, limit: DayNumber) -> DayNumber 
       last = min(last, layer.days.first - 1)
     } else if first <= layer.days.last {
       last = min(last, layer.days.last)
-    }
-  }
-
-  prove every day: DayNumber {
-    if first <= day <= last { total_on(layers, day) == total_on(layers, first) }
-  } by {
-    if first <= day <= last {
-      sum_same(layers, layer => layer.limit_on(day), layer => layer.limit_on(first))
     }
   }
 
