@@ -21,13 +21,15 @@
 
 ### Saved data
 - Only the office changes a subcontractor, who works for it, or a job.
+- Each job, policy and worker belongs to a subcontractor that's on file, and no subcontractor is ever deleted.
 - Only the office verifies a policy or sends it back, and only as it was when they looked at it.
 - Editing a policy removes its verification, whoever edits it. So does replacing its certificate.
 - A subcontractor never changes another's policy, and a policy never moves to another subcontractor.
 - An umbrella sits on one ordinary policy of the same subcontractor, which can't be deleted or made an umbrella meanwhile.
 - No policy counts twice: a subcontractor's entries with the same insurer and number never apply on the same day.
 - Once a policy has been verified, only the office can delete it, even after an edit.
-- Every change to a policy is in its history, which is never rewritten, and goes only when the policy is deleted.
+- A policy's revision starts at 1, and goes up by one with each change.
+- A policy's history has one entry for each change and no others, and each says who did what, and when. It belongs to the policy's subcontractor, is never rewritten, and goes only when the policy is deleted.
 - Nothing ends before it starts, and every amount is at least a dollar.
 
 ## Other rules
@@ -41,5 +43,5 @@
 - A certificate is optional. It's one PDF or picture of up to 10 MB, and each account may store 2 GB of them, or 10,000 files.
 - Only letters and digits, in either case, tell one insurer or policy number from another. If an earlier release let a policy in twice, both entries still count, and that subcontractor's policies can't be submitted or edited until one is deleted or corrected.
 - Today is the date on the reader's device. It only decides what's called past or ahead, and a job is open through its last day.
-- Two subcontractors can't share a name. One can be renamed, but not deleted.
+- Two subcontractors can't share a name. One can be renamed.
 - A person works for one subcontractor at most, and leaves it if they're moved to the office.

@@ -21,24 +21,42 @@ For any job and any set of policies (src/coverage.stet, src/shortfalls.stet):
 - A day with no verified ordinary policy has no coverage at all.
 - If a verified ordinary policy has a verified renewal that starts the next day, none of their days has less than the lower of the two limits.
 
-For every mutation (src/state.stet):
+For the queries, whatever is saved (src/jobs.stet, src/policies.stet, src/truth.stet):
+- Each job's shortfalls are those of its own saved dates and amount, against all of its subcontractor's policies and nobody else's. A policy is taken as verified just when that's the office's latest review.
+- The same goes for what a policy's screen says that verifying it would do.
+- The lists of jobs miss none that the reader may see.
+- A job or a policy can be listed or opened only by the office and that subcontractor's people, and they can always open it.
+
+For every mutation, including any that's added later (src/state.stet):
 - A policy whose terms or certificate have just changed is never left verified.
 - Only the office verifies a policy, sends it back, or deletes one that has ever been verified.
-- Only the office changes a job, a subcontractor, or who works for it.
+- Only the office changes a job, a subcontractor, or who works for it. No subcontractor is deleted, and each job, policy and worker belongs to one that's on file.
 - A subcontractor never changes another's policy, and no policy moves to another subcontractor.
-- An umbrella is only ever put on an ordinary policy of the same subcontractor. That policy isn't deleted or made an umbrella while the index shows one over it. The index is only tested.
-- Each change to a policy adds an entry to its history, and no entry changes while the policy exists. What an entry says is only tested.
+- An umbrella is only ever put on an ordinary policy of the same subcontractor, which isn't deleted or made an umbrella while it's there.
+- A policy's revision starts at 1, and goes up by one with each change.
+- Each change to a policy adds one entry to its history, and nothing else does. The entry belongs to that policy's subcontractor, and says who made the change, when, and what it was. No entry changes while the policy exists.
+
+For today's mutations of a policy (src/policy_outcomes.stet, src/certificates.stet):
+- Verifying or sending back succeeds just when the office quotes the policy's current revision. It keeps the terms and certificate that the server showed with that revision, and changes no other policy.
+- Deleting a policy or attaching a certificate needs the current revision too.
+- If a submission, an edit or a certificate is accepted, what was sent is what's saved.
 
 Jobs, policies and histories are private rows. Queries can open one only through `access.open`, which is proved to do so for the office and that company's people, and nobody else.
 
-The proofs are about calls that return, and take Stet's store on trust.
+The proofs are about calls that return, and end at the server's reply. They take Stet's store, calendar and sign-in on trust. Rows that an earlier release saved are only checked at startup, for their subcontractor, their underlying policy and the owner of their history.
+
+## What's checked on every change
+- That no policy is on file twice. The check is proved to see all of a subcontractor's policies, and to object just when two with the same insurer and number could count on the same day. Which spellings are the same, and that the check runs whenever terms change, is only tested.
+- That only the office sets someone else's name.
+- That dates are in order, and that they and amounts are within their limits. The types check this as a request is read.
 
 ## What's only tested
-- That each job is compared with its own subcontractor's saved policies. A script checks 3,000 jobs on the built server against a separate day-by-day count.
-- That no policy is on file twice, which the server checks on every change.
-- That the office verifies only the version that it saw, and that races, lost replies, crashes and restarts do no harm.
-- That no reply tells one subcontractor about another's jobs or policies. Ids do contain a counter, which hints at how busy the server has been.
-- That people can do what they're allowed to, and everything about accounts and the page. The page's tests read back its figures and tables, and measure the timeline's bars.
+- That a valid request is accepted, apart from those above, and that jobs are saved as they're sent. In src/drawn.tests, four people send drawn requests that submit, edit, review, move and delete. Each answer, and what each person then sees, is compared with a plain model (src/model.tests).
+- Which policies a job's screen lists, which jobs and history a policy's screen lists, and that the lists of policies miss none.
+- That the built server copes with a large builder. A script checks 3,000 jobs against a separate day-by-day count, and again after changes and a crash.
+- That races, lost replies, crashes and restarts do no harm.
+- That no count or refusal tells one subcontractor about another's jobs, policies or reviews. Ids do contain a counter, which hints at how busy the server has been.
+- Everything about accounts and the page, including that Verify quotes the revision that's on the screen. The page's tests read back its figures and tables, and measure the timeline's bars.
 
 ## Reading the code
 Begin with src/coverage.stet, then src/records.stet and src/state.stet for what's saved, and src/access.stet for who may see it. The screens are in site/src/, and share/ has the types that both sides use.

@@ -1,5 +1,5 @@
 // What a reply has to say, given the rows that are saved. Only claims use these. They read the
-// tables row by row, and share no index or helper with the queries that they judge.
+// tables row by row, and not through the indexes that the queries use.
 import server/backend { User }
 import ./access { Filed }
 import ./change { inside }
