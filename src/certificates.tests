@@ -7,11 +7,11 @@ import ./policy_changes { add_verified, review_of, seen_by, submit_as }
 
 with scenarios
 
-pub fn attach_as(client: TestClient, seen: Seen<Version>, contents: Str) {
+pub fn attach_as(client: TestClient, seen: Seen<Version>, contents: [u8], name: Str = "coi.pdf") {
   file = calls.Upload<10_000_000> {
-    client_file_name: "coi.pdf",
+    client_file_name: name,
     client_content_type: "application/pdf",
-    bytes: contents.bytes,
+    bytes: contents,
   }
 
   client.send(Server.certificates.attach(seen, file))
@@ -28,6 +28,23 @@ test "only its own company and the office can read or replace a certificate" {
     for reader in [ann, office] { expect reader.get("/certificates/{id}").contains("real") }
     expect bo.get("/certificates/{id}").status() == 404
     expect anonymous().get("/certificates/{id}").status() == 401
+  })
+}
+
+// The name that a browser is told to save the certificate under.
+fn download_name(client: TestClient, id: Str) -> Text {
+  header = client.get("/certificates/{id}").header("content-disposition")
+  copy header.split('"').list()[1]
+}
+
+test "a script that begins like a PDF isn't downloaded as a script" {
+  play(() => {
+    Crew { office, ann, acme, .. } = Crew()
+    id = submit_as(ann, acme, terms_of("GL-1", all_year, 100))
+    for (sent, saved) in [("COI.PDF", "COI.PDF"), ("coi.pdf.bat", "coi.pdf.bat.pdf")] {
+      attach_as(ann, seen_by(ann, id), "%PDF-1.4\r\ncalc.exe", sent)
+      expect download_name(office, id) == saved
+    }
   })
 }
 
