@@ -1,3 +1,4 @@
+import codec
 import test_tabs { css }
 import server/scenarios { TestClient, anonymous }
 import ./crew { Crew }
@@ -44,6 +45,45 @@ test "a script that begins like a PDF isn't downloaded as a script" {
     for (sent, saved) in [("COI.PDF", "COI.PDF"), ("coi.pdf.bat", "coi.pdf.bat.pdf")] {
       attach_as(ann, seen_by(ann, id), "%PDF-1.4\r\ncalc.exe", sent)
       expect download_name(office, id) == saved
+    }
+  })
+}
+
+table NamePart | spelling: Str {
+  word         | "coi"
+  pdf          | ".pdf"
+  png          | ".PNG"
+  script       | ".bat"
+  page         | ".html"
+  dot          | "."
+  space        | " "
+  quote        | "\";"
+  reversal     | "\u{202e}"
+  accent       | "é"
+}
+
+// The first bytes of each format that's accepted, and its extensions.
+const formats: List<(Text, List<Text>)> = [
+  ("255044462d312e34", ["pdf"]),
+  ("89504e470d0a1a0a0000000d49484452", ["png"]),
+  ("ffd8ffe000104a464946", ["jpg", "jpeg"]),
+  ("474946383961", ["gif"]),
+  ("524946460000000057454250565038", ["webp"]),
+]
+
+test "whatever a certificate is called, it's downloaded as what it is" (parts: List<NamePart>) {
+  set_time_limit(2m)
+  ending = parts.map(part => Text(part.spelling)).join("")
+  play(() => {
+    Crew { office, ann, acme, .. } = Crew()
+    id = submit_as(ann, acme, terms_of("GL-1", all_year, 100))
+    for (hex, extensions) in formats {
+      // A name is cut at 255 bytes, which mustn't take off its extension.
+      for name in ["coi{ending}", ending.pad_start(255, 'x')] {
+        attach_as(ann, seen_by(ann, id), codec.from_hex(hex) else never, name)
+        saved = download_name(office, id).lower_ascii()
+        expect extensions.any(extension => saved.ends_with(".{extension}"))
+      }
     }
   })
 }
