@@ -45,6 +45,14 @@ pub fn attaching(user: User, edit db: State, edit tx: Tx, sent: NewCertificate, 
 pub fn send(caller: http.SignedIn<Text>, edit out: http.Stream, request: Request, id: Str) {
   folder = database.upload_folder()
   backend_uploads.send(request, caller, database.state(), folder, edit out, (db, user) => {
-    access.policy(db, user, id).row.certificate else fail calls.not_found()
+    file = access.policy(db, user, id).row.certificate else fail calls.not_found()
+    SavedFile { ..file, name: name_to_save(file) }
   })
+}
+
+// A computer opens a download by its extension, and a script can begin just as a PDF does.
+// `backend_uploads.send` gives a picture its extension, but not a PDF.
+fn name_to_save(file: SavedFile) -> Text {
+  name = file.name.first_bytes(200)  // This leaves room for an extension.
+  if file.is_picture() or name.lower_ascii().ends_with(".pdf") { name } else { "{name}.pdf" }
 }
