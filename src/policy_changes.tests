@@ -179,3 +179,36 @@ test "the server itself holds dates and amounts to their limits" {
     expect ann.send(Server.policies.list()).size == 2
   })
 }
+
+test "a subcontractor can't edit one policy without end, and the office can still act on it" {
+  set_time_limit(2m)
+  play(() => {
+    Crew { office, ann, acme, .. } = Crew()
+    id = submit_as(ann, acme, terms_of("GL-1", all_year, 1))
+    for limit in 2..=50 { edit_as(ann, id, terms_of("GL-1", all_year, limit)) }
+
+    one_more = terms_of("GL-1", all_year, 51)
+    expect edit_as(ann, id, one_more) fails e and e.message.contains("Ask the office")
+    expect attach_as(ann, seen_by(ann, id), "%PDF-1.4") fails e
+      and e.message.contains("Ask the office")
+    edit_as(office, id, one_more)
+    verify_now(office, id)
+    office.send(Server.policy_changes.delete(seen_by(office, id)))
+  })
+}
+
+test "a subcontractor can't submit policies without end, and nobody else is held up" {
+  set_time_limit(5m)
+  play(() => {
+    Crew { office, ann, bo, acme, bolt } = Crew()
+    ids = List.filled_by(500, i => submit_as(ann, acme, terms_of("GL-{i}", all_year, 100)))
+
+    one_more = terms_of("GL-500", all_year, 100)
+    expect submit_as(ann, acme, one_more) fails e and e.message.contains("Ask the office")
+    _ = submit_as(bo, bolt, one_more)
+    ann.send(Server.policy_changes.delete(seen_by(ann, ids[0])))
+    _ = submit_as(ann, acme, one_more)
+    _ = submit_as(office, acme, terms_of("GL-501", all_year, 100))
+    edit_as(ann, ids[1], terms_of("GL-1", all_year, 200))
+  })
+}
