@@ -1,6 +1,7 @@
 // The tests that `State.rules` puts each change through. They compare the State before and after.
 import server/private_rows { Private }
 import ./duplicates
+import ./quota
 import ./records { Policy, PolicyChange }
 import ./state { State }
 import ./truth
@@ -149,6 +150,14 @@ fn describes(change: PolicyChange, earlier: Policy, policy: Policy) -> Bool {
 pub fn files_entries_with_policy(before: State, after: State) -> Bool {
   after.history.all_changes(before.history, (key, _, new_row) => {
     new_row is none or new_row?.owner == after.policies.get(key.0)?.owner
+  })
+}
+
+pub fn stays_within_quota(before: State, after: State) -> Bool {
+  after.policies.all_changes(before.policies, (_, old_row, new_row) => {
+    row = new_row else return true
+    inside(row).revision <= quota.max_revisions
+      and (old_row is not none or after.policy_count(row.owner) <= quota.max_policies)
   })
 }
 

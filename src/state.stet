@@ -137,6 +137,13 @@ pub State is saved_state.Stored {
     )
     proved require kept_truth
 
+    // Policies and their histories are all that the rules above let a subcontractor add.
+    kept_quota = tx.keeps_rule(
+      "a subcontractor stays within its quota",
+      is_office or change.stays_within_quota(before, after),
+    )
+    proved require kept_quota
+
     // The mutations leave this test to the rule, so it has a message, and isn't proved.
     tx.guard_rule(
       "no policy counts twice",
@@ -186,6 +193,10 @@ pub fn State.policy_rows_of(self, company_id: Str) -> List<(Text, Private<Policy
   }
 
   @policies.all_with_key(it => it.company, company_id).to_list()
+}
+
+pub fn State.policy_count(self, company_id: Str) -> Int {
+  @policies.count_by(it => it.company, company_id)
 }
 
 pub fn State.has_umbrella_over(self, policy_id: Str) -> Bool {

@@ -4,6 +4,7 @@ import ../share/amount { Amount }
 import ../share/terms { Kind, Review }
 import ./change { inside }
 import ./fixtures
+import ./quota
 import ./records { PolicyChange }
 
 // A change that someone is making, without any of the mutations' checks.
@@ -276,6 +277,23 @@ test "a history entry says just what happened" {
     draft.put_policy("waiting", limit: limit, review: review)
     draft.forge_entry(event => { event.change = entry })
   })
+}
+
+const within_quota = "a subcontractor stays within its quota"
+
+test "only the office takes a subcontractor past its quota of policies" {
+  var setup = Draft { db: sample_state(), user_id: "bo" }
+  for i in 0..quota.max_policies { setup.put_policy("{i}", "bolt") }
+  expect broken_from(setup.db, "bo", draft => draft.put_policy("new", "bolt")) == within_quota
+  expect broken_from(setup.db, "bo", draft => draft.put_policy("0", "bolt", limit: 5)) is none
+  expect broken_from(setup.db, "office", draft => draft.put_policy("new", "bolt")) is none
+}
+
+test "only the office takes a policy past its quota of revisions" {
+  var setup = Draft { db: sample_state(), user_id: "ann" }
+  setup.put_policy("worn", step: quota.max_revisions)
+  expect broken_from(setup.db, "ann", draft => draft.put_policy("worn", limit: 5)) == within_quota
+  expect broken_from(setup.db, "office", draft => draft.put_policy("worn", limit: 5)) is none
 }
 
 test "no policy counts twice, whoever enters it and whatever became of the first" {
