@@ -30,6 +30,7 @@
 - Once a policy has been verified, only the office can delete it, even after an edit.
 - A policy's revision starts at 1, and goes up by one with each change.
 - A policy's history has one entry for each change and no others, and each says who did what, and when. It belongs to the policy's subcontractor, is never rewritten, and goes only when the policy is deleted.
+- A subcontractor's people never take it past 500 policies, or a policy past 50 revisions. The office may do both.
 - Nothing ends before it starts, and every amount is at least a dollar.
 
 ## Other rules

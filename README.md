@@ -34,6 +34,7 @@ For every mutation, including any that's added later (src/state.stet):
 - A subcontractor never changes another's policy, and no policy moves to another subcontractor.
 - An umbrella is only ever put on an ordinary policy of the same subcontractor, which isn't deleted or made an umbrella while it's there.
 - A policy's revision starts at 1, and goes up by one with each change.
+- Only the office takes a subcontractor past 500 policies, or a policy past 50 revisions.
 - Each change to a policy adds one entry to its history, and nothing else does. The entry belongs to that policy's subcontractor, and says who made the change, when, and what it was. No entry changes while the policy exists.
 
 For today's mutations of a policy (src/policy_outcomes.stet, src/certificates.stet):

@@ -3,6 +3,7 @@
 import calls
 import server/backend { User }
 import server/private_rows { Private }
+import ./quota
 import ./records { Company, Event, Job, Policy }
 import ./roles { Role }
 import ./state { State }
@@ -81,7 +82,7 @@ pub fn jobs_of(db: State, user: User, company_id: Str) -> List<Filed<Job>> {
 }
 
 // ## Policies
-// Whoever may see a policy may edit it.
+// Whoever may see a policy may edit it, within the quota.
 
 pub fn policy(db: State, user: User, id: Str) -> Filed<Policy> {
   if db.policies.get(id) is some(stored) and opened(db, user, id, stored) is some(filed) {
@@ -105,6 +106,21 @@ pub fn policies_of(db: State, user: User, company_id: Str) -> List<Filed<Policy>
 pub fn history_of(db: State, user: User, policy_id: Str) -> List<Event> {
   rows = db.history.all().under(policy_id).reversed().values()
   rows.filter_map(stored => copy (try open(db, user, stored)))
+}
+
+pub fn check_may_submit(db: State, user: User, company_id: Str) {
+  _ = company(db, user, company_id)
+  if not roles.is_office(user.role) and db.policy_count(company_id) >= quota.max_policies {
+    fail calls.forbidden("Your company has too many policies on file. Ask the office to add this.")
+  }
+}
+
+pub fn check_may_revise(user: User, saved: Policy) {
+  if not roles.is_office(user.role) and saved.revision >= quota.max_revisions {
+    fail calls.forbidden(
+      "This policy has been changed too many times. Ask the office to change it."
+    )
+  }
 }
 
 pub fn may_delete(user: User, saved: Policy) -> Bool {

@@ -23,6 +23,7 @@ data NewCertificate { version: Version, certificate: calls.Upload<10_000_000> }
 NewCertificate is backend_uploads.Change {
   fn save(self, user: User, edit db: State, edit tx: Tx, file: SavedFile) {
     filed = policy_changes.as_seen(db, user, Seen.of(@version))
+    access.check_may_revise(user, filed.row)
     if not file.is_picture() and file.media_type != "application/pdf" {
       fail calls.invalid("Choose a PDF, or a photo in JPEG or PNG.")
     }

@@ -19,7 +19,7 @@ export mutation submit(
   company_id: Text,
   terms: Terms,
 ) -> Text {
-  _ = access.company(db, user, company_id)
+  access.check_may_submit(db, user, company_id)
   id = tx.new_id()
   check_underlying(db, user, company_id, id, terms)
   policy = Policy { terms }
@@ -40,6 +40,7 @@ export mutation update(
 
   // Saving the form as it was isn't an edit, so it keeps the verification.
   if terms == filed.row.terms { return terms }
+  access.check_may_revise(user, filed.row)
   check_underlying(db, user, filed.company_id, id, terms)
   edited = Policy { ..filed.row, terms, review: :waiting }
   revise(edit db, tx, filed, edited, :edited(filed.row.terms, terms))
