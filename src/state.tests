@@ -328,6 +328,21 @@ test "a duplicate that an earlier release let in can be deleted or corrected" {
   expect broken_from(setup.db, "ann", draft => draft.put_policy("twin")) is none
 }
 
+test "a duplicate that an earlier release let in can't be verified" {
+  var setup = Draft { db: sample_state(), user_id: "ann" }
+  setup.put_policy("twin", number: "verified")
+  expect duplicates.refusal == broken_from(setup.db, "office", draft => {
+    draft.put_policy("twin", review: :verified, number: "verified")
+  })
+}
+
+test "two duplicates that an earlier release let in can be corrected one at a time" {
+  var setup = Draft { db: sample_state(), user_id: "ann" }
+  setup.put_policy("twin", number: "verified")
+  setup.put_policy("other twin", number: "waiting")
+  expect broken_from(setup.db, "ann", draft => draft.put_policy("twin")) is none
+}
+
 test "two subcontractors may have policies with one number" {
   expect broken_by("bo", draft => draft.put_policy("new", "bolt", number: "verified")) is none
 }
