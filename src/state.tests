@@ -343,6 +343,45 @@ test "two duplicates that an earlier release let in can be corrected one at a ti
   expect broken_from(setup.db, "ann", draft => draft.put_policy("twin")) is none
 }
 
+table Span   | dates: Str              | days: u8 {
+  first_day  | "2027-01-01 2027-01-01" | 0b01
+  second_day | "2027-01-02 2027-01-02" | 0b10
+  both_days  | "2027-01-01 2027-01-02" | 0b11
+}
+
+type Numeral = one | two | three
+data Sketch { number: Numeral, span: Span }
+
+// Bolt's policies 0 and 1 are ordinary, and 2 and 3 are the umbrellas over them.
+fn Draft.put_sketch(edit self, at: Int, sketch: Sketch, limit: Int, review: Review = :waiting) {
+  kind: Kind = if at < 2 { :ordinary } else { :umbrella("{at - 2}") }
+  @put_policy("{at}", "bolt", limit, kind, review, sketch.number.name, sketch.span.dates)
+}
+
+test "whatever is on file, an edit or a verification is refused just if it touches a duplicate" (
+  saved: [Sketch; 4],
+  edited: Sketch?,
+) {
+  at = each(0..4)
+  var setup = Draft { db: sample_state(), user_id: "bo" }, sketches = copy saved
+  for i, sketch in saved { setup.put_sketch(i, sketch, 100) }
+  sketches[at] = edited else saved[at]
+
+  days = List.filled_by(4, i => sketches[i].span.days & sketches[i % 2].span.days)
+  touches_duplicate = [at, at % 2 + 2].any(i => {
+    [0, 1, 2, 3].any(
+      j => i != j and sketches[i].number == sketches[j].number and (days[i] & days[j]) != 0
+    )
+  })
+
+  rule: Text? = if touches_duplicate { duplicates.refusal } else { none }
+  expect rule == broken_from(setup.db, "office", draft => if edited is some(sketch) {
+    draft.put_sketch(at, sketch, 200)
+  } else {
+    draft.put_sketch(at, saved[at], 100, :verified)
+  })
+}
+
 test "two subcontractors may have policies with one number" {
   expect broken_by("bo", draft => draft.put_policy("new", "bolt", number: "verified")) is none
 }
