@@ -38,7 +38,7 @@ For every mutation, including any that's added later (src/state.stet):
 - Each change to a policy adds one entry to its history, and nothing else does. The entry belongs to that policy's subcontractor, and says who made the change, when, and what it was. No entry changes while the policy exists.
 
 For today's mutations of a policy (src/policy_outcomes.stet, src/certificates.stet):
-- Verifying or sending back succeeds just when the office quotes the policy's current revision. It keeps the terms and certificate that the server showed with that revision, and changes no other policy.
+- Verifying or sending back succeeds just when the office quotes the policy's current revision, unless the check for duplicates then refuses it. It keeps the terms and certificate that the server showed with that revision, and changes no other policy.
 - Deleting a policy or attaching a certificate needs the current revision too.
 - If a submission, an edit or a certificate is accepted, what was sent is what's saved.
 
@@ -47,7 +47,7 @@ Jobs, policies and histories are private rows. Queries can open one only through
 The proofs are about calls that return, and end at the server's reply. They take Stet's store, calendar and sign-in on trust. Rows that an earlier release saved are only checked at startup, for their subcontractor, their underlying policy and the owner of their history.
 
 ## What's checked on every change
-- That no policy is on file twice. The check is proved to see all of a subcontractor's policies, and to object just when two with the same insurer and number could count on the same day. Which spellings are the same, and that the check runs whenever terms change, is only tested.
+- That no policy is on file twice. The check is proved to see all of a subcontractor's policies, and to object just when the changed policy, or an umbrella over it, could count on the same day as another with its insurer and number. Which spellings are the same, and that the check runs on each submission, edit and verification, is only tested.
 - That only the office sets someone else's name.
 - That dates are in order, and that they and amounts are within their limits. The types check this as a request is read.
 

@@ -161,12 +161,14 @@ pub fn stays_within_quota(before: State, after: State) -> Bool {
   })
 }
 
+// Duplicates that an earlier release let in can't be verified, and hold up no other policy.
 pub fn adds_no_duplicate(before: State, after: State) -> Bool {
-  after.policies.all_new_values(
-    before.policies,
-    row => (row.owner, inside(row).terms),
-    ((owner, _)) => not duplicates.has_any(terms_of(after, owner)),
-  )
+  after.policies.all_changes(before.policies, (id, _, new_row) => {
+    row = new_row else return true
+    policy = inside(row)
+    adds_nothing = policy_in(before, id)?.terms == policy.terms and policy.review is not :verified
+    adds_nothing or not duplicates.involves(terms_of(after, row.owner), id)
+  })
 }
 
 fn terms_of(db: State, company_id: Str) -> duplicates.TermsById {

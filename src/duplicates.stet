@@ -2,7 +2,7 @@
 import time { DayNumber }
 import unicode
 import ../share/period { Days }
-import ../share/terms { Terms }
+import ../share/terms { Kind, Terms }
 import ./coverage { Insurance, Portfolio }
 
 pub const refusal = "That insurer and number are already on file for some of these days. Edit that policy instead, or if this is its renewal, start it the day after that one's last day."
@@ -32,15 +32,13 @@ spec fn applies_on(policies: TermsById, terms: Terms, day: DayNumber) -> Bool {
   }
 }
 
-pub spec fn has_twins(policies: TermsById) -> Bool {
-  any id: Text {
-    any other_id: Text {
-      any day: DayNumber { are_twins_on(policies, id, other_id, day) }
-    }
+pub spec fn has_twin(policies: TermsById, id: Text) -> Bool {
+  any other_id: Text {
+    any day: DayNumber { are_twins_on(policies, id, other_id, day) }
   }
 }
 
-// Without twins, no day's coverage has one policy in it twice, whichever the office verifies.
+// A policy with no twin isn't in any day's coverage twice, whichever the office verifies.
 pub proof fn nothing_counts_twice(
   policies: TermsById,
   portfolio: Portfolio,
@@ -48,7 +46,7 @@ pub proof fn nothing_counts_twice(
   other_id: Text,
   day: DayNumber,
 ) {
-  require not has_twins(policies)
+  require not has_twin(policies, id)
   require every key: Text { identical(portfolio.get(key)?.terms, policies.get(key)) }
   claim if portfolio.get(id) is some(one)
       and portfolio.get(other_id) is some(other)
@@ -62,17 +60,29 @@ pub proof fn nothing_counts_twice(
 
 // ## The code
 
-pub fn has_any(policies: TermsById) -> Bool {
-  claim result == has_twins(policies)
-
-  found = find_clash(entries_of(policies))
-
-  // Two that clash are twins on the day that the later one starts.
-  prove if found is some((one, other)) {
-    are_twins_on(policies, one.id, other.id, max(one.days.first, other.days.first))
+// Whether this policy has a twin, or an umbrella over it does.
+pub fn involves(policies: TermsById, id: Text) -> Bool {
+  claim result == any twin: Text {
+    has_twin(policies, twin) and (twin == id or policies.get(twin)?.kind == Kind.umbrella(id))
   }
 
-  found is not none
+  ids_with_twins(policies).any(twin => twin == id or policies.get(twin)?.underlying_id() == id)
+}
+
+pub fn ids_with_twins(policies: TermsById) -> List<Text> {
+  claim every id: Text { result.has(id) == has_twin(policies, id) }
+
+  entries = entries_of(policies)
+
+  // Two that clash are twins on the day that the later one starts.
+  prove every one in entries {
+    every other in entries {
+      clash(one, other)
+        == are_twins_on(policies, one.id, other.id, max(one.days.first, other.days.first))
+    }
+  }
+
+  entries.filter(one => entries.any(other => clash(one, other))).map(entry => entry.id)
 }
 
 // A policy that applies on some days.
@@ -127,39 +137,8 @@ fn as_if_verified(policies: TermsById) -> Portfolio {
   portfolio
 }
 
-spec fn clash(one: Entry, other: Entry) -> Bool {
-  one.id != other.id
-    and one.name == other.name
-    and one.days.first <= other.days.last
-    and other.days.first <= one.days.last
-}
-
-// Once they're sorted, if any two clash then two neighbors do.
-fn find_clash(take entries: List<Entry>) -> (Entry, Entry)? {
-  proved require entries.all_distinct(entry => entry.id)
-  claim if result is some((one, other)) {
-    (old entries).has(one) and (old entries).has(other) and clash(one, other)
-  } else {
-    every one in old entries {
-      every other in old entries { not clash(one, other) }
-    }
-  }
-
-  entries.sort_by(entry => (entry.name, entry.days.first))
-  for i in 1..entries.size {
-    invariant every k in 0..min(i, entries.size) {
-      every j in 0..k {
-        if entries[j].name == entries[k].name { entries[j].days.last < entries[k].days.first }
-      }
-    }
-
-    (earlier, entry) = (entries[i - 1], entries[i])
-    if entry.name == earlier.name and entry.days.first <= earlier.days.last {
-      return (earlier, entry)
-    }
-  }
-
-  none
+fn clash(one: Entry, other: Entry) -> Bool {
+  one.days.shared_with(other.days) is not none and one.name == other.name and one.id != other.id
 }
 
 fn identity(terms: Terms) -> (Text, Text) { (plain(terms.insurer), plain(terms.number)) }

@@ -4,7 +4,7 @@ import ./fixtures { all_year, terms_of }
 fn has_duplicate(entries: [Terms]) -> Bool {
   var by_id = Map<Text, Terms>()
   for i, entry in entries { by_id["{i}"] = entry }
-  has_any(by_id)
+  not ids_with_twins(by_id).is_empty()
 }
 
 const first_half = terms_of("GL-1", "2027-01-01 2027-06-30", 100)

@@ -320,10 +320,17 @@ test "an umbrella can't come to count twice by an edit to the policy under it" {
   expect broken_from(setup.db, "ann", draft => draft.put_policy("renewal", dates: dates)) == rule
 }
 
-test "a duplicate that an earlier release let in can be deleted or corrected" {
+test "a duplicate that an earlier release let in can be sent back, deleted or corrected" {
   var setup = Draft { db: sample_state(), user_id: "ann" }
   setup.put_policy("twin", number: "waiting")
-  expect broken_from(setup.db, "ann", draft => draft.put_policy("new")) == duplicates.refusal
+  expect broken_from(setup.db, "ann", draft => draft.put_policy("new")) is none
+  expect broken_from(setup.db, "ann", draft => draft.put_policy("new", number: "waiting"))
+    == duplicates.refusal
+  expect broken_from(
+    setup.db,
+    "office",
+    draft => draft.put_policy("waiting", review: :sent_back("No.")),
+  ) is none
   expect broken_from(setup.db, "ann", draft => draft.remove_policy("twin")) is none
   expect broken_from(setup.db, "ann", draft => draft.put_policy("twin")) is none
 }
