@@ -6,6 +6,7 @@ import ./access { Filed }
 import ./account
 import ./companies { CompanyRef }
 import ./coverage { Insurance, Portfolio }
+import ./duplicates
 import ./records { Policy, PolicyChange }
 import ./state { State }
 import ./truth
@@ -51,6 +52,22 @@ export query of_company(user: User, db: State, company_id: Text) -> List<ListedP
 
   _ = access.company(db, user, company_id)
   describe_all(db, access.policies_of(db, user, company_id))
+}
+
+// Those that an earlier release let in twice. Only a person can tell which entry is right.
+export query entered_twice(user: User, db: State) -> List<ListedPolicy> {
+  claim succeeds and every policy in result {
+    truth.is_true_policy(db, policy) and truth.may_see(db, user, policy.company.id)
+  }
+
+  access.company_ids(db, user).flat_map(id => {
+    with_twins(describe_all(db, access.policies_of(db, user, id)))
+  })
+}
+
+fn with_twins(on_file: [ListedPolicy]) -> List<ListedPolicy> {
+  ids = duplicates.ids_with_twins(Map.of(on_file, policy => (policy.id, policy.terms)))
+  on_file.filter(policy => ids.has(policy.id))
 }
 
 pub fn count_to_do(db: State, user: User) -> Int {

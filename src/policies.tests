@@ -17,6 +17,22 @@ pub fn fill_in_policy(tab: BrowserTab, number: Str) {
   tab.type("Coverage limit", "$1,000,000")
 }
 
+test "both entries of a policy that's on file twice are found, and no other" {
+  play(() => {
+    Crew { office, acme, bolt, .. } = Crew()
+    for (company_id, number) in [(copy acme, "GL-1"), (copy acme, "GL-2"), (bolt, "GL-1")] {
+      _ = add_verified(office, company_id, terms_of(number, all_year, 100))
+    }
+
+    expect office.send(Server.policies.entered_twice()).is_empty()
+
+    // This release can't save a duplicate.
+    listed = office.send(Server.policies.of_company(acme))
+    twin = ListedPolicy { ..listed[0], id: "twin" }
+    expect with_twins(listed + [twin]) == [listed[0], twin]
+  })
+}
+
 test "a subcontractor submits an umbrella over one of their ordinary policies" with test_tabs {
   set_time_limit(2m)
   play(() => {

@@ -3,6 +3,7 @@ import icons { Icon }
 import widgets/tabs { Tabs }
 import ../../src/account { Me }
 import ../../src/jobs
+import ../../src/policies { ListedPolicy }
 import ./job_forms { NewJobDialog }
 import ./job_table { JobTable }
 import ./layout { Shell }
@@ -17,6 +18,7 @@ table Shelf | label: Str             | empty: Str {
 view JobsScreen(edit show: Shelf = :current) at "/" in Shell {
   live me = await Server.account.me()
   live all = await Server.jobs.list()
+  live entered_twice = await Server.policies.entered_twice()
   live current = @all.filter(job => not is_finished(job, today.day))
   live finished = @all.filter(job => is_finished(job, today.day))
   var is_adding = false
@@ -40,6 +42,7 @@ view JobsScreen(edit show: Shelf = :current) at "/" in Shell {
     return
   }
 
+  for policy in @entered_twice { <DuplicateWarning policy={policy}/> }
   <NextStep me={@me} has_jobs={not @all.is_empty()}/>
   <Totals standings={@current.map(job => standing_of(job.shortfalls, today.day))}/>
   <Tabs
@@ -59,6 +62,15 @@ view JobsScreen(edit show: Shelf = :current) at "/" in Shell {
     />
   </tabs.Panel>
   if @is_adding { <NewJobDialog on.close={@is_adding = false}/> }
+}
+
+view DuplicateWarning(policy: ListedPolicy) {
+  <p class="alert danger">
+    <span>
+      <a href="/policies/{policy.id}">"{policy.company.name}'s {policy.terms.number}"</a>
+      " is on file twice, which can hide a shortfall. Delete or correct one entry."
+    </span>
+  </p>
 }
 
 view NextStep(me: Me, has_jobs: Bool) {
