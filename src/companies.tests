@@ -30,6 +30,16 @@ test "the office adds subcontractors, but not two with one name" with test_tabs 
   })
 }
 
+test "a subcontractor isn't made new by a doubled or a no-break space" {
+  play(() => {
+    office = signed_in("admin")
+    _ = add_company(office, "Acme Roofing")
+    for name in ["Acme  Roofing", "Acme\u{a0}Roofing"] {
+      expect add_company(office, name) fails e and e.message.starts_with("There's already")
+    }
+  })
+}
+
 test "nobody else can list, add or rename subcontractors" {
   play(() => {
     (id, ann) = (add_company(signed_in("admin"), "Acme"), joined("ann"))

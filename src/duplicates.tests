@@ -30,6 +30,15 @@ test "an insurer is the same with any apostrophe, or none" {
   ])
 }
 
+test "a policy isn't made new by a mark that can't be seen, or by wide letters" {
+  (insurer, number) =
+    each(("Lloyd's", "GL-1\u{fe0f}"), ("Lloyd's", "ＧＬ－１"), ("Lloyd\u{2bc}s", "GL-1"))
+  expect has_duplicate([
+    Terms { ..first_half, insurer: "Lloyd's" },
+    Terms { ..first_half, insurer, number },
+  ])
+}
+
 test "a different letter or digit makes a different policy, in any script" {
   (one, other) = each(("GL-1", "GL-10"), ("GL-1", "GM-1"), ("ПЛ-1", "ПК-1"), ("保-1", "険-1"))
   expect not has_duplicate([terms_of(one, all_year, 100), terms_of(other, all_year, 100)])
