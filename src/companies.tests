@@ -2,7 +2,7 @@ import test_tabs { css }
 import server/scenarios { TestClient }
 import ./account { joined, signed_in }
 import ./crew { Crew }
-import ./fixtures { all_year, terms_of }
+import ./fixtures { all_year, look_alikes, terms_of }
 import ./jobs { add_job, rows_in }
 import ./main { play }
 import ./policies { fill_in_policy }
@@ -38,6 +38,18 @@ test "a subcontractor isn't made new by a doubled or a no-break space" {
       expect add_company(office, name) fails e and e.message.starts_with("There's already")
     }
   })
+}
+
+test "no other way to write a name makes a different subcontractor, by adding or by renaming" {
+  set_time_limit(2m)
+  id = each("new", "bolt")
+  for (one, other) in look_alikes() {
+    var db = State {}
+    db.companies.put("first", Company { name: one, trade: "" })
+    db.companies.put("bolt", Company { name: "Bolt", trade: "" })
+    expect save(edit db, id, CompanyDetails { name: other, trade: "" }) fails e
+      and e.message.starts_with("There's already")
+  }
 }
 
 test "nobody else can list, add or rename subcontractors" {

@@ -1,4 +1,4 @@
-import ./fixtures { all_year, terms_of }
+import ./fixtures { all_year, look_alikes, terms_of }
 
 // Each policy's id is its position.
 fn has_duplicate(entries: [Terms]) -> Bool {
@@ -37,6 +37,17 @@ test "a policy isn't made new by a mark that can't be seen, or by wide letters" 
     Terms { ..first_half, insurer: "Lloyd's" },
     Terms { ..first_half, insurer, number },
   ])
+}
+
+test "no other way to write an insurer and a number makes a different policy" {
+  set_time_limit(2m)
+  for (one, other) in look_alikes() {
+    expect has_duplicate([one, other].map(name => Terms {
+      ..first_half,
+      insurer: name,
+      number: name,
+    }))
+  }
 }
 
 test "a different letter or digit makes a different policy, in any script" {

@@ -1,5 +1,6 @@
 // Short ways for tests to write values.
 import time
+import unicode
 import ../share/amount { Amount, Dollars }
 import ../share/period { Period }
 import ../share/terms { Kind, Terms }
@@ -20,4 +21,33 @@ pub fn terms_of(number: Str, dates: Str, limit: Dollars, kind: Kind = :ordinary)
     period: period(dates),
     limit: Amount { dollars: limit },
   }
+}
+
+// Pairs of spellings that a reader would take for one name, from all of Unicode.
+pub fn look_alikes() -> List<(Text, Text)> {
+  var pairs = List<(Text, Text)>()
+  for property in [
+    "Default_Ignorable_Code_Point", "White_Space", "Control", "Punctuation", "Symbol",
+  ] {
+    for extra in characters_with(property) { pairs.push(("AZ", "A{extra}Z")) }
+  }
+
+  for apostrophe in "ʹʻʼʽʾʿˈˊ\u{02cb}".chars { pairs.push(("A'Z", "A{apostrophe}Z")) }
+
+  // These are the letters and digits that have a plainer form, such as the wide and the bold ones.
+  for styled in characters_with("Letter") + characters_with("Decimal_Number") {
+    plain = unicode.nfkc("{styled}")
+    if plain != "{styled}" { pairs.push(("A{plain}Z", "A{styled}Z")) }
+  }
+
+  pairs
+}
+
+fn characters_with(property: Str) -> List<Char> {
+  var found = List<Char>()
+  for range in (unicode.property_ranges(property) else panic("not a property")).chunks(2) {
+    for code in range[0]..=range[1] { found.push(Char(code)) }
+  }
+
+  found
 }
