@@ -1,9 +1,9 @@
 // The subcontractors, whose records the office keeps.
 import calls { Edit }
-import unicode
 import server/backend { Tx, User }
 import ./access
 import ./records { Company, Name, Trade }
+import ./spelling
 import ./state { State }
 
 pub data CompanyRef { id: Text, name: Text }
@@ -58,10 +58,17 @@ pub fn find(db: State, id: Str) -> Company {
 }
 
 fn save(edit db: State, id: Str, details: CompanyDetails) {
-  namesake = db.companies.find(it => it.name, unicode.name_key(details.name))
-  if namesake is some((other_id, _)) and other_id != id {
+  // An earlier release may have saved two that are alike, and each can keep its name.
+  if db.companies.get(id)?.name != details.name and has_namesake(db, id, details.name) {
     fail calls.invalid("There's already a subcontractor with that name.", field: "name")
   }
 
   db.companies.put(id, Company { name: details.name, trade: details.trade })
+}
+
+fn has_namesake(db: State, id: Str, name: Str) -> Bool {
+  wanted = spelling.key_of(name)
+  db.companies.all()
+    .to_list()
+    .any(((other_id, other)) => other_id != id and spelling.key_of(other.name) == wanted)
 }

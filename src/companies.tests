@@ -52,6 +52,14 @@ test "no other way to write a name makes a different subcontractor, by adding or
   }
 }
 
+test "a subcontractor can respell its own name, or keep one that an earlier release let in" {
+  var db = State {}
+  for name in ["A-1", "A 1", "Bolt"] { db.companies.put(name, Company { name, trade: "" }) }
+  save(edit db, "A 1", CompanyDetails { name: "A 1", trade: "Roofing" })
+  save(edit db, "Bolt", CompanyDetails { name: "B.O.L.T.", trade: "" })
+  expect find(db, "A 1").trade == "Roofing" and find(db, "Bolt").name == "B.O.L.T."
+}
+
 test "nobody else can list, add or rename subcontractors" {
   play(() => {
     (id, ann) = (add_company(signed_in("admin"), "Acme"), joined("ann"))

@@ -1,9 +1,9 @@
 // Policies add up, so one that was entered twice would hide a shortfall.
 import time { DayNumber }
-import unicode
 import ../share/period { Days }
 import ../share/terms { Kind, Terms }
 import ./coverage { Insurance, Portfolio }
+import ./spelling
 
 pub const refusal = "That insurer and number are already on file for some of these days. Edit that policy instead, or if this is its renewal, start it the day after that one's last day."
 
@@ -141,14 +141,6 @@ fn clash(one: Entry, other: Entry) -> Bool {
   one.days.shared_with(other.days) is not none and one.name == other.name and one.id != other.id
 }
 
-fn identity(terms: Terms) -> (Text, Text) { (plain(terms.insurer), plain(terms.number)) }
-
-// Only letters and digits matter, so "GL-204 17" and "gl20417" are the same number.
-fn plain(text: Str) -> Text {
-  var key = ""
-  for character in unicode.name_key(text).chars {
-    if unicode.is_word_char(character) { key.push_char(character) }
-  }
-
-  key
+fn identity(terms: Terms) -> (Text, Text) {
+  (spelling.key_of(terms.insurer), spelling.key_of(terms.number))
 }

@@ -51,7 +51,8 @@ test "no other way to write an insurer and a number makes a different policy" {
 }
 
 test "a different letter or digit makes a different policy, in any script" {
-  (one, other) = each(("GL-1", "GL-10"), ("GL-1", "GM-1"), ("ПЛ-1", "ПК-1"), ("保-1", "険-1"))
+  (one, other) =
+    each(("GL-1", "GL-10"), ("GL-1", "GM-1"), ("ПЛ-1", "ПК-1"), ("保-1", "険-1"), ("कि-1", "कु-1"))
   expect not has_duplicate([terms_of(one, all_year, 100), terms_of(other, all_year, 100)])
 }
 

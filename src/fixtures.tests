@@ -25,7 +25,7 @@ pub fn terms_of(number: Str, dates: Str, limit: Dollars, kind: Kind = :ordinary)
 
 // Pairs of spellings that a reader would take for one name, from all of Unicode.
 pub fn look_alikes() -> List<(Text, Text)> {
-  var pairs = List<(Text, Text)>()
+  var pairs: List<(Text, Text)> = [("Zurich", "Zürich"), ("IPEK", "İpek")]
   for property in [
     "Default_Ignorable_Code_Point", "White_Space", "Control", "Punctuation", "Symbol",
   ] {
