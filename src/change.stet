@@ -58,8 +58,13 @@ pub fn leaves_no_edit_verified(before: State, after: State) -> Bool {
 
 pub fn keeps_what_was_verified(before: State, after: State) -> Bool {
   after.policies.all_changes(before.policies, (_, old_row, new_row) => {
-    not inside(old_row else return true).was_verified
-      or (new_row is some(row) and inside(row).was_verified)
+    not inside(old_row else return true).was_verified or new_row is not none
+  })
+}
+
+pub fn forgets_no_verification(before: State, after: State) -> Bool {
+  after.policies.all_changes(before.policies, (_, old_row, new_row) => {
+    not inside(old_row else return true).was_verified or inside(new_row else return true).was_verified
   })
 }
 

@@ -94,6 +94,12 @@ pub State is saved_state.Stored {
     )
     proved require kept_verified
 
+    kept_memory = tx.keeps_rule(
+      "nobody forgets that a policy has been verified",
+      change.forgets_no_verification(before, after),
+    )
+    proved require kept_memory
+
     kept_ordinary = tx.keeps_rule(
       "a policy under an umbrella stays, and stays ordinary",
       change.supports_old_umbrellas(before, after),

@@ -175,10 +175,14 @@ test "no policy begins verified" {
   expect broken_by(user_id, draft => draft.put_policy("new", review: :verified)) == rule
 }
 
-test "only the office deletes a policy that has been verified, or forgets that it was" {
+test "only the office deletes a policy that has been verified" {
   rule = "only the office deletes a policy that has been verified"
   expect is_only_for_office(rule, draft => draft.remove_policy("verified"))
-  expect is_only_for_office(rule, draft => {
+}
+
+test "nobody forgets that a policy has been verified" {
+  rule = "nobody forgets that a policy has been verified"
+  expect rule == broken_by(each("ann", "office"), draft => {
     draft.put_policy("verified", limit: 5)
     policy = inside(draft.db.policies.get("verified") else never)
     draft.db.policies.put("verified", Private("acme", Policy { ..policy, was_verified: false }))
