@@ -24,7 +24,7 @@ For any job and any set of policies (src/coverage.stet, src/shortfalls.stet):
 For the queries, whatever is saved (src/jobs.stet, src/policies.stet, src/truth.stet):
 - Each job's shortfalls are those of its own saved dates and amount, against all of its subcontractor's policies and nobody else's. A policy is taken as verified just when that's the office's latest review.
 - The same goes for what a policy's screen says that verifying it would do.
-- The lists of jobs miss none that the reader may see.
+- The lists of jobs and of policies miss none that the reader may see.
 - A job or a policy can be listed or opened only by the office and that subcontractor's people, and they can always open it.
 
 For every mutation, including any that's added later (src/state.stet):
@@ -53,7 +53,7 @@ The proofs are about calls that return, and end at the server's reply. They take
 
 ## What's only tested
 - That a valid request is accepted, apart from those above, and that jobs are saved as they're sent. In src/drawn.tests, four people send drawn requests that submit, edit, review, move and delete. Each answer, and what each person then sees, is compared with a plain model (src/model.tests).
-- Which policies a job's screen lists, which jobs and history a policy's screen lists, and that the lists of policies miss none.
+- Which policies a job's screen lists, and which jobs and history a policy's screen lists.
 - That the built server copes with a large builder. A script checks 3,000 jobs against a separate day-by-day count, and again after changes and a crash.
 - That races, lost replies, crashes and restarts do no harm.
 - That no count or refusal tells one subcontractor about another's jobs, policies or reviews. Ids do contain a counter, which hints at how busy the server has been.

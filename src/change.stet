@@ -64,7 +64,8 @@ pub fn keeps_what_was_verified(before: State, after: State) -> Bool {
 
 pub fn forgets_no_verification(before: State, after: State) -> Bool {
   after.policies.all_changes(before.policies, (_, old_row, new_row) => {
-    not inside(old_row else return true).was_verified or inside(new_row else return true).was_verified
+    not inside(old_row else return true).was_verified
+      or inside(new_row else return true).was_verified
   })
 }
 

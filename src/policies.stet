@@ -39,11 +39,18 @@ export query list(user: User, db: State) -> List<ListedPolicy> {
     truth.is_true_policy(db, policy) and truth.may_see(db, user, policy.company.id)
   }
 
+  claim succeeds and every id: Text {
+    if db.companies.has(id) and truth.may_see(db, user, id) {
+      truth.has_each_policy_of(db, id, result)
+    }
+  }
+
   access.company_ids(db, user).flat_map(id => describe_all(db, access.policies_of(db, user, id)))
 }
 
 export query of_company(user: User, db: State, company_id: Text) -> List<ListedPolicy> {
   claim succeeds == (db.companies.has(company_id) and truth.may_see(db, user, company_id))
+  claim if succeeds { truth.has_each_policy_of(db, company_id, result) }
   claim if succeeds {
     every policy in result {
       truth.is_true_policy(db, policy) and policy.company.id == company_id

@@ -57,6 +57,14 @@ pub spec fn is_true_policy(db: State, listed: ListedPolicy) -> Bool {
   (listed.revision, listed.terms, listed.review) == (saved.revision, saved.terms, saved.review)
 }
 
+pub spec fn has_each_policy_of(db: State, company_id: Str, listed: [ListedPolicy]) -> Bool {
+  every id: Text {
+    if policy_of(db, company_id, id) is not none {
+      any policy in listed { policy.id == id }
+    }
+  }
+}
+
 pub spec fn is_saved_job(db: State, filed: Filed<Job>) -> Bool {
   db.jobs.row(filed.id) is some(row)
     and row.owner == filed.company_id
