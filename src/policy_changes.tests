@@ -152,6 +152,15 @@ test "a policy can't be put on file twice, by submitting or by editing, but anot
   })
 }
 
+test "a number can't be written backward and shown forward" {
+  play(() => {
+    Crew { ann, acme, .. } = Crew()
+    _ = submit_as(ann, acme, terms_of("GL-1", all_year, 100))
+    expect submit_as(ann, acme, terms_of("\u{202e}1-LG\u{202c}", all_year, 100)) fails e
+      and e.message.contains("hidden character")
+  })
+}
+
 // The page can't send these, but any caller can.
 test "the server itself holds dates and amounts to their limits" {
   play(() => {
