@@ -43,7 +43,7 @@ pub fn look_alikes() -> List<(Text, Text)> {
   pairs
 }
 
-fn characters_with(property: Str) -> List<Char> {
+pub fn characters_with(property: Str) -> List<Char> {
   var found = List<Char>()
   for range in (unicode.property_ranges(property) else panic("not a property")).chunks(2) {
     for code in range[0]..=range[1] { found.push(Char(code)) }

@@ -1,7 +1,7 @@
 // These tests break each rule on purpose. The mutations never do, so nothing else would notice if
 // a rule were weakened or removed. Each names the rule, so that it can't pass by breaking another.
 import ../share/amount { Amount }
-import ../share/terms { Kind, Review }
+import ../share/terms { Kind, Review, Terms }
 import ./change { inside }
 import ./fixtures
 import ./quota
@@ -46,10 +46,11 @@ fn Draft.put_policy(
   number: Str? = none,
   dates: Str = fixtures.all_year,
   step: Int = 1,
+  insurer: Str = "Granite",
 ) {
   earlier = @db.policies.get(id).map(row => inside(row))
   policy = Policy {
-    terms: fixtures.terms_of(number else id, dates, limit, kind),
+    terms: Terms { ..fixtures.terms_of(number else id, dates, limit, kind), insurer },
     review,
     was_verified: review is :verified or earlier?.was_verified == true,
     revision: (earlier?.revision else 0) + step,
@@ -298,6 +299,18 @@ test "only the office takes a policy past its quota of revisions" {
   setup.put_policy("worn", step: quota.max_revisions)
   expect broken_from(setup.db, "ann", draft => draft.put_policy("worn", limit: 5)) == within_quota
   expect broken_from(setup.db, "office", draft => draft.put_policy("worn", limit: 5)) is none
+}
+
+test "an insurer or a number may be in any script, but can't set the direction of the text" {
+  (user_id, id) = (each("ann", "office"), each("new", "waiting"))
+  expect broken_by(user_id, draft => draft.put_policy(id, insurer: "הראל")) is none
+  for control in fixtures.characters_with("Bidi_Control") {
+    for (insurer, number) in [(Text("A{control}Z"), Text("1")), (Text("A"), Text("1{control}2"))] {
+      expect broken_by(user_id, draft => draft.put_policy(id, number: number, insurer: insurer))
+          is some(refusal)
+        and refusal.contains("hidden character")
+    }
+  }
 }
 
 test "no policy counts twice, whoever enters it and whatever became of the first" {
