@@ -43,6 +43,7 @@
 - The office has to give a reason to send a policy back, and may do that to a verified one. An edit or a new certificate puts it up for review again.
 - A certificate is optional. It's one PDF or picture of up to 10 MB, and each account may store 2 GB of them, or 10,000 files. It's downloaded with the extension of its real format, whatever it was called.
 - Only letters and digits tell one subcontractor, insurer or policy number from another, and not their case, width or accents.
+- A submission or an edit is refused if its insurer or number has a hidden character that sets the direction of the text.
 - If an earlier release let a policy in twice, neither entry can be verified until one is deleted or corrected, and nor can a policy under them be edited or verified. Both still count if both were already verified, so the Jobs screen warns of each.
 - Today is the date on the reader's device. It only decides what's called past or ahead, and a job is open through its last day.
 - Two subcontractors can't share a name, unless an earlier release saved them so. One can be renamed.

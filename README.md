@@ -48,6 +48,7 @@ The proofs are about calls that return, and end at the server's reply. They take
 
 ## What's checked on every change
 - That no policy is on file twice. The check is proved to see all of a subcontractor's policies, and to object just when the changed policy, or an umbrella over it, could count on the same day as another with its insurer and number. Which spellings are the same, and that the check runs on each submission, edit and verification, is only tested.
+- That no new insurer or number has a hidden character that would reverse it on the screen.
 - That only the office sets someone else's name.
 - That dates are in order, and that they and amounts are within their limits. The types check this as a request is read.
 

@@ -3,6 +3,7 @@ import server/private_rows { Private }
 import ./duplicates
 import ./quota
 import ./records { Policy, PolicyChange }
+import ./spelling
 import ./state { State }
 import ./truth
 
@@ -165,6 +166,14 @@ pub fn stays_within_quota(before: State, after: State) -> Bool {
     inside(row).revision <= quota.max_revisions
       and (old_row is not none or after.policy_count(row.owner) <= quota.max_policies)
   })
+}
+
+pub fn disguises_no_policy(before: State, after: State) -> Bool {
+  after.policies.all_new_values(
+    before.policies,
+    row => inside(row).terms,
+    terms => not spelling.sets_direction(terms.insurer + terms.number),
+  )
 }
 
 // Duplicates that an earlier release let in can't be verified, and hold up no other policy.

@@ -27,3 +27,11 @@ fn is_letter_or_digit(character: Char) -> Bool {
 fn is_accent(character: Char) -> Bool {
   unicode.mark_category(character) is not none and unicode.script(character) is :inherited | :common
 }
+
+// These are Unicode's direction controls, which can show text in another order than it's saved in.
+pub fn sets_direction(text: Str) -> Bool {
+  text.chars.list().any(
+    character => character is '\u{61c}' | '\u{200e}' | '\u{200f}' | '\u{202a}'..='\u{202e}'
+      | '\u{2066}'..='\u{2069}'
+  )
+}

@@ -150,7 +150,13 @@ pub State is saved_state.Stored {
     )
     proved require kept_quota
 
-    // The mutations leave this test to the rule, so it has a message, and isn't proved.
+    // The mutations leave these two tests to the rules, so they have messages, and aren't proved.
+    tx.guard_rule(
+      "no insurer or number sets the direction of the text",
+      change.disguises_no_policy(before, after),
+      message: "The insurer or the number has a hidden character. Clear them, and type them again.",
+    )
+
     tx.guard_rule(
       "no policy counts twice",
       change.adds_no_duplicate(before, after),
