@@ -13,6 +13,7 @@ import time
 from datetime import date, timedelta
 
 COMPANIES, JOBS_EACH, YEARS = 150, 20, 5
+MOST_POLICIES = 500  # A subcontractor's quota.
 START = date(2024, 1, 1)
 EMAIL, PASSWORD = "admin@example.com", "a-long-password"
 
@@ -88,6 +89,13 @@ def add_policies(office, company):
     return policies
 
 
+def fill_quota(office, company, policies):
+    while len(policies) < MOST_POLICIES:
+        first = START + timedelta(random.randrange(YEARS * 365))
+        last = first + timedelta(random.randrange(5))
+        policies.append(Policy(office, company, f"ST-{len(policies)}", None, first, last))
+
+
 def add_job(office, company):
     """Returns its id and its details."""
     first = START + timedelta(random.randrange(YEARS * 365))
@@ -104,6 +112,7 @@ def add_records(office):
         company = office.call("companies/add", details={"name": f"Company {number}", "trade": ""})
         policies[company] = add_policies(office, company)
         jobs.update(add_job(office, company) for _ in range(JOBS_EACH))
+    fill_quota(office, company, policies[company])
     return jobs, policies
 
 
