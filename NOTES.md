@@ -4,6 +4,8 @@
 - **Do two ordinary policies that overlap add up?** The brief doesn't say. Here they do, so two of $1,000,000 cover a job that needs $2,000,000 on the days that they share. If only the largest should count, the app shows too little missing on those days.
 - **Does an umbrella carry over to the renewal of its underlying policy?** Here it doesn't, since it names one policy. The subcontractor enters it again, over the renewal.
 - **May the office enter a policy for a subcontractor?** Here it may, since certificates often come by mail. The policy still has to be verified, and the same person may do that.
+- **Is one policy number, under two names for its insurer, one policy?** Here it's two. So if the subcontractor enters "Granite" and the office enters "Granite Inc", and both are verified, they add up and can hide a shortfall. So can GL-1 and GL-01, or a letter that's swapped for a Cyrillic one. Going by the number alone would stop the first case, and would also refuse two insurers' policies that happen to share a number and a day.
+- **Should editing a policy remove the verification of the umbrellas over it?** Here it doesn't. They count again as soon as the edited policy is verified, even if it now has another insurer and number than the umbrella's certificate names. The alternative is for the office to verify each of them again.
 
 ## Rules that must always hold
 

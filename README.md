@@ -2,7 +2,7 @@
 
 A builder's web app that lays subcontractors' insurance policies over their job dates, and shows which days fall short and by how much.
 
-The office enters subcontractors and jobs. Each subcontractor's people submit and renew their policies, with the insurer's certificate, and the office verifies those or sends them back. Every job has a timeline and a list of its shortfalls, and the Gaps screen lists them all, with a download. NOTES.md has the rules, and three open questions.
+The office enters subcontractors and jobs. Each subcontractor's people submit and renew their policies, with the insurer's certificate, and the office verifies those or sends them back. Every job has a timeline and a list of its shortfalls, and the Gaps screen lists them all, with a download. NOTES.md has the rules, and five open questions.
 
 ## Starting it
 
@@ -55,6 +55,8 @@ The proofs are about calls that return, and end at the server's reply. They take
 ## What's only tested
 - That a valid request is accepted, apart from those above, and that jobs are saved as they're sent. In src/drawn.tests, four people send drawn requests that submit, edit, review, move and delete. Each answer, and what each person then sees, is compared with a plain model (src/model.tests).
 - Which policies a job's screen lists, and which jobs and history a policy's screen lists.
+- That the Jobs screen warns of duplicates that an earlier release saved. This release can't save one, so the search and the page are tested apart, and the test of access notes that their query showed it nothing.
+- That a certificate is downloaded with the extension of its real format.
 - That the built server copes with a large builder. A script checks 3,000 jobs against a separate day-by-day count, and again after changes and a crash.
 - That races, lost replies, crashes and restarts do no harm.
 - That no count or refusal tells one subcontractor about another's jobs, policies or reviews. Ids do contain a counter, which hints at how busy the server has been.
