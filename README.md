@@ -34,7 +34,7 @@ For every mutation, including any that's added later (src/state.stet):
 - A subcontractor never changes another's policy, and no policy moves to another subcontractor.
 - An umbrella is only ever put on an ordinary policy of the same subcontractor, which isn't deleted or made an umbrella while it's there.
 - A policy's revision starts at 1, and goes up by one with each change.
-- Only the office takes a subcontractor past 500 policies, or a policy past 50 revisions.
+- Only the office takes a subcontractor past its quota. That this comes to 500 policies, and 50 revisions of each, is only tested.
 - Each change to a policy adds one entry to its history, and nothing else does. The entry belongs to that policy's subcontractor, and says who made the change, when, and what it was. No entry changes while the policy exists.
 
 For today's mutations of a policy (src/policy_outcomes.stet, src/certificates.stet):
@@ -47,7 +47,7 @@ Jobs, policies and histories are private rows. Queries can open one only through
 The proofs are about calls that return, and end at the server's reply. They take Stet's store, calendar and sign-in on trust. Rows that an earlier release saved are only checked at startup, for their subcontractor, their underlying policy and the owner of their history.
 
 ## What's checked on every change
-- That no policy is on file twice. The check is proved to see all of a subcontractor's policies, and to object just when the changed policy, or an umbrella over it, could count on the same day as another with its insurer and number. Which spellings are the same, and that the check runs on each submission, edit and verification, is only tested.
+- That no policy is put on file twice, or verified while it's there twice. The check is proved to see all of a subcontractor's policies, and to object just when the changed policy, or an umbrella over it, could count on the same day as another with its insurer and number. Which spellings are the same, and that the check runs on each submission, edit and verification, is only tested.
 - That no new insurer or number has a hidden character that would reverse it on the screen.
 - That only the office sets someone else's name.
 - That dates are in order, and that they and amounts are within their limits. The types check this as a request is read.

@@ -2,8 +2,7 @@
 import unicode
 
 // Only letters and digits matter, and not their case, width or accents, so "GL-204 17" and
-// "gl20417" have one key. Symbols are dropped before NFKD too, since that would turn ™ into
-// letters.
+// "gl20417" have one key. Symbols are dropped first, since NFKD would turn ™ into letters.
 pub fn key_of(text: Str) -> Text { letters_and_digits(unicode.nfkd(letters_and_digits(text))) }
 
 fn letters_and_digits(text: Str) -> Text {
