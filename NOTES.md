@@ -1,23 +1,21 @@
 # Notes
 
 ## Open questions
-- **Do two ordinary policies that overlap add up?** The brief doesn't say. Here they do, so two of $1,000,000 cover a job that needs $2,000,000 on the days that they share. If only the largest should count, the app shows too little missing on those days.
-- **Does an umbrella carry over to the renewal of its underlying policy?** Here it doesn't, since it names one policy. The subcontractor enters it again, over the renewal.
-- **May the office enter a policy for a subcontractor?** Here it may, since certificates often come by mail. The policy still has to be verified, and the same person may do that.
 - **Is one policy number, under two names for its insurer, one policy?** Here it's two. So if the subcontractor enters "Granite" and the office enters "Granite Inc", and both are verified, they add up and can hide a shortfall. So can GL-1 and GL-01, or a letter that's swapped for a Cyrillic one. Going by the number alone would stop the first case, and would also refuse two insurers' policies that happen to share a number and a day.
 - **Should editing a policy remove the verification of the umbrellas over it?** Here it doesn't. They count again as soon as the edited policy is verified, even if it now has another insurer and number than the umbrella's certificate names. The alternative is for the office to verify each of them again.
 
 ## Rules that must always hold
 
 ### Who may see and do what
-- **The office** sees everything. It adds subcontractors, says who works for each, enters jobs, and verifies policies or sends them back.
+- **The office** sees everything. It adds subcontractors, says who works for each, enters jobs, and verifies policies or sends them back. It may enter a policy too, and the same person may verify that.
 - **An admin** is in the office, and also gives out roles.
 - **A subcontractor's people** see their own company's jobs and policies, and nothing of any other's. They submit, edit and renew its policies.
 - **Someone who has joined** sees no jobs or policies until the office links them to a company. A visitor can only sign in or join.
 
 ### Coverage
 - Only verified policies count.
-- An umbrella counts only on days when its underlying policy does.
+- Ordinary policies that overlap add up.
+- An umbrella counts only on days when its underlying policy does. It doesn't carry over to that policy's renewal, so it's entered again over the renewal.
 - A job and a policy each include their first and their last day, so a renewal that starts the day after expiration leaves no gap.
 - Every day of a job that falls short is listed once, with the amount that's missing, and no other day is.
 

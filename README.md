@@ -2,7 +2,7 @@
 
 A builder's web app that lays subcontractors' insurance policies over their job dates, and shows which days fall short and by how much.
 
-The office enters subcontractors and jobs. Each subcontractor's people submit and renew their policies, with the insurer's certificate, and the office verifies those or sends them back. Every job has a timeline and a list of its shortfalls, and the Gaps screen lists them all, with a download. NOTES.md has the rules, and five open questions.
+The office enters subcontractors and jobs. Each subcontractor's people submit and renew their policies, with the insurer's certificate, and the office verifies those or sends them back. Every job has a timeline and a list of its shortfalls, and the Gaps screen lists them all, with a download. NOTES.md has the rules, and two open questions.
 
 ## Starting it
 
