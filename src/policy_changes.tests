@@ -4,6 +4,7 @@ import ../share/terms { Review }
 import ./certificates { attach_as }
 import ./crew { Crew }
 import ./fixtures { all_year, period, terms_of }
+import ./jobs { add_job, stretches_of }
 import ./main { play }
 import ./policies
 
@@ -149,6 +150,32 @@ test "a policy can't be put on file twice, by submitting or by editing, but anot
     other = submit_as(ann, acme, terms_of("GL-2", all_year, 100))
     expect edit_as(ann, other, original) fails e and e.message.contains("already on file")
     expect ann.send(Server.policies.list()).map(policy => policy.terms.number) == ["GL-1", "GL-2"]
+  })
+}
+
+test "a policy can't hide a shortfall by going on file again under another insurer's name" {
+  play(() => {
+    Crew { office, ann, bo, acme, bolt } = Crew()
+    job = add_job(office, acme, "Roof", all_year, 2_000_000)
+    granite = terms_of("GL-1", all_year, 1_000_000)
+    oak = Terms { ..granite, insurer: "Oak" }
+    _ = add_verified(office, acme, granite)
+
+    refusal = "That number is already on file"
+    for again in [
+      Terms { ..granite, insurer: "Granite Inc", number: "gl 1" },
+      Terms { ..oak, period: period("2027-12-31 2028-12-30") },
+    ] {
+      expect submit_as(ann, acme, again) fails e and e.message.starts_with(refusal)
+      expect submit_as(office, acme, again) fails e and e.message.starts_with(refusal)
+    }
+
+    expect stretches_of(office, job) == [(365, 1_000_000)]
+
+    _ = submit_as(ann, acme, Terms { ..oak, period: period("2028-01-01 2028-12-31") })
+    _ = submit_as(bo, bolt, granite)
+    padded = submit_as(ann, acme, Terms { ..oak, number: "GL-01" })
+    expect edit_as(ann, padded, oak) fails e and e.message.starts_with(refusal)
   })
 }
 
