@@ -12,13 +12,18 @@ pub type TermsById = Map<Text, Terms>
 
 // ## The rule
 
-// Whether two entries with the same insurer and number would count on this day, if all were
-// verified. So a renewal may keep its number, and an umbrella may be entered over each of two
-// policies that follow one another.
+// One insurer goes by many names, so only the number tells two policies apart.
+spec fn share_a_number(one: Terms, other: Terms) -> Bool {
+  spelling.key_of(one.number) == spelling.key_of(other.number)
+}
+
+// Whether two entries with the same number would count on this day, if all were verified. So a
+// renewal may keep its number, and an umbrella may be entered over each of two policies that follow
+// one another.
 spec fn are_twins_on(policies: TermsById, id: Text, other_id: Text, day: DayNumber) -> Bool {
   (some(one), some(other)) = (policies.get(id), policies.get(other_id)) else return false
   id != other_id
-    and identity(one) == identity(other)
+    and share_a_number(one, other)
     and applies_on(policies, one, day)
     and applies_on(policies, other, day)
 }
@@ -52,7 +57,7 @@ pub proof fn nothing_counts_twice(
       and portfolio.get(other_id) is some(other)
       and coverage.counts_on(portfolio, one, day)
       and coverage.counts_on(portfolio, other, day) {
-    id == other_id or identity(one.terms) != identity(other.terms)
+    id == other_id or not share_a_number(one.terms, other.terms)
   }
 
   prove not are_twins_on(policies, id, other_id, day)

@@ -138,7 +138,7 @@ fn Model.has_duplicate(self) -> Bool {
   for _, policy in @policies {
     number = policy.terms.number.upper_ascii().replace(" ", "-")
     for day in @days_counted(policy, _ => true) {
-      if not taken.add("{policy.company_id} {policy.terms.insurer} {number} {day}") { return true }
+      if not taken.add("{policy.company_id} {number} {day}") { return true }
     }
   }
 

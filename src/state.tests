@@ -374,12 +374,21 @@ table Span   | dates: Str              | days: u8 {
 }
 
 type Numeral = one | two | three
-data Sketch { number: Numeral, span: Span }
+data Sketch { insurer: Numeral, number: Numeral, span: Span }
 
 // Bolt's policies 0 and 1 are ordinary, and 2 and 3 are the umbrellas over them.
 fn Draft.put_sketch(edit self, at: Int, sketch: Sketch, limit: Int, review: Review = :waiting) {
   kind: Kind = if at < 2 { :ordinary } else { :umbrella("{at - 2}") }
-  @put_policy("{at}", "bolt", limit, kind, review, sketch.number.name, sketch.span.dates)
+  @put_policy(
+    "{at}",
+    "bolt",
+    limit,
+    kind,
+    review,
+    sketch.number.name,
+    sketch.span.dates,
+    insurer: sketch.insurer.name,
+  )
 }
 
 test "whatever is on file, an edit or a verification is refused just if it touches a duplicate" (
