@@ -1,7 +1,6 @@
 # Notes
 
 ## Open questions
-- **Is one policy number, under two names for its insurer, one policy?** Here it's two. So if the subcontractor enters "Granite" and the office enters "Granite Inc", and both are verified, they add up and can hide a shortfall. So can GL-1 and GL-01, or a letter that's swapped for a Cyrillic one. Going by the number alone would stop the first case, and would also refuse two insurers' policies that happen to share a number and a day.
 - **Should editing a policy remove the verification of the umbrellas over it?** Here it doesn't. They count again as soon as the edited policy is verified, even if it now has another insurer and number than the umbrella's certificate names. The alternative is for the office to verify each of them again.
 
 ## Rules that must always hold
@@ -26,7 +25,7 @@
 - Editing a policy removes its verification, whoever edits it. So does replacing its certificate.
 - A subcontractor never changes another's policy, and a policy never moves to another subcontractor.
 - An umbrella sits on one ordinary policy of the same subcontractor, which can't be deleted or made an umbrella meanwhile.
-- No policy counts twice: a subcontractor's entries with the same insurer and number never apply on the same day.
+- No policy counts twice: nobody can give a subcontractor two entries with one number that apply on the same day, whatever their insurers are called.
 - Once a policy has been verified, only the office can delete it, even after an edit.
 - A policy's revision starts at 1, and goes up by one with each change.
 - A policy's history has one entry for each change and no others, and each says who did what, and when. It belongs to the policy's subcontractor, is never rewritten, and goes only when the policy is deleted.
@@ -44,7 +43,7 @@
 - A certificate is optional. It's one PDF or picture of up to 10 MB, and each account may store 2 GB of them, or 10,000 files. It's downloaded with the extension of its real format, whatever it was called.
 - Only letters and digits tell one subcontractor, insurer or policy number from another, and not their case, width or accents.
 - A submission or an edit is refused if its insurer or number has a hidden character that sets the direction of the text.
-- If an earlier release let a policy in twice, neither entry can be verified until one is deleted or corrected, and nor can a policy under them be edited or verified. Both still count if both were already verified, so the Jobs screen warns of each.
+- If an earlier release let a number in twice, under one insurer or two, neither entry can be verified until one is deleted or corrected, and nor can a policy under them be edited or verified. Both still count if both were already verified, so the Jobs screen warns of each.
 - Today is the date on the reader's device. It only decides what's called past or ahead, and a job is open through its last day.
 - Two subcontractors can't share a name, unless an earlier release saved them so. One can be renamed.
 - A person works for one subcontractor at most, and leaves it if they're moved to the office.

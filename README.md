@@ -2,7 +2,9 @@
 
 A builder's web app that lays subcontractors' insurance policies over their job dates, and shows which days fall short and by how much.
 
-The office enters subcontractors and jobs. Each subcontractor's people submit and renew their policies, with the insurer's certificate, and the office verifies those or sends them back. Every job has a timeline and a list of its shortfalls, and the Gaps screen lists them all, with a download. NOTES.md has the rules, and two open questions.
+The office enters subcontractors and jobs. Each subcontractor's people submit and renew their policies, with the insurer's certificate, and the office verifies those or sends them back. Every job has a timeline and a list of its shortfalls, and the Gaps screen lists them all, with a download. NOTES.md has the rules, and one open question.
+
+Policies add up, so the app refuses a number that the subcontractor already has on file for any of the same days, whatever the insurer. It ignores case, width, accents, spaces and punctuation, and guesses no further. GL-1 and GL-01 are two numbers, and so are two with look-alike letters of different alphabets, so the office has to notice those when it verifies. If two insurers really share a number, add the insurer's name to one of the numbers, as in "GL-1 Oak".
 
 ## Starting it
 
@@ -47,7 +49,7 @@ Jobs, policies and histories are private rows. Queries can open one only through
 The proofs are about calls that return, and end at the server's reply. They take Stet's store, calendar and sign-in on trust. Rows that an earlier release saved are only checked at startup, for their subcontractor, their underlying policy and the owner of their history.
 
 ## What's checked on every change
-- That no policy is put on file twice, or verified while it's there twice. The check is proved to see all of a subcontractor's policies, and to object just when the changed policy, or an umbrella over it, could count on the same day as another with its insurer and number. Which spellings are the same, and that the check runs on each submission, edit and verification, is only tested.
+- That no policy is put on file twice, or verified while it's there twice. The check is proved to see all of a subcontractor's policies, and to object just when the changed policy, or an umbrella over it, could count on the same day as another with its number, whatever their insurers. Which spellings are the same, and that the check runs on each submission, edit and verification, is only tested.
 - That no new insurer or number has a hidden character that would reverse it on the screen.
 - That only the office sets someone else's name.
 - That dates are in order, and that they and amounts are within their limits. The types check this as a request is read.

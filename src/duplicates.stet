@@ -5,7 +5,7 @@ import ../share/terms { Kind, Terms }
 import ./coverage { Insurance, Portfolio }
 import ./spelling
 
-pub const refusal = "That insurer and number are already on file for some of these days. Edit that policy instead, or if this is its renewal, start it the day after that one's last day."
+pub const refusal = "That number is already on file for some of these days. Edit that policy instead, or if this is its renewal, start it the day after that one's last day."
 
 // One subcontractor's policies.
 pub type TermsById = Map<Text, Terms>
@@ -91,11 +91,11 @@ pub fn ids_with_twins(policies: TermsById) -> List<Text> {
 }
 
 // A policy that applies on some days.
-data Entry { id: Text, name: (Text, Text), days: Days }
+data Entry { id: Text, number_key: Text, days: Days }
 
 spec fn Entry.is_true_to(self, policies: TermsById) -> Bool {
   terms = policies.get(@id) else return false
-  @name == identity(terms)
+  @number_key == spelling.key_of(terms.number)
     and every day: DayNumber { @days.has(day) == applies_on(policies, terms, day) }
 }
 
@@ -127,7 +127,7 @@ fn entries_of(policies: TermsById) -> List<Entry> {
     }
 
     days = coverage.counted_days(portfolio, policy) else continue
-    entries.push(Entry { id, name: identity(policy.terms), days })
+    entries.push(Entry { id, number_key: spelling.key_of(policy.terms.number), days })
   }
 
   entries
@@ -143,9 +143,7 @@ fn as_if_verified(policies: TermsById) -> Portfolio {
 }
 
 fn clash(one: Entry, other: Entry) -> Bool {
-  one.days.shared_with(other.days) is not none and one.name == other.name and one.id != other.id
-}
-
-fn identity(terms: Terms) -> (Text, Text) {
-  (spelling.key_of(terms.insurer), spelling.key_of(terms.number))
+  one.days.shared_with(other.days) is not none
+    and one.number_key == other.number_key
+    and one.id != other.id
 }

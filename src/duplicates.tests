@@ -10,10 +10,10 @@ fn has_duplicate(entries: [Terms]) -> Bool {
 const first_half = terms_of("GL-1", "2027-01-01 2027-06-30", 100)
 const second_half = terms_of("GL-1", "2027-07-01 2027-12-31", 100)
 
-test "the same number is a duplicate however it's written, unless it's another insurer's" {
+test "the same number is a duplicate however it's written, and whoever the insurer is" {
   again = terms_of(each("GL-1", "gl 1", " GL1"), all_year, 500)
   expect has_duplicate([first_half, terms_of("GL-2", all_year, 100), again])
-  expect not has_duplicate([first_half, Terms { ..again, insurer: "Harbor" }])
+  expect has_duplicate([first_half, Terms { ..again, insurer: "Harbor" }])
 }
 
 test "a number that's pasted from a certificate is the same as one that's typed" {
@@ -51,8 +51,15 @@ test "no other way to write an insurer and a number makes a different policy" {
 }
 
 test "a different letter or digit makes a different policy, in any script" {
-  (one, other) =
-    each(("GL-1", "GL-10"), ("GL-1", "GM-1"), ("ПЛ-1", "ПК-1"), ("保-1", "険-1"), ("कि-1", "कु-1"))
+  (one, other) = each(
+    ("GL-1", "GL-10"),
+    ("GL-1", "GL-01"),
+    ("CA-1", "\u{421}A-1"),
+    ("GL-1", "GM-1"),
+    ("ПЛ-1", "ПК-1"),
+    ("保-1", "険-1"),
+    ("कि-1", "कु-1"),
+  )
   expect not has_duplicate([terms_of(one, all_year, 100), terms_of(other, all_year, 100)])
 }
 

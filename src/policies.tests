@@ -47,7 +47,7 @@ test "a subcontractor submits an umbrella over one of their ordinary policies" w
     expect tab.texts(css("select[required] option")) == ["Choose one", choice]
     tab.type("Underlying policy", choice)
     tab.click("Submit for review")
-    expect tab.has_text(css("dialog"), "That insurer and number are already on file")
+    expect tab.has_text(css("dialog"), "That number is already on file")
     tab.type("Policy number", "UM-2")
     tab.click("Submit for review")
 
