@@ -1,5 +1,6 @@
 // The tests that `State.rules` puts each change through. They compare the State before and after.
 import server/private_rows { Private }
+import ../share/terms { Terms }
 import ./duplicates
 import ./quota
 import ./records { Policy, PolicyChange }
@@ -133,12 +134,23 @@ pub fn records_what_happened(before: State, after: State) -> Bool {
     event = inside(new_row else return true)
     policy = policy_in(after, key.0) else return false
     earlier = policy_in(before, key.0) else return event.change is :submitted
-    describes(event.change, earlier, policy)
+    describes(event.change, earlier, policy, underlying_edit(before, after, policy))
   })
 }
 
+// The terms of the policy under this umbrella, before and after.
+fn underlying_edit(before: State, after: State, umbrella: Policy) -> (Terms, Terms)? {
+  id = try umbrella.terms.underlying_id()
+  (try policy_in(before, id)?.terms, try policy_in(after, id)?.terms)
+}
+
 // Whether this is what happened to a policy, and all that happened.
-fn describes(change: PolicyChange, earlier: Policy, policy: Policy) -> Bool {
+fn describes(
+  change: PolicyChange,
+  earlier: Policy,
+  policy: Policy,
+  underlying: (Terms, Terms)?,
+) -> Bool {
   has_same_terms = policy.terms == earlier.terms
   has_same_file = policy.certificate?.file.sha256 == earlier.certificate?.file.sha256
   match change {
@@ -151,6 +163,11 @@ fn describes(change: PolicyChange, earlier: Policy, policy: Policy) -> Bool {
       policy.certificate?.name == file_name and has_same_terms and policy.review is :waiting
     :verified => has_same_terms and has_same_file and policy.review is :verified
     :sent_back(reason) => has_same_terms and has_same_file and policy.review == :sent_back(reason)
+    :underlying_renamed(was, now) => underlying == some((was, now))
+      and spelling.is_renaming(was, now)
+      and has_same_terms
+      and has_same_file
+      and policy.review is :waiting
   }
 }
 

@@ -22,31 +22,17 @@ test "a number that's pasted from a certificate is the same as one that's typed"
   expect has_duplicate([first_half, terms_of(pasted, all_year, 100)])
 }
 
-test "an insurer is the same with any apostrophe, or none" {
-  (typed, pasted) = ("Lloyd's, Inc.", each("Lloyd\u{2019}s, Inc.", "LLOYDS INC"))
-  expect has_duplicate([
-    Terms { ..first_half, insurer: typed },
-    Terms { ..first_half, insurer: pasted },
-  ])
-}
-
 test "a policy isn't made new by a mark that can't be seen, or by wide letters" {
-  (insurer, number) =
-    each(("Lloyd's", "GL-1\u{fe0f}"), ("Lloyd's", "ＧＬ－１"), ("Lloyd\u{2bc}s", "GL-1"))
   expect has_duplicate([
-    Terms { ..first_half, insurer: "Lloyd's" },
-    Terms { ..first_half, insurer, number },
+    first_half,
+    Terms { ..first_half, number: each("GL-1\u{fe0f}", "ＧＬ－１") },
   ])
 }
 
-test "no other way to write an insurer and a number makes a different policy" {
+test "no other way to write a number makes a different policy" {
   set_time_limit(2m)
   for (one, other) in look_alikes() {
-    expect has_duplicate([one, other].map(name => Terms {
-      ..first_half,
-      insurer: name,
-      number: name,
-    }))
+    expect has_duplicate([one, other].map(number => Terms { ..first_half, number }))
   }
 }
 

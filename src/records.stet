@@ -57,5 +57,7 @@ pub type PolicyChange =
   | attached(file_name: Text)
   | verified
   | sent_back(Reason)
+  // The policy under this umbrella got another insurer or number. These are that policy's terms.
+  | underlying_renamed(was: Terms, now: Terms)
 
 pub data Event { at: Moment, author_id: Text, change: PolicyChange }

@@ -68,6 +68,15 @@ fn Draft.put_policy(
   @db.history.put((id, policy.revision), Private(owner, event))
 }
 
+// Gives an umbrella this review, and an entry that says the policy under it was renamed.
+fn Draft.note_renaming(edit self, id: Str, was: Terms, now: Terms, review: Review = :waiting) {
+  row = @db.policies.get(id) else never
+  umbrella = Policy { ..inside(row), review, revision: inside(row).revision + 1 }
+  event = Event { at: Moment.epoch(), author_id: @user_id, change: :underlying_renamed(was, now) }
+  @db.policies.put(id, Private(row.owner, umbrella))
+  @db.history.put((id, umbrella.revision), Private(row.owner, event))
+}
+
 fn Draft.remove_policy(edit self, id: Str) {
   @db.policies.remove(id)
   _ = @db.history.remove_range(:under(id))
@@ -281,6 +290,24 @@ test "a history entry says just what happened" {
   expect rule == broken_by("office", draft => {
     draft.put_policy("waiting", limit: limit, review: review)
     draft.forge_entry(event => { event.change = entry })
+  })
+}
+
+fn base_numbered(number: Str) -> Terms { fixtures.terms_of(number, fixtures.all_year, 100) }
+
+test "an umbrella's entry tells of a renaming only if the policy under it had just that one" {
+  (number, was, now, is_true) = each(
+    ("new", "base", "new", true),
+    ("new", "old", "new", false),
+    ("new", "base", "newer", false),
+    ("BASE", "base", "BASE", false),
+  )
+  (id, review) = (each("umbrella", "waiting"), each(Review.waiting, Review.sent_back("No.")))
+  is_allowed = is_true and id == "umbrella" and review is :waiting
+  rule: Text? = if is_allowed { none } else { "a history entry says just what happened" }
+  expect rule == broken_by("office", draft => {
+    draft.put_policy("base", number: number)
+    draft.note_renaming(id, base_numbered(was), base_numbered(now), review)
   })
 }
 

@@ -22,11 +22,12 @@ pub view History(entries: List<HistoryEntry>) {
 }
 
 table deed(change: PolicyChange) -> Str {
-  :submitted    => "submitted it"
-  :edited(_, _) => "edited it"
-  :attached(_)  => "attached a certificate"
-  :verified     => "verified it"
-  :sent_back(_) => "sent it back"
+  :submitted                => "submitted it"
+  :edited(_, _)             => "edited it"
+  :attached(_)              => "attached a certificate"
+  :verified                 => "verified it"
+  :sent_back(_)             => "sent it back"
+  :underlying_renamed(_, _) => "changed the policy under it"
 }
 
 fn details(change: PolicyChange) -> List<Text> {
@@ -35,6 +36,7 @@ fn details(change: PolicyChange) -> List<Text> {
     :edited(was, now) => differences(was, now)
     :attached(file_name) => [file_name]
     :sent_back(reason) => ["“{reason}”"]
+    :underlying_renamed(was, now) => ["{was.insurer} {was.number} → {now.insurer} {now.number}"]
   }
 }
 
