@@ -58,6 +58,18 @@ pub fn leaves_no_edit_verified(before: State, after: State) -> Bool {
   })
 }
 
+// Even one that was already waiting needs a new revision, or an older screen could verify it.
+pub fn resets_umbrellas_on_renaming(before: State, after: State) -> Bool {
+  after.policies.all_changes(before.policies, (id, old_row, new_row) => {
+    (earlier, policy) = (inside(old_row else return true), inside(new_row else return true))
+    if not spelling.is_renaming(earlier.terms, policy.terms) { return true }
+    after.umbrella_ids_over(id).all(umbrella_id => {
+      umbrella = policy_in(after, umbrella_id) else return false
+      umbrella.review is :waiting and policy_in(before, umbrella_id)?.revision != umbrella.revision
+    })
+  })
+}
+
 pub fn keeps_what_was_verified(before: State, after: State) -> Bool {
   after.policies.all_changes(before.policies, (_, old_row, new_row) => {
     not inside(old_row else return true).was_verified or new_row is not none

@@ -163,7 +163,7 @@ fn Run.draw_terms(edit self, company_id: Str) -> Terms {
   }
 
   Terms {
-    insurer: if @is_slip() { "Harbor" } else { "Granite" },
+    insurer: if @is_slip() { "Harbor" } else { @one_of<Text>(["Granite", "GRANITE"]) },
     number: @one_of<Text>(["GL-1", "gl 1", "GL-2", "GL-3"]),
     kind,
     period: @draw_period(),

@@ -70,6 +70,14 @@ fn Model.apply(edit self, person: Person, request: Request, new_id: Str) {
       if now != was {
         @save(id, ModelPolicy { ..policy, terms: now }, person, :edited(was, now))
       }
+
+      if plain(now.insurer) != plain(was.insurer) or plain(now.number) != plain(was.number) {
+        for other_id, other in copy @policies {
+          if other.terms.kind == :umbrella(id) {
+            @save(other_id, other, person, :underlying_renamed(was, now))
+          }
+        }
+      }
     }
     :attach(seen, contents) => {
       policy = ModelPolicy { ..@find_as_seen(person, seen), certificate: contents }
@@ -133,10 +141,13 @@ fn Model.has_loose_umbrella(self) -> Bool {
   })
 }
 
+// This is enough for the spellings that are drawn.
+fn plain(name: Str) -> Text { name.upper_ascii().replace(" ", "-") }
+
 fn Model.has_duplicate(self) -> Bool {
   var taken = Set<Text>()
   for _, policy in @policies {
-    number = policy.terms.number.upper_ascii().replace(" ", "-")
+    number = plain(policy.terms.number)
     for day in @days_counted(policy, _ => true) {
       if not taken.add("{policy.company_id} {number} {day}") { return true }
     }

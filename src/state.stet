@@ -5,6 +5,7 @@ import server/members
 import server/private_rows { Private }
 import server/saved_state
 import server/store
+import ../share/terms { Kind }
 import ./change
 import ./duplicates
 import ./records { Company, CompanyIndexes, Event, Job, JobIndexes, Name, Policy, PolicyIndexes }
@@ -143,6 +144,12 @@ pub State is saved_state.Stored {
     )
     proved require kept_truth
 
+    kept_umbrellas = tx.keeps_rule(
+      "a new insurer or number is also an edit of each umbrella over the policy",
+      change.resets_umbrellas_on_renaming(before, after),
+    )
+    proved require kept_umbrellas
+
     // Policies and their histories are all that the rules above let a subcontractor add.
     kept_quota = tx.keeps_rule(
       "a subcontractor stays within its quota",
@@ -209,6 +216,15 @@ pub fn State.policy_rows_of(self, company_id: Str) -> List<(Text, Private<Policy
 
 pub fn State.policy_count(self, company_id: Str) -> Int {
   @policies.count_by(it => it.company, company_id)
+}
+
+pub fn State.umbrella_ids_over(self, policy_id: Text) -> List<Text> {
+  claim result.all_distinct(id => id)
+  claim every id: Text {
+    result.has(id) == (@policy(id)?.terms.kind == Kind.umbrella(policy_id))
+  }
+
+  @policies.all_with_key(it => it.underlying, policy_id).keys()
 }
 
 pub fn State.has_umbrella_over(self, policy_id: Str) -> Bool {

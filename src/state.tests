@@ -77,6 +77,15 @@ fn Draft.note_renaming(edit self, id: Str, was: Terms, now: Terms, review: Revie
   @db.history.put((id, umbrella.revision), Private(row.owner, event))
 }
 
+// Makes an edit to this policy, and if that renames it, to the umbrellas over it too.
+fn Draft.edit_with_umbrellas(edit self, id: Str, make_edit: fn(edit Draft)) {
+  earlier = @db.policies.get(id)
+  make_edit(edit self)
+  (was, now) = (inside(earlier else return).terms, inside(@db.policies.get(id) else never).terms)
+  if (was.insurer, was.number) == (now.insurer, now.number) { return }
+  for umbrella_id in @db.umbrella_ids_over(id) { @note_renaming(umbrella_id, was, now) }
+}
+
 fn Draft.remove_policy(edit self, id: Str) {
   @db.policies.remove(id)
   _ = @db.history.remove_range(:under(id))
@@ -175,6 +184,34 @@ test "editing a policy removes its verification, whoever edits it" {
   expect broken_by(user_id, draft => draft.put_policy("verified", limit: 500)) is none
   expect broken_by(user_id, draft => draft.put_policy("verified", limit: 500, review: :verified))
     == rule
+}
+
+test "a policy can't be renamed unless every umbrella over it waits, at a new revision" {
+  rule = "a new insurer or number is also an edit of each umbrella over the policy"
+  var setup = Draft { db: sample_state(), user_id: "ann" }
+  review = each(Review.verified, Review.waiting, Review.sent_back("No."))
+  setup.put_policy("second", kind: :umbrella("base"), review: review)
+  (insurer, number) = each(("Oak", "base"), ("Granite", "new"))
+  (was, now) = (base_numbered("base"), Terms { ..base_numbered(number), insurer })
+
+  for (user_id, left_as) in [
+    ("ann", none),
+    ("office", none),
+    ("office", some(Review.verified)),
+    ("ann", some(Review.waiting)),
+  ] {
+    broken = broken_from(setup.db, user_id, draft => {
+      draft.put_policy("base", number: number, insurer: insurer)
+      draft.note_renaming("umbrella", was, now)
+      match left_as {
+        none => {}
+        some(:waiting) => draft.note_renaming("second", was, now)
+        some(decided) => draft.put_policy("second", kind: :umbrella("base"), review: decided)
+      }
+    })
+
+    expect if left_as is some(:waiting) { broken is none } else { broken == rule }
+  }
 }
 
 test "no policy begins verified" {
@@ -342,7 +379,9 @@ test "an insurer or a number may be in any script, but can't set the direction o
 
 test "no policy counts twice, whoever enters it and whatever became of the first" {
   (user_id, id, number) = (each("ann", "office"), each("new", "base"), each("verified", "waiting"))
-  expect broken_by(user_id, draft => draft.put_policy(id, number: number)) == duplicates.refusal
+  expect duplicates.refusal == broken_by(user_id, draft => {
+    draft.edit_with_umbrellas(id, it => it.put_policy(id, number: number))
+  })
 }
 
 test "an umbrella can't come to count twice by an edit to the policy under it" {
@@ -436,7 +475,7 @@ test "whatever is on file, an edit or a verification is refused just if it touch
 
   rule: Text? = if touches_duplicate { duplicates.refusal } else { none }
   expect rule == broken_from(setup.db, "office", draft => if edited is some(sketch) {
-    draft.put_sketch(at, sketch, 200)
+    draft.edit_with_umbrellas("{at}", it => it.put_sketch(at, sketch, 200))
   } else {
     draft.put_sketch(at, saved[at], 100, :verified)
   })
