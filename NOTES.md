@@ -1,8 +1,5 @@
 # Notes
 
-## Open questions
-- **Should editing a policy remove the verification of the umbrellas over it?** Here it doesn't. They count again as soon as the edited policy is verified, even if it now has another insurer and number than the umbrella's certificate names. The alternative is for the office to verify each of them again.
-
 ## Rules that must always hold
 
 ### Who may see and do what
@@ -15,6 +12,7 @@
 - Only verified policies count.
 - Ordinary policies that overlap add up.
 - An umbrella counts only on days when its underlying policy does. It doesn't carry over to that policy's renewal, so it's entered again over the renewal.
+- After a policy's insurer or number changes, no umbrella over it counts until the office has verified that umbrella again.
 - A job and a policy each include their first and their last day, so a renewal that starts the day after expiration leaves no gap.
 - Every day of a job that falls short is listed once, with the amount that's missing, and no other day is.
 
@@ -23,6 +21,7 @@
 - Each job, policy and worker belongs to a subcontractor that's on file, and no subcontractor is ever deleted.
 - Only the office verifies a policy or sends it back, and only as it was when they looked at it.
 - Editing a policy removes its verification, whoever edits it. So does replacing its certificate.
+- Changing a policy's insurer or number is also an edit of each umbrella over it, whoever does it. Each is then waiting for review, even if it was sent back, and changing the name back restores nothing.
 - A subcontractor never changes another's policy, and a policy never moves to another subcontractor.
 - An umbrella sits on one ordinary policy of the same subcontractor, which can't be deleted or made an umbrella meanwhile.
 - No policy counts twice: nobody can give a subcontractor two entries with one number that apply on the same day, whatever their insurers are called.
@@ -39,6 +38,10 @@
 - An amount is at most $100,000,000,000, and a date is in the years 1900 to 2199. Dates in the past are allowed, so that old records can be entered.
 - Verifying a policy makes it count on all of its days, including those that have passed.
 - Saving a policy unchanged isn't an edit, and keeps its verification.
+- A spelling that counts as the same isn't another insurer or number. That, and new dates, a new limit or a new certificate, leave a policy's umbrellas as they are.
+- When a policy gets another insurer or number, each umbrella's history says who changed the policy under it, when, and from what to what.
+- If that would take an umbrella past the quota, a subcontractor's whole edit is refused, and they're told to ask the office.
+- An insurer or a number that was changed under an earlier release doesn't put its umbrellas up for review.
 - The office has to give a reason to send a policy back, and may do that to a verified one. An edit or a new certificate puts it up for review again.
 - A certificate is optional. It's one PDF or picture of up to 10 MB, and each account may store 2 GB of them, or 10,000 files. It's downloaded with the extension of its real format, whatever it was called.
 - Only letters and digits tell one subcontractor, insurer or policy number from another, and not their case, width or accents.

@@ -2,7 +2,7 @@
 
 A builder's web app that lays subcontractors' insurance policies over their job dates, and shows which days fall short and by how much.
 
-The office enters subcontractors and jobs. Each subcontractor's people submit and renew their policies, with the insurer's certificate, and the office verifies those or sends them back. Every job has a timeline and a list of its shortfalls, and the Gaps screen lists them all, with a download. NOTES.md has the rules, and one open question.
+The office enters subcontractors and jobs. Each subcontractor's people submit and renew their policies, with the insurer's certificate, and the office verifies those or sends them back. Every job has a timeline and a list of its shortfalls, and the Gaps screen lists them all, with a download. NOTES.md has the rules.
 
 Policies add up, so the app refuses a number that the subcontractor already has on file for any of the same days, whatever the insurer. It ignores case, width, accents, spaces and punctuation, and guesses no further. GL-1 and GL-01 are two numbers, and so are two with look-alike letters of different alphabets, so the office has to notice those when it verifies. If two insurers really share a number, add the insurer's name to one of the numbers, as in "GL-1 Oak".
 
@@ -31,6 +31,7 @@ For the queries, whatever is saved (src/jobs.stet, src/policies.stet, src/truth.
 
 For every mutation, including any that's added later (src/state.stet):
 - A policy whose terms or certificate have just changed is never left verified.
+- When a policy gets another insurer or number, every umbrella over it is left waiting for review, at a new revision. Which spellings are the same is only tested.
 - Only the office verifies a policy, sends it back, or deletes one that has ever been verified.
 - Only the office changes a job, a subcontractor, or who works for it. No subcontractor is deleted, and each job, policy and worker belongs to one that's on file.
 - A subcontractor never changes another's policy, and no policy moves to another subcontractor.
@@ -39,10 +40,11 @@ For every mutation, including any that's added later (src/state.stet):
 - Only the office takes a subcontractor past its quota. That this comes to 500 policies, and 50 revisions of each, is only tested.
 - Each change to a policy adds one entry to its history, and nothing else does. The entry belongs to that policy's subcontractor, and says who made the change, when, and what it was. No entry changes while the policy exists.
 
-For today's mutations of a policy (src/policy_outcomes.stet, src/certificates.stet):
+For today's mutations of a policy (src/policy_outcomes.stet, src/edit_outcome.stet, src/certificates.stet):
 - Verifying or sending back succeeds just when the office quotes the policy's current revision, unless the check for duplicates then refuses it. It keeps the terms and certificate that the server showed with that revision, and changes no other policy.
 - Deleting a policy or attaching a certificate needs the current revision too.
 - If a submission, an edit or a certificate is accepted, what was sent is what's saved.
+- An edit changes no other policy, apart from the umbrellas over one that gets another insurer or number. Those keep their terms and certificates.
 
 Jobs, policies and histories are private rows. Queries can open one only through `access.open`, which is proved to do so for the office and that company's people, and nobody else.
 

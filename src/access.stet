@@ -85,6 +85,11 @@ pub fn jobs_of(db: State, user: User, company_id: Str) -> List<Filed<Job>> {
 // Whoever may see a policy may edit it, within the quota.
 
 pub fn policy(db: State, user: User, id: Str) -> Filed<Policy> {
+  claim succeeds == (db.policies.row(id) is some(row) and truth.may_see(db, user, row.owner))
+  claim if succeeds {
+    result.id == id and identical(truth.policy_of(db, result.company_id, id), some(result.row))
+  }
+
   if db.policies.get(id) is some(stored) and opened(db, user, id, stored) is some(filed) {
     return filed
   }
@@ -115,10 +120,22 @@ pub fn check_may_submit(db: State, user: User, company_id: Str) {
   }
 }
 
+fn may_revise(user: User, saved: Policy) -> Bool {
+  roles.is_office(user.role) or saved.revision < quota.max_revisions
+}
+
 pub fn check_may_revise(user: User, saved: Policy) {
-  if not roles.is_office(user.role) and saved.revision >= quota.max_revisions {
+  if not may_revise(user, saved) {
     fail calls.forbidden(
       "This policy has been changed too many times. Ask the office to change it."
+    )
+  }
+}
+
+pub fn check_may_reset(user: User, umbrella: Policy) {
+  if not may_revise(user, umbrella) {
+    fail calls.forbidden(
+      "An umbrella over this policy has been changed too many times. Ask the office to make this edit."
     )
   }
 }

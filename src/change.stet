@@ -1,6 +1,6 @@
 // The tests that `State.rules` puts each change through. They compare the State before and after.
 import server/private_rows { Private }
-import ../share/terms { Terms }
+import ../share/terms { Kind, Terms }
 import ./duplicates
 import ./quota
 import ./records { Policy, PolicyChange }
@@ -58,15 +58,24 @@ pub fn leaves_no_edit_verified(before: State, after: State) -> Bool {
   })
 }
 
-// Even one that was already waiting needs a new revision, or an older screen could verify it.
 pub fn resets_umbrellas_on_renaming(before: State, after: State) -> Bool {
   after.policies.all_changes(before.policies, (id, old_row, new_row) => {
-    (earlier, policy) = (inside(old_row else return true), inside(new_row else return true))
-    if not spelling.is_renaming(earlier.terms, policy.terms) { return true }
-    after.umbrella_ids_over(id).all(umbrella_id => {
-      umbrella = policy_in(after, umbrella_id) else return false
-      umbrella.review is :waiting and policy_in(before, umbrella_id)?.revision != umbrella.revision
-    })
+    (was, now) = (inside(old_row else return true).terms, inside(new_row else return true).terms)
+    was == now or not spelling.is_renaming(was, now) or resets_umbrellas_over(before, after, id)
+  })
+}
+
+// Even one that was already waiting needs a new revision, or an older screen could verify it.
+fn resets_umbrellas_over(before: State, after: State, policy_id: Text) -> Bool {
+  claim result == every id: Text {
+    if after.policy(id) is some(umbrella) and umbrella.terms.kind == Kind.umbrella(policy_id) {
+      umbrella.review is :waiting and before.policy(id)?.revision != umbrella.revision
+    }
+  }
+
+  after.umbrella_ids_over(policy_id).all(id => {
+    umbrella = policy_in(after, id) else return false
+    umbrella.review is :waiting and policy_in(before, id)?.revision != umbrella.revision
   })
 }
 

@@ -1,4 +1,5 @@
-// Submitting, editing, reviewing and deleting a policy. The part has the claims about each.
+// Submitting, editing, reviewing and deleting a policy. The parts have the claims about each.
+part edit_outcome
 part policy_outcomes
 
 import calls { Edit, Seen }
@@ -6,8 +7,11 @@ import server/backend { Tx, User }
 import server/private_rows { Private }
 import ../share/terms { Reason, Terms }
 import ./access { Filed }
+import ./change { inside }
 import ./records { Event, Policy, PolicyChange }
+import ./spelling
 import ./state { State }
+import ./truth
 
 // The policy that someone was looking at when they decided. Any change makes a new revision.
 pub data Version { id: Text, revision: Int }
@@ -35,6 +39,16 @@ export mutation update(
   id: Text,
   change: Edit<Terms>,
 ) -> Terms {
+  claim if succeeds {
+    (old db).policy(id) is some(earlier)
+      and result == change.over(earlier.terms)
+      and db.policy(id)?.terms == result
+  }
+
+  claim if succeeds {
+    changes_no_policy(old db, db) or is_edit(old db, db, user, tx, id, result)
+  }
+
   filed = access.policy(db, user, id)
   terms = change.over(filed.row.terms)
 
@@ -44,7 +58,35 @@ export mutation update(
   check_underlying(db, user, filed.company_id, id, terms)
   edited = Policy { ..filed.row, terms, review: :waiting }
   revise(edit db, tx, filed, edited, :edited(filed.row.terms, terms))
+  if spelling.is_renaming(filed.row.terms, terms) {
+    reset_umbrellas(edit db, tx, user, id, :underlying_renamed(filed.row.terms, terms))
+  }
+
   terms
+}
+
+// The office hasn't checked that these cover the policy that they now sit on.
+fn reset_umbrellas(edit db: State, tx: Tx, user: User, policy_id: Text, change: PolicyChange) {
+  claim if succeeds {
+    resets_just(old db, db, user, id => sits_on(old db, id, policy_id))
+      and records_just(old db, db, tx, change, id => sits_on(old db, id, policy_id))
+  }
+
+  ids = db.umbrella_ids_over(policy_id)
+  for done, id in ids {
+    invariant resets_just(old db, db, user, it => ids[..done].has(it))
+    invariant records_just(old db, db, tx, change, it => ids[..done].has(it))
+
+    prove not ids[..done].has(id)
+    prove every other: Text {
+      ids[..done + 1].has(other) == (other == id or ids[..done].has(other))
+    }
+
+    prove identical(db.policies.row(id), (old db).policies.row(id))
+    umbrella = access.policy(db, user, id)
+    access.check_may_reset(user, umbrella.row)
+    revise(edit db, tx, umbrella, Policy { ..umbrella.row, review: :waiting }, change)
+  }
 }
 
 export mutation verify(user: User, edit db: State, edit tx: Tx, seen: Seen<Version>) {
@@ -93,6 +135,15 @@ pub fn as_seen(db: State, user: User, seen: Seen<Version>) -> Filed<Policy> {
 }
 
 pub fn revise(edit db: State, tx: Tx, filed: Filed<Policy>, changed: Policy, change: PolicyChange) {
+  claim db.policies.differs_only_at(old db.policies, filed.id)
+  claim db.policies.row(filed.id)?.owner == filed.company_id
+  claim db.policy(filed.id) is some(saved)
+    and saved.revision == filed.row.revision + 1
+    and identical(saved, Policy { ..changed, revision: saved.revision })
+    and db.history.differs_only_at(old db.history, (filed.id, saved.revision))
+    and (old db).history.row((filed.id, saved.revision)) is none
+    and is_entry(db.history.row((filed.id, saved.revision)), filed.company_id, tx, change)
+
   row = Policy { ..changed, revision: filed.row.revision + 1 }
   db.policies.put(filed.id, Private(filed.company_id, row))
   record(edit db, tx, Filed { ..filed, row }, change)
@@ -104,6 +155,8 @@ fn record(edit db: State, tx: Tx, filed: Filed<Policy>, change: PolicyChange) {
 }
 
 fn check_underlying(db: State, user: User, company_id: Str, id: Str, terms: Terms) {
+  claim if succeeds { is_supported(db, company_id, id, terms) }
+
   :umbrella(underlying_id) = terms.kind else return
   if db.has_umbrella_over(id) {
     fail calls.invalid("An umbrella sits on this policy, so it has to stay an ordinary one.")

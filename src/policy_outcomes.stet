@@ -1,5 +1,6 @@
 // What each mutation of a policy is proved to do. Nothing calls these functions. The claims aren't
 // on the mutations themselves, since the proofs of `State.rules` would then see only those claims.
+// `update` is the exception, and edit_outcome.stet is for that.
 part of policy_changes
 
 import ../share/terms { Review }
@@ -15,16 +16,6 @@ pub fn submitting(user: User, edit db: State, edit tx: Tx, company_id: Text, ter
   }
 
   submit(user, edit db, edit tx, company_id, terms)
-}
-
-pub fn updating(user: User, edit db: State, edit tx: Tx, id: Text, change: Edit<Terms>) {
-  claim if succeeds {
-    (old db).policy(id) is some(earlier)
-      and db.policy(id)?.terms == change.over(earlier.terms)
-      and db.policies.differs_only_at(old db.policies, id)
-  }
-
-  _ = update(user, edit db, edit tx, id, change)
 }
 
 pub fn verifying(user: User, edit db: State, edit tx: Tx, seen: Seen<Version>) {

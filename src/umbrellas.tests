@@ -1,5 +1,6 @@
 // What an edit to a policy does to the umbrellas over it.
-import server/scenarios { TestClient }
+import test_tabs { css }
+import server/scenarios { TestClient, move_clock }
 import ../share/amount { Amount }
 import ../share/terms { Review, Terms }
 import ./certificates { attach_as }
@@ -40,6 +41,28 @@ test "after a policy is edited into another, its umbrella doesn't count until it
     verify_now(office, umbrella)
     expect stretches_of(office, job).is_empty()
     expect standing_of(ann, umbrella) is (:verified, 4)
+  })
+}
+
+test "the umbrella's history says who changed the policy under it, when, and how" with test_tabs {
+  set_time_limit(2m)
+  play(() => {
+    Crew { office, ann, acme, .. } = Crew()
+    base = add_verified(office, acme, granite)
+    umbrella = add_verified(office, acme, umbrella_over(base))
+    move_clock(24h)
+    edit_as(ann, base, oak)
+    move_clock(24h)
+    verify_now(office, umbrella)
+    tab = office.open_tab("/policies/{umbrella}")
+    expect tab.texts(css(".history p")) == [
+      "olga verified it",
+      "ann changed the policy under it",
+      "Granite GL-1 → Oak X-9",
+      "olga verified it",
+      "olga submitted it",
+    ]
+    expect tab.texts(css(".history small"))[1].starts_with("Mar 2, 2027")
   })
 }
 

@@ -1,0 +1,117 @@
+// What `update` is proved to do. It may change many policies at once, so the proofs of
+// `State.rules` go by its claims and not by its code, and those have to say all that it does.
+part of policy_changes
+
+import ../share/terms { Kind }
+import ./quota
+import ./roles
+
+spec fn changes_no_policy(before: State, after: State) -> Bool {
+  identical(after.policies, before.policies) and identical(after.history, before.history)
+}
+
+// The policy is revised, and if it's renamed, so is each umbrella over it. Nothing else changes.
+// The rules' proofs need the two `every`s written out here, and not in helpers.
+spec fn is_edit(before: State, after: State, user: User, tx: Tx, id: Text, terms: Terms) -> Bool {
+  saved = before.policies.row(id) else return false
+  was = inside(saved).terms
+  is_renamed = spelling.is_renaming(was, terms)
+  was != terms
+    and is_supported(before, saved.owner, id, terms)
+    and identical(after.policy(id)?.terms, some(terms))
+    and (every other: Text {
+      if other == id or (is_renamed and sits_on(before, other, id)) {
+        is_revised(before.policies.row(other), after.policies.row(other))
+          and may_revise(user, before.employers.row(user.id), before.policies.row(other))
+          and (other == id or identical(after.policy(other)?.terms, before.policy(other)?.terms))
+      } else {
+        identical(after.policies.row(other), before.policies.row(other))
+      }
+    })
+    and every key: (Text, Int) {
+      if (key.0 == id or (is_renamed and sits_on(before, key.0, id)))
+          and before.policies.row(key.0) is some(row)
+          and key.1 == inside(row).revision + 1 {
+        before.history.row(key) is none
+          and is_entry(
+            after.history.row(key),
+            row.owner,
+            tx,
+            if key.0 == id { :edited(was, terms) } else { :underlying_renamed(was, terms) },
+          )
+      } else {
+        identical(after.history.row(key), before.history.row(key))
+      }
+    }
+}
+
+spec fn is_supported(db: State, company_id: Str, id: Str, terms: Terms) -> Bool {
+  :umbrella(underlying_id) = terms.kind else return true
+  underlying_id != id
+    and not db.has_umbrella_over(id)
+    and truth.policy_of(db, company_id, underlying_id)?.terms.kind == Kind.ordinary
+}
+
+spec fn sits_on(db: State, id: Text, underlying_id: Text) -> Bool {
+  db.policies.row(id) is some(row) and inside(row).terms.kind == Kind.umbrella(underlying_id)
+}
+
+// It's waiting at its next revision, and apart from its terms is otherwise as it was.
+spec fn is_revised(old_row: Private<Policy>?, new_row: Private<Policy>?) -> Bool {
+  opaque
+  (some(was), some(now)) = (old_row, new_row) else return false
+  (earlier, policy) = (inside(was), inside(now))
+  policy.review is :waiting
+    and policy.revision == earlier.revision + 1
+    and now.owner == was.owner
+    and identical(policy.certificate, earlier.certificate)
+    and policy.was_verified == earlier.was_verified
+}
+
+spec fn may_revise(user: User, employer: Text?, stored: Private<Policy>?) -> Bool {
+  opaque
+  row = stored else return false
+  roles.is_office(user.role)
+    or (employer == row.owner and inside(row).revision < quota.max_revisions)
+}
+
+spec fn is_entry(stored: Private<Event>?, company_id: Str, tx: Tx, change: PolicyChange) -> Bool {
+  entry = stored else return false
+  event = inside(entry)
+  entry.owner == company_id
+    and event.at == tx.now
+    and event.author_id == tx.user_id
+    and identical(event.change, change)
+}
+
+// ## What `reset_umbrellas` does
+
+spec fn resets_just(before: State, after: State, user: User, is_chosen: fn(Text) -> Bool) -> Bool {
+  every id: Text {
+    if is_chosen(id) {
+      is_revised(before.policies.row(id), after.policies.row(id))
+        and may_revise(user, before.employers.row(user.id), before.policies.row(id))
+        and identical(after.policy(id)?.terms, before.policy(id)?.terms)
+    } else {
+      identical(after.policies.row(id), before.policies.row(id))
+    }
+  }
+}
+
+spec fn records_just(
+  before: State,
+  after: State,
+  tx: Tx,
+  change: PolicyChange,
+  is_chosen: fn(Text) -> Bool,
+) -> Bool {
+  every key: (Text, Int) {
+    if is_chosen(key.0)
+        and before.policies.row(key.0) is some(row)
+        and key.1 == inside(row).revision + 1 {
+      before.history.row(key) is none and is_entry(after.history.row(key), row.owner, tx, change)
+    } else {
+      identical(after.history.row(key), before.history.row(key))
+    }
+  }
+}
