@@ -39,6 +39,7 @@
 - Verifying a policy makes it count on all of its days, including those that have passed.
 - Saving a policy unchanged isn't an edit, and keeps its verification.
 - A spelling that counts as the same isn't another insurer or number. That, and new dates, a new limit or a new certificate, leave a policy's umbrellas as they are.
+- The form for editing a policy that has umbrellas says that another insurer or number means verifying them again.
 - When a policy gets another insurer or number, each umbrella's history says who changed the policy under it, when, and from what to what.
 - If that would take an umbrella past the quota, a subcontractor's whole edit is refused, and they're told to ask the office.
 - An insurer or a number that was changed under an earlier release doesn't put its umbrellas up for review.

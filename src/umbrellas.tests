@@ -151,3 +151,35 @@ test "if one umbrella is at its quota, none of the edit happens, unless the offi
     expect standing_of(ann, worn) is (:waiting, 51) and seen_by(ann, worn).value.revision == 51
   })
 }
+
+test "the form warns that the umbrellas will need verifying again, if there are any"
+    with test_tabs {
+  set_time_limit(2m)
+  play(() => {
+    Crew { office, ann, acme, .. } = Crew()
+    (base, bare) = (submit_as(ann, acme, granite), submit_as(ann, acme, oak))
+    _ = add_verified(office, acme, umbrella_over(base))
+    tab = ann.open_tab("/policies/{bare}")
+    tab.click("Edit")
+    expect tab.is_visible("Save") and tab.count(css("dialog .alert")) == 0
+
+    tab.visit("/policies/{base}")
+    tab.click("Edit")
+    tab.type("Policy number", "GL-2")
+    expect tab.texts(css("dialog .alert")) == [
+      "If you change the insurer or the number, the umbrella over this policy will need verifying again.",
+    ]
+    tab.click("Save")
+    tab.click("UM-1")
+    expect tab.is_visible("UM-1 Waiting for review")
+
+    verify_now(office, base)
+    _ = submit_as(ann, acme, umbrella_over(base, "UM-2"))
+    desk = office.open_tab("/policies/{base}")
+    desk.click("Edit")
+    expect desk.has_text(
+      css("dialog"),
+      "the 2 umbrellas over this policy will need verifying again",
+    )
+  })
+}

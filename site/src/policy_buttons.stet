@@ -11,7 +11,7 @@ import ./form_parts { FormButtons }
 import ./policy_forms { EditPolicyDialog, NewPolicyDialog }
 
 // For the subcontractor, and for the office on their behalf.
-pub view OwnerButtons(policy: ListedPolicy, may_delete: Bool) {
+pub view OwnerButtons(policy: ListedPolicy, umbrella_count: Int, may_delete: Bool) {
   live decision = calls.deciding_on(Version { id: policy.id, revision: policy.revision })
   var is_editing = false
   var is_renewing = false
@@ -36,7 +36,11 @@ pub view OwnerButtons(policy: ListedPolicy, may_delete: Bool) {
     }
   </div>
   if @is_editing {
-    <EditPolicyDialog policy={policy} on.close={@is_editing = false}/>
+    <EditPolicyDialog
+      policy={policy}
+      umbrella_count={umbrella_count}
+      on.close={@is_editing = false}
+    />
   }
   if @is_renewing {
     <NewPolicyDialog

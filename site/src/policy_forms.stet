@@ -42,7 +42,7 @@ pub view NewPolicyDialog(company: CompanyRef, suggested: Terms? = none, on.close
   </Dialog>
 }
 
-pub view EditPolicyDialog(policy: ListedPolicy, on.close) {
+pub view EditPolicyDialog(policy: ListedPolicy, umbrella_count: Int, on.close) {
   var draft = Draft.of(policy.terms)
 
   <Dialog aria-label="Edit the policy" on.close={on.close()}>
@@ -58,6 +58,16 @@ pub view EditPolicyDialog(policy: ListedPolicy, on.close) {
       if policy.review is :verified {
         <p class="alert warning">
           "Any change removes its verification, so it stops counting until the office verifies it again. For a new term, use Renew."
+        </p>
+      }
+      if umbrella_count > 0 {
+        umbrellas: Text = if umbrella_count == 1 {
+          "umbrella"
+        } else {
+          "{umbrella_count} umbrellas"
+        }
+        <p class="alert warning">
+          "If you change the insurer or the number, the {umbrellas} over this policy will need verifying again."
         </p>
       }
       <TermsFields terms={edit @draft} company_id={policy.company.id} own_id={policy.id}/>

@@ -27,7 +27,11 @@ view PolicyScreen(id: Text) at "/policies/{id}" in Shell {
         " · Insured by {@policy.terms.insurer}"
       </p>
     </hgroup>
-    <OwnerButtons policy={@policy} may_delete={@page.may_delete}/>
+    <OwnerButtons
+      policy={@policy}
+      umbrella_count={@page.umbrellas.size}
+      may_delete={@page.may_delete}
+    />
   </header>
   <dl class="stats">
     <div><dt>"Limit"</dt><dd>"{@policy.terms.limit}"</dd></div>
