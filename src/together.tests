@@ -3,6 +3,7 @@ import calls { Edit }
 import tasks
 import test_tabs { css }
 import server/scenarios { becomes_true, kill, start, wait }
+import ../share/terms { Review }
 import ./crew { Crew }
 import ./fixtures { all_year, terms_of }
 import ./jobs { add_job, stretches_of }
@@ -82,6 +83,56 @@ test "if the server crashes or its disk fails during an edit, the edit is never 
     page = office.send(Server.policies.one(id))
     outcome = (page.policy.terms.limit.dollars, page.policy.review, page.history.size)
     expect outcome is (100, :verified, 2) | (9_000, :waiting, 3)
+  })
+}
+
+test "if a policy's new number races a verification of its umbrella, the umbrella is left waiting" {
+  set_time_limit(2m)
+  play(() => {
+    Crew { office, ann, acme, .. } = Crew()
+    (was, now) = (terms_of("GL-1", all_year, 100), terms_of("GL-2", all_year, 100))
+    base = submit_as(ann, acme, was)
+    umbrella = submit_as(ann, acme, terms_of("UM-1", all_year, 100, :umbrella(base)))
+    verifying = Server.policy_changes.verify(seen_by(office, umbrella))
+    renaming = Server.policy_changes.update(base, Edit.of(was, now))
+    var successes = List<Bool>()
+    simulate(only: [], () => {
+      replies = tasks.map_index(2, i => if i == 0 {
+        office.post_call(verifying)
+      } else {
+        ann.post_call(renaming)
+      })
+
+      expect replies.all(reply => reply.status() < 500)
+      successes = replies.map(reply => reply.status() < 300)
+    })
+
+    page = office.send(Server.policies.one(umbrella))
+    outcome = (successes[0], successes[1], page.policy.review, page.history.size)
+    expect outcome is (true, true, :waiting, 3) | (false, true, :waiting, 2)
+  })
+}
+
+test "if the server crashes or its disk fails, a policy and its umbrellas change together" {
+  set_time_limit(5m)
+  play(() => {
+    Crew { office, ann, acme, .. } = Crew()
+    (was, now) = (terms_of("GL-1", all_year, 100), terms_of("GL-2", all_year, 100))
+    base = add_verified(office, acme, was)
+    for number in ["UM-1", "UM-2"] {
+      _ = add_verified(office, acme, terms_of(number, all_year, 100, :umbrella(base)))
+    }
+
+    _ = simulate(() => ann.post_call(Server.policy_changes.update(base, Edit.of(was, now))))
+    pages = office.send(Server.policies.list()).map(it => office.send(Server.policies.one(it.id)))
+    expected: (Review, Int) = if pages[0].policy.terms == now {
+      (:waiting, 3)
+    } else {
+      (:verified, 2)
+    }
+
+    expect pages.map(page => (page.policy.review, Int(page.history.size)))
+      == List.filled(3, expected)
   })
 }
 

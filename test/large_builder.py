@@ -61,7 +61,9 @@ class Policy:
         limit = random.choice([500_000, 1_000_000, 2_000_000])
         self.terms = dict(insurer="Granite", number=number, kind=kind, period=period(first, last), limit=str(limit))
         self.id = office.call("policy_changes/submit", company_id=company, terms=self.terms)
-        self.underlying, self.revision, self.is_verified = underlying, 1, False
+        self.underlying, self.umbrellas, self.revision, self.is_verified = underlying, [], 1, False
+        if underlying:
+            underlying.umbrellas.append(self)
         if random.random() < 0.85:
             self.decide(office, "verify")
 
@@ -73,6 +75,12 @@ class Policy:
         edited = {**self.terms, **changes}
         office.call("policy_changes/update", id=self.id, change={"was": self.terms, "now": edited})
         self.terms, self.revision, self.is_verified = edited, self.revision + 1, False
+
+    def rename(self, office):
+        """Gives it the longest insurer and number that are allowed."""
+        self.edit(office, insurer="𠀀" * 100, number=self.terms["number"].ljust(60, "𠀀"))
+        for umbrella in self.umbrellas:
+            umbrella.revision, umbrella.is_verified = umbrella.revision + 1, False
 
     def counted_days(self):
         days = set(days_of(self.terms)) if self.is_verified else set()
@@ -96,6 +104,13 @@ def fill_quota(office, company, policies):
         policies.append(Policy(office, company, f"ST-{len(policies)}", None, first, last))
 
 
+def add_tower(office, company):
+    """Returns one policy, and as many umbrellas over it as the quota allows."""
+    last = START + timedelta(YEARS * 365)
+    base = Policy(office, company, "GL-0", None, START, last)
+    return [base] + [Policy(office, company, f"UM-{n}", base, START, last) for n in range(1, MOST_POLICIES)]
+
+
 def add_job(office, company):
     """Returns its id and its details."""
     first = START + timedelta(random.randrange(YEARS * 365))
@@ -110,7 +125,7 @@ def add_records(office):
     jobs, policies = {}, {}
     for number in range(COMPANIES):
         company = office.call("companies/add", details={"name": f"Company {number}", "trade": ""})
-        policies[company] = add_policies(office, company)
+        policies[company] = add_policies(office, company) if number > 0 else add_tower(office, company)
         jobs.update(add_job(office, company) for _ in range(JOBS_EACH))
     fill_quota(office, company, policies[company])
     return jobs, policies
@@ -119,6 +134,9 @@ def add_records(office):
 def change_policies(office, policies):
     for policy in policies:
         choice = random.randrange(10)
+        if choice == 4 or len(policy.umbrellas) > 1:
+            policy.rename(office)
+            policy.decide(office, "verify")
         if choice in (0, 1):
             policy.edit(office, limit="750000")
         if choice == 1:
