@@ -59,7 +59,8 @@ The proofs are about calls that return, and end at the server's reply. They take
 ## What's only tested
 - That a valid request is accepted, apart from those above, and that jobs are saved as they're sent. In src/drawn.tests, four people send drawn requests that submit, edit, review, move and delete. Each answer, and what each person then sees, is compared with a plain model (src/model.tests).
 - Which policies a job's screen lists, and which jobs and history a policy's screen lists.
-- That the Jobs screen warns of duplicates that an earlier release saved. This release can't save one, so the search and the page are tested apart, and the test of access notes that their query showed it nothing.
+- That the Jobs screen warns of duplicates that an earlier release saved. This release can't save one, so src/old_data.tests starts it on rows that were saved without its rules, and the test of access notes that their query showed it nothing.
+- That a refused edit leaves the policy and all of its umbrellas as they were.
 - That a certificate is downloaded with the extension of its real format.
 - That the built server copes with a large builder. A script checks 3,000 jobs against a separate day-by-day count, and again after changes and a crash.
 - That races, lost replies, crashes and restarts do no harm.
@@ -76,6 +77,8 @@ The page uses Stet's look, data_table, dialog, toasts, tabs, menus, tooltips, co
 
 ## Putting it online
 Stet's pages are experimental, and `stet doc KNOWN.pages` lists their known bugs.
+
+Take a backup before an upgrade. Once an edit has put an umbrella up for review, a release from before that rule won't start on the data.
 
 For a hosting service, run `stet release --verify --target x86_64-linux-gnu` and then `stet deploy docker`, which adds a Dockerfile and out/backup. Ship everything in out/, and give it these settings. `stet doc DEPLOY BACKUPS` has the rest.
 - HOST=0.0.0.0 serves other machines, and PORT is 8080 by default. HOSTS lists the names that people call it by, separated by commas, such as notes.example.com or a router's nas.lan or nas.fritz.box. The server refuses any other, apart from an address or a local name such as localhost.
