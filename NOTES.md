@@ -1,5 +1,8 @@
 # Notes
 
+## Open questions
+- **Should a number that an earlier release verified twice go on counting twice?** No number may count twice in a type, but an upgrade may change no shortfall. Both entries still count, with a warning, until one is deleted or corrected.
+
 ## Rules that must always hold
 
 ### Who may see and do what
@@ -9,22 +12,26 @@
 - **Someone who has joined** sees no jobs or policies until the office links them to a company. A visitor can only sign in or join.
 
 ### Coverage
+- There are four types, always in this order: General liability, Auto liability, Workers' compensation and Professional liability.
+- An ordinary policy has exactly one type, and an umbrella always has that of its underlying policy.
+- A job requires an amount of one or more types. Each is worked out alone, and no policy or umbrella ever reduces what's missing of another type.
 - Only verified policies count.
-- Ordinary policies that overlap add up.
+- Ordinary policies of one type that overlap add up. Amounts of different types are never added.
 - An umbrella counts only on days when its underlying policy does. It doesn't carry over to that policy's renewal, so it's entered again over the renewal.
 - After a policy's insurer or number changes, no umbrella over it counts until the office has verified that umbrella again.
+- After a policy's type changes, neither it nor an umbrella over it counts until the office has verified that entry again.
 - A job and a policy each include their first and their last day, so a renewal that starts the day after expiration leaves no gap.
-- Every day of a job that falls short is listed once, with the amount that's missing, and no other day is.
+- For each type that a job requires, every day that falls short is listed once, with the amount that's missing, and no other day is.
 
 ### Saved data
 - Only the office changes a subcontractor, who works for it, or a job.
 - Each job, policy and worker belongs to a subcontractor that's on file, and no subcontractor is ever deleted.
 - Only the office verifies a policy or sends it back, and only as it was when they looked at it.
 - Editing a policy removes its verification, whoever edits it. So does replacing its certificate.
-- Changing a policy's insurer or number is also an edit of each umbrella over it, whoever does it. Each is then waiting for review, even if it was sent back, and changing the name back restores nothing.
+- Changing a policy's insurer, number or type is also an edit of each umbrella over it, whoever does it. Each is then waiting for review, even if it was sent back, and changing it back restores nothing.
 - A subcontractor never changes another's policy, and a policy never moves to another subcontractor.
 - An umbrella sits on one ordinary policy of the same subcontractor, which can't be deleted or made an umbrella meanwhile.
-- No policy counts twice: nobody can give a subcontractor two entries with one number that apply on the same day, whatever their insurers are called.
+- No policy counts twice: nobody can give a subcontractor two entries with one number and one type that apply on the same day, whatever their insurers are called. An edit is refused whole if the policy, or an umbrella over it, would then clash.
 - Once a policy has been verified, only the office can delete it, even after an edit.
 - A policy's revision starts at 1, and goes up by one with each change.
 - A policy's history has one entry for each change and no others, and each says who did what, and when. It belongs to the policy's subcontractor, is never rewritten, and goes only when the policy is deleted.
@@ -34,13 +41,23 @@
 ## Other rules
 - Amounts are whole US dollars.
 - A policy's whole limit counts for each job. Jobs that run at the same time don't share it out.
-- A stretch ends where the missing amount changes, so two stretches can touch.
+- A stretch belongs to one type, and ends where the missing amount changes, so two stretches can touch.
+- A day is short if any type is. A job's status goes by that, and "Days short" counts each day once.
+- "Most missing" is the largest amount in any one stretch, and names its type, the first in order on a tie.
+- A blank amount on a job means that the type isn't required. $0 is refused, and so are four blanks.
+- An ordinary policy's type has to be chosen, and Renew keeps it.
+- A job's timeline has a band for each required type, with that type's policies under it, and leaves other policies off. The axis's first label has its year.
+- The lists of jobs show each required amount, and name the types that fall short. The small timeline has a strip for each required type. Sorting by Required goes by a job's largest amount.
+- Stretches are ordered at first by first day, then type. Gaps can be filtered by type, and its download follows the filter.
+- A policy's screen lists only the jobs that require its type, and its figures are for that type.
+- If an edit changes a policy's type, its history gives both types. That includes moving an umbrella onto a policy of another type.
+- Every policy and required amount from a release without types is General liability, with its verification, revision and history as they were.
 - An amount is at most $100,000,000,000, and a date is in the years 1900 to 2199. Dates in the past are allowed, so that old records can be entered.
 - Verifying a policy makes it count on all of its days, including those that have passed.
 - Saving a policy unchanged isn't an edit, and keeps its verification.
 - A spelling that counts as the same isn't another insurer or number. That, and new dates, a new limit or a new certificate, leave a policy's umbrellas as they are.
-- The form for editing a policy that has umbrellas says that another insurer or number means verifying them again.
-- When a policy gets another insurer or number, each umbrella's history says who changed the policy under it, when, and from what to what.
+- The form for editing a policy that has umbrellas says that another insurer, number or type means verifying them again.
+- When a policy gets another insurer, number or type, each umbrella's history says who changed the policy under it, when, and from what to what. That's one entry, however many of them changed.
 - If that would take an umbrella past the quota, a subcontractor's whole edit is refused, and they're told to ask the office.
 - An insurer or a number that was changed under an earlier release doesn't put its umbrellas up for review.
 - The office has to give a reason to send a policy back, and may do that to a verified one. An edit or a new certificate puts it up for review again.
