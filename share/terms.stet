@@ -1,5 +1,7 @@
 // What a policy says, and what the office has made of that.
+import bytes { Bytes }
 import ./amount { Amount }
+import ./coverage_type { CoverageType }
 import ./period { Period }
 
 pub type Insurer = Text
@@ -8,15 +10,40 @@ pub type Insurer = Text
 pub type PolicyNumber = Text
   where not it.is_blank() and it.char_count() <= 60, "Enter a number of up to 60 characters."
 
-// An umbrella names the ordinary policy that it sits on, by its id.
-pub type Kind = ordinary | umbrella(Text)
+// An umbrella names the ordinary policy that it sits on, by its id, and has whatever type that has.
+pub type Kind = ordinary(CoverageType) | umbrella(Text)
 
-pub data Terms {
+pub data Terms { insurer: Insurer, number: PolicyNumber, kind: Kind, period: Period, limit: Amount }
+
+pub Terms is Bytes {
+  version = 2
+
+  fn upgrade(take old: TermsV1) -> Terms {
+    kind: Kind = match old.kind {
+      :ordinary => :ordinary(:general)
+      :umbrella(id) => :umbrella(id)
+    }
+
+    Terms { insurer: old.insurer, number: old.number, kind, period: old.period, limit: old.limit }
+  }
+}
+
+// As they were saved before policies had types.
+pub data TermsV1 {
   insurer: Insurer,
   number: PolicyNumber,
-  kind: Kind = :ordinary,
+  kind: KindV1 = :ordinary,
   period: Period,
   limit: Amount,
+}
+
+pub TermsV1 is Bytes
+
+pub type KindV1 = ordinary | umbrella(Text)
+
+// It's none for an umbrella.
+pub fn Terms.own_type(self) -> CoverageType? {
+  if @kind is :ordinary(coverage_type) { coverage_type } else { none }
 }
 
 pub fn Terms.underlying_id(self) -> Text? {
@@ -25,7 +52,7 @@ pub fn Terms.underlying_id(self) -> Text? {
 
 // What a renewal would likely say. An umbrella's will sit on a newer policy, so that's left blank.
 pub fn Terms.renewed(self) -> Terms? {
-  kind = if @kind is :ordinary { Kind.ordinary } else { Kind.umbrella("") }
+  kind = if @kind is :ordinary(_) { copy @kind } else { Kind.umbrella("") }
   Terms { ..self, kind, period: try @period.year_after() }
 }
 

@@ -239,4 +239,4 @@ pub fn inside<T: Copy + Owned>(row: Private<T>) -> T {
 
 fn policy_in(db: State, id: Str) -> Policy? { inside(try db.policies.get(id)) }
 
-fn is_ordinary(row: Private<Policy>) -> Bool { inside(row).terms.kind is :ordinary }
+fn is_ordinary(row: Private<Policy>) -> Bool { inside(row).terms.kind is :ordinary(_) }

@@ -2,6 +2,7 @@
 // one day at a time, and the code, which works on runs of days, is proved to agree with them.
 import time { DayNumber }
 import ../share/amount { Dollars }
+import ../share/coverage_type { CoverageType }
 import ../share/period { Days }
 import ../share/terms { Terms }
 
@@ -19,9 +20,9 @@ pub spec fn is_in_force(policy: Insurance, day: DayNumber) -> Bool {
 
 pub spec fn counts_on(portfolio: Portfolio, policy: Insurance, day: DayNumber) -> Bool {
   is_in_force(policy, day) and match policy.terms.kind {
-    :ordinary => true
+    :ordinary(_) => true
     :umbrella(id) => portfolio.get(id) is some(underlying)
-      and underlying.terms.kind is :ordinary
+      and underlying.terms.kind is :ordinary(_)
       and is_in_force(underlying, day)
   }
 }
@@ -37,7 +38,7 @@ pub spec fn coverage_on(portfolio: Portfolio, day: DayNumber) -> Int {
 // Whatever else is on file, nobody is covered on a day with no verified ordinary policy.
 pub proof fn nothing_stands_alone(portfolio: Portfolio, day: DayNumber) {
   require every policy in portfolio.values() {
-    not (policy.terms.kind is :ordinary and is_in_force(policy, day))
+    not (policy.terms.kind is :ordinary(_) and is_in_force(policy, day))
   }
 
   claim coverage_on(portfolio, day) == 0
@@ -51,8 +52,8 @@ pub proof fn renewal_leaves_no_gap(
   day: DayNumber,
 ) {
   require portfolio.values().has(expiring) and portfolio.values().has(renewal)
-  require expiring.is_verified and expiring.terms.kind is :ordinary
-  require renewal.is_verified and renewal.terms.kind is :ordinary
+  require expiring.is_verified and expiring.terms.kind is :ordinary(_)
+  require renewal.is_verified and renewal.terms.kind is :ordinary(_)
   require renewal.terms.period.days().first == expiring.terms.period.days().last + 1
   require expiring.terms.period.days().first <= day <= renewal.terms.period.days().last
   claim coverage_on(portfolio, day)
@@ -60,6 +61,12 @@ pub proof fn renewal_leaves_no_gap(
 }
 
 // ## The code
+
+// It's none only for an umbrella that isn't on an ordinary policy.
+pub fn type_of(portfolio: Portfolio, terms: Terms) -> CoverageType? {
+  id = terms.underlying_id() else return terms.own_type()
+  portfolio.get(id)?.terms.own_type()
+}
 
 // The days on which a policy counts, if there are any.
 pub fn counted_days(portfolio: Portfolio, policy: Insurance) -> Days? {
@@ -71,7 +78,7 @@ pub fn counted_days(portfolio: Portfolio, policy: Insurance) -> Days? {
   own_days = policy.terms.period.days()
   :umbrella(id) = policy.terms.kind else return own_days
   underlying = try portfolio.get(id)
-  if not underlying.is_verified or underlying.terms.kind is not :ordinary { return none }
+  if not underlying.is_verified or underlying.terms.kind is not :ordinary(_) { return none }
   own_days.shared_with(underlying.terms.period.days())
 }
 

@@ -157,7 +157,7 @@ fn Run.draw_job_id(edit self) -> Text { @one_of(@model.jobs.keys() + ["gone"]) }
 fn Run.draw_terms(edit self, company_id: Str) -> Terms {
   own_ids = @model.policies.keys().filter(id => @model.policies[id].company_id == company_id)
   kind: Kind = if own_ids.is_empty() or @rng.below(2) == 0 {
-    :ordinary
+    :ordinary(:general)
   } else {
     :umbrella(if @is_slip() { @draw_policy_id() } else { @one_of(own_ids) })
   }

@@ -30,9 +30,9 @@ spec fn are_twins_on(policies: TermsById, id: Text, other_id: Text, day: DayNumb
 
 spec fn applies_on(policies: TermsById, terms: Terms, day: DayNumber) -> Bool {
   terms.period.days().has(day) and match terms.kind {
-    :ordinary => true
+    :ordinary(_) => true
     :umbrella(id) => policies.get(id) is some(underlying)
-      and underlying.kind is :ordinary
+      and underlying.kind is :ordinary(_)
       and underlying.period.days().has(day)
   }
 }

@@ -49,7 +49,7 @@ spec fn is_supported(db: State, company_id: Str, id: Str, terms: Terms) -> Bool 
   :umbrella(underlying_id) = terms.kind else return true
   underlying_id != id
     and not db.has_umbrella_over(id)
-    and truth.policy_of(db, company_id, underlying_id)?.terms.kind == Kind.ordinary
+    and truth.policy_of(db, company_id, underlying_id)?.terms.kind is some(:ordinary(_))
 }
 
 spec fn sits_on(db: State, id: Text, underlying_id: Text) -> Bool {

@@ -13,7 +13,12 @@ pub fn period(text: Str) -> Period {
   Period { first_day: dates[0], last_day: dates[1] }
 }
 
-pub fn terms_of(number: Str, dates: Str, limit: Dollars, kind: Kind = :ordinary) -> Terms {
+pub fn terms_of(
+  number: Str,
+  dates: Str,
+  limit: Dollars,
+  kind: Kind = :ordinary(:general),
+) -> Terms {
   Terms {
     insurer: "Granite",
     number,

@@ -137,7 +137,7 @@ fn Model.has_loose_umbrella(self) -> Bool {
   @policies.any((_, policy) => {
     :umbrella(id) = policy.terms.kind else return false
     underlying = @policies.get(id) else return true
-    underlying.company_id != policy.company_id or underlying.terms.kind != :ordinary
+    underlying.company_id != policy.company_id or underlying.terms.kind is :umbrella(_)
   })
 }
 

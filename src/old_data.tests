@@ -6,12 +6,24 @@ import server/saved_state
 import server/scenarios { run_command, start }
 import server/store
 import ../share/amount { Amount }
-import ../share/terms { Terms }
+import ../share/terms { KindV1, Review, TermsV1 }
 import ./account { signed_in }
 import ./fixtures { all_year, period, terms_of }
 import ./jobs { stretches_of }
 import ./main { scene_settings }
-import ./records { Company, Event, Job, Name, Policy, PolicyChange }
+import ./policy_changes { edit_as, review_of }
+import ./records { Company, Job, Name }
+import ./policies
+
+// The rows as they were before there were types of coverage.
+data OldPolicy { terms: TermsV1, review: Review, was_verified: Bool, revision: Int }
+data OldEvent { at: Moment, author_id: Text, change: OldChange }
+
+type OldChange =
+  | submitted
+  | edited(was: TermsV1, now: TermsV1)
+  | attached(file_name: Text)
+  | verified
 
 // State's tables, with none of its rules.
 type Unchecked {
@@ -19,8 +31,8 @@ type Unchecked {
   companies: store.Table<Text, Company> = store.Table(),
   employers: store.Table<Text, Text> = store.Table(),
   jobs: store.Table<Text, Private<Job>> = store.Table(),
-  policies: store.Table<Text, Private<Policy>> = store.Table(),
-  history: store.Table<(Text, Int), Private<Event>> = store.Table(),
+  policies: store.Table<Text, Private<OldPolicy>> = store.Table(),
+  history: store.Table<(Text, Int), Private<OldEvent>> = store.Table(),
 }
 
 Unchecked is store.Tables
@@ -29,44 +41,63 @@ Unchecked is saved_state.Stored {
   fn rules(_before: Unchecked, _after: Unchecked, edit _tx: saved_state.Tx) {}
 }
 
-// Olga has entered and verified Acme's GL-1 under two names for its insurer.
-fn Unchecked.add_old_rows(edit self) {
+fn Unchecked.add_roof_job(edit self, dollars: Int) {
   @names.put("olga", "Olga")
   @companies.put("acme", Company { name: "Acme", trade: "Roofing" })
-  required = Amount { dollars: 2_000_000 }
+  required = Amount { dollars }
   @jobs.put("roof", Private("acme", Job {
     name: "Roof",
     site: "",
     period: period(all_year),
     required,
   }))
+}
 
-  for (id, insurer) in [("first", "Granite"), ("second", "Granite Inc")] {
-    entered = Terms { ..terms_of("GL-1", all_year, 1_000_000), insurer }
-    policy = Policy { terms: entered, review: :verified, was_verified: true, revision: 2 }
-    @policies.put(id, Private("acme", policy))
-    for i, change in [PolicyChange.submitted, :verified] {
-      event = Event { at: Moment.epoch(), author_id: "olga", change }
-      @history.put((id, i + 1), Private("acme", event))
-    }
+fn old_terms(number: Str, dollars: Int, kind: KindV1 = :ordinary) -> TermsV1 {
+  TermsV1 { insurer: "Granite", number, kind, period: period(all_year), limit: Amount { dollars } }
+}
+
+// Olga submitted it, edited it if it `was` something else, and verified it.
+fn Unchecked.add_verified(edit self, id: Str, now: TermsV1, was: TermsV1? = none) {
+  var changes: List<OldChange> = [:submitted, :verified]
+  if was is some(earlier) { changes.insert(1, :edited(earlier, now)) }
+  policy = OldPolicy { terms: now, review: :verified, was_verified: true, revision: changes.size }
+  @policies.put(id, Private("acme", policy))
+  for i, change in changes {
+    event = OldEvent { at: Moment.epoch(), author_id: "olga", change }
+    @history.put((id, i + 1), Private("acme", event))
   }
 }
 
-fn save_old_rows() {
+fn add_one_number_twice(edit db: Unchecked) {
+  db.add_roof_job(2_000_000)
+  for (id, insurer) in [("first", "Granite"), ("second", "Granite Inc")] {
+    db.add_verified(id, TermsV1 { ..old_terms("GL-1", 1_000_000), insurer })
+  }
+}
+
+fn add_policies_with_no_types(edit db: Unchecked) {
+  db.add_roof_job(3_000_000)
+  db.add_verified("gl", old_terms("GL-1", 1_000_000))
+  db.add_verified("um", old_terms("UM-1", 1_000_000, :umbrella("gl")))
+  db.add_verified("au", old_terms("AU-1", 500_000), was: old_terms("AU-1", 400_000))
+}
+
+fn save_old_rows(add_rows: fn(edit Unchecked)) {
   database = saved_state.Database<Unchecked>.new()
   with saved_state.Store = database.open() {
-    database.change(rules.no_caller(), (db, _) => db.add_old_rows())
+    database.change(rules.no_caller(), (db, _) => add_rows(edit db))
   }
 }
 
 // Like `play`, but the server starts on those rows.
-fn play_on_old_rows(scene: fn()) {
+fn play_on_old_rows(add_rows: fn(edit Unchecked), scene: fn()) {
   scenarios.run(
     main.main,
     autostart: false,
     settings: scene_settings(),
     other_programs: _ => {
-      save_old_rows() catch _ { return 1 }
+      save_old_rows(add_rows) catch _ { return 1 }
       0
     },
     () => {
@@ -80,11 +111,10 @@ fn play_on_old_rows(scene: fn()) {
 test "one number that's saved under two insurers is warned of, until the office deletes an entry"
     with scenarios, test_tabs {
   set_time_limit(2m)
-  play_on_old_rows(() => {
+  play_on_old_rows(add_one_number_twice, () => {
     office = signed_in("admin")
     tab = office.open_tab("/")
-    warning =
-      "Acme's GL-1 is on file twice, which can hide a shortfall. Delete or correct one entry."
+    warning = "Acme's GL-1 is on file twice as General liability, which can hide a shortfall. Delete or correct one entry."
     expect tab.texts(css(".alert.danger")) == [warning, warning]
     tab.visit("/policies/second")
     tab.click("Delete")
@@ -92,5 +122,29 @@ test "one number that's saved under two insurers is warned of, until the office 
     tab.click("Jobs")
     expect tab.is_visible("Roof") and tab.count(css(".alert.danger")) == 0
     expect stretches_of(office, "roof") == [(365, 1_000_000)]
+  })
+}
+
+test "what was saved with no type is general liability, and is otherwise as it was"
+    with scenarios, test_tabs {
+  set_time_limit(2m)
+  play_on_old_rows(add_policies_with_no_types, () => {
+    office = signed_in("admin")
+    for (id, revision) in [("gl", 2), ("um", 2), ("au", 3)] {
+      page = office.send(Server.policies.one(id))
+      expect page.policy.coverage_type is :general and page.policy.review is :verified
+      expect page.policy.revision == revision and page.history.size == revision
+    }
+
+    expect stretches_of(office, "roof") == [(365, 500_000)]
+    tab = office.open_tab("/policies/au")
+    expect tab.texts(css(".history p"))
+      == ["Olga verified it", "Olga edited it", "Limit: $400,000 → $500,000", "Olga submitted it"]
+
+    tab.visit("/policies/gl")
+    tab.click("Edit")
+    tab.click("Save")
+    edit_as(office, "gl", terms_of("GL-1", all_year, 1_000_000))
+    expect review_of(office, "gl") is :verified and review_of(office, "um") is :verified
   })
 }

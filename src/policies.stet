@@ -1,5 +1,6 @@
 // Policies as the page shows them. policy_changes.stet has the mutations.
 import server/backend { User }
+import ../share/coverage_type { CoverageType }
 import ../share/period { Days }
 import ../share/terms { Review, Terms }
 import ./access { Filed }
@@ -17,6 +18,7 @@ pub data ListedPolicy {
   revision: Int,
   company: CompanyRef,
   terms: Terms,
+  coverage_type: CoverageType,
   review: Review,
   underlying: Underlying?,
   counted: Days?,
@@ -130,10 +132,15 @@ fn describe(db: State, filed: Filed<Policy>, portfolio: Portfolio) -> ListedPoli
     revision,
     company: companies.ref_to(db, filed.company_id),
     terms,
+    coverage_type: type_in(portfolio, terms),
     review,
     underlying: underlying_of(terms, portfolio),
     counted: coverage.counted_days(portfolio, insurance_of(filed.row)),
   }
+}
+
+pub fn type_in(portfolio: Portfolio, terms: Terms) -> CoverageType {
+  coverage.type_of(portfolio, terms) else panic("an umbrella sits on an ordinary policy")
 }
 
 fn underlying_of(terms: Terms, portfolio: Portfolio) -> Underlying? {

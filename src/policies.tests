@@ -12,6 +12,7 @@ pub fn fill_in_policy(tab: BrowserTab, number: Str) {
   tab.click("Submit a policy")
   tab.type("Insurer", "Granite")
   tab.type("Policy number", number)
+  tab.type("Type", "General liability")
   tab.type("First day", "2027-01-01")
   tab.type("Last day", "2027-12-31")
   tab.type("Coverage limit", "$1,000,000")
@@ -43,7 +44,7 @@ test "a subcontractor submits an umbrella over one of their ordinary policies" w
     tab = ann.open_tab("/policies")
     fill_in_policy(tab, "UM-1")
     tab.type("Kind", "umbrella")
-    choice = "GL-1, Jan 1, 2027 – Dec 31, 2027"
+    choice = "GL-1, General liability, Jan 1, 2027 – Dec 31, 2027"
     expect tab.texts(css("select[required] option")) == ["Choose one", choice]
     tab.type("Underlying policy", choice)
     tab.click("Submit for review")
@@ -70,11 +71,11 @@ test "the list says how each policy stands, and the menu counts those that need 
     for number in ["GL-8", "GL-9"] { _ = submit_as(bo, bolt, terms_of(number, all_year, 5_000)) }
 
     tab = ann.open_tab("/policies")
-    expect rows_in(tab, ".policy-table", 4) == [
-      "GL-3 Granite · Ordinary | $4,000 | Jan 1, 2027 – Dec 31, 2027 | Sent back",
-      "UM-1 Granite · Umbrella over GL-1 | $2,000 | Jan 1, 2027 – Dec 31, 2027 | Verified, not counting",
-      "GL-2 Granite · Ordinary | $3,000 | Mar 1, 2027 | Verified",
-      "GL-1 Granite · Ordinary | $1,000 | Mar 1, 2026 – Feb 28, 2027 | Verified, expired",
+    expect rows_in(tab, ".policy-table", 5) == [
+      "GL-3 Granite · Ordinary | General liability | $4,000 | Jan 1, 2027 – Dec 31, 2027 | Sent back",
+      "UM-1 Granite · Umbrella over GL-1 | General liability | $2,000 | Jan 1, 2027 – Dec 31, 2027 | Verified, not counting",
+      "GL-2 Granite · Ordinary | General liability | $3,000 | Mar 1, 2027 | Verified",
+      "GL-1 Granite · Ordinary | General liability | $1,000 | Mar 1, 2026 – Feb 28, 2027 | Verified, expired",
     ]
     expect tab.texts(css("nav .badge")) == ["1"]
 
@@ -105,7 +106,8 @@ test "the office sends a policy back, and verifies it once it's mended" with tes
     van.type("Coverage limit", "2000")
     van.click("Save")
     expect becomes_true(15s, () => desk.is_visible("GL-1 Waiting for review"))
-    expect desk.texts(css(".stats dd")) == ["$2,000", "Jan 1, 2027", "Dec 31, 2027", "Ordinary"]
+    expect desk.texts(css(".stats dd"))
+      == ["$2,000", "General liability", "Jan 1, 2027", "Dec 31, 2027", "Ordinary"]
 
     // The terms changed under Olga's eyes, so her first press only points that out.
     desk.click("Verify")
@@ -126,7 +128,8 @@ test "Renew suggests dates that leave no gap, and the old policy stays verified"
     tab = ann.open_tab("/policies/{add_verified(office, acme, terms_of("GL-1", all_year, 100))}")
     tab.click("Renew")
     tab.click("Submit for review")
-    expect tab.texts(css(".stats dd")) == ["$100", "Jan 1, 2028", "Dec 31, 2028", "Ordinary"]
+    expect tab.texts(css(".stats dd"))
+      == ["$100", "General liability", "Jan 1, 2028", "Dec 31, 2028", "Ordinary"]
     expect stretches_of(ann, job) == [(10, 100)]
     verify_now(office, ann.send(Server.policies.list())[1].id)
     expect stretches_of(ann, job).is_empty()

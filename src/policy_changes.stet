@@ -168,7 +168,7 @@ fn check_underlying(db: State, user: User, company_id: Str, id: Str, terms: Term
   underlying = access.policy(db, user, underlying_id) catch _ { fail refusal }
   if underlying.id == id
       or underlying.company_id != company_id
-      or underlying.row.terms.kind is not :ordinary {
+      or underlying.row.terms.kind is not :ordinary(_) {
     fail refusal
   }
 }

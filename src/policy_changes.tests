@@ -205,7 +205,7 @@ test "the server itself holds dates and amounts to their limits" {
     for i, (first, last, limit, status) in cases {
       body = """
         \{"company_id": "{acme}", "terms": \{
-          "insurer": "Granite", "number": "GL-{i}", "kind": "ordinary", "limit": "{limit}",
+          "insurer": "Granite", "number": "GL-{i}", "kind": \{"ordinary": "general"}, "limit": "{limit}",
           "period": \{"first_day": "{first}", "last_day": "{last}"}
         }}
         """

@@ -4,7 +4,7 @@ import ../share/terms { Kind }
 import ./coverage { Insurance }
 import ./fixtures { all_year, period }
 
-fn verified(id: Str, dates: Str, limit: Dollars, kind: Kind = :ordinary) -> Insurance {
+fn verified(id: Str, dates: Str, limit: Dollars, kind: Kind = :ordinary(:general)) -> Insurance {
   Insurance { terms: fixtures.terms_of(id, dates, limit, kind), is_verified: true }
 }
 

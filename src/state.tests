@@ -41,7 +41,7 @@ fn Draft.put_policy(
   id: Str,
   owner: Str = "acme",
   limit: Int = 100,
-  kind: Kind = :ordinary,
+  kind: Kind = :ordinary(:general),
   review: Review = :waiting,
   number: Str? = none,
   dates: Str = fixtures.all_year,
@@ -444,7 +444,7 @@ data Sketch { insurer: Numeral, number: Numeral, span: Span }
 
 // Bolt's policies 0 and 1 are ordinary, and 2 and 3 are the umbrellas over them.
 fn Draft.put_sketch(edit self, at: Int, sketch: Sketch, limit: Int, review: Review = :waiting) {
-  kind: Kind = if at < 2 { :ordinary } else { :umbrella("{at - 2}") }
+  kind: Kind = if at < 2 { :ordinary(:general) } else { :umbrella("{at - 2}") }
   @put_policy(
     "{at}",
     "bolt",

@@ -57,7 +57,7 @@ class Policy:
     """One that has been submitted, and what the server should now know of it."""
 
     def __init__(self, office, company, number, underlying, first, last):
-        kind = {"umbrella": underlying.id} if underlying else "ordinary"
+        kind = {"umbrella": underlying.id} if underlying else {"ordinary": "general"}
         limit = random.choice([500_000, 1_000_000, 2_000_000])
         self.terms = dict(insurer="Granite", number=number, kind=kind, period=period(first, last), limit=str(limit))
         self.id = office.call("policy_changes/submit", company_id=company, terms=self.terms)

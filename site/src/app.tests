@@ -23,9 +23,9 @@ const olga =
 const duplicate = """
   \{
     "id": "twin", "revision": 2, "company": \{"id": "acme", "name": "Acme"},
-    "review": "verified", "underlying": null, "counted": null,
+    "coverage_type": "auto", "review": "verified", "underlying": null, "counted": null,
     "terms": \{
-      "insurer": "Granite", "number": "GL-1", "kind": "ordinary", "limit": "100",
+      "insurer": "Granite", "number": "GL-1", "kind": \{"ordinary": "auto"}, "limit": "100",
       "period": \{"first_day": "2027-01-01", "last_day": "2027-12-31"}
     }
   }
@@ -35,6 +35,6 @@ test "the first screen warns of a policy that's on file twice"
     with test_tabs, Server = WithOldDuplicate {} {
   set_time_limit(2m)
   tab = open_tab("/")
-  expect tab.has_text(css(".alert.danger"), "Acme's GL-1 is on file twice")
+  expect tab.has_text(css(".alert.danger"), "Acme's GL-1 is on file twice as Auto liability")
   expect tab.attribute("Acme's GL-1", "href") == "/policies/twin"
 }

@@ -68,7 +68,7 @@ view DuplicateWarning(policy: ListedPolicy) {
   <p class="alert danger">
     <span>
       <a href="/policies/{policy.id}">"{policy.company.name}'s {policy.terms.number}"</a>
-      " is on file twice, which can hide a shortfall. Delete or correct one entry."
+      " is on file twice as {policy.coverage_type.label}, which can hide a shortfall. Delete or correct one entry."
     </span>
   </p>
 }

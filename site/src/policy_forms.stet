@@ -3,6 +3,7 @@ import editing { Draft }
 import icons { Icon }
 import router
 import widgets/dialog { Dialog }
+import ../../share/coverage_type { CoverageType }
 import ../../share/terms { Kind, Terms }
 import ../../src/companies { CompanyRef }
 import ../../src/policies { ListedPolicy }
@@ -23,8 +24,13 @@ pub view SubmitButton(company: CompanyRef) {
 
 // The form starts with the `suggested` terms, if there are any.
 pub view NewPolicyDialog(company: CompanyRef, suggested: Terms? = none, on.close) {
-  var draft =
-    Draft<Terms>.blank().preset((edit new) => if suggested is some(terms) { new.set(terms) })
+  var draft = Draft<Terms>.blank().preset((edit new) => if suggested is some(terms) {
+    new.set(terms)
+  } else {
+    // It starts as an ordinary policy, whose type is left for the person to choose.
+    new.kind.set(:ordinary(:general))
+    editing.enter(edit new.kind.ordinary, "")
+  })
 
   <Dialog aria-label="New policy" on.close={on.close()}>
     <form
@@ -91,9 +97,26 @@ view TermsFields(edit terms: Draft<Terms>, company_id: Text, own_id: Str = "") {
   </label>
   if @terms.kind.umbrella.is_on() {
     <UnderlyingField kind={edit @terms.kind} company_id={company_id} own_id={own_id}/>
+  } else {
+    <TypeField coverage_type={edit @terms.kind.ordinary}/>
   }
   <PeriodFields period={edit @terms.period} last_hint="The last day that it covers."/>
   <AmountField label="Coverage limit" amount={edit @terms.limit}/>
+}
+
+view TypeField(edit coverage_type: Draft<CoverageType>) {
+  <div>
+    <label>
+      "Type"
+      <select value={edit @coverage_type} required>
+        <option value="">"Choose one"</option>
+        for choice in CoverageType.all {
+          <option value={choice.name}>{choice.label}</option>
+        }
+      </select>
+    </label>
+    <small class="muted">"Enter a package policy once for each of its types."</small>
+  </div>
 }
 
 view UnderlyingField(edit kind: Draft<Kind>, company_id: Text, own_id: Str) {
@@ -114,10 +137,13 @@ view UnderlyingField(edit kind: Draft<Kind>, company_id: Text, own_id: Str) {
         }
       </select>
     </label>
-    <small class="muted">"The umbrella counts only on days when this one does."</small>
+    <small class="muted">
+      "The umbrella has this one's type, and counts only on days when it does."
+    </small>
   </div>
 }
 
 fn option_label(policy: ListedPolicy) -> Text {
-  "{policy.terms.number}, {wording.date_range(policy.terms.period.days())}"
+  dates = wording.date_range(policy.terms.period.days())
+  "{policy.terms.number}, {policy.coverage_type.label}, {dates}"
 }

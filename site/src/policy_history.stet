@@ -58,7 +58,7 @@ fn labeled(terms: Terms) -> List<(Text, Text)> {
   [
     ("Insurer", terms.insurer),
     ("Number", terms.number),
-    ("Kind", if terms.kind is :ordinary { "ordinary" } else { "umbrella" }),
+    ("Kind", if terms.kind is :ordinary(_) { "ordinary" } else { "umbrella" }),
     ("First day", locale.date(terms.period.first_day)),
     ("Last day", locale.date(terms.period.last_day)),
     ("Limit", "{terms.limit}"),

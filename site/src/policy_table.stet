@@ -2,9 +2,11 @@
 import fields
 import time { Date, DayNumber }
 import extra/data_table { DataTable, FilterOption, column }
+import ../../share/coverage_type { CoverageType }
 import ../../src/policies { ListedPolicy }
 import ./policy_status { PolicyStatus, StatusBadge, status_of }
 import ./today
+import ./type_column { type_column }
 import ./wording
 
 data PolicyRow {
@@ -12,6 +14,7 @@ data PolicyRow {
   number: Text,
   insurer: Text,
   company: Text,
+  coverage_type: CoverageType,
   kind: Text,
   last_day: Date,
   dates: Text,
@@ -27,6 +30,7 @@ fn PolicyRow.new(policy: ListedPolicy, day: DayNumber) -> PolicyRow {
     number: policy.terms.number,
     insurer: policy.terms.insurer,
     company: policy.company.name,
+    coverage_type: policy.coverage_type,
     kind: if policy.underlying is some(underlying) {
       "Umbrella over {underlying.number}"
     } else {
@@ -44,6 +48,7 @@ pub view PolicyTable(policies: List<ListedPolicy>, shows_company: Bool) {
   live columns = [
     column("number", "Policy", cell_class: "wrap", also_shows: ["insurer", "kind"]),
     column("company", "Subcontractor", filter: true, cell_class: "wrap"),
+    type_column(),
     column("limit", "Limit"),
     column("last_day", "Dates", also_shows: ["dates"]),
     column("status", "Status", options: @statuses),
