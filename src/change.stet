@@ -1,5 +1,6 @@
 // The tests that `State.rules` puts each change through. They compare the State before and after.
 import server/private_rows { Private }
+import ../share/coverage_type { CoverageType }
 import ../share/terms { Kind, Terms }
 import ./duplicates
 import ./quota
@@ -58,10 +59,15 @@ pub fn leaves_no_edit_verified(before: State, after: State) -> Bool {
   })
 }
 
-pub fn resets_umbrellas_on_renaming(before: State, after: State) -> Bool {
+// Whether an edit makes it another policy than the one that its umbrellas were verified over.
+pub fn is_replacement(was: Terms, now: Terms) -> Bool {
+  spelling.is_renaming(was, now) or was.own_type() != now.own_type()
+}
+
+pub fn resets_umbrellas_on_replacement(before: State, after: State) -> Bool {
   after.policies.all_changes(before.policies, (id, old_row, new_row) => {
     (was, now) = (inside(old_row else return true).terms, inside(new_row else return true).terms)
-    was == now or not spelling.is_renaming(was, now) or resets_umbrellas_over(before, after, id)
+    was == now or not is_replacement(was, now) or resets_umbrellas_over(before, after, id)
   })
 }
 
@@ -155,8 +161,14 @@ pub fn records_what_happened(before: State, after: State) -> Bool {
     event = inside(new_row else return true)
     policy = policy_in(after, key.0) else return false
     earlier = policy_in(before, key.0) else return event.change is :submitted
-    describes(event.change, earlier, policy, underlying_edit(before, after, policy))
+    types = (type_in(before, earlier.terms), type_in(after, policy.terms))
+    describes(event.change, earlier, policy, types, underlying_edit(before, after, policy))
   })
+}
+
+fn type_in(db: State, terms: Terms) -> CoverageType? {
+  id = terms.underlying_id() else return terms.own_type()
+  policy_in(db, id)?.terms.own_type()
 }
 
 // The terms of the policy under this umbrella, before and after.
@@ -170,22 +182,26 @@ fn describes(
   change: PolicyChange,
   earlier: Policy,
   policy: Policy,
+  types: (CoverageType?, CoverageType?),
   underlying: (Terms, Terms)?,
 ) -> Bool {
   has_same_terms = policy.terms == earlier.terms
   has_same_file = policy.certificate?.file.sha256 == earlier.certificate?.file.sha256
+  is_retyped = types is (some(one), some(other)) and one != other
+  is_edit = not has_same_terms and has_same_file and policy.review is :waiting
   match change {
     :submitted => false
-    :edited(was, now) => (was, now) == (earlier.terms, policy.terms)
-      and not has_same_terms
-      and has_same_file
-      and policy.review is :waiting
+    :edited(was, now) => is_edit and (was, now) == (earlier.terms, policy.terms) and not is_retyped
+    :retyped(was, now, was_type, now_type) => is_edit
+      and (was, now) == (earlier.terms, policy.terms)
+      and types == (some(was_type), some(now_type))
+      and is_retyped
     :attached(file_name) =>
       policy.certificate?.name == file_name and has_same_terms and policy.review is :waiting
     :verified => has_same_terms and has_same_file and policy.review is :verified
     :sent_back(reason) => has_same_terms and has_same_file and policy.review == :sent_back(reason)
     :underlying_renamed(was, now) => underlying == some((was, now))
-      and spelling.is_renaming(was, now)
+      and is_replacement(was, now)
       and has_same_terms
       and has_same_file
       and policy.review is :waiting

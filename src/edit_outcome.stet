@@ -10,17 +10,19 @@ spec fn changes_no_policy(before: State, after: State) -> Bool {
   identical(after.policies, before.policies) and identical(after.history, before.history)
 }
 
-// The policy is revised, and if it's renamed, so is each umbrella over it. Nothing else changes.
+// The policy is revised, and if it gets another insurer, number or type, so is each umbrella over
+// it. Nothing else changes.
 // The rules' proofs need the two `every`s written out here, and not in helpers.
 spec fn is_edit(before: State, after: State, user: User, tx: Tx, id: Text, terms: Terms) -> Bool {
   saved = before.policies.row(id) else return false
   was = inside(saved).terms
-  is_renamed = spelling.is_renaming(was, terms)
+  entry = edit_entry(before, was, terms) else return false
+  is_replaced = is_replacement(was, terms)
   was != terms
     and is_supported(before, saved.owner, id, terms)
     and identical(after.policy(id)?.terms, some(terms))
     and (every other: Text {
-      if other == id or (is_renamed and sits_on(before, other, id)) {
+      if other == id or (is_replaced and sits_on(before, other, id)) {
         is_revised(before.policies.row(other), after.policies.row(other))
           and may_revise(user, before.employers.row(user.id), before.policies.row(other))
           and (other == id or identical(after.policy(other)?.terms, before.policy(other)?.terms))
@@ -29,7 +31,7 @@ spec fn is_edit(before: State, after: State, user: User, tx: Tx, id: Text, terms
       }
     })
     and every key: (Text, Int) {
-      if (key.0 == id or (is_renamed and sits_on(before, key.0, id)))
+      if (key.0 == id or (is_replaced and sits_on(before, key.0, id)))
           and before.policies.row(key.0) is some(row)
           and key.1 == inside(row).revision + 1 {
         before.history.row(key) is none
@@ -37,12 +39,17 @@ spec fn is_edit(before: State, after: State, user: User, tx: Tx, id: Text, terms
             after.history.row(key),
             row.owner,
             tx,
-            if key.0 == id { :edited(was, terms) } else { :underlying_renamed(was, terms) },
+            if key.0 == id { entry } else { :underlying_renamed(was, terms) },
           )
       } else {
         identical(after.history.row(key), before.history.row(key))
       }
     }
+}
+
+spec fn edit_entry(db: State, was: Terms, now: Terms) -> PolicyChange? {
+  (was_type, now_type) = (try truth.type_of(db, was), try truth.type_of(db, now))
+  if was_type == now_type { :edited(was, now) } else { :retyped(was, now, was_type, now_type) }
 }
 
 spec fn is_supported(db: State, company_id: Str, id: Str, terms: Terms) -> Bool {

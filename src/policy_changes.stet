@@ -5,11 +5,11 @@ part policy_outcomes
 import calls { Edit, Seen }
 import server/backend { Tx, User }
 import server/private_rows { Private }
+import ../share/coverage_type { CoverageType }
 import ../share/terms { Reason, Terms }
 import ./access { Filed }
-import ./change { inside }
+import ./change { inside, is_replacement }
 import ./records { Event, Policy, PolicyChange }
-import ./spelling
 import ./state { State }
 import ./truth
 
@@ -57,12 +57,25 @@ export mutation update(
   access.check_may_revise(user, filed.row)
   check_underlying(db, user, filed.company_id, id, terms)
   edited = Policy { ..filed.row, terms, review: :waiting }
-  revise(edit db, tx, filed, edited, :edited(filed.row.terms, terms))
-  if spelling.is_renaming(filed.row.terms, terms) {
+  entry = entry_for_edit(db, user, filed.row.terms, terms)
+  revise(edit db, tx, filed, edited, entry)
+  if is_replacement(filed.row.terms, terms) {
     reset_umbrellas(edit db, tx, user, id, :underlying_renamed(filed.row.terms, terms))
   }
 
   terms
+}
+
+fn entry_for_edit(db: State, user: User, was: Terms, now: Terms) -> PolicyChange {
+  claim if succeeds { identical(edit_entry(db, was, now), some(result)) }
+
+  (was_type, now_type) = (type_of(db, user, was), type_of(db, user, now))
+  if was_type == now_type { :edited(was, now) } else { :retyped(was, now, was_type, now_type) }
+}
+
+fn type_of(db: State, user: User, terms: Terms) -> CoverageType {
+  ordinary = if terms.kind is :umbrella(id) { access.policy(db, user, id).row.terms } else { terms }
+  ordinary.own_type() else panic("an umbrella sits on an ordinary policy")
 }
 
 // The office hasn't checked that these cover the policy that they now sit on.

@@ -46,6 +46,7 @@ test "editing any of a policy's terms removes its verification, and saving them 
     edits = [
       Terms { ..original, insurer: "Harbor" },
       Terms { ..original, number: "GL-2" },
+      Terms { ..original, kind: :ordinary(:auto) },
       Terms { ..original, kind: :umbrella(base) },
       Terms { ..original, period: period("2027-01-01 2028-01-01") },
       Terms { ..original, limit: Amount { dollars: 99 } },

@@ -4,6 +4,7 @@ import server/backend_uploads { SavedFile }
 import server/private_rows { Private }
 import server/store
 import ../share/amount { Amount }
+import ../share/coverage_type { CoverageType }
 import ../share/period { Period }
 import ../share/terms { Reason, Review, Terms }
 
@@ -57,7 +58,9 @@ pub type PolicyChange =
   | attached(file_name: Text)
   | verified
   | sent_back(Reason)
-  // The policy under this umbrella got another insurer or number. These are that policy's terms.
+  // The policy under this umbrella got another insurer, number or type. These are its terms.
   | underlying_renamed(was: Terms, now: Terms)
+  // An edit that gave it another type, which an umbrella's terms wouldn't show.
+  | retyped(was: Terms, now: Terms, was_type: CoverageType, now_type: CoverageType)
 
 pub data Event { at: Moment, author_id: Text, change: PolicyChange }

@@ -145,8 +145,8 @@ pub State is saved_state.Stored {
     proved require kept_truth
 
     kept_umbrellas = tx.keeps_rule(
-      "a new insurer or number is also an edit of each umbrella over the policy",
-      change.resets_umbrellas_on_renaming(before, after),
+      "a new insurer, number or type is also an edit of each umbrella over the policy",
+      change.resets_umbrellas_on_replacement(before, after),
     )
     proved require kept_umbrellas
 

@@ -1,6 +1,7 @@
 // These tests break each rule on purpose. The mutations never do, so nothing else would notice if
 // a rule were weakened or removed. Each names the rule, so that it can't pass by breaking another.
 import ../share/amount { Amount }
+import ../share/coverage_type { CoverageType }
 import ../share/terms { Kind, Review, Terms }
 import ./change { inside }
 import ./fixtures
@@ -58,7 +59,10 @@ fn Draft.put_policy(
 
   change: PolicyChange = match (earlier, review) {
     (none, _) => :submitted
-    (some(was), :waiting) => :edited(was.terms, policy.terms)
+    (some(was), :waiting) => match (@type_of(was.terms), @type_of(policy.terms)) {
+      (some(one), some(other)) if one != other => :retyped(was.terms, policy.terms, one, other)
+      else => :edited(was.terms, policy.terms)
+    }
     (_, :verified) => :verified
     (_, :sent_back(reason)) => :sent_back(reason)
   }
@@ -66,6 +70,11 @@ fn Draft.put_policy(
   event = Event { at: Moment.epoch(), author_id: @user_id, change }
   @db.policies.put(id, Private(owner, policy))
   @db.history.put((id, policy.revision), Private(owner, event))
+}
+
+fn Draft.type_of(self, terms: Terms) -> CoverageType? {
+  :umbrella(id) = terms.kind else return terms.own_type()
+  inside(try @db.policies.get(id)).terms.own_type()
 }
 
 // Gives an umbrella this review, and an entry that says the policy under it was renamed.
@@ -77,12 +86,13 @@ fn Draft.note_renaming(edit self, id: Str, was: Terms, now: Terms, review: Revie
   @db.history.put((id, umbrella.revision), Private(row.owner, event))
 }
 
-// Makes an edit to this policy, and if that renames it, to the umbrellas over it too.
+// Makes an edit to this policy, and if that renames it or changes its type, to the umbrellas over
+// it too.
 fn Draft.edit_with_umbrellas(edit self, id: Str, make_edit: fn(edit Draft)) {
   earlier = @db.policies.get(id)
   make_edit(edit self)
   (was, now) = (inside(earlier else return).terms, inside(@db.policies.get(id) else never).terms)
-  if (was.insurer, was.number) == (now.insurer, now.number) { return }
+  if (was.insurer, was.number, was.kind) == (now.insurer, now.number, now.kind) { return }
   for umbrella_id in @db.umbrella_ids_over(id) { @note_renaming(umbrella_id, was, now) }
 }
 
@@ -186,13 +196,20 @@ test "editing a policy removes its verification, whoever edits it" {
     == rule
 }
 
-test "a policy can't be renamed unless every umbrella over it waits, at a new revision" {
-  rule = "a new insurer or number is also an edit of each umbrella over the policy"
+test "a policy can't be renamed or change type unless every umbrella over it waits, at a new revision" {
+  rule = "a new insurer, number or type is also an edit of each umbrella over the policy"
   var setup = Draft { db: sample_state(), user_id: "ann" }
   review = each(Review.verified, Review.waiting, Review.sent_back("No."))
   setup.put_policy("second", kind: :umbrella("base"), review: review)
-  (insurer, number) = each(("Oak", "base"), ("Granite", "new"))
-  (was, now) = (base_numbered("base"), Terms { ..base_numbered(number), insurer })
+  (insurer, number, coverage_type) = each<(Str, Str, CoverageType)>(
+    ("Oak", "base", :general),
+    ("Granite", "new", :general),
+    ("Granite", "base", :auto),
+  )
+  (was, now) = (
+    base_numbered("base"),
+    Terms { ..base_numbered(number), insurer, kind: :ordinary(coverage_type) },
+  )
 
   for (user_id, left_as) in [
     ("ann", none),
@@ -201,7 +218,7 @@ test "a policy can't be renamed unless every umbrella over it waits, at a new re
     ("ann", some(Review.waiting)),
   ] {
     broken = broken_from(setup.db, user_id, draft => {
-      draft.put_policy("base", number: number, insurer: insurer)
+      draft.put_policy("base", kind: now.kind, number: number, insurer: insurer)
       draft.note_renaming("umbrella", was, now)
       match left_as {
         none => {}
@@ -326,6 +343,30 @@ test "a history entry says just what happened" {
   rule: Text? = if entry == truth { none } else { "a history entry says just what happened" }
   expect rule == broken_by("office", draft => {
     draft.put_policy("waiting", limit: limit, review: review)
+    draft.forge_entry(event => { event.change = entry })
+  })
+}
+
+test "an edit's entry gives both types just if the type changed" {
+  var setup = Draft { db: sample_state(), user_id: "ann" }
+  setup.put_policy("fleet", kind: :ordinary(:auto))
+  (kind, is_auto) = each<(Kind, Bool)>(
+    (:ordinary(:auto), true),
+    (:umbrella("fleet"), true),
+    (:umbrella("base"), false),
+  )
+  was = base_numbered("waiting")
+  now = Terms { ..was, kind }
+  (entry, is_true) = each<(PolicyChange, Bool)>(
+    (:edited(was, now), not is_auto),
+    (:retyped(was, now, :general, :auto), is_auto),
+    (:retyped(was, was, :general, :auto), false),
+    (:retyped(was, now, :general, :general), false),
+    (:retyped(was, now, :workers, :auto), false),
+  )
+  rule: Text? = if is_true { none } else { "a history entry says just what happened" }
+  expect rule == broken_from(setup.db, "ann", draft => {
+    draft.put_policy("waiting", kind: kind)
     draft.forge_entry(event => { event.change = entry })
   })
 }

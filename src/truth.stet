@@ -1,6 +1,8 @@
 // What a reply has to say, given the rows that are saved. Only claims use these. They read the
 // tables row by row, and not through the indexes that the queries use.
 import server/backend { User }
+import ../share/coverage_type { CoverageType }
+import ../share/terms { Terms }
 import ./access { Filed }
 import ./change { inside }
 import ./coverage { Portfolio }
@@ -19,6 +21,14 @@ pub spec fn may_see(db: State, user: User, company_id: Str) -> Bool {
 pub spec fn policy_of(db: State, company_id: Str, id: Str) -> Policy? {
   row = try db.policies.row(id)
   if row.owner == company_id { inside(row) } else { none }
+}
+
+// An ordinary policy has its own type, and an umbrella that of the saved policy under it.
+pub spec fn type_of(db: State, terms: Terms) -> CoverageType? {
+  match terms.kind {
+    :ordinary(own) => own
+    :umbrella(id) => if db.policy(id)?.terms.kind is some(:ordinary(its)) { its } else { none }
+  }
 }
 
 // It has all of this company's policies and nobody else's, each as it's saved.

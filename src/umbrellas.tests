@@ -22,7 +22,7 @@ fn umbrella_over(id: Str, number: Str = "UM-1") -> Terms {
 }
 
 // A policy's review, and how many entries its history has.
-fn standing_of(client: TestClient, id: Str) -> (Review, Int) {
+pub fn standing_of(client: TestClient, id: Str) -> (Review, Int) {
   page = client.send(Server.policies.one(id))
   (page.policy.review, page.history.size)
 }
@@ -139,9 +139,12 @@ test "if one umbrella is at its quota, none of the edit happens, unless the offi
 
     ids = [copy base, fresh, copy worn]
     pages = ids.map(id => ann.send(Server.policies.one(id)))
-    expect edit_as(ann, base, renumbered) fails e
-      and e.message.starts_with("An umbrella over this policy")
-      and e.message.contains("Ask the office")
+    for replaced in [renumbered, Terms { ..granite, kind: :ordinary(:auto) }] {
+      expect edit_as(ann, base, replaced) fails e
+        and e.message.starts_with("An umbrella over this policy")
+        and e.message.contains("Ask the office")
+    }
+
     expect ids.map(id => ann.send(Server.policies.one(id))) == pages
     expect standing_of(ann, worn) is (:verified, 50)
 
@@ -167,7 +170,7 @@ test "the form warns that the umbrellas will need verifying again, if there are 
     tab.click("Edit")
     tab.type("Policy number", "GL-2")
     expect tab.texts(css("dialog .alert")) == [
-      "If you change the insurer or the number, the umbrella over this policy will need verifying again.",
+      "If you change the insurer, the number or the type, the umbrella over this policy will need verifying again.",
     ]
     tab.click("Save")
     tab.click("UM-1")

@@ -73,7 +73,7 @@ pub view EditPolicyDialog(policy: ListedPolicy, umbrella_count: Int, on.close) {
           "{umbrella_count} umbrellas"
         }
         <p class="alert warning">
-          "If you change the insurer or the number, the {umbrellas} over this policy will need verifying again."
+          "If you change the insurer, the number or the type, the {umbrellas} over this policy will need verifying again."
         </p>
       }
       <TermsFields terms={edit @draft} company_id={policy.company.id} own_id={policy.id}/>

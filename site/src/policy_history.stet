@@ -1,5 +1,6 @@
 // What has happened to a policy. After an edit, it shows the office just what to check again.
 import locale
+import ../../share/coverage_type { CoverageType }
 import ../../share/terms { Terms }
 import ../../src/policies { HistoryEntry }
 import ../../src/records { PolicyChange }
@@ -24,6 +25,7 @@ pub view History(entries: List<HistoryEntry>) {
 table deed(change: PolicyChange) -> Str {
   :submitted                => "submitted it"
   :edited(_, _)             => "edited it"
+  :retyped(_, _, _, _)      => "edited it"
   :attached(_)              => "attached a certificate"
   :verified                 => "verified it"
   :sent_back(_)             => "sent it back"
@@ -34,10 +36,26 @@ fn details(change: PolicyChange) -> List<Text> {
   match change {
     :submitted | :verified => []
     :edited(was, now) => differences(was, now)
+    :retyped(was, now, was_type, now_type) => [type_change(was_type, now_type)] + differences(was, now)
     :attached(file_name) => [file_name]
     :sent_back(reason) => ["“{reason}”"]
-    :underlying_renamed(was, now) => ["{was.insurer} {was.number} → {now.insurer} {now.number}"]
+    :underlying_renamed(was, now) => underlying_differences(was, now)
   }
+}
+
+fn type_change(was: CoverageType, now: CoverageType) -> Text { "Type: {was.label} → {now.label}" }
+
+fn underlying_differences(was: Terms, now: Terms) -> List<Text> {
+  var lines = List<Text>()
+  if (was.insurer, was.number) != (now.insurer, now.number) {
+    lines.push("{was.insurer} {was.number} → {now.insurer} {now.number}")
+  }
+
+  if was.kind is :ordinary(one) and now.kind is :ordinary(other) and one != other {
+    lines.push(type_change(one, other))
+  }
+
+  lines
 }
 
 fn differences(was: Terms, now: Terms) -> List<Text> {
