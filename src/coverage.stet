@@ -1,10 +1,10 @@
-// How much insurance a subcontractor has on each day. The `spec` functions state the brief's rules
-// one day at a time, and the code, which works on runs of days, is proved to agree with them.
+// How much insurance of each type a subcontractor has on each day. The `spec` functions state the
+// rules one day at a time, and the code, which works on runs of days, is proved to agree with them.
 import time { DayNumber }
 import ../share/amount { Dollars }
 import ../share/coverage_type { CoverageType }
 import ../share/period { Days }
-import ../share/terms { Terms }
+import ../share/terms { Kind, Terms }
 
 pub data Insurance { terms: Terms, is_verified: Bool }
 
@@ -27,21 +27,28 @@ pub spec fn counts_on(portfolio: Portfolio, policy: Insurance, day: DayNumber) -
   }
 }
 
-pub spec fn share_on(portfolio: Portfolio, policy: Insurance, day: DayNumber) -> Int {
-  if counts_on(portfolio, policy, day) { policy.terms.limit.dollars } else { 0 }
+pub spec fn is_of_type(portfolio: Portfolio, terms: Terms, wanted: CoverageType) -> Bool {
+  match terms.kind {
+    :ordinary(own) => own == wanted
+    :umbrella(id) => portfolio.get(id) is some(underlying) and underlying.terms.kind == Kind.ordinary(wanted)
+  }
 }
 
-pub spec fn coverage_on(portfolio: Portfolio, day: DayNumber) -> Int {
-  portfolio.values().sum(policy => share_on(portfolio, policy, day))
+pub spec fn share_on(portfolio: Portfolio, policy: Insurance, wanted: CoverageType, day: DayNumber) -> Int {
+  if is_of_type(portfolio, policy.terms, wanted) and counts_on(portfolio, policy, day) { policy.terms.limit.dollars } else { 0 }
 }
 
-// Whatever else is on file, nobody is covered on a day with no verified ordinary policy.
-pub proof fn nothing_stands_alone(portfolio: Portfolio, day: DayNumber) {
+pub spec fn coverage_on(portfolio: Portfolio, wanted: CoverageType, day: DayNumber) -> Int {
+  portfolio.values().sum(policy => share_on(portfolio, policy, wanted, day))
+}
+
+// Whatever else is on file, a type has no coverage on a day with no verified ordinary policy of it.
+pub proof fn nothing_stands_alone(portfolio: Portfolio, wanted: CoverageType, day: DayNumber) {
   require every policy in portfolio.values() {
-    not (policy.terms.kind is :ordinary(_) and is_in_force(policy, day))
+    not (policy.terms.kind == Kind.ordinary(wanted) and is_in_force(policy, day))
   }
 
-  claim coverage_on(portfolio, day) == 0
+  claim coverage_on(portfolio, wanted, day) == 0
 }
 
 // A renewal that starts the day after expiration leaves no day with less than the lower limit.
@@ -49,14 +56,15 @@ pub proof fn renewal_leaves_no_gap(
   portfolio: Portfolio,
   expiring: Insurance,
   renewal: Insurance,
+  wanted: CoverageType,
   day: DayNumber,
 ) {
   require portfolio.values().has(expiring) and portfolio.values().has(renewal)
-  require expiring.is_verified and expiring.terms.kind is :ordinary(_)
-  require renewal.is_verified and renewal.terms.kind is :ordinary(_)
+  require expiring.is_verified and expiring.terms.kind == Kind.ordinary(wanted)
+  require renewal.is_verified and renewal.terms.kind == Kind.ordinary(wanted)
   require renewal.terms.period.days().first == expiring.terms.period.days().last + 1
   require expiring.terms.period.days().first <= day <= renewal.terms.period.days().last
-  claim coverage_on(portfolio, day)
+  claim coverage_on(portfolio, wanted, day)
     >= min(expiring.terms.limit.dollars, renewal.terms.limit.dollars)
 }
 
@@ -64,6 +72,8 @@ pub proof fn renewal_leaves_no_gap(
 
 // It's none only for an umbrella that isn't on an ordinary policy.
 pub fn type_of(portfolio: Portfolio, terms: Terms) -> CoverageType? {
+  claim every wanted: CoverageType { (result == wanted) == is_of_type(portfolio, terms, wanted) }
+
   id = terms.underlying_id() else return terms.own_type()
   portfolio.get(id)?.terms.own_type()
 }
@@ -85,16 +95,17 @@ pub fn counted_days(portfolio: Portfolio, policy: Insurance) -> Days? {
 // What one policy adds to the coverage, and when.
 pub data Layer { days: Days, limit: Dollars }
 
-pub fn layers_of(portfolio: Portfolio) -> List<Layer> {
-  claim every day: DayNumber { total_on(result, day) == coverage_on(portfolio, day) }
+pub fn layers_of(portfolio: Portfolio, wanted: CoverageType) -> List<Layer> {
+  claim every day: DayNumber { total_on(result, day) == coverage_on(portfolio, wanted, day) }
 
   var layers = List<Layer>()
   policies = portfolio.values()
   for at, policy in policies {
     invariant every day: DayNumber {
-      total_on(layers, day) == policies[..at].sum(done => share_on(portfolio, done, day))
+      total_on(layers, day) == policies[..at].sum(done => share_on(portfolio, done, wanted, day))
     }
 
+    if type_of(portfolio, policy.terms) != wanted { continue }
     days = counted_days(portfolio, policy) else continue
     layers.push(Layer { days, limit: policy.terms.limit.dollars })
   }

@@ -158,7 +158,7 @@ fn describe(db: State, filed: Filed<Job>, portfolio: Portfolio) -> ListedJob {
 }
 
 fn shortfalls_of(job: Job, portfolio: Portfolio) -> List<Shortfall> {
-  claim shortfalls.are_right(result, job.period.days(), job.required.dollars, portfolio)
+  claim shortfalls.are_right(result, job.period.days(), :general, job.required.dollars, portfolio)
 
-  shortfalls.find(job.period.days(), job.required.dollars, portfolio)
+  shortfalls.find(job.period.days(), :general, job.required.dollars, portfolio)
 }

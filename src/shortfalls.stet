@@ -1,16 +1,22 @@
-// Finds the days of a job that fall short, and by how much.
+// Finds the days of a job that fall short of one type of coverage, and by how much.
 import time { DayNumber }
 import ../share/amount { Dollars }
+import ../share/coverage_type { CoverageType }
 import ../share/period { Days }
 import ./coverage { Layer, Portfolio, coverage_on, layers_of, total_on }
 
 // A stretch of days that are each short by the same amount.
 pub data Shortfall { days: Days, missing: Int }
 
-pub fn find(job: Days, required: Dollars, portfolio: Portfolio) -> List<Shortfall> {
+pub fn find(
+  job: Days,
+  wanted: CoverageType,
+  required: Dollars,
+  portfolio: Portfolio,
+) -> List<Shortfall> {
   // No day that falls short is left out.
   claim every day: DayNumber {
-    if job.first <= day <= job.last and coverage_on(portfolio, day) < required {
+    if job.first <= day <= job.last and coverage_on(portfolio, wanted, day) < required {
       is_listed(result, day)
     }
   }
@@ -20,17 +26,20 @@ pub fn find(job: Days, required: Dollars, portfolio: Portfolio) -> List<Shortfal
     job.first <= gap.days.first and gap.days.last <= job.last and gap.missing > 0
   }
 
-  claim every gap in result { is_exact(gap, required, portfolio) }
+  claim every gap in result { is_exact(gap, wanted, required, portfolio) }
 
   // The stretches are in order, share no day, and are each as long as they can be.
   claim is_in_order(result)
 
-  layers = layers_of(portfolio)
+  layers = layers_of(portfolio, wanted)
   var found = List<Shortfall>(), first = job.first
   loop {
-    invariant every gap in found { gap.days.last < first and is_exact(gap, required, portfolio) }
+    invariant every gap in found {
+      gap.days.last < first and is_exact(gap, wanted, required, portfolio)
+    }
+
     invariant every day: DayNumber {
-      if job.first <= day < first and coverage_on(portfolio, day) < required {
+      if job.first <= day < first and coverage_on(portfolio, wanted, day) < required {
         is_listed(found, day)
       }
     }
@@ -52,11 +61,12 @@ pub fn find(job: Days, required: Dollars, portfolio: Portfolio) -> List<Shortfal
 pub spec fn are_right(
   gaps: [Shortfall],
   job: Days,
+  wanted: CoverageType,
   required: Dollars,
   portfolio: Portfolio,
 ) -> Bool {
   misses_no_day = every day: DayNumber {
-    if job.first <= day <= job.last and coverage_on(portfolio, day) < required {
+    if job.first <= day <= job.last and coverage_on(portfolio, wanted, day) < required {
       is_listed(gaps, day)
     }
   }
@@ -65,7 +75,7 @@ pub spec fn are_right(
     job.first <= gap.days.first
       and gap.days.last <= job.last
       and gap.missing > 0
-      and is_exact(gap, required, portfolio)
+      and is_exact(gap, wanted, required, portfolio)
   }
 }
 
@@ -73,10 +83,15 @@ pub spec fn is_listed(gaps: [Shortfall], day: DayNumber) -> Bool {
   any gap in gaps { gap.days.first <= day <= gap.days.last }
 }
 
-pub spec fn is_exact(gap: Shortfall, required: Dollars, portfolio: Portfolio) -> Bool {
+pub spec fn is_exact(
+  gap: Shortfall,
+  wanted: CoverageType,
+  required: Dollars,
+  portfolio: Portfolio,
+) -> Bool {
   every day: DayNumber {
     if gap.days.first <= day <= gap.days.last {
-      gap.missing == required - coverage_on(portfolio, day)
+      gap.missing == required - coverage_on(portfolio, wanted, day)
     }
   }
 }

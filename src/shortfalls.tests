@@ -9,9 +9,13 @@ fn verified(id: Str, dates: Str, limit: Dollars, kind: Kind = :ordinary(:general
 }
 
 // For a job that needs $100. Each policy's id is its number.
-fn gaps(policies: [Insurance], job: Str = "2027-03-01 2027-03-31") -> List<Text> {
+fn gaps(
+  policies: [Insurance],
+  job: Str = "2027-03-01 2027-03-31",
+  wanted: CoverageType = :general,
+) -> List<Text> {
   portfolio = Map.of(policies, policy => (Text(policy.terms.number), policy))
-  find(period(job).days(), 100, portfolio).map(gap => {
+  find(period(job).days(), wanted, 100, portfolio).map(gap => {
     (first, last) =
       (time.Date.from_day_number(gap.days.first), time.Date.from_day_number(gap.days.last))
     "{first} {last} {gap.missing}"
@@ -68,4 +72,17 @@ test "an umbrella adds nothing to a policy that's unverified, missing or an umbr
   unverified = Insurance { ..verified("a", all_year, 30), is_verified: false }
   umbrella = verified("u", all_year, 500, :umbrella(each("a", "gone", "u")))
   expect gaps([unverified, umbrella]) == ["2027-03-01 2027-03-31 100"]
+}
+
+test "a policy and its umbrella count for the policy's type, and for no other" {
+  for held in CoverageType.all {
+    policies = [
+      verified("a", all_year, 30, :ordinary(held)),
+      verified("u", all_year, 50, :umbrella("a")),
+    ]
+    for wanted in CoverageType.all {
+      missing = if wanted == held { 20 } else { 100 }
+      expect gaps(policies, wanted: wanted) == ["2027-03-01 2027-03-31 {missing}"]
+    }
+  }
 }

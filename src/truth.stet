@@ -100,7 +100,7 @@ pub spec fn are_shortfalls_of(
   job = inside(row)
   any portfolio: Portfolio {
     is_portfolio_of(db, row.owner, portfolio, also_verified)
-      and shortfalls.are_right(gaps, job.period.days(), job.required.dollars, portfolio)
+      and shortfalls.are_right(gaps, job.period.days(), :general, job.required.dollars, portfolio)
   }
 }
 
