@@ -18,6 +18,8 @@ label [role=combobox] { width: 100% }
 @media (min-width: 48rem) { .job-table td { padding-block: 0.625rem } }
 .two-lines { display: grid; justify-items: start; gap: 0.125rem }
 .two-lines small { color: var(--muted-foreground); font-weight: 400 }
+.amounts > div { display: flex; flex-wrap: wrap; gap: 0 0.75rem; align-items: baseline; justify-content: space-between }
+.amounts small { color: var(--muted-foreground); font-weight: 400 }
 .verdict { margin-top: 1.75rem }
 .certificate a { display: flex; gap: 0.5rem; align-items: center; overflow-wrap: anywhere }
 .verdict p { flex: 1 1 16rem }

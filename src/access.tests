@@ -2,12 +2,14 @@ import calls { Edit, Seen }
 import server/access_test { Customer }
 import server/scenarios { TestClient, anonymous }
 import server/two_worlds
+import ../share/amount { Amount }
+import ../share/requirements { Requirements }
 import ./account { joined, signed_in }
 import ./certificates { attach_as }
 import ./companies { add_company }
 import ./crew { Crew }
 import ./fixtures { all_year, terms_of }
-import ./jobs { add_job, job_for }
+import ./jobs { JobDetails, SavedJob, add_job, job_for }
 import ./main { play }
 import ./people { Invitation, invited }
 import ./policy_changes { Version, seen_by, submit_as, verify_now }
@@ -100,6 +102,8 @@ fn try_writes_on(outsiders: [TestClient], id: Str) {
   for outsider in outsiders {
     expect attach_as(outsider, Seen.of(Version { id, revision: 1 }), "%PDF-1.4") fails _
     expect outsider.send(Server.jobs.update(id, Edit.of(details, details))) fails _
+    expect outsider.send(Server.jobs.add(details)) fails _
+    expect outsider.send(Server.jobs.delete(Seen.of(SavedJob { id, details }))) fails _
   }
 }
 
@@ -140,6 +144,11 @@ fn set_up_users(name: Str) -> Customer {
 
 fn add_records(office: TestClient, user: TestClient, company_id: Str, name: Str) {
   _ = add_job(office, company_id, "{name} house", all_year, 500)
+  amount = Amount { dollars: 500 }
+  required = Requirements { general: amount, auto: amount, workers: amount, professional: amount }
+  details = JobDetails { ..job_for(company_id, "{name} shed", all_year, 500), required }
+  id = office.send(Server.jobs.add(details))
+  office.send(Server.jobs.delete(Seen.of(SavedJob { id, details })))
   ordinary = submit_as(user, company_id, terms_of("GL-{name}", all_year, 100))
   attach_as(user, seen_by(user, ordinary), "%PDF-1.4 {name}")
   verify_now(office, ordinary)

@@ -110,7 +110,7 @@ test "whatever the office adds on a subcontractor's screen is that one's" with t
     tab.type("Job name", "Panel")
     tab.type("First day", "2027-04-01")
     tab.type("Last day", "2027-04-02")
-    tab.type("Required coverage", "5")
+    tab.type("General liability", "5")
     tab.click("Add")
     tab.click("Bolt & Co")
     expect tab.texts(css(".row-link")) == ["Panel", "GL-1"]

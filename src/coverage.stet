@@ -30,12 +30,22 @@ pub spec fn counts_on(portfolio: Portfolio, policy: Insurance, day: DayNumber) -
 pub spec fn is_of_type(portfolio: Portfolio, terms: Terms, wanted: CoverageType) -> Bool {
   match terms.kind {
     :ordinary(own) => own == wanted
-    :umbrella(id) => portfolio.get(id) is some(underlying) and underlying.terms.kind == Kind.ordinary(wanted)
+    :umbrella(id) =>
+      portfolio.get(id) is some(underlying) and underlying.terms.kind == Kind.ordinary(wanted)
   }
 }
 
-pub spec fn share_on(portfolio: Portfolio, policy: Insurance, wanted: CoverageType, day: DayNumber) -> Int {
-  if is_of_type(portfolio, policy.terms, wanted) and counts_on(portfolio, policy, day) { policy.terms.limit.dollars } else { 0 }
+pub spec fn share_on(
+  portfolio: Portfolio,
+  policy: Insurance,
+  wanted: CoverageType,
+  day: DayNumber,
+) -> Int {
+  if is_of_type(portfolio, policy.terms, wanted) and counts_on(portfolio, policy, day) {
+    policy.terms.limit.dollars
+  } else {
+    0
+  }
 }
 
 pub spec fn coverage_on(portfolio: Portfolio, wanted: CoverageType, day: DayNumber) -> Int {

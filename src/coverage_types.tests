@@ -1,11 +1,13 @@
 // Each type of coverage is required and counted by itself.
 import test_tabs { css }
-import server/scenarios
+import server/scenarios { TestClient }
+import ../share/amount { Amount }
 import ../share/coverage_type { CoverageType }
+import ../share/requirements { Requirements }
 import ../share/terms { Terms }
 import ./crew { Crew }
 import ./fixtures { all_year, terms_of }
-import ./jobs { rows_in }
+import ./jobs { JobDetails, job_for, rows_in }
 import ./main { play }
 import ./policies { fill_in_policy }
 import ./policy_changes { add_verified, edit_as, seen_by, submit_as, verify_now }
@@ -19,6 +21,28 @@ fn ordinary(number: Str, coverage_type: CoverageType, limit: Int, dates: Str = a
 
 fn umbrella_over(id: Str, number: Str = "UM-1") -> Terms {
   terms_of(number, all_year, 2_000_000, :umbrella(id))
+}
+
+// The amounts are in the types' order, and 0 stands for a blank.
+fn add_job_needing(
+  office: TestClient,
+  company_id: Str,
+  amounts: [Int],
+  name: Str = "Roof",
+) -> Text {
+  [general, auto, workers, professional] = List.filled_by(4, i => {
+    if amounts.get(i) is some(dollars) and dollars > 0 { some(Amount { dollars }) } else { none }
+  }) else never
+
+  required = Requirements { general, auto, workers, professional }
+  office.send(Server.jobs.add(JobDetails { ..job_for(company_id, name, all_year, 1), required }))
+}
+
+// Each stretch's type, how many days it has, and what's missing.
+pub fn short_of(client: TestClient, id: Str) -> List<(CoverageType, Int, Int)> {
+  client.send(Server.jobs.one(id)).job.needs.flat_map(need => {
+    need.shortfalls.map(gap => (need.coverage_type, gap.days.count(), gap.missing))
+  })
 }
 
 // ## A policy's type
@@ -87,7 +111,121 @@ test "an umbrella shows the type of the policy under it" with test_tabs {
   })
 }
 
+// ## A job's requirements
+
+test "a job needs an amount of at least one type, and none may be zero" with test_tabs {
+  set_time_limit(2m)
+  play(() => {
+    Crew { office, acme, .. } = Crew()
+    tab = office.open_tab("/subcontractors/{acme}")
+    tab.click("Add a job")
+    tab.type("Job name", "Roof")
+    tab.type("First day", "2027-01-01")
+    tab.type("Last day", "2027-12-31")
+    tab.click("Add")
+    expect tab.has_text(css("dialog"), "Enter an amount for at least one type.")
+    tab.type("General liability", "$1,000,000")
+    tab.type("Auto liability", "$0")
+    tab.click("Add")
+    expect tab.has_text(css("dialog"), "whole dollars, such as $1,000,000")
+    expect office.send(Server.jobs.list()).is_empty()
+
+    tab.type("General liability", "")
+    tab.type("Auto liability", " ")
+    tab.type("Professional liability", "$100,000,000,000")
+    tab.click("Add")
+    id = office.send(Server.jobs.list())[0].id
+    expect short_of(office, id) == [(:professional, 365, 100_000_000_000)]
+
+    tab.click("Edit")
+    tab.type("Professional liability", "")
+    tab.click("Save")
+    expect tab.has_text(css("dialog"), "Enter an amount for at least one type.")
+    tab.type("Workers' compensation", "5")
+    tab.click("Save")
+    expect short_of(office, id) == [(:workers, 365, 5)]
+  })
+}
+
+test "the server itself holds a job's amounts to their limits" {
+  play(() => {
+    Crew { office, acme, .. } = Crew()
+    for (required, status) in [
+      (`{}`, 400),
+      (`"5"`, 400),
+      (`{"general": "1", "auto": "0"}`, 400),
+      (`{"workers": "100000000001"}`, 400),
+      (`{"workers": "100000000000"}`, 200),
+    ] {
+      body = """
+        \{"details": \{
+          "name": "Roof", "site": "", "company_id": "{acme}", "required": {required},
+          "period": \{"first_day": "2027-01-01", "last_day": "2027-12-31"}
+        }}
+        """
+      expect office.post("/_calls/jobs/add", body).status() == status
+    }
+  })
+}
+
+test "policies of other types don't cover a job, and aren't shown with it" with test_tabs {
+  set_time_limit(2m)
+  play(() => {
+    Crew { office, ann, acme, .. } = Crew()
+    job = add_job_needing(office, acme, [2_000_000])
+    auto = add_verified(office, acme, ordinary("AU-1", :auto, 1_000_000))
+    workers = add_verified(office, acme, ordinary("WC-1", :workers, 1_000_000))
+    expect short_of(ann, job) == [(:general, 365, 2_000_000)]
+    tab = ann.open_tab("/jobs/{job}")
+    expect tab.count(css(".band")) == 1 and tab.count(css(".lane.policy")) == 0
+    for (id, label) in [(auto, "Auto liability"), (workers, "Workers' compensation")] {
+      tab.visit("/policies/{id}")
+      expect tab.is_visible("No job in these dates requires {label}.")
+        and not tab.is_visible("Roof")
+    }
+  })
+}
+
+test "two types that are short in turn are two stretches, and a tie goes to the first type"
+    with test_tabs {
+  set_time_limit(2m)
+  play(() => {
+    Crew { office, acme, .. } = Crew()
+    job = add_job_needing(office, acme, [1_000_000, 1_000_000])
+    _ = add_verified(office, acme, ordinary("GL-1", :general, 1_000_000, "2027-01-01 2027-06-30"))
+    _ = add_verified(office, acme, ordinary("AU-1", :auto, 1_000_000, "2027-07-01 2027-12-31"))
+    expect short_of(office, job) == [(:general, 184, 1_000_000), (:auto, 181, 1_000_000)]
+    tab = office.open_tab("/jobs/{job}")
+    expect tab.texts(css(".stats dd")) == [
+      "General liability $1,000,000 Auto liability $1,000,000",
+      "365",
+      "365",
+      "$1,000,000",
+      "General liability",
+    ]
+
+    // Today is March 1, when only the second type is short.
+    expect tab.is_visible("Roof Short today")
+  })
+}
+
 // ## Changing a type
+
+test "after a new type, neither the policy nor its umbrella counts until it's verified again" {
+  play(() => {
+    Crew { office, ann, acme, .. } = Crew()
+    job = add_job_needing(office, acme, [3_000_000, 3_000_000])
+    base = add_verified(office, acme, ordinary("P-1", :general, 1_000_000))
+    umbrella = add_verified(office, acme, umbrella_over(base))
+    expect short_of(ann, job) == [(:auto, 365, 3_000_000)]
+    edit_as(ann, base, ordinary("P-1", :auto, 1_000_000))
+    expect short_of(ann, job) == [(:general, 365, 3_000_000), (:auto, 365, 3_000_000)]
+    verify_now(office, base)
+    expect short_of(ann, job) == [(:general, 365, 3_000_000), (:auto, 365, 2_000_000)]
+    verify_now(office, umbrella)
+    expect short_of(ann, job) == [(:general, 365, 3_000_000)]
+  })
+}
 
 test "a new type is one edit of the policy and of its umbrella, and both histories give both types"
     with test_tabs {

@@ -5,13 +5,15 @@ import random { Rng }
 import time { Date }
 import server/scenarios { TestClient, kill, start }
 import ../share/amount { Amount }
+import ../share/coverage_type { CoverageType }
 import ../share/period { Days, Period }
+import ../share/requirements { Requirements }
 import ../share/terms { Kind, Terms }
 import ./certificates { attach_as }
 import ./companies { add_company }
-import ./jobs { JobDetails, SavedJob }
+import ./jobs { JobDetails, ListedJob, SavedJob }
 import ./main { play }
-import ./model { Model, ModelPolicy, Person, Refusal, Request, share_a_day }
+import ./model { Model, ModelPolicy, Person, Refusal, Request, required_by }
 import ./people { invited }
 import ./policies
 import ./policy_changes { Version }
@@ -157,7 +159,9 @@ fn Run.draw_job_id(edit self) -> Text { @one_of(@model.jobs.keys() + ["gone"]) }
 fn Run.draw_terms(edit self, company_id: Str) -> Terms {
   own_ids = @model.policies.keys().filter(id => @model.policies[id].company_id == company_id)
   kind: Kind = if own_ids.is_empty() or @rng.below(2) == 0 {
-    :ordinary(:general)
+    :ordinary(
+      if @is_slip() { @one_of(CoverageType.all) } else { @one_of([CoverageType.general, :auto]) }
+    )
   } else {
     :umbrella(if @is_slip() { @draw_policy_id() } else { @one_of(own_ids) })
   }
@@ -177,8 +181,21 @@ fn Run.draw_job(edit self) -> JobDetails {
     site: "Site {@rng.below(1_000)}",
     company_id: @one_of(@company_ids),
     period: @draw_period(),
-    required: Amount { dollars: 1 + @rng.below(6) },
+    required: @draw_requirements(),
   }
+}
+
+fn Run.draw_requirements(edit self) -> Requirements {
+  certain = @rng.below(4)
+  [general, auto, workers, professional] = List.filled_by(4, i => {
+    if i == certain or @rng.below(3) > 0 {
+      some(Amount { dollars: 1 + @rng.below(6) })
+    } else {
+      none
+    }
+  }) else never
+
+  Requirements { general, auto, workers, professional }
 }
 
 // It's within a week that has a leap day.
@@ -250,13 +267,22 @@ fn day_by_day(gaps: [Shortfall]) -> List<(Date, Int)> {
   gaps.flat_map(gap => dates_of(gap.days).map(day => (day, gap.missing)))
 }
 
+fn Run.compare_needs(self, listed: ListedJob) {
+  job = @model.jobs[listed.id]
+  expect listed.needs.map(need => (need.coverage_type, Int(need.amount.dollars)))
+    == required_by(job).map((coverage_type, dollars) => (coverage_type, dollars))
+  for need in listed.needs {
+    expect day_by_day(need.shortfalls) == @model.short_days(job, need.coverage_type, is_verified)
+  }
+}
+
 fn Run.compare_lists(self, viewer: Person) {
   listed_jobs = @client(viewer).send(Server.jobs.list())
   own_jobs = @model.jobs.filter((_, job) => @model.may_see(viewer, job.company_id else never))
   expect listed_jobs.map(job => job.id).sorted() == own_jobs.keys().sorted()
   for job in listed_jobs {
     expect job.details == own_jobs[job.id] and job.details.company_id == job.company.id
-    expect day_by_day(job.shortfalls) == @model.short_days(job.details, is_verified)
+    @compare_needs(job)
   }
 
   listed_policies = @client(viewer).send(Server.policies.list())
@@ -265,6 +291,7 @@ fn Run.compare_lists(self, viewer: Person) {
   for listed in listed_policies {
     policy = own_policies[listed.id]
     expect (listed.company.id, listed.terms) == (policy.company_id, policy.terms)
+    expect listed.coverage_type == @model.type_of(policy.terms)
     expect (listed.review, listed.revision) == (policy.review(), policy.history.size)
     expect (listed.counted.map(dates_of) else []) == @model.days_counted(policy, is_verified)
   }
@@ -273,9 +300,10 @@ fn Run.compare_lists(self, viewer: Person) {
 fn Run.compare_job(self, viewer: Person, id: Str) {
   if @model.jobs.get(id) is some(job) and @model.may_see(viewer, job.company_id else never) {
     page = @client(viewer).send(Server.jobs.one(id))
-    expect day_by_day(page.job.shortfalls) == @model.short_days(job, is_verified)
+    expect page.job.id == id
+    @compare_needs(page.job)
     expect page.policies.map(policy => policy.id).sorted()
-      == @model.policies.filter((_, policy) => share_a_day(job, policy)).keys().sorted()
+      == @model.policies.filter((_, policy) => @model.are_linked(job, policy)).keys().sorted()
   } else {
     expect @client(viewer).send(Server.jobs.one(id)) fails e and e.kind is :not_found
   }
@@ -301,10 +329,12 @@ fn Run.compare_policy(self, viewer: Person, id: Str) {
     == policy.history
 
   effects = client.send(Server.jobs.touched_by(id))
-  expect effects.map(effect => effect.job.id).sorted()
-    == @model.jobs.filter((_, job) => share_a_day(job, policy)).keys().sorted()
+  expect effects.map(effect => effect.job_id).sorted()
+    == @model.jobs.filter((_, job) => @model.are_linked(job, policy)).keys().sorted()
   for effect in effects {
-    expect day_by_day(effect.once_verified)
-      == @model.short_days(effect.job.details, other => other == policy or is_verified(other))
+    (job, wanted) = (@model.jobs[effect.job_id], @model.type_of(policy.terms))
+    expect day_by_day(effect.now.shortfalls) == @model.short_days(job, wanted, is_verified)
+    expect day_by_day(effect.once_verified.shortfalls)
+      == @model.short_days(job, wanted, other => other == policy or is_verified(other))
   }
 }

@@ -3,7 +3,9 @@ import calls { Edit, Seen }
 import server/backend { Tx, User }
 import server/private_rows { Private }
 import ../share/amount { Amount }
+import ../share/coverage_type { CoverageType }
 import ../share/period { Period }
+import ../share/requirements { Requirements }
 import ./access { Filed }
 import ./companies { CompanyRef }
 import ./coverage { Insurance, Portfolio }
@@ -14,18 +16,23 @@ import ./state { State }
 import ./truth
 
 // What the office enters. A form has no company until one is picked, but a saved job always does.
-pub data JobDetails { name: Name, site: Site, company_id: Text?, period: Period, required: Amount }
+pub data JobDetails {
+  name: Name,
+  site: Site,
+  company_id: Text?,
+  period: Period,
+  required: Requirements,
+}
 
 pub data SavedJob { id: Text, details: JobDetails }
 
-pub data ListedJob {
-  key id: Text,
-  details: JobDetails,
-  company: CompanyRef,
-  shortfalls: List<Shortfall>,
-}
+// One type that a job requires, and where it falls short of that.
+pub data Need { key coverage_type: CoverageType, amount: Amount, shortfalls: List<Shortfall> }
 
-// `policies` has those that share a day with the job, whether or not they count.
+// `needs` is in the types' order.
+pub data ListedJob { key id: Text, details: JobDetails, company: CompanyRef, needs: List<Need> }
+
+// `policies` has those of a required type that share a day with the job, whether or not they count.
 pub data JobPage { job: ListedJob, policies: List<ListedPolicy> }
 
 export query list(user: User, db: State) -> List<ListedJob> {
@@ -62,20 +69,24 @@ export query one(user: User, db: State, id: Text) -> JobPage {
   JobPage {
     job: describe(db, filed, portfolio_of(on_file)),
     policies: policies.describe_all(db, on_file)
+      .filter(policy => filed.row.required.has(policy.coverage_type))
       .filter(policy => policy.terms.period.overlaps(filed.row.period)),
   }
 }
 
-// `once_verified` is what the job's shortfalls would be if one more policy were verified.
-pub data Effect { job: ListedJob, once_verified: List<Shortfall> }
+// A job's shortfalls of one policy's type, and what they would be if that policy were verified.
+pub data Effect { key job_id: Text, job_name: Text, now: Need, once_verified: Need }
 
 export query touched_by(user: User, db: State, policy_id: Text) -> List<Effect> {
   claim succeeds == (db.policies.row(policy_id) is some(row) and truth.may_see(db, user, row.owner))
   claim if succeeds {
     every effect in result {
-      truth.is_true_job(db, effect.job)
-        and db.policies.row(policy_id)?.owner == effect.job.company.id
-        and truth.are_shortfalls_of(db, effect.job.id, effect.once_verified, policy_id)
+      db.policy(policy_id) is some(saved)
+        and db.policies.row(policy_id)?.owner == db.jobs.row(effect.job_id)?.owner
+        and truth.type_of(db, saved.terms) == effect.now.coverage_type
+        and effect.once_verified.coverage_type == effect.now.coverage_type
+        and truth.is_true_need(db, effect.job_id, effect.now, none)
+        and truth.is_true_need(db, effect.job_id, effect.once_verified, policy_id)
     }
   }
 
@@ -86,11 +97,14 @@ export query touched_by(user: User, db: State, policy_id: Text) -> List<Effect> 
   prove truth.is_portfolio_of(db, company_id, portfolio, none)
   prove truth.is_portfolio_of(db, company_id, imagined, policy_id)
 
+  coverage_type = policies.type_in(portfolio, policy.terms)
   access.jobs_of(db, user, company_id)
     .filter(filed => filed.row.period.overlaps(policy.terms.period))
-    .map(filed => Effect {
-      job: describe(db, filed, portfolio),
-      once_verified: shortfalls_of(filed.row, imagined),
+    .filter_map(filed => Effect {
+      job_id: filed.id,
+      job_name: filed.row.name,
+      now: try need_of(filed.row, coverage_type, portfolio),
+      once_verified: try need_of(filed.row, coverage_type, imagined),
     })
 }
 
@@ -153,12 +167,17 @@ fn describe(db: State, filed: Filed<Job>, portfolio: Portfolio) -> ListedJob {
     id: filed.id,
     details: details_of(filed),
     company: companies.ref_to(db, filed.company_id),
-    shortfalls: shortfalls_of(filed.row, portfolio),
+    needs: CoverageType.all.filter_map(it => need_of(filed.row, it, portfolio)),
   }
 }
 
-fn shortfalls_of(job: Job, portfolio: Portfolio) -> List<Shortfall> {
-  claim shortfalls.are_right(result, job.period.days(), :general, job.required.dollars, portfolio)
+fn need_of(job: Job, coverage_type: CoverageType, portfolio: Portfolio) -> Need? {
+  claim (result is not none) == job.required.has(coverage_type)
+  claim if result is some(need) {
+    need.coverage_type == coverage_type and truth.is_need_of(job, need, portfolio)
+  }
 
-  shortfalls.find(job.period.days(), :general, job.required.dollars, portfolio)
+  amount = try job.required.amount_of(coverage_type)
+  found = shortfalls.find(job.period.days(), coverage_type, amount.dollars, portfolio)
+  Need { coverage_type, amount, shortfalls: found }
 }

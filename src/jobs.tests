@@ -15,7 +15,7 @@ pub fn job_for(company_id: Str, name: Str, dates: Str, dollars: Int) -> JobDetai
     site: "",
     company_id,
     period: fixtures.period(dates),
-    required: Amount { dollars },
+    required: Requirements { general: Amount { dollars } },
   }
 }
 
@@ -27,7 +27,7 @@ pub fn add_job(office: TestClient, company_id: Str, name: Str, dates: Str, dolla
 pub fn stretches_of(client: TestClient, id: Str) -> List<(Int, Int)> {
   job = client.send(Server.jobs.one(id)).job
   expect client.send(Server.jobs.list()).has(job)
-  job.shortfalls.map(gap => (gap.days.count(), gap.missing))
+  job.needs.flat_map(need => need.shortfalls).map(gap => (gap.days.count(), gap.missing))
 }
 
 test "a job's shortfalls follow each change to its own subcontractor's policies" {
@@ -110,10 +110,10 @@ test "the office adds a job, has its mistakes explained, and then edits and dele
     tab.type("Job name", "Roof")
     tab.type("First day", "2027-04-10")
     tab.type("Last day", "2027-04-09")
-    tab.type("Required coverage", "2,000,00")
+    tab.type("General liability", "2,000,00")
     tab.click("Add")
     expect tab.has_text(css("dialog"), "whole dollars, such as $1,000,000")
-    tab.type("Required coverage", "2,000,000")
+    tab.type("General liability", "2,000,000")
     tab.click("Add")
     expect tab.has_text(css("dialog"), "The last day can't be before the first.")
     tab.type("Last day", "2027-04-19")
@@ -126,7 +126,8 @@ test "the office adds a job, has its mistakes explained, and then edits and dele
     tab.click("Edit")
     tab.type("Last day", "2027-04-10")
     tab.click("Save")
-    expect tab.texts(css(".stats dd")) == ["$2,000,000", "1", "1", "$2,000,000"]
+    expect tab.texts(css(".stats dd"))
+      == ["General liability $2,000,000", "1", "1", "$2,000,000", "General liability"]
     tab.click("Delete")
     tab.click("Delete the job")
     expect tab.is_visible("No jobs are under way or coming up.")
@@ -142,7 +143,8 @@ test "a job's screen lists each stretch, with the amount that's missing" with te
     _ = add_verified(office, acme, terms_of("GL-2", "2027-03-11 2027-03-30", 2_500))
     _ = add_verified(office, acme, terms_of("GL-3", all_year, 500))
     tab = ann.open_tab("/jobs/{id}")
-    expect tab.texts(css(".stats dd")) == ["$3,000", "40", "20", "$2,500"]
+    expect tab.texts(css(".stats dd"))
+      == ["General liability $3,000", "40", "20", "$2,500", "General liability"]
     expect rows_in(tab, ".gap-table", 5) == [
       "Feb 20, 2027 | Feb 21, 2027 | 2 | $2,500 | Was short",
       "Feb 22, 2027 | Mar 10, 2027 | 17 | $1,500 | Short today",
@@ -166,11 +168,11 @@ test "the list has the most urgent jobs first, and moves on at midnight" with te
     tab = office.open_tab("/")
     expect tab.texts(css(".stats dd")) == ["1", "2", "1", "1"]
     expect rows_in(tab, ".job-table", 5) == [
-      "Meter | Bolt | $100 | Mar 1, 2027 | Short today 1 day short",
-      "Panel | Bolt | $100 | Apr 1, 2027 – Apr 5, 2027 | Gap ahead 5 days short",
-      "Barn | Acme | $100 | Mar 1, 2027 – Jul 2, 2027 | Gap ahead 2 days short",
-      "Shed | Acme | $100 | Jan 29, 2027 – Mar 5, 2027 | Was short 3 days short",
-      "Porch | Acme | $100 | Mar 1, 2027 – Jun 30, 2027 | Fully covered",
+      "Meter | Bolt | General liability $100 | Mar 1, 2027 | Short today 1 day short",
+      "Panel | Bolt | General liability $100 | Apr 1, 2027 – Apr 5, 2027 | Gap ahead 5 days short",
+      "Barn | Acme | General liability $100 | Mar 1, 2027 – Jul 2, 2027 | Gap ahead 2 days short",
+      "Shed | Acme | General liability $100 | Jan 29, 2027 – Mar 5, 2027 | Was short 3 days short",
+      "Porch | Acme | General liability $100 | Mar 1, 2027 – Jun 30, 2027 | Fully covered",
     ]
     expect bo.open_tab("/").texts(css(".row-link")) == ["Meter", "Panel"]
 

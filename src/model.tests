@@ -1,6 +1,7 @@
 // A plain version of the server, written from SPEC.md and NOTES.md. It shares the server's types,
 // and none of its logic. drawn.tests compares the two.
 import time { Date }
+import ../share/coverage_type { CoverageType }
 import ../share/period { Period }
 import ../share/terms { Reason, Review, Terms }
 import ./jobs { JobDetails }
@@ -67,11 +68,20 @@ fn Model.apply(edit self, person: Person, request: Request, new_id: Str) {
     :update(id, was, now) => {
       policy = @find(person, id)
       if policy.terms != was { fail Refusal.stale }
+      (was_type, now_type) = (@type_of(was), @type_of(now))
       if now != was {
-        @save(id, ModelPolicy { ..policy, terms: now }, person, :edited(was, now))
+        change: PolicyChange = if was_type == now_type {
+          :edited(was, now)
+        } else {
+          :retyped(was, now, was_type, now_type)
+        }
+
+        @save(id, ModelPolicy { ..policy, terms: now }, person, change)
       }
 
-      if plain(now.insurer) != plain(was.insurer) or plain(now.number) != plain(was.number) {
+      if plain(now.insurer) != plain(was.insurer)
+          or plain(now.number) != plain(was.number)
+          or now_type != was_type {
         for other_id, other in copy @policies {
           if other.terms.kind == :umbrella(id) {
             @save(other_id, other, person, :underlying_renamed(was, now))
@@ -133,6 +143,16 @@ fn Model.check_job(self, id: Str, seen: JobDetails) {
   if saved != seen { fail Refusal.stale }
 }
 
+pub fn Model.type_of(self, terms: Terms) -> CoverageType {
+  match terms.kind {
+    :ordinary(own) => own
+    :umbrella(id) => match @policies.get(id)?.terms.kind {
+      some(:ordinary(its)) => its
+      else => fail Refusal.loose_umbrella
+    }
+  }
+}
+
 fn Model.has_loose_umbrella(self) -> Bool {
   @policies.any((_, policy) => {
     :umbrella(id) = policy.terms.kind else return false
@@ -181,15 +201,25 @@ pub fn Model.days_counted(
   own_days.filter(day => is_verified(underlying) and days_in(underlying.terms.period).has(day))
 }
 
-// Each day that falls short, and by how much.
+pub fn required_by(job: JobDetails) -> Map<CoverageType, Int> {
+  var required = Map<CoverageType, Int>()
+  if job.required.general is some(amount) { required[:general] = amount.dollars }
+  if job.required.auto is some(amount) { required[:auto] = amount.dollars }
+  if job.required.workers is some(amount) { required[:workers] = amount.dollars }
+  if job.required.professional is some(amount) { required[:professional] = amount.dollars }
+  required
+}
+
+// Each day that falls short of a type that the job requires, and by how much.
 pub fn Model.short_days(
   self,
   job: JobDetails,
+  wanted: CoverageType,
   is_verified: fn(ModelPolicy) -> Bool,
 ) -> List<(Date, Int)> {
-  var missing = Map.of(days_in(job.period), day => (day, Int(job.required.dollars)))
+  var missing = Map.of(days_in(job.period), day => (day, required_by(job)[wanted]))
   for _, policy in @policies {
-    if job.company_id != policy.company_id { continue }
+    if job.company_id != policy.company_id or @type_of(policy.terms) != wanted { continue }
     for day in @days_counted(policy, is_verified) {
       if edit missing.get(day) is some(dollars) { dollars -= policy.terms.limit.dollars }
     }
@@ -198,7 +228,9 @@ pub fn Model.short_days(
   missing.map((day, dollars) => (day, dollars)).filter(((_, dollars)) => dollars > 0)
 }
 
-pub fn share_a_day(job: JobDetails, policy: ModelPolicy) -> Bool {
+// Whether each is on the other's screen.
+pub fn Model.are_linked(self, job: JobDetails, policy: ModelPolicy) -> Bool {
   job.company_id == policy.company_id
+    and required_by(job).has(@type_of(policy.terms))
     and days_in(job.period).any(day => days_in(policy.terms.period).has(day))
 }

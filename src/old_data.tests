@@ -3,16 +3,17 @@ import test_tabs { css }
 import server/private_rows { Private }
 import server/rules
 import server/saved_state
-import server/scenarios { run_command, start }
+import server/scenarios { kill, run_command, start }
 import server/store
 import ../share/amount { Amount }
 import ../share/terms { KindV1, Review, TermsV1 }
 import ./account { signed_in }
+import ./coverage_types { short_of }
 import ./fixtures { all_year, period, terms_of }
 import ./jobs { stretches_of }
 import ./main { scene_settings }
-import ./policy_changes { edit_as, review_of }
-import ./records { Company, Job, Name }
+import ./policy_changes { edit_as, review_of, verify_now }
+import ./records { Company, JobV1, Name }
 import ./policies
 
 // The rows as they were before there were types of coverage.
@@ -30,7 +31,7 @@ type Unchecked {
   names: store.Table<Text, Name> = store.Table(),
   companies: store.Table<Text, Company> = store.Table(),
   employers: store.Table<Text, Text> = store.Table(),
-  jobs: store.Table<Text, Private<Job>> = store.Table(),
+  jobs: store.Table<Text, Private<JobV1>> = store.Table(),
   policies: store.Table<Text, Private<OldPolicy>> = store.Table(),
   history: store.Table<(Text, Int), Private<OldEvent>> = store.Table(),
 }
@@ -45,7 +46,7 @@ fn Unchecked.add_roof_job(edit self, dollars: Int) {
   @names.put("olga", "Olga")
   @companies.put("acme", Company { name: "Acme", trade: "Roofing" })
   required = Amount { dollars }
-  @jobs.put("roof", Private("acme", Job {
+  @jobs.put("roof", Private("acme", JobV1 {
     name: "Roof",
     site: "",
     period: period(all_year),
@@ -136,7 +137,7 @@ test "what was saved with no type is general liability, and is otherwise as it w
       expect page.policy.revision == revision and page.history.size == revision
     }
 
-    expect stretches_of(office, "roof") == [(365, 500_000)]
+    expect short_of(office, "roof") == [(:general, 365, 500_000)]
     tab = office.open_tab("/policies/au")
     expect tab.texts(css(".history p"))
       == ["Olga verified it", "Olga edited it", "Limit: $400,000 → $500,000", "Olga submitted it"]
@@ -146,5 +147,11 @@ test "what was saved with no type is general liability, and is otherwise as it w
     tab.click("Save")
     edit_as(office, "gl", terms_of("GL-1", all_year, 1_000_000))
     expect review_of(office, "gl") is :verified and review_of(office, "um") is :verified
+
+    edit_as(office, "au", terms_of("AU-1", all_year, 500_000, :ordinary(:auto)))
+    verify_now(office, "au")
+    kill()
+    start([])
+    expect short_of(office, "roof") == [(:general, 365, 1_000_000)]
   })
 }

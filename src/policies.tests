@@ -193,15 +193,15 @@ test "a policy's screen says what verifying it, and nothing else, would do" with
     _ = submit_as(ann, acme, terms_of("GL-2", all_year, 900))
     tab = office.open_tab("/policies/{submit_as(ann, acme, terms_of("GL-1", all_year, 100))}")
     expect tab.texts(css(".effects li")) == [
-      "Porch Now: 10 days short, by up to $100 Once verified: fully covered",
-      "Barn Now: 2 days short, by up to $250 Once verified: 2 days short, by up to $250",
-      "Deck Now: 1 day short, by up to $250 Once verified: 1 day short, by up to $150",
+      "Porch Now: General liability is 10 days short, by up to $100 Once verified: General liability is fully covered",
+      "Barn Now: General liability is 2 days short, by up to $250 Once verified: General liability is 2 days short, by up to $250",
+      "Deck Now: General liability is 1 day short, by up to $250 Once verified: General liability is 1 day short, by up to $150",
     ]
     tab.click("Verify")
     expect tab.texts(css(".effects li")) == [
-      "Porch Now: fully covered",
-      "Barn Now: 2 days short, by up to $250",
-      "Deck Now: 1 day short, by up to $150",
+      "Porch Now: General liability is fully covered",
+      "Barn Now: General liability is 2 days short, by up to $250",
+      "Deck Now: General liability is 1 day short, by up to $150",
     ]
   })
 }

@@ -6,6 +6,7 @@ import server/store
 import ../share/amount { Amount }
 import ../share/coverage_type { CoverageType }
 import ../share/period { Period }
+import ../share/requirements { Requirements }
 import ../share/terms { Reason, Review, Terms }
 
 pub type Name = Text
@@ -26,7 +27,21 @@ pub CompanyIndexes is store.Indexes<Text, Company> {
 
 pub type Site = Text where it.char_count() <= 200, "Keep the site to 200 characters."
 
-pub data Job { name: Name, site: Site, period: Period, required: Amount }
+pub data Job { name: Name, site: Site, period: Period, required: Requirements }
+
+pub Job is store.Row {
+  version = 2
+
+  fn upgrade(take old: JobV1) -> Job {
+    required = Requirements { general: old.required }
+    Job { name: old.name, site: old.site, period: old.period, required }
+  }
+}
+
+// As it was saved before there were types of coverage.
+pub data JobV1 { name: Name, site: Site, period: Period, required: Amount }
+
+pub JobV1 is store.Row
 
 pub data JobIndexes { company: store.Index<Text> }
 

@@ -2,6 +2,7 @@
 // a rule were weakened or removed. Each names the rule, so that it can't pass by breaking another.
 import ../share/amount { Amount }
 import ../share/coverage_type { CoverageType }
+import ../share/requirements { Requirements }
 import ../share/terms { Kind, Review, Terms }
 import ./change { inside }
 import ./fixtures
@@ -32,7 +33,7 @@ fn Draft.put_job(edit self, id: Str, dollars: Int, owner: Str = "acme") {
     name: "Roof",
     site: "",
     period,
-    required: Amount { dollars },
+    required: Requirements { general: Amount { dollars } },
   }))
 }
 

@@ -42,7 +42,7 @@ test "the timeline draws each shortfall and each policy on its own days" with te
     expect tab.bounding_boxes(css(".gap")).map(box => percent(box.height, height)) == [75, 100]
     expect tab.attribute(css(".gap:first-child"), "data-amount") == "−$300"
     expect tab.attribute(css(".gap:first-child"), "data-tip")
-      == "Mar 13, 2027 – Apr 21, 2027: $300 missing"
+      == "Mar 13, 2027 – Apr 21, 2027: $300 of General liability missing"
     expect tab.texts(css(".lane.policy")) == [
       "GL-1 · $100 Granite",
       "GL-2 · $100 Granite",

@@ -6,11 +6,11 @@ import ../share/terms { Terms }
 import ./access { Filed }
 import ./change { inside }
 import ./coverage { Portfolio }
-import ./jobs { ListedJob }
+import ./jobs { ListedJob, Need }
 import ./policies { ListedPolicy }
 import ./records { Job, Policy }
 import ./roles { Role }
-import ./shortfalls { Shortfall }
+import ./shortfalls
 import ./state { State }
 
 pub spec fn may_see(db: State, user: User, company_id: Str) -> Bool {
@@ -81,27 +81,30 @@ pub spec fn is_saved_job(db: State, filed: Filed<Job>) -> Bool {
     and identical(inside(row), filed.row)
 }
 
-// It's a saved job, with the shortfalls that its own dates, amount and subcontractor give.
+// It's a saved job, and has each type that it requires once, in order, with its true shortfalls.
 pub spec fn is_true_job(db: State, listed: ListedJob) -> Bool {
   row = db.jobs.row(listed.id) else return false
   job = inside(row)
   listed.company.id == row.owner
     and (listed.details.period, listed.details.required) == (job.period, job.required)
-    and are_shortfalls_of(db, listed.id, listed.shortfalls, none)
+    and listed.needs.map(need => need.coverage_type)
+      == CoverageType.all.filter(it => job.required.has(it))
+    and every need in listed.needs { is_true_need(db, listed.id, need, none) }
 }
 
-pub spec fn are_shortfalls_of(
-  db: State,
-  job_id: Str,
-  gaps: [Shortfall],
-  also_verified: Text?,
-) -> Bool {
+// It has the shortfalls that the saved job's own dates, amount and subcontractor give.
+pub spec fn is_true_need(db: State, job_id: Str, need: Need, also_verified: Text?) -> Bool {
   row = db.jobs.row(job_id) else return false
-  job = inside(row)
   any portfolio: Portfolio {
     is_portfolio_of(db, row.owner, portfolio, also_verified)
-      and shortfalls.are_right(gaps, job.period.days(), :general, job.required.dollars, portfolio)
+      and is_need_of(inside(row), need, portfolio)
   }
+}
+
+pub spec fn is_need_of(job: Job, need: Need, portfolio: Portfolio) -> Bool {
+  Need { coverage_type, amount, shortfalls: gaps } = need
+  job.required.amount_of(coverage_type) == amount
+    and shortfalls.are_right(gaps, job.period.days(), coverage_type, amount.dollars, portfolio)
 }
 
 pub spec fn has_each_job_of(db: State, company_id: Str, listed: [ListedJob]) -> Bool {

@@ -116,7 +116,7 @@ def add_job(office, company):
     first = START + timedelta(random.randrange(YEARS * 365))
     last = first + timedelta(random.randrange(400))
     required = random.choice([1_000_000, 2_000_000, 3_000_000])
-    details = dict(name="Job", site="", company_id=company, period=period(first, last), required=str(required))
+    details = dict(name="Job", site="", company_id=company, period=period(first, last), required={"general": str(required)})
     return office.call("jobs/add", details=details), details
 
 
@@ -159,7 +159,7 @@ def change_jobs(office, jobs, companies):
 
 def shortfalls_of(details, counted):
     def missing_on(day):
-        return max(0, int(details["required"]) - sum(limit for limit, days in counted if day in days))
+        return max(0, int(details["required"]["general"]) - sum(limit for limit, days in counted if day in days))
 
     runs = ((missing, list(run)) for missing, run in itertools.groupby(days_of(details), missing_on))
     return [{"days": {"first": run[0], "last": run[-1]}, "missing": missing} for missing, run in runs if missing]
@@ -178,7 +178,7 @@ def check(office, jobs, policies):
     for job in listed:
         details = jobs[job["id"]]
         expected = shortfalls_of(details, counted[details["company_id"]])
-        assert job["shortfalls"] == expected, (job, expected)
+        assert job["needs"][0]["shortfalls"] == expected, (job, expected)
 
 
 @contextlib.contextmanager

@@ -7,7 +7,7 @@ import ../../src/companies { ListedCompany }
 import ../../src/jobs { ListedJob }
 import ./company_forms { NewCompanyDialog }
 import ./layout { Shell }
-import ./standing { is_finished, next_short_day }
+import ./standing { gaps_of, is_finished, next_short_day }
 import ./today
 
 data CompanyRow { id: Text, name: Text, trade: Text, open_jobs: Int, short_jobs: Int }
@@ -23,7 +23,7 @@ fn rows_of(listed: [ListedCompany], all_jobs: [ListedJob], day: DayNumber) -> Li
       name: company.name,
       trade: company.trade,
       open_jobs: theirs.size,
-      short_jobs: theirs.count(job => next_short_day(job.shortfalls, day) is not none),
+      short_jobs: theirs.count(job => next_short_day(gaps_of(job), day) is not none),
     }
   })
 }

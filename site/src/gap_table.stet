@@ -23,8 +23,8 @@ pub data GapRow {
 pub GapRow is fields.Fields
 
 pub fn rows_of(job: ListedJob, day: DayNumber) -> List<GapRow> {
-  job.shortfalls.map(gap => GapRow {
-    id: "{job.id} {gap.days.first}",
+  job.needs.flat_map(need => need.shortfalls.map(gap => GapRow {
+    id: "{job.id} {need.coverage_type.name} {gap.days.first}",
     job_id: job.id,
     job: job.details.name,
     company: job.company.name,
@@ -33,7 +33,7 @@ pub fn rows_of(job: ListedJob, day: DayNumber) -> List<GapRow> {
     days: gap.days.count(),
     missing: gap.missing,
     standing: standing_of([gap], day),
-  })
+  }))
 }
 
 pub fn stretch_columns() -> List<Column> {

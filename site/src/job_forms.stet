@@ -2,9 +2,11 @@
 import editing { Draft }
 import router
 import widgets/dialog { Dialog }
+import ../../share/amount { Amount }
+import ../../share/coverage_type { CoverageType }
 import ../../src/jobs { JobDetails, ListedJob }
 import ./company_forms { CompanyPicker }
-import ./form_parts { AmountField, Field, FormButtons, PeriodFields }
+import ./form_parts { Field, FormButtons, PeriodFields }
 import ../../src/companies { CompanyRef }
 
 pub view NewJobDialog(company: CompanyRef? = none, on.close) {
@@ -50,5 +52,23 @@ view JobFields(edit job: Draft<JobDetails>, company: CompanyRef?) {
   <Field label="Site" value={edit @job.site} placeholder="Address or project, if you like"/>
   <CompanyPicker label="Done by" company_id={edit @job.company_id} saved={company}/>
   <PeriodFields period={edit @job.period}/>
-  <AmountField label="Required coverage" amount={edit @job.required}/>
+  <fieldset class="requirements" form-part={edit @job.required}>
+    <legend>"Required coverage"</legend>
+    <small class="muted">"In whole dollars. Leave a type blank if it isn't required."</small>
+    <div class="side-by-side">
+      <RequiredField coverage_type={:general} amount={edit @job.required.general}/>
+      <RequiredField coverage_type={:auto} amount={edit @job.required.auto}/>
+      <RequiredField coverage_type={:workers} amount={edit @job.required.workers}/>
+      <RequiredField coverage_type={:professional} amount={edit @job.required.professional}/>
+    </div>
+  </fieldset>
+}
+
+view RequiredField(coverage_type: CoverageType, edit amount: Draft<Amount?>) {
+  <Field
+    label={coverage_type.label}
+    value={edit @amount}
+    inputmode="numeric"
+    placeholder="Not required"
+  />
 }

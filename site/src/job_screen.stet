@@ -10,7 +10,8 @@ import ./gap_table { GapTable }
 import ./job_forms { EditJobDialog }
 import ./layout { Shell }
 import ./policy_forms { SubmitButton }
-import ./standing { StandingBadge, days_short, standing_of }
+import ./required_amounts { RequiredAmounts }
+import ./standing { StandingBadge, days_short, gaps_of, most_missing, standing_of }
 import ./timeline { Timeline }
 import ./today
 import ./wording { dollars }
@@ -24,7 +25,7 @@ view JobScreen(id: Text) at "/jobs/{id}" in Shell {
   <header>
     <hgroup>
       <h1>
-        "{@job.details.name} "<StandingBadge standing={standing_of(@job.shortfalls, today.day)}/>
+        "{@job.details.name} "<StandingBadge standing={standing_of(gaps_of(@job), today.day)}/>
       </h1>
       <p>
         <CompanyLink company={@job.company} is_office={@me.is_office}/>
@@ -41,7 +42,7 @@ view JobScreen(id: Text) at "/jobs/{id}" in Shell {
   </section>
   <section>
     <h2>"Days that fall short"</h2>
-    if @job.shortfalls.is_empty() {
+    if gaps_of(@job).is_empty() {
       <p class="alert success">"None. Verified policies cover every day of this job."</p>
     } else {
       <GapTable job={@job}/>
@@ -50,16 +51,23 @@ view JobScreen(id: Text) at "/jobs/{id}" in Shell {
 }
 
 view Figures(job: ListedJob) {
-  live worst = job.shortfalls.map(gap => gap.missing).max() else 0
+  live worst = most_missing(job)
 
   <dl class="stats">
-    <div><dt>"Required"</dt><dd>"{job.details.required}"</dd></div>
+    <div><dt>"Required"</dt><dd class="required"><RequiredAmounts job={job}/></dd></div>
     <div><dt>"Days on the job"</dt><dd>{job.details.period.days().count().with_commas()}</dd></div>
     <div>
       <dt>"Days short"</dt>
-      <dd class.danger={@worst > 0}>{days_short(job.shortfalls).with_commas()}</dd>
+      <dd class.danger={@worst is not none}>{days_short(gaps_of(job)).with_commas()}</dd>
     </div>
-    <div><dt>"Most missing"</dt><dd class.danger={@worst > 0}>{dollars(@worst)}</dd></div>
+    <div class="most-missing">
+      <dt>"Most missing"</dt>
+      if @worst is some((missing, coverage_type)) {
+        <dd class="danger">{dollars(missing)}</dd><dd>{coverage_type.label}</dd>
+      } else {
+        <dd>{dollars(0)}</dd>
+      }
+    </div>
   </dl>
 }
 

@@ -3,8 +3,9 @@ import fields
 import time { Date, DayNumber }
 import extra/data_table { DataTable, column }
 import ../../src/jobs { ListedJob }
-import ./standing { Standing, StandingBadge, days_short, next_short_day, standing_of }
-import ./timeline { CoverageBar }
+import ./required_amounts { RequiredAmounts }
+import ./standing { Standing, StandingBadge, days_short, gaps_of, next_short_day, standing_of }
+import ./timeline { SmallTimeline }
 import ./today
 import ./wording
 
@@ -15,7 +16,8 @@ data JobRow {
   site: Text,
   company: Text,
   first_day: Date,
-  required: Int,
+  largest_amount: Int,
+  required: Text,
   standing: Standing,
 }
 
@@ -24,8 +26,8 @@ JobRow is fields.Fields
 fn rows_by_urgency(jobs: [ListedJob], day: DayNumber) -> List<JobRow> {
   sorted = jobs.sorted_by(job => {
     (
-      Int(standing_of(job.shortfalls, day)),
-      next_short_day(job.shortfalls, day) else job.details.period.days().first,
+      Int(standing_of(gaps_of(job), day)),
+      next_short_day(gaps_of(job), day) else job.details.period.days().first,
     )
   })
 
@@ -35,8 +37,10 @@ fn rows_by_urgency(jobs: [ListedJob], day: DayNumber) -> List<JobRow> {
     site: job.details.site,
     company: job.company.name,
     first_day: job.details.period.first_day,
-    required: job.details.required.dollars,
-    standing: standing_of(job.shortfalls, day),
+    largest_amount: job.needs.map(need => need.amount.dollars).max()
+      else panic("a job needs a type"),
+    required: job.needs.map(need => "{need.coverage_type.label} {need.amount.dollars}").join(" "),
+    standing: standing_of(gaps_of(job), day),
   })
 }
 
@@ -45,7 +49,7 @@ pub view JobTable(jobs: List<ListedJob>, shows_company: Bool, empty: Str) {
   live columns = [
     column("name", "Job", cell_class: "wrap", also_shows: ["site"]),
     column("company", "Subcontractor", filter: true, cell_class: "wrap"),
-    column("required", "Required"),
+    column("largest_amount", "Required", also_shows: ["required"]),
     column("first_day", "Timeline"),
     column("standing", "Status", cell_class: "card-top", searchable: false),
   ].filter(it => shows_company or it.field != "company")
@@ -58,15 +62,15 @@ pub view JobTable(jobs: List<ListedJob>, shows_company: Bool, empty: Str) {
         "name" => <div class="two-lines">
           <a class="row-link" href="/jobs/{row.id}">{row.name}</a><small>{row.site}</small>
         </div>
-        "required" => "{wording.dollars(row.required)}"
+        "largest_amount" => <RequiredAmounts job={job}/>
         "first_day" => <div class="two-lines">
-          <CoverageBar job={job}/><small>{wording.date_range(job.details.period.days())}</small>
+          <SmallTimeline job={job}/><small>{wording.date_range(job.details.period.days())}</small>
         </div>
         "standing" => {
           <div class="two-lines">
             <StandingBadge standing={row.standing}/>
-            if not job.shortfalls.is_empty() {
-              <small>"{wording.day_count(days_short(job.shortfalls))} short"</small>
+            if not gaps_of(job).is_empty() {
+              <small>"{wording.day_count(days_short(gaps_of(job)))} short"</small>
             }
           </div>
         }

@@ -7,7 +7,7 @@ import ../../src/policies { ListedPolicy }
 import ./job_forms { NewJobDialog }
 import ./job_table { JobTable }
 import ./layout { Shell }
-import ./standing { Standing, is_finished, standing_of }
+import ./standing { Standing, gaps_of, is_finished, standing_of }
 import ./today
 
 table Shelf | label: Str             | empty: Str {
@@ -44,7 +44,7 @@ view JobsScreen(edit show: Shelf = :current) at "/" in Shell {
 
   for policy in @entered_twice { <DuplicateWarning policy={policy}/> }
   <NextStep me={@me} has_jobs={not @all.is_empty()}/>
-  <Totals standings={@current.map(job => standing_of(job.shortfalls, today.day))}/>
+  <Totals standings={@current.map(job => standing_of(gaps_of(job), today.day))}/>
   <Tabs
     id="jobs"
     aria-label="Which jobs"

@@ -36,7 +36,8 @@ fn details(change: PolicyChange) -> List<Text> {
   match change {
     :submitted | :verified => []
     :edited(was, now) => differences(was, now)
-    :retyped(was, now, was_type, now_type) => [type_change(was_type, now_type)] + differences(was, now)
+    :retyped(was, now, was_type, now_type) =>
+      [type_change(was_type, now_type)] + differences(was, now)
     :attached(file_name) => [file_name]
     :sent_back(reason) => ["“{reason}”"]
     :underlying_renamed(was, now) => underlying_differences(was, now)

@@ -47,7 +47,11 @@ view PolicyScreen(id: Text) at "/policies/{id}" in Shell {
   </div>
   <div class="columns">
     <Certificate policy={@policy} file_name={@page.certificate_name}/>
-    <Effects effects={@effects} is_verified={@policy.review is :verified}/>
+    <Effects
+      effects={@effects}
+      coverage_type={@policy.coverage_type}
+      is_verified={@policy.review is :verified}
+    />
     <History entries={@page.history}/>
   </div>
 }

@@ -1,19 +1,24 @@
-.timeline { display: grid; gap: 0.625rem; margin: 0 }
+.timeline { display: grid; gap: 1.25rem; margin: 0 }
+.band { display: grid; gap: 0.625rem }
+.band + .band { padding-top: 1.25rem; border-top: 1px solid var(--border) }
+.no-policy { margin: 0; font-size: 0.875rem }
 .lane { display: grid; grid-template-columns: 15rem minmax(0, 1fr); gap: 0.25rem 1rem; align-items: center }
 .lane a { color: inherit; font-weight: 500; text-decoration: none; overflow-wrap: anywhere }
 .lane a:hover { text-decoration: underline }
 .lane a :global(svg) { display: inline; margin-inline-end: 0.375rem; color: var(--primary-text); vertical-align: -0.15em }
 .track { position: relative; grid-column: -2; height: 1.5rem; direction: ltr }
 
-.axis { margin-bottom: -0.625rem }
 .tick { position: absolute; inset-block: 0; padding-left: 0.3rem; border-left: 1px solid var(--input); color: var(--muted-foreground); font-size: 0.75rem; white-space: nowrap }
 
-.total { margin-bottom: 1.25rem }
-.total .track, .total .coverage { height: 8rem }
+.total { margin-bottom: 1rem; row-gap: 0 }
+.total .two-lines { grid-row: 2 }
+.total .track:not(.axis), .total .coverage { height: 5rem }
 .today { position: absolute; inset-block: 0 -0.25rem; border-left: 2px solid var(--foreground); translate: -1px; pointer-events: none }
 .today span { position: absolute; top: 100%; font-size: 0.75rem; font-weight: 600; white-space: nowrap; translate: -50% }
 
 .coverage { position: relative; width: 100%; min-width: 11rem; height: 1.125rem; direction: ltr }
+.strips { display: grid; gap: 2px; width: 100% }
+.strips .coverage:not(:only-child) { height: 0.625rem }
 
 /* One day in a long job, or one dollar in a million, still has to show. */
 .gap { position: absolute; top: 0; min-width: 3px; min-height: 4px; container-type: inline-size }
@@ -39,6 +44,6 @@ figcaption { justify-content: end; margin-top: 0.5rem; color: var(--muted-foregr
 
 @media (max-width: 64rem) {
   .lane { grid-template-columns: minmax(0, 1fr) }
-  .total .two-lines { display: none }
+  .total .two-lines { grid-row: 1; margin-bottom: 0.5rem }
   figcaption { justify-content: start }
 }

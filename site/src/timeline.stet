@@ -1,8 +1,8 @@
-// Draws a job's days from left to right: what's covered and what's missing, and under that each
-// policy that touches the job.
+// Draws a job's days from left to right, in a band for each required type: what's covered and
+// what's missing, and under that each policy of the type that touches the job.
 import icons { Icon }
 import ../../share/period { Days }
-import ../../src/jobs { ListedJob }
+import ../../src/jobs { ListedJob, Need }
 import ../../src/policies { ListedPolicy }
 import ./axis { position, width }
 import ./standing { days_short }
@@ -10,31 +10,13 @@ import ./today
 import ./wording { date_range, day_count, dollars }
 
 pub view Timeline(job: ListedJob, policies: List<ListedPolicy>) {
-  live whole = job.details.period.days()
-
   <figure class="timeline" aria-label="Timeline">
-    <div class="lane axis">
-      <div class="track">
-        for tick in axis.ticks(@whole) {
-          <span class="tick" style.left="{position(@whole, tick.day)}%">{tick.label}</span>
-        }
-      </div>
-    </div>
-    <div class="lane total">
-      <div class="two-lines">
-        <strong>"Coverage"</strong><small>"of {job.details.required} required"</small>
-      </div>
-      <div class="track">
-        <CoverageBar job={job}/>
-        if @whole.has(today.day) {
-          middle = position(@whole, today.day) + 50.0 / F64(@whole.count())
-          <div class="today" style.left="{middle}%"><span>"Today"</span></div>
-        }
-      </div>
-    </div>
-    for policy in in_lane_order(policies) { <PolicyLane policy={policy} whole={@whole}/> }
-    if policies.is_empty() {
-      <p class="empty">"No policy on file touches these dates."</p>
+    for need in job.needs {
+      <Band
+        need={need}
+        policies={policies.filter(policy => policy.coverage_type == need.coverage_type)}
+        whole={job.details.period.days()}
+      />
     }
     <figcaption class="row">
       <span><i class="swatch covered"></i>"Covered"</span>
@@ -45,22 +27,58 @@ pub view Timeline(job: ListedJob, policies: List<ListedPolicy>) {
   </figure>
 }
 
+// Each has its own axis, since on a phone the first one soon scrolls out of sight.
+view Band(need: Need, policies: List<ListedPolicy>, whole: Days) {
+  <div class="band" role="group" aria-label={need.coverage_type.label}>
+    <div class="lane total">
+      <div class="two-lines">
+        <strong>{need.coverage_type.label}</strong><small>"{need.amount} required"</small>
+      </div>
+      <div class="track axis">
+        for tick in axis.ticks(whole) {
+          <span class="tick" style.left="{position(whole, tick.day)}%">{tick.label}</span>
+        }
+      </div>
+      <div class="track">
+        <CoverageBar need={need} whole={whole}/>
+        if whole.has(today.day) {
+          middle = position(whole, today.day) + 50.0 / F64(whole.count())
+          <div class="today" style.left="{middle}%"><span>"Today"</span></div>
+        }
+      </div>
+    </div>
+    for policy in in_lane_order(policies) { <PolicyLane policy={policy} whole={whole}/> }
+    if policies.is_empty() {
+      <p class="muted no-policy">"No policy of this type touches these dates."</p>
+    }
+  </div>
+}
+
+// A strip for each type that the job requires.
+pub view SmallTimeline(job: ListedJob) {
+  <div class="strips">
+    for need in job.needs {
+      <CoverageBar need={need} whole={job.details.period.days()}/>
+    }
+  </div>
+}
+
 // Its height stands for the required amount, and each shortfall takes its share from the top.
-pub view CoverageBar(job: ListedJob) {
-  live whole = job.details.period.days()
+view CoverageBar(need: Need, whole: Days) {
+  live label = need.coverage_type.label
 
   <div
     class="coverage covered"
     role="img"
-    aria-label="Short on {days_short(job.shortfalls)} of {day_count(@whole.count())}"
+    aria-label="{@label} is short on {days_short(need.shortfalls)} of {day_count(whole.count())}"
   >
-    for gap in job.shortfalls key gap.days.first {
+    for gap in need.shortfalls key gap.days.first {
       <div
         class="gap hatched"
-        style.left="{position(@whole, gap.days.first)}%"
-        style.width="{width(@whole, gap.days)}%"
-        style.height="{100.0 * F64(gap.missing) / F64(job.details.required.dollars)}%"
-        data-tip="{date_range(gap.days)}: {dollars(gap.missing)} missing"
+        style.left="{position(whole, gap.days.first)}%"
+        style.width="{width(whole, gap.days)}%"
+        style.height="{100.0 * F64(gap.missing) / F64(need.amount.dollars)}%"
+        data-tip="{date_range(gap.days)}: {dollars(gap.missing)} of {@label} missing"
         data-amount="−{dollars(gap.missing)}"
       ></div>
     }
