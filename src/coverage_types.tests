@@ -292,3 +292,59 @@ test "an umbrella that's moved onto another type has both in its history, whatev
       == ["ann edited it", "Kind: umbrella → ordinary"]
   })
 }
+
+// ## Numbers
+
+test "a package and its umbrella are entered, verified and counted once for each type"
+    with test_tabs {
+  set_time_limit(2m)
+  play(() => {
+    Crew { office, ann, acme, .. } = Crew()
+    job = add_job_needing(office, acme, [3_000_000, 3_000_000])
+    general = add_verified(office, acme, ordinary("PKG-1", :general, 1_000_000))
+    auto = add_verified(office, acme, ordinary("PKG-1", :auto, 1_000_000))
+    _ = add_verified(office, acme, umbrella_over(general))
+    expect short_of(ann, job) == [(:auto, 365, 2_000_000)]
+
+    tab = office.open_tab("/policies/{submit_as(ann, acme, umbrella_over(auto))}")
+    expect tab.texts(css(".effects p")) == [
+      "Roof",
+      "Now: Auto liability is 365 days short, by up to $2,000,000",
+      "Once verified: Auto liability is fully covered",
+    ]
+    tab.click("Verify")
+    expect short_of(ann, job).is_empty() and ann.send(Server.policies.entered_twice()).is_empty()
+
+    for twin in [ordinary("pkg 1", :auto, 1), umbrella_over(general, "PKG-1")] {
+      expect submit_as(ann, acme, twin) fails e and e.message.contains("already on file")
+    }
+
+    _ = submit_as(ann, acme, ordinary("pkg 1", :workers, 1))
+    _ = submit_as(ann, acme, umbrella_over(general, "PKG-1 Umbrella"))
+  })
+}
+
+test "a change of type is refused whole if the policy or its umbrella would then clash" {
+  play(() => {
+    Crew { office, ann, acme, .. } = Crew()
+    general = add_verified(office, acme, ordinary("GL-1", :general, 100))
+    auto = add_verified(office, acme, ordinary("AU-1", :auto, 100))
+    package = add_verified(office, acme, ordinary("GL-1", :workers, 100))
+    [first, second] =
+      [copy general, copy auto].map(id => add_verified(office, acme, umbrella_over(id))) else never
+    ids = [copy general, copy auto, copy package, first, copy second]
+    pages = ids.map(id => ann.send(Server.policies.one(id)))
+    for (id, edited) in [
+      (copy auto, ordinary("AU-1", :general, 100)),
+      (copy second, umbrella_over(general)),
+      (package, ordinary("GL-1", :general, 100)),
+    ] {
+      expect edit_as(ann, id, edited) fails e and e.message.contains("already on file")
+      expect ids.map(it => ann.send(Server.policies.one(it))) == pages
+    }
+
+    office.send(Server.policy_changes.delete(seen_by(office, second)))
+    edit_as(ann, auto, ordinary("AU-1", :general, 100))
+    expect standing_of(ann, auto) is (:waiting, 3)
+  })
+}

@@ -1,11 +1,12 @@
-// Policies add up, so one that was entered twice would hide a shortfall.
+// Policies of one type add up, so one that was entered twice would hide a shortfall.
 import time { DayNumber }
+import ../share/coverage_type { CoverageType }
 import ../share/period { Days }
 import ../share/terms { Kind, Terms }
 import ./coverage { Insurance, Portfolio }
 import ./spelling
 
-pub const refusal = "That number is already on file for some of these days. Edit that policy instead, or if this is its renewal, start it the day after that one's last day."
+pub const refusal = "That number is already on file with this type for some of these days, or the number of an umbrella over this policy is. Edit the other entry instead, or if this is its renewal, start it the day after that one's last day."
 
 // One subcontractor's policies.
 pub type TermsById = Map<Text, Terms>
@@ -17,13 +18,21 @@ spec fn share_a_number(one: Terms, other: Terms) -> Bool {
   spelling.key_of(one.number) == spelling.key_of(other.number)
 }
 
-// Whether two entries with the same number would count on this day, if all were verified. So a
-// renewal may keep its number, and an umbrella may be entered over each of two policies that follow
-// one another.
+spec fn type_of(policies: TermsById, terms: Terms) -> CoverageType? {
+  match terms.kind {
+    :ordinary(own) => own
+    :umbrella(id) => if policies.get(id)?.kind is some(:ordinary(its)) { its } else { none }
+  }
+}
+
+// Whether two entries with the same number and type would count on this day, if all were verified.
+// So a renewal may keep its number, a package is entered once for each type, and an umbrella may be
+// entered over each of two policies that differ in type or follow one another.
 spec fn are_twins_on(policies: TermsById, id: Text, other_id: Text, day: DayNumber) -> Bool {
   (some(one), some(other)) = (policies.get(id), policies.get(other_id)) else return false
   id != other_id
     and share_a_number(one, other)
+    and type_of(policies, one) == type_of(policies, other)
     and applies_on(policies, one, day)
     and applies_on(policies, other, day)
 }
@@ -43,20 +52,22 @@ pub spec fn has_twin(policies: TermsById, id: Text) -> Bool {
   }
 }
 
-// A policy with no twin isn't in any day's coverage twice, whichever the office verifies.
+// A policy with no twin isn't in any day's coverage of any type twice, whichever the office
+// verifies.
 pub proof fn nothing_counts_twice(
   policies: TermsById,
   portfolio: Portfolio,
   id: Text,
   other_id: Text,
+  wanted: CoverageType,
   day: DayNumber,
 ) {
   require not has_twin(policies, id)
   require every key: Text { identical(portfolio.get(key)?.terms, policies.get(key)) }
   claim if portfolio.get(id) is some(one)
       and portfolio.get(other_id) is some(other)
-      and coverage.counts_on(portfolio, one, day)
-      and coverage.counts_on(portfolio, other, day) {
+      and coverage.share_on(portfolio, one, wanted, day) > 0
+      and coverage.share_on(portfolio, other, wanted, day) > 0 {
     id == other_id or not share_a_number(one.terms, other.terms)
   }
 
@@ -91,11 +102,12 @@ pub fn ids_with_twins(policies: TermsById) -> List<Text> {
 }
 
 // A policy that applies on some days.
-data Entry { id: Text, number_key: Text, days: Days }
+data Entry { id: Text, number_key: Text, coverage_type: CoverageType?, days: Days }
 
 spec fn Entry.is_true_to(self, policies: TermsById) -> Bool {
   terms = policies.get(@id) else return false
   @number_key == spelling.key_of(terms.number)
+    and @coverage_type == type_of(policies, terms)
     and every day: DayNumber { @days.has(day) == applies_on(policies, terms, day) }
 }
 
@@ -127,7 +139,13 @@ fn entries_of(policies: TermsById) -> List<Entry> {
     }
 
     days = coverage.counted_days(portfolio, policy) else continue
-    entries.push(Entry { id, number_key: spelling.key_of(policy.terms.number), days })
+    coverage_type = coverage.type_of(portfolio, policy.terms)
+    entries.push(Entry {
+      id,
+      number_key: spelling.key_of(policy.terms.number),
+      coverage_type,
+      days,
+    })
   }
 
   entries
@@ -144,6 +162,7 @@ fn as_if_verified(policies: TermsById) -> Portfolio {
 
 fn clash(one: Entry, other: Entry) -> Bool {
   one.days.shared_with(other.days) is not none
+    and one.coverage_type == other.coverage_type
     and one.number_key == other.number_key
     and one.id != other.id
 }

@@ -482,11 +482,17 @@ table Span   | dates: Str              | days: u8 {
 }
 
 type Numeral = one | two | three
-data Sketch { insurer: Numeral, number: Numeral, span: Span }
+data Sketch { insurer: Numeral, number: Numeral, span: Span, is_auto: Bool }
 
-// Bolt's policies 0 and 1 are ordinary, and 2 and 3 are the umbrellas over them.
+// Bolt's policies 0 and 1 are ordinary, and 2 and 3 are the umbrellas over them, whose own
+// `is_auto` is ignored.
 fn Draft.put_sketch(edit self, at: Int, sketch: Sketch, limit: Int, review: Review = :waiting) {
-  kind: Kind = if at < 2 { :ordinary(:general) } else { :umbrella("{at - 2}") }
+  kind: Kind = if at < 2 {
+    :ordinary(if sketch.is_auto { :auto } else { :general })
+  } else {
+    :umbrella("{at - 2}")
+  }
+
   @put_policy(
     "{at}",
     "bolt",
@@ -511,7 +517,10 @@ test "whatever is on file, an edit or a verification is refused just if it touch
   days = List.filled_by(4, i => sketches[i].span.days & sketches[i % 2].span.days)
   touches_duplicate = [at, at % 2 + 2].any(i => {
     [0, 1, 2, 3].any(
-      j => i != j and sketches[i].number == sketches[j].number and (days[i] & days[j]) != 0
+      j => i != j
+        and sketches[i].number == sketches[j].number
+        and sketches[i % 2].is_auto == sketches[j % 2].is_auto
+        and (days[i] & days[j]) != 0
     )
   })
 
