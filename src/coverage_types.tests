@@ -1,5 +1,6 @@
 // Each type of coverage is required and counted by itself.
-import test_tabs { css }
+import csv
+import test_tabs { BrowserTab, css }
 import server/scenarios { TestClient }
 import ../share/amount { Amount }
 import ../share/coverage_type { CoverageType }
@@ -346,5 +347,90 @@ test "a change of type is refused whole if the policy or its umbrella would then
     office.send(Server.policy_changes.delete(seen_by(office, second)))
     edit_as(ann, auto, ordinary("AU-1", :general, 100))
     expect standing_of(ann, auto) is (:waiting, 3)
+  })
+}
+
+// ## Screens
+
+// Returns the id of a job that's short of three types, two of them at once.
+pub fn add_patchy_job(office: TestClient, company_id: Str) -> Text {
+  for policy in [
+    ordinary("GL-1", :general, 5_000_000, "2027-01-01 2027-09-30"),
+    ordinary("AU-1", :auto, 1_000_000, "2027-01-01 2027-06-30"),
+    ordinary("AU-2", :auto, 750_000, "2027-07-01 2027-12-31"),
+    ordinary("WC-1", :workers, 500_000, "2027-02-01 2027-12-31"),
+  ] {
+    _ = add_verified(office, company_id, policy)
+  }
+
+  add_job_needing(office, company_id, [2_000_000, 1_000_000, 500_000])
+}
+
+test "a job's stretches are in order of date, and a day that's short twice counts once"
+    with test_tabs {
+  set_time_limit(2m)
+  play(() => {
+    Crew { office, acme, .. } = Crew()
+    tab = office.open_tab("/jobs/{add_patchy_job(office, acme)}")
+    expect rows_in(tab, ".gap-table", 6) == [
+      "Workers' compensation | Jan 1, 2027 | Jan 31, 2027 | 31 | $500,000 | Was short",
+      "Auto liability | Jul 1, 2027 | Dec 31, 2027 | 184 | $250,000 | Gap ahead",
+      "General liability | Oct 1, 2027 | Dec 31, 2027 | 92 | $2,000,000 | Gap ahead",
+    ]
+    expect tab.texts(css(".stats dd"))[1..] == ["365", "215", "$2,000,000", "General liability"]
+    tab.click("Edit")
+    tab.type("Auto liability", "")
+    tab.click("Save")
+    expect tab.texts(css(".stats dd"))[1..] == ["365", "123", "$2,000,000", "General liability"]
+  })
+}
+
+fn download(tab: BrowserTab) -> List<Text> {
+  tab.click("Download as CSV")
+  csv.rows((tab.downloads().last() else never).text(), ',').map(cells => cells.join("|"))
+}
+
+test "Gaps can be filtered by type, and its download follows the filter" with test_tabs {
+  set_time_limit(2m)
+  play(() => {
+    Crew { office, acme, .. } = Crew()
+    _ = add_patchy_job(office, acme)
+    tab = office.open_tab("/gaps?past=true")
+    (heading, auto) = (
+      "Job|Subcontractor|Type|From|Through|Days|Missing (USD)",
+      "Roof|Acme|Auto liability|2027-07-01|2027-12-31|184|250000",
+    )
+    expect download(tab) == [
+      heading,
+      "Roof|Acme|Workers' compensation|2027-01-01|2027-01-31|31|500000",
+      auto,
+      "Roof|Acme|General liability|2027-10-01|2027-12-31|92|2000000",
+    ]
+    tab.click(css("button:not(th *)", text: "Type"))
+    tab.click(css("label, [role=option], [role=menuitemcheckbox]", text: "Auto liability 1"))
+    tab.press("escape")
+    expect rows_in(tab, ".gap-table", 7).size == 1 and download(tab) == [heading, auto]
+  })
+}
+
+test "stretches that begin on one day are in the types' order, whatever their jobs" with test_tabs {
+  set_time_limit(2m)
+  play(() => {
+    Crew { office, acme, .. } = Crew()
+    _ = add_job_needing(office, acme, [0, 1, 0, 1], "Barn")
+    job = add_job_needing(office, acme, [1, 0, 1, 1])
+    tab = office.open_tab("/gaps")
+    expect download(tab)[1..].map(row => row.split('|').list()[..3].join("|")) == [
+      "Roof|Acme|General liability",
+      "Barn|Acme|Auto liability",
+      "Roof|Acme|Workers' compensation",
+      "Barn|Acme|Professional liability",
+      "Roof|Acme|Professional liability",
+    ]
+    tab.type(css("input[type=search]"), "compensation")
+    expect rows_in(tab, ".gap-table", 7).size == 1
+    tab.visit("/jobs/{job}")
+    expect rows_in(tab, ".gap-table", 6).map(row => Text(row.cut('|').0.trim()))
+      == ["General liability", "Workers' compensation", "Professional liability"]
   })
 }

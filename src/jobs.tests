@@ -145,10 +145,10 @@ test "a job's screen lists each stretch, with the amount that's missing" with te
     tab = ann.open_tab("/jobs/{id}")
     expect tab.texts(css(".stats dd"))
       == ["General liability $3,000", "40", "20", "$2,500", "General liability"]
-    expect rows_in(tab, ".gap-table", 5) == [
-      "Feb 20, 2027 | Feb 21, 2027 | 2 | $2,500 | Was short",
-      "Feb 22, 2027 | Mar 10, 2027 | 17 | $1,500 | Short today",
-      "Mar 31, 2027 | Mar 31, 2027 | 1 | $2,500 | Gap ahead",
+    expect rows_in(tab, ".gap-table", 6) == [
+      "General liability | Feb 20, 2027 | Feb 21, 2027 | 2 | $2,500 | Was short",
+      "General liability | Feb 22, 2027 | Mar 10, 2027 | 17 | $1,500 | Short today",
+      "General liability | Mar 31, 2027 | Mar 31, 2027 | 1 | $2,500 | Gap ahead",
     ]
     expect not tab.is_visible("Edit") and not tab.is_visible("Delete")
   })
@@ -199,19 +199,19 @@ test "the gaps of all jobs are listed by date, and download as they're shown" wi
     _ = add_job(office, acme, "Barn", "2027-02-27 2027-07-03", 1_000)
     _ = add_job(office, bolt, "Panel, east", "2027-02-25 2027-03-01", 2_000)
     tab = office.open_tab("/gaps")
-    expect rows_in(tab, ".gap-table", 6) == [
-      "Panel, east Bolt | Feb 25, 2027 | Mar 1, 2027 | 5 | $2,000 | Short today",
-      "Barn Acme | Jul 1, 2027 | Jul 3, 2027 | 3 | $1,000 | Gap ahead",
+    expect rows_in(tab, ".gap-table", 7) == [
+      "Panel, east Bolt | General liability | Feb 25, 2027 | Mar 1, 2027 | 5 | $2,000 | Short today",
+      "Barn Acme | General liability | Jul 1, 2027 | Jul 3, 2027 | 3 | $1,000 | Gap ahead",
     ]
     expect bo.open_tab("/gaps").texts(css(".row-link")) == ["Panel, east"]
 
     tab.click("Include past gaps")
     tab.click("Download as CSV")
     expect csv.rows(tab.downloads()[0].text(), ',').map(cells => cells.join("|")) == [
-      "Job|Subcontractor|From|Through|Days|Missing (USD)",
-      "Panel, east|Bolt|2027-02-25|2027-03-01|5|2000",
-      "Barn|Acme|2027-02-27|2027-02-28|2|1000",
-      "Barn|Acme|2027-07-01|2027-07-03|3|1000",
+      "Job|Subcontractor|Type|From|Through|Days|Missing (USD)",
+      "Panel, east|Bolt|General liability|2027-02-25|2027-03-01|5|2000",
+      "Barn|Acme|General liability|2027-02-27|2027-02-28|2|1000",
+      "Barn|Acme|General liability|2027-07-01|2027-07-03|3|1000",
     ]
   })
 }

@@ -3,9 +3,11 @@ import fields
 import locale
 import time { Date, DayNumber }
 import extra/data_table { Column, column }
+import ../../share/coverage_type { CoverageType }
 import ../../src/jobs { ListedJob }
 import ./standing { Standing, StandingBadge, standing_of }
 import ./today
+import ./type_column { type_column }
 import ./wording
 
 pub data GapRow {
@@ -13,6 +15,7 @@ pub data GapRow {
   job_id: Text,
   job: Text,
   company: Text,
+  coverage_type: CoverageType,
   first_day: Date,
   last_day: Date,
   days: Int,
@@ -28,6 +31,7 @@ pub fn rows_of(job: ListedJob, day: DayNumber) -> List<GapRow> {
     job_id: job.id,
     job: job.details.name,
     company: job.company.name,
+    coverage_type: need.coverage_type,
     first_day: Date.from_day_number(gap.days.first),
     last_day: Date.from_day_number(gap.days.last),
     days: gap.days.count(),
@@ -36,8 +40,11 @@ pub fn rows_of(job: ListedJob, day: DayNumber) -> List<GapRow> {
   }))
 }
 
+pub const stretch_order = "first_day,coverage_type"
+
 pub fn stretch_columns() -> List<Column> {
   [
+    type_column(),
     column("first_day", "From"),
     column("last_day", "Through"),
     column("days", "Days"),
@@ -48,7 +55,7 @@ pub fn stretch_columns() -> List<Column> {
 
 pub view GapTable(job: ListedJob) {
   live table =
-    data_table.table(rows_of(job, today.day), row => row.id, stretch_columns(), is_paged: false)
+    data_table.table(rows_of(job, today.day), row => row.id, stretch_columns(), default_sort: stretch_order, is_paged: false)
 
   <data_table.Table table={@table} label="Shortfalls" class="gap-table">
     view cell(row, field) { <GapCell row={row} field={field}/> }
@@ -60,6 +67,7 @@ pub view GapCell(row: GapRow, field: Text) {
     "job" => <div class="two-lines">
       <a class="row-link" href="/jobs/{row.job_id}">{row.job}</a><small>{row.company}</small>
     </div>
+    "coverage_type" => "{row.coverage_type.label}"
     "first_day" => "{locale.date(row.first_day)}"
     "last_day" => "{locale.date(row.last_day)}"
     "days" => "{row.days.with_commas()}"

@@ -3,7 +3,7 @@ import csv
 import icons { Icon }
 import extra/data_table { DataTable, column }
 import ../../src/jobs
-import ./gap_table { GapCell, GapRow, rows_of, stretch_columns }
+import ./gap_table { GapCell, GapRow, rows_of, stretch_columns, stretch_order }
 import ./layout { Shell }
 import ./today
 
@@ -14,7 +14,7 @@ view GapsScreen(edit past: Bool = false) at "/gaps" in Shell {
     .filter(row => @past or row.standing is not :was_short)
   live columns =
     [column("job", "Job", cell_class: "wrap", also_shows: ["company"])] + stretch_columns()
-  live table = data_table.table(@rows, row => row.id, @columns, default_sort: "first_day")
+  live table = data_table.table(@rows, row => row.id, @columns, default_sort: stretch_order)
 
   <title>"Gaps"</title>
   <header>
@@ -41,12 +41,13 @@ view GapsScreen(edit past: Bool = false) at "/gaps" in Shell {
 }
 
 fn sheet_of(rows: [GapRow]) -> Text {
-  var sheet = csv.Writer.for_people(',', [:words, :words])
-  sheet.write_row(["Job", "Subcontractor", "From", "Through", "Days", "Missing (USD)"])
+  var sheet = csv.Writer.for_people(',', [:words, :words, :words])
+  sheet.write_row(["Job", "Subcontractor", "Type", "From", "Through", "Days", "Missing (USD)"])
   for row in rows {
     sheet.write_row([
       row.job,
       row.company,
+      row.coverage_type.label,
       "{row.first_day}",
       "{row.last_day}",
       "{row.days}",
