@@ -20,6 +20,19 @@ label [role=combobox] { width: 100% }
 .two-lines small { color: var(--muted-foreground); font-weight: 400 }
 .amounts > div { display: flex; flex-wrap: wrap; gap: 0 0.75rem; align-items: baseline; justify-content: space-between }
 .amounts small { color: var(--muted-foreground); font-weight: 400 }
+.job-figures .amounts { margin-top: 0.25rem; font-size: 1rem; letter-spacing: normal; line-height: 1.5 }
+.stats .coverage-type { color: var(--foreground); font-size: 1rem; font-weight: 600 }
+.amount-fields { display: grid; grid-template-columns: repeat(auto-fit, minmax(10.5rem, 1fr)); gap: 0.75rem 1rem }
+@media (min-width: 72rem) { .job-figures { grid-template-columns: 4fr 2fr 2fr 4fr } }
+@media (max-width: 71.99rem) {
+  .job-figures { grid-template-columns: repeat(2, minmax(0, 1fr)) }
+  .job-figures :is(.required, .most-missing) { grid-column: 1 / -1 }
+}
+@media (max-width: 47.99rem) {
+  .job-table tr { align-items: start }
+  .job-table td.required { flex-basis: 100% }
+  .job-table .amounts { width: 100% }
+}
 .verdict { margin-top: 1.75rem }
 .certificate a { display: flex; gap: 0.5rem; align-items: center; overflow-wrap: anywhere }
 .verdict p { flex: 1 1 16rem }

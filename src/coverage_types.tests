@@ -16,7 +16,12 @@ import ./umbrellas { standing_of }
 
 with scenarios
 
-fn ordinary(number: Str, coverage_type: CoverageType, limit: Int, dates: Str = all_year) -> Terms {
+pub fn ordinary(
+  number: Str,
+  coverage_type: CoverageType,
+  limit: Int,
+  dates: Str = all_year,
+) -> Terms {
   terms_of(number, dates, limit, :ordinary(coverage_type))
 }
 
@@ -25,7 +30,7 @@ fn umbrella_over(id: Str, number: Str = "UM-1") -> Terms {
 }
 
 // The amounts are in the types' order, and 0 stands for a blank.
-fn add_job_needing(
+pub fn add_job_needing(
   office: TestClient,
   company_id: Str,
   amounts: [Int],

@@ -52,10 +52,10 @@ view JobFields(edit job: Draft<JobDetails>, company: CompanyRef?) {
   <Field label="Site" value={edit @job.site} placeholder="Address or project, if you like"/>
   <CompanyPicker label="Done by" company_id={edit @job.company_id} saved={company}/>
   <PeriodFields period={edit @job.period}/>
-  <fieldset class="requirements" form-part={edit @job.required}>
+  <fieldset>
     <legend>"Required coverage"</legend>
     <small class="muted">"In whole dollars. Leave a type blank if it isn't required."</small>
-    <div class="side-by-side">
+    <div class="amount-fields">
       <RequiredField coverage_type={:general} amount={edit @job.required.general}/>
       <RequiredField coverage_type={:auto} amount={edit @job.required.auto}/>
       <RequiredField coverage_type={:workers} amount={edit @job.required.workers}/>

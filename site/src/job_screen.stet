@@ -53,8 +53,8 @@ view JobScreen(id: Text) at "/jobs/{id}" in Shell {
 view Figures(job: ListedJob) {
   live worst = most_missing(job)
 
-  <dl class="stats">
-    <div><dt>"Required"</dt><dd class="required"><RequiredAmounts job={job}/></dd></div>
+  <dl class="stats job-figures">
+    <div class="required"><dt>"Required"</dt><dd><RequiredAmounts job={job}/></dd></div>
     <div><dt>"Days on the job"</dt><dd>{job.details.period.days().count().with_commas()}</dd></div>
     <div>
       <dt>"Days short"</dt>

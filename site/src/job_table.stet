@@ -49,7 +49,7 @@ pub view JobTable(jobs: List<ListedJob>, shows_company: Bool, empty: Str) {
   live columns = [
     column("name", "Job", cell_class: "wrap", also_shows: ["site"]),
     column("company", "Subcontractor", filter: true, cell_class: "wrap"),
-    column("largest_amount", "Required", also_shows: ["required"]),
+    column("largest_amount", "Required", cell_class: "required", also_shows: ["required"]),
     column("first_day", "Timeline"),
     column("standing", "Status", cell_class: "card-top", searchable: false),
   ].filter(it => shows_company or it.field != "company")
@@ -71,6 +71,9 @@ pub view JobTable(jobs: List<ListedJob>, shows_company: Bool, empty: Str) {
             <StandingBadge standing={row.standing}/>
             if not gaps_of(job).is_empty() {
               <small>"{wording.day_count(days_short(gaps_of(job)))} short"</small>
+              for need in job.needs if not need.shortfalls.is_empty() {
+                <small>{need.coverage_type.label}</small>
+              }
             }
           </div>
         }

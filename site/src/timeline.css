@@ -10,6 +10,13 @@
 
 .tick { position: absolute; inset-block: 0; padding-left: 0.3rem; border-left: 1px solid var(--input); color: var(--muted-foreground); font-size: 0.75rem; white-space: nowrap }
 
+/* The first label has a year too, so on a narrow track it wraps, and stays clear of the next. */
+@media (max-width: 72rem) {
+  .axis { height: 2rem }
+  .tick { display: flex; align-items: end; line-height: 1rem }
+  .tick:first-child { max-width: 16%; white-space: normal }
+}
+
 .total { margin-bottom: 1rem; row-gap: 0 }
 .total .two-lines { grid-row: 2 }
 .total .track:not(.axis), .total .coverage { height: 5rem }
