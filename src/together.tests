@@ -3,6 +3,7 @@ import calls { Edit }
 import tasks
 import test_tabs { css }
 import server/scenarios { becomes_true, kill, start, wait }
+import ../share/coverage_type { CoverageType }
 import ../share/terms { Review }
 import ./crew { Crew }
 import ./fixtures { all_year, terms_of }
@@ -49,6 +50,26 @@ test "if the office and the subcontractor submit the same policy at once, one is
   })
 }
 
+test "if two entries of a package are changed to one type at once, one of them is" {
+  set_time_limit(2m)
+  play(() => {
+    Crew { office, ann, acme, .. } = Crew()
+    now = terms_of("PKG-1", all_year, 100, :ordinary(:workers))
+    edits = [CoverageType.general, :auto].map(coverage_type => {
+      was = terms_of("PKG-1", all_year, 100, :ordinary(coverage_type))
+      Server.policy_changes.update(submit_as(ann, acme, was), Edit.of(was, now))
+    })
+
+    both = [office, copy ann]
+    simulate(only: [], () => {
+      replies = tasks.map_index(2, i => both[i].post_call(edits[i]))
+      expect replies.map(reply => reply.status()).sorted() == [200, 409]
+    })
+
+    expect ann.send(Server.policies.list()).count(policy => policy.terms == now) == 1
+  })
+}
+
 test "if an umbrella races the deletion of the policy under it, just one of them happens" {
   set_time_limit(2m)
   play(() => {
@@ -86,11 +107,12 @@ test "if the server crashes or its disk fails during an edit, the edit is never 
   })
 }
 
-test "if a policy's new number races a verification of its umbrella, the umbrella is left waiting" {
+test "if a new number or type races a verification of the umbrella, the umbrella is left waiting" {
   set_time_limit(2m)
   play(() => {
     Crew { office, ann, acme, .. } = Crew()
-    (was, now) = (terms_of("GL-1", all_year, 100), terms_of("GL-2", all_year, 100))
+    was = terms_of("GL-1", all_year, 100)
+    now = each(terms_of("GL-2", all_year, 100), terms_of("GL-1", all_year, 100, :ordinary(:auto)))
     base = submit_as(ann, acme, was)
     umbrella = submit_as(ann, acme, terms_of("UM-1", all_year, 100, :umbrella(base)))
     verifying = Server.policy_changes.verify(seen_by(office, umbrella))

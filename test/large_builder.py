@@ -14,6 +14,7 @@ from datetime import date, timedelta
 
 COMPANIES, JOBS_EACH, YEARS = 150, 20, 5
 MOST_POLICIES = 500  # A subcontractor's quota.
+TYPES = ["general", "auto", "workers", "professional"]
 START = date(2024, 1, 1)
 EMAIL, PASSWORD = "admin@example.com", "a-long-password"
 
@@ -56,8 +57,8 @@ def days_of(record):
 class Policy:
     """One that has been submitted, and what the server should now know of it."""
 
-    def __init__(self, office, company, number, underlying, first, last):
-        kind = {"umbrella": underlying.id} if underlying else {"ordinary": "general"}
+    def __init__(self, office, company, number, underlying, first, last, coverage_type=None):
+        kind = {"umbrella": underlying.id} if underlying else {"ordinary": coverage_type or random.choice(TYPES)}
         limit = random.choice([500_000, 1_000_000, 2_000_000])
         self.terms = dict(insurer="Granite", number=number, kind=kind, period=period(first, last), limit=str(limit))
         self.id = office.call("policy_changes/submit", company_id=company, terms=self.terms)
@@ -79,8 +80,18 @@ class Policy:
     def rename(self, office):
         """Gives it the longest insurer and number that are allowed."""
         self.edit(office, insurer="𠀀" * 100, number=self.terms["number"].ljust(60, "𠀀"))
+        self.reset_umbrellas()
+
+    def change_type(self, office, coverage_type):
+        self.edit(office, kind={"ordinary": coverage_type})
+        self.reset_umbrellas()
+
+    def reset_umbrellas(self):
         for umbrella in self.umbrellas:
             umbrella.revision, umbrella.is_verified = umbrella.revision + 1, False
+
+    def coverage_type(self):
+        return (self.underlying or self).terms["kind"]["ordinary"]
 
     def counted_days(self):
         days = set(days_of(self.terms)) if self.is_verified else set()
@@ -91,8 +102,9 @@ def add_policies(office, company):
     policies, first = [], START
     for year in range(YEARS):
         last, shift = first + timedelta(364), timedelta(random.choice([-60, 0, 90]))
-        base = Policy(office, company, f"GL-{year}", None, first, last)
-        policies += [base, Policy(office, company, f"UM-{year}", base, first + shift, last + shift)]
+        for coverage_type in random.choice([["general"], ["general", "auto"], ["auto", "workers"]]):
+            base = Policy(office, company, f"PKG-{year}", None, first, last, coverage_type)
+            policies += [base, Policy(office, company, f"UM-{year}", base, first + shift, last + shift)]
         first = last + timedelta(random.choice([-10, 0, 1, 1, 2, 30]))
     return policies
 
@@ -107,7 +119,7 @@ def fill_quota(office, company, policies):
 def add_tower(office, company):
     """Returns one policy, and as many umbrellas over it as the quota allows."""
     last = START + timedelta(YEARS * 365)
-    base = Policy(office, company, "GL-0", None, START, last)
+    base = Policy(office, company, "GL-0", None, START, last, "general")
     return [base] + [Policy(office, company, f"UM-{n}", base, START, last) for n in range(1, MOST_POLICIES)]
 
 
@@ -115,8 +127,9 @@ def add_job(office, company):
     """Returns its id and its details."""
     first = START + timedelta(random.randrange(YEARS * 365))
     last = first + timedelta(random.randrange(400))
-    required = random.choice([1_000_000, 2_000_000, 3_000_000])
-    details = dict(name="Job", site="", company_id=company, period=period(first, last), required={"general": str(required)})
+    types = random.sample(TYPES, random.randint(1, 4))
+    required = {it: str(random.choice([1_000_000, 2_000_000, 3_000_000])) for it in types}
+    details = dict(name="Job", site="", company_id=company, period=period(first, last), required=required)
     return office.call("jobs/add", details=details), details
 
 
@@ -136,6 +149,10 @@ def change_policies(office, policies):
         choice = random.randrange(10)
         if choice == 4 or len(policy.umbrellas) > 1:
             policy.rename(office)
+            policy.decide(office, "verify")
+        # No package has the last type yet, so one entry of each can be given it.
+        if policy.coverage_type() == "general" and not policy.underlying and (choice > 6 or len(policy.umbrellas) > 1):
+            policy.change_type(office, "professional")
             policy.decide(office, "verify")
         if choice in (0, 1):
             policy.edit(office, limit="750000")
@@ -157,9 +174,9 @@ def change_jobs(office, jobs, companies):
             office.call("jobs/delete", seen={"id": job, "details": jobs.pop(job)})
 
 
-def shortfalls_of(details, counted):
+def shortfalls_of(details, required, counted):
     def missing_on(day):
-        return max(0, int(details["required"]["general"]) - sum(limit for limit, days in counted if day in days))
+        return max(0, required - sum(limit for limit, days in counted if day in days))
 
     runs = ((missing, list(run)) for missing, run in itertools.groupby(days_of(details), missing_on))
     return [{"days": {"first": run[0], "last": run[-1]}, "missing": missing} for missing, run in runs if missing]
@@ -172,13 +189,18 @@ def check(office, jobs, policies):
     assert sorted(job["id"] for job in listed) == sorted(jobs)
 
     counted = {
-        company: [(int(policy.terms["limit"]), policy.counted_days()) for policy in own]
+        (company, wanted): [(int(it.terms["limit"]), it.counted_days()) for it in own if it.coverage_type() == wanted]
         for company, own in policies.items()
+        for wanted in TYPES
     }
     for job in listed:
         details = jobs[job["id"]]
-        expected = shortfalls_of(details, counted[details["company_id"]])
-        assert job["needs"][0]["shortfalls"] == expected, (job, expected)
+        expected = [
+            (wanted, shortfalls_of(details, int(details["required"][wanted]), counted[details["company_id"], wanted]))
+            for wanted in TYPES
+            if wanted in details["required"]
+        ]
+        assert [(need["coverage_type"], need["shortfalls"]) for need in job["needs"]] == expected, (job, expected)
 
 
 @contextlib.contextmanager
