@@ -167,6 +167,8 @@ pub fn records_what_happened(before: State, after: State) -> Bool {
 }
 
 fn type_in(db: State, terms: Terms) -> CoverageType? {
+  claim identical(result, truth.type_of(db, terms))
+
   id = terms.underlying_id() else return terms.own_type()
   policy_in(db, id)?.terms.own_type()
 }

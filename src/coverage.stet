@@ -61,6 +61,21 @@ pub proof fn nothing_stands_alone(portfolio: Portfolio, wanted: CoverageType, da
   claim coverage_on(portfolio, wanted, day) == 0
 }
 
+// A policy or an umbrella that adds to one type never adds to another, on any day.
+pub proof fn nothing_covers_two_types(
+  portfolio: Portfolio,
+  policy: Insurance,
+  one: CoverageType,
+  other: CoverageType,
+  day: DayNumber,
+  other_day: DayNumber,
+) {
+  claim if share_on(portfolio, policy, one, day) > 0
+      and share_on(portfolio, policy, other, other_day) > 0 {
+    one == other
+  }
+}
+
 // A renewal that starts the day after expiration leaves no day with less than the lower limit.
 pub proof fn renewal_leaves_no_gap(
   portfolio: Portfolio,

@@ -21,6 +21,7 @@ spec fn is_edit(before: State, after: State, user: User, tx: Tx, id: Text, terms
   was != terms
     and is_supported(before, saved.owner, id, terms)
     and identical(after.policy(id)?.terms, some(terms))
+    and identical(truth.type_of(after, terms), truth.type_of(before, terms))
     and (every other: Text {
       if other == id or (is_replaced and sits_on(before, other, id)) {
         is_revised(before.policies.row(other), after.policies.row(other))
@@ -45,6 +46,22 @@ spec fn is_edit(before: State, after: State, user: User, tx: Tx, id: Text, terms
         identical(after.history.row(key), before.history.row(key))
       }
     }
+}
+
+// This follows from `is_edit`, and is in the words that the rule about umbrellas needs.
+spec fn leaves_umbrellas_waiting(before: State, after: State) -> Bool {
+  every id: Text {
+    if before.policy(id) is some(was)
+        and after.policy(id) is some(now)
+        and was.terms != now.terms
+        and is_replacement(was.terms, now.terms) {
+      every other: Text {
+        if after.policy(other) is some(umbrella) and umbrella.terms.kind == Kind.umbrella(id) {
+          umbrella.review is :waiting and before.policy(other)?.revision != umbrella.revision
+        }
+      }
+    }
+  }
 }
 
 spec fn edit_entry(db: State, was: Terms, now: Terms) -> PolicyChange? {

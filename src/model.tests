@@ -169,7 +169,9 @@ fn Model.has_duplicate(self) -> Bool {
   for _, policy in @policies {
     number = plain(policy.terms.number)
     for day in @days_counted(policy, _ => true) {
-      if not taken.add("{policy.company_id} {number} {@type_of(policy.terms).name} {day}") { return true }
+      if not taken.add("{policy.company_id} {number} {@type_of(policy.terms).name} {day}") {
+        return true
+      }
     }
   }
 

@@ -93,6 +93,7 @@ export query one(user: User, db: State, id: Text) -> PolicyPage {
     db.policy(id) is some(saved)
       and (result.policy.id, result.policy.revision) == (id, saved.revision)
       and (result.policy.terms, result.policy.review) == (saved.terms, saved.review)
+      and truth.type_of(db, saved.terms) == result.policy.coverage_type
       and result.certificate_name == saved.certificate?.name
   }
 
@@ -121,6 +122,18 @@ fn insurance_of(policy: Policy) -> Insurance {
 
 // `on_file` is all of one company's policies.
 pub fn describe_all(db: State, on_file: [Filed<Policy>]) -> List<ListedPolicy> {
+  claim every filed in on_file {
+    any policy in result { policy.id == filed.id }
+  }
+
+  claim every policy in result {
+    any filed in on_file { policy.company.id == filed.company_id }
+  }
+
+  claim if truth.are_saved_policies(db, on_file) {
+    every policy in result { truth.is_true_policy(db, policy) }
+  }
+
   portfolio = portfolio_of(on_file)
   on_file.map(filed => describe(db, filed, portfolio))
 }

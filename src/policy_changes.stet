@@ -49,6 +49,8 @@ export mutation update(
     changes_no_policy(old db, db) or is_edit(old db, db, user, tx, id, result)
   }
 
+  claim if succeeds { leaves_umbrellas_waiting(old db, db) }
+
   filed = access.policy(db, user, id)
   terms = change.over(filed.row.terms)
 

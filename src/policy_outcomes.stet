@@ -1,6 +1,6 @@
 // What each mutation of a policy is proved to do. Nothing calls these functions. The claims aren't
 // on the mutations themselves, since the proofs of `State.rules` would then see only those claims.
-// `update` is the exception, and edit_outcome.stet is for that.
+// `update` is the exception, and most of its claims are in edit_outcome.stet.
 part of policy_changes
 
 import ../share/terms { Review }
@@ -16,6 +16,23 @@ pub fn submitting(user: User, edit db: State, edit tx: Tx, company_id: Text, ter
   }
 
   submit(user, edit db, edit tx, company_id, terms)
+}
+
+// Whichever policy is edited, no entry that ends up with another type is left counting.
+pub fn updating(user: User, edit db: State, edit tx: Tx, id: Text, change: Edit<Terms>) {
+  claim if succeeds {
+    every any_id: Text {
+      if (old db).policy(any_id) is some(earlier)
+          and db.policy(any_id) is some(policy)
+          and truth.type_of(old db, earlier.terms) is some(was)
+          and truth.type_of(db, policy.terms) is some(now)
+          and was != now {
+        policy.review is :waiting and policy.revision != earlier.revision
+      }
+    }
+  }
+
+  _ = update(user, edit db, edit tx, id, change)
 }
 
 pub fn verifying(user: User, edit db: State, edit tx: Tx, seen: Seen<Version>) {

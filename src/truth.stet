@@ -31,6 +31,12 @@ pub spec fn type_of(db: State, terms: Terms) -> CoverageType? {
   }
 }
 
+pub spec fn are_saved_policies(db: State, on_file: [Filed<Policy>]) -> Bool {
+  every filed in on_file {
+    identical(policy_of(db, filed.company_id, filed.id), some(filed.row))
+  }
+}
+
 // It has all of this company's policies and nobody else's, each as it's saved.
 pub spec fn are_policies_of(db: State, company_id: Str, on_file: [Filed<Policy>]) -> Bool {
   (every filed in on_file {
@@ -65,6 +71,7 @@ pub spec fn is_portfolio_of(
 pub spec fn is_true_policy(db: State, listed: ListedPolicy) -> Bool {
   saved = policy_of(db, listed.company.id, listed.id) else return false
   (listed.revision, listed.terms, listed.review) == (saved.revision, saved.terms, saved.review)
+    and type_of(db, saved.terms) == listed.coverage_type
 }
 
 pub spec fn has_each_policy_of(db: State, company_id: Str, listed: [ListedPolicy]) -> Bool {

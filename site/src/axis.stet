@@ -25,7 +25,10 @@ fn day_ticks(whole: Days) -> List<Tick> {
   dates = Date.from_day_number(whole.first).through(Date.from_day_number(whole.last))
   thinned(dates).map(date => Tick {
     day: date.day_number(),
-    label: locale.date(date, if date.day_number() == whole.first { :medium } else { :month_and_day }),
+    label: locale.date(
+      date,
+      if date.day_number() == whole.first { :medium } else { :month_and_day },
+    ),
   })
 }
 

@@ -54,8 +54,13 @@ pub fn stretch_columns() -> List<Column> {
 }
 
 pub view GapTable(job: ListedJob) {
-  live table =
-    data_table.table(rows_of(job, today.day), row => row.id, stretch_columns(), default_sort: stretch_order, is_paged: false)
+  live table = data_table.table(
+    rows_of(job, today.day),
+    row => row.id,
+    stretch_columns(),
+    default_sort: stretch_order,
+    is_paged: false,
+  )
 
   <data_table.Table table={@table} label="Shortfalls" class="gap-table">
     view cell(row, field) { <GapCell row={row} field={field}/> }

@@ -35,7 +35,9 @@ view PolicyScreen(id: Text) at "/policies/{id}" in Shell {
   </header>
   <dl class="stats">
     <div>
-      <dt>"Limit"</dt><dd>"{@policy.terms.limit}"</dd><dd class="coverage-type">{@policy.coverage_type.label}</dd>
+      <dt>"Limit"</dt>
+      <dd>"{@policy.terms.limit}"</dd>
+      <dd class="coverage-type">{@policy.coverage_type.label}</dd>
     </div>
     <div><dt>"From"</dt><dd>{wording.date(@policy.terms.period.days().first)}</dd></div>
     <div><dt>"Through"</dt><dd>{wording.date(@policy.terms.period.days().last)}</dd></div>
