@@ -4,7 +4,17 @@ A builder's web app that lays subcontractors' insurance policies over their job 
 
 The office enters subcontractors and jobs. Each subcontractor's people submit and renew their policies, with the insurer's certificate, and the office verifies those or sends them back. Every job has a timeline and a list of its shortfalls, and the Gaps screen lists them all, with a download. NOTES.md has the rules.
 
-Policies add up, so the app refuses a number that the subcontractor already has on file for any of the same days, whatever the insurer. It ignores case, width, accents, spaces and punctuation, and guesses no further. GL-1 and GL-01 are two numbers, and so are two with look-alike letters of different alphabets, so the office has to notice those when it verifies. If two insurers really share a number, add the insurer's name to one of the numbers, as in "GL-1 Oak".
+A job requires an amount of one or more types: General liability, Auto liability, Workers' compensation and Professional liability. Each is worked out alone, from the policies of that type. An umbrella has the type of the policy under it.
+
+Enter a package policy once for each of its types, and an umbrella once over each policy that it covers. Each entry is verified by itself, and counts in full. An umbrella can't have its underlying policy's number, so if the insurer gave them one number, add "Umbrella" to it, as in "PKG-1 Umbrella".
+
+Policies of one type add up, so the app refuses a number that the subcontractor already has on file with that type for any of the same days, whatever the insurer. It ignores case, width, accents, spaces and punctuation, and guesses no further. GL-1 and GL-01 are two numbers, and so are two with look-alike letters of different alphabets, so the office has to notice those when it verifies. If two insurers really share a number, add the insurer's name to one of the numbers, as in "GL-1 Oak".
+
+## After upgrading from a release without types
+Every policy and every job's amount becomes General liability, and no verification, history or shortfall changes. The app can't know better, so **the office has to correct the others.** Until it does, an auto policy still counts as general liability, and can hide a shortfall.
+1. Edit each policy that's of another type, and choose that type. Verify it again, and each umbrella over it.
+2. Enter each package's other types, and its umbrella over each of them.
+3. Edit each job, and enter the amount that its contract requires of each type.
 
 ## Starting it
 
@@ -18,48 +28,54 @@ To check it, run `stet prove --thorough` and `stet test --thorough --scripts`. T
 
 ## What's proved
 
-For any job and any set of policies (src/coverage.stet, src/shortfalls.stet):
-- Every day that falls short is listed once, with exactly the amount that's missing, and no other day is. Only verified policies count, and an umbrella only on days when its underlying policy does.
-- A day with no verified ordinary policy has no coverage at all.
-- If a verified ordinary policy has a verified renewal that starts the next day, none of their days has less than the lower of the two limits.
+For any job, any one type and any set of policies (src/coverage.stet, src/shortfalls.stet):
+- Every day that falls short is listed once, with exactly the amount that's missing, and no other day is. Only verified policies of that type count, and an umbrella only on days when its underlying policy does.
+- No policy or umbrella adds to two types.
+- A day with no verified ordinary policy of the type has none of its coverage at all.
+- If a verified ordinary policy has a verified renewal of the same type that starts the next day, none of their days has less than the lower of the two limits.
 
 For the queries, whatever is saved (src/jobs.stet, src/policies.stet, src/truth.stet):
-- Each job's shortfalls are those of its own saved dates and amount, against all of its subcontractor's policies and nobody else's. A policy is taken as verified just when that's the office's latest review.
-- The same goes for what a policy's screen says that verifying it would do.
+- Each job has each type that it requires once, in order, and no other. Which saved amount goes with which type is only tested.
+- Each type's shortfalls are those of the job's own saved dates and amount, against all of its subcontractor's policies and nobody else's. A policy is taken as verified just when that's the office's latest review.
+- The same goes for what a policy's screen says of its own type, now and once it's verified.
 - The lists of jobs and of policies miss none that the reader may see.
+- In the lists of policies and on its own screen, a policy has its saved type, and an umbrella that of the policy under it.
 - A job or a policy can be listed or opened only by the office and that subcontractor's people, and they can always open it.
 
 For every mutation, including any that's added later (src/state.stet):
 - A policy whose terms or certificate have just changed is never left verified.
-- When a policy gets another insurer or number, every umbrella over it is left waiting for review, at a new revision. Which spellings are the same is only tested.
+- When a policy gets another insurer, number or type, every umbrella over it is left waiting for review, at a new revision. Which spellings are the same is only tested.
 - Only the office verifies a policy, sends it back, or deletes one that has ever been verified.
 - Only the office changes a job, a subcontractor, or who works for it. No subcontractor is deleted, and each job, policy and worker belongs to one that's on file.
 - A subcontractor never changes another's policy, and no policy moves to another subcontractor.
 - An umbrella is only ever put on an ordinary policy of the same subcontractor, which isn't deleted or made an umbrella while it's there.
 - A policy's revision starts at 1, and goes up by one with each change.
 - Only the office takes a subcontractor past its quota. That this comes to 500 policies, and 50 revisions of each, is only tested.
-- Each change to a policy adds one entry to its history, and nothing else does. The entry belongs to that policy's subcontractor, and says who made the change, when, and what it was. No entry changes while the policy exists.
+- Each change to a policy adds one entry to its history, and nothing else does. The entry belongs to that policy's subcontractor, and says who made the change, when, and what it was, with both types if an edit changed that. No entry changes while the policy exists.
 
 For today's mutations of a policy (src/policy_outcomes.stet, src/edit_outcome.stet, src/certificates.stet):
 - Verifying or sending back succeeds just when the office quotes the policy's current revision, unless the check for duplicates then refuses it. It keeps the terms and certificate that the server showed with that revision, and changes no other policy.
 - Deleting a policy or attaching a certificate needs the current revision too.
 - If a submission, an edit or a certificate is accepted, what was sent is what's saved.
-- An edit changes no other policy, apart from the umbrellas over one that gets another insurer or number. Those keep their terms and certificates.
+- An edit changes no other policy, apart from the umbrellas over one that gets another insurer, number or type. Those keep their terms and certificates.
+- After an edit, each policy or umbrella that has another type than before is waiting for review, at a new revision.
 
 Jobs, policies and histories are private rows. Queries can open one only through `access.open`, which is proved to do so for the office and that company's people, and nobody else.
 
 The proofs are about calls that return, and end at the server's reply. They take Stet's store, calendar and sign-in on trust. Rows that an earlier release saved are only checked at startup, for their subcontractor, their underlying policy and the owner of their history.
 
 ## What's checked on every change
-- That no policy is put on file twice, or verified while it's there twice. The check is proved to see all of a subcontractor's policies, and to object just when the changed policy, or an umbrella over it, could count on the same day as another with its number, whatever their insurers. Which spellings are the same, and that the check runs on each submission, edit and verification, is only tested.
+- That no policy is put on file twice, or verified while it's there twice. The check is proved to see all of a subcontractor's policies, and to object just when the changed policy, or an umbrella over it, could count on the same day as another with its number and type, whatever their insurers. Which spellings are the same, and that the check runs on each submission, edit and verification, is only tested.
 - That no new insurer or number has a hidden character that would reverse it on the screen.
 - That only the office sets someone else's name.
-- That dates are in order, and that they and amounts are within their limits. The types check this as a request is read.
+- That dates are in order, and that they and amounts are within their limits. That an ordinary policy has a type, and that a job requires at least one. The program's types check this as a request is read.
 
 ## What's only tested
 - That a valid request is accepted, apart from those above, and that jobs are saved as they're sent. In src/drawn.tests, four people send drawn requests that submit, edit, review, move and delete. Each answer, and what each person then sees, is compared with a plain model (src/model.tests).
 - Which policies a job's screen lists, and which jobs and history a policy's screen lists.
+- That what an earlier release saved opens as General liability, and is otherwise as it was (src/old_data.tests).
 - That the Jobs screen warns of duplicates that an earlier release saved. This release can't save one, so src/old_data.tests starts it on rows that were saved without its rules, and the test of access notes that their query showed it nothing.
+- How the page puts the types together, in a job's status, Days short and Most missing, and how it orders and filters the stretches.
 - That a refused edit leaves the policy and all of its umbrellas as they were.
 - That a certificate is downloaded with the extension of its real format.
 - That the built server copes with a large builder. A script checks 3,000 jobs against a separate day-by-day count, and again after changes and a crash.
@@ -78,7 +94,7 @@ The page uses Stet's look, data_table, dialog, toasts, tabs, menus, tooltips, co
 ## Putting it online
 Stet's pages are experimental, and `stet doc KNOWN.pages` lists their known bugs.
 
-Take a backup before an upgrade. Once an edit has put an umbrella up for review, a release from before that rule won't start on the data.
+Take a backup before an upgrade. A release from before types of coverage won't start on data that this one has upgraded, so going back needs that backup.
 
 For a hosting service, run `stet release --verify --target x86_64-linux-gnu` and then `stet deploy docker`, which adds a Dockerfile and out/backup. Ship everything in out/, and give it these settings. `stet doc DEPLOY BACKUPS` has the rest.
 - HOST=0.0.0.0 serves other machines, and PORT is 8080 by default. HOSTS lists the names that people call it by, separated by commas, such as notes.example.com or a router's nas.lan or nas.fritz.box. The server refuses any other, apart from an address or a local name such as localhost.
