@@ -104,12 +104,17 @@ test "the server itself refuses an ordinary policy with no type" {
   })
 }
 
-test "an umbrella shows the type of the policy under it" with test_tabs {
+test "an umbrella needs no type to be chosen, and has that of the policy under it" with test_tabs {
   set_time_limit(2m)
   play(() => {
     Crew { ann, acme, .. } = Crew()
-    base = submit_as(ann, acme, ordinary("WC-1", :workers, 100))
-    tab = ann.open_tab("/policies/{submit_as(ann, acme, umbrella_over(base))}")
+    _ = submit_as(ann, acme, ordinary("WC-1", :workers, 100))
+    tab = ann.open_tab("/policies")
+    fill_in_policy(tab, "UM-1")
+    tab.type("Type", each("Choose one", "Auto liability"))
+    tab.type("Kind", "umbrella")
+    tab.type("Underlying policy", "WC-1, Workers' compensation, Jan 1, 2027 – Dec 31, 2027")
+    tab.click("Submit for review")
     expect tab.has_text(css(".stats"), "Workers' compensation")
     tab.click("Policies")
     expect rows_in(tab, ".policy-table", 5).map(row => Text(row.split_text(" | ").list()[1]))
