@@ -1,7 +1,7 @@
 # Notes
 
 ## Open questions
-- **Should a number that an earlier release verified twice go on counting twice?** No number may count twice in a type, but an upgrade may change no shortfall. Both entries still count, with a warning, until one is deleted or corrected.
+- **May a subcontractor delete a cancelled policy that was never verified?** That would erase the cancellation, which only the office may withdraw. So for now only the office can delete it.
 
 ## Rules that must always hold
 
@@ -16,6 +16,7 @@
 - An ordinary policy has exactly one type, and an umbrella always has that of its underlying policy.
 - A job requires an amount of one or more types. Each is worked out alone, and no policy or umbrella ever reduces what's missing of another type.
 - Only verified policies count.
+- No policy counts after its last covered day. Through that day, a cancelled policy counts as before.
 - Ordinary policies of one type that overlap add up. Amounts of different types are never added.
 - An umbrella counts only on days when its underlying policy does. It doesn't carry over to that policy's renewal, so it's entered again over the renewal.
 - After a policy's insurer or number changes, no umbrella over it counts until the office has verified that umbrella again.
@@ -27,12 +28,15 @@
 - Only the office changes a subcontractor, who works for it, or a job.
 - Each job, policy and worker belongs to a subcontractor that's on file, and no subcontractor is ever deleted.
 - Only the office verifies a policy or sends it back, and only as it was when they looked at it.
+- Only the office records, changes or withdraws a cancellation, and only on the policy as it was when they looked at it. That changes no other entry, and not the policy's dates, certificate or review.
+- When a last covered day is recorded or changed, it's from the policy's first day to the day before its last. An edit, a certificate or a review leaves it in place, whatever the dates become.
 - Editing a policy removes its verification, whoever edits it. So does replacing its certificate.
 - Changing a policy's insurer, number or type is also an edit of each umbrella over it, whoever does it. Each is then waiting for review, even if it was sent back, and changing it back restores nothing.
 - A subcontractor never changes another's policy, and a policy never moves to another subcontractor.
 - An umbrella sits on one ordinary policy of the same subcontractor, which can't be deleted or made an umbrella meanwhile.
 - No policy counts twice: nobody can give a subcontractor two entries with one number and one type that apply on the same day, whatever their insurers are called. An edit is refused whole if the policy, or an umbrella over it, would then clash.
-- Once a policy has been verified, only the office can delete it, even after an edit.
+- After a policy's last covered day, neither it nor an umbrella over it applies, so their numbers are free. A cancellation can't be withdrawn or moved later if either would clash on a day that comes back.
+- Once a policy has been verified, only the office can delete it, even after an edit. The same goes while it's cancelled.
 - A policy's revision starts at 1, and goes up by one with each change.
 - A policy's history has one entry for each change and no others, and each says who did what, and when. It belongs to the policy's subcontractor, is never rewritten, and goes only when the policy is deleted.
 - A subcontractor's people never take it past 500 policies, or a policy past 50 revisions. The office may do both.
@@ -47,7 +51,7 @@
 - A blank amount on a job means that the type isn't required. $0 is refused, and so are four blanks.
 - An ordinary policy's type has to be chosen, and Renew keeps it.
 - A job's timeline has a band for each required type, with that type's policies under it, and leaves other policies off. The axis's first label has its year.
-- The lists of jobs show each required amount, and name the types that fall short. The small timeline has a strip for each required type. Sorting by Required goes by a job's largest amount.
+- The lists of jobs show each required amount, name the types that fall short, and mark those that are short today. The small timeline has a strip for each required type. Sorting by Required goes by a job's largest amount.
 - Stretches are ordered at first by first day, then type. Gaps can be filtered by type, and its download follows the filter.
 - A policy's screen lists only the jobs that require its type, and its figures are for that type.
 - If an edit changes a policy's type, its history gives both types. That includes moving an umbrella onto a policy of another type.
@@ -61,10 +65,15 @@
 - If that would take an umbrella past the quota, a subcontractor's whole edit is refused, and they're told to ask the office.
 - An insurer or a number that was changed under an earlier release doesn't put its umbrellas up for review.
 - The office has to give a reason to send a policy back, and may do that to a verified one. An edit or a new certificate puts it up for review again.
+- The history entry for a cancellation gives its day, or both days if that was changed. Saving the same day again isn't a change.
+- A cancelled policy says "Cancelled after" and the day, whatever its review. If it's verified, it's "Verified, not counting" from the next day until it expires.
+- A policy of one day can't be cancelled. One that's edited to start after its last covered day never counts.
+- An umbrella's screen and its line in a timeline say when the policy under it is cancelled, and so does the list for choosing that policy.
+- On a tablet, 820 pixels wide, the tables of jobs and policies fit without scrolling sideways.
 - A certificate is optional. It's one PDF or picture of up to 10 MB, and each account may store 2 GB of them, or 10,000 files. It's downloaded with the extension of its real format, whatever it was called.
 - Only letters and digits tell one subcontractor, insurer or policy number from another, and not their case, width or accents.
 - A submission or an edit is refused if its insurer or number has a hidden character that sets the direction of the text.
-- If an earlier release let a number in twice, under one insurer or two, neither entry can be verified until one is deleted or corrected, and nor can a policy under them be edited or verified. Both still count if both were already verified, so the Jobs screen warns of each.
+- If an earlier release let a number in twice, under one insurer or two, neither entry can be verified until one is deleted or corrected, and nor can a policy under them be edited or verified. Either can be cancelled. Both still count if both were already verified, so the Jobs screen warns of each.
 - Today is the date on the reader's device. It only decides what's called past or ahead, and a job is open through its last day.
 - Two subcontractors can't share a name, unless an earlier release saved them so. One can be renamed.
 - A person works for one subcontractor at most, and leaves it if they're moved to the office.

@@ -10,6 +10,8 @@ Enter a package policy once for each of its types, and an umbrella once over eac
 
 Policies of one type add up, so the app refuses a number that the subcontractor already has on file with that type for any of the same days, whatever the insurer. It ignores case, width, accents, spaces and punctuation, and guesses no further. GL-1 and GL-01 are two numbers, and so are two with look-alike letters of different alphabets, so the office has to notice those when it verifies. If two insurers really share a number, add the insurer's name to one of the numbers, as in "GL-1 Oak".
 
+**One limit:** a number that an earlier release verified twice goes on counting twice, so that an upgrade changes no shortfall. That can hide one. The Jobs screen warns of both entries until one is deleted or corrected.
+
 ## After upgrading from a release without types
 Every policy and every job's amount becomes General liability, and no verification, history or shortfall changes. The app can't know better, so **the office has to correct the others.** Until it does, an auto policy still counts as general liability, and can hide a shortfall.
 1. Edit each policy that's of another type, and choose that type. Verify it again, and each umbrella over it.
