@@ -40,6 +40,11 @@ pub fn Days.shared_with(self, other: Days) -> Days? {
   if first <= last { Days { first, last } } else { none }
 }
 
+// Those that aren't after this day, if there are any.
+pub fn Days.through(self, day: DayNumber) -> Days? {
+  if @first <= day { Days { first: @first, last: min(@last, day) } } else { none }
+}
+
 expect Days { first: 5, last: 5 }.count() == 1
 
 expect Days { first: 1, last: 5 }.shared_with(Days { first: 5, last: 9 })

@@ -3,19 +3,26 @@
 import time { DayNumber }
 import ../share/amount { Dollars }
 import ../share/coverage_type { CoverageType }
-import ../share/period { Days }
+import ../share/period { Day, Days }
 import ../share/terms { Kind, Terms }
 
-pub data Insurance { terms: Terms, is_verified: Bool }
+// `cancelled_after` is the last covered day. An edit can leave it outside the policy's dates.
+pub data Insurance { terms: Terms, is_verified: Bool, cancelled_after: Day? }
 
 // One subcontractor's policies, by id.
 pub type Portfolio = Map<Text, Insurance>
 
 // ## The rules
 
+pub spec fn is_cancelled_on(policy: Insurance, day: DayNumber) -> Bool {
+  policy.cancelled_after is some(last_covered) and day > last_covered.day_number()
+}
+
 pub spec fn is_in_force(policy: Insurance, day: DayNumber) -> Bool {
   period = policy.terms.period
-  policy.is_verified and period.first_day.day_number() <= day <= period.last_day.day_number()
+  policy.is_verified
+    and period.first_day.day_number() <= day <= period.last_day.day_number()
+    and not is_cancelled_on(policy, day)
 }
 
 pub spec fn counts_on(portfolio: Portfolio, policy: Insurance, day: DayNumber) -> Bool {
@@ -76,7 +83,37 @@ pub proof fn nothing_covers_two_types(
   }
 }
 
-// A renewal that starts the day after expiration leaves no day with less than the lower limit.
+// After a policy's last covered day, neither it nor an umbrella over it adds to any type.
+pub proof fn nothing_outlasts_a_cancellation(
+  portfolio: Portfolio,
+  id: Text,
+  umbrella: Insurance,
+  wanted: CoverageType,
+  day: DayNumber,
+) {
+  require umbrella.terms.kind == Kind.umbrella(id)
+  claim if portfolio.get(id) is some(policy)
+      and policy.cancelled_after is some(last_covered)
+      and day > last_covered.day_number() {
+    share_on(portfolio, policy, wanted, day) == 0
+      and share_on(portfolio, umbrella, wanted, day) == 0
+  }
+}
+
+// Through its last covered day, a policy adds just what it would with no cancellation.
+pub proof fn cancellation_spares_earlier_days(
+  portfolio: Portfolio,
+  policy: Insurance,
+  wanted: CoverageType,
+  day: DayNumber,
+) {
+  require policy.cancelled_after is some(last_covered) and day <= last_covered.day_number()
+  claim share_on(portfolio, policy, wanted, day)
+    == share_on(portfolio, Insurance { ..policy, cancelled_after: none }, wanted, day)
+}
+
+// A renewal that starts the day after expiration leaves no day with less than the lower limit,
+// apart from those that a cancellation takes away.
 pub proof fn renewal_leaves_no_gap(
   portfolio: Portfolio,
   expiring: Insurance,
@@ -89,6 +126,8 @@ pub proof fn renewal_leaves_no_gap(
   require renewal.is_verified and renewal.terms.kind == Kind.ordinary(wanted)
   require renewal.terms.period.days().first == expiring.terms.period.days().last + 1
   require expiring.terms.period.days().first <= day <= renewal.terms.period.days().last
+  spec current = if expiring.terms.period.days().has(day) { expiring } else { renewal }
+  require not is_cancelled_on(current, day)
   claim coverage_on(portfolio, wanted, day)
     >= min(expiring.terms.limit.dollars, renewal.terms.limit.dollars)
 }
@@ -110,11 +149,16 @@ pub fn counted_days(portfolio: Portfolio, policy: Insurance) -> Days? {
   }
 
   if not policy.is_verified { return none }
-  own_days = policy.terms.period.days()
+  own_days = try uncancelled_days(policy)
   :umbrella(id) = policy.terms.kind else return own_days
   underlying = try portfolio.get(id)
   if not underlying.is_verified or underlying.terms.kind is not :ordinary(_) { return none }
-  own_days.shared_with(underlying.terms.period.days())
+  own_days.shared_with(try uncancelled_days(underlying))
+}
+
+fn uncancelled_days(policy: Insurance) -> Days? {
+  days = policy.terms.period.days()
+  if policy.cancelled_after is some(day) { days.through(day.day_number()) } else { days }
 }
 
 // What one policy adds to the coverage, and when.

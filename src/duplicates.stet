@@ -156,7 +156,10 @@ fn as_if_verified(policies: TermsById) -> Portfolio {
   claim every _, policy in result { policy.is_verified }
 
   var portfolio = Portfolio()
-  for id, terms in policies { portfolio[id] = Insurance { terms, is_verified: true } }
+  for id, terms in policies {
+    portfolio[id] = Insurance { terms, is_verified: true, cancelled_after: none }
+  }
+
   portfolio
 }
 

@@ -2,14 +2,16 @@
 import time
 import unicode
 import ../share/amount { Amount, Dollars }
-import ../share/period { Period }
+import ../share/period { Day, Period }
 import ../share/terms { Kind, Terms }
 
 pub const all_year = "2027-01-01 2027-12-31"
 
+pub fn day(text: Str) -> Day { time.Date.parse(text) else panic("not a date") }
+
 // Reads a period such as "2027-03-01 2027-03-31".
 pub fn period(text: Str) -> Period {
-  dates = text.words().list().map(word => time.Date.parse(word) else panic("not a date"))
+  dates = text.words().list().map(word => day(word))
   Period { first_day: dates[0], last_day: dates[1] }
 }
 

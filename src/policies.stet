@@ -116,8 +116,8 @@ pub fn portfolio_of(on_file: [Filed<Policy>]) -> Portfolio {
   Map.of(on_file, filed => (filed.id, insurance_of(filed.row)))
 }
 
-fn insurance_of(policy: Policy) -> Insurance {
-  Insurance { terms: policy.terms, is_verified: policy.review is :verified }
+pub fn insurance_of(policy: Policy) -> Insurance {
+  Insurance { terms: policy.terms, is_verified: policy.review is :verified, cancelled_after: none }
 }
 
 // `on_file` is all of one company's policies.

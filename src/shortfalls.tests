@@ -5,7 +5,15 @@ import ./coverage { Insurance }
 import ./fixtures { all_year, period }
 
 fn verified(id: Str, dates: Str, limit: Dollars, kind: Kind = :ordinary(:general)) -> Insurance {
-  Insurance { terms: fixtures.terms_of(id, dates, limit, kind), is_verified: true }
+  Insurance {
+    terms: fixtures.terms_of(id, dates, limit, kind),
+    is_verified: true,
+    cancelled_after: none,
+  }
+}
+
+fn cancelled(policy: Insurance, last_covered: Str) -> Insurance {
+  Insurance { ..policy, cancelled_after: fixtures.day(last_covered) }
 }
 
 // For a job that needs $100. Each policy's id is its number.
@@ -85,4 +93,25 @@ test "a policy and its umbrella count for the policy's type, and for no other" {
       expect gaps(policies, wanted: wanted) == ["2027-03-01 2027-03-31 {missing}"]
     }
   }
+}
+
+test "a cancelled policy counts through its last covered day, wherever that falls" {
+  policy = verified("a", "2027-03-01 2027-03-30", 100)
+  for (last_covered, first_short) in [
+    ("2027-02-28", "2027-03-01"),
+    ("2027-03-01", "2027-03-02"),
+    ("2027-03-29", "2027-03-30"),
+    ("2027-03-30", "2027-03-31"),
+    ("2027-04-15", "2027-03-31"),
+  ] {
+    expect gaps([cancelled(policy, last_covered)]) == ["{first_short} 2027-03-31 100"]
+  }
+}
+
+test "an umbrella stops at its own cancellation, or at that of the policy under it" {
+  (base, umbrella) = (verified("a", all_year, 30), verified("u", all_year, 70, :umbrella("a")))
+  expect gaps([cancelled(base, "2027-03-20"), umbrella]) == ["2027-03-21 2027-03-31 100"]
+  expect gaps([base, cancelled(umbrella, "2027-03-10")]) == ["2027-03-11 2027-03-31 70"]
+  expect gaps([cancelled(base, "2027-03-20"), cancelled(umbrella, "2027-03-10")])
+    == ["2027-03-11 2027-03-20 70", "2027-03-21 2027-03-31 100"]
 }
