@@ -27,6 +27,11 @@ pub fn Period.year_after(self) -> Period? {
   Period { first_day, last_day }
 }
 
+// Whether stopping after this day would keep some of its days, and lose some.
+pub fn Period.can_be_cut_after(self, day: Day) -> Bool {
+  @first_day.day_number() <= day.day_number() < @last_day.day_number()
+}
+
 pub fn Period.overlaps(self, other: Period) -> Bool {
   @days().shared_with(other.days()) is not none
 }

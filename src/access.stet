@@ -140,8 +140,9 @@ pub fn check_may_reset(user: User, umbrella: Policy) {
   }
 }
 
+// A cancellation would go with its policy, and only the office may withdraw one.
 pub fn may_delete(user: User, saved: Policy) -> Bool {
-  roles.is_office(user.role) or not saved.was_verified
+  roles.is_office(user.role) or (not saved.was_verified and saved.cancelled_after is none)
 }
 
 // The office reviews what's waiting, and a subcontractor mends what was sent back.

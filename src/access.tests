@@ -130,6 +130,7 @@ fn set_up_users(name: Str) -> Customer {
     staff_only: [
       "/_calls/people/*", "/_calls/companies/*", "/_calls/jobs/add", "/_calls/jobs/update",
       "/_calls/jobs/delete", "/_calls/policy_changes/verify", "/_calls/policy_changes/send_back",
+      "/_calls/policy_changes/cancel", "/_calls/policy_changes/withdraw_cancellation",
     ],
     refused: [(signed_out, "/_calls/account/me"), (clerk, only_for_admins)],
     leavers: [

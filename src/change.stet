@@ -49,6 +49,13 @@ pub fn reviews_nothing(before: State, after: State) -> Bool {
   )
 }
 
+// Deleting a cancelled policy doesn't leave its cancellation.
+pub fn leaves_cancellations(before: State, after: State) -> Bool {
+  after.policies.all_changes(before.policies, (id, _, _) => {
+    policy_in(before, id)?.cancelled_after == policy_in(after, id)?.cancelled_after
+  })
+}
+
 pub fn leaves_no_edit_verified(before: State, after: State) -> Bool {
   after.policies.all_changes(before.policies, (_, old_row, new_row) => {
     policy = inside(new_row else return true)
@@ -160,7 +167,9 @@ pub fn records_what_happened(before: State, after: State) -> Bool {
   after.history.all_changes(before.history, (key, _, new_row) => {
     event = inside(new_row else return true)
     policy = policy_in(after, key.0) else return false
-    earlier = policy_in(before, key.0) else return event.change is :submitted
+    earlier = policy_in(before, key.0)
+      else return event.change is :submitted and policy.cancelled_after is none
+
     types = (type_in(before, earlier.terms), type_in(after, policy.terms))
     describes(event.change, earlier, policy, types, underlying_edit(before, after, policy))
   })
@@ -191,6 +200,12 @@ fn describes(
   has_same_file = policy.certificate?.file.sha256 == earlier.certificate?.file.sha256
   is_retyped = types is (some(one), some(other)) and one != other
   is_edit = not has_same_terms and has_same_file and policy.review is :waiting
+  is_cancellation = has_same_terms and has_same_file and policy.review == earlier.review
+  last_days = (earlier.cancelled_after, policy.cancelled_after)
+  if (last_days.0 != last_days.1) != (change is :cancelled(_, _) | :cancellation_withdrawn(_)) {
+    return false
+  }
+
   match change {
     :submitted => false
     :edited(was, now) => is_edit and (was, now) == (earlier.terms, policy.terms) and not is_retyped
@@ -207,6 +222,10 @@ fn describes(
       and has_same_terms
       and has_same_file
       and policy.review is :waiting
+    :cancelled(was, now) => is_cancellation
+      and last_days == (was, some(now))
+      and policy.terms.period.can_be_cut_after(now)
+    :cancellation_withdrawn(was) => is_cancellation and last_days == (some(was), none)
   }
 }
 
@@ -237,7 +256,9 @@ pub fn adds_no_duplicate(before: State, after: State) -> Bool {
   after.policies.all_changes(before.policies, (id, _, new_row) => {
     row = new_row else return true
     policy = inside(row)
-    adds_nothing = policy_in(before, id)?.terms == policy.terms and policy.review is not :verified
+    earlier = policy_in(before, id)
+    adds_nothing = earlier?.terms == policy.terms
+      and (policy.review is not :verified or earlier?.cancelled_after != policy.cancelled_after)
     adds_nothing or not duplicates.involves(terms_of(after, row.owner), id)
   })
 }

@@ -126,8 +126,11 @@ pub proof fn renewal_leaves_no_gap(
   require renewal.is_verified and renewal.terms.kind == Kind.ordinary(wanted)
   require renewal.terms.period.days().first == expiring.terms.period.days().last + 1
   require expiring.terms.period.days().first <= day <= renewal.terms.period.days().last
+
   spec current = if expiring.terms.period.days().has(day) { expiring } else { renewal }
+
   require not is_cancelled_on(current, day)
+
   claim coverage_on(portfolio, wanted, day)
     >= min(expiring.terms.limit.dollars, renewal.terms.limit.dollars)
 }

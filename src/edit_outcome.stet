@@ -90,6 +90,7 @@ spec fn is_revised(old_row: Private<Policy>?, new_row: Private<Policy>?) -> Bool
     and now.owner == was.owner
     and identical(policy.certificate, earlier.certificate)
     and policy.was_verified == earlier.was_verified
+    and identical(policy.cancelled_after, earlier.cancelled_after)
 }
 
 spec fn may_revise(user: User, employer: Text?, stored: Private<Policy>?) -> Bool {

@@ -1,7 +1,7 @@
 // Policies as the page shows them. policy_changes.stet has the mutations.
 import server/backend { User }
 import ../share/coverage_type { CoverageType }
-import ../share/period { Days }
+import ../share/period { Day, Days }
 import ../share/terms { Review, Terms }
 import ./access { Filed }
 import ./account
@@ -12,7 +12,8 @@ import ./records { Policy, PolicyChange }
 import ./state { State }
 import ./truth
 
-// `counted` is the days on which it adds to the coverage.
+// `cancelled_after` is its last covered day, and `counted` the days on which it adds to the
+// coverage.
 pub data ListedPolicy {
   key id: Text,
   revision: Int,
@@ -20,6 +21,7 @@ pub data ListedPolicy {
   terms: Terms,
   coverage_type: CoverageType,
   review: Review,
+  cancelled_after: Day?,
   underlying: Underlying?,
   counted: Days?,
 }
@@ -93,6 +95,7 @@ export query one(user: User, db: State, id: Text) -> PolicyPage {
     db.policy(id) is some(saved)
       and (result.policy.id, result.policy.revision) == (id, saved.revision)
       and (result.policy.terms, result.policy.review) == (saved.terms, saved.review)
+      and result.policy.cancelled_after == saved.cancelled_after
       and truth.type_of(db, saved.terms) == result.policy.coverage_type
       and result.certificate_name == saved.certificate?.name
   }
@@ -117,7 +120,11 @@ pub fn portfolio_of(on_file: [Filed<Policy>]) -> Portfolio {
 }
 
 pub fn insurance_of(policy: Policy) -> Insurance {
-  Insurance { terms: policy.terms, is_verified: policy.review is :verified, cancelled_after: none }
+  Insurance {
+    terms: policy.terms,
+    is_verified: policy.review is :verified,
+    cancelled_after: policy.cancelled_after,
+  }
 }
 
 // `on_file` is all of one company's policies.
@@ -139,7 +146,7 @@ pub fn describe_all(db: State, on_file: [Filed<Policy>]) -> List<ListedPolicy> {
 }
 
 fn describe(db: State, filed: Filed<Policy>, portfolio: Portfolio) -> ListedPolicy {
-  Policy { terms, review, revision, .. } = filed.row
+  Policy { terms, review, revision, cancelled_after, .. } = filed.row
   ListedPolicy {
     id: filed.id,
     revision,
@@ -147,6 +154,7 @@ fn describe(db: State, filed: Filed<Policy>, portfolio: Portfolio) -> ListedPoli
     terms,
     coverage_type: type_in(portfolio, terms),
     review,
+    cancelled_after,
     underlying: underlying_of(terms, portfolio),
     counted: coverage.counted_days(portfolio, insurance_of(filed.row)),
   }

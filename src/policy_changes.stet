@@ -1,4 +1,4 @@
-// Submitting, editing, reviewing and deleting a policy. The parts have the claims about each.
+// Submitting, editing, reviewing, cancelling and deleting a policy. The parts have their claims.
 part edit_outcome
 part policy_outcomes
 
@@ -6,6 +6,7 @@ import calls { Edit, Seen }
 import server/backend { Tx, User }
 import server/private_rows { Private }
 import ../share/coverage_type { CoverageType }
+import ../share/period { Day }
 import ../share/terms { Reason, Terms }
 import ./access { Filed }
 import ./change { inside, is_replacement }
@@ -111,7 +112,7 @@ export mutation verify(user: User, edit db: State, edit tx: Tx, seen: Seen<Versi
   revise(edit db, tx, filed, verified, :verified)
 }
 
-// This also takes a verification back, as when an insurer cancels the policy.
+// This also takes a verification back.
 export mutation send_back(
   user: User,
   edit db: State,
@@ -125,10 +126,48 @@ export mutation send_back(
   revise(edit db, tx, filed, sent_back, :sent_back(reason))
 }
 
+// This also changes the day of a cancellation that's on record.
+export mutation cancel(
+  user: User,
+  edit db: State,
+  edit tx: Tx,
+  seen: Seen<Version>,
+  last_covered_day: Day,
+) {
+  access.check_office(user)
+  filed = as_seen(db, user, seen)
+  if not filed.row.terms.period.can_be_cut_after(last_covered_day) {
+    fail calls.invalid(
+      "Choose a day from the policy's first day to the day before its last.",
+      field: "last_covered_day",
+    )
+  }
+
+  was = filed.row.cancelled_after
+  if was == last_covered_day { return }
+  cancelled = Policy { ..filed.row, cancelled_after: last_covered_day }
+  revise(edit db, tx, filed, cancelled, :cancelled(was, last_covered_day))
+}
+
+export mutation withdraw_cancellation(
+  user: User,
+  edit db: State,
+  edit tx: Tx,
+  seen: Seen<Version>,
+) {
+  access.check_office(user)
+  filed = as_seen(db, user, seen)
+  was = filed.row.cancelled_after else fail calls.invalid("This policy isn't cancelled.")
+  restored = Policy { ..filed.row, cancelled_after: none }
+  revise(edit db, tx, filed, restored, :cancellation_withdrawn(was))
+}
+
 export mutation delete(user: User, edit db: State, seen: Seen<Version>) {
   filed = as_seen(db, user, seen)
   if not access.may_delete(user, filed.row) {
-    fail calls.forbidden("Once a policy has been verified, only the office can delete it.")
+    fail calls.forbidden(
+      "Once a policy has been verified or cancelled, only the office can delete it."
+    )
   }
 
   if db.has_umbrella_over(filed.id) {

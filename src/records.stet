@@ -5,7 +5,7 @@ import server/private_rows { Private }
 import server/store
 import ../share/amount { Amount }
 import ../share/coverage_type { CoverageType }
-import ../share/period { Period }
+import ../share/period { Day, Period }
 import ../share/requirements { Requirements }
 import ../share/terms { Reason, Review, Terms }
 
@@ -50,12 +50,14 @@ pub JobIndexes is store.Indexes<Text, Private<Job>> {
 }
 
 // `revision` goes up with each change. `was_verified` stays true through later edits.
+// `cancelled_after` is the last covered day of a policy that its insurer has cancelled.
 pub data Policy {
   terms: Terms,
   certificate: SavedFile? = none,
   review: Review = :waiting,
   was_verified: Bool = false,
   revision: Int = 1,
+  cancelled_after: Day? = none,
 } where was_verified or review is not :verified
 
 pub data PolicyIndexes { company: store.Index<Text>, underlying: store.Index<Text> }
@@ -77,5 +79,8 @@ pub type PolicyChange =
   | underlying_renamed(was: Terms, now: Terms)
   // An edit that gave it another type, which an umbrella's terms wouldn't show.
   | retyped(was: Terms, now: Terms, was_type: CoverageType, now_type: CoverageType)
+  // These are last covered days. `was` is none unless the day was changed.
+  | cancelled(was: Day?, now: Day)
+  | cancellation_withdrawn(was: Day)
 
 pub data Event { at: Moment, author_id: Text, change: PolicyChange }

@@ -83,6 +83,12 @@ pub State is saved_state.Stored {
     )
     proved require kept_reviews
 
+    kept_cancellations = tx.keeps_rule(
+      "only the office records, changes or withdraws a cancellation",
+      is_office or change.leaves_cancellations(before, after),
+    )
+    proved require kept_cancellations
+
     kept_edits = tx.keeps_rule(
       "editing a policy removes its verification",
       change.leaves_no_edit_verified(before, after),

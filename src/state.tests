@@ -2,6 +2,7 @@
 // a rule were weakened or removed. Each names the rule, so that it can't pass by breaking another.
 import ../share/amount { Amount }
 import ../share/coverage_type { CoverageType }
+import ../share/period { Day }
 import ../share/requirements { Requirements }
 import ../share/terms { Kind, Review, Terms }
 import ./change { inside }
@@ -56,6 +57,7 @@ fn Draft.put_policy(
     review,
     was_verified: review is :verified or earlier?.was_verified == true,
     revision: (earlier?.revision else 0) + step,
+    cancelled_after: earlier?.cancelled_after,
   }
 
   change: PolicyChange = match (earlier, review) {
@@ -95,6 +97,29 @@ fn Draft.edit_with_umbrellas(edit self, id: Str, make_edit: fn(edit Draft)) {
   (was, now) = (inside(earlier else return).terms, inside(@db.policies.get(id) else never).terms)
   if (was.insurer, was.number, was.kind) == (now.insurer, now.number, now.kind) { return }
   for umbrella_id in @db.umbrella_ids_over(id) { @note_renaming(umbrella_id, was, now) }
+}
+
+// Records, changes or withdraws a cancellation, with a true entry in the history.
+fn Draft.put_cancellation(edit self, id: Str, last_covered: Str?) {
+  row = @db.policies.get(id) else never
+  (was, now) = (inside(row).cancelled_after, last_covered.map(fixtures.day))
+  policy = Policy { ..inside(row), cancelled_after: now, revision: inside(row).revision + 1 }
+  change: PolicyChange = if now is some(day) {
+    :cancelled(was, day)
+  } else {
+    :cancellation_withdrawn(was else never)
+  }
+
+  event = Event { at: Moment.epoch(), author_id: @user_id, change }
+  @db.policies.put(id, Private(row.owner, policy))
+  @db.history.put((id, policy.revision), Private(row.owner, event))
+}
+
+// Alters a policy, and leaves its history alone.
+fn Draft.forge_policy(edit self, id: Str, forge: fn(edit Policy)) {
+  var policy = inside(@db.policies.get(id) else never)
+  forge(edit policy)
+  @db.policies.put(id, Private("acme", policy))
 }
 
 fn Draft.remove_policy(edit self, id: Str) {
@@ -187,6 +212,24 @@ test "only the office verifies a policy or sends it back" {
   rule = "only the office verifies a policy or sends it back"
   review = each(Review.verified, Review.sent_back("No."))
   expect is_only_for_office(rule, draft => draft.put_policy("waiting", review: review))
+}
+
+// The policy "waiting" is cancelled after June 30.
+fn with_cancellation() -> State {
+  var setup = Draft { db: sample_state(), user_id: "office" }
+  setup.put_cancellation("waiting", "2027-06-30")
+  setup.db
+}
+
+test "only the office records, changes or withdraws a cancellation" {
+  (user_id, rule) = each<(Str, Text?)>(
+    ("office", none),
+    ("ann", "only the office records, changes or withdraws a cancellation"),
+  )
+  (id, day) =
+    each<(Str, Str?)>(("verified", "2027-06-30"), ("waiting", "2027-09-30"), ("waiting", none))
+  expect broken_from(with_cancellation(), user_id, draft => draft.put_cancellation(id, day)) == rule
+  expect broken_from(with_cancellation(), user_id, draft => draft.remove_policy("waiting")) == rule
 }
 
 test "editing a policy removes its verification, whoever edits it" {
@@ -369,6 +412,50 @@ test "an edit's entry gives both types just if the type changed" {
   expect rule == broken_from(setup.db, "ann", draft => {
     draft.put_policy("waiting", kind: kind)
     draft.forge_entry(event => { event.change = entry })
+  })
+}
+
+test "a cancellation's entry gives the true days, and the new one is within the policy's dates" {
+  rule = "a history entry says just what happened"
+  (june, july) = (fixtures.day("2027-06-30"), fixtures.day("2027-07-31"))
+  (day, truth) = each<(Str?, PolicyChange?)>(
+    ("2027-07-31", :cancelled(june, july)),
+    (none, :cancellation_withdrawn(june)),
+    ("2027-06-30", none),  // Nothing happened.
+  )
+  entry = each<PolicyChange>(
+    :cancelled(june, july),
+    :cancelled(none, july),
+    :cancelled(june, june),
+    :cancellation_withdrawn(june),
+    :cancellation_withdrawn(july),
+  )
+  broken = broken_from(with_cancellation(), "office", draft => {
+    draft.put_cancellation("waiting", day)
+    draft.forge_entry(event => { event.change = entry })
+  })
+
+  expect if entry == truth { broken is none } else { broken == rule }
+  for outside in ["2026-12-31", "2027-12-31"] {
+    expect broken_by("office", draft => draft.put_cancellation("waiting", outside)) == rule
+  }
+}
+
+test "a cancellation never comes or goes with another change" {
+  rule = "a history entry says just what happened"
+  (id, limit, review, day) = each<(Str, Int, Review, Day?)>(
+    ("waiting", 5, :waiting, none),
+    ("waiting", 100, :verified, none),
+    ("new", 100, :waiting, fixtures.day("2027-06-30")),
+  )
+  expect rule == broken_from(with_cancellation(), "office", draft => {
+    draft.put_policy(id, limit: limit, review: review)
+    draft.forge_policy(id, policy => { policy.cancelled_after = day })
+  })
+
+  expect rule == broken_by("office", draft => {
+    draft.put_cancellation("verified", "2027-06-30")
+    draft.forge_policy("verified", policy => { policy.review = :waiting })
   })
 }
 

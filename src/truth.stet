@@ -61,6 +61,7 @@ pub spec fn is_portfolio_of(
     if policy_of(db, company_id, id) is some(saved) {
       portfolio.get(id) is some(policy)
         and identical(policy.terms, saved.terms)
+        and identical(policy.cancelled_after, saved.cancelled_after)
         and policy.is_verified == (saved.review is :verified or also_verified == id)
     } else {
       not portfolio.has(id)
@@ -71,6 +72,7 @@ pub spec fn is_portfolio_of(
 pub spec fn is_true_policy(db: State, listed: ListedPolicy) -> Bool {
   saved = policy_of(db, listed.company.id, listed.id) else return false
   (listed.revision, listed.terms, listed.review) == (saved.revision, saved.terms, saved.review)
+    and listed.cancelled_after == saved.cancelled_after
     and type_of(db, saved.terms) == listed.coverage_type
 }
 

@@ -23,13 +23,16 @@ pub view History(entries: List<HistoryEntry>) {
 }
 
 table deed(change: PolicyChange) -> Str {
-  :submitted                => "submitted it"
-  :edited(_, _)             => "edited it"
-  :retyped(_, _, _, _)      => "edited it"
-  :attached(_)              => "attached a certificate"
-  :verified                 => "verified it"
-  :sent_back(_)             => "sent it back"
-  :underlying_renamed(_, _) => "changed the policy under it"
+  :submitted                 => "submitted it"
+  :edited(_, _)              => "edited it"
+  :retyped(_, _, _, _)       => "edited it"
+  :attached(_)               => "attached a certificate"
+  :verified                  => "verified it"
+  :sent_back(_)              => "sent it back"
+  :underlying_renamed(_, _)  => "changed the policy under it"
+  :cancelled(none, _)        => "recorded a cancellation"
+  :cancelled(some(_), _)     => "changed the cancellation"
+  :cancellation_withdrawn(_) => "withdrew the cancellation"
 }
 
 fn details(change: PolicyChange) -> List<Text> {
@@ -41,6 +44,9 @@ fn details(change: PolicyChange) -> List<Text> {
     :attached(file_name) => [file_name]
     :sent_back(reason) => ["“{reason}”"]
     :underlying_renamed(was, now) => underlying_differences(was, now)
+    :cancelled(none, now) => ["Last covered day: {locale.date(now)}"]
+    :cancelled(some(was), now) => ["Last covered day: {locale.date(was)} → {locale.date(now)}"]
+    :cancellation_withdrawn(was) => ["The last covered day was {locale.date(was)}"]
   }
 }
 

@@ -1,0 +1,144 @@
+// An insurer cancels a policy in mid-term, and the office records its last covered day.
+import server/scenarios { TestClient, kill, start }
+import ../share/period { Day }
+import ./certificates { attach_as }
+import ./coverage_types { add_job_needing, ordinary, short_of }
+import ./crew { Crew }
+import ./fixtures { all_year, day, terms_of }
+import ./jobs { add_job, stretches_of }
+import ./main { play }
+import ./policies
+import ./policy_changes { add_verified, edit_as, seen_by, submit_as, verify_now }
+import ./umbrellas { standing_of }
+
+with scenarios
+
+const million = 1_000_000
+const gl_1 = terms_of("GL-1", all_year, million)
+
+pub fn cancel_as(client: TestClient, id: Str, last_covered: Str) {
+  client.send(Server.policy_changes.cancel(seen_by(client, id), day(last_covered)))
+}
+
+pub fn withdraw_as(client: TestClient, id: Str) {
+  client.send(Server.policy_changes.withdraw_cancellation(seen_by(client, id)))
+}
+
+fn cancellation_of(client: TestClient, id: Str) -> Day? {
+  client.send(Server.policies.one(id)).policy.cancelled_after
+}
+
+// Returns the ids of a job, and of GL-1, which would cover it but is cancelled after June 30.
+fn add_cancelled(office: TestClient, company_id: Str) -> (Text, Text) {
+  id = add_verified(office, company_id, gl_1)
+  cancel_as(office, id, "2027-06-30")
+  (add_job(office, company_id, "Roof", all_year, million), id)
+}
+
+// ## Recording one
+
+test "the office changes the day or withdraws it, and the days come back with no new review" {
+  play(() => {
+    Crew { office, ann, acme, .. } = Crew()
+    (job, id) = add_cancelled(office, acme)
+    expect stretches_of(ann, job) == [(184, million)] and standing_of(ann, id) is (:verified, 3)
+
+    // The second time, it isn't a change.
+    for _ in 0..2 { cancel_as(office, id, "2027-09-30") }
+    kill()
+    start([])
+    expect stretches_of(ann, job) == [(92, million)]
+    withdraw_as(office, id)
+    expect withdraw_as(office, id) fails e and e.message == "This policy isn't cancelled."
+    expect stretches_of(ann, job).is_empty() and standing_of(ann, id) is (:verified, 5)
+  })
+}
+
+test "an edit, a certificate or a review leaves the cancellation, whatever the dates become" {
+  play(() => {
+    Crew { office, ann, acme, .. } = Crew()
+    (job, id) = add_cancelled(office, acme)
+    attach_as(ann, seen_by(ann, id), "%PDF-1.4")
+    office.send(Server.policy_changes.send_back(seen_by(office, id), "No."))
+    for (dates, days_short) in [
+      ("2027-01-01 2028-03-31", 184),
+      ("2027-01-01 2027-05-31", 214),
+      ("2027-07-01 2027-12-31", 365),
+    ] {
+      edit_as(ann, id, terms_of("GL-2", dates, million))
+      verify_now(office, id)
+      expect cancellation_of(ann, id) == day("2027-06-30")
+      expect stretches_of(ann, job) == [(days_short, million)]
+    }
+
+    withdraw_as(office, id)
+    expect stretches_of(ann, job) == [(181, million)]
+      and ann.get("/certificates/{id}").contains("PDF")
+  })
+}
+
+test "a subcontractor can't record, change or withdraw a cancellation, or delete one with its policy" {
+  play(() => {
+    Crew { office, ann, acme, .. } = Crew()
+    id = submit_as(ann, acme, gl_1)
+    expect cancel_as(ann, id, "2027-06-30") fails e and e.kind is :forbidden
+    cancel_as(office, id, "2027-06-30")
+    expect cancel_as(ann, id, "2027-09-30") fails e and e.kind is :forbidden
+    expect withdraw_as(ann, id) fails e and e.kind is :forbidden
+    expect ann.send(Server.policy_changes.delete(seen_by(ann, id))) fails e and e.kind is :forbidden
+    expect cancellation_of(ann, id) == day("2027-06-30")
+    withdraw_as(office, id)
+    ann.send(Server.policy_changes.delete(seen_by(ann, id)))
+  })
+}
+
+test "each is refused if the policy has changed since the office saw it" {
+  play(() => {
+    Crew { office, ann, acme, .. } = Crew()
+    job = add_job(office, acme, "Roof", all_year, million)
+    id = add_verified(office, acme, gl_1)
+    (seen, stale) = (seen_by(office, id), "changed_elsewhere")
+    edit_as(ann, id, terms_of("GL-1", all_year, 2 * million))
+    expect office.send(Server.policy_changes.cancel(seen, day("2027-06-30"))) fails e
+      and e.code == stale
+    cancel_as(office, id, "2027-06-30")
+    expect standing_of(ann, id) is (:waiting, 4) and stretches_of(ann, job) == [(365, million)]
+
+    seen_later = seen_by(office, id)
+    edit_as(ann, id, gl_1)
+    expect office.send(Server.policy_changes.cancel(seen_later, day("2027-09-30"))) fails e
+      and e.code == stale
+    expect office.send(Server.policy_changes.withdraw_cancellation(seen_later)) fails e
+      and e.code == stale
+  })
+}
+
+test "a package is cancelled once for each type" {
+  play(() => {
+    Crew { office, acme, .. } = Crew()
+    job = add_job_needing(office, acme, [million, million])
+    general = add_verified(office, acme, ordinary("PKG-1", :general, million))
+    _ = add_verified(office, acme, ordinary("PKG-1", :auto, million))
+    _ = add_verified(office, acme, ordinary("GL-2", :general, 750_000, "2027-04-01 2027-12-31"))
+    cancel_as(office, general, "2027-03-31")
+    expect short_of(office, job) == [(:general, 275, 250_000)]
+  })
+}
+
+test "an umbrella stops and comes back with the policy under it, and keeps its own cancellation" {
+  play(() => {
+    Crew { office, ann, acme, .. } = Crew()
+    job = add_job(office, acme, "Roof", all_year, 3 * million)
+    base = add_verified(office, acme, gl_1)
+    umbrella = add_verified(office, acme, terms_of("UM-1", all_year, 2 * million, :umbrella(base)))
+    cancel_as(office, base, "2027-06-30")
+    expect stretches_of(ann, job) == [(184, 3 * million)]
+    withdraw_as(office, base)
+    expect stretches_of(ann, job).is_empty() and standing_of(ann, umbrella) is (:verified, 2)
+
+    cancel_as(office, umbrella, "2027-09-30")
+    edit_as(ann, base, terms_of("GL-2", all_year, million))
+    for id in [base, umbrella] { verify_now(office, id) }
+    expect stretches_of(ann, job) == [(92, 2 * million)]
+  })
+}
