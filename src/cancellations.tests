@@ -4,6 +4,7 @@ import ../share/period { Day }
 import ./certificates { attach_as }
 import ./coverage_types { add_job_needing, ordinary, short_of }
 import ./crew { Crew }
+import ./duplicates
 import ./fixtures { all_year, day, terms_of }
 import ./jobs { add_job, stretches_of }
 import ./main { play }
@@ -140,5 +141,55 @@ test "an umbrella stops and comes back with the policy under it, and keeps its o
     edit_as(ann, base, terms_of("GL-2", all_year, million))
     for id in [base, umbrella] { verify_now(office, id) }
     expect stretches_of(ann, job) == [(92, 2 * million)]
+  })
+}
+
+// ## Reinstating
+
+const reinstated = terms_of("GL-1", "2027-07-15 2027-12-31", million)
+
+test "a cancelled policy's number is free for the later days" {
+  play(() => {
+    Crew { office, ann, acme, .. } = Crew()
+    (job, _) = add_cancelled(office, acme)
+    expect submit_as(ann, acme, terms_of("GL-1", "2027-06-30 2027-12-31", million)) fails e
+      and e.message.contains("already on file")
+    verify_now(office, submit_as(ann, acme, reinstated))
+    gaps = ann.send(Server.jobs.one(job)).job.needs[0].shortfalls
+    expect gaps.map(gap => gap.days) == [fixtures.period("2027-07-01 2027-07-14").days()]
+    expect office.send(Server.policies.entered_twice()).is_empty()
+    _ = submit_as(ann, acme, terms_of("GL-1", "2027-07-01 2027-07-14", million))
+  })
+}
+
+test "days don't come back while a reinstatement has them, whatever either's review" {
+  play(() => {
+    Crew { office, ann, acme, .. } = Crew()
+    (_, id) = add_cancelled(office, acme)
+    again = submit_as(ann, acme, reinstated)
+    if each(false, true) { edit_as(ann, id, terms_of("GL-1", all_year, 1)) }
+    page = ann.send(Server.policies.one(id))
+    expect withdraw_as(office, id) fails e and e.message == duplicates.restoring_refusal
+    expect cancel_as(office, id, "2027-07-15") fails e and e.message == duplicates.restoring_refusal
+    expect ann.send(Server.policies.one(id)) == page
+
+    cancel_as(office, id, "2027-07-14")
+    ann.send(Server.policy_changes.delete(seen_by(ann, again)))
+    withdraw_as(office, id)
+  })
+}
+
+test "an umbrella is entered again over the policy that follows, and then holds those days too" {
+  play(() => {
+    Crew { office, acme, .. } = Crew()
+    job = add_job(office, acme, "Roof", all_year, 3 * million)
+    (_, first) = add_cancelled(office, acme)
+    second = add_verified(office, acme, terms_of("GL-2", "2027-07-01 2027-12-31", million))
+    for id in [copy first, second] {
+      _ = add_verified(office, acme, terms_of("UM-1", all_year, million, :umbrella(id)))
+    }
+
+    expect withdraw_as(office, first) fails e and e.message == duplicates.restoring_refusal
+    expect stretches_of(office, job) == [(365, million)]
   })
 }

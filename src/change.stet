@@ -2,6 +2,7 @@
 import server/private_rows { Private }
 import ../share/coverage_type { CoverageType }
 import ../share/terms { Kind, Terms }
+import ./coverage { Portfolio }
 import ./duplicates
 import ./quota
 import ./records { Policy, PolicyChange }
@@ -252,23 +253,31 @@ pub fn disguises_no_policy(before: State, after: State) -> Bool {
 }
 
 // Duplicates that an earlier release let in can't be verified, and hold up no other policy.
+// A cancellation comes with no other change, and is left to `restores_no_duplicate`.
 pub fn adds_no_duplicate(before: State, after: State) -> Bool {
   after.policies.all_changes(before.policies, (id, _, new_row) => {
     row = new_row else return true
-    policy = inside(row)
-    earlier = policy_in(before, id)
+    (earlier, policy) = (policy_in(before, id), inside(row))
     adds_nothing = earlier?.terms == policy.terms
       and (policy.review is not :verified or earlier?.cancelled_after != policy.cancelled_after)
-    adds_nothing or not duplicates.involves(terms_of(after, row.owner), id)
+    adds_nothing or not duplicates.involves(portfolio_in(after, row.owner), id)
   })
 }
 
-fn terms_of(db: State, company_id: Str) -> duplicates.TermsById {
-  claim every id: Text {
-    identical(result.get(id), truth.policy_of(db, company_id, id)?.terms)
-  }
+// Only the days that come back matter, so even an earlier release's duplicate can be cancelled.
+pub fn restores_no_duplicate(before: State, after: State) -> Bool {
+  after.policies.all_changes(before.policies, (id, _, new_row) => {
+    row = new_row else return true
+    was = policy_in(before, id)?.cancelled_after else return true
+    inside(row).cancelled_after == was
+      or not duplicates.involves(portfolio_in(after, row.owner), id, after: was)
+  })
+}
 
-  Map.of(db.policy_rows_of(company_id), ((id, row)) => (id, inside(row).terms))
+fn portfolio_in(db: State, company_id: Str) -> Portfolio {
+  claim truth.is_portfolio_of(db, company_id, result, none)
+
+  Map.of(db.policy_rows_of(company_id), ((id, row)) => (id, inside(row).insurance()))
 }
 
 // The rules see every company's rows. A claim in main.stet keeps other code from using this.

@@ -1,15 +1,14 @@
 // Policies of one type add up, so one that was entered twice would hide a shortfall.
 import time { DayNumber }
 import ../share/coverage_type { CoverageType }
-import ../share/period { Days }
+import ../share/period { Day, Days }
 import ../share/terms { Kind, Terms }
 import ./coverage { Insurance, Portfolio }
 import ./spelling
 
-pub const refusal = "That number is already on file with this type for some of these days, or the number of an umbrella over this policy is. Edit the other entry instead, or if this is its renewal, start it the day after that one's last day."
+pub const refusal = "That number is already on file with this type for some of these days, or the number of an umbrella over this policy is. Edit the other entry instead, or if this renews or reinstates it, start it after that one's last covered day."
 
-// One subcontractor's policies.
-pub type TermsById = Map<Text, Terms>
+pub const restoring_refusal = "On some of the days that would come back, this number is on file again with this type, or the number of an umbrella over this policy is. Correct or delete the other entry first."
 
 // ## The rule
 
@@ -18,52 +17,67 @@ spec fn share_a_number(one: Terms, other: Terms) -> Bool {
   spelling.key_of(one.number) == spelling.key_of(other.number)
 }
 
-spec fn type_of(policies: TermsById, terms: Terms) -> CoverageType? {
+spec fn type_of(policies: Portfolio, terms: Terms) -> CoverageType? {
   match terms.kind {
     :ordinary(own) => own
-    :umbrella(id) => if policies.get(id)?.kind is some(:ordinary(its)) { its } else { none }
+    :umbrella(id) => if policies.get(id)?.terms.kind is some(:ordinary(its)) { its } else { none }
   }
 }
 
 // Whether two entries with the same number and type would count on this day, if all were verified.
-// So a renewal may keep its number, a package is entered once for each type, and an umbrella may be
-// entered over each of two policies that differ in type or follow one another.
-spec fn are_twins_on(policies: TermsById, id: Text, other_id: Text, day: DayNumber) -> Bool {
+// So a renewal or a reinstatement may keep its number, a package is entered once for each type, and
+// an umbrella may be entered over each of two policies that differ in type or follow one another.
+spec fn are_twins_on(policies: Portfolio, id: Text, other_id: Text, day: DayNumber) -> Bool {
   (some(one), some(other)) = (policies.get(id), policies.get(other_id)) else return false
   id != other_id
-    and share_a_number(one, other)
-    and type_of(policies, one) == type_of(policies, other)
+    and share_a_number(one.terms, other.terms)
+    and type_of(policies, one.terms) == type_of(policies, other.terms)
     and applies_on(policies, one, day)
     and applies_on(policies, other, day)
 }
 
-spec fn applies_on(policies: TermsById, terms: Terms, day: DayNumber) -> Bool {
-  terms.period.days().has(day) and match terms.kind {
+spec fn runs_uncancelled_on(policy: Insurance, day: DayNumber) -> Bool {
+  policy.terms.period.days().has(day) and not coverage.is_cancelled_on(policy, day)
+}
+
+spec fn applies_on(policies: Portfolio, policy: Insurance, day: DayNumber) -> Bool {
+  runs_uncancelled_on(policy, day) and match policy.terms.kind {
     :ordinary(_) => true
     :umbrella(id) => policies.get(id) is some(underlying)
-      and underlying.kind is :ordinary(_)
-      and underlying.period.days().has(day)
+      and underlying.terms.kind is :ordinary(_)
+      and runs_uncancelled_on(underlying, day)
   }
 }
 
-pub spec fn has_twin(policies: TermsById, id: Text) -> Bool {
+// Here and below, `after` leaves out that day and those before it.
+pub spec fn has_twin(policies: Portfolio, id: Text, after: Day?) -> Bool {
   any other_id: Text {
-    any day: DayNumber { are_twins_on(policies, id, other_id, day) }
+    any day: DayNumber {
+      (after is none or (after is some(last) and day > last.day_number()))
+        and are_twins_on(policies, id, other_id, day)
+    }
+  }
+}
+
+spec fn differ_only_in_review(one: Portfolio, other: Portfolio) -> Bool {
+  every id: Text {
+    identical(one.get(id)?.terms, other.get(id)?.terms)
+      and identical(one.get(id)?.cancelled_after, other.get(id)?.cancelled_after)
   }
 }
 
 // A policy with no twin isn't in any day's coverage of any type twice, whichever the office
 // verifies.
 pub proof fn nothing_counts_twice(
-  policies: TermsById,
+  policies: Portfolio,
   portfolio: Portfolio,
   id: Text,
   other_id: Text,
   wanted: CoverageType,
   day: DayNumber,
 ) {
-  require not has_twin(policies, id)
-  require every key: Text { identical(portfolio.get(key)?.terms, policies.get(key)) }
+  require not has_twin(policies, id, none)
+  require differ_only_in_review(policies, portfolio)
   claim if portfolio.get(id) is some(one)
       and portfolio.get(other_id) is some(other)
       and coverage.share_on(portfolio, one, wanted, day) > 0
@@ -77,46 +91,49 @@ pub proof fn nothing_counts_twice(
 // ## The code
 
 // Whether this policy has a twin, or an umbrella over it does.
-pub fn involves(policies: TermsById, id: Text) -> Bool {
+pub fn involves(policies: Portfolio, id: Text, after: Day? = none) -> Bool {
   claim result == any twin: Text {
-    has_twin(policies, twin) and (twin == id or policies.get(twin)?.kind == Kind.umbrella(id))
+    has_twin(policies, twin, after)
+      and (twin == id or policies.get(twin)?.terms.kind == Kind.umbrella(id))
   }
 
-  ids_with_twins(policies).any(twin => twin == id or policies.get(twin)?.underlying_id() == id)
+  ids_with_twins(policies, after)
+    .any(twin => twin == id or policies.get(twin)?.terms.underlying_id() == id)
 }
 
-pub fn ids_with_twins(policies: TermsById) -> List<Text> {
-  claim every id: Text { result.has(id) == has_twin(policies, id) }
+pub fn ids_with_twins(policies: Portfolio, after: Day? = none) -> List<Text> {
+  claim every id: Text { result.has(id) == has_twin(policies, id, after) }
 
   entries = entries_of(policies)
 
-  // Two that clash are twins on the day that the later one starts.
+  // Two that clash are twins on the day that the first of them ends.
   prove every one in entries {
     every other in entries {
-      clash(one, other)
-        == are_twins_on(policies, one.id, other.id, max(one.days.first, other.days.first))
+      clash(one, other, after)
+        == (are_twins_on(policies, one.id, other.id, min(one.days.last, other.days.last))
+          and is_after(min(one.days.last, other.days.last), after))
     }
   }
 
-  entries.filter(one => entries.any(other => clash(one, other))).map(entry => entry.id)
+  entries.filter(one => entries.any(other => clash(one, other, after))).map(entry => entry.id)
 }
 
 // A policy that applies on some days.
 data Entry { id: Text, number_key: Text, coverage_type: CoverageType?, days: Days }
 
-spec fn Entry.is_true_to(self, policies: TermsById) -> Bool {
-  terms = policies.get(@id) else return false
-  @number_key == spelling.key_of(terms.number)
-    and @coverage_type == type_of(policies, terms)
-    and every day: DayNumber { @days.has(day) == applies_on(policies, terms, day) }
+spec fn Entry.is_true_to(self, policies: Portfolio) -> Bool {
+  policy = policies.get(@id) else return false
+  @number_key == spelling.key_of(policy.terms.number)
+    and @coverage_type == type_of(policies, policy.terms)
+    and every day: DayNumber { @days.has(day) == applies_on(policies, policy, day) }
 }
 
-fn entries_of(policies: TermsById) -> List<Entry> {
+fn entries_of(policies: Portfolio) -> List<Entry> {
   claim result.all_distinct(entry => entry.id)
   claim every entry in result { entry.is_true_to(policies) }
-  claim every id, terms in policies {
+  claim every id, policy in policies {
     every day: DayNumber {
-      if applies_on(policies, terms, day) {
+      if applies_on(policies, policy, day) {
         any entry in result { entry.id == id }
       }
     }
@@ -126,16 +143,16 @@ fn entries_of(policies: TermsById) -> List<Entry> {
   var entries = List<Entry>()
   for id, policy in portfolio {
     invariant every entry in entries { entry.is_true_to(policies) and not _rest.has(entry.id) }
-    invariant every done, terms in policies {
+    invariant every done, earlier in policies {
       every day: DayNumber {
-        if not _rest.has(done) and applies_on(policies, terms, day) {
+        if not _rest.has(done) and applies_on(policies, earlier, day) {
           any entry in entries { entry.id == done }
         }
       }
     }
 
     prove every day: DayNumber {
-      coverage.counts_on(portfolio, policy, day) == applies_on(policies, policy.terms, day)
+      coverage.counts_on(portfolio, policy, day) == applies_on(policies, policy, day)
     }
 
     days = coverage.counted_days(portfolio, policy) else continue
@@ -151,21 +168,21 @@ fn entries_of(policies: TermsById) -> List<Entry> {
   entries
 }
 
-fn as_if_verified(policies: TermsById) -> Portfolio {
-  claim every id: Text { identical(result.get(id)?.terms, policies.get(id)) }
+fn as_if_verified(policies: Portfolio) -> Portfolio {
+  claim differ_only_in_review(policies, result)
   claim every _, policy in result { policy.is_verified }
 
   var portfolio = Portfolio()
-  for id, terms in policies {
-    portfolio[id] = Insurance { terms, is_verified: true, cancelled_after: none }
-  }
-
+  for id, policy in policies { portfolio[id] = Insurance { ..policy, is_verified: true } }
   portfolio
 }
 
-fn clash(one: Entry, other: Entry) -> Bool {
-  one.days.shared_with(other.days) is not none
+fn clash(one: Entry, other: Entry, after: Day?) -> Bool {
+  one.days.shared_with(other.days) is some(shared)
+    and is_after(shared.last, after)
     and one.coverage_type == other.coverage_type
     and one.number_key == other.number_key
     and one.id != other.id
 }
+
+fn is_after(day: DayNumber, after: Day?) -> Bool { day > (after else return true).day_number() }

@@ -2,8 +2,11 @@ import ./fixtures { all_year, look_alikes, terms_of }
 
 // Each policy's id is its position.
 fn has_duplicate(entries: [Terms]) -> Bool {
-  var by_id = Map<Text, Terms>()
-  for i, entry in entries { by_id["{i}"] = entry }
+  var by_id = Portfolio()
+  for i, terms in entries {
+    by_id["{i}"] = Insurance { terms, is_verified: false, cancelled_after: none }
+  }
+
   not ids_with_twins(by_id).is_empty()
 }
 

@@ -93,7 +93,7 @@ export query touched_by(user: User, db: State, policy_id: Text) -> List<Effect> 
   Filed { company_id, row: policy, .. } = access.policy(db, user, policy_id)
   portfolio = portfolio_of(access.policies_of(db, user, company_id))
   var imagined = copy portfolio
-  imagined[policy_id] = Insurance { ..policies.insurance_of(policy), is_verified: true }
+  imagined[policy_id] = Insurance { ..policy.insurance(), is_verified: true }
   prove truth.is_portfolio_of(db, company_id, portfolio, none)
   prove truth.is_portfolio_of(db, company_id, imagined, policy_id)
 

@@ -77,7 +77,12 @@ export query entered_twice(user: User, db: State) -> List<ListedPolicy> {
 }
 
 fn with_twins(on_file: [ListedPolicy]) -> List<ListedPolicy> {
-  ids = duplicates.ids_with_twins(Map.of(on_file, policy => (policy.id, policy.terms)))
+  portfolio = Map.of(on_file, policy => {
+    ListedPolicy { id, terms, review, cancelled_after, .. } = policy
+    (id, Insurance { terms, is_verified: review is :verified, cancelled_after })
+  })
+
+  ids = duplicates.ids_with_twins(portfolio)
   on_file.filter(policy => ids.has(policy.id))
 }
 
@@ -116,15 +121,7 @@ export query one(user: User, db: State, id: Text) -> PolicyPage {
 }
 
 pub fn portfolio_of(on_file: [Filed<Policy>]) -> Portfolio {
-  Map.of(on_file, filed => (filed.id, insurance_of(filed.row)))
-}
-
-pub fn insurance_of(policy: Policy) -> Insurance {
-  Insurance {
-    terms: policy.terms,
-    is_verified: policy.review is :verified,
-    cancelled_after: policy.cancelled_after,
-  }
+  Map.of(on_file, filed => (filed.id, filed.row.insurance()))
 }
 
 // `on_file` is all of one company's policies.
@@ -156,7 +153,7 @@ fn describe(db: State, filed: Filed<Policy>, portfolio: Portfolio) -> ListedPoli
     review,
     cancelled_after,
     underlying: underlying_of(terms, portfolio),
-    counted: coverage.counted_days(portfolio, insurance_of(filed.row)),
+    counted: coverage.counted_days(portfolio, filed.row.insurance()),
   }
 }
 

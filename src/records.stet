@@ -8,6 +8,7 @@ import ../share/coverage_type { CoverageType }
 import ../share/period { Day, Period }
 import ../share/requirements { Requirements }
 import ../share/terms { Reason, Review, Terms }
+import ./coverage { Insurance }
 
 pub type Name = Text
   where not it.is_blank() and it.char_count() <= 100, "Enter a name of up to 100 characters."
@@ -59,6 +60,10 @@ pub data Policy {
   revision: Int = 1,
   cancelled_after: Day? = none,
 } where was_verified or review is not :verified
+
+pub fn Policy.insurance(self) -> Insurance {
+  Insurance { terms: @terms, is_verified: @review is :verified, cancelled_after: @cancelled_after }
+}
 
 pub data PolicyIndexes { company: store.Index<Text>, underlying: store.Index<Text> }
 

@@ -163,7 +163,7 @@ pub State is saved_state.Stored {
     )
     proved require kept_quota
 
-    // The mutations leave these two tests to the rules, so they have messages, and aren't proved.
+    // The mutations leave these three tests to the rules, so they have messages, and aren't proved.
     tx.guard_rule(
       "no insurer or number sets the direction of the text",
       change.disguises_no_policy(before, after),
@@ -174,6 +174,12 @@ pub State is saved_state.Stored {
       "no policy counts twice",
       change.adds_no_duplicate(before, after),
       message: duplicates.refusal,
+    )
+
+    tx.guard_rule(
+      "no day that comes back after a cancellation counts twice",
+      change.restores_no_duplicate(before, after),
+      message: duplicates.restoring_refusal,
     )
   }
 

@@ -562,6 +562,19 @@ test "two duplicates that an earlier release let in can be corrected one at a ti
   expect broken_from(setup.db, "ann", draft => draft.put_policy("twin")) is none
 }
 
+test "a duplicate that an earlier release let in can be cancelled, and gets back only free days" {
+  var setup = Draft { db: sample_state(), user_id: "office" }
+  setup.put_policy("twin", review: :verified, number: "verified", dates: "2027-01-01 2027-06-30")
+  for (day, rule) in each<List<(Str?, Text?)>>(
+    [("2027-09-30", none), ("2027-06-30", none), (none, none)],
+    [("2027-06-29", none), ("2027-06-30", duplicates.restoring_refusal)],
+    [("2027-03-31", none), (none, duplicates.restoring_refusal)],
+  ) {
+    expect broken_from(setup.db, "office", draft => draft.put_cancellation("verified", day)) == rule
+    setup.put_cancellation("verified", day)
+  }
+}
+
 table Span   | dates: Str              | days: u8 {
   first_day  | "2027-01-01 2027-01-01" | 0b01
   second_day | "2027-01-02 2027-01-02" | 0b10
