@@ -34,6 +34,7 @@ test "in a long run, each kind of request is accepted, and refused in each way t
     expect answers.map((kind, names) => "{kind}: {names.sorted().join(" ")}").sorted() == [
       "add_job: accepted forbidden",
       "attach: accepted not_found stale",
+      "cancel: accepted duplicate forbidden not_found stale wrong_day",
       "delete: accepted forbidden loose_umbrella not_found stale",
       "delete_job: accepted forbidden not_found stale",
       "link: accepted forbidden stale",
@@ -42,6 +43,7 @@ test "in a long run, each kind of request is accepted, and refused in each way t
       "update: accepted duplicate loose_umbrella not_found stale",
       "update_job: accepted forbidden not_found stale",
       "verify: accepted forbidden not_found stale",
+      "withdraw: accepted duplicate forbidden not_cancelled not_found stale",
     ]
   })
 }
@@ -96,6 +98,8 @@ table RequestKind | weight: Int {
   attach          | 1
   verify          | 6
   send_back       | 1
+  cancel          | 5
+  withdraw        | 2
   delete          | 3
   add_job         | 2
   update_job      | 2
@@ -118,7 +122,13 @@ fn Run.draw_kind(edit self) -> RequestKind {
 }
 
 fn Run.draw_request(edit self, kind: RequestKind) -> Request {
-  (policy_id, job_id, worker) = (@draw_policy_id(), @draw_job_id(), @one_of([Person.ann, :bo, :cy]))
+  policy_id = if kind is :submit | :cancel | :withdraw {
+    @draw_often_cancelled_id()
+  } else {
+    @draw_policy_id()
+  }
+
+  (job_id, worker) = (@draw_job_id(), @one_of([Person.ann, :bo, :cy]))
   (policy, other_job) = (copy @model.policies.get(policy_id), @draw_job())
   company_id = policy?.company_id else @one_of(@company_ids)
   terms = @draw_terms(company_id)
@@ -136,6 +146,12 @@ fn Run.draw_request(edit self, kind: RequestKind) -> Request {
   }
 
   match kind {
+    // This reinstates a cancelled policy.
+    :submit if policy?.last_covered_day() is some(last) => {
+      first_day = last.plus_days(if @is_slip() { 0 } else { 1 }) else never
+      period = Period { first_day, last_day: max(first_day, seen_terms.period.last_day) }
+      :submit(company_id, Terms { ..seen_terms, period })
+    }
     :submit => {
       owner = @one_of(@company_ids)
       :submit(owner, @draw_terms(owner))
@@ -144,6 +160,8 @@ fn Run.draw_request(edit self, kind: RequestKind) -> Request {
     :attach => :attach(seen, "%PDF-1.4 {@rng.below(1_000)}.")
     :verify => :verify(seen)
     :send_back => :send_back(seen, "Reason {@rng.below(1_000)}")
+    :cancel => :cancel(seen, @draw_day())
+    :withdraw => :withdraw(seen)
     :delete => :delete(seen)
     :add_job => :add_job(other_job)
     :update_job => :update_job(job_id, seen_job, other_job)
@@ -153,6 +171,11 @@ fn Run.draw_request(edit self, kind: RequestKind) -> Request {
 }
 
 fn Run.draw_policy_id(edit self) -> Text { @one_of(@model.policies.keys() + ["gone"]) }
+
+fn Run.draw_often_cancelled_id(edit self) -> Text {
+  ids = @model.policies.filter((_, policy) => policy.last_covered_day() is not none).keys()
+  if ids.is_empty() or @rng.below(2) == 0 { @draw_policy_id() } else { @one_of(ids) }
+}
 
 fn Run.draw_job_id(edit self) -> Text { @one_of(@model.jobs.keys() + ["gone"]) }
 
@@ -199,9 +222,12 @@ fn Run.draw_requirements(edit self) -> Requirements {
 }
 
 // It's within a week that has a leap day.
+fn Run.draw_day(edit self) -> Date {
+  Date.parse("2028-02-26")?.plus_days(@rng.below(7)) else never
+}
+
 fn Run.draw_period(edit self) -> Period {
-  days =
-    List.filled_by(3, _ => Date.parse("2028-02-26")?.plus_days(@rng.below(7)) else never).sorted()
+  days = List.filled_by(3, _ => @draw_day()).sorted()
   Period { first_day: days[0], last_day: days[2] }
 }
 
@@ -234,6 +260,8 @@ fn Run.send(self, client: TestClient, request: Request) -> Text? {
     :attach(seen, contents) => attach_as(client, Seen.of(seen), contents)
     :verify(seen) => client.send(Server.policy_changes.verify(Seen.of(seen)))
     :send_back(seen, reason) => client.send(Server.policy_changes.send_back(Seen.of(seen), reason))
+    :cancel(seen, day) => client.send(Server.policy_changes.cancel(Seen.of(seen), day))
+    :withdraw(seen) => client.send(Server.policy_changes.withdraw_cancellation(Seen.of(seen)))
     :delete(seen) => client.send(Server.policy_changes.delete(Seen.of(seen)))
     :add_job(details) => return client.send(Server.jobs.add(details))
     :update_job(id, was, now) => _ = client.send(Server.jobs.update(id, Edit.of(was, now)))
@@ -252,6 +280,9 @@ fn refusal_of(error: CallError) -> Refusal {
     :not_found => :not_found
     :invalid if error.code == "changed_elsewhere" => :stale
     :invalid if error.message.contains("already on file") => :duplicate
+    :invalid if error.message.contains("would come back") => :duplicate
+    :invalid if error.message.starts_with("Choose a day") => :wrong_day
+    :invalid if error.message.contains("isn't cancelled") => :not_cancelled
     :invalid if error.message.contains("umbrella") => :loose_umbrella
     else => panic("the server failed: {error}")
   }
@@ -293,6 +324,7 @@ fn Run.compare_lists(self, viewer: Person) {
     expect (listed.company.id, listed.terms) == (policy.company_id, policy.terms)
     expect listed.coverage_type == @model.type_of(policy.terms)
     expect (listed.review, listed.revision) == (policy.review(), policy.history.size)
+    expect listed.cancelled_after == policy.last_covered_day()
     expect (listed.counted.map(dates_of) else []) == @model.days_counted(policy, is_verified)
   }
 }

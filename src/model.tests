@@ -2,7 +2,7 @@
 // and none of its logic. drawn.tests compares the two.
 import time { Date }
 import ../share/coverage_type { CoverageType }
-import ../share/period { Period }
+import ../share/period { Day, Period }
 import ../share/terms { Reason, Review, Terms }
 import ./jobs { JobDetails }
 import ./policy_changes { Version }
@@ -17,13 +17,15 @@ pub type Request =
   | attach(seen: Version, contents: Text)
   | verify(Version)
   | send_back(seen: Version, reason: Reason)
+  | cancel(seen: Version, last_covered: Day)
+  | withdraw(Version)
   | delete(Version)
   | add_job(JobDetails)
   | update_job(id: Text, was: JobDetails, now: JobDetails)
   | delete_job(id: Text, was: JobDetails)
   | link(worker: Person, was: Text?, now: Text?)
 
-pub type Refusal = forbidden | not_found | stale | loose_umbrella | duplicate
+pub type Refusal = forbidden | not_found | stale | loose_umbrella | duplicate | wrong_day | not_cancelled
 
 pub data ModelPolicy {
   company_id: Text,
@@ -33,11 +35,21 @@ pub data ModelPolicy {
 }
 
 pub fn ModelPolicy.review(self) -> Review {
-  match @history.last() {
+  match @history.last_where(((_, change)) => change is not :cancelled(_, _) | :cancellation_withdrawn(_)) {
     some((_, :verified)) => :verified
     some((_, :sent_back(reason))) => :sent_back(reason)
     else => :waiting
   }
+}
+
+pub fn ModelPolicy.last_covered_day(self) -> Day? {
+  var last: Day? = none
+  for (_, change) in @history {
+    if change is :cancelled(_, day) { last = day }
+    if change is :cancellation_withdrawn(_) { last = none }
+  }
+
+  last
 }
 
 pub data Model {
@@ -96,9 +108,24 @@ fn Model.apply(edit self, person: Person, request: Request, new_id: Str) {
     :verify(seen) => @save(seen.id, @find_as_seen(person, seen), person, :verified)
     :send_back(seen, reason) =>
       @save(seen.id, @find_as_seen(person, seen), person, :sent_back(reason))
+    :cancel(seen, day) => {
+      policy = @find_as_seen(person, seen)
+      if not days_in(policy.terms.period).has(day) or day == policy.terms.period.last_day {
+        fail Refusal.wrong_day
+      }
+
+      was = policy.last_covered_day()
+      if was != day { @save(seen.id, policy, person, :cancelled(was, day)) }
+    }
+    :withdraw(seen) => {
+      policy = @find_as_seen(person, seen)
+      was = policy.last_covered_day() else fail Refusal.not_cancelled
+      @save(seen.id, policy, person, :cancellation_withdrawn(was))
+    }
     :delete(seen) => {
-      was_verified = @find_as_seen(person, seen).history.any(((_, change)) => change is :verified)
-      if was_verified and person != :olga { fail Refusal.forbidden }
+      policy = @find_as_seen(person, seen)
+      was_verified = policy.history.any(((_, change)) => change is :verified)
+      if (was_verified or policy.last_covered_day() is not none) and person != :olga { fail Refusal.forbidden }
       _ = @policies.swap_remove(seen.id)
     }
     :add_job(details) => @jobs[new_id] = details
@@ -190,6 +217,11 @@ fn days_in(period: Period) -> List<Date> {
   days
 }
 
+fn ModelPolicy.covered_days(self) -> List<Date> {
+  last = @last_covered_day() else @terms.period.last_day
+  days_in(@terms.period).filter(day => day <= last)
+}
+
 // `is_verified` is asked about the policy, and about any that it sits on.
 pub fn Model.days_counted(
   self,
@@ -197,10 +229,10 @@ pub fn Model.days_counted(
   is_verified: fn(ModelPolicy) -> Bool,
 ) -> List<Date> {
   if not is_verified(policy) { return [] }
-  own_days = days_in(policy.terms.period)
+  own_days = policy.covered_days()
   :umbrella(id) = policy.terms.kind else return own_days
   underlying = @policies.get(id) else never
-  own_days.filter(day => is_verified(underlying) and days_in(underlying.terms.period).has(day))
+  own_days.filter(day => is_verified(underlying) and underlying.covered_days().has(day))
 }
 
 pub fn required_by(job: JobDetails) -> Map<CoverageType, Int> {

@@ -5,8 +5,9 @@ import test_tabs { css }
 import server/scenarios { becomes_true, kill, start, wait }
 import ../share/coverage_type { CoverageType }
 import ../share/terms { Review }
+import ./cancellations { cancel_as }
 import ./crew { Crew }
-import ./fixtures { all_year, terms_of }
+import ./fixtures { all_year, day, terms_of }
 import ./jobs { add_job, stretches_of }
 import ./main { play }
 import ./policies { fill_in_policy }
@@ -155,6 +156,43 @@ test "if the server crashes or its disk fails, a policy and its umbrellas change
 
     expect pages.map(page => (page.policy.review, Int(page.history.size)))
       == List.filled(3, expected)
+  })
+}
+
+test "if a withdrawal races a reinstatement, just one of them happens" {
+  set_time_limit(2m)
+  play(() => {
+    Crew { office, ann, acme, .. } = Crew()
+    id = add_verified(office, acme, terms_of("GL-1", all_year, 100))
+    cancel_as(office, id, "2027-06-30")
+    withdrawing = Server.policy_changes.withdraw_cancellation(seen_by(office, id))
+    submitting = Server.policy_changes.submit(acme, terms_of("GL-1", "2027-07-15 2027-12-31", 100))
+    simulate(only: [], () => {
+      replies = tasks.map_index(2, i => if i == 0 {
+        office.post_call(withdrawing)
+      } else {
+        ann.post_call(submitting)
+      })
+
+      expect replies.map(reply => reply.status()).sorted() is [200 | 204, 409]
+    })
+
+    expect ann.send(Server.policies.list()).map(policy => policy.cancelled_after is not none) is [
+      false,
+    ] | [true, false]
+  })
+}
+
+test "if the server crashes or its disk fails, a cancellation and its entry are saved together" {
+  set_time_limit(5m)
+  play(() => {
+    Crew { office, acme, .. } = Crew()
+    id = add_verified(office, acme, terms_of("GL-1", all_year, 100))
+    cancelling = Server.policy_changes.cancel(seen_by(office, id), day("2027-06-30"))
+    _ = simulate(() => office.post_call(cancelling))
+    page = office.send(Server.policies.one(id))
+    outcome = (page.policy.cancelled_after, page.policy.review, page.history.size)
+    expect outcome is (none, :verified, 2) | (some(_), :verified, 3)
   })
 }
 
