@@ -1,12 +1,13 @@
 // An insurer cancels a policy in mid-term, and the office records its last covered day.
-import server/scenarios { TestClient, kill, start }
+import test_tabs { BrowserTab, css }
+import server/scenarios { TestClient, kill, start, wait }
 import ../share/period { Day }
 import ./certificates { attach_as }
-import ./coverage_types { add_job_needing, ordinary, short_of }
+import ./coverage_types { add_job_needing, download, ordinary, short_of }
 import ./crew { Crew }
 import ./duplicates
 import ./fixtures { all_year, day, terms_of }
-import ./jobs { add_job, stretches_of }
+import ./jobs { add_job, rows_in, stretches_of }
 import ./main { play }
 import ./policies
 import ./policy_changes { add_verified, edit_as, seen_by, submit_as, verify_now }
@@ -191,5 +192,153 @@ test "an umbrella is entered again over the policy that follows, and then holds 
 
     expect withdraw_as(office, first) fails e and e.message == duplicates.restoring_refusal
     expect stretches_of(office, job) == [(365, million)]
+  })
+}
+
+// ## The policy's screen
+
+fn save_last_day(tab: BrowserTab, last_covered: Str) {
+  tab.type("Last covered day", last_covered)
+  tab.click("Save")
+}
+
+test "the office records a cancellation, which everyone sees, even after a restart" with test_tabs {
+  set_time_limit(2m)
+  play(() => {
+    Crew { office, ann, acme, .. } = Crew()
+    _ = add_job(office, acme, "Roof", all_year, million)
+    id = submit_as(ann, acme, gl_1)
+    desk = office.open_tab("/policies/{id}")
+    desk.click("Verify")
+    desk.click("Record a cancellation")
+    save_last_day(desk, "2027-06-30")
+    expect desk.is_visible("Cancelled after Jun 30, 2027") and desk.count(css("dialog")) == 0
+    if each(false, true) {
+      kill()
+      start([])
+    }
+
+    tab = ann.open_tab("/policies/{id}")
+    expect tab.is_visible("GL-1 Verified")
+    expect tab.texts(css(".stats dd"))[2..5]
+      == ["Jan 1, 2027", "Dec 31, 2027", "Cancelled after Jun 30, 2027"]
+    expect tab.texts(css(".verdict"))
+      == ["This counts only through its last covered day: Jan 1, 2027 – Jun 30, 2027."]
+    expect tab.count(css(".verdict button")) == 0
+    expect tab.texts(css(".history p")) == [
+      "olga recorded a cancellation",
+      "Last covered day: Jun 30, 2027",
+      "olga verified it",
+      "ann submitted it",
+    ]
+    tab.click("Gaps")
+    expect rows_in(tab, ".gap-table", 7).map(row => Text(row.cut('|').1 else never))
+      == [" General liability | Jul 1, 2027 | Dec 31, 2027 | 184 | $1,000,000 | Gap ahead"]
+    expect download(tab)[1..] == ["Roof|Acme|General liability|2027-07-01|2027-12-31|184|1000000"]
+  })
+}
+
+test "the last covered day is from the policy's first day to the day before its last"
+    with test_tabs {
+  set_time_limit(2m)
+  play(() => {
+    Crew { office, acme, .. } = Crew()
+    job = add_job(office, acme, "Roof", all_year, million)
+    id = add_verified(office, acme, gl_1)
+    tab = office.open_tab("/policies/{id}")
+    tab.click("Record a cancellation")
+    save_last_day(tab, "")
+    expect tab.count(css("dialog .field-error")) == 1
+    for outside in ["2026-12-31", "2027-12-31"] {
+      save_last_day(tab, outside)
+      expect tab.texts(css("dialog .field-error"))
+        == ["Choose a day from the policy's first day to the day before its last."]
+    }
+
+    expect standing_of(office, id) is (:verified, 2)
+    save_last_day(tab, "2027-01-01")
+    expect stretches_of(office, job) == [(364, million)]
+      and tab.is_visible("GL-1 Verified, not counting")
+    tab.click("Change the cancellation")
+    expect tab.value("Last covered day") == "2027-01-01"
+    save_last_day(tab, "2027-12-30")
+    expect stretches_of(office, job) == [(1, million)]
+
+    tab.click("Withdraw the cancellation")
+    tab.click("Withdraw it")
+    expect tab.is_visible("Record a cancellation") and tab.count(css(".cancelled")) == 0
+    expect tab.texts(css(".history p"))[..4] == [
+      "olga withdrew the cancellation",
+      "The last covered day was Dec 30, 2027",
+      "olga changed the cancellation",
+      "Last covered day: Jan 1, 2027 → Dec 30, 2027",
+    ]
+  })
+}
+
+test "an edited policy's screen keeps the cancellation in what verifying it would do"
+    with test_tabs {
+  set_time_limit(2m)
+  play(() => {
+    Crew { office, ann, acme, .. } = Crew()
+    (_, id) = add_cancelled(office, acme)
+    edit_as(ann, id, terms_of("GL-1", "2027-01-01 2028-03-31", 2 * million))
+    tab = office.open_tab("/policies/{id}")
+    expect tab.is_visible("GL-1 Waiting for review")
+      and tab.texts(css(".effects p")) == [
+        "Roof",
+        "Now: General liability is 365 days short, by up to $1,000,000",
+        "Once verified: General liability is 184 days short, by up to $1,000,000",
+      ]
+    tab.click("Verify")
+    expect tab.is_visible("GL-1 Verified") and tab.is_visible("Cancelled after Jun 30, 2027")
+  })
+}
+
+test "an open form is stopped if the policy changes, and a withdrawal says why it's refused"
+    with test_tabs {
+  set_time_limit(2m)
+  play(() => {
+    Crew { office, ann, acme, .. } = Crew()
+    id = add_verified(office, acme, gl_1)
+    tab = office.open_tab("/policies/{id}")
+    tab.click("Record a cancellation")
+    edit_as(ann, id, terms_of("GL-1", all_year, 2 * million))
+    wait(each(0s, 15s))
+    save_last_day(tab, "2027-06-30")
+    expect tab.has_text(css("dialog"), "has changed since") and cancellation_of(ann, id) is none
+    tab.click("Save")
+    expect tab.is_visible("Cancelled after Jun 30, 2027")
+
+    _ = submit_as(ann, acme, reinstated)
+    tab.click("Withdraw the cancellation")
+    tab.click("Withdraw it")
+    expect tab.has_text(css("body"), duplicates.restoring_refusal)
+  })
+}
+
+test "a screen says which days a cancellation leaves, for an umbrella too" with test_tabs {
+  set_time_limit(2m)
+  play(() => {
+    Crew { office, ann, acme, .. } = Crew()
+    (_, base) = add_cancelled(office, acme)
+    umbrella = add_verified(office, acme, terms_of("UM-1", all_year, million, :umbrella(base)))
+    for (dates, of_base, of_umbrella) in [
+      (
+        "2027-02-01 2027-05-31",
+        "This counts on every one of its days.",
+        "This counts on the uncancelled days that it shares with GL-1: Feb 1, 2027 – May 31, 2027.",
+      ),
+      (
+        "2027-07-01 2027-12-31",
+        "This never counts, since it starts after its last covered day.",
+        "This never counts, since it shares no uncancelled day with GL-1.",
+      ),
+    ] {
+      edit_as(ann, base, terms_of("GL-1", dates, million))
+      verify_now(office, base)
+      expect ann.open_tab("/policies/{base}").is_visible(of_base)
+      expect ann.open_tab("/policies/{umbrella}").is_visible(of_umbrella)
+    }
   })
 }

@@ -395,7 +395,7 @@ test "a job's stretches are in order of date, and a day that's short twice count
   })
 }
 
-fn download(tab: BrowserTab) -> List<Text> {
+pub fn download(tab: BrowserTab) -> List<Text> {
   tab.click("Download as CSV")
   csv.rows((tab.downloads().last() else never).text(), ',').map(cells => cells.join("|"))
 }

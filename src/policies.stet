@@ -26,7 +26,7 @@ pub data ListedPolicy {
   counted: Days?,
 }
 
-pub data Underlying { id: Text, number: Text, is_verified: Bool }
+pub data Underlying { id: Text, number: Text, is_verified: Bool, is_cancelled: Bool }
 
 pub data HistoryEntry { at: Moment, author: Text, change: PolicyChange }
 
@@ -164,5 +164,10 @@ pub fn type_in(portfolio: Portfolio, terms: Terms) -> CoverageType {
 fn underlying_of(terms: Terms, portfolio: Portfolio) -> Underlying? {
   id = try terms.underlying_id()
   underlying = try portfolio.get(id)
-  Underlying { id, number: underlying.terms.number, is_verified: underlying.is_verified }
+  Underlying {
+    id,
+    number: underlying.terms.number,
+    is_verified: underlying.is_verified,
+    is_cancelled: underlying.cancelled_after is not none,
+  }
 }

@@ -7,6 +7,7 @@ import widgets/toasts
 import ../../share/terms { Reason }
 import ../../src/policies { ListedPolicy }
 import ../../src/policy_changes { Version }
+import ./cancellation { CancellationButtons }
 import ./form_parts { FormButtons }
 import ./policy_forms { EditPolicyDialog, NewPolicyDialog }
 
@@ -57,6 +58,7 @@ pub view ReviewButtons(policy: ListedPolicy) {
   var is_sending_back = false
 
   <div class="row end">
+    <CancellationButtons policy={policy}/>
     if policy.review is not :sent_back(_) {
       <button on.click={@is_sending_back = true}>"Send back"</button>
     }

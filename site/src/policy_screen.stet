@@ -40,7 +40,13 @@ view PolicyScreen(id: Text) at "/policies/{id}" in Shell {
       <dd class="coverage-type">{@policy.coverage_type.label}</dd>
     </div>
     <div><dt>"From"</dt><dd>{wording.date(@policy.terms.period.days().first)}</dd></div>
-    <div><dt>"Through"</dt><dd>{wording.date(@policy.terms.period.days().last)}</dd></div>
+    <div>
+      <dt>"Through"</dt>
+      <dd>{wording.date(@policy.terms.period.days().last)}</dd>
+      if @policy.cancelled_after is some(day) {
+        <dd class="cancelled danger">{wording.cancellation(day)}</dd>
+      }
+    </div>
     <KindFigure policy={@policy} umbrellas={@page.umbrellas}/>
   </dl>
   <div class="card row verdict">
@@ -80,12 +86,23 @@ fn verdict(policy: ListedPolicy) -> Text {
     return "The office sent this back, so it doesn't count: “{reason}”"
   }
 
-  underlying = policy.underlying else return "This counts on every one of its days."
+  underlying = policy.underlying else return ordinary_verdict(policy)
   if not underlying.is_verified {
     return "This doesn't count until {underlying.number} is verified too."
+  }
+
+  if policy.cancelled_after is not none or underlying.is_cancelled {
+    left = policy.counted else return "This never counts, since it shares no uncancelled day with {underlying.number}."
+    return "This counts on the uncancelled days that it shares with {underlying.number}: {wording.date_range(left)}."
   }
 
   days =
     policy.counted else return "This never counts, since it shares no day with {underlying.number}."
   "This counts on the days that it shares with {underlying.number}: {wording.date_range(days)}."
+}
+
+fn ordinary_verdict(policy: ListedPolicy) -> Text {
+  days = policy.counted else return "This never counts, since it starts after its last covered day."
+  if days == policy.terms.period.days() { return "This counts on every one of its days." }
+  "This counts only through its last covered day: {wording.date_range(days)}."
 }
