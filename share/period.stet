@@ -45,8 +45,9 @@ pub fn Days.shared_with(self, other: Days) -> Days? {
   if first <= last { Days { first, last } } else { none }
 }
 
-// Those that aren't after this day, if there are any.
-pub fn Days.through(self, day: DayNumber) -> Days? {
+// Those that a cancellation leaves, if there are any.
+pub fn Days.cut_after(self, last_covered: Day?) -> Days? {
+  day = last_covered?.day_number() else return self
   if @first <= day { Days { first: @first, last: min(@last, day) } } else { none }
 }
 

@@ -17,8 +17,9 @@ label [role=combobox] { width: 100% }
 .stats dt + dd { font-size: clamp(1.375rem, 2.2vw, 1.875rem) }
 @media (min-width: 48rem) { .job-table td { padding-block: 0.625rem } }
 .two-lines { display: grid; justify-items: start; gap: 0.125rem }
-.two-lines small { color: var(--muted-foreground); font-weight: 400 }
+.two-lines small:not(.danger) { color: var(--muted-foreground); font-weight: 400 }
 .stats .cancelled { font-size: 1rem; font-weight: 600 }
+.two-lines small.danger { font-weight: 600 }
 .amounts > div { display: flex; flex-wrap: wrap; gap: 0 0.75rem; align-items: baseline; justify-content: space-between }
 .amounts small { color: var(--muted-foreground); font-weight: 400 }
 .job-figures .amounts { margin-top: 0.25rem; font-size: 1rem; letter-spacing: normal; line-height: 1.5 }

@@ -9,7 +9,7 @@ import ./duplicates
 import ./fixtures { all_year, day, terms_of }
 import ./jobs { add_job, rows_in, stretches_of }
 import ./main { play }
-import ./policies
+import ./policies { fill_in_policy }
 import ./policy_changes { add_verified, edit_as, seen_by, submit_as, verify_now }
 import ./umbrellas { standing_of }
 
@@ -195,7 +195,7 @@ test "an umbrella is entered again over the policy that follows, and then holds 
   })
 }
 
-// ## The policy's screen
+// ## Screens
 
 fn save_last_day(tab: BrowserTab, last_covered: Str) {
   tab.type("Last covered day", last_covered)
@@ -340,5 +340,28 @@ test "a screen says which days a cancellation leaves, for an umbrella too" with 
       expect ann.open_tab("/policies/{base}").is_visible(of_base)
       expect ann.open_tab("/policies/{umbrella}").is_visible(of_umbrella)
     }
+  })
+}
+
+test "each list of policies gives the last covered day" with test_tabs {
+  set_time_limit(2m)
+  play(() => {
+    Crew { office, ann, acme, .. } = Crew()
+    _ = add_cancelled(office, acme)
+    _ = submit_as(ann, acme, reinstated)
+    tab = ann.open_tab("/policies")
+    for list in [copy tab, office.open_tab("/subcontractors/{acme}")] {
+      expect rows_in(list, ".policy-table", 5) == [
+        "GL-1 Granite · Ordinary | General liability | $1,000,000 | Jul 15, 2027 – Dec 31, 2027 | Waiting for review",
+        "GL-1 Granite · Ordinary | General liability | $1,000,000 | Jan 1, 2027 – Dec 31, 2027 Cancelled after Jun 30, 2027 | Verified",
+      ]
+    }
+
+    fill_in_policy(tab, "UM-1")
+    tab.type("Kind", "umbrella")
+    expect tab.texts(css("select[required] option"))[1..] == [
+      "GL-1, General liability, Jul 15, 2027 – Dec 31, 2027",
+      "GL-1, General liability, Jan 1, 2027 – Dec 31, 2027. Cancelled after Jun 30, 2027",
+    ]
   })
 }

@@ -160,8 +160,7 @@ pub fn counted_days(portfolio: Portfolio, policy: Insurance) -> Days? {
 }
 
 fn uncancelled_days(policy: Insurance) -> Days? {
-  days = policy.terms.period.days()
-  if policy.cancelled_after is some(day) { days.through(day.day_number()) } else { days }
+  policy.terms.period.days().cut_after(policy.cancelled_after)
 }
 
 // What one policy adds to the coverage, and when.

@@ -1,6 +1,7 @@
 // Reads back what the timeline draws. The job is 100 days long, so that a day is one percent.
 import test_tabs { BrowserTab, css }
 import server/scenarios
+import ./cancellations { cancel_as }
 import ./coverage_types { add_job_needing, add_patchy_job, ordinary }
 import ./crew { Crew }
 import ./fixtures { all_year, terms_of }
@@ -59,6 +60,31 @@ test "the timeline draws each shortfall and each policy on its own days" with te
 
     tab.click("Jobs")
     expect spans(tab, ".gap") == [(40, 80), (80, 100)]
+  })
+}
+
+test "the timeline draws the days after a cancellation as not counting" with test_tabs {
+  set_time_limit(2m)
+  play(() => {
+    Crew { office, ann, acme, .. } = Crew()
+    id = add_job(office, acme, "Roof", "2027-02-01 2027-05-11", 300)
+    base = add_verified(office, acme, terms_of("GL-1", all_year, 100))
+    waiting = submit_as(ann, acme, terms_of("GL-2", all_year, 100))
+    _ = add_verified(office, acme, terms_of("UM-1", all_year, 100, :umbrella(base)))
+    second = add_verified(office, acme, terms_of("UM-2", all_year, 100, :umbrella(base)))
+    for policy in [base, waiting] { cancel_as(office, policy, "2027-03-12") }
+    cancel_as(office, second, "2027-02-10")
+
+    tab = ann.open_tab("/jobs/{id}")
+    expect tab.texts(css(".lane.policy")) == [
+      "GL-1 · $100 Granite Cancelled after Mar 12, 2027",
+      "GL-2 · $100 Waiting for review Cancelled after Mar 12, 2027",
+      "UM-1 · $100 Only while GL-1 counts",
+      "UM-2 · $100 Umbrella over GL-1 Cancelled after Feb 10, 2027",
+    ]
+    expect spans(tab, ".bar.dashed") == List.filled(4, (0, 100))
+    expect spans(tab, ".bar.solid") == [(0, 40), (0, 40), (0, 10)]
+    expect spans(tab, ".gap") == [(10, 40), (40, 100)]
   })
 }
 

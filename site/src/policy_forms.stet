@@ -145,5 +145,6 @@ view UnderlyingField(edit kind: Draft<Kind>, company_id: Text, own_id: Str) {
 
 fn option_label(policy: ListedPolicy) -> Text {
   dates = wording.date_range(policy.terms.period.days())
-  "{policy.terms.number}, {policy.coverage_type.label}, {dates}"
+  label = "{policy.terms.number}, {policy.coverage_type.label}, {dates}"
+  if policy.cancelled_after is some(day) { "{label}. {wording.cancellation(day)}" } else { label }
 }

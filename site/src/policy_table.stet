@@ -19,6 +19,7 @@ data PolicyRow {
   last_day: Date,
   dates: Text,
   limit: Int,
+  cancellation: Text,
   status: PolicyStatus,
 }
 
@@ -39,6 +40,7 @@ fn PolicyRow.new(policy: ListedPolicy, day: DayNumber) -> PolicyRow {
     last_day: policy.terms.period.last_day,
     dates: wording.date_range(policy.terms.period.days()),
     limit: policy.terms.limit.dollars,
+    cancellation: policy.cancelled_after.map(wording.cancellation) else "",
     status: status_of(policy, day),
   }
 }
@@ -50,7 +52,7 @@ pub view PolicyTable(policies: List<ListedPolicy>, shows_company: Bool) {
     column("company", "Subcontractor", filter: true, cell_class: "wrap"),
     type_column(),
     column("limit", "Limit"),
-    column("last_day", "Dates", also_shows: ["dates"]),
+    column("last_day", "Dates", also_shows: ["dates", "cancellation"]),
     column("status", "Status", options: @statuses),
   ].filter(it => shows_company or it.field != "company")
   live rows = policies.map(policy => PolicyRow(policy, today.day))
@@ -69,7 +71,10 @@ pub view PolicyTable(policies: List<ListedPolicy>, shows_company: Bool) {
           <small>"{row.insurer} · {row.kind}"</small>
         </div>
         "limit" => "{wording.dollars(row.limit)}"
-        "last_day" => "{row.dates}"
+        "last_day" => <div class="two-lines">
+          <span>{row.dates}</span>
+          if not row.cancellation.is_empty() { <small class="danger">{row.cancellation}</small> }
+        </div>
         "status" => <StatusBadge status={row.status}/>
         else => "{@table.cell_text(row, field)}"
       }

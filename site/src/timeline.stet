@@ -95,7 +95,10 @@ view PolicyLane(policy: ListedPolicy, whole: Days) {
         <Icon name={if policy.underlying is none { icons.shield } else { icons.umbrella }}/>
         "{policy.terms.number} · {policy.terms.limit}"
       </a>
-      <small>{caption(policy, is_cut_short: @counted != @own)}</small>
+      <small>{caption(policy, is_cut_short: @counted != @own?.cut_after(policy.cancelled_after))}</small>
+      if policy.cancelled_after is some(day) {
+        <small class="danger">{wording.cancellation(day)}</small>
+      }
     </div>
     <div class="track">
       if @own is some(own) {
@@ -118,17 +121,14 @@ view PolicyLane(policy: ListedPolicy, whole: Days) {
   </div>
 }
 
-// Says why a policy doesn't count on all of its days, or else what it is.
+// Says why a policy doesn't count on all of its uncancelled days, or else what it is.
 fn caption(policy: ListedPolicy, is_cut_short: Bool) -> Text {
   if policy.review is :waiting { return "Waiting for review" }
   if policy.review is :sent_back(_) { return "Sent back" }
   underlying = policy.underlying else return policy.terms.insurer
   if not underlying.is_verified { return "Needs {underlying.number} verified" }
-  if is_cut_short {
-    "Only while {underlying.number} runs"
-  } else {
-    "Umbrella over {underlying.number}"
-  }
+  if not is_cut_short { return "Umbrella over {underlying.number}" }
+  "Only while {underlying.number} {if underlying.is_cancelled { "counts" } else { "runs" }}"
 }
 
 // Ordinary policies come first, by date, so that a renewal is next to what it renews.
