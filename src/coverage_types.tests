@@ -444,3 +444,19 @@ test "stretches that begin on one day are in the types' order, whatever their jo
       == ["General liability", "Workers' compensation", "Professional liability"]
   })
 }
+
+test "the lists of jobs name each type that's ever short, and mark those that are short today"
+    with test_tabs {
+  set_time_limit(2m)
+  play(() => {
+    Crew { office, acme, .. } = Crew()
+    _ = add_job_needing(office, acme, [100, 100, 100])
+    _ = add_verified(office, acme, ordinary("GL-1", :general, 100, "2027-01-01 2027-06-30"))
+    _ = add_verified(office, acme, ordinary("WC-1", :workers, 100, "2027-03-01 2027-12-31"))
+    tab = office.open_tab(each("/", "/subcontractors/{acme}"))
+    expect tab.texts(css("td.card-top")) == [
+      "Short today 365 days short General liability Auto liability (short today) Workers' compensation",
+    ]
+    expect tab.texts(css("td.card-top small.danger")) == ["Auto liability (short today)"]
+  })
+}

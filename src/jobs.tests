@@ -168,7 +168,7 @@ test "the list has the most urgent jobs first, and moves on at midnight" with te
     tab = office.open_tab("/")
     expect tab.texts(css(".stats dd")) == ["1", "2", "1", "1"]
     expect rows_in(tab, ".job-table", 5) == [
-      "Meter | Bolt | General liability $100 | Mar 1, 2027 | Short today 1 day short General liability",
+      "Meter | Bolt | General liability $100 | Mar 1, 2027 | Short today 1 day short General liability (short today)",
       "Panel | Bolt | General liability $100 | Apr 1, 2027 – Apr 5, 2027 | Gap ahead 5 days short General liability",
       "Barn | Acme | General liability $100 | Mar 1, 2027 – Jul 2, 2027 | Gap ahead 2 days short General liability",
       "Shed | Acme | General liability $100 | Jan 29, 2027 – Mar 5, 2027 | Was short 3 days short General liability",

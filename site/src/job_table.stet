@@ -72,7 +72,11 @@ pub view JobTable(jobs: List<ListedJob>, shows_company: Bool, empty: Str) {
             if not gaps_of(job).is_empty() {
               <small>"{wording.day_count(days_short(gaps_of(job)))} short"</small>
               for need in job.needs if not need.shortfalls.is_empty() {
-                <small>{need.coverage_type.label}</small>
+                if standing_of(need.shortfalls, today.day) is :short_today {
+                  <small class="danger">"{need.coverage_type.label} (short today)"</small>
+                } else {
+                  <small>{need.coverage_type.label}</small>
+                }
               }
             }
           </div>
