@@ -25,7 +25,14 @@ pub type Request =
   | delete_job(id: Text, was: JobDetails)
   | link(worker: Person, was: Text?, now: Text?)
 
-pub type Refusal = forbidden | not_found | stale | loose_umbrella | duplicate | wrong_day | not_cancelled
+pub type Refusal =
+  | forbidden
+  | not_found
+  | stale
+  | loose_umbrella
+  | duplicate
+  | wrong_day
+  | not_cancelled
 
 pub data ModelPolicy {
   company_id: Text,
@@ -35,7 +42,9 @@ pub data ModelPolicy {
 }
 
 pub fn ModelPolicy.review(self) -> Review {
-  match @history.last_where(((_, change)) => change is not :cancelled(_, _) | :cancellation_withdrawn(_)) {
+  match @history.last_where(
+    ((_, change)) => change is not :cancelled(_, _) | :cancellation_withdrawn(_)
+  ) {
     some((_, :verified)) => :verified
     some((_, :sent_back(reason))) => :sent_back(reason)
     else => :waiting
@@ -125,7 +134,10 @@ fn Model.apply(edit self, person: Person, request: Request, new_id: Str) {
     :delete(seen) => {
       policy = @find_as_seen(person, seen)
       was_verified = policy.history.any(((_, change)) => change is :verified)
-      if (was_verified or policy.last_covered_day() is not none) and person != :olga { fail Refusal.forbidden }
+      if (was_verified or policy.last_covered_day() is not none) and person != :olga {
+        fail Refusal.forbidden
+      }
+
       _ = @policies.swap_remove(seen.id)
     }
     :add_job(details) => @jobs[new_id] = details

@@ -92,7 +92,8 @@ fn verdict(policy: ListedPolicy) -> Text {
   }
 
   if policy.cancelled_after is not none or underlying.is_cancelled {
-    left = policy.counted else return "This never counts, since it shares no uncancelled day with {underlying.number}."
+    left = policy.counted
+      else return "This never counts, since it shares no uncancelled day with {underlying.number}."
     return "This counts on the uncancelled days that it shares with {underlying.number}: {wording.date_range(left)}."
   }
 

@@ -95,7 +95,9 @@ view PolicyLane(policy: ListedPolicy, whole: Days) {
         <Icon name={if policy.underlying is none { icons.shield } else { icons.umbrella }}/>
         "{policy.terms.number} · {policy.terms.limit}"
       </a>
-      <small>{caption(policy, is_cut_short: @counted != @own?.cut_after(policy.cancelled_after))}</small>
+      <small>
+        {caption(policy, is_cut_short: @counted != @own?.cut_after(policy.cancelled_after))}
+      </small>
       if policy.cancelled_after is some(day) {
         <small class="danger">{wording.cancellation(day)}</small>
       }
