@@ -69,7 +69,7 @@
 - A cancelled policy says "Cancelled after" and the day, whatever its review. If it's verified, it's "Verified, not counting" from the next day until it expires.
 - A policy of one day can't be cancelled. One that's edited to start after its last covered day never counts.
 - The list for choosing an umbrella's underlying policy says "Cancelled after" too. An umbrella says that only of its own cancellation, and its screen gives the days that are left.
-- On a tablet, 820 pixels wide, the tables of jobs and policies fit without scrolling sideways.
+- On a tablet, 820 pixels wide, the tables of jobs and policies show each row as a card, and don't scroll sideways.
 - A certificate is optional. It's one PDF or picture of up to 10 MB, and each account may store 2 GB of them, or 10,000 files. It's downloaded with the extension of its real format, whatever it was called.
 - Only letters and digits tell one subcontractor, insurer or policy number from another, and not their case, width or accents.
 - A submission or an edit is refused if its insurer or number has a hidden character that sets the direction of the text.

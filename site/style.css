@@ -15,11 +15,15 @@
 h1 .badge { letter-spacing: normal; vertical-align: middle }
 label [role=combobox] { width: 100% }
 .stats dt + dd { font-size: clamp(1.375rem, 2.2vw, 1.875rem) }
-@media (min-width: 48rem) { .job-table td { padding-block: 0.625rem } }
+@container (min-width: 48rem) {
+  .job-table td { padding-block: 0.625rem }
+  .job-table small.danger { max-width: 9.5rem }
+}
 .two-lines { display: grid; justify-items: start; gap: 0.125rem }
 .two-lines small:not(.danger) { color: var(--muted-foreground); font-weight: 400 }
-.stats .cancelled { font-size: 1rem; font-weight: 600 }
-.two-lines small.danger { font-weight: 600 }
+.stats .cancelled, .two-lines small.danger { font-weight: 600 }
+.job-table small.danger { white-space: normal }
+.job-table small.danger span { white-space: nowrap }
 .amounts > div { display: flex; flex-wrap: wrap; gap: 0 0.75rem; align-items: baseline; justify-content: space-between }
 .amounts small { color: var(--muted-foreground); font-weight: 400 }
 .job-figures .amounts { margin-top: 0.25rem; font-size: 1rem; letter-spacing: normal; line-height: 1.5 }
@@ -30,11 +34,18 @@ label [role=combobox] { width: 100% }
   .job-figures { grid-template-columns: repeat(2, minmax(0, 1fr)) }
   .job-figures :is(.required, .most-missing) { grid-column: 1 / -1 }
 }
-@media (max-width: 47.99rem) {
+
+/* A table this narrow shows its rows as cards, as it does beside the menu on a tablet. */
+@container (max-width: 47.99rem) {
   .job-table tr { align-items: start }
   .job-table td.required { flex-basis: 100% }
   .job-table .amounts { width: 100% }
 }
+@container (30rem <= width < 48rem) {
+  .job-table td.card-top { min-width: 15rem }
+  .job-table td.required { flex-basis: 15rem }
+}
+
 .verdict { margin-top: 1.75rem }
 .certificate a { display: flex; gap: 0.5rem; align-items: center; overflow-wrap: anywhere }
 .verdict p { flex: 1 1 16rem }

@@ -55,7 +55,7 @@ pub view JobTable(jobs: List<ListedJob>, shows_company: Bool, empty: Str) {
   ].filter(it => shows_company or it.field != "company")
   live table = data_table.table(rows_by_urgency(jobs, today.day), row => row.id, @columns)
 
-  <DataTable table={@table} label="Jobs" empty={empty} class="job-table">
+  <DataTable table={@table} label="Jobs" empty={empty} class="job-table in-pane">
     view cell(row, field) {
       job = @by_id.get(row.id) else return
       match field {
@@ -73,7 +73,9 @@ pub view JobTable(jobs: List<ListedJob>, shows_company: Bool, empty: Str) {
               <small>"{wording.day_count(days_short(gaps_of(job)))} short"</small>
               for need in job.needs if not need.shortfalls.is_empty() {
                 if standing_of(need.shortfalls, today.day) is :short_today {
-                  <small class="danger">"{need.coverage_type.label} (short today)"</small>
+                  <small class="danger">
+                    <span>{need.coverage_type.label}</span>" "<span>"(short today)"</span>
+                  </small>
                 } else {
                   <small>{need.coverage_type.label}</small>
                 }
