@@ -63,6 +63,7 @@ class Policy:
         self.terms = dict(insurer="Granite", number=number, kind=kind, period=period(first, last), limit=str(limit))
         self.id = office.call("policy_changes/submit", company_id=company, terms=self.terms)
         self.underlying, self.umbrellas, self.revision, self.is_verified = underlying, [], 1, False
+        self.last_covered = None
         if underlying:
             underlying.umbrellas.append(self)
         if random.random() < 0.85:
@@ -71,6 +72,17 @@ class Policy:
     def decide(self, office, decision, **arguments):
         office.call(f"policy_changes/{decision}", seen={"id": self.id, "revision": self.revision}, **arguments)
         self.revision, self.is_verified = self.revision + 1, decision == "verify"
+
+    def cancel(self, office):
+        was, self.last_covered = self.last_covered, random.choice(days_of(self.terms)[:-1])
+        day = str(date(1970, 1, 1) + timedelta(self.last_covered))
+        office.call("policy_changes/cancel", seen={"id": self.id, "revision": self.revision}, last_covered_day=day)
+        if self.last_covered != was:
+            self.revision += 1
+
+    def withdraw_cancellation(self, office):
+        office.call("policy_changes/withdraw_cancellation", seen={"id": self.id, "revision": self.revision})
+        self.revision, self.last_covered = self.revision + 1, None
 
     def edit(self, office, **changes):
         edited = {**self.terms, **changes}
@@ -95,6 +107,8 @@ class Policy:
 
     def counted_days(self):
         days = set(days_of(self.terms)) if self.is_verified else set()
+        if self.last_covered is not None:
+            days = {day for day in days if day <= self.last_covered}
         return days & self.underlying.counted_days() if self.underlying else days
 
 
@@ -147,6 +161,12 @@ def add_records(office):
 def change_policies(office, policies):
     for policy in policies:
         choice = random.randrange(10)
+        if (random.randrange(8) == 0 or len(policy.umbrellas) > 1) and len(days_of(policy.terms)) > 1:
+            policy.cancel(office)
+            if choice % 3 == 0 or len(policy.umbrellas) > 1:
+                policy.withdraw_cancellation(office)
+            if choice % 2 == 0 or len(policy.umbrellas) > 1:
+                policy.cancel(office)
         if choice == 4 or len(policy.umbrellas) > 1:
             policy.rename(office)
             policy.decide(office, "verify")
