@@ -46,6 +46,7 @@ view LastDayDialog(policy: ListedPolicy, on.save: Day, on.close) {
   fn save(last_covered_day: Day) { await on.save(last_covered_day) }
 
   <Dialog aria-label={action_for(policy)} on.close={on.close()}>
+    // allow(unchecked-edit): the call quotes the policy's revision, so it can't undo another's change.
     <form on.submit={await save(form)}>
       <h2>{action_for(policy)}</h2>
       <p class="muted">
