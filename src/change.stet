@@ -168,9 +168,7 @@ pub fn records_what_happened(before: State, after: State) -> Bool {
   after.history.all_changes(before.history, (key, _, new_row) => {
     event = inside(new_row else return true)
     policy = policy_in(after, key.0) else return false
-    earlier = policy_in(before, key.0)
-      else return event.change is :submitted and policy.cancelled_after is none
-
+    earlier = policy_in(before, key.0) else return event.change is :submitted
     types = (type_in(before, earlier.terms), type_in(after, policy.terms))
     describes(event.change, earlier, policy, types, underlying_edit(before, after, policy))
   })
@@ -189,8 +187,8 @@ fn underlying_edit(before: State, after: State, umbrella: Policy) -> (Terms, Ter
   (try policy_in(before, id)?.terms, try policy_in(after, id)?.terms)
 }
 
-// Whether this is what happened to a policy, and all that happened.
-fn describes(
+// Whether this is what happened to a policy's terms, certificate and review, and all that did.
+pub fn describes(
   change: PolicyChange,
   earlier: Policy,
   policy: Policy,
@@ -201,12 +199,6 @@ fn describes(
   has_same_file = policy.certificate?.file.sha256 == earlier.certificate?.file.sha256
   is_retyped = types is (some(one), some(other)) and one != other
   is_edit = not has_same_terms and has_same_file and policy.review is :waiting
-  is_cancellation = has_same_terms and has_same_file and policy.review == earlier.review
-  last_days = (earlier.cancelled_after, policy.cancelled_after)
-  if (last_days.0 != last_days.1) != (change is :cancelled(_, _) | :cancellation_withdrawn(_)) {
-    return false
-  }
-
   match change {
     :submitted => false
     :edited(was, now) => is_edit and (was, now) == (earlier.terms, policy.terms) and not is_retyped
@@ -223,11 +215,25 @@ fn describes(
       and has_same_terms
       and has_same_file
       and policy.review is :waiting
-    :cancelled(was, now) => is_cancellation
-      and last_days == (was, some(now))
-      and policy.terms.period.can_be_cut_after(now)
-    :cancellation_withdrawn(was) => is_cancellation and last_days == (some(was), none)
+    :cancelled(_, _) | :cancellation_withdrawn(_) =>
+      has_same_terms and has_same_file and policy.review == earlier.review
   }
+}
+
+// Each change has one entry, so an edit, a certificate or a review leaves the cancellation in
+// place.
+pub fn records_each_cancellation(before: State, after: State) -> Bool {
+  after.history.all_changes(before.history, (key, _, new_row) => {
+    event = inside(new_row else return true)
+    policy = policy_in(after, key.0) else return false
+    (earlier, day) = (policy_in(before, key.0)?.cancelled_after, policy.cancelled_after)
+    match event.change {
+      :cancelled(was, now) =>
+        earlier == was and day == now and was != now and policy.terms.period.can_be_cut_after(now)
+      :cancellation_withdrawn(was) => earlier == was and day is none
+      else => day == earlier
+    }
+  })
 }
 
 pub fn files_entries_with_policy(before: State, after: State) -> Bool {

@@ -64,6 +64,31 @@ spec fn leaves_umbrellas_waiting(before: State, after: State) -> Bool {
   }
 }
 
+// So does this, for the rules about each new entry in a history.
+spec fn adds_only_true_entries(before: State, after: State) -> Bool {
+  every key: (Text, Int) {
+    identical(after.history.row(key), before.history.row(key)) or is_true_entry(before, after, key)
+  }
+}
+
+spec fn is_true_entry(before: State, after: State, key: (Text, Int)) -> Bool {
+  row = after.history.row(key) else return false
+  entry = inside(row).change
+  (some(earlier), some(policy)) = (before.policy(key.0), after.policy(key.0)) else return false
+  types = (truth.type_of(before, earlier.terms), truth.type_of(after, policy.terms))
+  underlying = match policy.terms.kind {
+    :umbrella(id) if before.policy(id) is some(was) and after.policy(id) is some(now) =>
+      some((was.terms, now.terms))
+    else => none
+  }
+
+  earlier.revision != key.1
+    and policy.revision == key.1
+    and identical(policy.cancelled_after, earlier.cancelled_after)
+    and entry is not :cancelled(_, _) | :cancellation_withdrawn(_)
+    and change.describes(entry, earlier, policy, types, underlying)
+}
+
 spec fn edit_entry(db: State, was: Terms, now: Terms) -> PolicyChange? {
   (was_type, now_type) = (try truth.type_of(db, was), try truth.type_of(db, now))
   if was_type == now_type { :edited(was, now) } else { :retyped(was, now, was_type, now_type) }

@@ -51,6 +51,27 @@ pub fn sending_back(user: User, edit db: State, edit tx: Tx, seen: Seen<Version>
   send_back(user, edit db, edit tx, seen, reason)
 }
 
+pub fn cancelling(user: User, edit db: State, edit tx: Tx, seen: Seen<Version>, day: Day) {
+  claim succeeds
+    == (user.role >= Role.staff.rank()
+      and seen.value.is_current(old db)
+      and (old db).policy(seen.value.id)?.terms.period.days() is some(days)
+      and days.first <= day.day_number() < days.last)
+  claim if succeeds { is_cancelled_after(old db, db, seen.value.id, day) }
+
+  cancel(user, edit db, edit tx, seen, day)
+}
+
+pub fn withdrawing(user: User, edit db: State, edit tx: Tx, seen: Seen<Version>) {
+  claim succeeds
+    == (user.role >= Role.staff.rank()
+      and seen.value.is_current(old db)
+      and (old db).policy(seen.value.id)?.cancelled_after is not none)
+  claim if succeeds { is_cancelled_after(old db, db, seen.value.id, none) }
+
+  withdraw_cancellation(user, edit db, edit tx, seen)
+}
+
 pub fn deleting(user: User, edit db: State, seen: Seen<Version>) {
   claim if succeeds {
     seen.value.is_current(old db)
@@ -66,6 +87,16 @@ spec fn is_reviewed_as(before: State, after: State, id: Text, review: Review) ->
   (some(earlier), some(policy)) = (before.policy(id), after.policy(id)) else return false
   policy.review == review
     and policy.terms == earlier.terms
+    and identical(policy.certificate, earlier.certificate)
+    and after.policies.differs_only_at(before.policies, id)
+}
+
+// It has that last covered day, with the terms, certificate and review that it had, and no other
+// policy has changed.
+spec fn is_cancelled_after(before: State, after: State, id: Text, day: Day?) -> Bool {
+  (some(earlier), some(policy)) = (before.policy(id), after.policy(id)) else return false
+  policy.cancelled_after == day
+    and (policy.terms, policy.review) == (earlier.terms, earlier.review)
     and identical(policy.certificate, earlier.certificate)
     and after.policies.differs_only_at(before.policies, id)
 }

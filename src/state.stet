@@ -150,6 +150,12 @@ pub State is saved_state.Stored {
     )
     proved require kept_truth
 
+    kept_last_days = tx.keeps_rule(
+      "a cancellation changes just as its history entry says",
+      change.records_each_cancellation(before, after),
+    )
+    proved require kept_last_days
+
     kept_umbrellas = tx.keeps_rule(
       "a new insurer, number or type is also an edit of each umbrella over the policy",
       change.resets_umbrellas_on_replacement(before, after),

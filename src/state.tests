@@ -416,7 +416,7 @@ test "an edit's entry gives both types just if the type changed" {
 }
 
 test "a cancellation's entry gives the true days, and the new one is within the policy's dates" {
-  rule = "a history entry says just what happened"
+  rule = "a cancellation changes just as its history entry says"
   (june, july) = (fixtures.day("2027-06-30"), fixtures.day("2027-07-31"))
   (day, truth) = each<(Str?, PolicyChange?)>(
     ("2027-07-31", :cancelled(june, july)),
@@ -442,7 +442,7 @@ test "a cancellation's entry gives the true days, and the new one is within the 
 }
 
 test "a cancellation never comes or goes with another change" {
-  rule = "a history entry says just what happened"
+  rule = "a cancellation changes just as its history entry says"
   (id, limit, review, day) = each<(Str, Int, Review, Day?)>(
     ("waiting", 5, :waiting, none),
     ("waiting", 100, :verified, none),
@@ -453,7 +453,7 @@ test "a cancellation never comes or goes with another change" {
     draft.forge_policy(id, policy => { policy.cancelled_after = day })
   })
 
-  expect rule == broken_by("office", draft => {
+  expect "a history entry says just what happened" == broken_by("office", draft => {
     draft.put_cancellation("verified", "2027-06-30")
     draft.forge_policy("verified", policy => { policy.review = :waiting })
   })
