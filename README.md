@@ -10,6 +10,8 @@ Enter a package policy once for each of its types, and an umbrella once over eac
 
 Policies of one type add up, so the app refuses a number that the subcontractor already has on file with that type for any of the same days, whatever the insurer. It ignores case, width, accents, spaces and punctuation, and guesses no further. GL-1 and GL-01 are two numbers, and so are two with look-alike letters of different alphabets, so the office has to notice those when it verifies. If two insurers really share a number, add the insurer's name to one of the numbers, as in "GL-1 Oak".
 
+If an insurer cancels a policy, the office presses "Record a cancellation" on its screen, and gives the last covered day. The policy and its umbrellas count through that day, and not after. A package is cancelled once for each type. If it's reinstated after a lapse, submit it again from the day that it resumes, with any umbrella over it. If the notice was mistaken, change the day or withdraw the cancellation. That's refused while the same number is on file again for a day that would come back.
+
 **One limit:** a number that an earlier release verified twice goes on counting twice, so that an upgrade changes no shortfall. That can hide one. The Jobs screen warns of both entries until one is deleted or corrected.
 
 ## After upgrading from a release without types
@@ -32,22 +34,25 @@ To check it, run `stet prove --thorough` and `stet test --thorough --scripts`. T
 
 For any job, any one type and any set of policies (src/coverage.stet, src/shortfalls.stet):
 - Every day that falls short is listed once, with exactly the amount that's missing, and no other day is. Only verified policies of that type count, and an umbrella only on days when its underlying policy does.
+- After a policy's last covered day, neither it nor an umbrella over it counts. Through that day, it counts as if it weren't cancelled.
 - No policy or umbrella adds to two types.
 - A day with no verified ordinary policy of the type has none of its coverage at all.
-- If a verified ordinary policy has a verified renewal of the same type that starts the next day, none of their days has less than the lower of the two limits.
+- If a verified ordinary policy has a verified renewal of the same type that starts the next day, none of their days has less than the lower of the two limits, apart from days that a cancellation takes away.
 
 For the queries, whatever is saved (src/jobs.stet, src/policies.stet, src/truth.stet):
 - Each job has each type that it requires once, in order, and no other. Which saved amount goes with which type is only tested.
-- Each type's shortfalls are those of the job's own saved dates and amount, against all of its subcontractor's policies and nobody else's. A policy is taken as verified just when that's the office's latest review.
+- Each type's shortfalls are those of the job's own saved dates and amount, against all of its subcontractor's policies and nobody else's. A policy is taken as verified just when that's the office's latest review, and with its saved cancellation.
 - The same goes for what a policy's screen says of its own type, now and once it's verified.
 - The lists of jobs and of policies miss none that the reader may see.
-- In the lists of policies and on its own screen, a policy has its saved type, and an umbrella that of the policy under it.
+- In the lists of policies and on its own screen, a policy has its saved type and cancellation, and an umbrella the type of the policy under it.
 - A job or a policy can be listed or opened only by the office and that subcontractor's people, and they can always open it.
 
 For every mutation, including any that's added later (src/state.stet):
 - A policy whose terms or certificate have just changed is never left verified.
 - When a policy gets another insurer, number or type, every umbrella over it is left waiting for review, at a new revision. Which spellings are the same is only tested.
 - Only the office verifies a policy, sends it back, or deletes one that has ever been verified.
+- Only the office records, changes or withdraws a cancellation, or deletes a cancelled policy.
+- An edit, a certificate or a review leaves a cancellation in place. Recording, changing or withdrawing one leaves the policy's terms, certificate and review, and its history entry gives the true days.
 - Only the office changes a job, a subcontractor, or who works for it. No subcontractor is deleted, and each job, policy and worker belongs to one that's on file.
 - A subcontractor never changes another's policy, and no policy moves to another subcontractor.
 - An umbrella is only ever put on an ordinary policy of the same subcontractor, which isn't deleted or made an umbrella while it's there.
@@ -57,6 +62,7 @@ For every mutation, including any that's added later (src/state.stet):
 
 For today's mutations of a policy (src/policy_outcomes.stet, src/edit_outcome.stet, src/certificates.stet):
 - Verifying or sending back succeeds just when the office quotes the policy's current revision, unless the check for duplicates then refuses it. It keeps the terms and certificate that the server showed with that revision, and changes no other policy.
+- Recording or changing a cancellation succeeds just when the office quotes the current revision, and a day from the policy's first to the one before its last. Withdrawing needs that revision and a cancellation. The check for duplicates may then refuse either. What was sent is what's saved, and no other policy changes.
 - Deleting a policy or attaching a certificate needs the current revision too.
 - If a submission, an edit or a certificate is accepted, what was sent is what's saved.
 - An edit changes no other policy, apart from the umbrellas over one that gets another insurer, number or type. Those keep their terms and certificates.
@@ -67,23 +73,23 @@ Jobs, policies and histories are private rows. Queries can open one only through
 The proofs are about calls that return, and end at the server's reply. They take Stet's store, calendar and sign-in on trust. Rows that an earlier release saved are only checked at startup, for their subcontractor, their underlying policy and the owner of their history.
 
 ## What's checked on every change
-- That no policy is put on file twice, or verified while it's there twice. The check is proved to see all of a subcontractor's policies, and to object just when the changed policy, or an umbrella over it, could count on the same day as another with its number and type, whatever their insurers. Which spellings are the same, and that the check runs on each submission, edit and verification, is only tested.
+- That no policy is put on file twice, or verified while it's there twice. The check is proved to see all of a subcontractor's policies, and to object just when the changed policy, or an umbrella over it, could count on the same day as another with its number and type, whatever their insurers. If a cancellation is changed or withdrawn, it looks only after the old last covered day. Which spellings are the same, and that the check runs on each submission, edit, verification and such change, is only tested.
 - That no new insurer or number has a hidden character that would reverse it on the screen.
 - That only the office sets someone else's name.
 - That dates are in order, and that they and amounts are within their limits. That an ordinary policy has a type, and that a job requires at least one. The program's types check this as a request is read.
 
 ## What's only tested
-- That a valid request is accepted, apart from those above, and that jobs are saved as they're sent. In src/drawn.tests, four people send drawn requests that submit, edit, review, move and delete. Each answer, and what each person then sees, is compared with a plain model (src/model.tests).
+- That a valid request is accepted, apart from those above, and that jobs are saved as they're sent. In src/drawn.tests, four people send drawn requests that submit, edit, review, cancel, move and delete. Each answer, and what each person then sees, is compared with a plain model (src/model.tests).
 - Which policies a job's screen lists, and which jobs and history a policy's screen lists.
-- That what an earlier release saved opens as General liability, and is otherwise as it was (src/old_data.tests).
+- That what an earlier release saved opens as General liability with no cancellation, and is otherwise as it was (src/old_data.tests).
 - That the Jobs screen warns of duplicates that an earlier release saved. This release can't save one, so src/old_data.tests starts it on rows that were saved without its rules, and the test of access notes that their query showed it nothing.
-- How the page puts the types together, in a job's status, Days short and Most missing, and how it orders and filters the stretches.
+- How the page puts the types together, in a job's status, its marks for today, Days short and Most missing, and how it orders and filters the stretches.
 - That a refused edit leaves the policy and all of its umbrellas as they were.
 - That a certificate is downloaded with the extension of its real format.
 - That the built server copes with a large builder. A script checks 3,000 jobs against a separate day-by-day count, and again after changes and a crash.
 - That races, lost replies, crashes and restarts do no harm.
 - That no count or refusal tells one subcontractor about another's jobs, policies or reviews. Ids do contain a counter, which hints at how busy the server has been.
-- Everything about accounts and the page, including that Verify quotes the revision that's on the screen. The page's tests read back its figures and tables, and measure the timeline's bars.
+- Everything about accounts and the page, including that Verify quotes the revision that's on the screen. The page's tests read back its figures and tables, and measure the timeline's bars, and the tables of jobs and policies on a tablet.
 
 ## Reading the code
 Begin with src/coverage.stet, then src/records.stet and src/state.stet for what's saved, and src/access.stet for who may see it. The screens are in site/src/, and share/ has the types that both sides use.
@@ -96,7 +102,7 @@ The page uses Stet's look, data_table, dialog, toasts, tabs, menus, tooltips, co
 ## Putting it online
 Stet's pages are experimental, and `stet doc KNOWN.pages` lists their known bugs.
 
-Take a backup before an upgrade. A release from before types of coverage won't start on data that this one has upgraded, so going back needs that backup.
+Take a backup before an upgrade. An earlier release can refuse data that this one has saved, so going back needs that backup.
 
 For a hosting service, run `stet release --verify --target x86_64-linux-gnu` and then `stet deploy docker`, which adds a Dockerfile and out/backup. Ship everything in out/, and give it these settings. `stet doc DEPLOY BACKUPS` has the rest.
 - HOST=0.0.0.0 serves other machines, and PORT is 8080 by default. HOSTS lists the names that people call it by, separated by commas, such as notes.example.com or a router's nas.lan or nas.fritz.box. The server refuses any other, apart from an address or a local name such as localhost.

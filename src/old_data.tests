@@ -134,6 +134,7 @@ test "what was saved with no type is general liability, and is otherwise as it w
     for (id, revision) in [("gl", 2), ("um", 2), ("au", 3)] {
       page = office.send(Server.policies.one(id))
       expect page.policy.coverage_type is :general and page.policy.review is :verified
+      expect page.policy.cancelled_after is none
       expect page.policy.revision == revision and page.history.size == revision
     }
 
