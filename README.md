@@ -32,45 +32,45 @@ To check it, run `stet prove --thorough` and `stet test --thorough --scripts`. T
 
 ## What's proved
 
-For any job, any one type and any set of policies (src/coverage.stet, src/shortfalls.stet):
+The proofs are about what the server saves and answers. **What the page makes of that is only tested,** including the timeline, a job's status and totals, and the download. They also take each entry for a different policy. Keeping one from being entered twice is a check, which the next section describes.
+
+Working out a shortfall, for any job, type and policies (src/coverage.stet, src/shortfalls.stet):
 - Every day that falls short is listed once, with exactly the amount that's missing, and no other day is. Only verified policies of that type count, and an umbrella only on days when its underlying policy does.
 - After a policy's last covered day, neither it nor an umbrella over it counts. Through that day, it counts as if it weren't cancelled.
 - No policy or umbrella adds to two types.
-- A day with no verified ordinary policy of the type has none of its coverage at all.
-- If a verified ordinary policy has a verified renewal of the same type that starts the next day, none of their days has less than the lower of the two limits, apart from days that a cancellation takes away.
+- A day with no verified ordinary policy of a type has no coverage of that type at all.
+- A renewal that starts the day after expiration leaves no gap. If both are verified ordinary policies of one type, each of their days has at least the lower limit, unless a cancellation takes that day away.
 
-For the queries, whatever is saved (src/jobs.stet, src/policies.stet, src/truth.stet):
-- Each job has each type that it requires once, in order, and no other. Which saved amount goes with which type is only tested.
-- Each type's shortfalls are those of the job's own saved dates and amount, against all of its subcontractor's policies and nobody else's. A policy is taken as verified just when that's the office's latest review, and with its saved cancellation.
-- The same goes for what a policy's screen says of its own type, now and once it's verified.
+What the server answers, whatever is saved (src/jobs.stet, src/policies.stet, src/truth.stet):
+- A job lists each type that it requires once, in order, and no other. Matching each saved amount to its type is only tested.
+- A job's shortfalls come from its own dates and amounts, and from all of its subcontractor's policies and nobody else's, with their current reviews and cancellations.
+- So do the shortfalls for a policy's screen, both "Now" and "Once verified".
 - The lists of jobs and of policies miss none that the reader may see.
-- In the lists of policies and on its own screen, a policy has its saved type and cancellation, and an umbrella the type of the policy under it.
-- A job or a policy can be listed or opened only by the office and that subcontractor's people, and they can always open it.
+- In those lists and on its own screen, a policy has its saved terms, review and cancellation. An umbrella has the type of the policy under it.
+- Only the office and a subcontractor's own people can see its jobs, policies and histories (src/access.stet). They can always open its jobs and policies.
 
-For every mutation, including any that's added later (src/state.stet):
+Every change, including any kind that's added later (src/state.stet):
 - A policy whose terms or certificate have just changed is never left verified.
-- When a policy gets another insurer, number or type, every umbrella over it is left waiting for review, at a new revision. Which spellings are the same is only tested.
+- When a policy is found to have another insurer, number or type, every umbrella over it has to be verified again. Noticing a new insurer or number is only tested.
 - Only the office verifies a policy, sends it back, or deletes one that has ever been verified.
 - Only the office records, changes or withdraws a cancellation, or deletes a cancelled policy.
-- An edit, a certificate or a review leaves a cancellation in place. Recording, changing or withdrawing one leaves the policy's terms, certificate and review, and its history entry gives the true days.
+- An edit, a certificate or a review leaves a cancellation in place. Recording, changing or withdrawing one leaves the policy's terms, certificate and review as they were.
 - Only the office changes a job, a subcontractor, or who works for it. No subcontractor is deleted, and each job, policy and worker belongs to one that's on file.
 - A subcontractor never changes another's policy, and no policy moves to another subcontractor.
 - An umbrella is only ever put on an ordinary policy of the same subcontractor, which isn't deleted or made an umbrella while it's there.
-- A policy's revision starts at 1, and goes up by one with each change.
+- Each policy has a revision number, which starts at 1 and goes up by one with each change.
 - Only the office takes a subcontractor past its quota. That this comes to 500 policies, and 50 revisions of each, is only tested.
-- Each change to a policy adds one entry to its history, and nothing else does. The entry belongs to that policy's subcontractor, and says who made the change, when, and what it was, with both types if an edit changed that. No entry changes while the policy exists.
+- Each change to a policy adds one entry to its history, and nothing else does. The entry says which account made the change, when, and what it was, with the days of a cancellation or both types if those changed. No entry is ever altered, but deleting a policy deletes its history.
 
-For today's mutations of a policy (src/policy_outcomes.stet, src/edit_outcome.stet, src/certificates.stet):
-- Verifying or sending back succeeds just when the office quotes the policy's current revision, unless the check for duplicates then refuses it. It keeps the terms and certificate that the server showed with that revision, and changes no other policy.
-- Recording or changing a cancellation succeeds just when the office quotes the current revision, and a day from the policy's first to the one before its last. Withdrawing needs that revision and a cancellation. The check for duplicates may then refuse either. What was sent is what's saved, and no other policy changes.
-- Deleting a policy or attaching a certificate needs the current revision too.
-- If a submission, an edit or a certificate is accepted, what was sent is what's saved.
-- An edit changes no other policy, apart from the umbrellas over one that gets another insurer, number or type. Those keep their terms and certificates.
-- After an edit, each policy or umbrella that has another type than before is waiting for review, at a new revision.
+What each request does to a policy (src/policy_outcomes.stet, src/edit_outcome.stet, src/certificates.stet):
+- Verifying, sending back, deleting, attaching a certificate and anything to do with a cancellation each name the revision that they're for. They're refused if the policy has changed since.
+- Otherwise the office can always verify a policy, send it back, or withdraw its cancellation. It can record or change a cancellation for any day from the policy's first to the one before its last, and for no other. Only the check for duplicates can still refuse these.
+- A review or a cancellation keeps the policy's terms and certificate, and changes no other policy.
+- If a submission, an edit, a certificate or a cancellation is accepted, what was sent is what's saved.
+- An edit changes no other policy, apart from the umbrellas that have to be verified again. Those keep their terms and certificates.
+- If an edit gives a policy or an umbrella another type, that entry has to be verified again.
 
-Jobs, policies and histories are private rows. Queries can open one only through `access.open`, which is proved to do so for the office and that company's people, and nobody else.
-
-The proofs are about calls that return, and end at the server's reply. They take Stet's store, calendar and sign-in on trust. Rows that an earlier release saved are only checked at startup, for their subcontractor, their underlying policy and the owner of their history.
+The proofs don't rule out a request that crashes or never ends, and they take Stet's store, calendar and sign-in on trust. What an earlier release saved may not have followed these rules. At startup, the server checks only that each record's subcontractor is on file, that each umbrella is on one of that subcontractor's ordinary policies, and that each history belongs to its policy's subcontractor.
 
 ## What's checked on every change
 - That no policy is put on file twice, or verified while it's there twice. The check is proved to see all of a subcontractor's policies, and to object just when the changed policy, or an umbrella over it, could count on the same day as another with its number and type, whatever their insurers. If a cancellation is changed or withdrawn, it looks only after the old last covered day. Which spellings are the same, and that the check runs on each submission, edit, verification and such change, is only tested.
@@ -81,15 +81,16 @@ The proofs are about calls that return, and end at the server's reply. They take
 ## What's only tested
 - That a valid request is accepted, apart from those above, and that jobs are saved as they're sent. In src/drawn.tests, four people send drawn requests that submit, edit, review, cancel, move and delete. Each answer, and what each person then sees, is compared with a plain model (src/model.tests).
 - Which policies a job's screen lists, and which jobs and history a policy's screen lists.
+- The days on which one policy is shown as counting, in its bar on a timeline, its badge and its own screen. The shortfalls don't depend on those.
 - That what an earlier release saved opens as General liability with no cancellation, and is otherwise as it was (src/old_data.tests).
 - That the Jobs screen warns of duplicates that an earlier release saved. This release can't save one, so src/old_data.tests starts it on rows that were saved without its rules, and the test of access notes that their query showed it nothing.
 - How the page puts the types together, in a job's status, its marks for today, Days short and Most missing, and how it orders and filters the stretches.
 - That a refused edit leaves the policy and all of its umbrellas as they were.
-- That a certificate is downloaded with the extension of its real format.
+- That a certificate's download is the file that was attached, with the extension of its real format.
 - That the built server copes with a large builder. A script checks 3,000 jobs against a separate day-by-day count, and again after changes and a crash.
 - That races, lost replies, crashes and restarts do no harm.
 - That no count or refusal tells one subcontractor about another's jobs, policies or reviews. Ids do contain a counter, which hints at how busy the server has been.
-- Everything about accounts and the page, including that Verify quotes the revision that's on the screen. The page's tests read back its figures and tables, and measure the timeline's bars, and the tables of jobs and policies on a tablet.
+- Everything about accounts and the page, including that Verify names the revision that's on the screen. The page's tests read back its figures and tables, and measure the timeline's bars, and the tables of jobs and policies on a tablet.
 
 ## Reading the code
 Begin with src/coverage.stet, then src/records.stet and src/state.stet for what's saved, and src/access.stet for who may see it. The screens are in site/src/, and share/ has the types that both sides use.
