@@ -24,3 +24,29 @@ None of these breaks a rule, but each could hurt someone. The first four can hid
 5. **On a tablet, the missing amount is out of sight.** At 820 pixels, Gaps and a job's "Days that fall short" have to be scrolled sideways to reach Missing and Status. The ticket asked only for the tables of jobs and policies, which fit. At 1,180 pixels, the office's table of policies cuts off "Verified, not counting".
 6. **A history gives only the name that a person chose.** A subcontractor who joined as "Admin" has entries that read just like the admin's. They gain no rights by it.
 7. **Searching for an amount as it's shown finds nothing.** "$250,000" finds no row in Gaps, though "250,000" does. The dollar sign does the same in Policies and Jobs.
+
+## 2027-01-08, at 3b1f01a
+
+**I found no bug.** I looked where the review above didn't, and its seven points still stand, since the code hasn't changed.
+
+### What I tried
+I read the code, and used the built server, Chromium and a test that isn't committed.
+- Accounts: inviting twice, joining when invited, old and withdrawn links, odd addresses, the office against an admin, two admins demoting each other at once, and a restart with another ADMIN_EMAIL.
+- Open tabs whose user was disabled or unlinked, or whose server was down. Someone else signing in over a half-filled form, Back after signing out, and requests from another site's page.
+- Back with a dialog open, double clicks, renewing twice, an umbrella made ordinary, two people editing one job, half-typed company names, and random steps in two tabs.
+- Slow uploads while moving between policies, one file on three policies with one then deleted, and Verify after a file of the same name replaced the certificate.
+- A mail relay that was down across a restart, or that hung, deferred or refused. The good addresses still got their mail.
+- The data's files cut short or altered, a linked or missing folder, and a second server on one folder. Each time the data was whole, or the server refused to start or to send the damaged certificate.
+- Filters on names with commas and quotes, a sorted download of six pages, a job of 300 years, and scrolling and printing a job with over 100 stretches.
+- 1,200 subcontractors, 12,000 jobs and 24,000 policies. Each list opened within two seconds.
+
+I couldn't try README.md's backup, since `stet deploy` needs a tool that this toolchain doesn't have.
+
+### For the owner to decide
+None of these breaks a rule, but each could hurt someone. The worst comes first.
+1. **A subcontractor can destroy the certificate that the office verified.** Ann can't delete her verified GL-1, but she can replace its certificate with a blank PDF. It then waits for review, as it should, but the verified file is gone from the server, and the history has only its name. Should the office keep that evidence for a later claim?
+2. **One slip in a menu makes a subcontractor an admin.** Under People, "Change role to Admin" is just above "Disable", and acts with no question. Ann could then see every company, verify her own policies and demote the other admins. Changing her back leaves her linked to no company.
+3. **Someone who isn't linked is told that nothing is short.** Ann had Gaps open when the office unlinked her. It changed to "No job falls short today or later", though her company's jobs still did. Only the Jobs screen says that an account isn't linked.
+4. **Sending an invitation again can unlink the person.** There's no button to resend one, so the office fills in "Invite someone" again. Under People, "Works for" starts blank, and leaving it so silently drops the company that the first invitation gave.
+5. **A certificate that's chosen during an upload is ignored, with no message.** On a slow line, choose the wrong file for a policy and then at once the right one. The wrong one is attached, and only its name on the screen shows that.
+6. **The office isn't told when an invitation can't be delivered.** The relay refused an address for good, after the server had accepted the invitation. Only the server's log says so.
