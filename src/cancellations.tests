@@ -31,7 +31,7 @@ fn cancellation_of(client: TestClient, id: Str) -> Day? {
 }
 
 // Returns the ids of a job, and of GL-1, which would cover it but is cancelled after June 30.
-fn add_cancelled(office: TestClient, company_id: Str) -> (Text, Text) {
+pub fn add_cancelled(office: TestClient, company_id: Str) -> (Text, Text) {
   id = add_verified(office, company_id, gl_1)
   cancel_as(office, id, "2027-06-30")
   (add_job(office, company_id, "Roof", all_year, million), id)
