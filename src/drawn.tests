@@ -356,7 +356,11 @@ fn Run.compare_policy(self, viewer: Person, id: Str) {
     download.status() == 404
   }
 
-  history = client.send(Server.policies.one(id)).history.reversed()
+  page = client.send(Server.policies.one(id))
+  expect page.cancellations_to_check.map(it => it.policy_id).sorted()
+    == @model.warnings_on(id).sorted()
+
+  history = page.history.reversed()
   expect history.map(entry => (Person.from_name(entry.author) else never, entry.change))
     == policy.history
 

@@ -217,6 +217,21 @@ fn Model.has_duplicate(self) -> Bool {
   false
 }
 
+// The ids of the cancelled entries that this one's screen warns of.
+pub fn Model.warnings_on(self, id: Str) -> List<Text> {
+  policy = @policies[id]
+  if policy.review() is :verified { return [] }
+  @policies.keys().filter(other_id => {
+    other = @policies[other_id]
+    last = other.last_covered_day() else return false
+    other_id != id
+      and other.company_id == policy.company_id
+      and plain(other.terms.number) == plain(policy.terms.number)
+      and @type_of(other.terms) == @type_of(policy.terms)
+      and days_in(policy.terms.period).any(day => day > last)
+  })
+}
+
 // ## Coverage
 
 fn days_in(period: Period) -> List<Date> {

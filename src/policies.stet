@@ -30,9 +30,13 @@ pub data Underlying { id: Text, number: Text, is_verified: Bool, is_cancelled: B
 
 pub data HistoryEntry { at: Moment, author: Text, change: PolicyChange }
 
+pub data Cancellation { key policy_id: Text, number: Text, last_covered: Day }
+
+// `cancellations_to_check` are those of other entries, which verifying this one would undo.
 pub data PolicyPage {
   policy: ListedPolicy,
   umbrellas: List<ListedPolicy>,
+  cancellations_to_check: List<Cancellation>,
   certificate_name: Text?,
   history: List<HistoryEntry>,
   may_delete: Bool,
@@ -105,11 +109,30 @@ export query one(user: User, db: State, id: Text) -> PolicyPage {
       and result.certificate_name == saved.certificate?.name
   }
 
+  // No cancelled policy comes back unnoticed, and there's no false alarm.
+  claim if succeeds {
+    every other_id: Text {
+      if truth.would_reinstate(db, id, other_id) {
+        any listed in result.cancellations_to_check { listed.policy_id == other_id }
+      }
+    }
+  }
+
+  claim if succeeds {
+    every listed in result.cancellations_to_check {
+      truth.would_reinstate(db, id, listed.policy_id)
+        and db.policy(listed.policy_id) is some(other)
+        and other.terms.number == listed.number
+        and other.cancelled_after == listed.last_covered
+    }
+  }
+
   filed = access.policy(db, user, id)
   on_file = access.policies_of(db, user, filed.company_id)
   PolicyPage {
     policy: describe(db, filed, portfolio_of(on_file)),
     umbrellas: describe_all(db, on_file).filter(other => other.underlying?.id == id),
+    cancellations_to_check: [],
     certificate_name: filed.row.certificate?.name,
     history: access.history_of(db, user, id).map(event => HistoryEntry {
       at: event.at,
