@@ -1,7 +1,7 @@
 # Notes
 
 ## Open questions
-- **May a subcontractor delete a cancelled policy that was never verified?** That would erase the cancellation, which only the office may withdraw. So for now only the office can delete it.
+- **Should an entry that's cancelled itself warn of a later cancellation?** Say GL-1 is cancelled after June 30, and its reinstatement after September 30. If the first entry is then edited, its dates run past September 30, though it can't count on those days. For now it goes by the dates and warns, since a warning refuses nothing.
 
 ## Rules that must always hold
 
@@ -36,7 +36,7 @@
 - An umbrella sits on one ordinary policy of the same subcontractor, which can't be deleted or made an umbrella meanwhile.
 - No policy counts twice: nobody can give a subcontractor two entries with one number and one type that apply on the same day, whatever their insurers are called. An edit is refused whole if the policy, or an umbrella over it, would then clash.
 - After a policy's last covered day, neither it nor an umbrella over it applies, so their numbers are free. A cancellation can't be withdrawn or moved later if either would clash on a day that comes back.
-- Once a policy has been verified, only the office can delete it, even after an edit. The same goes while it's cancelled.
+- Once a policy has been verified, only the office can delete it, even after an edit. The same goes while it's cancelled, verified or not.
 - A policy's revision starts at 1, and goes up by one with each change.
 - A policy's history has one entry for each change and no others, and each says who did what, and when. It belongs to the policy's subcontractor, is never rewritten, and goes only when the policy is deleted.
 - A subcontractor's people never take it past 500 policies, or a policy past 50 revisions. The office may do both.
@@ -67,6 +67,7 @@
 - The office has to give a reason to send a policy back, and may do that to a verified one. An edit or a new certificate puts it up for review again.
 - The history entry for a cancellation gives its day, or both days if that was changed. Saving the same day again isn't a change.
 - A cancelled policy says "Cancelled after" and the day, whatever its review. If it's verified, it's "Verified, not counting" from the next day until it expires.
+- While an entry is waiting or sent back, its screen warns of each other cancelled entry of that subcontractor with its number and type, whatever the insurer, if its last day is after that one's last covered day. The warning links to that entry and gives the day. It refuses nothing.
 - A policy of one day can't be cancelled. One that's edited to start after its last covered day never counts.
 - The list for choosing an umbrella's underlying policy says "Cancelled after" too. An umbrella says that only of its own cancellation, and its screen gives the days that are left.
 - On a tablet, 820 pixels wide, the tables of jobs and policies show each row as a card, and don't scroll sideways.

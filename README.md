@@ -12,7 +12,9 @@ Policies of one type add up, so the app refuses a number that the subcontractor 
 
 If an insurer cancels a policy, the office presses "Record a cancellation" on its screen, and gives the last covered day. The policy and its umbrellas count through that day, and not after. A package is cancelled once for each type. If it's reinstated after a lapse, submit it again from the day that it resumes, with any umbrella over it. If the notice was mistaken, change the day or withdraw the cancellation. That's refused while the same number is on file again for a day that would come back.
 
-**One limit:** a number that an earlier release verified twice goes on counting twice, so that an upgrade changes no shortfall. That can hide one. The Jobs screen warns of both entries until one is deleted or corrected.
+Until a reinstatement is verified, its screen warns of the cancellation, so that the office checks with the insurer. The old certificate would still fit its dates. **The warning has a limit:** numbers match as they do for duplicates, and as the entries now stand. So there's none for GL-01 after GL-1, or once the cancelled entry has been deleted or given another number or type, which its subcontractor can do by editing it.
+
+**Another limit:** a number that an earlier release verified twice goes on counting twice, so that an upgrade changes no shortfall. That can hide one. The Jobs screen warns of both entries until one is deleted or corrected.
 
 ## After upgrading from a release without types
 Every policy and every job's amount becomes General liability, and no verification, history or shortfall changes. The app can't know better, so **the office has to correct the others.** Until it does, an auto policy still counts as general liability, and can hide a shortfall.
@@ -41,12 +43,13 @@ Working out a shortfall, for any job, type and policies (src/coverage.stet, src/
 - A day with no verified ordinary policy of a type has no coverage of that type at all.
 - A renewal that starts the day after expiration leaves no gap. If both are verified ordinary policies of one type, each of their days has at least the lower limit, unless a cancellation takes that day away.
 
-What the server answers, whatever is saved (src/jobs.stet, src/policies.stet, src/truth.stet):
+What the server answers, whatever is saved (src/jobs.stet, src/policies.stet, src/reinstatements.stet, src/truth.stet):
 - A job lists each type that it requires once, in order, and no other. Matching each saved amount to its type is only tested.
 - A job's shortfalls come from its own dates and amounts, and from all of its subcontractor's policies and nobody else's, with their current reviews and cancellations.
 - So do the shortfalls for a policy's screen, both "Now" and "Once verified".
 - The lists of jobs and of policies miss none that the reader may see.
 - In those lists and on its own screen, a policy has its saved terms, review and cancellation. An umbrella has the type of the policy under it.
+- An entry that isn't verified comes with each cancellation that it would undo, and no other. That's one on another of the subcontractor's entries, with its number and type, whose last covered day it runs past. Which spellings are one number is only tested.
 - Only the office and a subcontractor's own people can see its jobs, policies and histories (src/access.stet). They can always open its jobs and policies.
 
 Every change, including any kind that's added later (src/state.stet):

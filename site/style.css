@@ -46,10 +46,10 @@ label [role=combobox] { width: 100% }
   .job-table td.required { flex-basis: 15rem }
 }
 
-.verdict { margin-top: 1.75rem }
+.verdict, .stats + .reinstatement { margin-top: 1.75rem }
 .certificate a { display: flex; gap: 0.5rem; align-items: center; overflow-wrap: anywhere }
 .verdict p { flex: 1 1 16rem }
-.verdict p, .history p, h1 { overflow-wrap: anywhere }
+.verdict p, .reinstatement, .history p, h1 { overflow-wrap: anywhere }
 
 /* Signing in */
 .doorway { max-width: 26rem; margin-inline: auto; padding: 12vh 1rem 2rem; --gap: 1.5rem }

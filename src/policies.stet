@@ -9,6 +9,7 @@ import ./companies { CompanyRef }
 import ./coverage { Insurance, Portfolio }
 import ./duplicates
 import ./records { Policy, PolicyChange }
+import ./reinstatements { Cancellation }
 import ./state { State }
 import ./truth
 
@@ -29,8 +30,6 @@ pub data ListedPolicy {
 pub data Underlying { id: Text, number: Text, is_verified: Bool, is_cancelled: Bool }
 
 pub data HistoryEntry { at: Moment, author: Text, change: PolicyChange }
-
-pub data Cancellation { key policy_id: Text, number: Text, last_covered: Day }
 
 // `cancellations_to_check` are those of other entries, which verifying this one would undo.
 pub data PolicyPage {
@@ -109,30 +108,23 @@ export query one(user: User, db: State, id: Text) -> PolicyPage {
       and result.certificate_name == saved.certificate?.name
   }
 
-  // No cancelled policy comes back unnoticed, and there's no false alarm.
+  // No cancelled policy comes back unnoticed, and there's no other warning.
   claim if succeeds {
-    every other_id: Text {
-      if truth.would_reinstate(db, id, other_id) {
-        any listed in result.cancellations_to_check { listed.policy_id == other_id }
-      }
-    }
-  }
-
-  claim if succeeds {
-    every listed in result.cancellations_to_check {
-      truth.would_reinstate(db, id, listed.policy_id)
-        and db.policy(listed.policy_id) is some(other)
-        and other.terms.number == listed.number
-        and other.cancelled_after == listed.last_covered
+    db.policies.row(id) is some(row) and any saved: Portfolio {
+      truth.is_portfolio_of(db, row.owner, saved, none)
+        and reinstatements.are_undone_by(result.cancellations_to_check, saved, id)
     }
   }
 
   filed = access.policy(db, user, id)
   on_file = access.policies_of(db, user, filed.company_id)
+  portfolio = portfolio_of(on_file)
+  prove truth.is_portfolio_of(db, filed.company_id, portfolio, none)
+
   PolicyPage {
-    policy: describe(db, filed, portfolio_of(on_file)),
+    policy: describe(db, filed, portfolio),
     umbrellas: describe_all(db, on_file).filter(other => other.underlying?.id == id),
-    cancellations_to_check: [],
+    cancellations_to_check: reinstatements.undone_by(portfolio, id),
     certificate_name: filed.row.certificate?.name,
     history: access.history_of(db, user, id).map(event => HistoryEntry {
       at: event.at,

@@ -1,6 +1,5 @@
 // What a reply has to say, given the rows that are saved. Only claims use these. They read the
 // tables row by row, and not through the indexes that the queries use.
-import time { DayNumber }
 import server/backend { User }
 import ../share/coverage_type { CoverageType }
 import ../share/terms { Terms }
@@ -12,7 +11,6 @@ import ./policies { ListedPolicy }
 import ./records { Job, Policy }
 import ./roles { Role }
 import ./shortfalls
-import ./spelling
 import ./state { State }
 
 pub spec fn may_see(db: State, user: User, company_id: Str) -> Bool {
@@ -84,21 +82,6 @@ pub spec fn has_each_policy_of(db: State, company_id: Str, listed: [ListedPolicy
       any policy in listed { policy.id == id }
     }
   }
-}
-
-// This entry isn't verified, and it has a day on which the other is cancelled, with the same
-// subcontractor, number and type.
-pub spec fn would_reinstate(db: State, id: Text, other_id: Text) -> Bool {
-  row = db.policies.row(id) else return false
-  other = policy_of(db, row.owner, other_id) else return false
-  entry = inside(row)
-  id != other_id
-    and entry.review is not :verified
-    and spelling.key_of(entry.terms.number) == spelling.key_of(other.terms.number)
-    and type_of(db, entry.terms) == type_of(db, other.terms)
-    and any day: DayNumber {
-      entry.terms.period.days().has(day) and coverage.is_cancelled_on(other.insurance(), day)
-    }
 }
 
 pub spec fn is_saved_job(db: State, filed: Filed<Job>) -> Bool {

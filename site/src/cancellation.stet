@@ -1,11 +1,23 @@
 // An insurer's cancellation of a policy, and how the office records it.
 import calls
+import locale
 import widgets/dialog { Dialog }
 import ../../share/period { Day }
 import ../../src/policies { ListedPolicy }
 import ../../src/policy_changes { Version }
+import ../../src/reinstatements { Cancellation }
 import ./form_parts { Field, FormButtons }
 import ./wording
+
+// For the screen of another entry, which would bring the cancelled policy back.
+pub view ReinstatementWarning(cancellation: Cancellation) {
+  <p class="alert warning reinstatement">
+    <span>
+      <a href="/policies/{cancellation.policy_id}">{cancellation.number}</a>
+      " was cancelled after {locale.date(cancellation.last_covered)}. This entry has its number and type, and runs past that day. Check with the insurer that the policy was reinstated."
+    </span>
+  </p>
+}
 
 // For the office alone.
 pub view CancellationButtons(policy: ListedPolicy) {

@@ -2,6 +2,7 @@
 import ../../src/account
 import ../../src/jobs
 import ../../src/policies { ListedPolicy }
+import ./cancellation { ReinstatementWarning }
 import ./certificate { Certificate }
 import ./company_link { CompanyLink }
 import ./layout { Shell }
@@ -49,6 +50,7 @@ view PolicyScreen(id: Text) at "/policies/{id}" in Shell {
     </div>
     <KindFigure policy={@policy} umbrellas={@page.umbrellas}/>
   </dl>
+  for undone in @page.cancellations_to_check { <ReinstatementWarning cancellation={undone}/> }
   <div class="card row verdict">
     <p class.danger={@policy.review is :sent_back(_)}>{verdict(@policy)}</p>
     if @me.is_office { <ReviewButtons policy={@policy}/> }

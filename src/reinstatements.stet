@@ -1,0 +1,62 @@
+// A cancellation frees its number for the later days, and the old certificate would still fit them.
+// So an entry for those days has to be checked with the insurer.
+import time { DayNumber }
+import ../share/period { Day }
+import ./coverage { Portfolio }
+import ./spelling
+
+pub data Cancellation { key policy_id: Text, number: Text, last_covered: Day }
+
+// This entry isn't verified, and has the other's number and type on a day when that's cancelled.
+spec fn would_reinstate(policies: Portfolio, id: Text, other_id: Text) -> Bool {
+  (some(entry), some(other)) = (policies.get(id), policies.get(other_id)) else return false
+  id != other_id
+    and not entry.is_verified
+    and spelling.key_of(entry.terms.number) == spelling.key_of(other.terms.number)
+    and coverage.type_of(policies, entry.terms) == coverage.type_of(policies, other.terms)
+    and any day: DayNumber {
+      entry.terms.period.days().has(day) and coverage.is_cancelled_on(other, day)
+    }
+}
+
+// It has just the policies that this entry would reinstate, each with its own number and day.
+pub spec fn are_undone_by(found: [Cancellation], policies: Portfolio, id: Text) -> Bool {
+  (every other_id: Text {
+    if would_reinstate(policies, id, other_id) {
+      any listed in found { listed.policy_id == other_id }
+    }
+  })
+    and every listed in found {
+      would_reinstate(policies, id, listed.policy_id)
+        and policies.get(listed.policy_id)?.terms.number == listed.number
+        and policies.get(listed.policy_id)?.cancelled_after == listed.last_covered
+    }
+}
+
+pub fn undone_by(policies: Portfolio, id: Text) -> List<Cancellation> {
+  claim are_undone_by(result, policies, id)
+
+  policies.keys().filter_map(other_id => undone(policies, id, other_id))
+}
+
+fn undone(policies: Portfolio, id: Text, other_id: Text) -> Cancellation? {
+  claim (result is not none) == would_reinstate(policies, id, other_id)
+  claim if result is some(found) {
+    found.policy_id == other_id
+      and policies.get(other_id)?.terms.number == found.number
+      and policies.get(other_id)?.cancelled_after == found.last_covered
+  }
+
+  (entry, other) = (try policies.get(id), try policies.get(other_id))
+  last_covered = try other.cancelled_after
+  last = entry.terms.period.days().last
+  is_undone = id != other_id
+    and not entry.is_verified
+    and last > last_covered.day_number()
+    and coverage.type_of(policies, entry.terms) == coverage.type_of(policies, other.terms)
+    and spelling.key_of(entry.terms.number) == spelling.key_of(other.terms.number)
+  if not is_undone { return none }
+  prove entry.terms.period.days().has(last) and coverage.is_cancelled_on(other, last)
+
+  Cancellation { policy_id: other_id, number: other.terms.number, last_covered }
+}
