@@ -1,5 +1,7 @@
 // How the server treats rows that an earlier release saved, and that its own rules would refuse.
 import test_tabs { css }
+import server/attachments
+import server/backend_uploads { SavedFile }
 import server/private_rows { Private }
 import server/rules
 import server/saved_state
@@ -9,15 +11,24 @@ import ../share/amount { Amount }
 import ../share/terms { KindV1, Review, TermsV1 }
 import ./account { signed_in }
 import ./coverage_types { short_of }
+import ./earlier_certificates { attach_named, contents_of, files_offered }
 import ./fixtures { all_year, period, terms_of }
 import ./jobs { stretches_of }
 import ./main { scene_settings }
+import ./people { invited }
 import ./policy_changes { edit_as, review_of, verify_now }
 import ./records { Company, JobV1, Name }
 import ./policies
 
 // The rows as they were before there were types of coverage.
-data OldPolicy { terms: TermsV1, review: Review, was_verified: Bool, revision: Int }
+data OldPolicy {
+  terms: TermsV1,
+  certificate: SavedFile? = none,
+  review: Review,
+  was_verified: Bool,
+  revision: Int,
+}
+
 data OldEvent { at: Moment, author_id: Text, change: OldChange }
 
 type OldChange =
@@ -39,6 +50,8 @@ type Unchecked {
 Unchecked is store.Tables
 
 Unchecked is saved_state.Stored {
+  keeps_files = true
+
   fn rules(_before: Unchecked, _after: Unchecked, edit _tx: saved_state.Tx) {}
 }
 
@@ -63,6 +76,10 @@ fn Unchecked.add_verified(edit self, id: Str, now: TermsV1, was: TermsV1? = none
   var changes: List<OldChange> = [:submitted, :verified]
   if was is some(earlier) { changes.insert(1, :edited(earlier, now)) }
   policy = OldPolicy { terms: now, review: :verified, was_verified: true, revision: changes.size }
+  @add_policy(id, policy, changes)
+}
+
+fn Unchecked.add_policy(edit self, id: Str, policy: OldPolicy, changes: [OldChange]) {
   @policies.put(id, Private("acme", policy))
   for i, change in changes {
     event = OldEvent { at: Moment.epoch(), author_id: "olga", change }
@@ -70,29 +87,50 @@ fn Unchecked.add_verified(edit self, id: Str, now: TermsV1, was: TermsV1? = none
   }
 }
 
-fn add_one_number_twice(edit db: Unchecked) {
+fn add_one_number_twice(edit db: Unchecked, _file: SavedFile) {
   db.add_roof_job(2_000_000)
   for (id, insurer) in [("first", "Granite"), ("second", "Granite Inc")] {
     db.add_verified(id, TermsV1 { ..old_terms("GL-1", 1_000_000), insurer })
   }
 }
 
-fn add_policies_with_no_types(edit db: Unchecked) {
+fn add_policies_with_no_types(edit db: Unchecked, _file: SavedFile) {
   db.add_roof_job(3_000_000)
   db.add_verified("gl", old_terms("GL-1", 1_000_000))
   db.add_verified("um", old_terms("UM-1", 1_000_000, :umbrella("gl")))
   db.add_verified("au", old_terms("AU-1", 500_000), was: old_terms("AU-1", 400_000))
 }
 
-fn save_old_rows(add_rows: fn(edit Unchecked)) {
+// Both now have the file and are waiting, but only the first was verified with it.
+fn add_policies_with_a_file(edit db: Unchecked, file: SavedFile) {
+  db.add_roof_job(1_000_000)
+  (was, now) = (old_terms("GL-1", 500_000), old_terms("GL-1", 1_000_000))
+  first = OldPolicy {
+    terms: now,
+    certificate: file,
+    review: :waiting,
+    was_verified: true,
+    revision: 4,
+  }
+
+  db.add_policy("first", first, [:submitted, :attached(file.name), :verified, :edited(was, now)])
+  second = OldPolicy { ..first, terms: old_terms("GL-2", 1_000_000), revision: 3 }
+  db.add_policy("second", second, [:submitted, :verified, :attached(file.name)])
+}
+
+// `add_rows` is given an upload, a.pdf, which it may keep.
+fn save_old_rows(add_rows: fn(edit Unchecked, SavedFile)) {
   database = saved_state.Database<Unchecked>.new()
   with saved_state.Store = database.open() {
-    database.change(rules.no_caller(), (db, _) => add_rows(edit db))
+    (by, folder, pdf) = (rules.no_caller(), database.upload_folder(), contents_of("a.pdf"))
+    attachments.create_many(by, "olga", folder, [pdf.bytes], database, (db, _, files) => {
+      add_rows(edit db, SavedFile { file: files[0], name: "a.pdf", media_type: "application/pdf" })
+    })
   }
 }
 
 // Like `play`, but the server starts on those rows.
-fn play_on_old_rows(add_rows: fn(edit Unchecked), scene: fn()) {
+fn play_on_old_rows(add_rows: fn(edit Unchecked, SavedFile), scene: fn()) {
   scenarios.run(
     main.main,
     autostart: false,
@@ -154,5 +192,16 @@ test "what was saved with no type is general liability, and is otherwise as it w
     kill()
     start([])
     expect short_of(office, "roof") == [(:general, 365, 1_000_000)]
+  })
+}
+
+test "a certificate that was verified under an earlier release stays when it's replaced"
+    with scenarios, test_tabs {
+  set_time_limit(2m)
+  play_on_old_rows(add_policies_with_a_file, () => {
+    ann = invited("ann", :member, "acme").0
+    for id in ["first", "second"] { attach_named(ann, id, "b.pdf") }
+    expect files_offered(ann, "second") == (["b.pdf"], [])
+    expect files_offered(ann, "first") == (["b.pdf"], ["a.pdf"])
   })
 }
