@@ -236,6 +236,22 @@ pub fn records_each_cancellation(before: State, after: State) -> Bool {
   })
 }
 
+// Each change has one entry, so this covers them all. Deleting the policy adds none.
+pub fn keeps_verified_certificates(before: State, after: State) -> Bool {
+  after.history.all_changes(before.history, (key, _, new_row) => {
+    event = inside(new_row else return true)
+    policy = policy_in(after, key.0) else return false
+    earlier = policy_in(before, key.0) else return policy.earlier_certificates.is_empty()
+    (had, has) = (earlier.earlier_certificates, policy.earlier_certificates)
+    if event.change is not :attached(_) {
+      return policy.certificate == earlier.certificate and has == had
+    }
+
+    was_verified = earlier.is_certificate_verified(at => change_in(before, key.0, at))
+    if was_verified and earlier.certificate is some(file) { has == had + [file] } else { has == had }
+  })
+}
+
 pub fn files_entries_with_policy(before: State, after: State) -> Bool {
   after.history.all_changes(before.history, (key, _, new_row) => {
     new_row is none or new_row?.owner == after.policies.get(key.0)?.owner
@@ -292,5 +308,9 @@ pub fn inside<T: Copy + Owned>(row: Private<T>) -> T {
 }
 
 fn policy_in(db: State, id: Str) -> Policy? { inside(try db.policies.get(id)) }
+
+fn change_in(db: State, id: Text, revision: Int) -> PolicyChange? {
+  inside(try db.history.get((id, revision))).change
+}
 
 fn is_ordinary(row: Private<Policy>) -> Bool { inside(row).terms.kind is :ordinary(_) }

@@ -95,7 +95,7 @@ fn run_requests(seed: u32, count: Int) -> Map<Text, List<Text>> {
 table RequestKind | weight: Int {
   submit          | 5
   update          | 3
-  attach          | 1
+  attach          | 3
   verify          | 6
   send_back       | 1
   cancel          | 5
@@ -157,7 +157,7 @@ fn Run.draw_request(edit self, kind: RequestKind) -> Request {
       :submit(owner, @draw_terms(owner))
     }
     :update => :update(policy_id, seen_terms, if @is_slip() { seen_terms } else { terms })
-    :attach => :attach(seen, "%PDF-1.4 {@rng.below(1_000)}.")
+    :attach => :attach(seen, "%PDF-1.4 {@rng.below(1_000)} at {seen.revision}.")
     :verify => :verify(seen)
     :send_back => :send_back(seen, "Reason {@rng.below(1_000)}")
     :cancel => :cancel(seen, @draw_day())
@@ -344,10 +344,15 @@ fn Run.compare_job(self, viewer: Person, id: Str) {
 fn Run.compare_policy(self, viewer: Person, id: Str) {
   client = @client(viewer)
   download = client.get("/certificates/{id}")
+  earlier = @model.policies.get(id)?.earlier_certificates() else []
   policy = @model.find(viewer, id) catch _ {
     expect client.send(Server.policies.one(id)) fails e and e.kind is :not_found
     expect download.status() == 404
     return
+  }
+
+  for i, contents in earlier {
+    expect client.get("/certificates/{id}/earlier/{i}").body == contents
   }
 
   expect if policy.certificate is some(contents) {

@@ -85,7 +85,9 @@ spec fn is_true_entry(before: State, after: State, key: (Text, Int)) -> Bool {
   earlier.revision != key.1
     and policy.revision == key.1
     and identical(policy.cancelled_after, earlier.cancelled_after)
-    and entry is not :cancelled(_, _) | :cancellation_withdrawn(_)
+    and identical(policy.certificate, earlier.certificate)
+    and identical(policy.earlier_certificates, earlier.earlier_certificates)
+    and entry is not :cancelled(_, _) | :cancellation_withdrawn(_) | :attached(_)
     and change.describes(entry, earlier, policy, types, underlying)
 }
 
@@ -114,6 +116,7 @@ spec fn is_revised(old_row: Private<Policy>?, new_row: Private<Policy>?) -> Bool
     and policy.revision == earlier.revision + 1
     and now.owner == was.owner
     and identical(policy.certificate, earlier.certificate)
+    and identical(policy.earlier_certificates, earlier.earlier_certificates)
     and policy.was_verified == earlier.was_verified
     and identical(policy.cancelled_after, earlier.cancelled_after)
 }

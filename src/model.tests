@@ -34,10 +34,12 @@ pub type Refusal =
   | wrong_day
   | not_cancelled
 
+// `verified_files` has each file that was attached when the office verified it.
 pub data ModelPolicy {
   company_id: Text,
   terms: Terms,
   certificate: Text? = none,
+  verified_files: Set<Text> = Set(),
   history: List<(Person, PolicyChange)> = [],
 }
 
@@ -59,6 +61,11 @@ pub fn ModelPolicy.last_covered_day(self) -> Day? {
   }
 
   last
+}
+
+// No two drawn files are alike.
+pub fn ModelPolicy.earlier_certificates(self) -> List<Text> {
+  @verified_files.keys().filter(contents => contents != @certificate)
 }
 
 pub data Model {
@@ -114,7 +121,11 @@ fn Model.apply(edit self, person: Person, request: Request, new_id: Str) {
       policy = ModelPolicy { ..@find_as_seen(person, seen), certificate: contents }
       @save(seen.id, policy, person, :attached("coi.pdf"))
     }
-    :verify(seen) => @save(seen.id, @find_as_seen(person, seen), person, :verified)
+    :verify(seen) => {
+      var policy = @find_as_seen(person, seen)
+      if policy.certificate is some(contents) { policy.verified_files.add(contents) }
+      @save(seen.id, policy, person, :verified)
+    }
     :send_back(seen, reason) =>
       @save(seen.id, @find_as_seen(person, seen), person, :sent_back(reason))
     :cancel(seen, day) => {

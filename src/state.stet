@@ -156,6 +156,12 @@ pub State is saved_state.Stored {
     )
     proved require kept_last_days
 
+    kept_certificates = tx.keeps_rule(
+      "a replaced certificate stays with its policy just if it was verified",
+      change.keeps_verified_certificates(before, after),
+    )
+    proved require kept_certificates
+
     kept_umbrellas = tx.keeps_rule(
       "a new insurer, number or type is also an edit of each umbrella over the policy",
       change.resets_umbrellas_on_replacement(before, after),
