@@ -9,6 +9,7 @@
 - **The office** sees everything. It adds subcontractors, says who works for each, enters jobs, and verifies policies or sends them back. It may enter a policy too, and the same person may verify that.
 - **An admin** is in the office, and also gives out roles.
 - **A subcontractor's people** see their own company's jobs and policies, and nothing of any other's. They submit, edit and renew its policies.
+- **A certificate,** current or earlier, can be read only by the office and that subcontractor's own people.
 - **Someone who has joined** sees no jobs or policies until the office links them to a company. A visitor can only sign in or join.
 
 ### Coverage
@@ -31,6 +32,7 @@
 - Only the office records, changes or withdraws a cancellation, and only on the policy as it was when they looked at it. That changes no other entry, and not the policy's dates, certificate or review.
 - When a last covered day is recorded or changed, it's from the policy's first day to the day before its last. An edit, a certificate or a review leaves it in place, whatever the dates become.
 - Editing a policy removes its verification, whoever edits it. So does replacing its certificate.
+- A certificate that was attached when the office verified the policy is kept until the office deletes that policy, whoever replaces it. So is one that an earlier release verified, if it was still attached at the upgrade.
 - Changing a policy's insurer, number or type is also an edit of each umbrella over it, whoever does it. Each is then waiting for review, even if it was sent back, and changing it back restores nothing.
 - A subcontractor never changes another's policy, and a policy never moves to another subcontractor.
 - An umbrella sits on one ordinary policy of the same subcontractor, which can't be deleted or made an umbrella meanwhile.
@@ -72,6 +74,7 @@
 - The list for choosing an umbrella's underlying policy says "Cancelled after" too. An umbrella says that only of its own cancellation, and its screen gives the days that are left.
 - On a tablet, 820 pixels wide, the tables of jobs and policies show each row as a card, and don't scroll sideways.
 - A certificate is optional. It's one PDF or picture of up to 10 MB, and each account may store 2 GB of them, or 10,000 files. It's downloaded with the extension of its real format, whatever it was called.
+- A certificate that was verified and then replaced is listed under "Earlier certificates", newest first. It downloads as the current one does, and still counts against its uploader's storage. One that was never verified is dropped when it's replaced.
 - Only letters and digits tell one subcontractor, insurer or policy number from another, and not their case, width or accents.
 - A submission or an edit is refused if its insurer or number has a hidden character that sets the direction of the text.
 - If an earlier release let a number in twice, under one insurer or two, neither entry can be verified until one is deleted or corrected, and nor can a policy under them be edited or verified. Either can be cancelled. Both still count if both were already verified, so the Jobs screen warns of each.

@@ -4,6 +4,8 @@ A builder's web app that lays subcontractors' insurance policies over their job 
 
 The office enters subcontractors and jobs. Each subcontractor's people submit and renew their policies, with the insurer's certificate, and the office verifies those or sends them back. Every job has a timeline and a list of its shortfalls, and the Gaps screen lists them all, with a download. NOTES.md has the rules.
 
+A certificate that the office has verified stays on its policy's screen, as an earlier one, if it's replaced. It goes only when the office deletes the policy.
+
 A job requires an amount of one or more types: General liability, Auto liability, Workers' compensation and Professional liability. Each is worked out alone, from the policies of that type. An umbrella has the type of the policy under it.
 
 Enter a package policy once for each of its types, and an umbrella once over each policy that it covers. Each entry is verified by itself, and counts in full. An umbrella can't have its underlying policy's number, so if the insurer gave them one number, add "Umbrella" to it, as in "PKG-1 Umbrella".
@@ -54,6 +56,7 @@ What the server answers, whatever is saved (src/jobs.stet, src/policies.stet, sr
 
 Every change, including any kind that's added later (src/state.stet):
 - A policy whose terms or certificate have just changed is never left verified.
+- If a certificate is replaced, it joins the policy's earlier ones just if the history says that the office verified the policy while it was attached. Nothing else changes those, short of deleting the policy.
 - When a policy is found to have another insurer, number or type, every umbrella over it has to be verified again. Noticing a new insurer or number is only tested.
 - Only the office verifies a policy, sends it back, or deletes one that has ever been verified.
 - Only the office records, changes or withdraws a cancellation, or deletes a cancelled policy.
@@ -89,7 +92,7 @@ The proofs don't rule out a request that crashes or never ends, and they take St
 - That the Jobs screen warns of duplicates that an earlier release saved. This release can't save one, so src/old_data.tests starts it on rows that were saved without its rules, and the test of access notes that their query showed it nothing.
 - How the page puts the types together, in a job's status, its marks for today, Days short and Most missing, and how it orders and filters the stretches.
 - That a refused edit leaves the policy and all of its umbrellas as they were.
-- That a certificate's download is the file that was attached, with the extension of its real format.
+- That a certificate's download, current or earlier, is the file that was attached, with the extension of its real format, and that outsiders are refused it. That a file stays on the disk just while its policy has it.
 - That the built server copes with a large builder. A script checks 3,000 jobs against a separate day-by-day count, and again after changes and a crash.
 - That races, lost replies, crashes and restarts do no harm.
 - That no count or refusal tells one subcontractor about another's jobs, policies or reviews. Ids do contain a counter, which hints at how busy the server has been.

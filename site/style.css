@@ -47,7 +47,8 @@ label [role=combobox] { width: 100% }
 }
 
 .verdict, .stats + .reinstatement { margin-top: 1.75rem }
-.certificate a { display: flex; gap: 0.5rem; align-items: center; overflow-wrap: anywhere }
+.earlier-certificates { margin-top: 1.5rem }
+.certificate a, .earlier-certificates a { display: flex; gap: 0.5rem; align-items: center; overflow-wrap: anywhere }
 .verdict p { flex: 1 1 16rem }
 .verdict p, .reinstatement, .history p, h1 { overflow-wrap: anywhere }
 

@@ -113,6 +113,20 @@ pub fn history_of(db: State, user: User, policy_id: Str) -> List<Event> {
   rows.filter_map(stored => copy (try open(db, user, stored)))
 }
 
+// An edit or a sending back hides a verification, so only the history can say.
+pub fn is_file_verified(db: State, user: User, filed: Filed<Policy>) -> Bool {
+  claim result == truth.is_file_verified(db, filed.id, filed.row.revision)
+
+  for at in reverse 1..=filed.row.revision {
+    stored = db.history.get((filed.id, at)) else continue
+    event = open(db, user, stored) else panic("a history belongs to its policy's subcontractor")
+    if event.change is :verified { return true }
+    if event.change is :attached(_) { return false }
+  }
+
+  false
+}
+
 pub fn check_may_submit(db: State, user: User, company_id: Str) {
   _ = company(db, user, company_id)
   if not roles.is_office(user.role) and db.policy_count(company_id) >= quota.max_policies {

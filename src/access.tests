@@ -153,6 +153,9 @@ fn add_records(office: TestClient, user: TestClient, company_id: Str, name: Str)
   ordinary = submit_as(user, company_id, terms_of("GL-{name}", all_year, 100))
   attach_as(user, seen_by(user, ordinary), "%PDF-1.4 {name}")
   verify_now(office, ordinary)
+  attach_as(user, seen_by(user, ordinary), "%PDF-1.4 newer {name}")
+  expect user.get("/certificates/{ordinary}/earlier/0").body == "%PDF-1.4 {name}"
+  verify_now(office, ordinary)
   _ = submit_as(user, company_id, terms_of("UM-{name}", all_year, 200, :umbrella(ordinary)))
   mistake = submit_as(user, company_id, terms_of("XX-{name}", all_year, 100))
   user.send(Server.policy_changes.delete(seen_by(user, mistake)))

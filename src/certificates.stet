@@ -28,7 +28,13 @@ NewCertificate is backend_uploads.Change {
       fail calls.invalid("Choose a PDF, or a photo in JPEG or PNG.")
     }
 
-    changed = Policy { ..filed.row, certificate: copy file, review: :waiting }
+    var changed = Policy { ..filed.row, certificate: copy file, review: :waiting }
+
+    // The store deletes a file that no row holds, and a verified one is evidence for a claim.
+    if filed.row.certificate is some(replaced) and access.is_file_verified(db, user, filed) {
+      changed.earlier_certificates.push(replaced)
+    }
+
     policy_changes.revise(edit db, tx, filed, changed, :attached(file.name))
   }
 }
@@ -44,9 +50,32 @@ pub fn attaching(user: User, edit db: State, edit tx: Tx, sent: NewCertificate, 
 }
 
 pub fn send(caller: http.SignedIn<Text>, edit out: http.Stream, request: Request, id: Str) {
+  send_one(caller, edit out, request, id, policy => policy.certificate)
+}
+
+// The list only grows, so a file keeps its position.
+pub fn send_earlier(
+  caller: http.SignedIn<Text>,
+  edit out: http.Stream,
+  request: Request,
+  id: Str,
+  position: Str,
+) {
+  send_one(caller, edit out, request, id, policy => {
+    policy.earlier_certificates.get(try position.to_int())
+  })
+}
+
+fn send_one(
+  caller: http.SignedIn<Text>,
+  edit out: http.Stream,
+  request: Request,
+  id: Str,
+  choose: pure fn(Policy) -> SavedFile?,
+) {
   folder = database.upload_folder()
   backend_uploads.send(request, caller, database.state(), folder, edit out, (db, user) => {
-    file = access.policy(db, user, id).row.certificate else fail calls.not_found()
+    file = choose(access.policy(db, user, id).row) else fail calls.not_found()
     SavedFile { ..file, name: name_to_save(file) }
   })
 }

@@ -8,14 +8,12 @@ import ./policy_changes { add_verified, review_of, seen_by, submit_as }
 
 with scenarios
 
-pub fn attach_as(client: TestClient, seen: Seen<Version>, contents: [u8], name: Str = "coi.pdf") {
-  file = calls.Upload<10_000_000> {
-    client_file_name: name,
-    client_content_type: "application/pdf",
-    bytes: contents,
-  }
+pub fn upload_of(contents: [u8], name: Str) -> calls.Upload<10_000_000> {
+  calls.Upload { client_file_name: name, client_content_type: "application/pdf", bytes: contents }
+}
 
-  client.send(Server.certificates.attach(seen, file))
+pub fn attach_as(client: TestClient, seen: Seen<Version>, contents: [u8], name: Str = "coi.pdf") {
+  client.send(Server.certificates.attach(seen, upload_of(contents, name)))
 }
 
 test "only its own company and the office can read or replace a certificate" {

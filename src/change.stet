@@ -247,9 +247,25 @@ pub fn keeps_verified_certificates(before: State, after: State) -> Bool {
       return policy.certificate == earlier.certificate and has == had
     }
 
-    was_verified = earlier.is_certificate_verified(at => change_in(before, key.0, at))
-    if was_verified and earlier.certificate is some(file) { has == had + [file] } else { has == had }
+    was_verified = is_file_verified(before, key.0, earlier.revision)
+    if was_verified and earlier.certificate is some(file) {
+      has == had + [file]
+    } else {
+      has == had
+    }
   })
+}
+
+fn is_file_verified(db: State, id: Text, revision: Int) -> Bool {
+  claim result == truth.is_file_verified(db, id, revision)
+
+  for at in reverse 1..=revision {
+    stored = db.history.get((id, at)) else continue
+    if inside(stored).change is :verified { return true }
+    if inside(stored).change is :attached(_) { return false }
+  }
+
+  false
 }
 
 pub fn files_entries_with_policy(before: State, after: State) -> Bool {
@@ -308,9 +324,5 @@ pub fn inside<T: Copy + Owned>(row: Private<T>) -> T {
 }
 
 fn policy_in(db: State, id: Str) -> Policy? { inside(try db.policies.get(id)) }
-
-fn change_in(db: State, id: Text, revision: Int) -> PolicyChange? {
-  inside(try db.history.get((id, revision))).change
-}
 
 fn is_ordinary(row: Private<Policy>) -> Bool { inside(row).terms.kind is :ordinary(_) }

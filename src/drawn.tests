@@ -345,9 +345,11 @@ fn Run.compare_policy(self, viewer: Person, id: Str) {
   client = @client(viewer)
   download = client.get("/certificates/{id}")
   earlier = @model.policies.get(id)?.earlier_certificates() else []
+  expect client.get("/certificates/{id}/earlier/{earlier.size}").status() == 404
   policy = @model.find(viewer, id) catch _ {
     expect client.send(Server.policies.one(id)) fails e and e.kind is :not_found
     expect download.status() == 404
+    expect client.get("/certificates/{id}/earlier/0").status() == 404
     return
   }
 
@@ -364,6 +366,8 @@ fn Run.compare_policy(self, viewer: Person, id: Str) {
   page = client.send(Server.policies.one(id))
   expect page.cancellations_to_check.map(it => it.policy_id).sorted()
     == @model.warnings_on(id).sorted()
+
+  expect page.earlier_certificate_names.size == earlier.size
 
   history = page.history.reversed()
   expect history.map(entry => (Person.from_name(entry.author) else never, entry.change))

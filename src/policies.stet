@@ -37,6 +37,7 @@ pub data PolicyPage {
   umbrellas: List<ListedPolicy>,
   cancellations_to_check: List<Cancellation>,
   certificate_name: Text?,
+  earlier_certificate_names: List<Text>,
   history: List<HistoryEntry>,
   may_delete: Bool,
 }
@@ -106,6 +107,7 @@ export query one(user: User, db: State, id: Text) -> PolicyPage {
       and result.policy.cancelled_after == saved.cancelled_after
       and truth.type_of(db, saved.terms) == result.policy.coverage_type
       and result.certificate_name == saved.certificate?.name
+      and result.earlier_certificate_names == saved.earlier_certificates.map(file => file.name)
   }
 
   // No cancelled policy comes back unnoticed, and there's no other warning.
@@ -126,6 +128,7 @@ export query one(user: User, db: State, id: Text) -> PolicyPage {
     umbrellas: describe_all(db, on_file).filter(other => other.underlying?.id == id),
     cancellations_to_check: reinstatements.undone_by(portfolio, id),
     certificate_name: filed.row.certificate?.name,
+    earlier_certificate_names: filed.row.earlier_certificates.map(file => file.name),
     history: access.history_of(db, user, id).map(event => HistoryEntry {
       at: event.at,
       author: account.name_of(db, event.author_id),

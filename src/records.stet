@@ -67,25 +67,6 @@ pub fn Policy.insurance(self) -> Insurance {
   Insurance { terms: @terms, is_verified: @review is :verified, cancelled_after: @cancelled_after }
 }
 
-// Whether the office has verified it since a file was last attached. An edit since then would have
-// changed its review, so only its history can say. `change_at` gives the entry for a revision.
-pub fn Policy.is_certificate_verified(self, change_at: fn(Int) -> PolicyChange?) -> Bool {
-  claim result == any verified in 1..=@revision {
-    change_at(verified) is some(:verified)
-      and every later in verified..=@revision { change_at(later) is not some(:attached(_)) }
-  }
-
-  for revision in reverse 1..=@revision {
-    match change_at(revision) {
-      some(:verified) => return true
-      some(:attached(_)) => return false
-      else => {}
-    }
-  }
-
-  false
-}
-
 pub data PolicyIndexes { company: store.Index<Text>, underlying: store.Index<Text> }
 
 pub PolicyIndexes is store.Indexes<Text, Private<Policy>> {

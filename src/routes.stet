@@ -31,6 +31,7 @@ pub fn add(edit router: backend.Router) {
   policy_changes.add_routes(edit router)
   reset.add_routes(edit router)
   router.stream("GET /certificates/:id", certificates.send)
+  router.stream("GET /certificates/:id/earlier/:position", certificates.send_earlier)
   backend.add_sign_out(edit router, database)
   router.background(() => account_mail.send_codes(database))
   router.background(() => account_mail.send_links(database))

@@ -6,12 +6,14 @@ import server/scenarios { becomes_true, kill, start, wait }
 import ../share/coverage_type { CoverageType }
 import ../share/terms { Review }
 import ./cancellations { cancel_as }
+import ./certificates { upload_of }
 import ./crew { Crew }
+import ./earlier_certificates { attach_named, contents_of }
 import ./fixtures { all_year, day, terms_of }
 import ./jobs { add_job, stretches_of }
 import ./main { play }
 import ./policies { fill_in_policy }
-import ./policy_changes { add_verified, edit_as, review_of, seen_by, submit_as }
+import ./policy_changes { add_verified, edit_as, review_of, seen_by, submit_as, verify_now }
 
 with scenarios
 
@@ -193,6 +195,46 @@ test "if the server crashes or its disk fails, a cancellation and its entry are 
     page = office.send(Server.policies.one(id))
     outcome = (page.policy.cancelled_after, page.policy.review, page.history.size)
     expect outcome is (none, :verified, 2) | (some(_), :verified, 3)
+  })
+}
+
+test "if a new certificate races a verification, the old one is kept just if it was verified" {
+  set_time_limit(2m)
+  play(() => {
+    Crew { office, ann, acme, .. } = Crew()
+    id = submit_as(ann, acme, terms_of("GL-1", all_year, 100))
+    attach_named(ann, id, "a.pdf")
+    seen = seen_by(office, id)
+    verifying = Server.policy_changes.verify(seen)
+    replacing = Server.certificates.attach(seen, upload_of(contents_of("b.pdf"), "b.pdf"))
+    simulate(only: [], () => {
+      replies = tasks.map_index(2, i => if i == 0 {
+        office.post_call(verifying)
+      } else {
+        ann.post_call(replacing)
+      })
+
+      expect replies.count(reply => reply.status() < 300) == 1
+    })
+
+    kept: List<Text> = if review_of(ann, id) is :verified { ["a.pdf"] } else { [] }
+    attach_named(ann, id, "c.pdf")
+    expect ann.send(Server.policies.one(id)).earlier_certificate_names == kept
+  })
+}
+
+test "if the server crashes or its disk fails during a replacement, the verified file is kept" {
+  set_time_limit(5m)
+  play(() => {
+    Crew { office, ann, acme, .. } = Crew()
+    id = submit_as(ann, acme, terms_of("GL-1", all_year, 100))
+    attach_named(ann, id, "a.pdf")
+    verify_now(office, id)
+    replacing =
+      Server.certificates.attach(seen_by(ann, id), upload_of(contents_of("b.pdf"), "b.pdf"))
+    _ = simulate(() => ann.post_call(replacing))
+    address = if review_of(office, id) is :verified { "{id}" } else { "{id}/earlier/0" }
+    expect office.get("/certificates/{address}").body == contents_of("a.pdf")
   })
 }
 

@@ -8,7 +8,7 @@ import ./change { inside }
 import ./coverage { Portfolio }
 import ./jobs { ListedJob, Need }
 import ./policies { ListedPolicy }
-import ./records { Job, Policy }
+import ./records { Job, Policy, PolicyChange }
 import ./roles { Role }
 import ./shortfalls
 import ./state { State }
@@ -82,6 +82,18 @@ pub spec fn has_each_policy_of(db: State, company_id: Str, listed: [ListedPolicy
       any policy in listed { policy.id == id }
     }
   }
+}
+
+// As of this revision, the office has verified the policy, and no file has been attached since.
+pub spec fn is_file_verified(db: State, id: Text, revision: Int) -> Bool {
+  any at in 1..=revision {
+    change_at(db, id, at) is some(:verified)
+      and every later in at..=revision { change_at(db, id, later) is not some(:attached(_)) }
+  }
+}
+
+spec fn change_at(db: State, id: Text, revision: Int) -> PolicyChange? {
+  inside(try db.history.row((id, revision))).change
 }
 
 pub spec fn is_saved_job(db: State, filed: Filed<Job>) -> Bool {

@@ -1,4 +1,4 @@
-// A policy's certificate, and the place to drop a new one.
+// A policy's certificates, and the place to drop a new one.
 import calls
 import icons { Icon }
 import uploads
@@ -7,7 +7,7 @@ import ../../src/certificates
 import ../../src/policies { ListedPolicy }
 import ../../src/policy_changes { Version }
 
-pub view Certificate(policy: ListedPolicy, file_name: Text?) {
+pub view Certificate(policy: ListedPolicy, file_name: Text?, earlier_names: List<Text>) {
   live decision = calls.deciding_on(Version { id: policy.id, revision: policy.revision })
 
   action attach(files: List<File>) {
@@ -47,5 +47,24 @@ pub view Certificate(policy: ListedPolicy, file_name: Text?) {
       </uploads.FileButton>
       <uploads.UploadList group={policy.id}/>
     </uploads.DropZone>
+    if not earlier_names.is_empty() {
+      <EarlierCertificates id={policy.id} names={earlier_names}/>
+    }
   </section>
+}
+
+view EarlierCertificates(id: Text, names: List<Text>) {
+  <div class="earlier-certificates">
+    <h3>"Earlier certificates"</h3>
+    <p class="muted">"The office verified these before they were replaced. The newest is first."</p>
+    <ul class="list">
+      for position, name in reverse names key position {
+        <li>
+          <a href="/certificates/{id}/earlier/{position}" target="_blank" rel="external">
+            <Icon name={icons.file_clock}/>{name}
+          </a>
+        </li>
+      }
+    </ul>
+  </div>
 }

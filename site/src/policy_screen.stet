@@ -56,7 +56,11 @@ view PolicyScreen(id: Text) at "/policies/{id}" in Shell {
     if @me.is_office { <ReviewButtons policy={@policy}/> }
   </div>
   <div class="columns">
-    <Certificate policy={@policy} file_name={@page.certificate_name}/>
+    <Certificate
+      policy={@policy}
+      file_name={@page.certificate_name}
+      earlier_names={@page.earlier_certificate_names}
+    />
     <Effects
       effects={@effects}
       coverage_type={@policy.coverage_type}
