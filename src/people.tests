@@ -2,6 +2,9 @@ import test_tabs { css }
 import server/scenarios { TestClient, anonymous, checkpoint }
 import ./account { joined, mailed_code, signed_in }
 import ./companies { add_company }
+import ./crew { Crew }
+import ./fixtures { all_year }
+import ./jobs { add_job }
 import ./main { play }
 import ./people
 import ./reset
@@ -100,5 +103,30 @@ test "nobody is both in the office and a subcontractor's" with scenarios {
     for person in [ann, bo] { expect person.send(Server.account.me()).employer is none }
     expect admin.send(Server.people.set_employer(ann_id, Edit.of(none, some(acme)))) fails e
       and e.message.contains("They're in the office")
+  })
+}
+
+test "a subcontractor's person becomes an admin only after a question" with scenarios, test_tabs {
+  set_time_limit(2m)
+  play(() => {
+    Crew { office, ann, acme, bolt, .. } = Crew()
+    for company_id in [acme, bolt] { _ = add_job(office, company_id, "Roof", all_year, 100) }
+    tab = signed_in("admin").open_tab("/people")
+    tab.click("Change ann@example.com")
+    tab.click("Change role to Admin")
+    expect ann.send(Server.jobs.list()).map(job => job.company.name) == ["Acme"]
+    expect tab.texts(css("dialog :is(h2, p)")) == [
+      "Change the role of ann (ann@example.com) to Admin?",
+      "An admin sees every subcontractor's jobs and policies, verifies policies and gives out roles. They can demote or disable any other admin, including you. ann will no longer work for Acme.",
+    ]
+
+    tab.click("Cancel")
+    expect ann.send(Server.account.me()).employer?.name == "Acme"
+    expect ann.send(Server.jobs.list()).map(job => job.company.name) == ["Acme"]
+    tab.click("Change ann@example.com")
+    tab.click("Change role to Admin")
+    tab.click("Change the role")
+    me = ann.send(Server.account.me())
+    expect me.is_admin and me.employer is none
   })
 }
