@@ -1,4 +1,4 @@
-import test_tabs { css }
+import test_tabs { BrowserTab, css }
 import server/scenarios { TestClient, anonymous, checkpoint }
 import ./account { joined, mailed_code, signed_in }
 import ./companies { add_company }
@@ -128,5 +128,55 @@ test "a subcontractor's person becomes an admin only after a question" with scen
     tab.click("Change the role")
     me = ann.send(Server.account.me())
     expect me.is_admin and me.employer is none
+  })
+}
+
+// Inviting someone again, before they've accepted, also sets their role.
+type Way = menu | invitation
+
+fn choose_role(tab: BrowserTab, way: Way, label: Str) {
+  if way is :menu {
+    tab.click("Change zoe@example.com")
+    tab.click("Change role to {label}")
+    return
+  }
+
+  if not tab.is_visible("Their name") { tab.click("Invite someone") }
+  tab.type("Their name", "Zoë")
+  tab.type("Their email", "Zoe@example.com")
+  tab.type("Their role", label)
+  tab.click("Invite")
+}
+
+table Wording | role: Role | label: Str      | allows: Str {
+  member      | :member    | "Subcontractor" | "only their own company's jobs"
+  staff       | :staff     | "Office"        | "The office sees every subcontractor's jobs"
+  admin       | :admin     | "Admin"         | "gives out roles"
+}
+
+test "each way of changing each role asks first, and declining changes nothing"
+    with scenarios, test_tabs {
+  set_time_limit(3m)
+  (way, was) = (each(Way.menu, Way.invitation), each(Wording.member, Wording.staff, Wording.admin))
+  play(() => {
+    admin = signed_in("admin")
+    company_id = add_company(admin, "Acme")
+    invitation = Invitation { name: "Zoë", email: "zoe@example.com", role: was.role, company_id }
+    for now in Wording.all.filter(it => it != was) {
+      admin.send(Server.people.invite(invitation))
+      (listed, tab) = (admin.send(Server.people.list()), admin.open_tab("/people"))
+      choose_role(tab, way, now.label)
+      expect admin.send(Server.people.list()) == listed
+      question = tab.texts(css("[role=alertdialog]")).join("")
+      expect question.contains("Zoë (zoe@example.com) to {now.label}?")
+      expect question.contains(now.allows) and question.contains("Acme") == (was is :member)
+
+      tab.press("escape")
+      expect admin.send(Server.people.list()) == listed
+      choose_role(tab, way, now.label)
+      tab.click("Change the role")
+      zoe = admin.send(Server.people.list()).first_where(it => it.name == "Zoë") else never
+      expect zoe.role == now.role and zoe.employer is none
+    }
   })
 }

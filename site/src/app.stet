@@ -1,6 +1,8 @@
 // The page. Each screen is a view with an address, in one of the files that's imported here.
 import calls { CallError }
 import site
+import widgets/dialog
+import ../../src/people
 import ./layout { Branded, Layout }
 import ./account_screen
 import ./companies_screen
@@ -13,6 +15,9 @@ import ./policies_screen
 import ./policy_screen
 import ./reset_screens
 import ./sign_in { SignInForm }
+
+// One slip mustn't let a subcontractor see every company, or lock someone out of the office.
+claim before Server.people.set_role(_, _) { dialog.confirm returned true }
 
 // The page's settings, which an ordinary app leaves as they are.
 const config = site.Config {}
