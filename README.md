@@ -30,13 +30,13 @@ Every policy and every job's amount becomes General liability, and no verificati
 
 Sign in at http://127.0.0.1:8081, add a subcontractor, and from its screen add a job and invite someone. `stet run` prints the mail that it would send, and needs Node 22.15 or later. The server also starts with no settings, but then nobody is in the office.
 
-Anyone can join, and sees nothing until the office links them to a company under People. Admins give roles, and can demote or disable each other.
+Anyone can join, and sees nothing until the office links them to a company under People. Admins give roles, after a question, and can demote or disable each other.
 
 To check it, run `stet prove --thorough` and `stet test --thorough --scripts`. The tests use Chromium and Python 3.
 
 ## What's proved
 
-The proofs are about what the server saves and answers. **What the page makes of that is only tested,** including the timeline, a job's status and totals, and the download. They also take each entry for a different policy. Keeping one from being entered twice is a check, which the next section describes.
+All but one of the proofs are about what the server saves and answers. **What the page makes of that is only tested,** including the timeline, a job's status and totals, and the download. They also take each entry for a different policy. Keeping one from being entered twice is a check, which the next section describes.
 
 Working out a shortfall, for any job, type and policies (src/coverage.stet, src/shortfalls.stet):
 - Every day that falls short is listed once, with exactly the amount that's missing, and no other day is. Only verified policies of that type count, and an umbrella only on days when its underlying policy does.
@@ -76,6 +76,9 @@ What each request does to a policy (src/policy_outcomes.stet, src/edit_outcome.s
 - An edit changes no other policy, apart from the umbrellas that have to be verified again. Those keep their terms and certificates.
 - If an edit gives a policy or an umbrella another type, that entry has to be verified again.
 
+On the page (site/src/app.stet):
+- "Change role" sends nothing until a question has been accepted. What the question says is only tested, and so is asking it when someone is invited again with another role.
+
 The proofs don't rule out a request that crashes or never ends, and they take Stet's store, calendar and sign-in on trust. What an earlier release saved may not have followed these rules. At startup, the server checks only that each record's subcontractor is on file, that each umbrella is on one of that subcontractor's ordinary policies, and that each history belongs to its policy's subcontractor.
 
 ## What's checked on every change
@@ -96,7 +99,7 @@ The proofs don't rule out a request that crashes or never ends, and they take St
 - That the built server copes with a large builder. A script checks 3,000 jobs against a separate day-by-day count, and again after changes and a crash.
 - That races, lost replies, crashes and restarts do no harm.
 - That no count or refusal tells one subcontractor about another's jobs, policies or reviews. Ids do contain a counter, which hints at how busy the server has been.
-- Everything about accounts and the page, including that Verify names the revision that's on the screen. The page's tests read back its figures and tables, and measure the timeline's bars, and the tables of jobs and policies on a tablet.
+- Everything else about accounts and the page, including that Verify names the revision that's on the screen. The page's tests read back its figures and tables, and measure the timeline's bars, and the tables of jobs and policies on a tablet.
 
 ## Reading the code
 Begin with src/coverage.stet, then src/records.stet and src/state.stet for what's saved, and src/access.stet for who may see it. The screens are in site/src/, and share/ has the types that both sides use.

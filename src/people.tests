@@ -46,6 +46,7 @@ test "an admin invites someone as staff, demotes them, and disables them"
     expect ann.send(Server.people.list()).size == 2
     office.click("Change ann@example.com")
     office.click("Change role to Subcontractor")
+    office.click("Change the role")
     expect ann.send(Server.people.list()) fails e and e.kind is :forbidden
     office.click("Change ann@example.com")
     office.click("Disable")

@@ -39,7 +39,7 @@ view CompanyScreen(id: Text) at "/subcontractors/{id}" in Shell {
     <h2>"Their policies"</h2>
     <PolicyTable policies={@their_policies} shows_company={false}/>
   </section>
-  <Contacts company={@company} contacts={@everyone.filter(person => person.employer?.id == id)}/>
+  <Contacts company={@company} everyone={@everyone}/>
   if @is_editing {
     <EditCompanyDialog id={id} details={@details} on.close={@is_editing = false}/>
   }
@@ -48,7 +48,8 @@ view CompanyScreen(id: Text) at "/subcontractors/{id}" in Shell {
   }
 }
 
-view Contacts(company: CompanyRef, contacts: List<Person>) {
+view Contacts(company: CompanyRef, everyone: List<Person>) {
+  live contacts = everyone.filter(person => person.employer?.id == company.id)
   var is_inviting = false
 
   <section>
@@ -56,14 +57,14 @@ view Contacts(company: CompanyRef, contacts: List<Person>) {
       <h2>"Their people"</h2>
       <button on.click={@is_inviting = true}><Icon name={icons.plus}/>"Invite someone"</button>
     </header>
-    if contacts.is_empty() {
+    if @contacts.is_empty() {
       <p class="empty">"Invite someone there, and they can submit their own policies."</p>
     }
     <ul class="list">
-      for person in contacts { <li><Identity person={person}/></li> }
+      for person in @contacts { <li><Identity person={person}/></li> }
     </ul>
   </section>
   if @is_inviting {
-    <InviteDialog may_give_roles={false} company={company} on.close={@is_inviting = false}/>
+    <InviteDialog everyone={everyone} may_give_roles={false} company={company} on.close={@is_inviting = false}/>
   }
 }

@@ -1,5 +1,6 @@
 // The forms that invite someone, and that say which subcontractor they work for.
 import editing { Draft }
+import unicode
 import widgets/dialog { Dialog }
 import widgets/toasts
 import ../../src/companies { CompanyRef }
@@ -7,26 +8,23 @@ import ../../src/people { Invitation, Person }
 import ../../src/roles { Role }
 import ./company_forms { CompanyPicker }
 import ./form_parts { Field, FormButtons }
+import ./role_change { confirm_role, role_label }
 
-pub table role_label(role: Role) -> Str {
-  :member => "Subcontractor"
-  :staff  => "Office"
-  :admin  => "Admin"
-}
-
-pub view InviteDialog(may_give_roles: Bool, company: CompanyRef? = none, on.close) {
+pub view InviteDialog(everyone: List<Person>, may_give_roles: Bool, company: CompanyRef? = none, on.close) {
   var draft = Draft<Invitation>.blank().preset((edit new) => new.company_id.set(company?.id))
 
+  fn invite(invitation: Invitation) {
+    if role_changed_by(invitation, everyone) is some(person) {
+      if not await confirm_role(person, invitation.role) { return }
+    }
+
+    await Server.people.invite(invitation)
+    toasts.show("Their invitation is on its way.", kind: :success)
+    on.close()
+  }
+
   <Dialog aria-label="New invitation" on.close={on.close()}>
-    <form
-      edits={edit @draft}
-      key={1}
-      on.submit={
-        await Server.people.invite(form)
-        toasts.show("Their invitation is on its way.", kind: :success)
-        on.close()
-      }
-    >
+    <form edits={edit @draft} key={1} on.submit={await invite(form)}>
       <h2>"New invitation"</h2>
       <Field label="Their name" value={edit @draft.name} required autocomplete="off"/>
       <Field
@@ -58,6 +56,13 @@ pub view InviteDialog(may_give_roles: Bool, company: CompanyRef? = none, on.clos
       <FormButtons submit="Invite" on.cancel={on.close()}/>
     </form>
   </Dialog>
+}
+
+// Inviting someone again, before they've accepted, gives them the new invitation's role.
+fn role_changed_by(invitation: Invitation, everyone: [Person]) -> Person? {
+  address = unicode.fold_simple(invitation.email)
+  person = try everyone.first_where(it => unicode.fold_simple(it.email) == address)
+  if person.is_invited and person.may_change and person.role != invitation.role { person } else { none }
 }
 
 pub view EmployerDialog(person: Person, on.close) {

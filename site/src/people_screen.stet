@@ -7,7 +7,8 @@ import ../../src/account
 import ../../src/people { Person }
 import ../../src/roles { Role }
 import ./layout { Shell }
-import ./people_forms { EmployerDialog, InviteDialog, role_label }
+import ./people_forms { EmployerDialog, InviteDialog }
+import ./role_change { confirm_role, role_label }
 
 data PersonRow { id: Text, name: Text, email: Text, role: Text, company: Text }
 
@@ -70,7 +71,7 @@ view PeopleScreen() at "/people" in Shell {
     }
   </DataTable>
   if @is_inviting {
-    <InviteDialog may_give_roles={@me.is_admin} on.close={@is_inviting = false}/>
+    <InviteDialog everyone={@everyone} may_give_roles={@me.is_admin} on.close={@is_inviting = false}/>
   }
   if @by_id.get(@linking_id) is some(person) {
     <EmployerDialog person={person} on.close={@linking_id = ""}/>
@@ -88,12 +89,16 @@ pub view Identity(person: Person) {
   </div>
 }
 
+fn change_role(person: Person, role: Role) {
+  if await confirm_role(person, role) { await Server.people.set_role(person.id, role) }
+}
+
 view PersonMenu(person: Person, is_admin: Bool, on.link) {
   <Menu class="ghost icon" aria-label="Change {person.email}">
     view label() { <Icon name={icons.ellipsis}/> }
     if person.employer is not none { <MenuItem on.click={on.link()}>"Change company"</MenuItem> }
     for role in Role.all.filter(it => is_admin and it != person.role) key role {
-      <MenuItem on.click={await Server.people.set_role(person.id, role)}>
+      <MenuItem on.click={await change_role(person, role)}>
         "Change role to {role_label(role)}"
       </MenuItem>
     }
