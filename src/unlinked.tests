@@ -1,0 +1,40 @@
+// An account that isn't linked gets empty lists, which mustn't read as if nothing were short.
+import calls { Edit }
+import test_tabs { BrowserTab, css }
+import server/scenarios { becomes_true }
+import ./crew { Crew }
+import ./fixtures { all_year }
+import ./jobs { add_job, rows_in }
+import ./main { play }
+import ./people { id_of }
+
+with scenarios, test_tabs
+
+fn link_ann(crew: Crew, was: Text?, now: Text?) {
+  _ = crew.office.send(Server.people.set_employer(id_of(crew.office, "ann"), Edit.of(was, now)))
+}
+
+fn says_unlinked(tab: BrowserTab) -> Bool {
+  tab.has_text(css("main"), "Ask the builder's office to link your account")
+}
+
+test "Gaps and Policies say that an account isn't linked, and follow when that changes" {
+  set_time_limit(2m)
+  play(() => {
+    crew = Crew()
+    _ = add_job(crew.office, crew.acme, "Roof", all_year, 1_000_000)
+    (gaps, policies) = (crew.ann.open_tab("/gaps"), crew.ann.open_tab("/policies"))
+    link_ann(crew, crew.acme, none)
+    expect becomes_true(15s, () => says_unlinked(gaps) and says_unlinked(policies))
+    expect not gaps.is_visible("Download as CSV") and not gaps.screen().contains("No job falls")
+    expect not policies.screen().contains("No policies")
+
+    link_ann(crew, none, crew.acme)
+    expect becomes_true(15s, () => gaps.is_visible("Download as CSV"))
+    expect rows_in(gaps, ".gap-table", 7) == [
+      "Roof Acme | General liability | Jan 1, 2027 | Dec 31, 2027 | 365 | $1,000,000 | Short today",
+    ]
+    expect becomes_true(15s, () => policies.is_visible("No policies have been submitted yet."))
+    expect crew.bo.open_tab("/gaps").is_visible("No job falls short today or later.")
+  })
+}
