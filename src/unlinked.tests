@@ -2,11 +2,13 @@
 import calls { Edit }
 import test_tabs { BrowserTab, css }
 import server/scenarios { becomes_true }
+import ./account { joined, signed_in }
 import ./crew { Crew }
-import ./fixtures { all_year }
+import ./fixtures { all_year, terms_of }
 import ./jobs { add_job, rows_in }
 import ./main { play }
 import ./people { id_of }
+import ./policy_changes { submit_as }
 
 with scenarios, test_tabs
 
@@ -36,5 +38,40 @@ test "Gaps and Policies say that an account isn't linked, and follow when that c
     ]
     expect becomes_true(15s, () => policies.is_visible("No policies have been submitted yet."))
     expect crew.bo.open_tab("/gaps").is_visible("No job falls short today or later.")
+  })
+}
+
+// Below its heading there's no other sentence, and it has no figure, table or button.
+fn says_only_unlinked(tab: BrowserTab) -> Bool {
+  says_unlinked(tab)
+    and tab.count(css("main > :not(header)")) == 1
+    and tab.count(css("main :is(table, dl, button)")) == 0
+}
+
+// This reads the menu, so it also covers a screen that's added later.
+test "however an account came to be unlinked, each of its screens says that and nothing else" {
+  set_time_limit(3m)
+  play(() => {
+    (crew, admin, newcomer) = (Crew(), signed_in("admin"), joined("cy"))
+    _ = add_job(crew.office, crew.acme, "Roof", all_year, 100)
+    _ = submit_as(crew.ann, crew.acme, terms_of("GL-1", all_year, 100))
+    home = crew.ann.open_tab("/")
+    addresses = List.filled_by(home.count(css(".shell > header nav a")), i => {
+      home.attribute(css(".shell > header nav a:nth-child({i + 1})"), "href") else never
+    })
+
+    expect addresses.size >= 3
+    for address in addresses {
+      expect says_only_unlinked(newcomer.open_tab(address))
+      (anns, olgas) = (crew.ann.open_tab(address), crew.office.open_tab(address))
+      (linked, olga_id) = (anns.screen(), id_of(admin, "olga"))
+      link_ann(crew, crew.acme, none)
+      admin.send(Server.people.set_role(olga_id, :member))
+      expect becomes_true(15s, () => says_only_unlinked(anns) and says_only_unlinked(olgas))
+
+      admin.send(Server.people.set_role(olga_id, :staff))
+      link_ann(crew, none, crew.acme)
+      expect becomes_true(15s, () => anns.screen() == linked and not says_unlinked(olgas))
+    }
   })
 }
