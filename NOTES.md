@@ -80,5 +80,6 @@
 - If an earlier release let a number in twice, under one insurer or two, neither entry can be verified until one is deleted or corrected, and nor can a policy under them be edited or verified. Either can be cancelled. Both still count if both were already verified, so the Jobs screen warns of each.
 - Today is the date on the reader's device. It only decides what's called past or ahead, and a job is open through its last day.
 - Two subcontractors can't share a name, unless an earlier release saved them so. One can be renamed.
+- Jobs, Gaps and Policies tell an account that isn't linked just that, with no table and no download. An open screen follows when the account is linked or unlinked.
 - Every change of role asks first, with the person's name and address, the new role and what it allows, and any company that they would leave. Declining changes nothing. Inviting someone again with another role, before they've accepted, asks too.
 - A person works for one subcontractor at most, and leaves it if they're moved to the office.

@@ -1,7 +1,7 @@
 // An account that isn't linked gets empty lists, which mustn't read as if nothing were short.
 import calls { Edit }
 import test_tabs { BrowserTab, css }
-import server/scenarios { becomes_true }
+import server/scenarios { becomes_true, consistently }
 import ./account { joined, signed_in }
 import ./crew { Crew }
 import ./fixtures { all_year, terms_of }
@@ -32,7 +32,8 @@ test "Gaps and Policies say that an account isn't linked, and follow when that c
     expect not policies.screen().contains("No policies")
 
     link_ann(crew, none, crew.acme)
-    expect becomes_true(15s, () => gaps.is_visible("Download as CSV"))
+    expect consistently(5s, () => not gaps.screen().contains("No job falls"))
+    expect gaps.is_visible("Download as CSV")
     expect rows_in(gaps, ".gap-table", 7) == [
       "Roof Acme | General liability | Jan 1, 2027 | Dec 31, 2027 | 365 | $1,000,000 | Short today",
     ]

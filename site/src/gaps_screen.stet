@@ -2,12 +2,15 @@
 import csv
 import icons { Icon }
 import extra/data_table { DataTable, column }
+import ../../src/account
 import ../../src/jobs
 import ./gap_table { GapCell, GapRow, rows_of, stretch_columns, stretch_order }
 import ./layout { Shell }
 import ./today
+import ./unlinked { NotLinked, is_unlinked }
 
 view GapsScreen(edit past: Bool = false) at "/gaps" in Shell {
+  live me = await Server.account.me()
   live all = await Server.jobs.list()
   live rows = @all
     .flat_map(job => rows_of(job, today.day))
@@ -19,14 +22,21 @@ view GapsScreen(edit past: Bool = false) at "/gaps" in Shell {
   <title>"Gaps"</title>
   <header>
     <hgroup><h1>"Gaps"</h1><p>"Each stretch of days that falls short, and by how much."</p></hgroup>
-    <button
-      on.click={Files.download(
-        Files.from_bytes("gaps.csv", "text/csv", sheet_of(@table.matching_rows()))
-      )}
-    >
-      <Icon name={icons.download}/>"Download as CSV"
-    </button>
+    if not is_unlinked(@me) {
+      <button
+        on.click={Files.download(
+          Files.from_bytes("gaps.csv", "text/csv", sheet_of(@table.matching_rows()))
+        )}
+      >
+        <Icon name={icons.download}/>"Download as CSV"
+      </button>
+    }
   </header>
+  if is_unlinked(@me) {
+    <NotLinked things="gaps"/>
+    return
+  }
+
   <DataTable
     table={@table}
     label="Shortfalls"

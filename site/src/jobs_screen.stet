@@ -9,6 +9,7 @@ import ./job_table { JobTable }
 import ./layout { Shell }
 import ./standing { Standing, gaps_of, is_finished, standing_of }
 import ./today
+import ./unlinked { is_unlinked }
 
 table Shelf | label: Str             | empty: Str {
   current   | "Current and upcoming" | "No jobs are under way or coming up."
@@ -35,7 +36,7 @@ view JobsScreen(edit show: Shelf = :current) at "/" in Shell {
       </button>
     }
   </header>
-  if not @me.is_office and @me.employer is none {
+  if is_unlinked(@me) {
     <p class="empty">
       "You've joined. Ask the builder's office to link your account to your company, and its jobs will show here."
     </p>

@@ -7,6 +7,7 @@ import widgets/toasts
 import widgets/tooltips
 import ../../src/account
 import ./sign_in { SignInAgain }
+import ./unlinked { is_unlinked }
 
 // Goes around every screen.
 pub view Layout(children: view()) {
@@ -48,7 +49,7 @@ pub view Shell(children: view()) in Layout {
       <a class="brand" href="/"><Icon name={icons.hard_hat}/>"Covered"</a>
       <nav>
         <NavLink section="jobs" href="/"><Icon name={icons.chart_gantt}/>"Jobs"</NavLink>
-        if @me.is_office or @me.employer is not none {
+        if not is_unlinked(@me) {
           <NavLink section="gaps" href="/gaps"><Icon name={icons.triangle_alert}/>"Gaps"</NavLink>
           <NavLink section="policies" href="/policies">
             <Icon name={icons.shield_check}/>

@@ -4,6 +4,7 @@ import ../../src/policies
 import ./layout { Shell }
 import ./policy_forms { SubmitButton }
 import ./policy_table { PolicyTable }
+import ./unlinked { NotLinked, is_unlinked }
 
 view PoliciesScreen() at "/policies" in Shell {
   live me = await Server.account.me()
@@ -20,5 +21,10 @@ view PoliciesScreen() at "/policies" in Shell {
     </hgroup>
     if @me.employer is some(company) { <SubmitButton company={company}/> }
   </header>
+  if is_unlinked(@me) {
+    <NotLinked things="policies"/>
+    return
+  }
+
   <PolicyTable policies={@listed} shows_company={@me.is_office}/>
 }
