@@ -1,11 +1,19 @@
 // The tables of gaps, jobs and policies, measured in windows from a phone's to a laptop's.
 import test_tabs { BrowserTab, css }
-import server/scenarios
+import server/scenarios { TestClient }
+import ../share/amount { Amount }
+import ../share/requirements { Requirements }
+import ../share/terms { Terms }
+import ./account { signed_in }
 import ./cancellations { cancel_as }
+import ./companies { add_company }
 import ./coverage_types { add_job_needing, ordinary, short_of }
 import ./crew { Crew }
+import ./fixtures { all_year, terms_of }
+import ./jobs { JobDetails, add_job, job_for }
 import ./main { play }
-import ./policy_changes { add_verified }
+import ./people { invited }
+import ./policy_changes { add_verified, submit_as }
 
 with scenarios, test_tabs
 
@@ -47,5 +55,77 @@ test "the missing amounts and each status can be read on a phone, a tablet and a
 
     expect short_of(office, job).filter(gap => gap.0 is :workers)
       == [(:workers, 46, 250_000), (:workers, 319, 1_250_000)]
+  })
+}
+
+// It has the longest names and the largest amounts, and each status. Returns a job's id.
+fn add_widest_records(office: TestClient, company_id: Str) -> Text {
+  (long, most) = ("W".repeat(100), 100_000_000_000)
+  amount = Amount { dollars: most }
+  required = Requirements { general: amount, auto: amount, workers: amount, professional: amount }
+  details = job_for(company_id, long, "1900-05-28 2199-11-28", 1)
+  terms = Terms { ..ordinary("W".repeat(60), :workers, most), insurer: long }
+  base = add_verified(office, company_id, terms)
+  cancel_as(office, base, "2027-02-28")
+  _ = submit_as(office, company_id, terms_of("UM-1", all_year, most, :umbrella(base)))
+  _ = add_verified(office, company_id, terms_of("GL-1", "2026-05-28 2028-11-28", most))
+  _ = add_job(office, company_id, "Covered", all_year, 1)
+  office.send(Server.jobs.add(JobDetails { ..details, site: long + long, required }))
+}
+
+// Whether the menu is beside the screen, and whether the first row's cells are side by side.
+fn layout_at(tab: BrowserTab, width: Int) -> (Bool, Bool) {
+  tab.resize(width, 1_000)
+  cells = tab.bounding_boxes(css("tbody tr:first-child > *"))
+  (tab.bounding_box(css("main")).x > 100.0, cells.all(cell => cell.y == cells[0].y))
+}
+
+// All 977 would take minutes. A layout is tightest where it begins, so this finds that to the
+// pixel.
+fn widths_to_try(tab: BrowserTab) -> List<Int> {
+  var widths: List<Int> = [390], layout = layout_at(tab, 390)
+  for next in 451..=1_366 by 61 {
+    var low = next - 61, high = next
+    next_layout = layout_at(tab, next)
+    while next_layout != layout and high - low > 1 {
+      middle = (low + high) / 2
+      if layout_at(tab, middle) == layout { low = middle } else { high = middle }
+    }
+
+    if high != next { widths.extend([low, high]) }
+    widths.push(next)
+    layout = next_layout
+  }
+
+  widths
+}
+
+type Screen = jobs | gaps | policies | job | company
+
+test "at every width, each table shows its amounts and statuses, even with the longest names" {
+  set_time_limit(5m)
+  (screen, is_office) = each<(Screen, Bool)>(
+    (:jobs, true),
+    (:jobs, false),
+    (:gaps, true),
+    (:policies, true),
+    (:policies, false),
+    (:job, true),
+    (:company, true),
+  )
+  play(() => {
+    office = signed_in("admin")
+    company_id = add_company(office, "W".repeat(100))
+    job = add_widest_records(office, company_id)
+    client = if is_office { office } else { invited("ann", :member, company_id).0 }
+    tab = client.open_tab(match screen {
+      :jobs => "/"
+      :gaps => "/gaps?past=true"
+      :policies => "/policies"
+      :job => "/jobs/{job}"
+      :company => "/subcontractors/{company_id}"
+    })
+
+    expect widths_to_try(tab).filter(width => not shows_figures_whole(tab, width)).is_empty()
   })
 }
