@@ -72,7 +72,7 @@
 - While an entry is waiting or sent back, its screen warns of each other cancelled entry of that subcontractor with its number and type, whatever the insurer, if its last day is after that one's last covered day. The warning links to that entry and gives the day. It refuses nothing.
 - A policy of one day can't be cancelled. One that's edited to start after its last covered day never counts.
 - The list for choosing an umbrella's underlying policy says "Cancelled after" too. An umbrella says that only of its own cancellation, and its screen gives the days that are left.
-- On a tablet, 820 pixels wide, the tables of jobs and policies show each row as a card, and don't scroll sideways.
+- At every width from 390 to 1,366 pixels, the tables of gaps, jobs and policies show each amount and status whole, without scrolling sideways. Where there's no room for columns, as on a tablet, each row is a card.
 - A certificate is optional. It's one PDF or picture of up to 10 MB, and each account may store 2 GB of them, or 10,000 files. It's downloaded with the extension of its real format, whatever it was called.
 - A certificate that was verified and then replaced is listed under "Earlier certificates", newest first. It downloads as the current one does, and still counts against its uploader's storage. One that was never verified is dropped when it's replaced.
 - Only letters and digits tell one subcontractor, insurer or policy number from another, and not their case, width or accents.

@@ -99,7 +99,7 @@ The proofs don't rule out a request that crashes or never ends, and they take St
 - That the built server copes with a large builder. A script checks 3,000 jobs against a separate day-by-day count, and again after changes and a crash.
 - That races, lost replies, crashes and restarts do no harm.
 - That no count or refusal tells one subcontractor about another's jobs, policies or reviews. Ids do contain a counter, which hints at how busy the server has been.
-- Everything else about accounts and the page, including that Verify names the revision that's on the screen. The page's tests read back its figures and tables, and measure the timeline's bars, and the tables of jobs and policies on a tablet.
+- Everything else about accounts and the page, including that Verify names the revision that's on the screen. The page's tests read back its figures and tables, and measure the timeline's bars, and the tables of gaps, jobs and policies from 390 to 1,366 pixels wide.
 
 ## Reading the code
 Begin with src/coverage.stet, then src/records.stet and src/state.stet for what's saved, and src/access.stet for who may see it. The screens are in site/src/, and share/ has the types that both sides use.

@@ -35,6 +35,19 @@ label [role=combobox] { width: 100% }
   .job-figures :is(.required, .most-missing) { grid-column: 1 / -1 }
 }
 
+/* Names give way, and break anywhere if they must, so that amounts and statuses stay in view. */
+@container (min-width: 48rem) {
+  :is(.gap-table, .job-table, .policy-table) .wrap { min-width: 6.5rem; overflow-wrap: anywhere }
+  :is(.gap-table, .job-table, .policy-table) .words { overflow-wrap: normal; text-wrap: balance }
+
+  /* A table with no pages would have equal columns, and end a long amount in "…". */
+  .gap-table table { table-layout: auto }
+}
+@container (48rem <= width < 60rem) {
+  :is(.gap-table, .job-table, .policy-table) :is(th, td):not(:first-child) { padding-inline-start: 0.5rem }
+  :is(.gap-table, .job-table, .policy-table) :is(th, td):not(:last-child) { padding-inline-end: 0.5rem }
+}
+
 /* A table this narrow shows its rows as cards, as it does beside the menu on a tablet. */
 @container (max-width: 47.99rem) {
   .job-table tr { align-items: start }
@@ -50,7 +63,7 @@ label [role=combobox] { width: 100% }
 .earlier-certificates { margin-top: 1.5rem }
 .certificate a, .earlier-certificates a { display: flex; gap: 0.5rem; align-items: center; overflow-wrap: anywhere }
 .verdict p { flex: 1 1 16rem }
-.verdict p, .reinstatement, .history p, h1 { overflow-wrap: anywhere }
+.verdict p, .reinstatement, .history p, h1, hgroup p { overflow-wrap: anywhere }
 
 /* Signing in */
 .doorway { max-width: 26rem; margin-inline: auto; padding: 12vh 1rem 2rem; --gap: 1.5rem }

@@ -73,11 +73,14 @@ fn add_widest_records(office: TestClient, company_id: Str) -> Text {
   office.send(Server.jobs.add(JobDetails { ..details, site: long + long, required }))
 }
 
-// Whether the menu is beside the screen, and whether the first row's cells are side by side.
-fn layout_at(tab: BrowserTab, width: Int) -> (Bool, Bool) {
+// Whether the menu is beside the screen, and unless the rows are cards, how far a status is inset.
+fn layout_at(tab: BrowserTab, width: Int) -> (Bool, F64?) {
   tab.resize(width, 1_000)
-  cells = tab.bounding_boxes(css("tbody tr:first-child > *"))
-  (tab.bounding_box(css("main")).x > 100.0, cells.all(cell => cell.y == cells[0].y))
+  cells = tab.bounding_boxes(css("td"))[..3]
+  (status, badge) = (css("td:has(.badge)"), css("td .badge"))
+  inset = tab.bounding_boxes(badge)[0].x - tab.bounding_boxes(status)[0].x
+  has_columns = cells.all(cell => cell.y == cells[0].y)
+  (tab.bounding_box(css("main")).x > 100.0, if has_columns { some(inset.round()) } else { none })
 }
 
 // All 977 would take minutes. A layout is tightest where it begins, so this finds that to the

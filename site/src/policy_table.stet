@@ -52,7 +52,7 @@ pub view PolicyTable(policies: List<ListedPolicy>, shows_company: Bool) {
     column("company", "Subcontractor", filter: true, cell_class: "wrap"),
     type_column(),
     column("limit", "Limit"),
-    column("last_day", "Dates", also_shows: ["dates", "cancellation"]),
+    column("last_day", "Dates", cell_class: "wrap words", also_shows: ["dates", "cancellation"]),
     column("status", "Status", options: @statuses),
   ].filter(it => shows_company or it.field != "company")
   live rows = policies.map(policy => PolicyRow(policy, today.day))

@@ -3,7 +3,8 @@
 .band + .band { padding-top: 1.25rem; border-top: 1px solid var(--border) }
 .no-policy { margin: 0; font-size: 0.875rem }
 .lane { display: grid; grid-template-columns: 15rem minmax(0, 1fr); gap: 0.25rem 1rem; align-items: center }
-.lane a { color: inherit; font-weight: 500; text-decoration: none; overflow-wrap: anywhere }
+.lane .two-lines { overflow-wrap: anywhere }
+.lane a { color: inherit; font-weight: 500; text-decoration: none }
 .lane a:hover { text-decoration: underline }
 .lane a :global(svg) { display: inline; margin-inline-end: 0.375rem; color: var(--primary-text); vertical-align: -0.15em }
 .track { position: relative; grid-column: -2; height: 1.5rem; direction: ltr }

@@ -4,5 +4,5 @@ import ../../share/coverage_type { CoverageType }
 
 pub fn type_column() -> Column {
   options = CoverageType.all.map(it => FilterOption { value: it.name, label: it.label })
-  column("coverage_type", "Type", options: options, cell_class: "wrap")
+  column("coverage_type", "Type", options: options, cell_class: "wrap words")
 }
