@@ -60,9 +60,11 @@ view EarlierCertificates(id: Text, names: List<Text>) {
     <ul class="list">
       for position, name in reverse names key position {
         <li>
-          <a href="/certificates/{id}/earlier/{position}" target="_blank" rel="external">
-            <Icon name={icons.file_clock}/>{name}
-          </a>
+          <p>
+            <a href="/certificates/{id}/earlier/{position}" target="_blank" rel="external">
+              <Icon name={icons.file_clock}/>{name}
+            </a>
+          </p>
         </li>
       }
     </ul>
