@@ -65,6 +65,11 @@ view Contacts(company: CompanyRef, everyone: List<Person>) {
     </ul>
   </section>
   if @is_inviting {
-    <InviteDialog everyone={everyone} may_give_roles={false} company={company} on.close={@is_inviting = false}/>
+    <InviteDialog
+      everyone={everyone}
+      may_give_roles={false}
+      company={company}
+      on.close={@is_inviting = false}
+    />
   }
 }

@@ -10,7 +10,12 @@ import ./company_forms { CompanyPicker }
 import ./form_parts { Field, FormButtons }
 import ./role_change { confirm_role, role_label }
 
-pub view InviteDialog(everyone: List<Person>, may_give_roles: Bool, company: CompanyRef? = none, on.close) {
+pub view InviteDialog(
+  everyone: List<Person>,
+  may_give_roles: Bool,
+  company: CompanyRef? = none,
+  on.close,
+) {
   var draft = Draft<Invitation>.blank().preset((edit new) => new.company_id.set(company?.id))
 
   fn invite(invitation: Invitation) {
@@ -62,7 +67,11 @@ pub view InviteDialog(everyone: List<Person>, may_give_roles: Bool, company: Com
 fn role_changed_by(invitation: Invitation, everyone: [Person]) -> Person? {
   address = unicode.fold_simple(invitation.email)
   person = try everyone.first_where(it => unicode.fold_simple(it.email) == address)
-  if person.is_invited and person.may_change and person.role != invitation.role { person } else { none }
+  if person.is_invited and person.may_change and person.role != invitation.role {
+    person
+  } else {
+    none
+  }
 }
 
 pub view EmployerDialog(person: Person, on.close) {

@@ -71,7 +71,11 @@ view PeopleScreen() at "/people" in Shell {
     }
   </DataTable>
   if @is_inviting {
-    <InviteDialog everyone={@everyone} may_give_roles={@me.is_admin} on.close={@is_inviting = false}/>
+    <InviteDialog
+      everyone={@everyone}
+      may_give_roles={@me.is_admin}
+      on.close={@is_inviting = false}
+    />
   }
   if @by_id.get(@linking_id) is some(person) {
     <EmployerDialog person={person} on.close={@linking_id = ""}/>
