@@ -73,6 +73,7 @@ What each request does to a policy (src/policy_outcomes.stet, src/edit_outcome.s
 - Otherwise the office can always verify a policy, send it back, or withdraw its cancellation. It can record or change a cancellation for any day from the policy's first to the one before its last, and for no other. Only the check for duplicates can still refuse these.
 - A review or a cancellation keeps the policy's terms and certificate, and changes no other policy.
 - If a submission, an edit, a certificate or a cancellation is accepted, what was sent is what's saved.
+- If the office verifies a policy and anyone then replaces its certificate, the policy still has the verified file.
 - An edit changes no other policy, apart from the umbrellas that have to be verified again. Those keep their terms and certificates.
 - If an edit gives a policy or an umbrella another type, that entry has to be verified again.
 

@@ -49,6 +49,27 @@ pub fn attaching(user: User, edit db: State, edit tx: Tx, sent: NewCertificate, 
   sent.save(user, edit db, edit tx, file)
 }
 
+// So is this. It says that no evidence is lost, in words that don't depend on the history.
+pub fn verifying_then_attaching(
+  edit db: State,
+  office: User,
+  edit office_tx: Tx,
+  seen: Seen<Version>,
+  sender: User,
+  edit sender_tx: Tx,
+  sent: NewCertificate,
+  file: SavedFile,
+) {
+  require seen.value.revision >= 1  // `State.rules` allows no other.
+  require sent.version.id == seen.value.id
+  claim if succeeds and (old db).policy(seen.value.id)?.certificate is some(evidence) {
+    db.policy(seen.value.id) is some(policy) and policy.earlier_certificates.has(evidence)
+  }
+
+  policy_changes.verify(office, edit db, edit office_tx, seen)
+  sent.save(sender, edit db, edit sender_tx, file)
+}
+
 pub fn send(caller: http.SignedIn<Text>, edit out: http.Stream, request: Request, id: Str) {
   send_one(caller, edit out, request, id, policy => policy.certificate)
 }
