@@ -174,6 +174,7 @@ test "each way of changing each role asks first, and declining changes nothing"
 
       tab.press("escape")
       expect admin.send(Server.people.list()) == listed
+      if way is :invitation { expect tab.value("Their email") == "Zoe@example.com" }
       choose_role(tab, way, now.label)
       tab.click("Change the role")
       zoe = admin.send(Server.people.list()).first_where(it => it.name == "Zoë") else never
