@@ -2,17 +2,14 @@ import calls { Edit, Seen }
 import server/access_test { Customer }
 import server/scenarios { TestClient, anonymous }
 import server/two_worlds
-import ../share/amount { Amount }
-import ../share/requirements { Requirements }
 import ./account { joined, signed_in }
-import ./certificates { attach_as }
-import ./companies { add_company }
 import ./crew { Crew }
-import ./fixtures { all_year, terms_of }
-import ./jobs { JobDetails, SavedJob, add_job, job_for }
+import ./fixtures { all_year, job_for, terms_of }
+import ./jobs { JobDetails, SavedJob }
 import ./main { play }
 import ./people { Invitation, invited }
-import ./policy_changes { Version, seen_by, submit_as, verify_now }
+import ./policy_changes { Version }
+import ./requests { add_company, add_job, attach_as, seen_by, submit_as, verify_now }
 
 // This fails if a user can see or change what's another's, or use what's only for staff. It finds
 // each export by itself.
@@ -145,9 +142,7 @@ fn set_up_users(name: Str) -> Customer {
 
 fn add_records(office: TestClient, user: TestClient, company_id: Str, name: Str) {
   _ = add_job(office, company_id, "{name} house", all_year, 500)
-  amount = Amount { dollars: 500 }
-  required = Requirements { general: amount, auto: amount, workers: amount, professional: amount }
-  details = JobDetails { ..job_for(company_id, "{name} shed", all_year, 500), required }
+  details = job_for(company_id, "{name} shed", all_year, 500, 500, 500, 500)
   id = office.send(Server.jobs.add(details))
   office.send(Server.jobs.delete(Seen.of(SavedJob { id, details })))
   ordinary = submit_as(user, company_id, terms_of("GL-{name}", all_year, 100))

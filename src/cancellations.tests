@@ -2,39 +2,25 @@
 import test_tabs { BrowserTab, css }
 import server/scenarios { TestClient, kill, start, wait }
 import ../share/period { Day }
-import ./certificates { attach_as }
-import ./coverage_types { add_job_needing, download, ordinary, short_of }
 import ./crew { Crew }
 import ./duplicates
-import ./fixtures { all_year, day, terms_of }
-import ./jobs { add_job, rows_in, stretches_of }
+import ./fixtures { all_year, day, million, terms_of }
+import ./jobs
 import ./main { play }
-import ./policies { fill_in_policy }
-import ./policy_changes { add_verified, edit_as, seen_by, submit_as, verify_now }
-import ./umbrellas { standing_of }
+import ./policies
+import ./policy_changes
+import ./requests {
+  add_cancelled, add_job, add_verified, attach_as, cancel_as, edit_as, review_and_entries, seen_by,
+  stretches_of, submit_as, verify_now, withdraw_as,
+}
+import ./screens { download, fill_in_policy, rows_in }
 
 with scenarios
 
-const million = 1_000_000
 const gl_1 = terms_of("GL-1", all_year, million)
-
-pub fn cancel_as(client: TestClient, id: Str, last_covered: Str) {
-  client.send(Server.policy_changes.cancel(seen_by(client, id), day(last_covered)))
-}
-
-pub fn withdraw_as(client: TestClient, id: Str) {
-  client.send(Server.policy_changes.withdraw_cancellation(seen_by(client, id)))
-}
 
 fn cancellation_of(client: TestClient, id: Str) -> Day? {
   client.send(Server.policies.one(id)).policy.cancelled_after
-}
-
-// Returns the ids of a job, and of GL-1, which would cover it but is cancelled after June 30.
-pub fn add_cancelled(office: TestClient, company_id: Str) -> (Text, Text) {
-  id = add_verified(office, company_id, gl_1)
-  cancel_as(office, id, "2027-06-30")
-  (add_job(office, company_id, "Roof", all_year, million), id)
 }
 
 // ## Recording one
@@ -43,16 +29,17 @@ test "the office changes the day or withdraws it, and the days come back with no
   play(() => {
     Crew { office, ann, acme, .. } = Crew()
     (job, id) = add_cancelled(office, acme)
-    expect stretches_of(ann, job) == [(184, million)] and standing_of(ann, id) is (:verified, 3)
+    expect stretches_of(ann, job) == [(:general, 184, million)]
+      and review_and_entries(ann, id) is (:verified, 3)
 
     // The second time, it isn't a change.
     for _ in 0..2 { cancel_as(office, id, "2027-09-30") }
     kill()
     start([])
-    expect stretches_of(ann, job) == [(92, million)]
+    expect stretches_of(ann, job) == [(:general, 92, million)]
     withdraw_as(office, id)
     expect withdraw_as(office, id) fails e and e.message == "This policy isn't cancelled."
-    expect stretches_of(ann, job).is_empty() and standing_of(ann, id) is (:verified, 5)
+    expect stretches_of(ann, job).is_empty() and review_and_entries(ann, id) is (:verified, 5)
   })
 }
 
@@ -70,11 +57,11 @@ test "an edit, a certificate or a review leaves the cancellation, whatever the d
       edit_as(ann, id, terms_of("GL-2", dates, million))
       verify_now(office, id)
       expect cancellation_of(ann, id) == day("2027-06-30")
-      expect stretches_of(ann, job) == [(days_short, million)]
+      expect stretches_of(ann, job) == [(:general, days_short, million)]
     }
 
     withdraw_as(office, id)
-    expect stretches_of(ann, job) == [(181, million)]
+    expect stretches_of(ann, job) == [(:general, 181, million)]
       and ann.get("/certificates/{id}").contains("PDF")
   })
 }
@@ -104,7 +91,8 @@ test "each is refused if the policy has changed since the office saw it" {
     expect office.send(Server.policy_changes.cancel(seen, day("2027-06-30"))) fails e
       and e.code == stale
     cancel_as(office, id, "2027-06-30")
-    expect standing_of(ann, id) is (:waiting, 4) and stretches_of(ann, job) == [(365, million)]
+    expect review_and_entries(ann, id) is (:waiting, 4)
+      and stretches_of(ann, job) == [(:general, 365, million)]
 
     seen_later = seen_by(office, id)
     edit_as(ann, id, gl_1)
@@ -118,12 +106,12 @@ test "each is refused if the policy has changed since the office saw it" {
 test "a package is cancelled once for each type" {
   play(() => {
     Crew { office, acme, .. } = Crew()
-    job = add_job_needing(office, acme, [million, million])
-    general = add_verified(office, acme, ordinary("PKG-1", :general, million))
-    _ = add_verified(office, acme, ordinary("PKG-1", :auto, million))
-    _ = add_verified(office, acme, ordinary("GL-2", :general, 750_000, "2027-04-01 2027-12-31"))
+    job = add_job(office, acme, "Roof", all_year, million, auto: million)
+    general = add_verified(office, acme, terms_of("PKG-1", all_year, million))
+    _ = add_verified(office, acme, terms_of("PKG-1", all_year, million, :ordinary(:auto)))
+    _ = add_verified(office, acme, terms_of("GL-2", "2027-04-01 2027-12-31", 750_000))
     cancel_as(office, general, "2027-03-31")
-    expect short_of(office, job) == [(:general, 275, 250_000)]
+    expect stretches_of(office, job) == [(:general, 275, 250_000)]
   })
 }
 
@@ -134,14 +122,14 @@ test "an umbrella stops and comes back with the policy under it, and keeps its o
     base = add_verified(office, acme, gl_1)
     umbrella = add_verified(office, acme, terms_of("UM-1", all_year, 2 * million, :umbrella(base)))
     cancel_as(office, base, "2027-06-30")
-    expect stretches_of(ann, job) == [(184, 3 * million)]
+    expect stretches_of(ann, job) == [(:general, 184, 3 * million)]
     withdraw_as(office, base)
-    expect stretches_of(ann, job).is_empty() and standing_of(ann, umbrella) is (:verified, 2)
+    expect stretches_of(ann, job).is_empty() and review_and_entries(ann, umbrella) is (:verified, 2)
 
     cancel_as(office, umbrella, "2027-09-30")
     edit_as(ann, base, terms_of("GL-2", all_year, million))
     for id in [base, umbrella] { verify_now(office, id) }
-    expect stretches_of(ann, job) == [(92, 2 * million)]
+    expect stretches_of(ann, job) == [(:general, 92, 2 * million)]
   })
 }
 
@@ -191,7 +179,7 @@ test "an umbrella is entered again over the policy that follows, and then holds 
     }
 
     expect withdraw_as(office, first) fails e and e.message == duplicates.restoring_refusal
-    expect stretches_of(office, job) == [(365, million)]
+    expect stretches_of(office, job) == [(:general, 365, million)]
   })
 }
 
@@ -255,14 +243,14 @@ test "the last covered day is from the policy's first day to the day before its 
         == ["Choose a day from the policy's first day to the day before its last."]
     }
 
-    expect standing_of(office, id) is (:verified, 2)
+    expect review_and_entries(office, id) is (:verified, 2)
     save_last_day(tab, "2027-01-01")
-    expect stretches_of(office, job) == [(364, million)]
+    expect stretches_of(office, job) == [(:general, 364, million)]
       and tab.is_visible("GL-1 Verified, not counting")
     tab.click("Change the cancellation")
     expect tab.value("Last covered day") == "2027-01-01"
     save_last_day(tab, "2027-12-30")
-    expect stretches_of(office, job) == [(1, million)]
+    expect stretches_of(office, job) == [(:general, 1, million)]
 
     tab.click("Withdraw the cancellation")
     tab.click("Withdraw it")

@@ -4,17 +4,9 @@ import server/scenarios { TestClient, anonymous }
 import ./crew { Crew }
 import ./fixtures { all_year, terms_of }
 import ./main { play }
-import ./policy_changes { add_verified, review_of, seen_by, submit_as }
+import ./requests { add_verified, attach_as, review_of, seen_by, submit_as }
 
 with scenarios
-
-pub fn upload_of(contents: [u8], name: Str) -> calls.Upload<10_000_000> {
-  calls.Upload { client_file_name: name, client_content_type: "application/pdf", bytes: contents }
-}
-
-pub fn attach_as(client: TestClient, seen: Seen<Version>, contents: [u8], name: Str = "coi.pdf") {
-  client.send(Server.certificates.attach(seen, upload_of(contents, name)))
-}
 
 test "only its own company and the office can read or replace a certificate" {
   play(() => {

@@ -3,16 +3,11 @@ import server/scenarios { TestClient }
 import ./account { joined, signed_in }
 import ./crew { Crew }
 import ./fixtures { all_year, look_alikes, terms_of }
-import ./jobs { add_job, rows_in }
 import ./main { play }
-import ./policies { fill_in_policy }
-import ./policy_changes { add_verified }
+import ./requests { add_company, add_job, add_verified }
+import ./screens { fill_in_policy, rows_in }
 
 with scenarios
-
-pub fn add_company(office: TestClient, name: Str, trade: Str = "") -> Text {
-  office.send(Server.companies.add(CompanyDetails { name, trade }))
-}
 
 test "the office adds subcontractors, but not two with one name" with test_tabs {
   set_time_limit(2m)

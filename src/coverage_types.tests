@@ -1,55 +1,19 @@
 // Each type of coverage is required and counted by itself.
-import csv
 import test_tabs { BrowserTab, css }
 import server/scenarios { TestClient }
-import ../share/amount { Amount }
-import ../share/coverage_type { CoverageType }
-import ../share/requirements { Requirements }
-import ../share/terms { Terms }
 import ./crew { Crew }
-import ./fixtures { all_year, terms_of }
-import ./jobs { JobDetails, job_for, rows_in }
+import ./fixtures { all_year, terms_of, umbrella_over }
+import ./jobs
 import ./main { play }
-import ./policies { fill_in_policy }
-import ./policy_changes { add_verified, edit_as, seen_by, submit_as, verify_now }
-import ./umbrellas { standing_of }
+import ./policies
+import ./policy_changes
+import ./requests {
+  add_job, add_patchy_job, add_verified, edit_as, review_and_entries, seen_by, stretches_of,
+  submit_as, verify_now,
+}
+import ./screens { download, fill_in_policy, rows_in }
 
 with scenarios
-
-pub fn ordinary(
-  number: Str,
-  coverage_type: CoverageType,
-  limit: Int,
-  dates: Str = all_year,
-) -> Terms {
-  terms_of(number, dates, limit, :ordinary(coverage_type))
-}
-
-fn umbrella_over(id: Str, number: Str = "UM-1") -> Terms {
-  terms_of(number, all_year, 2_000_000, :umbrella(id))
-}
-
-// The amounts are in the types' order, and 0 stands for a blank.
-pub fn add_job_needing(
-  office: TestClient,
-  company_id: Str,
-  amounts: [Int],
-  name: Str = "Roof",
-) -> Text {
-  [general, auto, workers, professional] = List.filled_by(4, i => {
-    if amounts.get(i) is some(dollars) and dollars > 0 { some(Amount { dollars }) } else { none }
-  }) else never
-
-  required = Requirements { general, auto, workers, professional }
-  office.send(Server.jobs.add(JobDetails { ..job_for(company_id, name, all_year, 1), required }))
-}
-
-// Each stretch's type, how many days it has, and what's missing.
-pub fn short_of(client: TestClient, id: Str) -> List<(CoverageType, Int, Int)> {
-  client.send(Server.jobs.one(id)).job.needs.flat_map(need => {
-    need.shortfalls.map(gap => (need.coverage_type, gap.days.count(), gap.missing))
-  })
-}
 
 // ## A policy's type
 
@@ -108,7 +72,7 @@ test "an umbrella needs no type to be chosen, and has that of the policy under i
   set_time_limit(2m)
   play(() => {
     Crew { ann, acme, .. } = Crew()
-    _ = submit_as(ann, acme, ordinary("WC-1", :workers, 100))
+    _ = submit_as(ann, acme, terms_of("WC-1", all_year, 100, :ordinary(:workers)))
     tab = ann.open_tab("/policies")
     fill_in_policy(tab, "UM-1")
     tab.type("Type", each("Choose one", "Auto liability"))
@@ -146,7 +110,7 @@ test "a job needs an amount of at least one type, and none may be zero" with tes
     tab.type("Professional liability", "$100,000,000,000")
     tab.click("Add")
     id = office.send(Server.jobs.list())[0].id
-    expect short_of(office, id) == [(:professional, 365, 100_000_000_000)]
+    expect stretches_of(office, id) == [(:professional, 365, 100_000_000_000)]
 
     tab.click("Edit")
     tab.type("Professional liability", "")
@@ -154,7 +118,7 @@ test "a job needs an amount of at least one type, and none may be zero" with tes
     expect tab.has_text(css("dialog"), "Enter an amount for at least one type.")
     tab.type("Workers' compensation", "5")
     tab.click("Save")
-    expect short_of(office, id) == [(:workers, 365, 5)]
+    expect stretches_of(office, id) == [(:workers, 365, 5)]
   })
 }
 
@@ -183,10 +147,10 @@ test "policies of other types don't cover a job, and aren't shown with it" with 
   set_time_limit(2m)
   play(() => {
     Crew { office, ann, acme, .. } = Crew()
-    job = add_job_needing(office, acme, [2_000_000])
-    auto = add_verified(office, acme, ordinary("AU-1", :auto, 1_000_000))
-    workers = add_verified(office, acme, ordinary("WC-1", :workers, 1_000_000))
-    expect short_of(ann, job) == [(:general, 365, 2_000_000)]
+    job = add_job(office, acme, "Roof", all_year, 2_000_000)
+    auto = add_verified(office, acme, terms_of("AU-1", all_year, 1_000_000, :ordinary(:auto)))
+    workers = add_verified(office, acme, terms_of("WC-1", all_year, 1_000_000, :ordinary(:workers)))
+    expect stretches_of(ann, job) == [(:general, 365, 2_000_000)]
     tab = ann.open_tab("/jobs/{job}")
     expect tab.count(css(".band")) == 1 and tab.count(css(".lane.policy")) == 0
     for (id, label) in [(auto, "Auto liability"), (workers, "Workers' compensation")] {
@@ -202,10 +166,14 @@ test "two types that are short in turn are two stretches, and a tie goes to the 
   set_time_limit(2m)
   play(() => {
     Crew { office, acme, .. } = Crew()
-    job = add_job_needing(office, acme, [1_000_000, 1_000_000])
-    _ = add_verified(office, acme, ordinary("GL-1", :general, 1_000_000, "2027-01-01 2027-06-30"))
-    _ = add_verified(office, acme, ordinary("AU-1", :auto, 1_000_000, "2027-07-01 2027-12-31"))
-    expect short_of(office, job) == [(:general, 184, 1_000_000), (:auto, 181, 1_000_000)]
+    job = add_job(office, acme, "Roof", all_year, 1_000_000, auto: 1_000_000)
+    _ = add_verified(office, acme, terms_of("GL-1", "2027-01-01 2027-06-30", 1_000_000))
+    _ = add_verified(
+      office,
+      acme,
+      terms_of("AU-1", "2027-07-01 2027-12-31", 1_000_000, :ordinary(:auto)),
+    )
+    expect stretches_of(office, job) == [(:general, 184, 1_000_000), (:auto, 181, 1_000_000)]
     tab = office.open_tab("/jobs/{job}")
     expect tab.texts(css(".stats dd")) == [
       "General liability $1,000,000 Auto liability $1,000,000",
@@ -225,16 +193,16 @@ test "two types that are short in turn are two stretches, and a tie goes to the 
 test "after a new type, neither the policy nor its umbrella counts until it's verified again" {
   play(() => {
     Crew { office, ann, acme, .. } = Crew()
-    job = add_job_needing(office, acme, [3_000_000, 3_000_000])
-    base = add_verified(office, acme, ordinary("P-1", :general, 1_000_000))
+    job = add_job(office, acme, "Roof", all_year, 3_000_000, auto: 3_000_000)
+    base = add_verified(office, acme, terms_of("P-1", all_year, 1_000_000))
     umbrella = add_verified(office, acme, umbrella_over(base))
-    expect short_of(ann, job) == [(:auto, 365, 3_000_000)]
-    edit_as(ann, base, ordinary("P-1", :auto, 1_000_000))
-    expect short_of(ann, job) == [(:general, 365, 3_000_000), (:auto, 365, 3_000_000)]
+    expect stretches_of(ann, job) == [(:auto, 365, 3_000_000)]
+    edit_as(ann, base, terms_of("P-1", all_year, 1_000_000, :ordinary(:auto)))
+    expect stretches_of(ann, job) == [(:general, 365, 3_000_000), (:auto, 365, 3_000_000)]
     verify_now(office, base)
-    expect short_of(ann, job) == [(:general, 365, 3_000_000), (:auto, 365, 2_000_000)]
+    expect stretches_of(ann, job) == [(:general, 365, 3_000_000), (:auto, 365, 2_000_000)]
     verify_now(office, umbrella)
-    expect short_of(ann, job) == [(:general, 365, 3_000_000)]
+    expect stretches_of(ann, job) == [(:general, 365, 3_000_000)]
   })
 }
 
@@ -243,7 +211,7 @@ test "a new type is one edit of the policy and of its umbrella, and both histori
   set_time_limit(2m)
   play(() => {
     Crew { office, ann, acme, .. } = Crew()
-    base = add_verified(office, acme, ordinary("P-1", :general, 1_000_000))
+    base = add_verified(office, acme, terms_of("P-1", all_year, 1_000_000))
     umbrella = add_verified(office, acme, umbrella_over(base))
     seen = seen_by(office, umbrella)
     number = each("P-1", "P-2")
@@ -252,7 +220,7 @@ test "a new type is one edit of the policy and of its umbrella, and both histori
     tab.type("Type", "Auto liability")
     tab.type("Policy number", number)
     tab.click("Save")
-    for id in [base, copy umbrella] { expect standing_of(ann, id) is (:waiting, 3) }
+    for id in [base, copy umbrella] { expect review_and_entries(ann, id) is (:waiting, 3) }
     expect office.send(Server.policy_changes.verify(seen)) fails e and e.code == "changed_elsewhere"
 
     types = "Type: General liability → Auto liability"
@@ -264,7 +232,7 @@ test "a new type is one edit of the policy and of its umbrella, and both histori
       }
 
     verify_now(office, umbrella)
-    expect standing_of(ann, umbrella) is (:verified, 4)
+    expect review_and_entries(ann, umbrella) is (:verified, 4)
     tab.visit("/policies/{umbrella}")
     expect tab.texts(css(".history li:nth-child(2) p")).join("; ")
       == if number == "P-1" {
@@ -280,8 +248,8 @@ test "an umbrella that's moved onto another type has both in its history, whatev
   set_time_limit(2m)
   play(() => {
     Crew { office, ann, acme, .. } = Crew()
-    general = submit_as(ann, acme, ordinary("GL-1", :general, 100))
-    auto = submit_as(ann, acme, ordinary("AU-1", :auto, 100))
+    general = submit_as(ann, acme, terms_of("GL-1", all_year, 100))
+    auto = submit_as(ann, acme, terms_of("AU-1", all_year, 100, :ordinary(:auto)))
     umbrella = add_verified(office, acme, umbrella_over(general))
     edit_as(ann, umbrella, umbrella_over(auto))
     ann.send(Server.policy_changes.delete(seen_by(ann, general)))
@@ -311,11 +279,11 @@ test "a package and its umbrella are entered, verified and counted once for each
   set_time_limit(2m)
   play(() => {
     Crew { office, ann, acme, .. } = Crew()
-    job = add_job_needing(office, acme, [3_000_000, 3_000_000])
-    general = add_verified(office, acme, ordinary("PKG-1", :general, 1_000_000))
-    auto = add_verified(office, acme, ordinary("PKG-1", :auto, 1_000_000))
+    job = add_job(office, acme, "Roof", all_year, 3_000_000, auto: 3_000_000)
+    general = add_verified(office, acme, terms_of("PKG-1", all_year, 1_000_000))
+    auto = add_verified(office, acme, terms_of("PKG-1", all_year, 1_000_000, :ordinary(:auto)))
     _ = add_verified(office, acme, umbrella_over(general))
-    expect short_of(ann, job) == [(:auto, 365, 2_000_000)]
+    expect stretches_of(ann, job) == [(:auto, 365, 2_000_000)]
 
     tab = office.open_tab("/policies/{submit_as(ann, acme, umbrella_over(auto))}")
     expect tab.texts(css(".effects p")) == [
@@ -324,13 +292,17 @@ test "a package and its umbrella are entered, verified and counted once for each
       "Once verified: Auto liability is fully covered",
     ]
     tab.click("Verify")
-    expect short_of(ann, job).is_empty() and ann.send(Server.policies.entered_twice()).is_empty()
+    expect stretches_of(ann, job).is_empty()
+      and ann.send(Server.policies.entered_twice()).is_empty()
 
-    for twin in [ordinary("pkg 1", :auto, 1), umbrella_over(general, "PKG-1")] {
+    for twin in [
+      terms_of("pkg 1", all_year, 1, :ordinary(:auto)),
+      umbrella_over(general, "PKG-1"),
+    ] {
       expect submit_as(ann, acme, twin) fails e and e.message.contains("already on file")
     }
 
-    _ = submit_as(ann, acme, ordinary("pkg 1", :workers, 1))
+    _ = submit_as(ann, acme, terms_of("pkg 1", all_year, 1, :ordinary(:workers)))
     _ = submit_as(ann, acme, umbrella_over(general, "PKG-1 Umbrella"))
   })
 }
@@ -338,43 +310,29 @@ test "a package and its umbrella are entered, verified and counted once for each
 test "a change of type is refused whole if the policy or its umbrella would then clash" {
   play(() => {
     Crew { office, ann, acme, .. } = Crew()
-    general = add_verified(office, acme, ordinary("GL-1", :general, 100))
-    auto = add_verified(office, acme, ordinary("AU-1", :auto, 100))
-    package = add_verified(office, acme, ordinary("GL-1", :workers, 100))
+    general = add_verified(office, acme, terms_of("GL-1", all_year, 100))
+    auto = add_verified(office, acme, terms_of("AU-1", all_year, 100, :ordinary(:auto)))
+    package = add_verified(office, acme, terms_of("GL-1", all_year, 100, :ordinary(:workers)))
     [first, second] =
       [copy general, copy auto].map(id => add_verified(office, acme, umbrella_over(id))) else never
     ids = [copy general, copy auto, copy package, first, copy second]
     pages = ids.map(id => ann.send(Server.policies.one(id)))
     for (id, edited) in [
-      (copy auto, ordinary("AU-1", :general, 100)),
+      (copy auto, terms_of("AU-1", all_year, 100)),
       (copy second, umbrella_over(general)),
-      (package, ordinary("GL-1", :general, 100)),
+      (package, terms_of("GL-1", all_year, 100)),
     ] {
       expect edit_as(ann, id, edited) fails e and e.message.contains("already on file")
       expect ids.map(it => ann.send(Server.policies.one(it))) == pages
     }
 
     office.send(Server.policy_changes.delete(seen_by(office, second)))
-    edit_as(ann, auto, ordinary("AU-1", :general, 100))
-    expect standing_of(ann, auto) is (:waiting, 3)
+    edit_as(ann, auto, terms_of("AU-1", all_year, 100))
+    expect review_and_entries(ann, auto) is (:waiting, 3)
   })
 }
 
 // ## Screens
-
-// Returns the id of a job that's short of three types, two of them at once.
-pub fn add_patchy_job(office: TestClient, company_id: Str) -> Text {
-  for policy in [
-    ordinary("GL-1", :general, 5_000_000, "2027-01-01 2027-09-30"),
-    ordinary("AU-1", :auto, 1_000_000, "2027-01-01 2027-06-30"),
-    ordinary("AU-2", :auto, 750_000, "2027-07-01 2027-12-31"),
-    ordinary("WC-1", :workers, 500_000, "2027-02-01 2027-12-31"),
-  ] {
-    _ = add_verified(office, company_id, policy)
-  }
-
-  add_job_needing(office, company_id, [2_000_000, 1_000_000, 500_000])
-}
 
 test "a job's stretches are in order of date, and a day that's short twice counts once"
     with test_tabs {
@@ -393,11 +351,6 @@ test "a job's stretches are in order of date, and a day that's short twice count
     tab.click("Save")
     expect tab.texts(css(".stats dd"))[1..] == ["365", "123", "$2,000,000", "General liability"]
   })
-}
-
-pub fn download(tab: BrowserTab) -> List<Text> {
-  tab.click("Download as CSV")
-  csv.rows((tab.downloads().last() else never).text(), ',').map(cells => cells.join("|"))
 }
 
 test "Gaps can be filtered by type, and its download follows the filter" with test_tabs {
@@ -427,8 +380,8 @@ test "stretches that begin on one day are in the types' order, whatever their jo
   set_time_limit(2m)
   play(() => {
     Crew { office, acme, .. } = Crew()
-    _ = add_job_needing(office, acme, [0, 1, 0, 1], "Barn")
-    job = add_job_needing(office, acme, [1, 0, 1, 1])
+    _ = add_job(office, acme, "Barn", all_year, auto: 1, professional: 1)
+    job = add_job(office, acme, "Roof", all_year, 1, workers: 1, professional: 1)
     tab = office.open_tab("/gaps")
     expect download(tab)[1..].map(row => row.split('|').list()[..3].join("|")) == [
       "Roof|Acme|General liability",
@@ -450,9 +403,13 @@ test "the lists of jobs name each type that's ever short, and mark those that ar
   set_time_limit(2m)
   play(() => {
     Crew { office, acme, .. } = Crew()
-    _ = add_job_needing(office, acme, [100, 100, 100])
-    _ = add_verified(office, acme, ordinary("GL-1", :general, 100, "2027-01-01 2027-06-30"))
-    _ = add_verified(office, acme, ordinary("WC-1", :workers, 100, "2027-03-01 2027-12-31"))
+    _ = add_job(office, acme, "Roof", all_year, 100, auto: 100, workers: 100)
+    _ = add_verified(office, acme, terms_of("GL-1", "2027-01-01 2027-06-30", 100))
+    _ = add_verified(
+      office,
+      acme,
+      terms_of("WC-1", "2027-03-01 2027-12-31", 100, :ordinary(:workers)),
+    )
     tab = office.open_tab(each("/", "/subcontractors/{acme}"))
     expect tab.texts(css("td.card-top")) == [
       "Short today 365 days short General liability Auto liability (short today) Workers' compensation",

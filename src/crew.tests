@@ -1,8 +1,8 @@
 // The people whom most scenes start with.
 import server/scenarios { TestClient }
 import ./account { signed_in }
-import ./companies { add_company }
 import ./people { invited }
+import ./requests { add_company }
 
 // Olga is in the office, Ann works for Acme, and Bo for Bolt. `acme` and `bolt` are their ids.
 pub data Crew { office: TestClient, ann: TestClient, bo: TestClient, acme: Text, bolt: Text }

@@ -9,14 +9,13 @@ import ../share/coverage_type { CoverageType }
 import ../share/period { Days, Period }
 import ../share/requirements { Requirements }
 import ../share/terms { Kind, Terms }
-import ./certificates { attach_as }
-import ./companies { add_company }
 import ./jobs { JobDetails, ListedJob, SavedJob }
 import ./main { play }
 import ./model { Model, ModelPolicy, Person, Refusal, Request, required_by }
 import ./people { invited }
 import ./policies
 import ./policy_changes { Version }
+import ./requests { add_company, attach_as }
 import ./shortfalls { Shortfall }
 
 with scenarios

@@ -2,37 +2,17 @@
 import test_tabs { css }
 import server/scenarios { TestClient, anonymous, becomes_true, count_files_containing, kill, start }
 import ./account { joined }
-import ./certificates { attach_as }
 import ./crew { Crew }
-import ./fixtures { all_year, terms_of }
-import ./jobs { add_job, stretches_of }
+import ./fixtures { all_year, contents_of, million, terms_of }
 import ./main { play }
-import ./policy_changes { add_verified, edit_as, seen_by, submit_as, verify_now }
-import ./umbrellas { standing_of }
+import ./policy_changes
+import ./requests {
+  add_job, add_verified, attach_named, edit_as, review_and_entries, seen_by, stretches_of,
+  submit_as, verify_now,
+}
+import ./screens { files_offered }
 
 with scenarios, test_tabs
-
-const million = 1_000_000
-
-pub fn contents_of(name: Str) -> Text { "%PDF-1.4 This is {name}." }
-
-pub fn attach_named(client: TestClient, id: Str, name: Str) {
-  attach_as(client, seen_by(client, id), contents_of(name), name)
-}
-
-// The names of the current certificate, and then of the earlier ones. Each has to download whole.
-pub fn files_offered(client: TestClient, id: Str) -> (List<Text>, List<Text>) {
-  tab = client.open_tab("/policies/{id}")
-  (current, earlier) = (tab.texts(css(".drop-zone a")), tab.texts(css(".earlier-certificates a")))
-  for name in current + earlier {
-    download = client.get(tab.attribute(name, "href") else never)
-    expect download.body == contents_of(name)
-    expect download.header("content-disposition").contains("\"{name}\"")
-  }
-
-  expect tab.is_visible("Earlier certificates") == not earlier.is_empty()
-  (current, earlier)
-}
 
 fn is_dropped(name: Str) -> Bool {
   becomes_true(1m, () => count_files_containing(contents_of(name)) == 0)
@@ -55,8 +35,8 @@ test "each certificate that was verified is still offered, also after a restart,
   play(() => {
     crew = Crew()
     (id, job) = (add_replaced(crew), add_job(crew.office, crew.acme, "Roof", all_year, million))
-    expect standing_of(crew.ann, id) is (:waiting, 7)
-    expect stretches_of(crew.ann, job) == [(365, million)]
+    expect review_and_entries(crew.ann, id) is (:waiting, 7)
+    expect stretches_of(crew.ann, job) == [(:general, 365, million)]
     for _ in 0..2 {
       for reader in [copy crew.office, copy crew.ann] {
         expect files_offered(reader, id) == (["d.pdf"], ["c.pdf", "a.pdf"])

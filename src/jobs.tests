@@ -3,32 +3,13 @@ import test_tabs { BrowserTab, css }
 import server/scenarios { TestClient, wait }
 import ./account { joined }
 import ./crew { Crew }
-import ./fixtures { all_year, terms_of }
+import ./fixtures { all_year, job_for, terms_of }
 import ./main { play }
-import ./policy_changes { add_verified, edit_as, seen_by, submit_as, verify_now }
+import ./policy_changes
+import ./requests { add_job, add_verified, edit_as, seen_by, stretches_of, submit_as, verify_now }
+import ./screens { rows_in }
 
 with scenarios
-
-pub fn job_for(company_id: Str, name: Str, dates: Str, dollars: Int) -> JobDetails {
-  JobDetails {
-    name,
-    site: "",
-    company_id,
-    period: fixtures.period(dates),
-    required: Requirements { general: Amount { dollars } },
-  }
-}
-
-pub fn add_job(office: TestClient, company_id: Str, name: Str, dates: Str, dollars: Int) -> Text {
-  office.send(Server.jobs.add(job_for(company_id, name, dates, dollars)))
-}
-
-// How many days each of a job's stretches has, and what's missing. The list has to agree.
-pub fn stretches_of(client: TestClient, id: Str) -> List<(Int, Int)> {
-  job = client.send(Server.jobs.one(id)).job
-  expect client.send(Server.jobs.list()).has(job)
-  job.needs.flat_map(need => need.shortfalls).map(gap => (gap.days.count(), gap.missing))
-}
 
 test "a job's shortfalls follow each change to its own subcontractor's policies" {
   play(() => {
@@ -37,16 +18,16 @@ test "a job's shortfalls follow each change to its own subcontractor's policies"
     _ = add_verified(office, bolt, terms_of("GL-9", all_year, 500))
     base = submit_as(ann, acme, terms_of("GL-1", "2026-03-21 2027-03-20", 100))
     umbrella = add_verified(office, acme, terms_of("UM-1", all_year, 400, :umbrella(base)))
-    expect stretches_of(ann, job) == [(31, 500)]
+    expect stretches_of(ann, job) == [(:general, 31, 500)]
 
     verify_now(office, base)
-    expect stretches_of(ann, job) == [(11, 500)]
+    expect stretches_of(ann, job) == [(:general, 11, 500)]
     edit_as(ann, base, terms_of("GL-1", all_year, 100))
-    expect stretches_of(office, job) == [(31, 500)]
+    expect stretches_of(office, job) == [(:general, 31, 500)]
     verify_now(office, base)
     expect stretches_of(office, job).is_empty()
     office.send(Server.policy_changes.send_back(seen_by(office, umbrella), "It was canceled."))
-    expect stretches_of(office, job) == [(31, 400)]
+    expect stretches_of(office, job) == [(:general, 31, 400)]
   })
 }
 
@@ -66,7 +47,8 @@ test "a subcontractor sees a job only while it's theirs, and never changes it" {
 
     _ = office.send(moving)
     expect ann.send(Server.jobs.one(id)) fails e and e.kind is :not_found
-    expect ann.send(Server.jobs.list()).is_empty() and stretches_of(bo, id) == [(365, 500)]
+    expect ann.send(Server.jobs.list()).is_empty()
+      and stretches_of(bo, id) == [(:general, 365, 500)]
   })
 }
 
@@ -81,7 +63,7 @@ test "a job isn't edited or deleted from a screen that's out of date" {
       and e.code == "changed_elsewhere"
     expect office.send(Server.jobs.delete(Seen.of(SavedJob { id, details: first }))) fails e
       and e.code == "changed_elsewhere"
-    expect stretches_of(office, id) == [(365, 2)]
+    expect stretches_of(office, id) == [(:general, 365, 2)]
   })
 }
 
@@ -93,13 +75,6 @@ test "a job needs a subcontractor that's on file" {
 }
 
 // ## Through the page
-
-pub fn rows_in(tab: BrowserTab, table: Str, width: Int) -> List<Text> {
-  tab.texts(css("{table} tbody tr > *"))
-    .filter(cell => not cell.is_empty())
-    .chunks(width)
-    .map(cells => cells.join(" | "))
-}
 
 test "the office adds a job, has its mistakes explained, and then edits and deletes it"
     with test_tabs {

@@ -10,15 +10,13 @@ import server/store
 import ../share/amount { Amount }
 import ../share/terms { KindV1, Review, TermsV1 }
 import ./account { signed_in }
-import ./coverage_types { short_of }
-import ./earlier_certificates { attach_named, contents_of, files_offered }
-import ./fixtures { all_year, period, terms_of }
-import ./jobs { stretches_of }
+import ./fixtures { all_year, contents_of, period, terms_of }
 import ./main { scene_settings }
 import ./people { invited }
-import ./policy_changes { edit_as, review_of, verify_now }
-import ./records { Company, JobV1, Name }
 import ./policies
+import ./records { Company, JobV1, Name }
+import ./requests { attach_named, edit_as, review_of, stretches_of, verify_now }
+import ./screens { files_offered }
 
 // The rows as they were before there were types of coverage.
 data OldPolicy {
@@ -160,7 +158,7 @@ test "one number that's saved under two insurers is warned of, until the office 
     tab.click("Delete the policy")
     tab.click("Jobs")
     expect tab.is_visible("Roof") and tab.count(css(".alert.danger")) == 0
-    expect stretches_of(office, "roof") == [(365, 1_000_000)]
+    expect stretches_of(office, "roof") == [(:general, 365, 1_000_000)]
   })
 }
 
@@ -176,7 +174,7 @@ test "what was saved with no type is general liability, and is otherwise as it w
       expect page.policy.revision == revision and page.history.size == revision
     }
 
-    expect short_of(office, "roof") == [(:general, 365, 500_000)]
+    expect stretches_of(office, "roof") == [(:general, 365, 500_000)]
     tab = office.open_tab("/policies/au")
     expect tab.texts(css(".history p"))
       == ["Olga verified it", "Olga edited it", "Limit: $400,000 → $500,000", "Olga submitted it"]
@@ -191,7 +189,7 @@ test "what was saved with no type is general liability, and is otherwise as it w
     verify_now(office, "au")
     kill()
     start([])
-    expect short_of(office, "roof") == [(:general, 365, 1_000_000)]
+    expect stretches_of(office, "roof") == [(:general, 365, 1_000_000)]
   })
 }
 

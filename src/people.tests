@@ -1,12 +1,12 @@
 import test_tabs { BrowserTab, css }
 import server/scenarios { TestClient, anonymous, checkpoint }
 import ./account { joined, mailed_code, signed_in }
-import ./companies { add_company }
 import ./crew { Crew }
 import ./fixtures { all_year }
-import ./jobs { add_job }
+import ./jobs
 import ./main { play }
 import ./people
+import ./requests { add_company, add_job }
 import ./reset
 import ./roles { Role }
 

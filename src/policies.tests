@@ -2,21 +2,12 @@ import test_tabs { BrowserTab, css }
 import server/scenarios { becomes_true }
 import ./crew { Crew }
 import ./fixtures { all_year, terms_of }
-import ./jobs { add_job, rows_in, stretches_of }
 import ./main { play }
-import ./policy_changes { add_verified, edit_as, seen_by, submit_as, verify_now }
+import ./policy_changes
+import ./requests { add_job, add_verified, edit_as, seen_by, stretches_of, submit_as, verify_now }
+import ./screens { fill_in_policy, rows_in }
 
 with scenarios
-
-pub fn fill_in_policy(tab: BrowserTab, number: Str) {
-  tab.click("Submit a policy")
-  tab.type("Insurer", "Granite")
-  tab.type("Policy number", number)
-  tab.type("Type", "General liability")
-  tab.type("First day", "2027-01-01")
-  tab.type("Last day", "2027-12-31")
-  tab.type("Coverage limit", "$1,000,000")
-}
 
 test "both entries of a policy that's on file twice are found, and no other" {
   play(() => {
@@ -130,7 +121,7 @@ test "Renew suggests dates that leave no gap, and the old policy stays verified"
     tab.click("Submit for review")
     expect tab.texts(css(".stats dd"))
       == ["$100", "General liability", "Jan 1, 2028", "Dec 31, 2028", "Ordinary"]
-    expect stretches_of(ann, job) == [(10, 100)]
+    expect stretches_of(ann, job) == [(:general, 10, 100)]
     verify_now(office, ann.send(Server.policies.list())[1].id)
     expect stretches_of(ann, job).is_empty()
   })

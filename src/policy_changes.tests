@@ -1,41 +1,16 @@
 import server/scenarios { TestClient }
 import ../share/amount { Amount }
 import ../share/terms { Review }
-import ./certificates { attach_as }
 import ./crew { Crew }
 import ./fixtures { all_year, period, terms_of }
-import ./jobs { add_job, stretches_of }
 import ./main { play }
 import ./policies
+import ./requests {
+  add_job, add_verified, attach_as, edit_as, review_of, seen_by, stretches_of, submit_as,
+  verify_now,
+}
 
 with scenarios
-
-pub fn submit_as(client: TestClient, company_id: Str, submitted: Terms) -> Text {
-  client.send(Server.policy_changes.submit(company_id, submitted))
-}
-
-pub fn seen_by(client: TestClient, id: Str) -> Seen<Version> {
-  Seen.of(Version { id, revision: client.send(Server.policies.one(id)).policy.revision })
-}
-
-pub fn verify_now(office: TestClient, id: Str) {
-  office.send(Server.policy_changes.verify(seen_by(office, id)))
-}
-
-pub fn add_verified(office: TestClient, company_id: Str, submitted: Terms) -> Text {
-  id = submit_as(office, company_id, submitted)
-  verify_now(office, id)
-  id
-}
-
-pub fn edit_as(client: TestClient, id: Str, edited: Terms) {
-  saved = client.send(Server.policies.one(id)).policy.terms
-  _ = client.send(Server.policy_changes.update(id, Edit.of(saved, edited)))
-}
-
-pub fn review_of(client: TestClient, id: Str) -> Review {
-  client.send(Server.policies.one(id)).policy.review
-}
 
 test "editing any of a policy's terms removes its verification, and saving them unchanged doesn't" {
   play(() => {
@@ -171,7 +146,7 @@ test "a policy can't hide a shortfall by going on file again under another insur
       expect submit_as(office, acme, again) fails e and e.message.starts_with(refusal)
     }
 
-    expect stretches_of(office, job) == [(365, 1_000_000)]
+    expect stretches_of(office, job) == [(:general, 365, 1_000_000)]
 
     _ = submit_as(ann, acme, Terms { ..oak, period: period("2028-01-01 2028-12-31") })
     _ = submit_as(bo, bolt, granite)

@@ -3,16 +3,16 @@ import test_tabs { BrowserTab, css }
 import server/scenarios { becomes_true }
 import ../share/amount { Amount }
 import ../share/terms { Terms }
-import ./cancellations { add_cancelled, cancel_as, withdraw_as }
 import ./crew { Crew }
-import ./fixtures { all_year, terms_of }
-import ./jobs { stretches_of }
+import ./fixtures { all_year, million, terms_of }
 import ./main { play }
-import ./policy_changes { edit_as, seen_by, submit_as }
+import ./policy_changes
+import ./requests {
+  add_cancelled, cancel_as, edit_as, seen_by, stretches_of, submit_as, withdraw_as,
+}
 
 with scenarios
 
-const million = 1_000_000
 const from_july = "2027-07-01 2027-12-31"
 
 fn warning(number: Str, last_covered: Str) -> Text {
@@ -35,7 +35,7 @@ test "an entry that brings a cancelled policy back has a warning, unless it's ve
       expect screen.attribute(css("main .alert a"), "href") == "/policies/{cancelled}"
     }
 
-    expect stretches_of(ann, job) == [(184, million)]
+    expect stretches_of(ann, job) == [(:general, 184, million)]
     tab.click("Verify")
     expect stretches_of(ann, job).is_empty() and warnings_in(tab).is_empty()
     edit_as(ann, id, Terms { ..terms, limit: Amount { dollars: 2 * million } })

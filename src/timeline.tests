@@ -2,14 +2,10 @@
 import test_tabs { BrowserTab, css }
 import server/scenarios
 import ../share/terms { Terms }
-import ./cancellations { cancel_as }
-import ./companies { add_company }
-import ./coverage_types { add_job_needing, add_patchy_job, ordinary }
 import ./crew { Crew }
 import ./fixtures { all_year, terms_of }
-import ./jobs { add_job }
 import ./main { play }
-import ./policy_changes { add_verified, submit_as }
+import ./requests { add_company, add_job, add_patchy_job, add_verified, cancel_as, submit_as }
 
 with scenarios
 
@@ -114,7 +110,7 @@ test "each required type has a band with its own policies, and the list marks ev
   play(() => {
     Crew { office, ann, acme, .. } = Crew()
     job = add_patchy_job(office, acme)
-    _ = add_verified(office, acme, ordinary("PR-1", :professional, 1))
+    _ = add_verified(office, acme, terms_of("PR-1", all_year, 1, :ordinary(:professional)))
     tab = ann.open_tab("/jobs/{job}")
     expect tab.texts(css(".band .two-lines")) == [
       "General liability $2,000,000 required",
@@ -130,7 +126,7 @@ test "each required type has a band with its own policies, and the list marks ev
     height = tab.bounding_boxes(css(".coverage"))[0].height
     expect tab.bounding_boxes(css(".gap")).map(box => percent(box.height, height)) == [100, 25, 100]
 
-    _ = add_job_needing(office, acme, [0, 750_000, 1, 1], "Barn")
+    _ = add_job(office, acme, "Barn", all_year, auto: 750_000, workers: 1, professional: 1)
     tab.visit("/")
     expect spans(tab, ".gap") == short[..] + [(0, 8)]
     expect tab.texts(css(".amounts")) == [
@@ -149,7 +145,8 @@ test "on a phone, four types fit the screen, and the first label stays clear of 
   set_time_limit(2m)
   play(() => {
     Crew { office, acme, .. } = Crew()
-    tab = office.open_tab("/jobs/{add_job_needing(office, acme, List.filled(4, 100_000_000_000))}")
+    most = 100_000_000_000
+    tab = office.open_tab("/jobs/{add_job(office, acme, "Roof", all_year, most, most, most, most)}")
     tab.resize(360, 800)
     for address in [tab.address(), "/"] {
       tab.visit(address)
@@ -170,8 +167,12 @@ test "on a tablet, the tables of jobs and policies fit, even with the longest na
     Crew { office, ann, acme, .. } = Crew()
     (long, most) = ("W".repeat(100), 100_000_000_000)
     for (company_id, name) in [(copy acme, Text("Roof")), (add_company(office, long), copy long)] {
-      _ = add_job_needing(office, company_id, List.filled(4, most), name)
-      terms = Terms { ..ordinary(name.first_bytes(60), :workers, most), insurer: name }
+      _ = add_job(office, company_id, name, all_year, most, most, most, most)
+      terms = Terms {
+        ..terms_of(name.first_bytes(60), all_year, most, :ordinary(:workers)),
+        insurer: name,
+      }
+
       base = add_verified(office, company_id, terms)
       cancel_as(office, base, "2027-01-31")
       _ = submit_as(office, company_id, terms_of("UM-1", all_year, most, :umbrella(base)))

@@ -5,15 +5,18 @@ import test_tabs { css }
 import server/scenarios { becomes_true, kill, start, wait }
 import ../share/coverage_type { CoverageType }
 import ../share/terms { Review }
-import ./cancellations { cancel_as }
-import ./certificates { upload_of }
+import ./certificates
 import ./crew { Crew }
-import ./earlier_certificates { attach_named, contents_of }
-import ./fixtures { all_year, day, terms_of }
-import ./jobs { add_job, stretches_of }
+import ./fixtures { all_year, contents_of, day, terms_of, upload_of }
+import ./jobs
 import ./main { play }
-import ./policies { fill_in_policy }
-import ./policy_changes { add_verified, edit_as, review_of, seen_by, submit_as, verify_now }
+import ./policies
+import ./policy_changes
+import ./requests {
+  add_job, add_verified, attach_named, cancel_as, edit_as, review_of, seen_by, stretches_of,
+  submit_as, verify_now,
+}
+import ./screens { fill_in_policy }
 
 with scenarios
 
@@ -246,7 +249,7 @@ test "after a restart, a job has the same shortfalls, and only for the same peop
     _ = add_verified(office, acme, terms_of("UM-1", all_year, 300, :umbrella(base)))
     kill()
     start([])
-    expect stretches_of(ann, job) == [(2, 500), (3, 900)]
+    expect stretches_of(ann, job) == [(:general, 2, 500), (:general, 3, 900)]
     expect bo.send(Server.jobs.list()).is_empty()
   })
 }

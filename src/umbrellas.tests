@@ -3,29 +3,21 @@ import test_tabs { css }
 import server/scenarios { TestClient, move_clock }
 import ../share/amount { Amount }
 import ../share/terms { Review, Terms }
-import ./certificates { attach_as }
 import ./crew { Crew }
-import ./fixtures { all_year, period, terms_of }
-import ./jobs { add_job, stretches_of }
+import ./fixtures { all_year, period, terms_of, umbrella_over }
 import ./main { play }
 import ./policies
-import ./policy_changes { add_verified, edit_as, seen_by, submit_as, verify_now }
+import ./policy_changes
+import ./requests {
+  add_job, add_verified, attach_as, edit_as, review_and_entries, seen_by, stretches_of, submit_as,
+  verify_now,
+}
 
 with scenarios
 
 const granite = terms_of("GL-1", all_year, 1_000_000)
 const oak = Terms { ..granite, insurer: "Oak", number: "X-9" }
 const renumbered = Terms { ..granite, number: "GL-2" }
-
-fn umbrella_over(id: Str, number: Str = "UM-1") -> Terms {
-  terms_of(number, all_year, 2_000_000, :umbrella(id))
-}
-
-// A policy's review, and how many entries its history has.
-pub fn standing_of(client: TestClient, id: Str) -> (Review, Int) {
-  page = client.send(Server.policies.one(id))
-  (page.policy.review, page.history.size)
-}
 
 test "after a policy is edited into another, its umbrella doesn't count until it's verified again" {
   play(() => {
@@ -34,13 +26,13 @@ test "after a policy is edited into another, its umbrella doesn't count until it
     base = add_verified(office, acme, granite)
     umbrella = add_verified(office, acme, umbrella_over(base))
     edit_as(ann, base, oak)
-    for id in [copy base, copy umbrella] { expect standing_of(ann, id) is (:waiting, 3) }
-    expect stretches_of(office, job) == [(365, 3_000_000)]
+    for id in [copy base, copy umbrella] { expect review_and_entries(ann, id) is (:waiting, 3) }
+    expect stretches_of(office, job) == [(:general, 365, 3_000_000)]
     verify_now(office, base)
-    expect stretches_of(office, job) == [(365, 2_000_000)]
+    expect stretches_of(office, job) == [(:general, 365, 2_000_000)]
     verify_now(office, umbrella)
     expect stretches_of(office, job).is_empty()
-    expect standing_of(ann, umbrella) is (:verified, 4)
+    expect review_and_entries(ann, umbrella) is (:verified, 4)
   })
 }
 
@@ -80,9 +72,9 @@ test "a new insurer or a new number is enough, and changing it back restores not
         Terms { ..granite, insurer: "Granite G", number: "L-1" },
       ),
     )
-    expect standing_of(office, umbrella) is (:waiting, 3)
+    expect review_and_entries(office, umbrella) is (:waiting, 3)
     edit_as(office, base, granite)
-    expect standing_of(office, umbrella) is (:waiting, 4)
+    expect review_and_entries(office, umbrella) is (:waiting, 4)
   })
 }
 
@@ -100,13 +92,13 @@ test "another spelling, limit, period or certificate leaves the umbrella as it i
     }
 
     edit_as(ann, base, respelled)
-    expect standing_of(ann, umbrella) is (:verified, 2)
+    expect review_and_entries(ann, umbrella) is (:verified, 2)
     verify_now(office, base)
-    expect stretches_of(office, job) == [(365, 500_000)]
+    expect stretches_of(office, job) == [(:general, 365, 500_000)]
 
     edit_as(ann, base, Terms { ..respelled, period: period("2027-02-01 2028-01-31") })
     attach_as(ann, seen_by(ann, base), "%PDF-1.4")
-    expect standing_of(ann, umbrella) is (:verified, 2)
+    expect review_and_entries(ann, umbrella) is (:verified, 2)
   })
 }
 
@@ -122,9 +114,9 @@ test "each umbrella over the policy waits again, no other does, and an older dec
     edit_as(ann, base, renumbered)
 
     expect office.send(Server.policy_changes.verify(seen)) fails e and e.code == "changed_elsewhere"
-    expect standing_of(ann, waiting) is (:waiting, 2)
-    expect standing_of(ann, sent_back) is (:waiting, 3)
-    expect standing_of(ann, elsewhere) is (:verified, 2)
+    expect review_and_entries(ann, waiting) is (:waiting, 2)
+    expect review_and_entries(ann, sent_back) is (:waiting, 3)
+    expect review_and_entries(ann, elsewhere) is (:verified, 2)
   })
 }
 
@@ -146,12 +138,13 @@ test "if one umbrella is at its quota, none of the edit happens, unless the offi
     }
 
     expect ids.map(id => ann.send(Server.policies.one(id))) == pages
-    expect standing_of(ann, worn) is (:verified, 50)
+    expect review_and_entries(ann, worn) is (:verified, 50)
 
     // An edit that leaves the umbrellas alone isn't held up.
     edit_as(ann, base, Terms { ..granite, number: "gl 1" })
     edit_as(office, base, renumbered)
-    expect standing_of(ann, worn) is (:waiting, 51) and seen_by(ann, worn).value.revision == 51
+    expect review_and_entries(ann, worn) is (:waiting, 51)
+      and seen_by(ann, worn).value.revision == 51
   })
 }
 

@@ -5,10 +5,10 @@ import server/scenarios { becomes_true, consistently }
 import ./account { joined, signed_in }
 import ./crew { Crew }
 import ./fixtures { all_year, terms_of }
-import ./jobs { add_job, rows_in }
 import ./main { play }
 import ./people { id_of }
-import ./policy_changes { submit_as }
+import ./requests { add_job, submit_as }
+import ./screens { rows_in }
 
 with scenarios, test_tabs
 

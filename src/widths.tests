@@ -1,19 +1,14 @@
 // The tables of gaps, jobs and policies, measured in windows from a phone's to a laptop's.
 import test_tabs { BrowserTab, css }
 import server/scenarios { TestClient }
-import ../share/amount { Amount }
-import ../share/requirements { Requirements }
 import ../share/terms { Terms }
 import ./account { signed_in }
-import ./cancellations { cancel_as }
-import ./companies { add_company }
-import ./coverage_types { add_job_needing, ordinary, short_of }
 import ./crew { Crew }
-import ./fixtures { all_year, terms_of }
-import ./jobs { JobDetails, add_job, job_for }
+import ./fixtures { all_year, job_for, terms_of }
+import ./jobs { JobDetails }
 import ./main { play }
 import ./people { invited }
-import ./policy_changes { add_verified, submit_as }
+import ./requests { add_company, add_job, add_verified, cancel_as, stretches_of, submit_as }
 
 with scenarios, test_tabs
 
@@ -31,10 +26,10 @@ test "the missing amounts and each status can be read on a phone, a tablet and a
   set_time_limit(3m)
   play(() => {
     Crew { office, acme, .. } = Crew()
-    job = add_job_needing(office, acme, List.filled(4, 1_250_000))
+    job = add_job(office, acme, "Roof", all_year, 1_250_000, 1_250_000, 1_250_000, 1_250_000)
     cancel_as(
       office,
-      add_verified(office, acme, ordinary("WC-1", :workers, 1_000_000)),
+      add_verified(office, acme, terms_of("WC-1", all_year, 1_000_000, :ordinary(:workers))),
       "2027-02-15",
     )
     whole = "$1,250,000 | Short today"
@@ -53,7 +48,7 @@ test "the missing amounts and each status can be read on a phone, a tablet and a
         .is_empty()
     }
 
-    expect short_of(office, job).filter(gap => gap.0 is :workers)
+    expect stretches_of(office, job).filter(gap => gap.0 is :workers)
       == [(:workers, 46, 250_000), (:workers, 319, 1_250_000)]
   })
 }
@@ -61,16 +56,14 @@ test "the missing amounts and each status can be read on a phone, a tablet and a
 // It has the longest names and the largest amounts, and each status. Returns a job's id.
 fn add_widest_records(office: TestClient, company_id: Str) -> Text {
   (long, most) = ("W".repeat(100), 100_000_000_000)
-  amount = Amount { dollars: most }
-  required = Requirements { general: amount, auto: amount, workers: amount, professional: amount }
-  details = job_for(company_id, long, "1900-05-28 2199-11-28", 1)
-  terms = Terms { ..ordinary("W".repeat(60), :workers, most), insurer: long }
+  details = job_for(company_id, long, "1900-05-28 2199-11-28", most, most, most, most)
+  terms = Terms { ..terms_of("W".repeat(60), all_year, most, :ordinary(:workers)), insurer: long }
   base = add_verified(office, company_id, terms)
   cancel_as(office, base, "2027-02-28")
   _ = submit_as(office, company_id, terms_of("UM-1", all_year, most, :umbrella(base)))
   _ = add_verified(office, company_id, terms_of("GL-1", "2026-05-28 2028-11-28", most))
   _ = add_job(office, company_id, "Covered", all_year, 1)
-  office.send(Server.jobs.add(JobDetails { ..details, site: long + long, required }))
+  office.send(Server.jobs.add(JobDetails { ..details, site: long + long }))
 }
 
 // Whether the menu is beside the screen, and unless the rows are cards, how far a status is inset.
