@@ -1,8 +1,8 @@
 // What happens between people: races, stale screens, lost replies and restarts.
-import calls { Edit }
+import calls { Edit, ExportCall }
 import tasks
 import test_tabs { css }
-import server/scenarios { becomes_true, kill, start, wait }
+import server/scenarios { TestClient, becomes_true, kill, start, wait }
 import ../share/coverage_type { CoverageType }
 import ../share/terms { Review }
 import ./certificates
@@ -20,6 +20,22 @@ import ./screens { fill_in_policy }
 
 with scenarios
 
+// Sends both requests at once, and returns their statuses. The test runs again for each order in
+// which they can meet, and in none may the server fail.
+fn race<A: Owned, B: Owned>(
+  one: TestClient,
+  call: ExportCall<A>,
+  other: TestClient,
+  other_call: ExportCall<B>,
+) -> List<Int> {
+  replies = simulate(only: [], () => {
+    tasks.map_index(2, i => if i == 0 { one.post_call(call) } else { other.post_call(other_call) })
+  })
+
+  expect replies.all(reply => reply.status() < 500)
+  replies.map(reply => reply.status())
+}
+
 test "if an edit races a verification, the edit is never left verified" {
   set_time_limit(2m)
   play(() => {
@@ -28,14 +44,7 @@ test "if an edit races a verification, the edit is never left verified" {
     id = submit_as(ann, acme, honest)
     verifying = Server.policy_changes.verify(seen_by(office, id))
     editing = Server.policy_changes.update(id, Edit.of(honest, inflated))
-    simulate(only: [], () => {
-      _ = tasks.map_index(2, i => if i == 0 {
-        office.post_call(verifying)
-      } else {
-        ann.post_call(editing)
-      })
-    })
-
+    _ = race(office, verifying, ann, editing)
     policy = office.send(Server.policies.one(id)).policy
     expect policy.terms == inflated and policy.review is :waiting
   })
@@ -46,12 +55,7 @@ test "if the office and the subcontractor submit the same policy at once, one is
   play(() => {
     Crew { office, ann, acme, .. } = Crew()
     submitting = Server.policy_changes.submit(acme, terms_of("GL-1", all_year, 100))
-    both = [office, copy ann]
-    simulate(only: [], () => {
-      replies = tasks.map_index(2, i => both[i].post_call(submitting))
-      expect replies.map(reply => reply.status()).sorted() == [200, 409]
-    })
-
+    expect race(office, submitting, ann, submitting).sorted() == [200, 409]
     expect ann.send(Server.policies.list()).size == 1
   })
 }
@@ -66,12 +70,7 @@ test "if two entries of a package are changed to one type at once, one of them i
       Server.policy_changes.update(submit_as(ann, acme, was), Edit.of(was, now))
     })
 
-    both = [office, copy ann]
-    simulate(only: [], () => {
-      replies = tasks.map_index(2, i => both[i].post_call(edits[i]))
-      expect replies.map(reply => reply.status()).sorted() == [200, 409]
-    })
-
+    expect race(office, edits[0], ann, edits[1]).sorted() == [200, 409]
     expect ann.send(Server.policies.list()).count(policy => policy.terms == now) == 1
   })
 }
@@ -83,18 +82,7 @@ test "if an umbrella races the deletion of the policy under it, just one of them
     base = submit_as(ann, acme, terms_of("GL-1", all_year, 100))
     deleting = Server.policy_changes.delete(seen_by(office, base))
     adding = Server.policy_changes.submit(acme, terms_of("UM-1", all_year, 100, :umbrella(base)))
-    var successes = List<Bool>()
-    simulate(only: [], () => {
-      replies = tasks.map_index(2, i => if i == 0 {
-        office.post_call(deleting)
-      } else {
-        ann.post_call(adding)
-      })
-
-      expect replies.all(reply => reply.status() < 500)
-      successes = replies.map(reply => reply.status() < 300)
-    })
-
+    successes = race(office, deleting, ann, adding).map(status => status < 300)
     outcome = (successes[0], successes[1], ann.send(Server.policies.list()).size)
     expect outcome is (true, false, 0) | (false, true, 2)
   })
@@ -122,19 +110,8 @@ test "if a new number or type races a verification of the umbrella, the umbrella
     base = submit_as(ann, acme, was)
     umbrella = submit_as(ann, acme, terms_of("UM-1", all_year, 100, :umbrella(base)))
     verifying = Server.policy_changes.verify(seen_by(office, umbrella))
-    renaming = Server.policy_changes.update(base, Edit.of(was, now))
-    var successes = List<Bool>()
-    simulate(only: [], () => {
-      replies = tasks.map_index(2, i => if i == 0 {
-        office.post_call(verifying)
-      } else {
-        ann.post_call(renaming)
-      })
-
-      expect replies.all(reply => reply.status() < 500)
-      successes = replies.map(reply => reply.status() < 300)
-    })
-
+    editing = Server.policy_changes.update(base, Edit.of(was, now))
+    successes = race(office, verifying, ann, editing).map(status => status < 300)
     page = office.send(Server.policies.one(umbrella))
     outcome = (successes[0], successes[1], page.policy.review, page.history.size)
     expect outcome is (true, true, :waiting, 3) | (false, true, :waiting, 2)
@@ -172,19 +149,9 @@ test "if a withdrawal races a reinstatement, just one of them happens" {
     cancel_as(office, id, "2027-06-30")
     withdrawing = Server.policy_changes.withdraw_cancellation(seen_by(office, id))
     submitting = Server.policy_changes.submit(acme, terms_of("GL-1", "2027-07-15 2027-12-31", 100))
-    simulate(only: [], () => {
-      replies = tasks.map_index(2, i => if i == 0 {
-        office.post_call(withdrawing)
-      } else {
-        ann.post_call(submitting)
-      })
-
-      expect replies.map(reply => reply.status()).sorted() is [200 | 204, 409]
-    })
-
-    expect ann.send(Server.policies.list()).map(policy => policy.cancelled_after is not none) is [
-      false,
-    ] | [true, false]
+    expect race(office, withdrawing, ann, submitting).sorted() is [200 | 204, 409]
+    are_cancelled = ann.send(Server.policies.list()).map(it => it.cancelled_after is not none)
+    expect are_cancelled is [false] | [true, false]
   })
 }
 
@@ -210,16 +177,7 @@ test "if a new certificate races a verification, the old one is kept just if it 
     seen = seen_by(office, id)
     verifying = Server.policy_changes.verify(seen)
     replacing = Server.certificates.attach(seen, upload_of(contents_of("b.pdf"), "b.pdf"))
-    simulate(only: [], () => {
-      replies = tasks.map_index(2, i => if i == 0 {
-        office.post_call(verifying)
-      } else {
-        ann.post_call(replacing)
-      })
-
-      expect replies.count(reply => reply.status() < 300) == 1
-    })
-
+    expect race(office, verifying, ann, replacing).count(status => status < 300) == 1
     kept: List<Text> = if review_of(ann, id) is :verified { ["a.pdf"] } else { [] }
     attach_named(ann, id, "c.pdf")
     expect ann.send(Server.policies.one(id)).earlier_certificate_names == kept
