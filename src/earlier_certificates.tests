@@ -3,12 +3,13 @@ import test_tabs { css }
 import server/scenarios { TestClient, anonymous, becomes_true, count_files_containing, kill, start }
 import ./account { joined }
 import ./crew { Crew }
-import ./fixtures { all_year, contents_of, million, terms_of }
+import ./fixtures { all_year, contents_of, day, million, terms_of }
 import ./main { play }
+import ./policies
 import ./policy_changes
 import ./requests {
-  add_job, add_verified, attach_named, edit_as, review_and_entries, seen_by, stretches_of,
-  submit_as, verify_now,
+  add_job, add_verified, attach_as, attach_named, cancel_as, edit_as, review_and_entries, seen_by,
+  stretches_of, submit_as, verify_now,
 }
 import ./screens { files_offered }
 
@@ -96,5 +97,43 @@ test "a certificate that came after the verification is dropped when it's replac
     id = add_verified(office, acme, terms_of("GL-2", all_year, million))
     for name in ["e.pdf", "f.pdf"] { attach_named(ann, id, name) }
     expect files_offered(ann, id) == (["f.pdf"], []) and is_dropped("e.pdf")
+  })
+}
+
+test "two earlier certificates with one name each download as themselves" {
+  set_time_limit(2m)
+  play(() => {
+    Crew { office, ann, acme, .. } = Crew()
+    id = submit_as(ann, acme, terms_of("GL-1", all_year, million))
+    for version in ["the first", "the second"] {
+      attach_as(ann, seen_by(ann, id), contents_of(version), "coi.pdf")
+      verify_now(office, id)
+    }
+
+    attach_named(ann, id, "new.pdf")
+    expect review_and_entries(ann, id) is (:waiting, 6)
+    tab = ann.open_tab("/policies/{id}")
+    expect tab.texts(css(".earlier-certificates a")) == ["coi.pdf", "coi.pdf"]
+    for row, version in ["the second", "the first"] {
+      link = css(".earlier-certificates li:nth-child({row + 1}) a")
+      expect ann.get(tab.attribute(link, "href") else never).body == contents_of(version)
+    }
+  })
+}
+
+test "an umbrella keeps its verified certificate and its cancellation when its policy is edited" {
+  set_time_limit(2m)
+  play(() => {
+    Crew { office, ann, acme, .. } = Crew()
+    base = submit_as(ann, acme, terms_of("GL-1", all_year, million))
+    id = submit_as(ann, acme, terms_of("UM-1", all_year, million, :umbrella(base)))
+    attach_named(ann, id, "u.pdf")
+    verify_now(office, id)
+    cancel_as(office, id, "2027-06-30")
+    edit_as(ann, base, terms_of("GL-2", all_year, million))
+    attach_named(ann, id, "v.pdf")
+    expect review_and_entries(ann, id) is (:waiting, 6)
+    expect ann.send(Server.policies.one(id)).policy.cancelled_after == day("2027-06-30")
+    expect files_offered(ann, id) == (["v.pdf"], ["u.pdf"])
   })
 }

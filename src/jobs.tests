@@ -1,7 +1,6 @@
 import csv
 import test_tabs { BrowserTab, css }
 import server/scenarios { TestClient, wait }
-import ./account { joined }
 import ./crew { Crew }
 import ./fixtures { all_year, job_for, terms_of }
 import ./main { play }
@@ -155,14 +154,6 @@ test "the list has the most urgent jobs first, and moves on at midnight" with te
     tab.click("Finished")
     expect tab.texts(css(".row-link")) == ["Lamps", "Meter"]
     expect tab.texts(css(".stats dd")) == ["0", "2", "1", "1"]
-  })
-}
-
-test "someone who has only joined is told what to do next" with test_tabs {
-  set_time_limit(2m)
-  play(() => {
-    tab = joined("cy").open_tab("/")
-    expect tab.has_text(css("main"), "Ask the builder's office to link your account")
   })
 }
 

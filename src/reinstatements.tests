@@ -8,7 +8,8 @@ import ./fixtures { all_year, million, terms_of }
 import ./main { play }
 import ./policy_changes
 import ./requests {
-  add_cancelled, cancel_as, edit_as, seen_by, stretches_of, submit_as, withdraw_as,
+  add_cancelled, add_verified, cancel_as, edit_as, review_and_entries, seen_by, stretches_of,
+  submit_as, withdraw_as,
 }
 
 with scenarios
@@ -81,5 +82,36 @@ test "an entry that was sent back warns of each cancellation, even as an umbrell
     office.send(Server.policy_changes.send_back(seen_by(office, id), "No."))
     expect warnings_in(ann.open_tab("/policies/{id}"))
       == [warning("GL-1", "Jun 30, 2027"), warning("GL 1", "Sep 30, 2027")]
+  })
+}
+
+test "an entry that's cancelled itself still warns of a later cancellation, by its dates"
+    with test_tabs {
+  set_time_limit(2m)
+  play(() => {
+    Crew { office, ann, acme, .. } = Crew()
+    (job, first) = add_cancelled(office, acme)
+    second = add_verified(office, acme, terms_of("GL-1", from_july, million))
+    cancel_as(office, second, "2027-09-30")
+    edit_as(ann, first, terms_of("GL-1", all_year, 2 * million))
+    expect warnings_in(ann.open_tab("/policies/{first}")) == [warning("GL-1", "Sep 30, 2027")]
+    expect stretches_of(ann, job) == [(:general, 181, million), (:general, 92, million)]
+  })
+}
+
+test "the warning follows the cancelled entry's number, and adds nothing to a history"
+    with test_tabs {
+  set_time_limit(2m)
+  play(() => {
+    Crew { office, ann, acme, .. } = Crew()
+    (_, first) = add_cancelled(office, acme)
+    second = submit_as(ann, acme, terms_of("GL-1", from_july, million))
+    tab = ann.open_tab("/policies/{second}")
+    expect warnings_in(tab) == [warning("GL-1", "Jun 30, 2027")]
+    edit_as(ann, first, terms_of("GL-2", all_year, million))
+    expect becomes_true(15s, () => warnings_in(tab).is_empty())
+    edit_as(ann, first, terms_of("GL-1", all_year, million))
+    expect becomes_true(15s, () => warnings_in(tab) == [warning("GL-1", "Jun 30, 2027")])
+    expect review_and_entries(ann, second) is (:waiting, 1)
   })
 }

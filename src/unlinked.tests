@@ -20,6 +20,21 @@ fn says_unlinked(tab: BrowserTab) -> Bool {
   tab.has_text(css("main"), "Ask the builder's office to link your account")
 }
 
+test "someone who has only joined is told what to do next, on each list" {
+  set_time_limit(2m)
+  play(() => {
+    cy = joined("cy")
+    advice = "Ask the builder's office to link your account to your company, and its"
+    for (address, sentences) in [
+      ("/", Text("You've joined. {advice} jobs will show here.")),
+      ("/gaps", Text("Your account isn't linked. {advice} gaps will show here.")),
+      ("/policies", Text("Your account isn't linked. {advice} policies will show here.")),
+    ] {
+      expect cy.open_tab(address).texts(css("main > p.empty")) == [sentences]
+    }
+  })
+}
+
 test "Gaps and Policies say that an account isn't linked, and follow when that changes" {
   set_time_limit(2m)
   play(() => {
