@@ -4,8 +4,9 @@ import ../share/coverage_type { CoverageType }
 import ../share/terms { Kind, Terms }
 import ./coverage { Portfolio }
 import ./duplicates
+import ./identity { is_another_policy }
 import ./quota
-import ./records { Policy, PolicyChange }
+import ./records { inside, Policy, PolicyChange }
 import ./spelling
 import ./state { State }
 import ./truth
@@ -67,15 +68,10 @@ pub fn leaves_no_edit_verified(before: State, after: State) -> Bool {
   })
 }
 
-// Whether an edit makes it another policy than the one that its umbrellas were verified over.
-pub fn is_replacement(was: Terms, now: Terms) -> Bool {
-  spelling.is_renaming(was, now) or was.own_type() != now.own_type()
-}
-
-pub fn resets_umbrellas_on_replacement(before: State, after: State) -> Bool {
+pub fn resets_umbrellas(before: State, after: State) -> Bool {
   after.policies.all_changes(before.policies, (id, old_row, new_row) => {
     (was, now) = (inside(old_row else return true).terms, inside(new_row else return true).terms)
-    was == now or not is_replacement(was, now) or resets_umbrellas_over(before, after, id)
+    was == now or not is_another_policy(was, now) or resets_umbrellas_over(before, after, id)
   })
 }
 
@@ -189,7 +185,7 @@ fn underlying_edit(before: State, after: State, umbrella: Policy) -> (Terms, Ter
 
 // Whether this is what happened to a policy's terms, certificate and review, and all that did.
 pub fn describes(
-  change: PolicyChange,
+  entry: PolicyChange,
   earlier: Policy,
   policy: Policy,
   types: (CoverageType?, CoverageType?),
@@ -199,7 +195,7 @@ pub fn describes(
   has_same_file = policy.certificate?.file.sha256 == earlier.certificate?.file.sha256
   is_retyped = types is (some(one), some(other)) and one != other
   is_edit = not has_same_terms and has_same_file and policy.review is :waiting
-  match change {
+  match entry {
     :submitted => false
     :edited(was, now) => is_edit and (was, now) == (earlier.terms, policy.terms) and not is_retyped
     :retyped(was, now, was_type, now_type) => is_edit
@@ -211,7 +207,7 @@ pub fn describes(
     :verified => has_same_terms and has_same_file and policy.review is :verified
     :sent_back(reason) => has_same_terms and has_same_file and policy.review == :sent_back(reason)
     :underlying_renamed(was, now) => underlying == some((was, now))
-      and is_replacement(was, now)
+      and is_another_policy(was, now)
       and has_same_terms
       and has_same_file
       and policy.review is :waiting
@@ -316,11 +312,6 @@ fn portfolio_in(db: State, company_id: Str) -> Portfolio {
   claim truth.is_portfolio_of(db, company_id, result, none)
 
   Map.of(db.policy_rows_of(company_id), ((id, row)) => (id, inside(row).insurance()))
-}
-
-// The rules see every company's rows. A claim in main.stet keeps other code from using this.
-pub fn inside<T: Copy + Owned>(row: Private<T>) -> T {
-  row.read(private_rows.read_as(row.owner)) else panic("that's the row's own owner")
 }
 
 fn policy_in(db: State, id: Str) -> Policy? { inside(try db.policies.get(id)) }

@@ -3,6 +3,7 @@
 part of policy_changes
 
 import ../share/terms { Kind }
+import ./change
 import ./quota
 import ./roles
 
@@ -17,13 +18,13 @@ spec fn is_edit(before: State, after: State, user: User, tx: Tx, id: Text, terms
   saved = before.policies.row(id) else return false
   was = inside(saved).terms
   entry = edit_entry(before, was, terms) else return false
-  is_replaced = is_replacement(was, terms)
+  is_another = is_another_policy(was, terms)
   was != terms
     and is_supported(before, saved.owner, id, terms)
     and identical(after.policy(id)?.terms, some(terms))
     and identical(truth.type_of(after, terms), truth.type_of(before, terms))
     and (every other: Text {
-      if other == id or (is_replaced and sits_on(before, other, id)) {
+      if other == id or (is_another and sits_on(before, other, id)) {
         is_revised(before.policies.row(other), after.policies.row(other))
           and may_revise(user, before.employers.row(user.id), before.policies.row(other))
           and (other == id or identical(after.policy(other)?.terms, before.policy(other)?.terms))
@@ -32,7 +33,7 @@ spec fn is_edit(before: State, after: State, user: User, tx: Tx, id: Text, terms
       }
     })
     and every key: (Text, Int) {
-      if (key.0 == id or (is_replaced and sits_on(before, key.0, id)))
+      if (key.0 == id or (is_another and sits_on(before, key.0, id)))
           and before.policies.row(key.0) is some(row)
           and key.1 == inside(row).revision + 1 {
         before.history.row(key) is none
@@ -54,7 +55,7 @@ spec fn leaves_umbrellas_waiting(before: State, after: State) -> Bool {
     if before.policy(id) is some(was)
         and after.policy(id) is some(now)
         and was.terms != now.terms
-        and is_replacement(was.terms, now.terms) {
+        and is_another_policy(was.terms, now.terms) {
       every other: Text {
         if after.policy(other) is some(umbrella) and umbrella.terms.kind == Kind.umbrella(id) {
           umbrella.review is :waiting and before.policy(other)?.revision != umbrella.revision
@@ -128,13 +129,13 @@ spec fn may_revise(user: User, employer: Text?, stored: Private<Policy>?) -> Boo
     or (employer == row.owner and inside(row).revision < quota.max_revisions)
 }
 
-spec fn is_entry(stored: Private<Event>?, company_id: Str, tx: Tx, change: PolicyChange) -> Bool {
-  entry = stored else return false
-  event = inside(entry)
-  entry.owner == company_id
+spec fn is_entry(stored: Private<Event>?, company_id: Str, tx: Tx, entry: PolicyChange) -> Bool {
+  row = stored else return false
+  event = inside(row)
+  row.owner == company_id
     and event.at == tx.now
     and event.author_id == tx.user_id
-    and identical(event.change, change)
+    and identical(event.change, entry)
 }
 
 // ## What `reset_umbrellas` does
@@ -155,14 +156,14 @@ spec fn records_just(
   before: State,
   after: State,
   tx: Tx,
-  change: PolicyChange,
+  entry: PolicyChange,
   is_chosen: fn(Text) -> Bool,
 ) -> Bool {
   every key: (Text, Int) {
     if is_chosen(key.0)
         and before.policies.row(key.0) is some(row)
         and key.1 == inside(row).revision + 1 {
-      before.history.row(key) is none and is_entry(after.history.row(key), row.owner, tx, change)
+      before.history.row(key) is none and is_entry(after.history.row(key), row.owner, tx, entry)
     } else {
       identical(after.history.row(key), before.history.row(key))
     }

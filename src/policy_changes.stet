@@ -9,8 +9,8 @@ import ../share/coverage_type { CoverageType }
 import ../share/period { Day }
 import ../share/terms { Reason, Terms }
 import ./access { Filed }
-import ./change { inside, is_replacement }
-import ./records { Event, Policy, PolicyChange }
+import ./identity { is_another_policy }
+import ./records { Event, inside, Policy, PolicyChange }
 import ./state { State }
 import ./truth
 
@@ -63,7 +63,7 @@ export mutation update(
   edited = Policy { ..filed.row, terms, review: :waiting }
   entry = entry_for_edit(db, user, filed.row.terms, terms)
   revise(edit db, tx, filed, edited, entry)
-  if is_replacement(filed.row.terms, terms) {
+  if is_another_policy(filed.row.terms, terms) {
     reset_umbrellas(edit db, tx, user, id, :underlying_renamed(filed.row.terms, terms))
   }
 
@@ -83,16 +83,16 @@ fn type_of(db: State, user: User, terms: Terms) -> CoverageType {
 }
 
 // The office hasn't checked that these cover the policy that they now sit on.
-fn reset_umbrellas(edit db: State, tx: Tx, user: User, policy_id: Text, change: PolicyChange) {
+fn reset_umbrellas(edit db: State, tx: Tx, user: User, policy_id: Text, entry: PolicyChange) {
   claim if succeeds {
     resets_just(old db, db, user, id => sits_on(old db, id, policy_id))
-      and records_just(old db, db, tx, change, id => sits_on(old db, id, policy_id))
+      and records_just(old db, db, tx, entry, id => sits_on(old db, id, policy_id))
   }
 
   ids = db.umbrella_ids_over(policy_id)
   for done, id in ids {
     invariant resets_just(old db, db, user, it => ids[..done].has(it))
-    invariant records_just(old db, db, tx, change, it => ids[..done].has(it))
+    invariant records_just(old db, db, tx, entry, it => ids[..done].has(it))
 
     prove not ids[..done].has(id)
     prove every other: Text {
@@ -102,7 +102,7 @@ fn reset_umbrellas(edit db: State, tx: Tx, user: User, policy_id: Text, change: 
     prove identical(db.policies.row(id), (old db).policies.row(id))
     umbrella = access.policy(db, user, id)
     access.check_may_reset(user, umbrella.row)
-    revise(edit db, tx, umbrella, Policy { ..umbrella.row, review: :waiting }, change)
+    revise(edit db, tx, umbrella, Policy { ..umbrella.row, review: :waiting }, entry)
   }
 }
 
@@ -189,7 +189,7 @@ pub fn as_seen(db: State, user: User, seen: Seen<Version>) -> Filed<Policy> {
   filed
 }
 
-pub fn revise(edit db: State, tx: Tx, filed: Filed<Policy>, changed: Policy, change: PolicyChange) {
+pub fn revise(edit db: State, tx: Tx, filed: Filed<Policy>, changed: Policy, entry: PolicyChange) {
   claim db.policies.differs_only_at(old db.policies, filed.id)
   claim db.policies.row(filed.id)?.owner == filed.company_id
   claim db.policy(filed.id) is some(saved)
@@ -197,15 +197,15 @@ pub fn revise(edit db: State, tx: Tx, filed: Filed<Policy>, changed: Policy, cha
     and identical(saved, Policy { ..changed, revision: saved.revision })
     and db.history.differs_only_at(old db.history, (filed.id, saved.revision))
     and (old db).history.row((filed.id, saved.revision)) is none
-    and is_entry(db.history.row((filed.id, saved.revision)), filed.company_id, tx, change)
+    and is_entry(db.history.row((filed.id, saved.revision)), filed.company_id, tx, entry)
 
   row = Policy { ..changed, revision: filed.row.revision + 1 }
   db.policies.put(filed.id, Private(filed.company_id, row))
-  record(edit db, tx, Filed { ..filed, row }, change)
+  record(edit db, tx, Filed { ..filed, row }, entry)
 }
 
-fn record(edit db: State, tx: Tx, filed: Filed<Policy>, change: PolicyChange) {
-  event = Event { at: tx.now, author_id: tx.user_id, change }
+fn record(edit db: State, tx: Tx, filed: Filed<Policy>, entry: PolicyChange) {
+  event = Event { at: tx.now, author_id: tx.user_id, change: entry }
   db.history.insert((filed.id, filed.row.revision), Private(filed.company_id, event))
 }
 

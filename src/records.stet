@@ -76,13 +76,15 @@ pub PolicyIndexes is store.Indexes<Text, Private<Policy>> {
   }
 }
 
+// What an entry in a policy's history says. The names of its cases are saved and sent.
 pub type PolicyChange =
   | submitted
   | edited(was: Terms, now: Terms)
   | attached(file_name: Text)
   | verified
   | sent_back(Reason)
-  // The policy under this umbrella got another insurer, number or type. These are its terms.
+  // The policy under this umbrella got another insurer, number or type, so despite its name this
+  // includes a new type alone. These are that policy's terms.
   | underlying_renamed(was: Terms, now: Terms)
   // An edit that gave it another type, which an umbrella's terms wouldn't show.
   | retyped(was: Terms, now: Terms, was_type: CoverageType, now_type: CoverageType)
@@ -91,3 +93,9 @@ pub type PolicyChange =
   | cancellation_withdrawn(was: Day)
 
 pub data Event { at: Moment, author_id: Text, change: PolicyChange }
+
+// This opens any company's row, so it's only for claims and for the rules on saved data. A claim in
+// main.stet keeps other code from using it.
+pub fn inside<T: Copy + Owned>(row: Private<T>) -> T {
+  row.read(private_rows.read_as(row.owner)) else panic("that's the row's own owner")
+}

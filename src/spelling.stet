@@ -1,15 +1,9 @@
 // When two names or numbers that people typed are the same.
 import unicode
-import ../share/terms { Terms }
 
 // Only letters and digits matter, and not their case, width or accents, so "GL-204 17" and
 // "gl20417" have one key. Symbols are dropped first, since NFKD would turn ™ into letters.
 pub fn key_of(text: Str) -> Text { letters_and_digits(unicode.nfkd(letters_and_digits(text))) }
-
-// Whether an edit gives a policy another insurer or number, and not just another spelling.
-pub fn is_renaming(was: Terms, now: Terms) -> Bool {
-  key_of(was.insurer) != key_of(now.insurer) or key_of(was.number) != key_of(now.number)
-}
 
 fn letters_and_digits(text: Str) -> Text {
   var kept = ""

@@ -164,7 +164,7 @@ pub State is saved_state.Stored {
 
     kept_umbrellas = tx.keeps_rule(
       "a new insurer, number or type is also an edit of each umbrella over the policy",
-      change.resets_umbrellas_on_replacement(before, after),
+      change.resets_umbrellas(before, after),
     )
     proved require kept_umbrellas
 
@@ -263,4 +263,4 @@ pub proof fn index_misses_no_umbrella(db: State, id: Text) {
 }
 
 // The saved policy with this id, for claims.
-pub spec fn State.policy(self, id: Str) -> Policy? { change.inside(try @policies.row(id)) }
+pub spec fn State.policy(self, id: Str) -> Policy? { records.inside(try @policies.row(id)) }

@@ -7,10 +7,9 @@ import ../share/coverage_type { CoverageType }
 import ../share/period { Day }
 import ../share/requirements { Requirements }
 import ../share/terms { Kind, Review, Terms }
-import ./change { inside }
 import ./fixtures
 import ./quota
-import ./records { PolicyChange }
+import ./records { inside, PolicyChange }
 
 // A change that someone is making, without any of the mutations' checks.
 type Draft { db: State, user_id: Text }
@@ -84,8 +83,14 @@ fn Draft.type_of(self, terms: Terms) -> CoverageType? {
   inside(try @db.policies.get(id)).terms.own_type()
 }
 
-// Gives an umbrella this review, and an entry that says the policy under it was renamed.
-fn Draft.note_renaming(edit self, id: Str, was: Terms, now: Terms, review: Review = :waiting) {
+// Gives an umbrella this review, and an entry that says the policy under it became another.
+fn Draft.note_another_underlying(
+  edit self,
+  id: Str,
+  was: Terms,
+  now: Terms,
+  review: Review = :waiting,
+) {
   row = @db.policies.get(id) else never
   umbrella = Policy { ..inside(row), review, revision: inside(row).revision + 1 }
   event = Event { at: Moment.epoch(), author_id: @user_id, change: :underlying_renamed(was, now) }
@@ -93,14 +98,13 @@ fn Draft.note_renaming(edit self, id: Str, was: Terms, now: Terms, review: Revie
   @db.history.put((id, umbrella.revision), Private(row.owner, event))
 }
 
-// Makes an edit to this policy, and if that renames it or changes its type, to the umbrellas over
-// it too.
+// Makes an edit to this policy, and if that makes it another, to the umbrellas over it too.
 fn Draft.edit_with_umbrellas(edit self, id: Str, make_edit: fn(edit Draft)) {
   earlier = @db.policies.get(id)
   make_edit(edit self)
   (was, now) = (inside(earlier else return).terms, inside(@db.policies.get(id) else never).terms)
   if (was.insurer, was.number, was.kind) == (now.insurer, now.number, now.kind) { return }
-  for umbrella_id in @db.umbrella_ids_over(id) { @note_renaming(umbrella_id, was, now) }
+  for umbrella_id in @db.umbrella_ids_over(id) { @note_another_underlying(umbrella_id, was, now) }
 }
 
 // Records, changes or withdraws a cancellation, with a true entry in the history.
@@ -261,7 +265,7 @@ test "editing a policy removes its verification, whoever edits it" {
     == rule
 }
 
-test "a policy can't be renamed or change type unless every umbrella over it waits, at a new revision" {
+test "a policy can't become another unless every umbrella over it waits, at a new revision" {
   rule = "a new insurer, number or type is also an edit of each umbrella over the policy"
   var setup = Draft { db: sample_state(), user_id: "ann" }
   review = each(Review.verified, Review.waiting, Review.sent_back("No."))
@@ -284,10 +288,10 @@ test "a policy can't be renamed or change type unless every umbrella over it wai
   ] {
     broken = broken_from(setup.db, user_id, draft => {
       draft.put_policy("base", kind: now.kind, number: number, insurer: insurer)
-      draft.note_renaming("umbrella", was, now)
+      draft.note_another_underlying("umbrella", was, now)
       match left_as {
         none => {}
-        some(:waiting) => draft.note_renaming("second", was, now)
+        some(:waiting) => draft.note_another_underlying("second", was, now)
         some(decided) => draft.put_policy("second", kind: :umbrella("base"), review: decided)
       }
     })
@@ -511,7 +515,7 @@ test "no other change adds or drops an earlier certificate" {
 
 fn base_numbered(number: Str) -> Terms { fixtures.terms_of(number, fixtures.all_year, 100) }
 
-test "an umbrella's entry tells of a renaming only if the policy under it had just that one" {
+test "an umbrella's entry says that the policy under it became another only if it did, and just so" {
   (number, was, now, is_true) = each(
     ("new", "base", "new", true),
     ("new", "old", "new", false),
@@ -523,7 +527,7 @@ test "an umbrella's entry tells of a renaming only if the policy under it had ju
   rule: Text? = if is_allowed { none } else { "a history entry says just what happened" }
   expect rule == broken_by("office", draft => {
     draft.put_policy("base", number: number)
-    draft.note_renaming(id, base_numbered(was), base_numbered(now), review)
+    draft.note_another_underlying(id, base_numbered(was), base_numbered(now), review)
   })
 }
 

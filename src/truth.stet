@@ -4,11 +4,10 @@ import server/backend { User }
 import ../share/coverage_type { CoverageType }
 import ../share/terms { Terms }
 import ./access { Filed }
-import ./change { inside }
 import ./coverage { Portfolio }
 import ./jobs { ListedJob, Need }
 import ./policies { ListedPolicy }
-import ./records { Job, Policy, PolicyChange }
+import ./records { inside, Job, Policy, PolicyChange }
 import ./roles { Role }
 import ./shortfalls
 import ./state { State }
