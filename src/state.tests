@@ -39,6 +39,15 @@ fn Draft.put_job(edit self, id: Str, dollars: Int, owner: Str = "acme") {
   }))
 }
 
+fn Draft.policy(self, id: Str) -> Policy? { inside(try @db.policies.get(id)) }
+
+// Saves a policy, and the entry for its revision.
+fn Draft.save(edit self, id: Str, policy: Policy, entry: PolicyChange, owner: Str) {
+  event = Event { at: Moment.epoch(), author_id: @user_id, change: entry }
+  @db.policies.put(id, Private(owner, policy))
+  @db.history.put((id, policy.revision), Private(owner, event))
+}
+
 // This adds a true entry to the history.
 fn Draft.put_policy(
   edit self,
@@ -52,7 +61,7 @@ fn Draft.put_policy(
   step: Int = 1,
   insurer: Str = "Granite",
 ) {
-  earlier = @db.policies.get(id).map(row => inside(row))
+  earlier = @policy(id)
   policy = Policy {
     terms: Terms { ..fixtures.terms_of(number else id, dates, limit, kind), insurer },
     review,
@@ -63,7 +72,7 @@ fn Draft.put_policy(
     earlier_certificates: earlier?.earlier_certificates else [],
   }
 
-  change: PolicyChange = match (earlier, review) {
+  entry: PolicyChange = match (earlier, review) {
     (none, _) => :submitted
     (some(was), :waiting) => match (@type_of(was.terms), @type_of(policy.terms)) {
       (some(one), some(other)) if one != other => :retyped(was.terms, policy.terms, one, other)
@@ -73,14 +82,12 @@ fn Draft.put_policy(
     (_, :sent_back(reason)) => :sent_back(reason)
   }
 
-  event = Event { at: Moment.epoch(), author_id: @user_id, change }
-  @db.policies.put(id, Private(owner, policy))
-  @db.history.put((id, policy.revision), Private(owner, event))
+  @save(id, policy, entry, owner)
 }
 
 fn Draft.type_of(self, terms: Terms) -> CoverageType? {
   :umbrella(id) = terms.kind else return terms.own_type()
-  inside(try @db.policies.get(id)).terms.own_type()
+  @policy(id)?.terms.own_type()
 }
 
 // Gives an umbrella this review, and an entry that says the policy under it became another.
@@ -93,16 +100,14 @@ fn Draft.note_another_underlying(
 ) {
   row = @db.policies.get(id) else never
   umbrella = Policy { ..inside(row), review, revision: inside(row).revision + 1 }
-  event = Event { at: Moment.epoch(), author_id: @user_id, change: :underlying_renamed(was, now) }
-  @db.policies.put(id, Private(row.owner, umbrella))
-  @db.history.put((id, umbrella.revision), Private(row.owner, event))
+  @save(id, umbrella, :underlying_renamed(was, now), row.owner)
 }
 
 // Makes an edit to this policy, and if that makes it another, to the umbrellas over it too.
 fn Draft.edit_with_umbrellas(edit self, id: Str, make_edit: fn(edit Draft)) {
-  earlier = @db.policies.get(id)
+  earlier = @policy(id)
   make_edit(edit self)
-  (was, now) = (inside(earlier else return).terms, inside(@db.policies.get(id) else never).terms)
+  (was, now) = ((earlier else return).terms, (@policy(id) else never).terms)
   if (was.insurer, was.number, was.kind) == (now.insurer, now.number, now.kind) { return }
   for umbrella_id in @db.umbrella_ids_over(id) { @note_another_underlying(umbrella_id, was, now) }
 }
@@ -112,15 +117,13 @@ fn Draft.put_cancellation(edit self, id: Str, last_covered: Str?) {
   row = @db.policies.get(id) else never
   (was, now) = (inside(row).cancelled_after, last_covered.map(fixtures.day))
   policy = Policy { ..inside(row), cancelled_after: now, revision: inside(row).revision + 1 }
-  change: PolicyChange = if now is some(day) {
+  entry: PolicyChange = if now is some(day) {
     :cancelled(was, day)
   } else {
     :cancellation_withdrawn(was else never)
   }
 
-  event = Event { at: Moment.epoch(), author_id: @user_id, change }
-  @db.policies.put(id, Private(row.owner, policy))
-  @db.history.put((id, policy.revision), Private(row.owner, event))
+  @save(id, policy, entry, row.owner)
 }
 
 fn pdf(name: Str) -> SavedFile {
@@ -142,7 +145,7 @@ fn Draft.attach(edit self, name: Str, kept: [Text] = []) {
 
 // Alters a policy, and leaves its history alone.
 fn Draft.forge_policy(edit self, id: Str, forge: fn(edit Policy)) {
-  var policy = inside(@db.policies.get(id) else never)
+  var policy = @policy(id) else never
   forge(edit policy)
   @db.policies.put(id, Private("acme", policy))
 }
@@ -317,8 +320,7 @@ test "nobody forgets that a policy has been verified" {
   rule = "nobody forgets that a policy has been verified"
   expect rule == broken_by(each("ann", "office"), draft => {
     draft.put_policy("verified", limit: 5)
-    policy = inside(draft.db.policies.get("verified") else never)
-    draft.db.policies.put("verified", Private("acme", Policy { ..policy, was_verified: false }))
+    draft.forge_policy("verified", policy => { policy.was_verified = false })
   })
 }
 
