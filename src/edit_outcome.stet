@@ -3,9 +3,9 @@
 part of policy_changes
 
 import ../share/terms { Kind }
-import ./change
 import ./quota
 import ./roles
+import ./rules/history
 
 spec fn changes_no_policy(before: State, after: State) -> Bool {
   identical(after.policies, before.policies) and identical(after.history, before.history)
@@ -89,7 +89,7 @@ spec fn is_true_entry(before: State, after: State, key: (Text, Int)) -> Bool {
     and identical(policy.certificate, earlier.certificate)
     and identical(policy.earlier_certificates, earlier.earlier_certificates)
     and entry is not :cancelled(_, _) | :cancellation_withdrawn(_) | :attached(_)
-    and change.describes(entry, earlier, policy, types, underlying)
+    and history.describes(entry, earlier, policy, types, underlying)
 }
 
 spec fn edit_entry(db: State, was: Terms, now: Terms) -> PolicyChange? {

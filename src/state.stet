@@ -10,6 +10,9 @@ import ./change
 import ./duplicates
 import ./records { Company, CompanyIndexes, Event, Job, JobIndexes, Name, Policy, PolicyIndexes }
 import ./roles { Role }
+import ./rules/history
+import ./rules/ownership
+import ./rules/reviews
 
 // The owner of each private row is a company. access.stet says who may look inside.
 pub type State {
@@ -53,35 +56,13 @@ pub State is saved_state.Stored {
   // nothing is saved. Each one that has a `proved require` is also proved for every mutation.
   fn rules(before: State, after: State, edit tx: saved_state.Tx) {
     // A new table won't compile until it's listed here, which is a reminder to give it a rule.
-    State { names, companies: _, employers: _, jobs: _, policies: _, history: _ } = after
+    State { names: _, companies: _, employers: _, jobs: _, policies: _, history: _ } = after
+
+    ownership.rules(before, after, edit tx)
+    reviews.rules(before, after, edit tx)
+    history.rules(before, after, edit tx)
+
     is_office = roles.is_office(tx.role)
-
-    only_own_name = names.all_changes(before.names, (member_id, _, _) => member_id == tx.user_id)
-    tx.guard_rule("only the office can set someone else's name", only_own_name or is_office)
-
-    kept_records = tx.keeps_rule(
-      "only the office changes a subcontractor, who works for it, or a job",
-      is_office or change.leaves_office_records(before, after),
-    )
-    proved require kept_records
-
-    kept_own = tx.keeps_rule(
-      "a subcontractor never changes another's policy",
-      is_office or change.touches_only_own_policies(before, after, tx.user_id),
-    )
-    proved require kept_own
-
-    kept_owner = tx.keeps_rule(
-      "a policy never moves to another subcontractor",
-      change.moves_no_policy(before, after),
-    )
-    proved require kept_owner
-
-    kept_reviews = tx.keeps_rule(
-      "only the office verifies a policy or sends it back",
-      is_office or change.reviews_nothing(before, after),
-    )
-    proved require kept_reviews
 
     kept_cancellations = tx.keeps_rule(
       "only the office records, changes or withdraws a cancellation",
@@ -89,66 +70,11 @@ pub State is saved_state.Stored {
     )
     proved require kept_cancellations
 
-    kept_edits = tx.keeps_rule(
-      "editing a policy removes its verification",
-      change.leaves_no_edit_verified(before, after),
-    )
-    proved require kept_edits
-
-    kept_verified = tx.keeps_rule(
-      "only the office deletes a policy that has been verified",
-      is_office or change.keeps_what_was_verified(before, after),
-    )
-    proved require kept_verified
-
-    kept_memory = tx.keeps_rule(
-      "nobody forgets that a policy has been verified",
-      change.forgets_no_verification(before, after),
-    )
-    proved require kept_memory
-
     kept_ordinary = tx.keeps_rule(
       "a policy under an umbrella stays, and stays ordinary",
       change.supports_old_umbrellas(before, after),
     )
     proved require kept_ordinary
-
-    // So two versions of a policy never share a number, which is how a stale decision is noticed.
-    kept_revisions = tx.keeps_rule(
-      "a policy's revision starts at 1, and goes up by one with each change",
-      change.counts_each_revision(before, after),
-    )
-    proved require kept_revisions
-
-    kept_events = tx.keeps_rule(
-      "every change to a policy is in its history",
-      change.records_each_revision(before, after),
-    )
-    proved require kept_events
-
-    kept_history = tx.keeps_rule(
-      "a policy's history is never rewritten",
-      change.rewrites_no_history(before, after),
-    )
-    proved require kept_history
-
-    kept_entries = tx.keeps_rule(
-      "a history entry is added only when its policy changes",
-      change.records_only_revisions(before, after),
-    )
-    proved require kept_entries
-
-    kept_authors = tx.keeps_rule(
-      "a history entry names who made the change, and when",
-      change.signs_each_entry(before, after, tx.user_id, tx.now),
-    )
-    proved require kept_authors
-
-    kept_truth = tx.keeps_rule(
-      "a history entry says just what happened",
-      change.records_what_happened(before, after),
-    )
-    proved require kept_truth
 
     kept_last_days = tx.keeps_rule(
       "a cancellation changes just as its history entry says",
@@ -167,13 +93,6 @@ pub State is saved_state.Stored {
       change.resets_umbrellas(before, after),
     )
     proved require kept_umbrellas
-
-    // Policies and their histories are all that the rules above let a subcontractor add.
-    kept_quota = tx.keeps_rule(
-      "a subcontractor stays within its quota",
-      is_office or change.stays_within_quota(before, after),
-    )
-    proved require kept_quota
 
     // The mutations leave these three tests to the rules, so they have messages, and aren't proved.
     tx.guard_rule(
@@ -197,30 +116,14 @@ pub State is saved_state.Stored {
 
   // This holds of all the rows, so a new release also tests it on those that it starts with.
   fn invariants(before: State, after: State, edit checks: saved_state.Checks) {
-    // The lists go company by company, so these two keep a job's gaps from dropping out of them.
-    kept_companies = checks.keeps_rule(
-      "a subcontractor is never deleted",
-      change.removes_no_company(before, after),
-    )
-    proved require kept_companies
-
-    kept_references = checks.keeps_rule(
-      "each job, policy and worker belongs to a subcontractor that's on file",
-      change.names_only_known_companies(before, after),
-    )
-    proved require kept_references
+    ownership.invariants(before, after, edit checks)
+    history.invariants(before, after, edit checks)
 
     kept_underlying = checks.keeps_rule(
       "an umbrella sits on an ordinary policy of the same subcontractor",
       change.supports_new_umbrellas(before, after),
     )
     proved require kept_underlying
-
-    kept_entry_owners = checks.keeps_rule(
-      "a history entry belongs to its policy's subcontractor",
-      change.files_entries_with_policy(before, after),
-    )
-    proved require kept_entry_owners
   }
 }
 
@@ -264,3 +167,6 @@ pub proof fn index_misses_no_umbrella(db: State, id: Text) {
 
 // The saved policy with this id, for claims.
 pub spec fn State.policy(self, id: Str) -> Policy? { records.inside(try @policies.row(id)) }
+
+// The same for the rules, which are code, and so can't call a spec function.
+pub fn policy_in(db: State, id: Str) -> Policy? { records.inside(try db.policies.get(id)) }

@@ -4,7 +4,6 @@ import ../share/coverage_type { CoverageType }
 import ../share/period { Day }
 import ../share/terms { Kind, Review, Terms }
 import ./fixtures
-import ./quota
 import ./records { PolicyChange }
 import ./rules/drafts {
   Draft, base_numbered, broken_by, broken_from, is_only_for_office, sample_state,
@@ -36,67 +35,6 @@ fn Draft.attach(edit self, name: Str, kept: [Text] = []) {
   })
 }
 
-test "only the office can set someone else's name" {
-  rule = "only the office can set someone else's name"
-  expect broken_by("ann", draft => draft.db.names.put("ann", "Ann")) is none
-  expect is_only_for_office(rule, draft => draft.db.names.put("bo", "Bo"))
-}
-
-const office_records = "only the office changes a subcontractor, who works for it, or a job"
-
-test "only the office changes a subcontractor" {
-  (id, company) = (each("acme", "new"), Company { name: "Crest", trade: "" })
-  expect is_only_for_office(office_records, draft => draft.db.companies.put(id, company))
-}
-
-test "only the office says who works for a subcontractor" {
-  expect is_only_for_office(office_records, draft => draft.db.employers.put("ann", "bolt"))
-  expect is_only_for_office(office_records, draft => draft.db.employers.put("cy", "acme"))
-  expect is_only_for_office(office_records, draft => draft.db.employers.remove("bo"))
-}
-
-test "only the office changes a job" {
-  id = each("roof", "new")
-  expect is_only_for_office(office_records, draft => draft.put_job(id, 1))
-  expect is_only_for_office(office_records, draft => draft.db.jobs.remove("roof"))
-}
-
-test "a subcontractor is never deleted" {
-  rule = "a subcontractor is never deleted"
-  expect broken_by("office", draft => draft.db.companies.remove("bolt")) == rule
-}
-
-test "each job, policy and worker belongs to a subcontractor that's on file" {
-  rule = "each job, policy and worker belongs to a subcontractor that's on file"
-  id = each("roof", "new")
-  expect broken_by("office", draft => draft.put_job(id, 100, owner: "gone")) == rule
-  expect broken_by("office", draft => draft.put_policy("new", owner: "gone")) == rule
-  expect broken_by("office", draft => draft.db.employers.put("ann", "gone")) == rule
-}
-
-test "a subcontractor never changes another's policy" {
-  (user_id, id) = (each("ann", "bo", "stranger"), each("waiting", "new"))
-  rule: Text? = if user_id == "ann" {
-    none
-  } else {
-    "a subcontractor never changes another's policy"
-  }
-
-  expect broken_by(user_id, draft => draft.put_policy(id, limit: 5)) == rule
-  expect broken_by(user_id, draft => draft.remove_policy("waiting")) == rule
-}
-
-test "a policy never moves to another subcontractor" {
-  rule = "a policy never moves to another subcontractor"
-  expect broken_by("office", draft => draft.put_policy("waiting", owner: "bolt")) == rule
-}
-
-test "only the office verifies a policy or sends it back" {
-  rule = "only the office verifies a policy or sends it back"
-  review = each(Review.verified, Review.sent_back("No."))
-  expect is_only_for_office(rule, draft => draft.put_policy("waiting", review: review))
-}
-
 // The policy "waiting" is cancelled after June 30.
 fn with_cancellation() -> State {
   var setup = Draft { db: sample_state(), user_id: "office" }
@@ -113,14 +51,6 @@ test "only the office records, changes or withdraws a cancellation" {
     each<(Str, Str?)>(("verified", "2027-06-30"), ("waiting", "2027-09-30"), ("waiting", none))
   expect broken_from(with_cancellation(), user_id, draft => draft.put_cancellation(id, day)) == rule
   expect broken_from(with_cancellation(), user_id, draft => draft.remove_policy("waiting")) == rule
-}
-
-test "editing a policy removes its verification, whoever edits it" {
-  rule = "editing a policy removes its verification"
-  user_id = each("ann", "office")
-  expect broken_by(user_id, draft => draft.put_policy("verified", limit: 500)) is none
-  expect broken_by(user_id, draft => draft.put_policy("verified", limit: 500, review: :verified))
-    == rule
 }
 
 test "a policy can't become another unless every umbrella over it waits, at a new revision" {
@@ -158,27 +88,6 @@ test "a policy can't become another unless every umbrella over it waits, at a ne
   }
 }
 
-test "no policy begins verified" {
-  (user_id, rule) = each(
-    ("ann", "only the office verifies a policy or sends it back"),
-    ("office", "editing a policy removes its verification"),
-  )
-  expect broken_by(user_id, draft => draft.put_policy("new", review: :verified)) == rule
-}
-
-test "only the office deletes a policy that has been verified" {
-  rule = "only the office deletes a policy that has been verified"
-  expect is_only_for_office(rule, draft => draft.remove_policy("verified"))
-}
-
-test "nobody forgets that a policy has been verified" {
-  rule = "nobody forgets that a policy has been verified"
-  expect rule == broken_by(each("ann", "office"), draft => {
-    draft.put_policy("verified", limit: 5)
-    draft.forge_policy("verified", policy => { policy.was_verified = false })
-  })
-}
-
 test "an umbrella sits on an ordinary policy of the same subcontractor" {
   rule = "an umbrella sits on an ordinary policy of the same subcontractor"
   expect broken_by("ann", draft => draft.put_policy("new", kind: :umbrella("base"))) is none
@@ -191,110 +100,6 @@ test "a policy under an umbrella stays, and stays ordinary" {
   rule = "a policy under an umbrella stays, and stays ordinary"
   expect broken_by("office", draft => draft.remove_policy("base")) == rule
   expect broken_by("office", draft => draft.put_policy("base", kind: :umbrella("waiting"))) == rule
-}
-
-test "a policy's revision starts at 1, and goes up by one with each change" {
-  rule = "a policy's revision starts at 1, and goes up by one with each change"
-  (id, step) = (each("waiting", "new"), each(-1, 0, 2))
-  expect broken_by("office", draft => draft.put_policy(id, limit: 5, step: step)) == rule
-}
-
-test "every change to a policy is in its history, and a deleted one leaves none behind" {
-  rule = "every change to a policy is in its history"
-  expect broken_by("office", draft => draft.db.policies.remove("waiting")) == rule
-  expect rule == broken_by("office", draft => {
-    draft.put_policy("waiting", limit: 5)
-    draft.db.history.remove(("waiting", 2))
-  })
-}
-
-test "a policy's history is never rewritten" {
-  rule = "a policy's history is never rewritten"
-  expect broken_by("office", draft => draft.forge_entry(event => { event.author_id = "bo" }))
-    == rule
-  expect broken_by("office", draft => draft.db.history.remove(("waiting", 1))) == rule
-}
-
-test "a history entry is added only when its policy changes" {
-  rule = "a history entry is added only when its policy changes"
-  (id, revision) = each(("base", 2), ("gone", 1), ("waiting", 0), ("waiting", 3))
-  expect rule == broken_by("office", draft => {
-    draft.put_policy("waiting", limit: 5)
-    draft.db.history.put((id, revision), draft.db.history.get(("waiting", 2)) else never)
-  })
-}
-
-test "a history entry belongs to its policy's subcontractor" {
-  rule = "a history entry belongs to its policy's subcontractor"
-  expect rule == broken_by("office", draft => {
-    draft.put_policy("waiting", limit: 5)
-    draft.forge_entry(_ => {}, owner: "bolt")
-  })
-}
-
-test "a history entry names who made the change, and when" {
-  rule = "a history entry names who made the change, and when"
-  (author_id, delay) = each(("ann", 0s), ("", 0s), ("office", 1s))
-  expect rule == broken_by("office", draft => {
-    draft.put_policy("waiting", limit: 5)
-    draft.forge_entry(event => { event = Event { ..event, author_id, at: event.at + delay } })
-  })
-}
-
-fn limit_edited(was: Int, now: Int) -> PolicyChange {
-  :edited(
-    fixtures.terms_of("waiting", fixtures.all_year, was),
-    fixtures.terms_of("waiting", fixtures.all_year, now),
-  )
-}
-
-test "a history entry says just what happened" {
-  (limit, review, truth) = each<(Int, Review, PolicyChange?)>(
-    (5, :waiting, limit_edited(100, 5)),
-    (100, :verified, :verified),
-    (100, :sent_back("No."), :sent_back("No.")),
-    (5, :sent_back("No."), none),  // No one entry tells of both.
-    (100, :waiting, none),         // Nothing happened.
-  )
-  entry = each<PolicyChange>(
-    :submitted,
-    limit_edited(100, 5),
-    limit_edited(6, 5),
-    limit_edited(100, 100),
-    :attached("coi.pdf"),
-    :verified,
-    :sent_back("No."),
-    :sent_back("Never."),
-  )
-  rule: Text? = if entry == truth { none } else { "a history entry says just what happened" }
-  expect rule == broken_by("office", draft => {
-    draft.put_policy("waiting", limit: limit, review: review)
-    draft.forge_entry(event => { event.change = entry })
-  })
-}
-
-test "an edit's entry gives both types just if the type changed" {
-  var setup = Draft { db: sample_state(), user_id: "ann" }
-  setup.put_policy("fleet", kind: :ordinary(:auto))
-  (kind, is_auto) = each<(Kind, Bool)>(
-    (:ordinary(:auto), true),
-    (:umbrella("fleet"), true),
-    (:umbrella("base"), false),
-  )
-  was = base_numbered("waiting")
-  now = Terms { ..was, kind }
-  (entry, is_true) = each<(PolicyChange, Bool)>(
-    (:edited(was, now), not is_auto),
-    (:retyped(was, now, :general, :auto), is_auto),
-    (:retyped(was, was, :general, :auto), false),
-    (:retyped(was, now, :general, :general), false),
-    (:retyped(was, now, :workers, :auto), false),
-  )
-  rule: Text? = if is_true { none } else { "a history entry says just what happened" }
-  expect rule == broken_from(setup.db, "ann", draft => {
-    draft.put_policy("waiting", kind: kind)
-    draft.forge_entry(event => { event.change = entry })
-  })
 }
 
 test "a cancellation's entry gives the true days, and the new one is within the policy's dates" {
@@ -368,39 +173,6 @@ test "no other change adds or drops an earlier certificate" {
     draft.put_policy(id, limit: 5)
     draft.forge_policy(id, policy => { policy.earlier_certificates = kept.map(it => pdf(it)) })
   })
-}
-
-test "an umbrella's entry says that the policy under it became another only if it did, and just so" {
-  (number, was, now, is_true) = each(
-    ("new", "base", "new", true),
-    ("new", "old", "new", false),
-    ("new", "base", "newer", false),
-    ("BASE", "base", "BASE", false),
-  )
-  (id, review) = (each("umbrella", "waiting"), each(Review.waiting, Review.sent_back("No.")))
-  is_allowed = is_true and id == "umbrella" and review is :waiting
-  rule: Text? = if is_allowed { none } else { "a history entry says just what happened" }
-  expect rule == broken_by("office", draft => {
-    draft.put_policy("base", number: number)
-    draft.note_another_underlying(id, base_numbered(was), base_numbered(now), review)
-  })
-}
-
-const within_quota = "a subcontractor stays within its quota"
-
-test "only the office takes a subcontractor past its quota of policies" {
-  var setup = Draft { db: sample_state(), user_id: "bo" }
-  for i in 0..quota.max_policies { setup.put_policy("{i}", "bolt") }
-  expect broken_from(setup.db, "bo", draft => draft.put_policy("new", "bolt")) == within_quota
-  expect broken_from(setup.db, "bo", draft => draft.put_policy("0", "bolt", limit: 5)) is none
-  expect broken_from(setup.db, "office", draft => draft.put_policy("new", "bolt")) is none
-}
-
-test "only the office takes a policy past its quota of revisions" {
-  var setup = Draft { db: sample_state(), user_id: "ann" }
-  setup.put_policy("worn", step: quota.max_revisions)
-  expect broken_from(setup.db, "ann", draft => draft.put_policy("worn", limit: 5)) == within_quota
-  expect broken_from(setup.db, "office", draft => draft.put_policy("worn", limit: 5)) is none
 }
 
 test "an insurer or a number may be in any script, but can't set the direction of the text" {
