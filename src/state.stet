@@ -6,13 +6,15 @@ import server/private_rows { Private }
 import server/saved_state
 import server/store
 import ../share/terms { Kind }
-import ./change
-import ./duplicates
 import ./records { Company, CompanyIndexes, Event, Job, JobIndexes, Name, Policy, PolicyIndexes }
 import ./roles { Role }
+import ./rules/cancellations
+import ./rules/certificates
 import ./rules/history
+import ./rules/numbers
 import ./rules/ownership
 import ./rules/reviews
+import ./rules/umbrellas
 
 // The owner of each private row is a company. access.stet says who may look inside.
 pub type State {
@@ -53,7 +55,8 @@ pub State is saved_state.Stored {
   staff_role = Role.staff.rank()  // The lowest rank for an export that takes `Staff`.
 
   // This runs after every change, whichever mutation, job or sign-up made it. If a rule is broken,
-  // nothing is saved. Each one that has a `proved require` is also proved for every mutation.
+  // nothing is saved. rules/ has a file for each subject, and each rule there that has a
+  // `proved require` is also proved for every mutation.
   fn rules(before: State, after: State, edit tx: saved_state.Tx) {
     // A new table won't compile until it's listed here, which is a reminder to give it a rule.
     State { names: _, companies: _, employers: _, jobs: _, policies: _, history: _ } = after
@@ -61,69 +64,17 @@ pub State is saved_state.Stored {
     ownership.rules(before, after, edit tx)
     reviews.rules(before, after, edit tx)
     history.rules(before, after, edit tx)
-
-    is_office = roles.is_office(tx.role)
-
-    kept_cancellations = tx.keeps_rule(
-      "only the office records, changes or withdraws a cancellation",
-      is_office or change.leaves_cancellations(before, after),
-    )
-    proved require kept_cancellations
-
-    kept_ordinary = tx.keeps_rule(
-      "a policy under an umbrella stays, and stays ordinary",
-      change.supports_old_umbrellas(before, after),
-    )
-    proved require kept_ordinary
-
-    kept_last_days = tx.keeps_rule(
-      "a cancellation changes just as its history entry says",
-      change.records_each_cancellation(before, after),
-    )
-    proved require kept_last_days
-
-    kept_certificates = tx.keeps_rule(
-      "a replaced certificate stays with its policy just if it was verified",
-      change.keeps_verified_certificates(before, after),
-    )
-    proved require kept_certificates
-
-    kept_umbrellas = tx.keeps_rule(
-      "a new insurer, number or type is also an edit of each umbrella over the policy",
-      change.resets_umbrellas(before, after),
-    )
-    proved require kept_umbrellas
-
-    // The mutations leave these three tests to the rules, so they have messages, and aren't proved.
-    tx.guard_rule(
-      "no insurer or number sets the direction of the text",
-      change.disguises_no_policy(before, after),
-      message: "The insurer or the number has a hidden character. Clear them, and type them again.",
-    )
-
-    tx.guard_rule(
-      "no policy counts twice",
-      change.adds_no_duplicate(before, after),
-      message: duplicates.refusal,
-    )
-
-    tx.guard_rule(
-      "no day that comes back after a cancellation counts twice",
-      change.restores_no_duplicate(before, after),
-      message: duplicates.restoring_refusal,
-    )
+    cancellations.rules(before, after, edit tx)
+    certificates.rules(before, after, edit tx)
+    umbrellas.rules(before, after, edit tx)
+    numbers.rules(before, after, edit tx)
   }
 
   // This holds of all the rows, so a new release also tests it on those that it starts with.
   fn invariants(before: State, after: State, edit checks: saved_state.Checks) {
     ownership.invariants(before, after, edit checks)
     history.invariants(before, after, edit checks)
-
-    kept_underlying = checks.keeps_rule(
-      "an umbrella sits on an ordinary policy of the same subcontractor",
-      change.supports_new_umbrellas(before, after),
-    )
-    proved require kept_underlying
+    umbrellas.invariants(before, after, edit checks)
   }
 }
 
