@@ -1,8 +1,9 @@
 // A policy's number reads as it's saved, and is on file once.
 import server/saved_state { Tx }
+import ../../share/period { Day }
 import ../coverage { Portfolio }
 import ../duplicates
-import ../records { inside }
+import ../records { inside, Policy }
 import ../spelling
 import ../state { policy_in, State }
 import ../truth
@@ -36,25 +37,34 @@ fn disguises_no_policy(before: State, after: State) -> Bool {
   )
 }
 
-// Duplicates that an earlier release let in can't be verified, and hold up no other policy.
-// A cancellation comes with no other change, and is left to `restores_no_duplicate`.
+// The days on which a change could make a policy count twice. Looking at no others lets the office
+// cancel or send back a duplicate that an earlier release let in, though not verify it.
+type DaysAtRisk = no_days | all_days | days_after(Day)
+
+fn days_at_risk(earlier: Policy?, policy: Policy) -> DaysAtRisk {
+  was = earlier else return :all_days
+  if policy.terms != was.terms { return :all_days }
+  if policy.cancelled_after != was.cancelled_after {
+    // A first cancellation only takes days away. Changing or withdrawing one may bring some back.
+    return :days_after(was.cancelled_after else return :no_days)
+  }
+
+  if policy.review is :verified { :all_days } else { :no_days }
+}
+
 fn adds_no_duplicate(before: State, after: State) -> Bool {
   after.policies.all_changes(before.policies, (id, _, new_row) => {
     row = new_row else return true
-    (earlier, policy) = (policy_in(before, id), inside(row))
-    adds_nothing = earlier?.terms == policy.terms
-      and (policy.review is not :verified or earlier?.cancelled_after != policy.cancelled_after)
-    adds_nothing or not duplicates.involves(portfolio_in(after, row.owner), id)
+    :all_days = days_at_risk(policy_in(before, id), inside(row)) else return true
+    not duplicates.involves(portfolio_in(after, row.owner), id)
   })
 }
 
-// Only the days that come back matter, so even an earlier release's duplicate can be cancelled.
 fn restores_no_duplicate(before: State, after: State) -> Bool {
   after.policies.all_changes(before.policies, (id, _, new_row) => {
     row = new_row else return true
-    was = policy_in(before, id)?.cancelled_after else return true
-    inside(row).cancelled_after == was
-      or not duplicates.involves(portfolio_in(after, row.owner), id, after: was)
+    :days_after(day) = days_at_risk(policy_in(before, id), inside(row)) else return true
+    not duplicates.involves(portfolio_in(after, row.owner), id, after: day)
   })
 }
 
