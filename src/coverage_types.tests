@@ -295,11 +295,11 @@ test "a package and its umbrella are entered, verified and counted once for each
     expect stretches_of(ann, job).is_empty()
       and ann.send(Server.policies.entered_twice()).is_empty()
 
-    for twin in [
+    for duplicate in [
       terms_of("pkg 1", all_year, 1, :ordinary(:auto)),
       umbrella_over(general, "PKG-1"),
     ] {
-      expect submit_as(ann, acme, twin) fails e and e.message.contains("already on file")
+      expect submit_as(ann, acme, duplicate) fails e and e.message.contains("already on file")
     }
 
     _ = submit_as(ann, acme, terms_of("pkg 1", all_year, 1, :ordinary(:workers)))

@@ -1,4 +1,5 @@
-// Policies of one type add up, so one that was entered twice would hide a shortfall.
+// Policies of one type add up, so one that's on file twice would hide a shortfall. Each of the two
+// entries is a duplicate.
 import time { DayNumber }
 import ../share/coverage_type { CoverageType }
 import ../share/period { Day, Days }
@@ -27,7 +28,7 @@ spec fn type_of(policies: Portfolio, terms: Terms) -> CoverageType? {
 // Whether two entries with the same number and type would count on this day, if all were verified.
 // So a renewal or a reinstatement may keep its number, a package is entered once for each type, and
 // an umbrella may be entered over each of two policies that differ in type or follow one another.
-spec fn are_twins_on(policies: Portfolio, id: Text, other_id: Text, day: DayNumber) -> Bool {
+spec fn are_duplicates_on(policies: Portfolio, id: Text, other_id: Text, day: DayNumber) -> Bool {
   (some(one), some(other)) = (policies.get(id), policies.get(other_id)) else return false
   id != other_id
     and share_a_number(one.terms, other.terms)
@@ -50,11 +51,11 @@ spec fn applies_on(policies: Portfolio, policy: Insurance, day: DayNumber) -> Bo
 }
 
 // Here and below, `after` leaves out that day and those before it.
-pub spec fn has_twin(policies: Portfolio, id: Text, after: Day?) -> Bool {
+pub spec fn has_duplicate(policies: Portfolio, id: Text, after: Day?) -> Bool {
   any other_id: Text {
     any day: DayNumber {
       (after is none or (after is some(last) and day > last.day_number()))
-        and are_twins_on(policies, id, other_id, day)
+        and are_duplicates_on(policies, id, other_id, day)
     }
   }
 }
@@ -66,7 +67,7 @@ spec fn differ_only_in_review(one: Portfolio, other: Portfolio) -> Bool {
   }
 }
 
-// A policy with no twin isn't in any day's coverage of any type twice, whichever the office
+// A policy with no duplicate isn't in any day's coverage of any type twice, whichever the office
 // verifies.
 pub proof fn nothing_counts_twice(
   policies: Portfolio,
@@ -76,7 +77,7 @@ pub proof fn nothing_counts_twice(
   wanted: CoverageType,
   day: DayNumber,
 ) {
-  require not has_twin(policies, id, none)
+  require not has_duplicate(policies, id, none)
   require differ_only_in_review(policies, portfolio)
   claim if portfolio.get(id) is some(one)
       and portfolio.get(other_id) is some(other)
@@ -85,32 +86,32 @@ pub proof fn nothing_counts_twice(
     id == other_id or not share_a_number(one.terms, other.terms)
   }
 
-  prove not are_twins_on(policies, id, other_id, day)
+  prove not are_duplicates_on(policies, id, other_id, day)
 }
 
 // ## The code
 
-// Whether this policy has a twin, or an umbrella over it does.
+// Whether this policy has a duplicate, or an umbrella over it does.
 pub fn involves(policies: Portfolio, id: Text, after: Day? = none) -> Bool {
-  claim result == any twin: Text {
-    has_twin(policies, twin, after)
-      and (twin == id or policies.get(twin)?.terms.kind == Kind.umbrella(id))
+  claim result == any found: Text {
+    has_duplicate(policies, found, after)
+      and (found == id or policies.get(found)?.terms.kind == Kind.umbrella(id))
   }
 
-  ids_with_twins(policies, after)
-    .any(twin => twin == id or policies.get(twin)?.terms.underlying_id() == id)
+  ids_in(policies, after)
+    .any(found => found == id or policies.get(found)?.terms.underlying_id() == id)
 }
 
-pub fn ids_with_twins(policies: Portfolio, after: Day? = none) -> List<Text> {
-  claim every id: Text { result.has(id) == has_twin(policies, id, after) }
+pub fn ids_in(policies: Portfolio, after: Day? = none) -> List<Text> {
+  claim every id: Text { result.has(id) == has_duplicate(policies, id, after) }
 
   entries = entries_of(policies)
 
-  // Two that clash are twins on the day that the first of them ends.
+  // Two that clash are duplicates on the day that the first of them ends.
   prove every one in entries {
     every other in entries {
       clash(one, other, after)
-        == (are_twins_on(policies, one.id, other.id, min(one.days.last, other.days.last))
+        == (are_duplicates_on(policies, one.id, other.id, min(one.days.last, other.days.last))
           and is_after(min(one.days.last, other.days.last), after))
     }
   }

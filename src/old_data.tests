@@ -14,7 +14,7 @@ import ./fixtures { all_year, contents_of, period, terms_of }
 import ./main { scene_settings }
 import ./people { invited }
 import ./policies
-import ./records { Company, JobV1, Name }
+import ./records { Company, JobV1, Name, Policy }
 import ./requests { attach_named, edit_as, review_of, stretches_of, verify_now }
 import ./screens { files_offered }
 
@@ -86,10 +86,12 @@ fn Unchecked.add_policy(edit self, id: Str, policy: OldPolicy, changes: [OldChan
 }
 
 fn add_one_number_twice(edit db: Unchecked, _file: SavedFile) {
-  db.add_roof_job(2_000_000)
+  db.add_roof_job(2_500_000)
   for (id, insurer) in [("first", "Granite"), ("second", "Granite Inc")] {
     db.add_verified(id, TermsV1 { ..old_terms("GL-1", 1_000_000), insurer })
   }
+
+  db.add_verified("other", old_terms("GL-2", 500_000))
 }
 
 fn add_policies_with_no_types(edit db: Unchecked, _file: SavedFile) {
@@ -129,12 +131,39 @@ fn save_old_rows(add_rows: fn(edit Unchecked, SavedFile)) {
 
 // Like `play`, but the server starts on those rows.
 fn play_on_old_rows(add_rows: fn(edit Unchecked, SavedFile), scene: fn()) {
+  play_after(() => save_old_rows(add_rows), scene)
+}
+
+// Today's policies, which have types, with none of the rules.
+type UncheckedWithTypes {
+  companies: store.Table<Text, Company> = store.Table(),
+  policies: store.Table<Text, Private<Policy>> = store.Table(),
+}
+
+UncheckedWithTypes is store.Tables
+
+UncheckedWithTypes is saved_state.Stored {
+  fn rules(_before: UncheckedWithTypes, _after: UncheckedWithTypes, edit _tx: saved_state.Tx) {}
+}
+
+fn save_auto_duplicates() {
+  database = saved_state.Database<UncheckedWithTypes>.new()
+  policy = Policy { terms: terms_of("AU-1", all_year, 100, :ordinary(:auto)) }
+  with saved_state.Store = database.open() {
+    database.change(rules.no_caller(), (db, _) => {
+      db.companies.put("acme", Company { name: "Acme", trade: "" })
+      for id in ["first", "second"] { db.policies.put(id, Private("acme", policy)) }
+    })
+  }
+}
+
+fn play_after<E>(save_rows: fn() fails E, scene: fn()) {
   scenarios.run(
     main.main,
     autostart: false,
     settings: scene_settings(),
     other_programs: _ => {
-      save_old_rows(add_rows) catch _ { return 1 }
+      save_rows() catch _ { return 1 }
       0
     },
     () => {
@@ -153,6 +182,11 @@ test "one number that's saved under two insurers is warned of, until the office 
     tab = office.open_tab("/")
     warning = "Acme's GL-1 is on file twice as General liability, which can hide a shortfall. Delete or correct one entry."
     expect tab.texts(css(".alert.danger")) == [warning, warning]
+    for i, id in ["first", "second"] {
+      link = css(".alert.danger:nth-of-type({i + 1}) a")
+      expect tab.attribute(link, "href") == "/policies/{id}"
+    }
+
     tab.visit("/policies/second")
     tab.click("Delete")
     tab.click("Delete the policy")
@@ -160,6 +194,18 @@ test "one number that's saved under two insurers is warned of, until the office 
     expect tab.is_visible("Roof") and tab.count(css(".alert.danger")) == 0
     expect stretches_of(office, "roof") == [(:general, 365, 1_000_000)]
   })
+}
+
+test "the warning of a duplicate names its type" with scenarios, test_tabs {
+  set_time_limit(2m)
+  play_after(
+    () => save_auto_duplicates(),
+    () => {
+      warnings = signed_in("admin").open_tab("/").texts(css(".alert.danger"))
+      expect warnings.count(it => it.contains("Acme's AU-1 is on file twice as Auto liability"))
+        == 2
+    },
+  )
 }
 
 test "what was saved with no type is general liability, and is otherwise as it was"

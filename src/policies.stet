@@ -6,7 +6,7 @@ import ../share/terms { Review, Terms }
 import ./access { Filed }
 import ./account
 import ./companies { CompanyRef }
-import ./coverage { Insurance, Portfolio }
+import ./coverage { Portfolio }
 import ./duplicates
 import ./records { Policy, PolicyChange }
 import ./reinstatements { Cancellation }
@@ -69,25 +69,18 @@ export query of_company(user: User, db: State, company_id: Text) -> List<ListedP
   describe_all(db, access.policies_of(db, user, company_id))
 }
 
-// Those that an earlier release let in twice. Only a person can tell which entry is right.
+// The duplicates that an earlier release let in. Only a person can tell which entry is right.
+// A query's name is its address, which open pages call, so this one keeps its older word for them.
 export query entered_twice(user: User, db: State) -> List<ListedPolicy> {
   claim succeeds and every policy in result {
     truth.is_true_policy(db, policy) and truth.may_see(db, user, policy.company.id)
   }
 
   access.company_ids(db, user).flat_map(id => {
-    with_twins(describe_all(db, access.policies_of(db, user, id)))
+    on_file = access.policies_of(db, user, id)
+    duplicate_ids = duplicates.ids_in(portfolio_of(on_file))
+    describe_all(db, on_file).filter(policy => duplicate_ids.has(policy.id))
   })
-}
-
-fn with_twins(on_file: [ListedPolicy]) -> List<ListedPolicy> {
-  portfolio = Map.of(on_file, policy => {
-    ListedPolicy { id, terms, review, cancelled_after, .. } = policy
-    (id, Insurance { terms, is_verified: review is :verified, cancelled_after })
-  })
-
-  ids = duplicates.ids_with_twins(portfolio)
-  on_file.filter(policy => ids.has(policy.id))
 }
 
 pub fn count_to_do(db: State, user: User) -> Int {

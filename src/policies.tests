@@ -9,7 +9,8 @@ import ./screens { fill_in_policy, rows_in }
 
 with scenarios
 
-test "both entries of a policy that's on file twice are found, and no other" {
+// This release can't save a duplicate, so old_data.tests has those that are found.
+test "another number, or another subcontractor's policy, isn't listed as a duplicate" {
   play(() => {
     Crew { office, acme, bolt, .. } = Crew()
     for (company_id, number) in [(copy acme, "GL-1"), (copy acme, "GL-2"), (bolt, "GL-1")] {
@@ -17,11 +18,6 @@ test "both entries of a policy that's on file twice are found, and no other" {
     }
 
     expect office.send(Server.policies.entered_twice()).is_empty()
-
-    // This release can't save a duplicate.
-    listed = office.send(Server.policies.of_company(acme))
-    twin = ListedPolicy { ..listed[0], id: "twin" }
-    expect with_twins(listed + [twin]) == [listed[0], twin]
   })
 }
 

@@ -19,7 +19,7 @@ table Shelf | label: Str             | empty: Str {
 view JobsScreen(edit show: Shelf = :current) at "/" in Shell {
   live me = await Server.account.me()
   live all = await Server.jobs.list()
-  live entered_twice = await Server.policies.entered_twice()
+  live duplicates = await Server.policies.entered_twice()
   live current = @all.filter(job => not is_finished(job, today.day))
   live finished = @all.filter(job => is_finished(job, today.day))
   var is_adding = false
@@ -43,7 +43,7 @@ view JobsScreen(edit show: Shelf = :current) at "/" in Shell {
     return
   }
 
-  for policy in @entered_twice { <DuplicateWarning policy={policy}/> }
+  for policy in @duplicates { <DuplicateWarning policy={policy}/> }
   <NextStep me={@me} has_jobs={not @all.is_empty()}/>
   <Totals standings={@current.map(job => standing_of(gaps_of(job), today.day))}/>
   <Tabs

@@ -55,7 +55,7 @@ test "an umbrella can't come to count twice by an edit to the policy under it" {
 
 test "a duplicate that an earlier release let in can be sent back, deleted or corrected" {
   var setup = Draft { db: sample_state(), user_id: "ann" }
-  setup.put_policy("twin", number: "waiting")
+  setup.put_policy("duplicate", number: "waiting")
   expect broken_from(setup.db, "ann", draft => draft.put_policy("new")) is none
   expect broken_from(setup.db, "ann", draft => draft.put_policy("new", number: "waiting"))
     == duplicates.refusal
@@ -64,23 +64,23 @@ test "a duplicate that an earlier release let in can be sent back, deleted or co
     "office",
     draft => draft.put_policy("waiting", review: :sent_back("No.")),
   ) is none
-  expect broken_from(setup.db, "ann", draft => draft.remove_policy("twin")) is none
-  expect broken_from(setup.db, "ann", draft => draft.put_policy("twin")) is none
+  expect broken_from(setup.db, "ann", draft => draft.remove_policy("duplicate")) is none
+  expect broken_from(setup.db, "ann", draft => draft.put_policy("duplicate")) is none
 }
 
 test "a duplicate that an earlier release let in can't be verified" {
   var setup = Draft { db: sample_state(), user_id: "ann" }
-  setup.put_policy("twin", number: "verified")
+  setup.put_policy("duplicate", number: "verified")
   expect duplicates.refusal == broken_from(setup.db, "office", draft => {
-    draft.put_policy("twin", review: :verified, number: "verified")
+    draft.put_policy("duplicate", review: :verified, number: "verified")
   })
 }
 
 test "two duplicates that an earlier release let in can be corrected one at a time" {
   var setup = Draft { db: sample_state(), user_id: "ann" }
-  setup.put_policy("twin", number: "verified")
-  setup.put_policy("other twin", number: "waiting")
-  expect broken_from(setup.db, "ann", draft => draft.put_policy("twin")) is none
+  setup.put_policy("duplicate", number: "verified")
+  setup.put_policy("other duplicate", number: "waiting")
+  expect broken_from(setup.db, "ann", draft => draft.put_policy("duplicate")) is none
 }
 
 table Span   | dates: Str              | days: u8 {
@@ -142,7 +142,12 @@ test "whatever is on file, an edit or a verification is refused just if it touch
 
 test "a duplicate that an earlier release let in can be cancelled, and gets back only free days" {
   var setup = Draft { db: sample_state(), user_id: "office" }
-  setup.put_policy("twin", review: :verified, number: "verified", dates: "2027-01-01 2027-06-30")
+  setup.put_policy(
+    "duplicate",
+    review: :verified,
+    number: "verified",
+    dates: "2027-01-01 2027-06-30",
+  )
   for (day, rule) in each<List<(Str?, Text?)>>(
     [("2027-09-30", none), ("2027-06-30", none), (none, none)],
     [("2027-06-29", none), ("2027-06-30", duplicates.restoring_refusal)],
