@@ -68,6 +68,10 @@ pub State is saved_state.Stored {
     certificates.rules(before, after, edit tx)
     umbrellas.rules(before, after, edit tx)
     numbers.rules(before, after, edit tx)
+
+    // A function passes on its helpers' `proved require` lines only if it has one too. Without
+    // this, they'd have to be proved of any two States, and not of what each mutation does.
+    proved require true
   }
 
   // This holds of all the rows, so a new release also tests it on those that it starts with.
@@ -75,6 +79,7 @@ pub State is saved_state.Stored {
     ownership.invariants(before, after, edit checks)
     history.invariants(before, after, edit checks)
     umbrellas.invariants(before, after, edit checks)
+    proved require true  // As in `rules`.
   }
 }
 
