@@ -138,7 +138,7 @@ pub proof fn renewal_leaves_no_gap(
 // ## The code
 
 // It's none only for an umbrella that isn't on an ordinary policy.
-pub fn type_of(portfolio: Portfolio, terms: Terms) -> CoverageType? {
+pub fn find_type(portfolio: Portfolio, terms: Terms) -> CoverageType? {
   claim every wanted: CoverageType { (result == wanted) == is_of_type(portfolio, terms, wanted) }
 
   id = terms.underlying_id() else return terms.own_type()
@@ -176,7 +176,7 @@ pub fn layers_of(portfolio: Portfolio, wanted: CoverageType) -> List<Layer> {
       total_on(layers, day) == policies[..at].sum(done => share_on(portfolio, done, wanted, day))
     }
 
-    if type_of(portfolio, policy.terms) != wanted { continue }
+    if find_type(portfolio, policy.terms) != wanted { continue }
     days = counted_days(portfolio, policy) else continue
     layers.push(Layer { days, limit: policy.terms.limit.dollars })
   }

@@ -18,7 +18,8 @@ spec fn share_a_number(one: Terms, other: Terms) -> Bool {
   spelling.key_of(one.number) == spelling.key_of(other.number)
 }
 
-spec fn type_of(policies: Portfolio, terms: Terms) -> CoverageType? {
+// The rule doesn't call `coverage.find_type`, since the code that it checks does.
+spec fn type_by_spec(policies: Portfolio, terms: Terms) -> CoverageType? {
   match terms.kind {
     :ordinary(own) => own
     :umbrella(id) => if policies.get(id)?.terms.kind is some(:ordinary(its)) { its } else { none }
@@ -32,7 +33,7 @@ spec fn are_duplicates_on(policies: Portfolio, id: Text, other_id: Text, day: Da
   (some(one), some(other)) = (policies.get(id), policies.get(other_id)) else return false
   id != other_id
     and share_a_number(one.terms, other.terms)
-    and type_of(policies, one.terms) == type_of(policies, other.terms)
+    and type_by_spec(policies, one.terms) == type_by_spec(policies, other.terms)
     and applies_on(policies, one, day)
     and applies_on(policies, other, day)
 }
@@ -125,7 +126,7 @@ data Entry { id: Text, number_key: Text, coverage_type: CoverageType?, days: Day
 spec fn Entry.is_true_to(self, policies: Portfolio) -> Bool {
   policy = policies.get(@id) else return false
   @number_key == spelling.key_of(policy.terms.number)
-    and @coverage_type == type_of(policies, policy.terms)
+    and @coverage_type == type_by_spec(policies, policy.terms)
     and every day: DayNumber { @days.has(day) == applies_on(policies, policy, day) }
 }
 
@@ -157,7 +158,7 @@ fn entries_of(policies: Portfolio) -> List<Entry> {
     }
 
     days = coverage.counted_days(portfolio, policy) else continue
-    coverage_type = coverage.type_of(portfolio, policy.terms)
+    coverage_type = coverage.find_type(portfolio, policy.terms)
     entries.push(Entry {
       id,
       number_key: spelling.key_of(policy.terms.number),

@@ -22,7 +22,7 @@ spec fn is_edit(before: State, after: State, user: User, tx: Tx, id: Text, terms
   was != terms
     and is_supported(before, saved.owner, id, terms)
     and identical(after.policy(id)?.terms, some(terms))
-    and identical(truth.type_of(after, terms), truth.type_of(before, terms))
+    and identical(truth.saved_type_by_spec(after, terms), truth.saved_type_by_spec(before, terms))
     and (every other: Text {
       if other == id or (is_another and sits_on(before, other, id)) {
         is_revised(before.policies.row(other), after.policies.row(other))
@@ -76,7 +76,8 @@ spec fn is_true_entry(before: State, after: State, key: (Text, Int)) -> Bool {
   row = after.history.row(key) else return false
   entry = inside(row).change
   (some(earlier), some(policy)) = (before.policy(key.0), after.policy(key.0)) else return false
-  types = (truth.type_of(before, earlier.terms), truth.type_of(after, policy.terms))
+  types =
+    (truth.saved_type_by_spec(before, earlier.terms), truth.saved_type_by_spec(after, policy.terms))
   underlying = match policy.terms.kind {
     :umbrella(id) if before.policy(id) is some(was) and after.policy(id) is some(now) =>
       some((was.terms, now.terms))
@@ -93,7 +94,8 @@ spec fn is_true_entry(before: State, after: State, key: (Text, Int)) -> Bool {
 }
 
 spec fn edit_entry(db: State, was: Terms, now: Terms) -> PolicyChange? {
-  (was_type, now_type) = (try truth.type_of(db, was), try truth.type_of(db, now))
+  (was_type, now_type) =
+    (try truth.saved_type_by_spec(db, was), try truth.saved_type_by_spec(db, now))
   if was_type == now_type { :edited(was, now) } else { :retyped(was, now, was_type, now_type) }
 }
 

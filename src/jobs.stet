@@ -83,7 +83,7 @@ export query touched_by(user: User, db: State, policy_id: Text) -> List<Effect> 
     every effect in result {
       db.policy(policy_id) is some(saved)
         and db.policies.row(policy_id)?.owner == db.jobs.row(effect.job_id)?.owner
-        and truth.type_of(db, saved.terms) == effect.now.coverage_type
+        and truth.saved_type_by_spec(db, saved.terms) == effect.now.coverage_type
         and effect.once_verified.coverage_type == effect.now.coverage_type
         and truth.is_true_need(db, effect.job_id, effect.now, none)
         and truth.is_true_need(db, effect.job_id, effect.once_verified, policy_id)
@@ -97,7 +97,7 @@ export query touched_by(user: User, db: State, policy_id: Text) -> List<Effect> 
   prove truth.is_portfolio_of(db, company_id, portfolio, none)
   prove truth.is_portfolio_of(db, company_id, imagined, policy_id)
 
-  coverage_type = policies.type_in(portfolio, policy.terms)
+  coverage_type = policies.type_or_panic(portfolio, policy.terms)
   access.jobs_of(db, user, company_id)
     .filter(filed => filed.row.period.overlaps(policy.terms.period))
     .filter_map(filed => Effect {

@@ -98,7 +98,7 @@ export query one(user: User, db: State, id: Text) -> PolicyPage {
       and (result.policy.id, result.policy.revision) == (id, saved.revision)
       and (result.policy.terms, result.policy.review) == (saved.terms, saved.review)
       and result.policy.cancelled_after == saved.cancelled_after
-      and truth.type_of(db, saved.terms) == result.policy.coverage_type
+      and truth.saved_type_by_spec(db, saved.terms) == result.policy.coverage_type
       and result.certificate_name == saved.certificate?.name
       and result.earlier_certificate_names == saved.earlier_certificates.map(file => file.name)
   }
@@ -160,7 +160,7 @@ fn describe(db: State, filed: Filed<Policy>, portfolio: Portfolio) -> ListedPoli
     revision,
     company: companies.ref_to(db, filed.company_id),
     terms,
-    coverage_type: type_in(portfolio, terms),
+    coverage_type: type_or_panic(portfolio, terms),
     review,
     cancelled_after,
     underlying: underlying_of(terms, portfolio),
@@ -168,8 +168,9 @@ fn describe(db: State, filed: Filed<Policy>, portfolio: Portfolio) -> ListedPoli
   }
 }
 
-pub fn type_in(portfolio: Portfolio, terms: Terms) -> CoverageType {
-  coverage.type_of(portfolio, terms) else panic("an umbrella sits on an ordinary policy")
+// For a saved policy, since the rules keep each umbrella on an ordinary one.
+pub fn type_or_panic(portfolio: Portfolio, terms: Terms) -> CoverageType {
+  coverage.find_type(portfolio, terms) else panic("an umbrella sits on an ordinary policy")
 }
 
 fn underlying_of(terms: Terms, portfolio: Portfolio) -> Underlying? {

@@ -73,11 +73,12 @@ export mutation update(
 fn entry_for_edit(db: State, user: User, was: Terms, now: Terms) -> PolicyChange {
   claim if succeeds { identical(edit_entry(db, was, now), some(result)) }
 
-  (was_type, now_type) = (type_of(db, user, was), type_of(db, user, now))
+  (was_type, now_type) = (saved_type_or_panic(db, user, was), saved_type_or_panic(db, user, now))
   if was_type == now_type { :edited(was, now) } else { :retyped(was, now, was_type, now_type) }
 }
 
-fn type_of(db: State, user: User, terms: Terms) -> CoverageType {
+// The rules keep a saved umbrella on an ordinary policy, and `check_underlying` does for a new one.
+fn saved_type_or_panic(db: State, user: User, terms: Terms) -> CoverageType {
   ordinary = if terms.kind is :umbrella(id) { access.policy(db, user, id).row.terms } else { terms }
   ordinary.own_type() else panic("an umbrella sits on an ordinary policy")
 }

@@ -24,8 +24,8 @@ pub fn updating(user: User, edit db: State, edit tx: Tx, id: Text, change: Edit<
     every any_id: Text {
       if (old db).policy(any_id) is some(earlier)
           and db.policy(any_id) is some(policy)
-          and truth.type_of(old db, earlier.terms) is some(was)
-          and truth.type_of(db, policy.terms) is some(now)
+          and truth.saved_type_by_spec(old db, earlier.terms) is some(was)
+          and truth.saved_type_by_spec(db, policy.terms) is some(now)
           and was != now {
         policy.review is :waiting and policy.revision != earlier.revision
       }

@@ -13,7 +13,7 @@ spec fn would_reinstate(policies: Portfolio, id: Text, other_id: Text) -> Bool {
   id != other_id
     and not entry.is_verified
     and spelling.key_of(entry.terms.number) == spelling.key_of(other.terms.number)
-    and coverage.type_of(policies, entry.terms) == coverage.type_of(policies, other.terms)
+    and coverage.find_type(policies, entry.terms) == coverage.find_type(policies, other.terms)
     and any day: DayNumber {
       entry.terms.period.days().has(day) and coverage.is_cancelled_on(other, day)
     }
@@ -53,7 +53,7 @@ fn undone(policies: Portfolio, id: Text, other_id: Text) -> Cancellation? {
   is_undone = id != other_id
     and not entry.is_verified
     and last > last_covered.day_number()
-    and coverage.type_of(policies, entry.terms) == coverage.type_of(policies, other.terms)
+    and coverage.find_type(policies, entry.terms) == coverage.find_type(policies, other.terms)
     and spelling.key_of(entry.terms.number) == spelling.key_of(other.terms.number)
   if not is_undone { return none }
   prove entry.terms.period.days().has(last) and coverage.is_cancelled_on(other, last)

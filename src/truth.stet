@@ -23,7 +23,7 @@ pub spec fn policy_of(db: State, company_id: Str, id: Str) -> Policy? {
 }
 
 // An ordinary policy has its own type, and an umbrella that of the saved policy under it.
-pub spec fn type_of(db: State, terms: Terms) -> CoverageType? {
+pub spec fn saved_type_by_spec(db: State, terms: Terms) -> CoverageType? {
   match terms.kind {
     :ordinary(own) => own
     :umbrella(id) => if db.policy(id)?.terms.kind is some(:ordinary(its)) { its } else { none }
@@ -72,7 +72,7 @@ pub spec fn is_true_policy(db: State, listed: ListedPolicy) -> Bool {
   saved = policy_of(db, listed.company.id, listed.id) else return false
   (listed.revision, listed.terms, listed.review) == (saved.revision, saved.terms, saved.review)
     and listed.cancelled_after == saved.cancelled_after
-    and type_of(db, saved.terms) == listed.coverage_type
+    and saved_type_by_spec(db, saved.terms) == listed.coverage_type
 }
 
 pub spec fn has_each_policy_of(db: State, company_id: Str, listed: [ListedPolicy]) -> Bool {

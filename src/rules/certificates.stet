@@ -32,6 +32,8 @@ fn keeps_verified_certificates(before: State, after: State) -> Bool {
   })
 }
 
+// This repeats `access.is_file_verified` on purpose. That one decides what an upload keeps, which
+// this checks, and it opens each row as the user, whom a rule doesn't have.
 fn is_file_verified(db: State, id: Text, revision: Int) -> Bool {
   claim result == truth.is_file_verified(db, id, revision)
 

@@ -94,13 +94,14 @@ fn records_what_happened(before: State, after: State) -> Bool {
     event = inside(new_row else return true)
     policy = policy_in(after, key.0) else return false
     earlier = policy_in(before, key.0) else return event.change is :submitted
-    types = (type_in(before, earlier.terms), type_in(after, policy.terms))
+    types = (find_saved_type(before, earlier.terms), find_saved_type(after, policy.terms))
     describes(event.change, earlier, policy, types, underlying_edit(before, after, policy))
   })
 }
 
-fn type_in(db: State, terms: Terms) -> CoverageType? {
-  claim identical(result, truth.type_of(db, terms))
+// The rule works this out by itself, so that it can't share a mistake with the edit that it checks.
+fn find_saved_type(db: State, terms: Terms) -> CoverageType? {
+  claim identical(result, truth.saved_type_by_spec(db, terms))
 
   id = terms.underlying_id() else return terms.own_type()
   policy_in(db, id)?.terms.own_type()
