@@ -9,7 +9,7 @@ import ./companies { CompanyRef }
 import ./coverage { Portfolio }
 import ./duplicates
 import ./records { Policy, PolicyChange }
-import ./reinstatements { Cancellation }
+import ./reinstatements { Warning }
 import ./state { State }
 import ./truth
 
@@ -31,11 +31,11 @@ pub data Underlying { id: Text, number: Text, is_verified: Bool, is_cancelled: B
 
 pub data HistoryEntry { at: Moment, author: Text, change: PolicyChange }
 
-// `cancellations_to_check` are those of other entries, which verifying this one would undo.
+// `cancellations_to_check` are its warnings, under the name that open pages expect.
 pub data PolicyPage {
   policy: ListedPolicy,
   umbrellas: List<ListedPolicy>,
-  cancellations_to_check: List<Cancellation>,
+  cancellations_to_check: List<Warning>,
   certificate_name: Text?,
   earlier_certificate_names: List<Text>,
   history: List<HistoryEntry>,
@@ -107,7 +107,7 @@ export query one(user: User, db: State, id: Text) -> PolicyPage {
   claim if succeeds {
     db.policies.row(id) is some(row) and any saved: Portfolio {
       truth.is_portfolio_of(db, row.owner, saved, none)
-        and reinstatements.are_undone_by(result.cancellations_to_check, saved, id)
+        and reinstatements.are_warnings_for(result.cancellations_to_check, saved, id)
     }
   }
 
@@ -119,7 +119,7 @@ export query one(user: User, db: State, id: Text) -> PolicyPage {
   PolicyPage {
     policy: describe(db, filed, portfolio),
     umbrellas: describe_all(db, on_file).filter(other => other.underlying?.id == id),
-    cancellations_to_check: reinstatements.undone_by(portfolio, id),
+    cancellations_to_check: reinstatements.warnings_for(portfolio, id),
     certificate_name: filed.row.certificate?.name,
     earlier_certificate_names: filed.row.earlier_certificates.map(file => file.name),
     history: access.history_of(db, user, id).map(event => HistoryEntry {

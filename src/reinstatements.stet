@@ -5,10 +5,11 @@ import ../share/period { Day }
 import ./coverage { Portfolio }
 import ./spelling
 
-pub data Cancellation { key policy_id: Text, number: Text, last_covered: Day }
+// One for each cancelled policy that an entry would bring back, with that policy's id and number.
+pub data Warning { key policy_id: Text, number: Text, last_covered: Day }
 
 // This entry isn't verified, and has the other's number and type on a day when that's cancelled.
-spec fn would_reinstate(policies: Portfolio, id: Text, other_id: Text) -> Bool {
+spec fn needs_warning(policies: Portfolio, id: Text, other_id: Text) -> Bool {
   (some(entry), some(other)) = (policies.get(id), policies.get(other_id)) else return false
   id != other_id
     and not entry.is_verified
@@ -19,28 +20,28 @@ spec fn would_reinstate(policies: Portfolio, id: Text, other_id: Text) -> Bool {
     }
 }
 
-// It has just the policies that this entry would reinstate, each with its own number and day.
-pub spec fn are_undone_by(found: [Cancellation], policies: Portfolio, id: Text) -> Bool {
+// It has just the warnings that this entry needs, each with the cancelled policy's number and day.
+pub spec fn are_warnings_for(found: [Warning], policies: Portfolio, id: Text) -> Bool {
   (every other_id: Text {
-    if would_reinstate(policies, id, other_id) {
+    if needs_warning(policies, id, other_id) {
       any listed in found { listed.policy_id == other_id }
     }
   })
     and every listed in found {
-      would_reinstate(policies, id, listed.policy_id)
+      needs_warning(policies, id, listed.policy_id)
         and policies.get(listed.policy_id)?.terms.number == listed.number
         and policies.get(listed.policy_id)?.cancelled_after == listed.last_covered
     }
 }
 
-pub fn undone_by(policies: Portfolio, id: Text) -> List<Cancellation> {
-  claim are_undone_by(result, policies, id)
+pub fn warnings_for(policies: Portfolio, id: Text) -> List<Warning> {
+  claim are_warnings_for(result, policies, id)
 
-  policies.keys().filter_map(other_id => undone(policies, id, other_id))
+  policies.keys().filter_map(other_id => warning_of(policies, id, other_id))
 }
 
-fn undone(policies: Portfolio, id: Text, other_id: Text) -> Cancellation? {
-  claim (result is not none) == would_reinstate(policies, id, other_id)
+fn warning_of(policies: Portfolio, id: Text, other_id: Text) -> Warning? {
+  claim (result is not none) == needs_warning(policies, id, other_id)
   claim if result is some(found) {
     found.policy_id == other_id
       and policies.get(other_id)?.terms.number == found.number
@@ -50,13 +51,13 @@ fn undone(policies: Portfolio, id: Text, other_id: Text) -> Cancellation? {
   (entry, other) = (try policies.get(id), try policies.get(other_id))
   last_covered = try other.cancelled_after
   last = entry.terms.period.days().last
-  is_undone = id != other_id
+  is_needed = id != other_id
     and not entry.is_verified
     and last > last_covered.day_number()
     and coverage.find_type(policies, entry.terms) == coverage.find_type(policies, other.terms)
     and spelling.key_of(entry.terms.number) == spelling.key_of(other.terms.number)
-  if not is_undone { return none }
+  if not is_needed { return none }
   prove entry.terms.period.days().has(last) and coverage.is_cancelled_on(other, last)
 
-  Cancellation { policy_id: other_id, number: other.terms.number, last_covered }
+  Warning { policy_id: other_id, number: other.terms.number, last_covered }
 }

@@ -5,16 +5,16 @@ import widgets/dialog { Dialog }
 import ../../share/period { Day }
 import ../../src/policies { ListedPolicy }
 import ../../src/policy_changes { Version }
-import ../../src/reinstatements { Cancellation }
+import ../../src/reinstatements { Warning }
 import ./form_parts { Field, FormButtons }
 import ./wording
 
 // For the screen of another entry, which would bring the cancelled policy back.
-pub view ReinstatementWarning(cancellation: Cancellation) {
+pub view ReinstatementWarning(warning: Warning) {
   <p class="alert warning reinstatement">
     <span>
-      <a href="/policies/{cancellation.policy_id}">{cancellation.number}</a>
-      " was cancelled after {locale.date(cancellation.last_covered)}. This entry has its number and type, and runs past that day. Check with the insurer that the policy was reinstated."
+      <a href="/policies/{warning.policy_id}">{warning.number}</a>
+      " was cancelled after {locale.date(warning.last_covered)}. This entry has its number and type, and runs past that day. Check with the insurer that the policy was reinstated."
     </span>
   </p>
 }

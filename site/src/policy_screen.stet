@@ -50,7 +50,7 @@ view PolicyScreen(id: Text) at "/policies/{id}" in Shell {
     </div>
     <KindFigure policy={@policy} umbrellas={@page.umbrellas}/>
   </dl>
-  for undone in @page.cancellations_to_check { <ReinstatementWarning cancellation={undone}/> }
+  for warning in @page.cancellations_to_check { <ReinstatementWarning warning={warning}/> }
   <div class="card row verdict">
     <p class.danger={@policy.review is :sent_back(_)}>{verdict(@policy)}</p>
     if @me.is_office { <ReviewButtons policy={@policy}/> }
