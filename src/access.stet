@@ -114,8 +114,8 @@ pub fn history_of(db: State, user: User, policy_id: Str) -> List<Event> {
 }
 
 // An edit or a sending back hides a verification, so only the history can say.
-// rules/certificates.stet has this loop too, since a rule mustn't call the code that it checks, and
-// reads rows for no user. Both are proved against one spec function.
+// rules/certificates.stet checks what's done with the answer, so it has its own copy of this loop,
+// which reads rows for no user. Both are proved against one spec function.
 pub fn is_file_verified(db: State, user: User, filed: Filed<Policy>) -> Bool {
   claim result == truth.is_file_verified(db, filed.id, filed.row.revision)
 

@@ -18,9 +18,10 @@ export mutation attach(
   After(NewCertificate { version: seen.value, certificate })
 }
 
-data NewCertificate { version: Version, certificate: calls.Upload<10_000_000> }
+// policy_outcomes.stet has the claims on saving one.
+pub data NewCertificate { version: Version, certificate: calls.Upload<10_000_000> }
 
-NewCertificate is backend_uploads.Change {
+pub NewCertificate is backend_uploads.Change {
   fn save(self, user: User, edit db: State, edit tx: Tx, file: SavedFile) {
     filed = policy_changes.as_seen(db, user, Seen.of(@version))
     access.check_may_revise(user, filed.row)
@@ -37,37 +38,6 @@ NewCertificate is backend_uploads.Change {
 
     policy_changes.revise(edit db, tx, filed, changed, :attached(file.name))
   }
-}
-
-// This is only here for its claim, like the functions in policy_outcomes.stet.
-pub fn attaching(user: User, edit db: State, edit tx: Tx, sent: NewCertificate, file: SavedFile) {
-  claim if succeeds {
-    sent.version.is_current(old db)
-      and identical(db.policy(sent.version.id)?.certificate, some(file))
-  }
-
-  sent.save(user, edit db, edit tx, file)
-}
-
-// So is this. It says that no evidence is lost, in words that don't depend on the history.
-pub fn verifying_then_attaching(
-  edit db: State,
-  office: User,
-  edit office_tx: Tx,
-  seen: Seen<Version>,
-  sender: User,
-  edit sender_tx: Tx,
-  sent: NewCertificate,
-  file: SavedFile,
-) {
-  require seen.value.revision >= 1  // `State.rules` allows no other.
-  require sent.version.id == seen.value.id
-  claim if succeeds and (old db).policy(seen.value.id)?.certificate is some(evidence) {
-    db.policy(seen.value.id) is some(policy) and policy.earlier_certificates.has(evidence)
-  }
-
-  policy_changes.verify(office, edit db, edit office_tx, seen)
-  sent.save(sender, edit db, edit sender_tx, file)
 }
 
 pub fn send(caller: http.SignedIn<Text>, edit out: http.Stream, request: Request, id: Str) {

@@ -94,11 +94,9 @@ export query one(user: User, db: State, id: Text) -> PolicyPage {
 
   // The revision that a decision quotes is that of the terms and certificate shown with it.
   claim if succeeds {
-    db.policy(id) is some(saved)
-      and (result.policy.id, result.policy.revision) == (id, saved.revision)
-      and (result.policy.terms, result.policy.review) == (saved.terms, saved.review)
-      and result.policy.cancelled_after == saved.cancelled_after
-      and truth.saved_type_by_spec(db, saved.terms) == result.policy.coverage_type
+    result.policy.id == id
+      and truth.is_true_policy(db, result.policy)
+      and db.policy(id) is some(saved)
       and result.certificate_name == saved.certificate?.name
       and result.earlier_certificate_names == saved.earlier_certificates.map(file => file.name)
   }

@@ -3,7 +3,9 @@
 // `update` is the exception, and most of its claims are in edit_outcome.stet.
 part of policy_changes
 
+import server/backend_uploads { SavedFile }
 import ../share/terms { Review }
+import ./certificates { NewCertificate }
 import ./roles { Role }
 
 pub spec fn Version.is_current(self, db: State) -> Bool { db.policy(@id)?.revision == @revision }
@@ -80,6 +82,36 @@ pub fn deleting(user: User, edit db: State, seen: Seen<Version>) {
   }
 
   delete(user, edit db, seen)
+}
+
+pub fn attaching(user: User, edit db: State, edit tx: Tx, sent: NewCertificate, file: SavedFile) {
+  claim if succeeds {
+    sent.version.is_current(old db)
+      and identical(db.policy(sent.version.id)?.certificate, some(file))
+  }
+
+  sent.save(user, edit db, edit tx, file)
+}
+
+// No evidence is lost. This says so in words that don't depend on the history.
+pub fn verifying_then_attaching(
+  edit db: State,
+  office: User,
+  edit office_tx: Tx,
+  seen: Seen<Version>,
+  sender: User,
+  edit sender_tx: Tx,
+  sent: NewCertificate,
+  file: SavedFile,
+) {
+  require seen.value.revision >= 1  // `State.rules` allows no other.
+  require sent.version.id == seen.value.id
+  claim if succeeds and (old db).policy(seen.value.id)?.certificate is some(evidence) {
+    db.policy(seen.value.id) is some(policy) and policy.earlier_certificates.has(evidence)
+  }
+
+  verify(office, edit db, edit office_tx, seen)
+  sent.save(sender, edit db, edit sender_tx, file)
 }
 
 // It has that review, with the terms and certificate that it had, and no other policy has changed.
