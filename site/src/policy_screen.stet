@@ -9,7 +9,7 @@ import ./layout { Shell }
 import ./policy_buttons { OwnerButtons, ReviewButtons }
 import ./policy_effects { Effects }
 import ./policy_history { History }
-import ./policy_status { StatusBadge, status_of }
+import ./policy_status { StatusBadge, counting_of, status_of }
 import ./today
 import ./wording
 
@@ -87,29 +87,23 @@ view KindFigure(policy: ListedPolicy, umbrellas: List<ListedPolicy>) {
 
 // Says whether the policy counts, and if not, why not.
 fn verdict(policy: ListedPolicy) -> Text {
-  if policy.review is :waiting { return "This doesn't count until the office verifies it." }
-  if policy.review is :sent_back(reason) {
-    return "The office sent this back, so it doesn't count: “{reason}”"
+  match counting_of(policy) {
+    :waiting => "This doesn't count until the office verifies it."
+    :sent_back(reason) => "The office sent this back, so it doesn't count: “{reason}”"
+    :needs_underlying(underlying) => "This doesn't count until {underlying.number} is verified too."
+    :ordinary(none) => "This never counts, since it starts after its last covered day."
+    :ordinary(some(days)) if days == policy.terms.period.days() =>
+      "This counts on every one of its days."
+    :ordinary(some(days)) =>
+      "This counts only through its last covered day: {wording.date_range(days)}."
+    :umbrella(underlying, counted) => {
+      is_cancelled = policy.cancelled_after is not none or underlying.is_cancelled
+      day = if is_cancelled { "uncancelled day" } else { "day" }
+      if counted is some(days) {
+        "This counts on the {day}s that it shares with {underlying.number}: {wording.date_range(days)}."
+      } else {
+        "This never counts, since it shares no {day} with {underlying.number}."
+      }
+    }
   }
-
-  underlying = policy.underlying else return ordinary_verdict(policy)
-  if not underlying.is_verified {
-    return "This doesn't count until {underlying.number} is verified too."
-  }
-
-  if policy.cancelled_after is not none or underlying.is_cancelled {
-    left = policy.counted
-      else return "This never counts, since it shares no uncancelled day with {underlying.number}."
-    return "This counts on the uncancelled days that it shares with {underlying.number}: {wording.date_range(left)}."
-  }
-
-  days =
-    policy.counted else return "This never counts, since it shares no day with {underlying.number}."
-  "This counts on the days that it shares with {underlying.number}: {wording.date_range(days)}."
-}
-
-fn ordinary_verdict(policy: ListedPolicy) -> Text {
-  days = policy.counted else return "This never counts, since it starts after its last covered day."
-  if days == policy.terms.period.days() { return "This counts on every one of its days." }
-  "This counts only through its last covered day: {wording.date_range(days)}."
 }

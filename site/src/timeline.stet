@@ -5,6 +5,7 @@ import ../../share/period { Days }
 import ../../src/jobs { ListedJob, Need }
 import ../../src/policies { ListedPolicy }
 import ./axis { position, width }
+import ./policy_status { PolicyStatus, counting_of }
 import ./standing { days_short }
 import ./today
 import ./wording { date_range, day_count, dollars }
@@ -125,12 +126,15 @@ view PolicyLane(policy: ListedPolicy, whole: Days) {
 
 // Says why a policy doesn't count on all of its uncancelled days, or else what it is.
 fn caption(policy: ListedPolicy, is_cut_short: Bool) -> Text {
-  if policy.review is :waiting { return "Waiting for review" }
-  if policy.review is :sent_back(_) { return "Sent back" }
-  underlying = policy.underlying else return policy.terms.insurer
-  if not underlying.is_verified { return "Needs {underlying.number} verified" }
-  if not is_cut_short { return "Umbrella over {underlying.number}" }
-  "Only while {underlying.number} {if underlying.is_cancelled { "counts" } else { "runs" }}"
+  match counting_of(policy) {
+    :waiting => PolicyStatus.waiting.label
+    :sent_back(_) => PolicyStatus.sent_back.label
+    :needs_underlying(underlying) => "Needs {underlying.number} verified"
+    :ordinary(_) => policy.terms.insurer
+    :umbrella(underlying, _) if is_cut_short =>
+      "Only while {underlying.number} {if underlying.is_cancelled { "counts" } else { "runs" }}"
+    :umbrella(underlying, _) => "Umbrella over {underlying.number}"
+  }
 }
 
 // Ordinary policies come first, by date, so that a renewal is next to what it renews.
