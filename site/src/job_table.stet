@@ -2,7 +2,7 @@
 import fields
 import time { Date, DayNumber }
 import extra/data_table { DataTable, column }
-import ../../src/jobs { ListedJob }
+import ../../src/jobs { ListedJob, Need }
 import ./required_amounts { RequiredAmounts }
 import ./standing { Standing, StandingBadge, days_short, gaps_of, next_short_day, standing_of }
 import ./timeline { SmallTimeline }
@@ -66,25 +66,32 @@ pub view JobTable(jobs: List<ListedJob>, shows_company: Bool, empty: Str) {
         "first_day" => <div class="two-lines">
           <SmallTimeline job={job}/><small>{wording.date_range(job.details.period.days())}</small>
         </div>
-        "standing" => {
-          <div class="two-lines">
-            <StandingBadge standing={row.standing}/>
-            if not gaps_of(job).is_empty() {
-              <small>"{wording.day_count(days_short(gaps_of(job)))} short"</small>
-              for need in job.needs if not need.shortfalls.is_empty() {
-                if standing_of(need.shortfalls, today.day) is :short_today {
-                  <small class="danger">
-                    <span>{need.coverage_type.label}</span>" "<span>"(short today)"</span>
-                  </small>
-                } else {
-                  <small>{need.coverage_type.label}</small>
-                }
-              }
-            }
-          </div>
-        }
+        "standing" => <StatusCell job={job} standing={row.standing}/>
         else => "{@table.cell_text(row, field)}"
       }
     }
   </DataTable>
+}
+
+// How the job stands, how many of its days are short, and of which types.
+view StatusCell(job: ListedJob, standing: Standing) {
+  live gaps = gaps_of(job)
+
+  <div class="two-lines">
+    <StandingBadge standing={standing}/>
+    if not @gaps.is_empty() {
+      <small>"{wording.day_count(days_short(@gaps))} short"</small>
+    }
+    for need in job.needs if not need.shortfalls.is_empty() { <ShortType need={need}/> }
+  </div>
+}
+
+view ShortType(need: Need) {
+  if standing_of(need.shortfalls, today.day) is :short_today {
+    <small class="danger">
+      <span>{need.coverage_type.label}</span>" "<span>"(short today)"</span>
+    </small>
+  } else {
+    <small>{need.coverage_type.label}</small>
+  }
 }

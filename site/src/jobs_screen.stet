@@ -9,7 +9,7 @@ import ./job_table { JobTable }
 import ./layout { Shell }
 import ./standing { Standing, gaps_of, is_finished, standing_of }
 import ./today
-import ./unlinked { is_unlinked }
+import ./unlinked { NotLinked, is_unlinked }
 
 table Shelf | label: Str             | empty: Str {
   current   | "Current and upcoming" | "No jobs are under way or coming up."
@@ -37,9 +37,7 @@ view JobsScreen(edit show: Shelf = :current) at "/" in Shell {
     }
   </header>
   if is_unlinked(@me) {
-    <p class="empty">
-      "You've joined. Ask the builder's office to link your account to your company, and its jobs will show here."
-    </p>
+    <NotLinked things="jobs" opening="You've joined."/>
     return
   }
 
