@@ -15,15 +15,9 @@
 h1 .badge { letter-spacing: normal; vertical-align: middle }
 label [role=combobox] { width: 100% }
 .stats dt + dd { font-size: clamp(1.375rem, 2.2vw, 1.875rem) }
-@container (min-width: 48rem) {
-  .job-table td { padding-block: 0.625rem }
-  .job-table small.danger { max-width: 9.5rem }
-}
 .two-lines { display: grid; justify-items: start; gap: 0.125rem }
 .two-lines small:not(.danger) { color: var(--muted-foreground); font-weight: 400 }
 .stats .cancelled, .two-lines small.danger { font-weight: 600 }
-.job-table small.danger { white-space: normal }
-.job-table small.danger span { white-space: nowrap }
 .amounts > div { display: flex; flex-wrap: wrap; gap: 0 0.75rem; align-items: baseline; justify-content: space-between }
 .amounts small { color: var(--muted-foreground); font-weight: 400 }
 .job-figures .amounts { margin-top: 0.25rem; font-size: 1rem; letter-spacing: normal; line-height: 1.5 }
@@ -35,25 +29,38 @@ label [role=combobox] { width: 100% }
   .job-figures :is(.required, .most-missing) { grid-column: 1 / -1 }
 }
 
-/* Names give way, and break anywhere if they must, so that amounts and statuses stay in view. */
+/* The tables of gaps, jobs and policies are `fitted`, so that amounts and statuses stay in view.
+   Other cells give way. `wrap` is data_table's class for a cell whose text may wrap, and here that
+   may break anywhere, as a long name has to. With `words` too, as for a type or a date, it breaks
+   only between words. */
+.job-table small.danger { white-space: normal }
+.job-table small.danger span { white-space: nowrap }
+
+/* With room for columns */
 @container (min-width: 48rem) {
-  :is(.gap-table, .job-table, .policy-table) .wrap { min-width: 6.5rem; overflow-wrap: anywhere }
-  :is(.gap-table, .job-table, .policy-table) .words { overflow-wrap: normal; text-wrap: balance }
+  .fitted .wrap { min-width: 6.5rem; overflow-wrap: anywhere }
+  .fitted .words { overflow-wrap: normal; text-wrap: balance }
+  .job-table td { padding-block: 0.625rem }
+  .job-table small.danger { max-width: 9.5rem }
 
   /* A table with no pages would have equal columns, and end a long amount in "…". */
   .gap-table table { table-layout: auto }
 }
+
+/* With only just enough */
 @container (48rem <= width < 60rem) {
-  :is(.gap-table, .job-table, .policy-table) :is(th, td):not(:first-child) { padding-inline-start: 0.5rem }
-  :is(.gap-table, .job-table, .policy-table) :is(th, td):not(:last-child) { padding-inline-end: 0.5rem }
+  .fitted :is(th, td):not(:first-child) { padding-inline-start: 0.5rem }
+  .fitted :is(th, td):not(:last-child) { padding-inline-end: 0.5rem }
 }
 
-/* A table this narrow shows its rows as cards, as it does beside the menu on a tablet. */
+/* Any narrower, and data_table shows each row as a card, as it does beside the menu on a tablet. */
 @container (max-width: 47.99rem) {
   .job-table tr { align-items: start }
   .job-table td.required { flex-basis: 100% }
   .job-table .amounts { width: 100% }
 }
+
+/* A card that's wider than a phone's */
 @container (30rem <= width < 48rem) {
   .job-table td.card-top { min-width: 15rem }
   .job-table td.required { flex-basis: 15rem }

@@ -62,7 +62,7 @@ pub view GapTable(job: ListedJob) {
     is_paged: false,
   )
 
-  <data_table.Table table={@table} label="Shortfalls" class="gap-table in-pane">
+  <data_table.Table table={@table} label="Shortfalls" class="gap-table fitted in-pane">
     view cell(row, field) { <GapCell row={row} field={field}/> }
   </data_table.Table>
 }

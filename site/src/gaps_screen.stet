@@ -40,7 +40,7 @@ view GapsScreen(edit past: Bool = false) at "/gaps" in Shell {
   <DataTable
     table={@table}
     label="Shortfalls"
-    class="gap-table in-pane"
+    class="gap-table fitted in-pane"
     empty={if @past { "No job falls short." } else { "No job falls short today or later." }}
   >
     view cell(row, field) { <GapCell row={row} field={field}/> }

@@ -55,7 +55,7 @@ pub view JobTable(jobs: List<ListedJob>, shows_company: Bool, empty: Str) {
   ].filter(it => shows_company or it.field != "company")
   live table = data_table.table(rows_by_urgency(jobs, today.day), row => row.id, @columns)
 
-  <DataTable table={@table} label="Jobs" empty={empty} class="job-table in-pane">
+  <DataTable table={@table} label="Jobs" empty={empty} class="job-table fitted in-pane">
     view cell(row, field) {
       job = @by_id.get(row.id) else return
       match field {

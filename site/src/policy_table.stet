@@ -62,7 +62,7 @@ pub view PolicyTable(policies: List<ListedPolicy>, shows_company: Bool) {
     table={@table}
     label="Policies"
     empty="No policies have been submitted yet."
-    class="policy-table in-pane"
+    class="policy-table fitted in-pane"
   >
     view cell(row, field) {
       match field {
