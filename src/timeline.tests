@@ -1,11 +1,10 @@
 // Reads back what the timeline draws. The job is 100 days long, so that a day is one percent.
 import test_tabs { BrowserTab, css }
 import server/scenarios
-import ../share/terms { Terms }
 import ./crew { Crew }
 import ./fixtures { all_year, terms_of }
 import ./main { play }
-import ./requests { add_company, add_job, add_patchy_job, add_verified, cancel_as, submit_as }
+import ./requests { add_job, add_patchy_job, add_verified, cancel_as, submit_as }
 
 with scenarios
 
@@ -157,40 +156,5 @@ test "on a phone, four types fit the screen, and the first label stays clear of 
     tab.visit("/jobs/{add_job(office, acme, "Porch", "2027-05-25 2027-05-30", 1)}")
     ticks = tab.bounding_boxes(css(".tick"))
     expect ticks[0].x + ticks[0].width <= ticks[1].x
-  })
-}
-
-test "on a tablet, the tables of jobs and policies fit, even with the longest names"
-    with test_tabs {
-  set_time_limit(2m)
-  play(() => {
-    Crew { office, ann, acme, .. } = Crew()
-    (long, most) = ("W".repeat(100), 100_000_000_000)
-    for (company_id, name) in [(copy acme, Text("Roof")), (add_company(office, long), copy long)] {
-      _ = add_job(office, company_id, name, all_year, most, most, most, most)
-      terms = Terms {
-        ..terms_of(name.first_bytes(60), all_year, most, :ordinary(:workers)),
-        insurer: name,
-      }
-
-      base = add_verified(office, company_id, terms)
-      cancel_as(office, base, "2027-01-31")
-      _ = submit_as(office, company_id, terms_of("UM-1", all_year, most, :umbrella(base)))
-    }
-
-    for (client, address) in [
-      (copy office, Text("/")),
-      (copy office, Text("/policies")),
-      (copy office, Text("/subcontractors/{acme}")),
-      (copy ann, Text("/")),
-      (copy ann, Text("/policies")),
-    ] {
-      tab = client.open_tab(address)
-      tab.resize(820, 1180)
-      frame = tab.bounding_boxes(css(".job-table, .policy-table"))[0]
-      boxes = tab.bounding_boxes(css("table, td, td :is(a, small, .badge, .coverage)"))
-      expect frame.x + frame.width <= 820.0 and boxes.size > 10
-      expect boxes.all(box => box.x + box.width <= frame.x + frame.width)
-    }
   })
 }

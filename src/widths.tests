@@ -12,7 +12,17 @@ import ./requests { add_company, add_job, add_verified, cancel_as, stretches_of,
 
 with scenarios, test_tabs
 
+const tablet = 820
 const figures = "td :is(.badge, strong, .amounts span)"
+
+// Each table's frame is inside the window, and its cells and what's in them are inside the frame.
+fn stays_in_frame(tab: BrowserTab, width: Int) -> Bool {
+  frame = tab.bounding_boxes(css(".fitted"))[0]
+  boxes = tab.bounding_boxes(css("table, td, td :is(a, small, .badge, .coverage)"))
+  frame.x + frame.width <= F64(width)
+    and boxes.size > 10
+    and boxes.all(box => box.x + box.width <= frame.x + frame.width)
+}
 
 // Nothing scrolls sideways or is cut off, and each amount and status is inside the window.
 fn shows_figures_whole(tab: BrowserTab, width: Int) -> Bool {
@@ -43,7 +53,7 @@ test "the missing amounts and each status can be read on a phone, a tablet and a
     ] {
       tab.visit(address)
       expect tab.texts(css(figures)).join(" | ") == shown
-      expect [390, 820, 1_024, 1_180, 1_366]
+      expect [390, tablet, 1_024, 1_180, 1_366]
         .filter(it => not shows_figures_whole(tab, it))
         .is_empty()
     }
@@ -63,6 +73,7 @@ fn add_widest_records(office: TestClient, company_id: Str) -> Text {
   _ = submit_as(office, company_id, terms_of("UM-1", all_year, most, :umbrella(base)))
   _ = add_verified(office, company_id, terms_of("GL-1", "2026-05-28 2028-11-28", most))
   _ = add_job(office, company_id, "Covered", all_year, 1)
+  _ = add_job(office, company_id, "Roof", all_year, most, most, most, most)
   office.send(Server.jobs.add(JobDetails { ..details, site: long + long }))
 }
 
@@ -123,5 +134,6 @@ test "at every width, each table shows its amounts and statuses, even with the l
     })
 
     expect widths_to_try(tab).filter(width => not shows_figures_whole(tab, width)).is_empty()
+    expect shows_figures_whole(tab, tablet) and stays_in_frame(tab, tablet)
   })
 }
