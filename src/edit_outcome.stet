@@ -65,7 +65,14 @@ spec fn leaves_umbrellas_waiting(before: State, after: State) -> Bool {
   }
 }
 
-// So does this, for the rules about each new entry in a history.
+// So does this, for the rule about who may change a cancellation.
+spec fn leaves_cancellations(before: State, after: State) -> Bool {
+  every id: Text {
+    identical(after.policy(id)?.cancelled_after, before.policy(id)?.cancelled_after)
+  }
+}
+
+// And this, for the rules about each new entry in a history.
 spec fn adds_only_true_entries(before: State, after: State) -> Bool {
   every key: (Text, Int) {
     identical(after.history.row(key), before.history.row(key)) or is_true_entry(before, after, key)

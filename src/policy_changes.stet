@@ -51,6 +51,7 @@ export mutation update(
   }
 
   claim if succeeds { leaves_umbrellas_waiting(old db, db) }
+  claim if succeeds { leaves_cancellations(old db, db) }
   claim if succeeds { adds_only_true_entries(old db, db) }
 
   filed = access.policy(db, user, id)
